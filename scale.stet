@@ -1,0 +1,96 @@
+// A scale is a pattern of degrees that repeats at some period, which needn't be an octave.
+
+import ./voltage { Microvolts, max_microvolts, octave }
+
+// A note is numbered by its steps along the scale. Note 0 is the first at or above the root.
+pub type Note = i32
+
+type Period = Int where 1 <= it <= max_microvolts
+
+// Each degree is a distance in microvolts from the start of a repeat. One repeat starts at `root`.
+pub type Scale {
+  pub readonly degrees: List<Int>,
+  pub readonly period: Period,
+  pub readonly root: Microvolts,
+} where 1 <= degrees.size
+
+pub type ScaleError = no_degrees | bad_period | bad_degree(Int)
+
+pub ScaleError is Shown {
+  fn text(self) -> Text {
+    match self {
+      :no_degrees => "a scale needs at least one degree"
+      :bad_period => "a scale's period has to be from 1 microvolt to 1,000 volts"
+      :bad_degree(index) => "the degree at index {index} isn't an interval within 1,000 octaves"
+    }
+  }
+}
+
+// Makes a scale from intervals in microvolts. The degrees may come in any order and from any
+// repeat, and those that name the same note count once.
+pub fn Scale.new(degrees: [Int], period: Int = octave, root: Microvolts = 0) -> Scale
+    fails ScaleError {
+  if degrees.is_empty() { fail :no_degrees }
+  valid_period = Period.of(period) else fail :bad_period
+
+  var folded = degrees.map(degree => degree.floor_mod(valid_period))
+  folded.sort()
+  folded.dedup()
+  Scale { degrees: folded, period: valid_period, root }
+}
+
+// Makes a scale from intervals in cents, each rounded to the nearest microvolt.
+pub fn Scale.from_cents(degrees: [F64], period: F64 = 1200.0, root: Microvolts = 0) -> Scale
+    fails ScaleError {
+  rounded_period = cents_to_microvolts(period) else fail :bad_period
+  if rounded_period < 1 { fail :bad_period }
+
+  var rounded = List<Int>()
+  for index, degree in degrees {
+    if cents_to_microvolts(degree) is none { fail :bad_degree(index) }
+
+    // If it were rounded first, a degree that's given in two repeats could become two notes.
+    folded = degree - (degree / period).floor() * period
+    rounded.push(cents_to_microvolts(folded) else panic("a folded degree is within the period"))
+  }
+
+  Scale.new(rounded, rounded_period, root)
+}
+
+// Makes a scale from frequency ratios, such as 1.0 for the root and 3.0 / 2.0 for a pure fifth.
+pub fn Scale.from_ratios(degrees: [F64], period: F64 = 2.0, root: Microvolts = 0) -> Scale
+    fails ScaleError {
+  Scale.from_cents(degrees.map(ratio_to_cents), ratio_to_cents(period), root)
+}
+
+// Divides a period, given as a frequency ratio, into equal steps.
+pub fn Scale.equal_steps(steps: Size, period: F64 = 2.0, root: Microvolts = 0) -> Scale
+    fails ScaleError {
+  cents = ratio_to_cents(period)
+  Scale.from_cents(List.filled_by(steps, step => cents * F64(step) / F64(steps)), cents, root)
+}
+
+fn ratio_to_cents(ratio: F64) -> F64 { 1200.0 * ratio.log2() }
+
+fn cents_to_microvolts(cents: F64) -> Int? {
+  (cents * F64(octave) / 1200.0).round().to_int(-max_microvolts, max_microvolts)
+}
+
+// Returns a note's position in `degrees`.
+pub fn Scale.degree(self, note: Note) -> Int { Int(note).floor_mod(@degrees.size) }
+
+// Returns a note's ideal voltage, in microvolts.
+pub fn Scale.pitch(self, note: Note) -> Int {
+  @root + Int(note).floor_div(@degrees.size) * @period + @degrees[@degree(note)]
+}
+
+// Returns the lowest note whose pitch is at least `microvolts`.
+internal fn Scale.first_note_from(self, microvolts: Int) -> Note {
+  require -max_microvolts <= microvolts <= max_microvolts + 1
+
+  repeat = (microvolts - @root).floor_div(@period)
+  phase = (microvolts - @root).floor_mod(@period)
+
+  // Notes are at least a microvolt apart, so the number fits if the distance from the root does.
+  i32(repeat * @degrees.size + @degrees.partition_point(degree => degree < phase))
+}

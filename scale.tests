@@ -1,0 +1,55 @@
+test "degrees are folded into one repeat, sorted and counted once" {
+  expect Scale.new([70, 100, -10, 0, 270], 100).degrees == [0, 70, 90]
+}
+
+test "notes are numbered up and down from the root" {
+  scale = Scale.new([10, 40, 70], 100, root: 1000)
+  expect [-4, -1, 0, 1, 3].map(note => scale.pitch(i32(note))) == [870, 970, 1010, 1040, 1110]
+  expect [-4, -1, 0, 1, 3].map(note => scale.degree(i32(note))) == [2, 2, 0, 1, 0]
+}
+
+test "cents and ratios are rounded to the nearest microvolt" {
+  expect Scale.from_cents([0.0, 100.0, 200.0, 1200.0]).degrees == [0, 83_333, 166_667]
+  expect Scale.from_ratios([1.0, 5.0 / 4.0, 3.0 / 2.0]).degrees == [0, 321_928, 584_963]
+  expect Scale.equal_steps(12).pitch(-60) == -5_000_000
+}
+
+test "the Bohlen-Pierce scale repeats at three times the frequency" {
+  scale = Scale.equal_steps(13, period: 3.0, root: 7)
+  expect scale.degrees.size == 13
+  expect scale.pitch(1) == 7 + 121_920
+  expect scale.pitch(13) == 7 + 1_584_963
+}
+
+test "rounding doesn't split a degree that's given in several repeats" {
+  expect Scale.from_ratios([1.0, 3.0, 9.0, 27.0, 7.0 / 3.0, 7.0, 21.0], 3.0).degrees
+    == [0, 1_222_392]
+}
+
+test "a scale needs a degree and a period" {
+  expect Scale.new([]) fails :no_degrees
+  expect Scale.equal_steps(0) fails :no_degrees
+  expect Scale.new([0], each(0, -1, max_microvolts + 1)) fails :bad_period
+  expect Scale.equal_steps(5, each(1.0, 0.5, 0.0, -2.0, F64.infinity())) fails :bad_period
+}
+
+test "a ratio that isn't an interval is refused" {
+  expect Scale.from_ratios([1.0, each(0.0, -1.5, 0.0 / 0.0, F64.infinity())]) fails :bad_degree(1)
+}
+
+test "any cents give a scale or a refusal" (degrees: List<F64>, period: F64) {
+  scale = Scale.from_cents(degrees, period) catch _ { return }
+  expect scale.degrees.all(degree => 0 <= degree < scale.period)
+}
+
+test "the first note from a voltage is the lowest that reaches it" (
+  first: Int,
+  others: List<Int>,
+  period: Period,
+  root: Microvolts,
+  microvolts: Microvolts,
+) {
+  scale = Scale.new(others + [first], period, root)
+  note = scale.first_note_from(microvolts)
+  expect scale.pitch(note - 1) < microvolts <= scale.pitch(note)
+}

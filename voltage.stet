@@ -1,0 +1,9 @@
+// Pitch is a voltage, at one volt to the octave. It's counted in whole microvolts, of which a cent
+// has about 833.
+
+pub const octave = 1_000_000
+
+// At 1,000 V, the sum or difference of two voltages still fits in a vector's 32-bit lane.
+pub const max_microvolts = 1_000_000_000
+
+pub type Microvolts = Int where -max_microvolts <= it <= max_microvolts
