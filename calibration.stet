@@ -1,0 +1,78 @@
+// What one output was measured to do, and from that, the code that gives a wanted voltage.
+
+import ./voltage { Microvolts }
+
+// The number that's written to a converter, which may be signed and have up to 32 bits.
+pub type Code = i32
+
+// The voltage that a meter showed while the output was set to a code.
+pub data Reading { code: Code, microvolts: Microvolts }
+
+pub type Calibration { readings: List<Reading> }
+  where readings.size >= 2,
+    every i in 1..readings.size { readings[i - 1].microvolts < readings[i].microvolts }
+
+pub type CalibrationError = too_few_readings | not_monotonic(Reading, Reading)
+
+pub CalibrationError is Shown {
+  fn text(self) -> Text {
+    match self {
+      :too_few_readings => "a calibration needs at least two different readings"
+      :not_monotonic(a, b) => "the output stalls or turns back between codes {a.code} and {b.code}"
+    }
+  }
+}
+
+// The readings may come in any order. The voltage has to rise with the code throughout, or else
+// fall throughout, as it does after an inverting amplifier. Anything else is a misreading or a
+// clipped output, and would put notes out of tune.
+pub fn Calibration.new(readings: [Reading]) -> Calibration fails CalibrationError {
+  var sorted = readings.sorted_by(reading => reading.microvolts)
+  sorted.dedup()
+  if sorted.size < 2 { fail :too_few_readings }
+
+  is_inverting = sorted[0].code > sorted[sorted.size - 1].code
+  for i in 1..sorted.size {
+    (below, above) = (sorted[i - 1], sorted[i])
+    keeps_direction = if is_inverting { below.code > above.code } else { below.code < above.code }
+    if below.microvolts == above.microvolts or not keeps_direction {
+      fail :not_monotonic(below, above)
+    }
+  }
+
+  Calibration { readings: sorted }
+}
+
+// The output's range runs from `lowest` to `highest`, and includes both.
+pub fn Calibration.lowest(self) -> Microvolts { @readings[0].microvolts }
+pub fn Calibration.highest(self) -> Microvolts { @readings[@readings.size - 1].microvolts }
+
+// Returns the code that comes closest to a voltage, or none if that's outside the output's range.
+pub fn Calibration.code(self, microvolts: Int) -> Code? {
+  claim (result is not none) == (@lowest() <= microvolts <= @highest())
+  claim if result is some(code) {
+    @readings.any(reading => reading.code <= code)
+      and @readings.any(reading => reading.code >= code)
+  }
+
+  if microvolts < @lowest() or microvolts > @highest() { return none }
+  above = 1 + @readings[1..].partition_point(reading => reading.microvolts < microvolts)
+  interpolate(@readings[above - 1], @readings[above], microvolts)
+}
+
+// Follows the straight line between two readings. A tie goes to the higher code.
+fn interpolate(below: Reading, above: Reading, microvolts: Int) -> Code {
+  require below.microvolts <= microvolts <= above.microvolts, below.microvolts < above.microvolts
+
+  // The answer is within half a code of the line, and never beyond either reading.
+  spec width = above.microvolts - below.microvolts
+  spec weighted =
+    below.code * (above.microvolts - microvolts) + above.code * (microvolts - below.microvolts)
+
+  claim -width < 2 * (result * width - weighted) <= width
+  claim min(below.code, above.code) <= result <= max(below.code, above.code)
+
+  run = above.microvolts - below.microvolts
+  rise = Int(above.code) - Int(below.code)
+  i32(Int(below.code) + ((microvolts - below.microvolts) * rise + run / 2).floor_div(run))
+}

@@ -1,0 +1,50 @@
+import ./voltage { max_microvolts }
+
+fn measured(readings: [(Code, Int)]) -> Calibration {
+  Calibration.new(readings.map(((code, microvolts)) => Reading { code, microvolts }))
+}
+
+test "a voltage is corrected by the readings on either side of it" {
+  output = measured([(100, 0), (500, 1_000_000), (1000, 2_000_000)])
+  expect output.code(0) == 100
+  expect output.code(500_000) == 300
+  expect output.code(1_000_000) == 500
+  expect output.code(1_500_000) == 750
+  expect output.code(2_000_000) == 1000
+}
+
+test "nothing is extrapolated" {
+  output = measured([(0, 3000), (4095, 9_990_000)])
+  expect output.code(each(2999, 9_990_001, Int.min_value(), Int.max_value())) is none
+}
+
+test "a tie goes to the higher code, on an inverting output too" {
+  rising = measured([(0, 0), (1, 10)])
+  expect rising.code(4) == 0 and rising.code(5) == 1
+
+  inverting = measured([(0, 10), (1, 0)])
+  expect inverting.code(5) == 1 and inverting.code(6) == 0
+}
+
+test "readings may be unsorted or repeated" {
+  output = measured([(20, 500), (0, -100), (10, 100), (20, 500)])
+  expect (output.lowest(), output.highest()) == (-100, 500)
+  expect output.code(300) == 15
+}
+
+test "one reading isn't enough, however often it's given" {
+  expect measured(List.filled(each(0..3), (i32(1), 5))) fails :too_few_readings
+}
+
+test "an output that clips, turns back or has two voltages for a code is refused" {
+  last = each((i32(20), 100), (i32(20), 90), (i32(10), 110))
+  expect measured([(0, 0), (10, 100), last]) fails :not_monotonic(_, _)
+}
+
+test "the widest codes and voltages don't overflow" {
+  (low, high) = each((i32.min_value(), i32.max_value()), (i32.max_value(), i32.min_value()))
+  output = measured([(low, -max_microvolts), (high, max_microvolts)])
+  expect output.code(-max_microvolts) == low
+  expect output.code(0) == 0
+  expect output.code(max_microvolts) == high
+}
