@@ -1,0 +1,40 @@
+// A scale as one output plays it: each of its notes that's in range, with the corrected code.
+
+import ./calibration { Calibration, Code }
+import ./scale { Note, Scale }
+
+// The lists run from the lowest note up. Inside the package, a note goes by its index in them.
+pub type Tuning {
+  pub readonly lowest_note: Note,
+  pub readonly pitches: List<i32>,
+  pub readonly codes: List<Code>,
+} where 1 <= pitches.size, codes.size == pitches.size
+
+pub data NoNoteInRange {}
+
+pub NoNoteInRange is Shown {
+  fn text(self) -> Text { "none of the scale's notes is in the output's range" }
+}
+
+// This takes time and memory for each note in range, so call it outside the audio callback.
+pub fn Tuning.new(scale: Scale, output: Calibration) -> Tuning fails NoNoteInRange {
+  claim if succeeds {
+    every index, pitch in result.pitches {
+      pitch == scale.pitch(i32(result.lowest_note + index))
+        and output.lowest() <= pitch <= output.highest()
+        and output.code(pitch) == result.codes[index]
+    }
+  }
+
+  lowest_note = scale.first_note_from(output.lowest())
+  end = scale.first_note_from(output.highest() + 1)
+  if lowest_note >= end { fail NoNoteInRange {} }
+
+  count = Int(end) - Int(lowest_note)
+  pitches = List.filled_by(count, index => i32(scale.pitch(i32(lowest_note + index))))
+  codes = pitches.map(pitch => output.code(pitch) else panic("these notes are all in range"))
+  Tuning { lowest_note, pitches, codes }
+}
+
+// Returns a note's ideal voltage in microvolts, or none if it's outside the output's range.
+pub fn Tuning.pitch(self, note: Note) -> i32? { @pitches.get(Int(note) - Int(@lowest_note)) }

@@ -1,0 +1,40 @@
+import random
+
+import ./calibration { Reading }
+import ./generate
+import ./plain { PlainNote }
+
+fn output(lowest: Int, highest: Int) -> Calibration {
+  Calibration.new([
+    Reading { code: 0, microvolts: lowest },
+    Reading { code: 1000, microvolts: highest },
+  ])
+}
+
+test "notes at the very ends of the range are playable" {
+  tuning = Tuning.new(Scale.new([0, 30], 100), output(-100, 100))
+  expect tuning.lowest_note == -2
+  expect tuning.pitches == [-100, -70, 0, 30, 100]
+  expect tuning.codes == [0, 150, 500, 650, 1000]
+}
+
+test "notes a microvolt outside the range aren't" {
+  tuning = Tuning.new(Scale.new([0, 30], 100), output(-99, 99))
+  expect tuning.pitch(-1) == -70 and tuning.pitch(1) == 30
+  expect tuning.pitch(-2) is none and tuning.pitch(2) is none
+}
+
+test "a range that falls between two notes is refused" {
+  expect Tuning.new(Scale.new([0, 30], 100), output(31, 99)) fails NoNoteInRange {}
+}
+
+test "a tuning has the plain version's notes and codes" (seed: u64) {
+  var rng = random.new(seed)
+  setup = generate.setup(edit rng)
+  tuning = Tuning.new(setup.scale, Calibration.new(setup.readings))
+  notes = List.filled_by(tuning.pitches.size, i => {
+    PlainNote { number: tuning.lowest_note + i, pitch: tuning.pitches[i], code: tuning.codes[i] }
+  })
+
+  expect notes == plain.notes_in_range(setup.scale, setup.readings)
+}
