@@ -43,9 +43,53 @@ fn readings(edit rng: Rng, lowest: Int, highest: Int) -> List<Reading> {
   measured
 }
 
+pub fn dead_band(edit rng: Rng, scale: Scale) -> Int {
+  step = scale.period / scale.degrees.size
+  widest = one_of(edit rng, [2, step / 8, step / 2, step * 3, max_microvolts])
+  near_ends(edit rng, 0, min(widest, max_microvolts))
+}
+
+// Makes runs that stay still, wobble or sweep. They start on a note, at a boundary, at the edge of
+// its dead band, or anywhere at all.
+pub fn stream(edit rng: Rng, pitches: [Int], dead_band: Int) -> List<i32> {
+  (floor, ceiling) = (Int(i32.min_value()), Int(i32.max_value()))
+  var samples = List<i32>()
+  for _ in 0..rng.between(1, 12) {
+    index = rng.below(pitches.size)
+    step = pitches[min(index + 1, pitches.size - 1)] - pitches[index]
+    boundary = pitches[index] + step / 2
+    anywhere = near_ends(edit rng, floor, ceiling)
+    starts = [pitches[index], boundary, boundary - dead_band, boundary + dead_band, anywhere]
+
+    start = one_of(edit rng, starts)
+    wobble = one_of(edit rng, [0, 2, dead_band + 1, step, pitches[pitches.size - 1] - pitches[0]])
+    slope = one_of(edit rng, [0, 0, 0, 1, -1, step / 5, -step / 5])
+    for time in 0..rng.between(1, one_of(edit rng, [3, 80])) {
+      sample = start + slope * time + near_ends(edit rng, -wobble, wobble)
+      samples.push(i32(sample.clamp(floor, ceiling)))
+    }
+  }
+
+  samples
+}
+
+// Returns the sizes of some blocks that add up to `total`. Some may be empty.
+pub fn block_sizes(edit rng: Rng, total: Size) -> List<Int> {
+  largest = one_of(edit rng, [1, 7, 33, 100, 1000])
+  var sizes = List<Int>(), left: Int = total
+  while left > 0 {
+    size = min(rng.between(0, largest), left)
+    sizes.push(size)
+    left -= size
+  }
+
+  sizes
+}
+
 fn one_of(edit rng: Rng, choices: [Int]) -> Int { choices[rng.below(choices.size)] }
 
-fn near_ends(edit rng: Rng, low: Int, high: Int) -> Int {
+// Picks a number in a range, and half of the time it's one of the ends.
+pub fn near_ends(edit rng: Rng, low: Int, high: Int) -> Int {
   inside = rng.between(low, high)
   one_of(edit rng, [low, inside, inside, high])
 }

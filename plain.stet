@@ -40,3 +40,49 @@ fn corrected_code(readings: [Reading], pitch: Int) -> Int {
   weight = to_below + to_above
   (2 * total + weight).floor_div(2 * weight)
 }
+
+// Returns the pitch that's closest to a voltage, or the lower of two that are as close.
+pub fn nearest(pitches: [Int], voltage: Int) -> Int {
+  require pitches.size > 0
+
+  var best = pitches[0]
+  for pitch in pitches {
+    if ((pitch - voltage).abs(), pitch) < ((best - voltage).abs(), best) { best = pitch }
+  }
+
+  best
+}
+
+// A held pitch stays for as long as it's the nearest to some voltage within the dead band.
+pub fn next_pitch(pitches: [Int], dead_band: u32, held: Int?, sample: i32) -> Int {
+  require pitches.size > 0
+
+  lowest = nearest(pitches, Int(sample) - Int(dead_band))
+  highest = nearest(pitches, Int(sample) + Int(dead_band))
+  if held is some(pitch) and pitches.has(pitch) and lowest <= pitch <= highest { return pitch }
+  nearest(pitches, sample)
+}
+
+// What comes out for one sample.
+pub data Frame { note: Int, code: Int, trigger: Bool }
+
+// `held` is the pitch that's sounding.
+pub fn quantize(
+  notes: [PlainNote],
+  dead_band: u32,
+  edit held: Int?,
+  samples: [i32],
+) -> List<Frame> {
+  require notes.size > 0
+
+  pitches = notes.map(note => note.pitch)
+  var frames = List<Frame>()
+  for sample in samples {
+    pitch = next_pitch(pitches, dead_band, held, sample)
+    note = notes[pitches.find(pitch) else panic("the pitch came from this list")]
+    frames.push(Frame { note: note.number, code: note.code, trigger: held != pitch })
+    held = pitch
+  }
+
+  frames
+}

@@ -4,6 +4,7 @@
 pub module
 
 import ./calibration
+import ./chatter { Window }
 import ./scale
 import ./tuning
 import ./voltage
@@ -11,6 +12,7 @@ import ./voltage
 pub type Calibration = calibration.Calibration
 pub type CalibrationError = calibration.CalibrationError
 pub type Code = calibration.Code
+pub type DeadBand = chatter.DeadBand
 pub type Microvolts = voltage.Microvolts
 pub type NoNoteInRange = tuning.NoNoteInRange
 pub type Note = scale.Note
@@ -18,3 +20,44 @@ pub type Reading = calibration.Reading
 pub type Scale = scale.Scale
 pub type ScaleError = scale.ScaleError
 pub type Tuning = tuning.Tuning
+
+// Quantizes one stream for one output.
+pub type Quantizer {
+  pub readonly tuning: Tuning,
+  // How far past a boundary the voltage may go before the note changes. Set it at any time.
+  pub dead_band: DeadBand,
+  // The index in the tuning of the note that's sounding.
+  held: u32?,
+}
+
+pub fn Quantizer.new(take tuning: Tuning, dead_band: DeadBand) -> Quantizer {
+  Quantizer { tuning, dead_band, held: none }
+}
+
+// Takes the stream's next samples, in microvolts. For each, it writes the note, the code for the
+// output and whether the note has just changed. The stream's first note counts as a change.
+pub fn Quantizer.process(
+  edit self,
+  samples: [i32],
+  edit notes: [Note],
+  edit codes: [Code],
+  edit triggers: [Bool],
+) {
+  require notes.size == samples.size, codes.size == samples.size, triggers.size == samples.size
+
+  claim never allocates
+  claim never frees
+  claim terminates
+
+  for at, sample in samples {
+    note = match @held {
+      some(held) if Window.around(@tuning, held, @dead_band).has(sample) => held
+      else => @tuning.nearest(sample)
+    }
+
+    notes[at] = @tuning.lowest_note + i32(note)
+    codes[at] = @tuning.codes[note]
+    triggers[at] = @held != note
+    @held = note
+  }
+}

@@ -8,7 +8,9 @@ pub type Tuning {
   pub readonly lowest_note: Note,
   pub readonly pitches: List<i32>,
   pub readonly codes: List<Code>,
-} where 1 <= pitches.size, codes.size == pitches.size
+  // The highest voltage that's nearest to each note. A tie goes to the lower note.
+  internal readonly boundaries: List<i32>,
+} where 1 <= pitches.size, codes.size == pitches.size, boundaries.size == pitches.size
 
 pub data NoNoteInRange {}
 
@@ -33,8 +35,20 @@ pub fn Tuning.new(scale: Scale, output: Calibration) -> Tuning fails NoNoteInRan
   count = Int(end) - Int(lowest_note)
   pitches = List.filled_by(count, index => i32(scale.pitch(i32(lowest_note + index))))
   codes = pitches.map(pitch => output.code(pitch) else panic("these notes are all in range"))
-  Tuning { lowest_note, pitches, codes }
+  Tuning { lowest_note, pitches, codes, boundaries: boundaries_above(pitches) }
+}
+
+fn boundaries_above(pitches: [i32]) -> List<i32> {
+  List.filled_by(pitches.size, index => {
+    next = pitches.get(index + 1) else return i32.max_value()
+    (pitches[index] + next).floor_div(2)
+  })
 }
 
 // Returns a note's ideal voltage in microvolts, or none if it's outside the output's range.
 pub fn Tuning.pitch(self, note: Note) -> i32? { @pitches.get(Int(note) - Int(@lowest_note)) }
+
+// Returns the index of the note that's nearest to a voltage.
+internal fn Tuning.nearest(self, microvolts: i32) -> u32 {
+  u32(@boundaries.partition_point(boundary => boundary < microvolts))
+}

@@ -1,0 +1,42 @@
+// Runs the package beside the plain version, for the tests.
+
+import random
+
+import ./generate
+import ./plain { Frame }
+import ./quantizer { Calibration, Quantizer, Tuning }
+
+// Gives the samples to a quantizer in blocks of these sizes.
+pub fn run_in_blocks(edit quantizer: Quantizer, samples: [i32], sizes: [Int]) -> List<Frame> {
+  // These start as junk, so that an item which isn't written shows.
+  var notes = List.filled(samples.size, i32.min_value())
+  var codes = List.filled(samples.size, i32.min_value())
+  var triggers = List.filled(samples.size, true)
+
+  var at = 0
+  for size in sizes {
+    end = at + size
+    quantizer.process(
+      samples[at..end],
+      edit notes[at..end],
+      edit codes[at..end],
+      edit triggers[at..end],
+    )
+    at = end
+  }
+
+  List.filled_by(samples.size, i => Frame { note: notes[i], code: codes[i], trigger: triggers[i] })
+}
+
+// Plays a generated case, and returns the package's frames and then the plain version's.
+pub fn run_both(seed: u64) -> (List<Frame>, List<Frame>) {
+  var rng = random.new(seed), held: Int? = none
+  setup = generate.setup(edit rng)
+  notes = plain.notes_in_range(setup.scale, setup.readings)
+  dead_band = generate.dead_band(edit rng, setup.scale)
+  samples = generate.stream(edit rng, notes.map(note => note.pitch), dead_band)
+
+  var quantizer = Quantizer(Tuning(setup.scale, Calibration(setup.readings)), dead_band)
+  actual = run_in_blocks(edit quantizer, samples, generate.block_sizes(edit rng, samples.size))
+  (actual, plain.quantize(notes, u32(dead_band), edit held, samples))
+}

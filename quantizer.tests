@@ -1,0 +1,89 @@
+import random
+
+import ./compare
+import ./generate
+import ./plain { Frame }
+
+// The output runs from -1,000 to 1,000 microvolts, and has a code for every ten.
+fn small_tuning(degrees: [Int]) -> Tuning {
+  readings = [Reading { code: 0, microvolts: -1000 }, Reading { code: 200, microvolts: 1000 }]
+  Tuning(Scale(degrees, period: 300), Calibration(readings))
+}
+
+// Note n is at 100 * n microvolts.
+fn even_steps(dead_band: DeadBand) -> Quantizer {
+  Quantizer(small_tuning([0, 100, 200]), dead_band)
+}
+
+fn Quantizer.frames(edit self, samples: [i32]) -> List<Frame> {
+  compare.run_in_blocks(edit self, samples, [samples.size])
+}
+
+fn Quantizer.notes(edit self, samples: [i32]) -> List<Int> {
+  @frames(samples).map(frame => frame.note)
+}
+
+test "each sample gets the nearest note, its code, and a trigger if it's new" {
+  var quantizer = even_steps(0)
+  expect quantizer.frames([10, 40, 260, -120]) == [
+    Frame { note: 0, code: 100, trigger: true },
+    Frame { note: 0, code: 100, trigger: false },
+    Frame { note: 3, code: 130, trigger: true },
+    Frame { note: -1, code: 90, trigger: true },
+  ]
+}
+
+test "a tie goes to the lower note" {
+  var quantizer = even_steps(0)
+  expect quantizer.notes([50, 51, -50, -49, 250, 251]) == [0, 1, -1, 0, 2, 3]
+}
+
+test "a note is held to the end of the dead band, and no further" {
+  var quantizer = even_steps(10)
+  expect quantizer.notes([0, 60, 61, 41, 40]) == [0, 0, 1, 1, 0]
+}
+
+test "a leap lands on the nearest note, even inside a dead band" {
+  var quantizer = even_steps(10)
+  expect quantizer.notes([0, 351, 50]) == [0, 4, 0]
+}
+
+test "a dead band may be wider than a step, and may be changed" {
+  var quantizer = even_steps(200)
+  expect quantizer.notes([0, 100, 250, 251, 51]) == [0, 0, 0, 3, 3]
+  quantizer.dead_band = 0
+  expect quantizer.notes([51]) == [1]
+}
+
+test "a voltage beyond the range gets the note at that end" {
+  var quantizer = even_steps(each(0, 1_000_000_000))
+  expect quantizer.notes([0, i32.max_value(), i32.min_value()]) == [0, 10, -10]
+}
+
+test "an empty block doesn't use up the first trigger" {
+  var quantizer = even_steps(10)
+  expect quantizer.frames([]).is_empty()
+  expect quantizer.frames([0])[0].trigger
+}
+
+test "it matches the plain version, however the stream is split" (seed: u64) {
+  (actual, expected) = compare.run_both(seed)
+  expect actual == expected
+}
+
+test "a wobble within the dead band fires at most one trigger" (seed: u64) {
+  var rng = random.new(seed)
+  setup = generate.setup(edit rng)
+  dead_band = generate.dead_band(edit rng, setup.scale)
+  var quantizer = Quantizer(Tuning(setup.scale, Calibration(setup.readings)), dead_band)
+
+  // Each wobble straddles a boundary, and starts with the note that the last one left.
+  for _ in 0..8 {
+    pitches = quantizer.tuning.pitches
+    index = rng.below(pitches.size)
+    boundary = (pitches[max(index - 1, 0)] + pitches[index]) / 2
+    low = boundary - rng.between(0, dead_band)
+    wobble = List.filled_by(70, _ => i32(generate.near_ends(edit rng, low, low + dead_band)))
+    expect quantizer.frames(wobble).count(frame => frame.trigger) <= 1
+  }
+}
