@@ -1,8 +1,8 @@
 import random
 
-import ./compare
-import ./generate
-import ./plain { Frame }
+import ./checks/compare
+import ./checks/generate
+import ./checks/plain { Frame }
 
 // The output runs from -1,000 to 1,000 microvolts, and has a code for every ten.
 fn small_tuning(degrees: [Int]) -> Tuning {

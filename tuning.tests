@@ -1,8 +1,8 @@
 import random
 
 import ./calibration { Reading }
-import ./generate
-import ./plain { PlainNote }
+import ./checks/generate
+import ./checks/plain { PlainNote }
 
 fn output(lowest: Int, highest: Int) -> Calibration {
   Calibration.new([

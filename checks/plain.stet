@@ -2,8 +2,8 @@
 // and users can't import it. It calls none of the package's code, and mustn't, or one mistake
 // would change both.
 
-import ./calibration { Reading }
-import ./scale { Scale }
+import ../calibration { Reading }
+import ../scale { Scale }
 
 pub data PlainNote { number: Int, pitch: Int, code: Int }
 

@@ -4,7 +4,7 @@ import random
 
 import ./generate
 import ./plain { Frame }
-import ./quantizer { Calibration, Quantizer, Tuning }
+import ../quantizer { Calibration, Quantizer, Tuning }
 
 // Gives the samples to a quantizer in blocks of these sizes.
 pub fn run_in_blocks(edit quantizer: Quantizer, samples: [i32], sizes: [Int]) -> List<Frame> {

@@ -2,9 +2,9 @@
 
 import random { Rng }
 
-import ./calibration { Reading }
-import ./scale { Scale }
-import ./voltage { max_microvolts }
+import ../calibration { Reading }
+import ../scale { Scale }
+import ../voltage { max_microvolts }
 
 // A scale and an output. At least one note is in range.
 pub data Setup { scale: Scale, readings: List<Reading> }
