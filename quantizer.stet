@@ -26,12 +26,27 @@ pub type Quantizer {
   pub readonly tuning: Tuning,
   // How far past a boundary the voltage may go before the note changes. Set it at any time.
   pub dead_band: DeadBand,
-  // The index in the tuning of the note that's sounding.
+  // The pitch of the last sample's note.
+  sounding: i32?,
+  // That pitch's index in the tuning, unless `retune` has taken it away.
   held: u32?,
 }
 
 pub fn Quantizer.new(take tuning: Tuning, dead_band: DeadBand) -> Quantizer {
-  Quantizer { tuning, dead_band, held: none }
+  Quantizer { tuning, dead_band, sounding: none, held: none }
+}
+
+// Changes the scale or the calibration from the next sample on. If the new tuning has the pitch
+// that's sounding, it's still held. Otherwise the next sample starts a new note.
+//
+// Returns the previous tuning, so that an audio callback needn't free it.
+pub fn Quantizer.retune(edit self, take tuning: Tuning) -> Tuning {
+  claim never allocates
+  claim never frees
+  claim terminates
+
+  if @sounding is some(pitch) { @held = tuning.find(pitch) }
+  replace(edit @tuning, tuning)
 }
 
 // Takes the stream's next samples, in microvolts. For each, it writes the note, the code for the
@@ -59,5 +74,6 @@ pub fn Quantizer.process(
     codes[at] = @tuning.codes[note]
     triggers[at] = @held != note
     @held = note
+    @sounding = @tuning.pitches[note]
   }
 }

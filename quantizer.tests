@@ -66,6 +66,30 @@ test "an empty block doesn't use up the first trigger" {
   expect quantizer.frames([0])[0].trigger
 }
 
+test "a note that leaves the scale is dropped at once, whatever the dead band" {
+  var quantizer = even_steps(500)
+  expect quantizer.notes([110]) == [1]
+  _ = quantizer.retune(small_tuning([0, 200]))
+  expect quantizer.frames([110]) == [Frame { note: 1, code: 120, trigger: true }]
+}
+
+test "a pitch that's in both scales is still held, under its new number" {
+  var quantizer = even_steps(10)
+  expect quantizer.notes([200]) == [2]
+  previous = quantizer.retune(small_tuning([0, 200]))
+  expect quantizer.frames([255]) == [Frame { note: 1, code: 120, trigger: false }]
+  expect previous.pitch(1) == 100
+}
+
+test "changing the scale and back between two samples fires no trigger" {
+  var quantizer = even_steps(10)
+  expect quantizer.notes([100]) == [1]
+  previous = quantizer.retune(small_tuning([0, 200]))
+  expect quantizer.frames([]).is_empty()
+  _ = quantizer.retune(previous)
+  expect quantizer.frames([155]) == [Frame { note: 1, code: 110, trigger: false }]
+}
+
 test "it matches the plain version, however the stream is split" (seed: u64) {
   (actual, expected) = compare.run_both(seed)
   expect actual == expected

@@ -52,3 +52,9 @@ pub fn Tuning.pitch(self, note: Note) -> i32? { @pitches.get(Int(note) - Int(@lo
 internal fn Tuning.nearest(self, microvolts: i32) -> u32 {
   u32(@boundaries.partition_point(boundary => boundary < microvolts))
 }
+
+// Returns the index of the note that has exactly this pitch.
+internal fn Tuning.find(self, pitch: i32) -> u32? {
+  index = @nearest(pitch)
+  if @pitches[index] == pitch { index } else { none }
+}

@@ -15,7 +15,7 @@ pub fn setup(edit rng: Rng) -> Setup {
   degree_count = rng.between(1, one_of(edit rng, [2, 13, 13, 70, 300]))
   degrees = List.filled_by(degree_count, _ => rng.below(period))
   root = near_ends(edit rng, -max_microvolts, max_microvolts)
-  scale = Scale.new(degrees, period, root) catch _ { panic("the degrees and period are valid") }
+  scale = Scale.new(degrees, period, root)
 
   // The range is built around a note, and may be narrower than a repeat.
   anchor = near_ends(edit rng, period - max_microvolts, max_microvolts)
@@ -24,6 +24,13 @@ pub fn setup(edit rng: Rng) -> Setup {
   lowest = max(pitch - rng.between(1, reach), -max_microvolts)
   highest = min(pitch + rng.between(0, reach), max_microvolts)
   Setup { scale, readings: readings(edit rng, lowest, highest) }
+}
+
+// Half of the time this only adds a degree, which keeps every pitch but renumbers the notes.
+pub fn next_setup(edit rng: Rng, last: Setup) -> Setup {
+  if rng.chance(0.5) { return setup(edit rng) }
+  degrees = last.scale.degrees + [rng.below(last.scale.period)]
+  Setup { ..last, scale: Scale.new(degrees, last.scale.period, last.scale.root) }
 }
 
 fn readings(edit rng: Rng, lowest: Int, highest: Int) -> List<Reading> {
