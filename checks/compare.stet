@@ -4,7 +4,7 @@ import random
 
 import ./generate
 import ./plain { Frame }
-import ../quantizer { Calibration, Quantizer, Tuning }
+import ../quantizer { Calibration, Microvolts, Quantizer, Tuning }
 
 // Gives the samples to a quantizer in blocks of these sizes.
 pub fn run_in_blocks(edit quantizer: Quantizer, samples: [i32], sizes: [Int]) -> List<Frame> {
@@ -34,7 +34,7 @@ pub fn run_both(seed: u64) -> (List<Frame>, List<Frame>) {
   var rng = random.new(seed), actual = List<Frame>(), expected = List<Frame>()
   var setup = generate.setup(edit rng)
   var quantizer = Quantizer(Tuning(setup.scale, Calibration(setup.readings)), 0)
-  var held: Int? = none
+  var held: Microvolts? = none
   for _ in 0..3 {
     notes = plain.notes_in_range(setup.scale, setup.readings)
     dead_band = generate.dead_band(edit rng, setup.scale)

@@ -27,7 +27,7 @@ pub fn setup(edit rng: Rng) -> Setup {
 }
 
 // Half of the time this only adds a degree, which keeps every pitch but renumbers the notes.
-pub fn next_setup(edit rng: Rng, last: Setup) -> Setup {
+pub fn next_setup(edit rng: Rng, take last: Setup) -> Setup {
   if rng.chance(0.5) { return setup(edit rng) }
   degrees = last.scale.degrees + [rng.below(last.scale.period)]
   Setup { ..last, scale: Scale.new(degrees, last.scale.period, last.scale.root) }

@@ -4,8 +4,9 @@
 
 import ../calibration { Reading }
 import ../scale { Scale }
+import ../voltage { Microvolts }
 
-pub data PlainNote { number: Int, pitch: Int, code: Int }
+pub data PlainNote { number: Int, pitch: Microvolts, code: Int }
 
 // Lists the scale's notes from the lowest reading to the highest.
 pub fn notes_in_range(scale: Scale, readings: [Reading]) -> List<PlainNote> {
@@ -42,19 +43,36 @@ fn corrected_code(readings: [Reading], pitch: Int) -> Int {
 }
 
 // Returns the pitch that's closest to a voltage, or the lower of two that are as close.
-pub fn nearest(pitches: [Int], voltage: Int) -> Int {
+pub fn nearest(pitches: [Microvolts], voltage: Int) -> Microvolts {
   require pitches.size > 0
 
+  claim pitches.has(result)
+  claim every other in pitches { is_on_its_side(voltage, result, other) }
+
   var best = pitches[0]
-  for pitch in pitches {
+  for at, pitch in pitches {
+    invariant pitches.has(best)
+    invariant every other in pitches[..at] { is_on_its_side(voltage, best, other) }
+
     if ((pitch - voltage).abs(), pitch) < ((best - voltage).abs(), best) { best = pitch }
   }
 
   best
 }
 
+// Says that a voltage is on `pitch`'s side of the point that's halfway to `other`.
+spec fn is_on_its_side(voltage: Int, pitch: Int, other: Int) -> Bool {
+  (other <= pitch or 2 * voltage <= pitch + other)
+    and (other >= pitch or 2 * voltage > pitch + other)
+}
+
 // A held pitch stays for as long as it's the nearest to some voltage within the dead band.
-pub fn next_pitch(pitches: [Int], dead_band: u32, held: Int?, sample: i32) -> Int {
+pub fn next_pitch(
+  pitches: [Microvolts],
+  dead_band: u32,
+  held: Microvolts?,
+  sample: i32,
+) -> Microvolts {
   require pitches.size > 0
 
   lowest = nearest(pitches, Int(sample) - Int(dead_band))
@@ -70,17 +88,34 @@ pub data Frame { note: Int, code: Int, trigger: Bool }
 pub fn quantize(
   notes: [PlainNote],
   dead_band: u32,
-  edit held: Int?,
+  edit held: Microvolts?,
   samples: [i32],
 ) -> List<Frame> {
   require notes.size > 0
 
+  // Samples that are all within the dead band of each other fire at most one trigger.
+  spec is_wobble = every a in samples {
+    every b in samples { a - b <= dead_band }
+  }
+
+  claim if is_wobble { result.count(frame => frame.trigger) <= 1 }
+
   pitches = notes.map(note => note.pitch)
   var frames = List<Frame>()
-  for sample in samples {
+  spec var last_change = 0
+  for at, sample in samples {
+    invariant if is_wobble { frames.count(frame => frame.trigger) <= 1 }
+    invariant if frames.count(frame => frame.trigger) > 0 {
+      0 <= last_change < at
+        and held is some(sounding)
+        and pitches.has(sounding)
+        and every other in pitches { is_on_its_side(samples[last_change], sounding, other) }
+    }
+
     pitch = next_pitch(pitches, dead_band, held, sample)
     note = notes[pitches.find(pitch) else panic("the pitch came from this list")]
     frames.push(Frame { note: note.number, code: note.code, trigger: held != pitch })
+    spec last_change = if held == pitch { last_change } else { at }
     held = pitch
   }
 
