@@ -1,0 +1,67 @@
+// Times `process` on several scales, signals and block sizes.
+
+import math { tau }
+import quantizer { Calibration, Quantizer, Reading, Scale, Tuning }
+import random
+
+const sample_rate = 48_000
+const rounds = 200
+const block_sizes = [1, 16, 32, 256]
+
+// One second of a sine wave from 1 V to 9 V, with 4 mV of noise.
+fn noisy_sine(hertz: F64) -> List<i32> {
+  var rng = random.new(1)
+  List.filled_by(sample_rate, time => {
+    volts = 5.0 + 4.0 * (tau * hertz * F64(time) / F64(sample_rate)).sin()
+    i32((volts * 1e6).to_int_clamped(0, 10_000_000) + rng.below(4000))
+  })
+}
+
+fn white_noise() -> List<i32> {
+  var rng = random.new(1)
+  List.filled_by(sample_rate, _ => i32(rng.below(10_000_000)))
+}
+
+// Returns the median of the rounds.
+fn nanoseconds_per_sample(edit voice: Quantizer, samples: [i32], block_size: Int) -> F64 {
+  var notes = List.filled(block_size, i32(0)), codes = List.filled(block_size, i32(0))
+  var triggers = List.filled(block_size, false), times = List<Duration>()
+  blocks = samples.size / block_size
+  for _ in 0..rounds {
+    start = Clock.monotonic()
+    for block in 0..blocks {
+      at = block * block_size
+      voice.process(samples[at..at + block_size], edit notes, edit codes, edit triggers)
+    }
+
+    times.push(Clock.monotonic() - start)
+  }
+
+  times.sorted()[rounds / 2].float_seconds() * 1e9 / F64(blocks * block_size)
+}
+
+fn main() {
+  output = Calibration([
+    Reading { code: 0, microvolts: -12_000 },
+    Reading { code: 65_535, microvolts: 10_040_000 },
+  ])
+
+  signals = [
+    ("0.2 Hz sine", noisy_sine(0.2)),
+    ("110 Hz sine", noisy_sine(110.0)),
+    ("white noise", white_noise()),
+  ]
+
+  Console.print("Nanoseconds per sample, in blocks of {block_sizes}")
+  for steps in [7, 12, 31, 53, 1200] {
+    var voice = Quantizer(Tuning(Scale.equal_steps(steps), output), dead_band: 5000)
+    for (name, samples) in signals {
+      var line = "{steps} notes, {name}".pad_start(24)
+      for size in block_sizes {
+        line.add(nanoseconds_per_sample(edit voice, samples, size).to_fixed(2).pad_start(8))
+      }
+
+      Console.print(line)
+    }
+  }
+}
