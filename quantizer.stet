@@ -3,8 +3,10 @@
 
 pub module
 
+import cpu/simd
+
 import ./calibration
-import ./chatter { Window }
+import ./chatter
 import ./scale
 import ./tuning
 import ./voltage
@@ -51,7 +53,7 @@ pub fn Quantizer.retune(edit self, take tuning: Tuning) -> Tuning {
 
 // Takes the stream's next samples, in microvolts. For each, it writes the note, the code for the
 // output and whether the note has just changed. The stream's first note counts as a change.
-pub fn Quantizer.process(
+pub simd fn Quantizer.process(
   edit self,
   samples: [i32],
   edit notes: [Note],
@@ -64,16 +66,46 @@ pub fn Quantizer.process(
   claim never frees
   claim terminates
 
-  for at, sample in samples {
-    note = match @held {
-      some(held) if Window.around(@tuning, held, @dead_band).has(sample) => held
-      else => @tuning.nearest(sample)
-    }
+  simd.enable_gathers()
+  first = samples.first() else return
+  var at: Size = 0, held = @held else @tuning.nearest(first)
 
-    notes[at] = @tuning.lowest_note + i32(note)
-    codes[at] = @tuning.codes[note]
-    triggers[at] = @held != note
-    @held = note
-    @sounding = @tuning.pitches[note]
+  // Each width takes what the one before it left over.
+  @process_blocks<32>(edit at, edit held, samples, edit notes, edit codes, edit triggers)
+  @process_blocks<8>(edit at, edit held, samples, edit notes, edit codes, edit triggers)
+  @process_blocks<1>(edit at, edit held, samples, edit notes, edit codes, edit triggers)
+
+  if @held is none { triggers[0] = true }
+  @held = held
+  @sounding = @tuning.pitches[held]
+}
+
+// Processes as many blocks of `lanes` samples as there are from `at` on.
+inline fn Quantizer.process_blocks<lanes>(
+  self,
+  edit at: Size,
+  edit held: u32,
+  samples: [i32],
+  edit notes: [Note],
+  edit codes: [Code],
+  edit triggers: [Bool],
+) {
+  require notes.size == samples.size, codes.size == samples.size, triggers.size == samples.size
+
+  while at + lanes <= samples.size {
+    var block = [i32(0); lanes]
+    for k in 0..lanes { block[k] = samples[at + k] }
+
+    nearest = @tuning.fold.nearest(block)
+    (chosen, changes) = chatter.suppress(@tuning, @dead_band, held, block, nearest)
+
+    var corrected = [i32(0); lanes]
+    for k in 0..lanes { corrected[k] = @tuning.codes[chosen[k]] }
+    for k in 0..lanes { notes[at + k] = @tuning.lowest_note +% i32.wrap(chosen[k]) }
+    for k in 0..lanes { codes[at + k] = corrected[k] }
+    for k in 0..lanes { triggers[at + k] = changes[k] }
+
+    held = chosen[lanes - 1]
+    at += lanes
   }
 }

@@ -1,6 +1,7 @@
 // A scale as one output plays it: each of its notes that's in range, with the corrected code.
 
 import ./calibration { Calibration, Code }
+import ./fold { Fold }
 import ./scale { Note, Scale }
 
 // The lists run from the lowest note up. Inside the package, a note goes by its index in them.
@@ -10,6 +11,7 @@ pub type Tuning {
   pub readonly codes: List<Code>,
   // The highest voltage that's nearest to each note. A tie goes to the lower note.
   internal readonly boundaries: List<i32>,
+  internal readonly fold: Fold,
 } where 1 <= pitches.size, codes.size == pitches.size, boundaries.size == pitches.size
 
 pub data NoNoteInRange {}
@@ -35,7 +37,9 @@ pub fn Tuning.new(scale: Scale, output: Calibration) -> Tuning fails NoNoteInRan
   count = Int(end) - Int(lowest_note)
   pitches = List.filled_by(count, index => i32(scale.pitch(i32(lowest_note + index))))
   codes = pitches.map(pitch => output.code(pitch) else panic("these notes are all in range"))
-  Tuning { lowest_note, pitches, codes, boundaries: boundaries_above(pitches) }
+  boundaries = boundaries_above(pitches)
+  fold = Fold(scale, pitches, boundaries)
+  Tuning { lowest_note, pitches, codes, boundaries, fold }
 }
 
 fn boundaries_above(pitches: [i32]) -> List<i32> {
