@@ -6,7 +6,8 @@ pub module
 import cpu/simd
 
 import ./calibration
-import ./chatter
+import ./chatter { Window }
+import ./rows
 import ./scale
 import ./tuning
 import ./voltage
@@ -22,6 +23,8 @@ pub type Reading = calibration.Reading
 pub type Scale = scale.Scale
 pub type ScaleError = scale.ScaleError
 pub type Tuning = tuning.Tuning
+
+const fewest_lanes = 8
 
 // Quantizes one stream for one output.
 pub type Quantizer {
@@ -53,7 +56,7 @@ pub fn Quantizer.retune(edit self, take tuning: Tuning) -> Tuning {
 
 // Takes the stream's next samples, in microvolts. For each, it writes the note, the code for the
 // output and whether the note has just changed. The stream's first note counts as a change.
-pub simd fn Quantizer.process(
+pub fn Quantizer.process(
   edit self,
   samples: [i32],
   edit notes: [Note],
@@ -66,18 +69,41 @@ pub simd fn Quantizer.process(
   claim never frees
   claim terminates
 
-  simd.enable_gathers()
   first = samples.first() else return
-  var at: Size = 0, held = @held else @tuning.nearest(first)
+  var held = @held else @tuning.nearest(first)
+  if samples.size >= fewest_lanes {
+    @process_vectors(edit held, samples, edit notes, edit codes, edit triggers)
+  }
 
-  // Each width takes what the one before it left over.
-  @process_blocks<32>(edit at, edit held, samples, edit notes, edit codes, edit triggers)
-  @process_blocks<8>(edit at, edit held, samples, edit notes, edit codes, edit triggers)
-  @process_blocks<1>(edit at, edit held, samples, edit notes, edit codes, edit triggers)
+  // These last few samples wouldn't fill a vector.
+  for at in samples.size.round_down(fewest_lanes)..samples.size {
+    triggers[at] = not Window.around(@tuning, held, @dead_band).has(samples[at])
+    if triggers[at] { held = @tuning.nearest(samples[at]) }
+    notes[at] = @tuning.lowest_note + i32(held)
+    codes[at] = @tuning.codes[held]
+  }
 
   if @held is none { triggers[0] = true }
   @held = held
   @sounding = @tuning.pitches[held]
+}
+
+// Processes the samples up to the last multiple of `fewest_lanes`.
+simd fn Quantizer.process_vectors(
+  self,
+  edit held: u32,
+  samples: [i32],
+  edit notes: [Note],
+  edit codes: [Code],
+  edit triggers: [Bool],
+) {
+  require notes.size == samples.size, codes.size == samples.size, triggers.size == samples.size
+
+  simd.enable_gathers()
+  var at: Size = 0
+  @process_blocks<32>(edit at, edit held, samples, edit notes, edit codes, edit triggers)
+  @process_blocks<16>(edit at, edit held, samples, edit notes, edit codes, edit triggers)
+  @process_blocks<fewest_lanes>(edit at, edit held, samples, edit notes, edit codes, edit triggers)
 }
 
 // Processes as many blocks of `lanes` samples as there are from `at` on.
@@ -93,19 +119,26 @@ inline fn Quantizer.process_blocks<lanes>(
   require notes.size == samples.size, codes.size == samples.size, triggers.size == samples.size
 
   while at + lanes <= samples.size {
-    var block = [i32(0); lanes]
-    for k in 0..lanes { block[k] = samples[at + k] }
+    block = rows.load<lanes>(samples, at)
 
-    nearest = @tuning.fold.nearest(block)
-    (chosen, changes) = chatter.suppress(@tuning, @dead_band, held, block, nearest)
+    // A pitch voltage spends most of its time on one note, and then neither pass is needed.
+    if Window.around(@tuning, held, @dead_band).has_all(block) {
+      (note, code) = (@tuning.lowest_note + i32(held), @tuning.codes[held])
+      for k in 0..lanes { notes[at + k] = note }
+      for k in 0..lanes { codes[at + k] = code }
+      for k in 0..lanes { triggers[at + k] = false }
+    } else {
+      chosen = chatter.suppress(@tuning, @dead_band, held, block, @tuning.fold.nearest(block))
+      corrected = rows.gather(@tuning.codes, chosen)
+      previous = rows.shift_in(held, chosen)
 
-    var corrected = [i32(0); lanes]
-    for k in 0..lanes { corrected[k] = @tuning.codes[chosen[k]] }
-    for k in 0..lanes { notes[at + k] = @tuning.lowest_note +% i32.wrap(chosen[k]) }
-    for k in 0..lanes { codes[at + k] = corrected[k] }
-    for k in 0..lanes { triggers[at + k] = changes[k] }
+      // This sum is a playable note's number, so it doesn't wrap.
+      for k in 0..lanes { notes[at + k] = @tuning.lowest_note +% i32.wrap(chosen[k]) }
+      for k in 0..lanes { codes[at + k] = corrected[k] }
+      for k in 0..lanes { triggers[at + k] = chosen[k] != previous[k] }
+      held = chosen[lanes - 1]
+    }
 
-    held = chosen[lanes - 1]
     at += lanes
   }
 }

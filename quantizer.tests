@@ -60,6 +60,22 @@ test "a voltage beyond the range gets the note at that end" {
   expect quantizer.notes([0, i32.max_value(), i32.min_value()]) == [0, 10, -10]
 }
 
+test "a hold may begin and end in any lane, at every width" {
+  // That's a block of 32, one of 16, one of 8 and three more samples.
+  size = 59
+  for start in 1..size {
+    for end in start + 1..=size {
+      // Both 155 and 245 are nearest to note 2, but 155 is inside note 1's dead band.
+      samples =
+        List.filled_by(size, at => i32(if at < start { 100 } else if at < end { 155 } else { 245 }))
+      var quantizer = even_steps(10)
+      frames = quantizer.frames(samples)
+      expect frames.map(frame => frame.note) == List.filled_by(size, at => 1 + Int(at >= end))
+      expect frames.map(frame => frame.trigger) == List.filled_by(size, at => at == 0 or at == end)
+    }
+  }
+}
+
 test "an empty block doesn't use up the first trigger" {
   var quantizer = even_steps(10)
   expect quantizer.frames([]).is_empty()

@@ -1,0 +1,27 @@
+// Helpers for rows, which are the small arrays that stand for vectors.
+
+// Reads a row from a slice.
+pub inline fn load<lanes>(items: [i32], at: Size) -> [i32; lanes] {
+  require at + lanes <= items.size
+
+  var row = [i32(0); lanes]
+  for k in 0..lanes { row[k] = items[at + k] }
+  row
+}
+
+// Looks up each index in a table.
+pub inline fn gather<lanes>(items: [i32], indexes: [u32; lanes]) -> [i32; lanes] {
+  var row = [i32(0); lanes]
+  for k in 0..lanes { row[k] = items[indexes[k]] }
+  row
+}
+
+// Moves each item up by one lane, and puts `first` in lane 0.
+pub inline fn shift_in<lanes>(first: u32, row: [u32; lanes]) -> [u32; lanes] {
+  var shifted = row
+  for k in 0..lanes {
+    shifted[k] = if k == 0 { first } else { row[k - 1] }
+  }
+
+  shifted
+}
