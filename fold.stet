@@ -2,6 +2,7 @@
 // nearest note by comparing it with that repeat's boundaries.
 
 import ./scale { Scale }
+import ./thresholds { Thresholds }
 
 // Repeats are counted from the lowest playable note, so nothing in them is negative.
 pub type Fold {
@@ -12,7 +13,7 @@ pub type Fold {
   reciprocal: u32,
   notes_per_repeat: u32,
   // The boundaries in the first repeat, measured from `lowest`.
-  thresholds: List<i32>,
+  thresholds: Thresholds,
 }
 
 // Takes the pitches of the scale's playable notes, and the boundary above each.
@@ -27,7 +28,7 @@ pub fn Fold.new(scale: Scale, pitches: [i32], boundaries: [i32]) -> Fold {
     period: u32(scale.period),
     reciprocal: u32.max_value() / u32(scale.period),
     notes_per_repeat: u32(scale.degrees.size),
-    thresholds: first_repeat.map(boundary => boundary - lowest),
+    thresholds: Thresholds.new(first_repeat.map(boundary => boundary - lowest), scale.period),
   }
 }
 
@@ -49,9 +50,7 @@ pub inline fn Fold.nearest<lanes>(self, samples: [i32; lanes]) -> [u32; lanes] {
     notes[k] = (if is_short { quotient +% 1 } else { quotient }) *% @notes_per_repeat
   }
 
-  for threshold in @thresholds {
-    for k in 0..lanes { notes[k] = notes[k] +% u32(phases[k] > threshold) }
-  }
-
+  steps = @thresholds.count_below(phases)
+  for k in 0..lanes { notes[k] = notes[k] +% steps[k] }
   notes
 }
