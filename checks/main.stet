@@ -1,0 +1,57 @@
+// Compares the package with the plain version in an optimized build. Ordinary tests run vector code
+// a lane at a time, so this is what tries the processor's own instructions.
+
+import random
+
+import ../quantizer { Calibration, Microvolts, Quantizer, Reading, Scale, Tuning }
+import ./compare
+import ./plain
+
+data Mismatch { case_name: Text }
+
+// Sweeps through every microvolt of a 20 V range and back, in one block each way.
+fn check_sweep() {
+  scale = Scale.from_ratios([1.0, 5.0 / 3.0, 7.0 / 3.0], 3.0, root: 250_000)
+  readings = [
+    Reading { code: 65_000, microvolts: -10_020_000 },
+    Reading { code: 32_768, microvolts: 31_000 },
+    Reading { code: 500, microvolts: 9_980_000 },
+  ]
+
+  notes = plain.notes_in_range(scale, readings)
+  var quantizer = Quantizer(Tuning(scale, Calibration(readings)), 5000)
+  var held: Microvolts? = none
+  var samples = List.filled_by(20_200_000, at => i32(at - 10_100_000))
+  for _ in 0..2 {
+    actual = compare.run_in_blocks(edit quantizer, samples, [samples.size])
+    if actual != plain.quantize(notes, 5000, edit held, samples) {
+      fail Mismatch { case_name: "sweep" }
+    }
+
+    samples.reverse()
+  }
+}
+
+// The finest scale there can be has a note for each microvolt, which makes 20 million here. That's
+// too many for the plain version, but each sample is its own note and code.
+fn check_finest_scale() {
+  ends = [-10_000_000, 10_000_000]
+  output = Calibration(ends.map(end => Reading { code: i32(end), microvolts: end }))
+  var quantizer = Quantizer(Tuning(Scale.equal_steps(1_000_000), output), 0), rng = random.new(1)
+  samples = List.filled_by(1_000_000, _ => i32(rng.between(ends[0], ends[1])))
+  for at, frame in compare.run_in_blocks(edit quantizer, samples, [samples.size]) {
+    if frame.note != samples[at] or frame.code != samples[at] {
+      fail Mismatch { case_name: "finest scale" }
+    }
+  }
+}
+
+fn main() {
+  for seed in 0..30_000 {
+    (actual, expected) = compare.run_both(u64(seed))
+    if actual != expected { fail Mismatch { case_name: "seed {seed}" } }
+  }
+
+  check_sweep()
+  check_finest_scale()
+}
