@@ -14,3 +14,12 @@ SPEC.md is silent on these, so each has been decided as it says here.
 4. A trigger fires when the pitch changes, and at no other time.
 5. A note's code is the one that comes closest to its pitch, going by my readings, and is never beyond the codes that I measured.
 6. No sample can crash or stall my audio callback, and processing never uses the heap.
+
+## Other rules
+- A voltage exactly halfway between two notes goes to the lower note. A pitch exactly halfway between two codes gets the higher code.
+- A stream's first sample fires a trigger.
+- Two notes may share a code if the scale is finer than the converter. Moving between them still fires a trigger.
+- After `retune`, a pitch that's still held may get a new number or code, with no trigger.
+- Degrees may come in any order and from any repeat, and those that name the same note count once. The root is only a note if a degree names it.
+- Cents and ratios are rounded to the nearest microvolt, and so is the period. A scale that doesn't repeat at the octave can therefore drift by half a microvolt in each repeat.
+- Readings may come in any order, and may be repeated exactly. They're refused unless the voltage always rises with the code, or always falls.

@@ -1,2 +1,78 @@
 # quantizer
-Snaps streams of pitch voltages to any musical scale, and corrects them for each output's measured errors.
+Snaps streams of pitch voltages to any musical scale, and corrects them for each output's measured errors. For each sample you get a note, the code for your converter, and a trigger if the note has just changed.
+
+Add it to your project with `stet add PATH_TO_THIS_FOLDER synth/quantizer`.
+
+```stet
+import synth/quantizer { Calibration, Quantizer, Reading, Scale, Tuning }
+
+fn main() {
+  major = Scale.from_cents([0.0, 200.0, 400.0, 500.0, 700.0, 900.0, 1100.0])
+  output = Calibration([
+    Reading { code: 0, microvolts: -12_000 },
+    Reading { code: 2048, microvolts: 2_507_000 },
+    Reading { code: 4095, microvolts: 4_991_000 },
+  ])
+
+  var voice = Quantizer(Tuning(major, output), dead_band: 5000)
+
+  // Do this for each block, of any size.
+  samples: [i32; 4] = [82_000, 85_000, 90_000, 590_000]
+  var notes = [i32(0); 4], codes = [i32(0); 4], triggers = [false; 4]
+  voice.process(samples, edit notes, edit codes, edit triggers)
+
+  Console.print("{notes}")  // [0, 0, 1, 4]
+  Console.print("{codes}")  // [10, 10, 145, 484]
+  Console.print("{triggers}")  // [true, false, true, true]
+}
+```
+
+demo/main.stet plays a noisy voltage and changes scale as it goes. To try it: `stet build demo/main.stet -o tmp/demo && tmp/demo`.
+
+## Calls
+Voltages are whole microvolts, at one volt to the octave. A sample may be any i32, and settings go up to 1,000 V.
+
+| Call | What it does |
+|-|-|
+| `Scale.from_cents(degrees, period, root)` | Makes a scale. The period is an octave and the root is 0 V unless you give them. |
+| `Scale.from_ratios(…)`, `Scale(…)` | The same, from frequency ratios or from microvolts. |
+| `Scale.equal_steps(13, period: 3.0)` | Divides a frequency ratio equally. This one is Bohlen-Pierce. |
+| `scale.pitch(note)`, `scale.degree(note)` | Give a note's voltage and its place in the repeat. Note 0 is the first at or above the root. |
+| `Calibration(readings)` | Joins two or more readings of one output by straight lines. The output may invert. |
+| `Tuning(scale, output)` | Works out each note in range and its code. It takes 12 bytes a note, and up to about 44 a degree. |
+| `Quantizer(tuning, dead_band)` | Holds one stream's state. Make one for each output. |
+| `voice.process(samples, edit notes, edit codes, edit triggers)` | Quantizes the next samples. The four slices have to be the same size. |
+| `voice.retune(tuning)` | Changes the scale or the calibration, and returns the previous tuning. |
+
+`process` and `retune` are for the audio callback. Make scales, calibrations and tunings outside it. Those fail with `ScaleError`, `CalibrationError` and `NoNoteInRange`.
+
+- **The output's range is the span of its readings,** so measure its lowest and highest usable codes. A voltage beyond the range gets the note at that end.
+- **A note is held until the voltage is more than the dead band past the halfway point** to the next note, and then the nearest note is played. Set it to your input's peak-to-peak noise, and well under half the scale's smallest step. You can assign to `voice.dead_band` at any time.
+
+## Speed
+The first pass (fold.stet) folds up to 32 samples into one repeat and compares them with its boundaries. The second (chatter.stet) finds and holds the crossings that are inside the dead band. The corrected codes are then gathered from the tuning's table. A block that stays on one note skips both passes.
+
+These are rough nanoseconds per sample from bench/main.stet, on one core of a Xeon with AVX2. Blocks in multiples of 8 are fastest.
+
+| Notes per octave | Signal | Blocks of 1 | 32 | 256 |
+|-|-|-|-|-|
+| 12 | A slow sweep | 4 | 0.5 | 0.3 |
+| 12 | A 110 Hz sine | 7 | 2.4 | 2.2 |
+| 12 | White noise | 9 | 1.7 | 1.6 |
+| 1,200 | White noise | 20 | 2.2 | 2.0 |
+
+## What's proved, and what's tested
+Proved of the package:
+- Every note in a tuning is a note of its scale, is in the output's range, and has the code that the calibration gives for it. That no note is left out is only tested.
+- A calibration gives a code for exactly the voltages in its range, and never one beyond the codes in its readings. Between two readings, the code is within half a code of the straight line. Choosing the right two is only tested.
+- `process` and `retune` always end, and neither allocate nor free memory.
+
+Proved of the plain integer version (checks/plain.stet and proved.stet), given its list of allowed notes:
+- It only chooses from that list, whatever was held before, and a new note is always the closest one.
+- It never holds a note beyond the dead band.
+- Samples that are all within the dead band of each other fire at most one trigger.
+
+Only tested:
+- `process` gives exactly the plain version's notes, codes and triggers, however the stream is split and across changes of scale. test/optimized.sh checks the optimized build on 30,000 generated streams, and at every microvolt of a 20 V sweep.
+- Building scales from degrees, cents and ratios, and refusing bad scales and readings.
+- No sample makes `process` panic. Its table lookups and the sizes of its slices are checked at run time.
