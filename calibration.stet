@@ -40,6 +40,7 @@ pub fn Calibration.new(readings: [Reading]) -> Calibration fails CalibrationErro
     }
   }
 
+  // allow(slow-guard): It runs once for each calibration, and costs less than the sort.
   Calibration { readings: sorted }
 }
 

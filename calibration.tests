@@ -48,3 +48,14 @@ test "the widest codes and voltages don't overflow" {
   expect output.code(0) == 0
   expect output.code(max_microvolts) == high
 }
+
+test "a refusal says which readings to measure again" {
+  message = {
+    _ = measured([(0, 0), (4000, 5_000_000), (4095, 5_000_000)])
+    "accepted"
+  } catch error {
+    "{error}"
+  }
+
+  expect message == "the output stalls or turns back between codes 4000 and 4095"
+}
