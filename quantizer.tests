@@ -106,6 +106,130 @@ test "changing the scale and back between two samples fires no trigger" {
   expect quantizer.frames([155]) == [Frame { note: 1, code: 110, trigger: false }]
 }
 
+fn ten_volt_tuning(scale: Scale) -> Tuning {
+  readings = [
+    Reading { code: 0, microvolts: -12_000 },
+    Reading { code: 65_535, microvolts: 10_040_000 },
+  ]
+  Tuning(scale, Calibration(readings))
+}
+
+const major_semitones = [0, 2, 4, 5, 7, 9, 11]
+const key_of_c = 0
+const key_of_g = 7
+
+// Rounds to the nearest microvolt.
+fn semitone_pitch(semitone: Int) -> Int { (semitone * 1_000_000 + 6) / 12 }
+
+fn major(key: Int) -> Tuning {
+  cents = major_semitones.map(semitone => 100.0 * F64(semitone))
+  ten_volt_tuning(Scale.from_cents(cents, root: semitone_pitch(key)))
+}
+
+fn octaves_at(root: Microvolts) -> Tuning { ten_volt_tuning(Scale([0], 1_000_000, root)) }
+
+test "a steady D isn't retriggered by changing from C major to G major, or back" {
+  var quantizer = Quantizer(major(key_of_c), 5000)
+  expect quantizer.frames([1_166_667]) == [Frame { note: 8, code: 7684, trigger: true }]
+  _ = quantizer.retune(major(key_of_g))
+  expect quantizer.frames([1_166_667]) == [Frame { note: 4, code: 7684, trigger: false }]
+  _ = quantizer.retune(major(key_of_c))
+  expect quantizer.frames([1_166_667]) == [Frame { note: 8, code: 7684, trigger: false }]
+}
+
+test "a shared note is held to the end of its dead band in the new key" {
+  var quantizer = Quantizer(major(key_of_c), 5000)
+  expect quantizer.notes([1_166_667, 1_253_000]) == [8, 8]
+  _ = quantizer.retune(major(key_of_g))
+  expect quantizer.frames([1_253_000, 1_254_999, 1_255_000]) == [
+    Frame { note: 4, code: 7684, trigger: false },
+    Frame { note: 4, code: 7684, trigger: false },
+    Frame { note: 5, code: 8771, trigger: true },
+  ]
+}
+
+test "a note that the new key lacks gives way to a new one" {
+  var quantizer = Quantizer(major(key_of_c), 5000)
+  expect quantizer.frames([1_416_667]) == [Frame { note: 10, code: 9314, trigger: true }]
+  _ = quantizer.retune(major(key_of_g))
+  expect quantizer.frames([1_416_667]) == [Frame { note: 6, code: 9858, trigger: true }]
+}
+
+test "no change between two major keys retriggers a note that they share" {
+  var changes = 0
+  for first in 0..12 {
+    for second in 0..12 {
+      for semitone in 12..24 {
+        is_shared = [first, second].all(key => major_semitones.has((semitone - key) % 12))
+        if first == second or not is_shared { continue }
+
+        samples = [i32(semitone_pitch(semitone))]
+        var quantizer = Quantizer(major(first), 5000)
+        expect quantizer.frames(samples)[0].trigger
+        _ = quantizer.retune(major(second))
+        expect not quantizer.frames(samples)[0].trigger
+        changes += 1
+      }
+    }
+  }
+
+  expect changes == 504
+}
+
+test "a note that moves by 2 microvolts is the same note, and by 3 is a new one" {
+  (root, trigger) = each((2, false), (-2, false), (3, true), (-3, true))
+  var quantizer = Quantizer(octaves_at(0), 5000)
+  expect quantizer.notes([1_000_000]) == [1]
+  _ = quantizer.retune(octaves_at(root))
+  expect quantizer.frames([1_000_000]) == [Frame { note: 1, code: 6598, trigger }]
+}
+
+test "a tuning that plays no sample doesn't move the note" {
+  var quantizer = Quantizer(octaves_at(0), 5000)
+  expect quantizer.notes([1_000_000]) == [1]
+  _ = quantizer.retune(octaves_at(2))
+  if each(false, true) { expect quantizer.frames([]).is_empty() }
+  _ = quantizer.retune(octaves_at(4))
+  expect quantizer.frames([1_000_000]) == [Frame { note: 1, code: 6598, trigger: true }]
+}
+
+test "each change is measured from the pitch that was last played" {
+  var quantizer = Quantizer(octaves_at(0), 5000)
+  expect quantizer.notes([1_000_000]) == [1]
+  for root in [2, 4] {
+    _ = quantizer.retune(octaves_at(root))
+    expect quantizer.frames([1_000_000]) == [Frame { note: 1, code: 6598, trigger: false }]
+  }
+}
+
+test "a note that moves a microvolt out of range isn't held" {
+  output = Calibration([
+    Reading { code: 0, microvolts: 0 },
+    Reading { code: 10_000, microvolts: 10_000_000 },
+  ])
+
+  var quantizer = Quantizer(Tuning(Scale([0]), output), 5000)
+  expect quantizer.frames([0]) == [Frame { note: 0, code: 0, trigger: true }]
+  _ = quantizer.retune(Tuning(Scale([0], root: -1), output))
+  expect quantizer.frames([0]) == [Frame { note: 1, code: 1000, trigger: true }]
+}
+
+test "of two notes within 2 microvolts, the nearer is held, or else the lower" {
+  (degrees, note) = each(([98, 101], 1), ([99, 102], 0), ([99, 101], 0), ([99, 100], 1))
+  var quantizer = even_steps(10)
+  expect quantizer.notes([105]) == [1]
+  _ = quantizer.retune(small_tuning(degrees))
+  expect quantizer.frames([105]) == [Frame { note, code: 110, trigger: false }]
+}
+
+test "moving to a note a microvolt away triggers, even just after a change" {
+  var quantizer = even_steps(0)
+  expect quantizer.notes([100]) == [1]
+  _ = quantizer.retune(small_tuning([101, 102]))
+  expect quantizer.frames([102, 101])
+    == [Frame { note: 1, code: 110, trigger: true }, Frame { note: 0, code: 110, trigger: true }]
+}
+
 test "it matches the plain version, however the stream is split" (seed: u64) {
   (actual, expected) = compare.run_both(seed)
   expect actual == expected
