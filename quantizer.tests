@@ -1,4 +1,4 @@
-import random
+import random { Rng }
 
 import ./checks/compare
 import ./checks/generate
@@ -228,6 +228,46 @@ test "moving to a note a microvolt away triggers, even just after a change" {
   _ = quantizer.retune(small_tuning([101, 102]))
   expect quantizer.frames([102, 101])
     == [Frame { note: 1, code: 110, trigger: true }, Frame { note: 0, code: 110, trigger: true }]
+}
+
+// Draws a key that has a given step of an equal temperament, and returns that step's note in it.
+// The note is found by counting steps, so it doesn't depend on how any pitch is rounded.
+fn key_with(edit rng: Rng, step: Int, steps: Int, period: F64) -> (Scale, Note) {
+  root = rng.below(steps)
+  degree = (step - root).floor_mod(steps)
+  var degrees = List.filled_by(rng.below(24), _ => rng.below(steps)) + [degree]
+  degrees.sort()
+  degrees.dedup()
+
+  step_cents = period / F64(steps)
+  root_pitch = (F64(root) * step_cents * 1e6 / 1200.0).round().to_int() else panic("it's finite")
+  scale = Scale.from_cents(degrees.map(other => F64(other) * step_cents), period, root_pitch)
+  repeat = (step - root).floor_div(steps)
+  (scale, i32(repeat * degrees.size + degrees.count(other => other < degree)))
+}
+
+test "in any temperament, a note is held through every key that has it" (seed: u64) {
+  var rng = random.new(seed)
+  period = if rng.chance(0.5) { 1200.0 } else { 700.0 + 1300.0 * rng.float() }
+  steps = rng.between(1, if rng.chance(0.5) { 53 } else { 1200 })
+
+  // This step's neighbors are in range too, whatever the key.
+  step = rng.between(steps, 4 * steps)
+  (first_key, first_note) = key_with(edit rng, step, steps, period)
+  dead_band = generate.dead_band(edit rng, first_key)
+  var quantizer = Quantizer(ten_volt_tuning(first_key), dead_band)
+  expect quantizer.notes([i32(first_key.pitch(first_note))]) == [first_note]
+
+  for _ in 0..8 {
+    (key, note) = key_with(edit rng, step, steps, period)
+    _ = quantizer.retune(ten_volt_tuning(key))
+
+    low = (key.pitch(note - 1) + key.pitch(note)) / 2 + 1 - dead_band
+    high = (key.pitch(note) + key.pitch(note + 1)) / 2 + dead_band
+    samples = List.filled_by(rng.below(70), _ => i32(generate.near_ends(edit rng, low, high)))
+    code = quantizer.tuning.codes[note - quantizer.tuning.lowest_note]
+    for frame in quantizer.frames(samples) { expect frame == Frame { note, code, trigger: false } }
+  }
 }
 
 test "it matches the plain version, however the stream is split" (seed: u64) {

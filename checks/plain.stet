@@ -84,6 +84,34 @@ pub fn next_pitch(
 // What comes out for one sample.
 pub data Frame { note: Int, code: Int, trigger: Bool }
 
+// Says that `pitch` is the same note as the one that was last played, and that no sample is more
+// than the dead band past its boundaries.
+spec fn stays_on(
+  pitch: Int,
+  pitches: [Microvolts],
+  dead_band: Int,
+  played: Microvolts?,
+  samples: [i32],
+) -> Bool {
+  last = played else return false
+  is_same_note = (pitch - last).abs() <= 2
+    and every other in pitches { is_on_its_side(last, pitch, other) }
+
+  is_same_note and every sample in samples {
+    every other in pitches {
+      is_on_its_side(sample - dead_band, pitch, other)
+        or is_on_its_side(sample + dead_band, pitch, other)
+    }
+  }
+}
+
+// Says that each frame has the note and code for `pitch`, and no trigger.
+spec fn sustains(frames: [Frame], notes: [PlainNote], pitch: Microvolts) -> Bool {
+  every frame in frames {
+    not frame.trigger and notes.has(PlainNote { number: frame.note, pitch, code: frame.code })
+  }
+}
+
 // `held` is the pitch that's sounding.
 pub fn quantize(
   notes: [PlainNote],
@@ -99,6 +127,15 @@ pub fn quantize(
   }
 
   claim if is_wobble { result.count(frame => frame.trigger) <= 1 }
+
+  // A note that the last tuning had too is neither retriggered nor dropped, while the samples stay
+  // within its boundaries and dead band.
+  spec allowed = notes.map(note => note.pitch)
+
+  claim result.size == samples.size
+  claim every kept in allowed {
+    if stays_on(kept, allowed, dead_band, old held, samples) { sustains(result, notes, kept) }
+  }
 
   pitches = notes.map(note => note.pitch)
   var frames = List<Frame>()
