@@ -33,7 +33,7 @@ pub type Quantizer {
   pub dead_band: DeadBand,
   // The pitch of the last sample's note.
   sounding: i32?,
-  // That pitch's index in the tuning, unless `retune` has taken it away.
+  // That note's index in the tuning, unless `retune` has taken it away.
   held: u32?,
 }
 
@@ -41,8 +41,9 @@ pub fn Quantizer.new(take tuning: Tuning, dead_band: DeadBand) -> Quantizer {
   Quantizer { tuning, dead_band, sounding: none, held: none }
 }
 
-// Changes the scale or the calibration from the next sample on. If the new tuning has the pitch
-// that's sounding, it's still held. Otherwise the next sample starts a new note.
+// Changes the scale or the calibration from the next sample on. If the new tuning's nearest note to
+// the pitch last played is at most 2 microvolts from it, it's the same note, and is still held.
+// Otherwise the next sample starts a new note.
 //
 // Returns the previous tuning, so that an audio callback needn't free it.
 pub fn Quantizer.retune(edit self, take tuning: Tuning) -> Tuning {

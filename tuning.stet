@@ -4,6 +4,9 @@ import ./calibration { Calibration, Code }
 import ./fold { Fold }
 import ./scale { Note, Scale }
 
+// A root, a degree and a period are each rounded, so two keys can put one note this far apart.
+const same_note_microvolts = 2
+
 // The lists run from the lowest note up. Inside the package, a note goes by its index in them.
 pub type Tuning {
   pub readonly lowest_note: Note,
@@ -57,8 +60,8 @@ internal fn Tuning.nearest(self, microvolts: i32) -> u32 {
   u32(@boundaries.partition_point(boundary => boundary < microvolts))
 }
 
-// Returns the index of the note that has exactly this pitch.
+// Returns the index of the note that's the same as the one that another tuning has at this pitch.
 internal fn Tuning.find(self, pitch: i32) -> u32? {
   index = @nearest(pitch)
-  if @pitches[index] == pitch { index } else { none }
+  if (Int(@pitches[index]) - Int(pitch)).abs() <= same_note_microvolts { index } else { none }
 }

@@ -66,6 +66,14 @@ spec fn is_on_its_side(voltage: Int, pitch: Int, other: Int) -> Bool {
     and (other >= pitch or 2 * voltage > pitch + other)
 }
 
+// Returns the allowed pitch that's the same note as one that was played, perhaps in another tuning.
+fn same_note(pitches: [Microvolts], played: Microvolts) -> Microvolts? {
+  require pitches.size > 0
+
+  closest = nearest(pitches, played)
+  if (closest - played).abs() <= 2 { closest } else { none }
+}
+
 // A held pitch stays for as long as it's the nearest to some voltage within the dead band.
 pub fn next_pitch(
   pitches: [Microvolts],
@@ -138,6 +146,8 @@ pub fn quantize(
   }
 
   pitches = notes.map(note => note.pitch)
+  if held is some(played) and not samples.is_empty() { held = same_note(pitches, played) }
+
   var frames = List<Frame>()
   spec var last_change = 0
   for at, sample in samples {
@@ -147,6 +157,12 @@ pub fn quantize(
         and held is some(sounding)
         and pitches.has(sounding)
         and every other in pitches { is_on_its_side(samples[last_change], sounding, other) }
+    }
+
+    invariant every kept in allowed {
+      if stays_on(kept, allowed, dead_band, old held, samples) {
+        sustains(frames, notes, kept) and (samples.is_empty() or held == kept)
+      }
     }
 
     pitch = next_pitch(pitches, dead_band, held, sample)
