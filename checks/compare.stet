@@ -28,25 +28,31 @@ pub fn run_in_blocks(edit quantizer: Quantizer, samples: [i32], sizes: [Int]) ->
   List.filled_by(samples.size, i => Frame { note: notes[i], code: codes[i], trigger: triggers[i] })
 }
 
-// Plays a generated stream, whose scale, output and dead band change along the way. Returns the
-// package's frames and then the plain version's.
+// Plays a generated stream, whose scale, output and dead band change along the way. Some tunings
+// only get an empty block. Returns the package's frames and then the plain version's.
 pub fn run_both(seed: u64) -> (List<Frame>, List<Frame>) {
   var rng = random.new(seed), actual = List<Frame>(), expected = List<Frame>()
   var setup = generate.setup(edit rng)
   var quantizer = Quantizer(Tuning(setup.scale, Calibration(setup.readings)), 0)
   var held: Microvolts? = none
-  for _ in 0..3 {
+  for _ in 0..6 {
     notes = plain.notes_in_range(setup.scale, setup.readings)
     dead_band = generate.dead_band(edit rng, setup.scale)
     var samples = generate.stream(edit rng, notes.map(note => note.pitch), dead_band)
     if held is some(pitch) and rng.chance(0.5) { samples.insert(0, i32(pitch)) }
+    if rng.chance(0.2) { samples.clear() }
 
     quantizer.dead_band = dead_band
-    sizes = generate.block_sizes(edit rng, samples.size)
+    sizes = generate.block_sizes(edit rng, samples.size) + [0]
     actual.append(run_in_blocks(edit quantizer, samples, sizes))
     expected.append(plain.quantize(notes, u32(dead_band), edit held, samples))
 
-    setup = generate.next_setup(edit rng, setup)
+    setup = if rng.chance(0.5) {
+      generate.nudged(edit rng, setup)
+    } else {
+      generate.next_setup(edit rng, setup)
+    }
+
     _ = quantizer.retune(Tuning(setup.scale, Calibration(setup.readings)))
   }
 

@@ -2,9 +2,10 @@
 
 import random { Rng }
 
+import ./plain
 import ../calibration { Reading }
 import ../scale { Scale }
-import ../voltage { max_microvolts }
+import ../voltage { Microvolts, max_microvolts }
 
 // A scale and an output. At least one note is in range.
 pub data Setup { scale: Scale, readings: List<Reading> }
@@ -31,6 +32,15 @@ pub fn next_setup(edit rng: Rng, take last: Setup) -> Setup {
   if rng.chance(0.5) { return setup(edit rng) }
   degrees = last.scale.degrees + [rng.below(last.scale.period)]
   Setup { ..last, scale: Scale.new(degrees, last.scale.period, last.scale.root) }
+}
+
+// Moves every note by a few microvolts, unless that would leave none in range. In a fine scale,
+// this puts several notes near each old one.
+pub fn nudged(edit rng: Rng, last: Setup) -> Setup {
+  root = Microvolts.of(last.scale.root + rng.between(-3, 3)) else return last
+  scale = Scale.new(last.scale.degrees, last.scale.period, root)
+  if plain.notes_in_range(scale, last.readings).is_empty() { return last }
+  Setup { ..last, scale }
 }
 
 fn readings(edit rng: Rng, lowest: Int, highest: Int) -> List<Reading> {
