@@ -42,12 +42,30 @@ Voltages are whole microvolts, at one volt to the octave. A sample may be any i3
 | `Tuning(scale, output)` | Works out each note in range and its code. It takes 12 bytes a note, and up to about 44 a degree. |
 | `Quantizer(tuning, dead_band)` | Holds one stream's state. Make one for each output. |
 | `voice.process(samples, edit notes, edit codes, edit triggers)` | Quantizes the next samples. The four slices have to be the same size. |
-| `voice.retune(tuning)` | Changes the scale or the calibration, and returns the previous tuning. |
+| `voice.retune(tuning)` | Changes the key, the scale or the calibration, and returns the previous tuning. |
 
 `process` and `retune` are for the audio callback. Make scales, calibrations and tunings outside it. Those fail with `ScaleError`, `CalibrationError` and `NoNoteInRange`.
 
 - **The output's range is the span of its readings,** so measure its lowest and highest usable codes. A voltage beyond the range gets the note at that end.
 - **A note is held until the voltage is more than the dead band past the halfway point** to the next note, and then the nearest note is played. Set it to your input's peak-to-peak noise, and well under half the scale's smallest step. You can assign to `voice.dead_band` at any time.
+
+## Changing key
+Give the same degrees another root, and pass the new tuning to `retune`. To go on from the example above:
+
+```stet
+cents = [0.0, 200.0, 400.0, 500.0, 700.0, 900.0, 1100.0]
+g_major = Tuning(Scale.from_cents(cents, root: 583_333), output)  // G is 7/12 of a volt above C.
+
+// Do this between two blocks. Keep the old tuning to change back, or free it outside the callback.
+c_major = voice.retune(g_major)
+```
+
+Rounding can give one note slightly different pitches in two keys. So `retune` finds the new tuning's playable note that's nearest to the pitch last played, or the lower of two that are as near.
+- **If it's at most 2 microvolts away, it's the same note.** It's held with its new number, pitch, code and boundaries, and fires no trigger. A sample beyond its dead band still moves on, and triggers.
+- If it's 3 microvolts or more away, the next sample starts a new note, and triggers.
+- When several changes come between two samples, only the last tuning counts. An empty block plays nothing.
+
+If your scale doesn't repeat at the octave, keep its keys' roots within one period of each other. The period's rounding adds up with each repeat between them, and can pass the limit.
 
 ## Speed
 The first pass (fold.stet) folds up to 32 samples into one repeat and compares them with its boundaries. The second (chatter.stet) finds and holds the crossings that are inside the dead band. The corrected codes are then gathered from the tuning's table. A block that stays on one note skips both passes.
@@ -71,8 +89,10 @@ Proved of the plain integer version (checks/plain.stet and proved.stet), given i
 - It only chooses from that list, whatever was held before, and a new note is always the closest one.
 - It never holds a note beyond the dead band.
 - Samples that are all within the dead band of each other fire at most one trigger.
+- If the nearest note to the pitch last played is within 2 microvolts of it, and a block's samples all stay within that note's boundaries and dead band, they all play that note with no trigger.
 
 Only tested:
 - `process` gives exactly the plain version's notes, codes and triggers, however the stream is split and across changes of scale. test/optimized.sh checks the optimized build on 30,000 generated streams, and at every microvolt of a 20 V sweep.
+- Keys whose roots are within a period of each other put a shared note within 2 microvolts, and a note that's further away triggers. The tests try every pair of major keys, and generated keys of other equal temperaments.
 - Building scales from degrees, cents and ratios, and refusing bad scales and readings.
 - No sample makes `process` panic. Its table lookups and the sizes of its slices are checked at run time.
