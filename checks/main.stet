@@ -3,6 +3,7 @@
 
 import random
 
+import ../bench/patch { Signal, Temperament }
 import ../quantizer { Calibration, Microvolts, Quantizer, Reading, Scale, Tuning }
 import ./compare
 import ./plain
@@ -46,10 +47,33 @@ fn check_finest_scale() {
   }
 }
 
+// Plays a second of one of the benchmark's signals, in a new key at each block size.
+fn check_patch(signal: Signal, temperament: Temperament) {
+  var rng = random.new(1), held: Microvolts? = none
+  readings = patch.readings(edit rng)
+  output = Calibration(readings)
+  input = signal.record(temperament.in_key(0), 1, edit rng)
+  var quantizer = Quantizer(Tuning(temperament.in_key(0), output), patch.dead_band)
+  for key, size in [16, 32, 64, 256] {
+    scale = temperament.in_key(key)
+    _ = quantizer.retune(Tuning(scale, output))
+    samples = input[key * 11_776..(key + 1) * 11_776]
+    actual = compare.run_in_blocks(edit quantizer, samples, List.filled(samples.size / size, size))
+    notes = plain.notes_in_range(scale, readings)
+    if actual != plain.quantize(notes, patch.dead_band, edit held, samples) {
+      fail Mismatch { case_name: "{signal} in {temperament}" }
+    }
+  }
+}
+
 fn main() {
   for seed in 0..30_000 {
     (actual, expected) = compare.run_both(u64(seed))
     if actual != expected { fail Mismatch { case_name: "seed {seed}" } }
+  }
+
+  for signal in patch.signals {
+    for temperament in Temperament.all { check_patch(signal, temperament) }
   }
 
   check_sweep()
