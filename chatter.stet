@@ -9,7 +9,7 @@ import ./voltage { max_microvolts }
 pub type DeadBand = Int where 0 <= it <= max_microvolts
 
 // The samples that keep a note held. Both ends are included.
-pub type Window { low: i32, high: i32 }
+pub data Window { low: i32, high: i32 }
 
 pub inline fn Window.around(tuning: Tuning, note: u32, dead_band: DeadBand) -> Window {
   boundaries = tuning.boundaries

@@ -3,10 +3,12 @@
 
 pub module
 
+import hint
 import cpu/simd
 
 import ./calibration
-import ./chatter { Window }
+import ./chatter
+import ./hold { Hold }
 import ./rows
 import ./scale
 import ./tuning
@@ -31,14 +33,11 @@ pub type Quantizer {
   pub readonly tuning: Tuning,
   // How far past a boundary the voltage may go before the note changes. Set it at any time.
   pub dead_band: DeadBand,
-  // The pitch of the last sample's note.
-  sounding: i32?,
-  // That note's index in the tuning, unless `retune` has taken it away.
-  held: u32?,
+  hold: Hold,
 }
 
 pub fn Quantizer.new(take tuning: Tuning, dead_band: DeadBand) -> Quantizer {
-  Quantizer { tuning, dead_band, sounding: none, held: none }
+  Quantizer { tuning, dead_band, hold: Hold.silence() }
 }
 
 // Changes the scale or the calibration from the next sample on. If the new tuning's nearest note to
@@ -51,13 +50,13 @@ pub fn Quantizer.retune(edit self, take tuning: Tuning) -> Tuning {
   claim never frees
   claim terminates
 
-  if @sounding is some(pitch) { @held = tuning.find(pitch) }
+  @hold.mark_out_of_date()
   replace(edit @tuning, tuning)
 }
 
 // Takes the stream's next samples, in microvolts. For each, it writes the note, the code for the
 // output and whether the note has just changed. The stream's first note counts as a change.
-pub fn Quantizer.process(
+pub inline fn Quantizer.process(
   edit self,
   samples: [i32],
   edit notes: [Note],
@@ -70,29 +69,64 @@ pub fn Quantizer.process(
   claim never frees
   claim terminates
 
-  first = samples.first() else return
-  var held = @held else @tuning.nearest(first)
-  if samples.size >= fewest_lanes {
-    @process_vectors(edit held, samples, edit notes, edit codes, edit triggers)
+  if @hold.is_up_to_date(@dead_band) {
+    @play(samples, edit notes, edit codes, edit triggers)
+  } else {
+    @play_after_change(samples, edit notes, edit codes, edit triggers)
   }
-
-  // These last few samples wouldn't fill a vector.
-  for at in samples.size.round_down(fewest_lanes)..samples.size {
-    triggers[at] = not Window.around(@tuning, held, @dead_band).has(samples[at])
-    if triggers[at] { held = @tuning.nearest(samples[at]) }
-    notes[at] = @tuning.lowest_note + i32(held)
-    codes[at] = @tuning.codes[held]
-  }
-
-  if @held is none { triggers[0] = true }
-  @held = held
-  @sounding = @tuning.pitches[held]
 }
 
-// Processes the samples up to the last multiple of `fewest_lanes`.
-simd fn Quantizer.process_vectors(
-  self,
-  edit held: u32,
+// Plays a stream's first block, or the first since its tuning or dead band was changed.
+fn Quantizer.play_after_change(
+  edit self,
+  samples: [i32],
+  edit notes: [Note],
+  edit codes: [Code],
+  edit triggers: [Bool],
+) {
+  require notes.size == samples.size, codes.size == samples.size, triggers.size == samples.size
+
+  hint.no_inline()
+  first = samples.first() else return
+  same_note = @tuning.find(@hold.pitch)
+  @hold = Hold(@tuning, same_note else @tuning.nearest(first), @dead_band)
+  @play(samples, edit notes, edit codes, edit triggers)
+  if same_note is none { triggers[0] = true }
+}
+
+inline fn Quantizer.play(
+  edit self,
+  samples: [i32],
+  edit notes: [Note],
+  edit codes: [Code],
+  edit triggers: [Bool],
+) {
+  require notes.size == samples.size, codes.size == samples.size, triggers.size == samples.size
+
+  if samples.size >= fewest_lanes {
+    sustained = @hold.sustain(samples, edit notes, edit codes, edit triggers)
+    if sustained == samples.size { return }
+    @play_rows(sustained, samples, edit notes, edit codes, edit triggers)
+  }
+
+  // These last few samples wouldn't fill a row.
+  for at in samples.size.round_down(fewest_lanes)..samples.size {
+    triggers[at] = not @hold.window.has(samples[at])
+    if triggers[at] { @move_to(samples[at]) }
+    notes[at] = @hold.note
+    codes[at] = @hold.code
+  }
+}
+
+fn Quantizer.move_to(edit self, sample: i32) {
+  hint.no_inline()
+  @hold = Hold(@tuning, @tuning.nearest(sample), @dead_band)
+}
+
+// Plays the samples from `start` up to the last multiple of `fewest_lanes`.
+simd fn Quantizer.play_rows(
+  edit self,
+  start: Size,
   samples: [i32],
   edit notes: [Note],
   edit codes: [Code],
@@ -101,45 +135,36 @@ simd fn Quantizer.process_vectors(
   require notes.size == samples.size, codes.size == samples.size, triggers.size == samples.size
 
   simd.enable_gathers()
-  var at: Size = 0
-  @process_blocks<32>(edit at, edit held, samples, edit notes, edit codes, edit triggers)
-  @process_blocks<16>(edit at, edit held, samples, edit notes, edit codes, edit triggers)
-  @process_blocks<fewest_lanes>(edit at, edit held, samples, edit notes, edit codes, edit triggers)
+  var at = start
+  while at + 16 <= samples.size {
+    @play_row<16>(at, samples, edit notes, edit codes, edit triggers)
+    at = @hold.sustain_from(at + 16, samples, edit notes, edit codes, edit triggers)
+  }
+
+  if at + fewest_lanes <= samples.size {
+    @play_row<fewest_lanes>(at, samples, edit notes, edit codes, edit triggers)
+  }
 }
 
-// Processes as many blocks of `lanes` samples as there are from `at` on.
-inline fn Quantizer.process_blocks<lanes>(
-  self,
-  edit at: Size,
-  edit held: u32,
+inline fn Quantizer.play_row<lanes>(
+  edit self,
+  at: Size,
   samples: [i32],
   edit notes: [Note],
   edit codes: [Code],
   edit triggers: [Bool],
 ) {
   require notes.size == samples.size, codes.size == samples.size, triggers.size == samples.size
+  require at + lanes <= samples.size
 
-  while at + lanes <= samples.size {
-    block = rows.load<lanes>(samples, at)
+  (row, held) = (rows.load<lanes>(samples, at), @hold.index)
+  chosen = chatter.suppress(@tuning, @dead_band, held, row, @tuning.fold.nearest(row))
+  corrected = rows.gather(@tuning.codes, chosen)
+  previous = rows.shift_in(held, chosen)
 
-    // A pitch voltage spends most of its time on one note, and then neither pass is needed.
-    if Window.around(@tuning, held, @dead_band).has_all(block) {
-      (note, code) = (@tuning.lowest_note + i32(held), @tuning.codes[held])
-      for k in 0..lanes { notes[at + k] = note }
-      for k in 0..lanes { codes[at + k] = code }
-      for k in 0..lanes { triggers[at + k] = false }
-    } else {
-      chosen = chatter.suppress(@tuning, @dead_band, held, block, @tuning.fold.nearest(block))
-      corrected = rows.gather(@tuning.codes, chosen)
-      previous = rows.shift_in(held, chosen)
-
-      // This sum is a playable note's number, so it doesn't wrap.
-      for k in 0..lanes { notes[at + k] = @tuning.lowest_note +% i32.wrap(chosen[k]) }
-      for k in 0..lanes { codes[at + k] = corrected[k] }
-      for k in 0..lanes { triggers[at + k] = chosen[k] != previous[k] }
-      held = chosen[lanes - 1]
-    }
-
-    at += lanes
-  }
+  // This sum is a playable note's number, so it doesn't wrap.
+  for k in 0..lanes { notes[at + k] = @tuning.lowest_note +% i32.wrap(chosen[k]) }
+  for k in 0..lanes { codes[at + k] = corrected[k] }
+  for k in 0..lanes { triggers[at + k] = chosen[k] != previous[k] }
+  @hold = Hold(@tuning, chosen[lanes - 1], @dead_band)
 }

@@ -55,6 +55,14 @@ test "a dead band may be wider than a step, and may be changed" {
   expect quantizer.notes([51]) == [1]
 }
 
+test "a narrower dead band ends a hold at once, in a block of any size" {
+  var quantizer = even_steps(10)
+  expect quantizer.notes([0, 55]) == [0, 0]
+  quantizer.dead_band = 4
+  size = each(1, 8, 16, 40)
+  expect quantizer.notes(List.filled(size, i32(55))) == List.filled(size, 1)
+}
+
 test "a voltage beyond the range gets the note at that end" {
   var quantizer = even_steps(each(0, 1_000_000_000))
   expect quantizer.notes([0, i32.max_value(), i32.min_value()]) == [0, 10, -10]

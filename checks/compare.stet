@@ -35,7 +35,7 @@ pub fn run_both(seed: u64) -> (List<Frame>, List<Frame>) {
   var setup = generate.setup(edit rng)
   var quantizer = Quantizer(Tuning(setup.scale, Calibration(setup.readings)), 0)
   var held: Microvolts? = none
-  for _ in 0..6 {
+  for _ in 0..8 {
     notes = plain.notes_in_range(setup.scale, setup.readings)
     dead_band = generate.dead_band(edit rng, setup.scale)
     var samples = generate.stream(edit rng, notes.map(note => note.pitch), dead_band)
@@ -46,6 +46,9 @@ pub fn run_both(seed: u64) -> (List<Frame>, List<Frame>) {
     sizes = generate.block_sizes(edit rng, samples.size) + [0]
     actual.append(run_in_blocks(edit quantizer, samples, sizes))
     expected.append(plain.quantize(notes, u32(dead_band), edit held, samples))
+
+    // Sometimes only the dead band changes.
+    if rng.chance(0.25) { continue }
 
     setup = if rng.chance(0.5) {
       generate.nudged(edit rng, setup)

@@ -1,0 +1,98 @@
+// A pitch voltage spends most of its time on one note, and then neither pass is needed.
+
+import ./calibration { Code }
+import ./chatter { DeadBand, Window }
+import ./rows
+import ./scale { Note }
+import ./tuning { Tuning }
+
+// No dead band is negative, so a hold that has this one is never taken to be up to date.
+const out_of_date = -1
+
+// How many samples ahead to start loading. That may be past the end of the block, which does no
+// harm, and helps a caller whose blocks are slices of a longer recording.
+pub const prefetch_distance = 128
+
+// The note that was played last, with all that it takes to go on playing it.
+pub type Hold {
+  pub readonly window: Window,
+  pub readonly note: Note,
+  pub readonly code: Code,
+  pub readonly pitch: i32,
+  // The note's index in the tuning.
+  pub readonly index: u32,
+  // The dead band that the window was made for.
+  dead_band: Int,
+}
+
+pub inline fn Hold.new(tuning: Tuning, index: u32, dead_band: DeadBand) -> Hold {
+  Hold {
+    window: Window.around(tuning, index, dead_band),
+    note: i32(Int(tuning.lowest_note) + Int(index)),
+    code: tuning.codes[index],
+    pitch: tuning.pitches[index],
+    index,
+    dead_band,
+  }
+}
+
+// What's held before a stream's first sample. Its pitch is too low for any tuning to have.
+pub fn Hold.silence() -> Hold {
+  window = Window { low: 0, high: -1 }
+  Hold { window, note: 0, code: 0, pitch: i32.min_value(), index: 0, dead_band: out_of_date }
+}
+
+// Only the pitch of a hold that isn't up to date may be used.
+pub inline fn Hold.is_up_to_date(self, dead_band: DeadBand) -> Bool { @dead_band == dead_band }
+pub fn Hold.mark_out_of_date(edit self) { @dead_band = out_of_date }
+
+// Plays the note from `start` on, 16 samples at a time, for as long as they all keep it held.
+// Returns where it stopped.
+pub inline fn Hold.sustain_from(
+  self,
+  start: Size,
+  samples: [i32],
+  edit notes: [Note],
+  edit codes: [Code],
+  edit triggers: [Bool],
+) -> Size {
+  require notes.size == samples.size, codes.size == samples.size, triggers.size == samples.size
+
+  (low, high, note, code) = (@window.low, @window.high, @note, @code)
+  last_start = samples.size - 16
+  var at = start
+  while at <= last_start {
+    samples.prefetch(at + prefetch_distance)
+
+    // These are two rows of 8, since a caller waits longer to read back a 64-byte store.
+    (first, second) = (rows.load<8>(samples, at), rows.load<8>(samples, at + 8))
+    var outside: u32 = 0
+    for k in 0..8 {
+      is_outside = (min(first[k], second[k]) < low) | (max(first[k], second[k]) > high)
+      outside |= if is_outside { u32(1) << k } else { 0 }
+    }
+
+    if outside != 0 { break }
+    for k in 0..8 { notes[at + k] = note }
+    for k in 0..8 { notes[at + 8 + k] = note }
+    for k in 0..8 { codes[at + k] = code }
+    for k in 0..8 { codes[at + 8 + k] = code }
+    for k in 0..16 { triggers[at + k] = false }
+    at += 16
+  }
+
+  at
+}
+
+// Most calls of `process` need only this. As a function of its own, it has no registers to save.
+pub simd fn Hold.sustain(
+  self,
+  samples: [i32],
+  edit notes: [Note],
+  edit codes: [Code],
+  edit triggers: [Bool],
+) -> Size {
+  require notes.size == samples.size, codes.size == samples.size, triggers.size == samples.size
+
+  @sustain_from(0, samples, edit notes, edit codes, edit triggers)
+}
