@@ -5,6 +5,7 @@ pub module
 
 import hint
 import cpu/simd
+import cpu/simd512
 
 import ./calibration
 import ./chatter
@@ -135,6 +136,7 @@ simd fn Quantizer.play_rows(
   require notes.size == samples.size, codes.size == samples.size, triggers.size == samples.size
 
   simd.enable_gathers()
+  simd512.enable()
   var at = start
   while at + 16 <= samples.size {
     @play_row<16>(at, samples, edit notes, edit codes, edit triggers)
@@ -158,7 +160,7 @@ inline fn Quantizer.play_row<lanes>(
   require at + lanes <= samples.size
 
   (row, held) = (rows.load<lanes>(samples, at), @hold.index)
-  chosen = chatter.suppress(@tuning, @dead_band, held, row, @tuning.fold.nearest(row))
+  chosen = chatter.suppress(@tuning, @dead_band, held, row, @tuning.fold.place(row).nearest())
   corrected = rows.gather(@tuning.codes, chosen)
   previous = rows.shift_in(held, chosen)
 

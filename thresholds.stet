@@ -1,4 +1,4 @@
-// The boundaries between the notes of one repeat, arranged for vectors to search.
+// The ends of the cells in one repeat of an uneven scale, arranged for vectors to search.
 
 import ./rows
 
@@ -13,7 +13,7 @@ pub type Buckets {
   shift: Shift,
   // How many thresholds come before each bucket.
   counts_before: List<i32>,
-  // This many rounds of binary search cover the fullest bucket. An even scale needs one.
+  // This many rounds of binary search cover the fullest bucket.
   rounds: Shift,
   // The thresholds, and then enough unreachable ones that no search runs off the end.
   padded: List<i32>,

@@ -41,7 +41,7 @@ pub fn Tuning.new(scale: Scale, output: Calibration) -> Tuning fails NoNoteInRan
   pitches = List.filled_by(count, index => i32(scale.pitch(i32(lowest_note + index))))
   codes = pitches.map(pitch => output.code(pitch) else panic("these notes are all in range"))
   boundaries = boundaries_above(pitches)
-  fold = Fold(scale, pitches, boundaries)
+  fold = Fold(scale, lowest_note, end - 1)
   Tuning { lowest_note, pitches, codes, boundaries, fold }
 }
 
@@ -56,9 +56,7 @@ fn boundaries_above(pitches: [i32]) -> List<i32> {
 pub fn Tuning.pitch(self, note: Note) -> i32? { @pitches.get(Int(note) - Int(@lowest_note)) }
 
 // Returns the index of the note that's nearest to a voltage.
-internal fn Tuning.nearest(self, microvolts: i32) -> u32 {
-  u32(@boundaries.partition_point(boundary => boundary < microvolts))
-}
+internal fn Tuning.nearest(self, microvolts: i32) -> u32 { @fold.place([microvolts]).nearest()[0] }
 
 // Returns the index of the note that's the same as the one that another tuning has at this pitch.
 internal fn Tuning.find(self, pitch: i32) -> u32? {

@@ -44,12 +44,12 @@ test "folding finds the nearest note on both sides of every boundary" (seed: u64
   setup = generate.setup(edit rng)
   tuning = Tuning.new(setup.scale, Calibration.new(setup.readings))
   last = u32(tuning.pitches.size - 1)
-  expect tuning.fold.nearest([i32.min_value(), i32.max_value()]) == [0, last]
+  expect tuning.fold.place([i32.min_value(), i32.max_value()]).nearest() == [0, last]
 
   for index in 0..Int(last) {
     (below, above) = (u32(index), u32(index + 1))
     halfway = (tuning.pitches[below] + tuning.pitches[above]) >> 1
     samples = [tuning.pitches[below], halfway, halfway + 1, tuning.pitches[above]]
-    expect tuning.fold.nearest(samples) == [below, below, above, above]
+    expect tuning.fold.place(samples).nearest() == [below, below, above, above]
   }
 }
