@@ -1,6 +1,7 @@
 // The second pass. It suppresses chatter, by holding a note until a sample is more than the dead
 // band past one of its boundaries.
 
+import ./fold { Places }
 import ./rows
 import ./tuning { Tuning }
 import ./voltage { max_microvolts }
@@ -25,21 +26,65 @@ pub inline fn Window.around(tuning: Tuning, note: u32, dead_band: DeadBand) -> W
 
 pub inline fn Window.has(self, sample: i32) -> Bool { (@low <= sample) & (sample <= @high) }
 
-pub inline fn Window.has_all<lanes>(self, samples: [i32; lanes]) -> Bool {
-  var outside: u32 = 0
-  for k in 0..lanes {
-    outside |= if @has(samples[k]) { 0 } else { u32(1) << k }
+// Takes the note that's held before a row, and where the row's samples are. Returns the notes to
+// play.
+pub inline fn suppress<lanes>(
+  tuning: Tuning,
+  dead_band: DeadBand,
+  held: u32,
+  samples: [i32; lanes],
+  places: Places<lanes>,
+) -> [u32; lanes] {
+  if dead_band <= tuning.fold.cells.widest_band {
+    choose_by_carry(dead_band, held, places)
+  } else {
+    follow_holds(tuning, dead_band, held, samples, places.nearest())
   }
-
-  outside == 0
 }
 
-// Takes the note that's held before a block, and the nearest note to each of its samples. Returns
-// the notes to play.
+// This is for a dead band that stays inside the cells, and it takes no branches.
+//
+// A sample then gets one of the two notes around its cell's boundary, of which one is odd and one
+// is even. It's only in doubt if it's inside the dead band, and the farther of its two notes is one
+// of the previous sample's. Either that note was played and is held, or its neighbor was and gives
+// way to the nearer note. In both cases the new note is odd if the previous one was. So oddness
+// passes along a run of doubtful samples just as a carry does, and one addition settles them all.
+inline fn choose_by_carry<lanes>(
+  dead_band: DeadBand,
+  held: u32,
+  places: Places<lanes>,
+) -> [u32; lanes] {
+  nearest = places.nearest()
+  previous_below = rows.shift_in(held, places.below)
+  band = u32(dead_band)
+  var farther = [u32(0); lanes], doubtful: u32 = 0, odd: u32 = 0
+  for k in 0..lanes {
+    // Wrapping makes each of these tests of a range into one comparison.
+    farther[k] = places.below[k] +% u32(places.past[k] <= 0)
+    is_in_band = u32.wrap(places.past[k]) +% (band -% 1) < 2 * band
+    was_candidate = farther[k] -% previous_below[k] < 2
+    doubtful |= if is_in_band & was_candidate { u32(1) << k } else { 0 }
+  }
+
+  for k in 0..lanes {
+    odd |= if nearest[k] & 1 != 0 { u32(1) << k } else { 0 }
+  }
+
+  sum = Int(odd | doubtful) + Int(odd & ~doubtful) + Int(held & 1)
+  held_back = u32.wrap((sum ^ Int(doubtful)) >> 1) ^ odd
+  var chosen = [u32(0); lanes]
+  for k in 0..lanes {
+    chosen[k] = if (held_back >> k) & 1 != 0 { farther[k] } else { nearest[k] }
+  }
+
+  chosen
+}
+
+// This is for any dead band.
 //
 // Each note depends on the one before it, which vectors can't follow. So they find the samples
 // where a hold would begin if the nearest notes were all played, and only those holds are followed.
-pub inline fn suppress<lanes>(
+inline fn follow_holds<lanes>(
   tuning: Tuning,
   dead_band: DeadBand,
   held: u32,

@@ -160,7 +160,7 @@ inline fn Quantizer.play_row<lanes>(
   require at + lanes <= samples.size
 
   (row, held) = (rows.load<lanes>(samples, at), @hold.index)
-  chosen = chatter.suppress(@tuning, @dead_band, held, row, @tuning.fold.place(row).nearest())
+  chosen = chatter.suppress(@tuning, @dead_band, held, row, @tuning.fold.place(row))
   corrected = rows.gather(@tuning.codes, chosen)
   previous = rows.shift_in(held, chosen)
 

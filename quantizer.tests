@@ -69,14 +69,15 @@ test "a voltage beyond the range gets the note at that end" {
 }
 
 test "a hold may begin and end in any lane, at every width" {
-  // That's a block of 32, one of 16, one of 8 and three more samples.
+  // That's three rows of 16, one of 8 and three more samples.
   size = 59
+  dead_band = each(10, 60)
   for start in 1..size {
     for end in start + 1..=size {
       // Both 155 and 245 are nearest to note 2, but 155 is inside note 1's dead band.
       samples =
         List.filled_by(size, at => i32(if at < start { 100 } else if at < end { 155 } else { 245 }))
-      var quantizer = even_steps(10)
+      var quantizer = even_steps(dead_band)
       frames = quantizer.frames(samples)
       expect frames.map(frame => frame.note) == List.filled_by(size, at => 1 + Int(at >= end))
       expect frames.map(frame => frame.trigger) == List.filled_by(size, at => at == 0 or at == end)
@@ -281,6 +282,21 @@ test "in any temperament, a note is held through every key that has it" (seed: u
 test "it matches the plain version, however the stream is split" (seed: u64) {
   (actual, expected) = compare.run_both(seed)
   expect actual == expected
+}
+
+test "small scales match the plain version at every dead band" (seed: u64) {
+  var rng = random.new(seed)
+  period = rng.between(1, 40)
+  scale = Scale(List.filled_by(rng.between(1, 4), _ => rng.below(period)), period)
+  readings = [Reading { code: 0, microvolts: -period }, Reading { code: 99, microvolts: period }]
+  notes = plain.notes_in_range(scale, readings)
+  samples = List.filled_by(123, _ => i32(rng.between(-period - 3, period + 3)))
+
+  for dead_band in 0..=period / 2 + 1 {
+    var quantizer = Quantizer(Tuning(scale, Calibration(readings)), dead_band)
+    var held: Microvolts? = none
+    expect quantizer.frames(samples) == plain.quantize(notes, u32(dead_band), edit held, samples)
+  }
 }
 
 test "a wobble within the dead band fires at most one trigger" (seed: u64) {

@@ -14,7 +14,7 @@ pub fn setup(edit rng: Rng) -> Setup {
   // Tiny periods make ties and neighboring notes common.
   period = rng.between(1, one_of(edit rng, [4, 40, 1000, 2_000_000, max_microvolts]))
   degree_count = rng.between(1, one_of(edit rng, [2, 13, 13, 70, 300]))
-  degrees = List.filled_by(degree_count, _ => rng.below(period))
+  degrees = random_degrees(edit rng, degree_count, period)
   root = near_ends(edit rng, -max_microvolts, max_microvolts)
   scale = Scale.new(degrees, period, root)
 
@@ -25,6 +25,13 @@ pub fn setup(edit rng: Rng) -> Setup {
   lowest = max(pitch - rng.between(1, reach), -max_microvolts)
   highest = min(pitch + rng.between(0, reach), max_microvolts)
   Setup { scale, readings: readings(edit rng, lowest, highest) }
+}
+
+// Half of the time, these are equal steps that have each been moved a little, as most scales are.
+fn random_degrees(edit rng: Rng, count: Size, period: Size) -> List<Int> {
+  if rng.chance(0.5) { return List.filled_by(count, _ => rng.below(period)) }
+  unevenness = period / count / one_of(edit rng, [1, 2, 1000])
+  List.filled_by(count, step => step * period / count + rng.between(0, unevenness))
 }
 
 // Half of the time this only adds a degree, which keeps every pitch but renumbers the notes.
@@ -62,7 +69,7 @@ fn readings(edit rng: Rng, lowest: Int, highest: Int) -> List<Reading> {
 
 pub fn dead_band(edit rng: Rng, scale: Scale) -> Int {
   step = scale.period / scale.degrees.size
-  widest = one_of(edit rng, [2, step / 8, step / 2, step * 3, max_microvolts])
+  widest = one_of(edit rng, [2, step / 8, step / 4, step / 2, step * 3, max_microvolts])
   near_ends(edit rng, 0, min(widest, max_microvolts))
 }
 
