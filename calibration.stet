@@ -61,6 +61,17 @@ pub fn Calibration.code(self, microvolts: Int) -> Code? {
   interpolate(@readings[above - 1], @readings[above], microvolts)
 }
 
+// Returns `code` of each voltage. They have to be in range, and in rising order.
+internal fn Calibration.codes(self, voltages: [i32]) -> List<Code> {
+  var codes = List.filled(voltages.size, i32(0)), above: Size = 1
+  for at, voltage in voltages {
+    while @readings[above].microvolts < voltage { above += 1 }
+    codes[at] = interpolate(@readings[above - 1], @readings[above], voltage)
+  }
+
+  codes
+}
+
 // Follows the straight line between two readings. A tie goes to the higher code.
 fn interpolate(below: Reading, above: Reading, microvolts: Int) -> Code {
   require below.microvolts <= microvolts <= above.microvolts, below.microvolts < above.microvolts

@@ -84,6 +84,20 @@ pub fn Scale.pitch(self, note: Note) -> Int {
   @root + Int(note).floor_div(@degrees.size) * @period + @degrees[@degree(note)]
 }
 
+// Returns the pitches of `count` notes in a row. They have to be within 1,000 V.
+internal fn Scale.pitches_from(self, first: Note, count: Size) -> List<i32> {
+  var pitches = List.filled(count, i32(0))
+  var degree = @degree(first)
+  var start = @pitch(first) - @degrees[degree]
+  for edit pitch in pitches {
+    pitch = i32(start + @degrees[degree])
+    degree += 1
+    if degree == @degrees.size { (degree, start) = (0, start + @period) }
+  }
+
+  pitches
+}
+
 // Returns the lowest note whose pitch is at least `microvolts`.
 internal fn Scale.first_note_from(self, microvolts: Int) -> Note {
   require -max_microvolts <= microvolts <= max_microvolts + 1

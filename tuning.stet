@@ -25,7 +25,7 @@ pub NoNoteInRange is Shown {
 
 // This takes time and memory for each note in range, so call it outside the audio callback.
 pub fn Tuning.new(scale: Scale, output: Calibration) -> Tuning fails NoNoteInRange {
-  claim if succeeds {
+  tested claim if succeeds {
     every index, pitch in result.pitches {
       pitch == scale.pitch(i32(result.lowest_note + index))
         and output.lowest() <= pitch <= output.highest()
@@ -38,8 +38,8 @@ pub fn Tuning.new(scale: Scale, output: Calibration) -> Tuning fails NoNoteInRan
   if lowest_note >= end { fail NoNoteInRange {} }
 
   count = Int(end) - Int(lowest_note)
-  pitches = List.filled_by(count, index => i32(scale.pitch(i32(lowest_note + index))))
-  codes = pitches.map(pitch => output.code(pitch) else panic("these notes are all in range"))
+  pitches = scale.pitches_from(lowest_note, count)
+  codes = output.codes(pitches)
   boundaries = boundaries_above(pitches)
   fold = Fold(scale, lowest_note, end - 1)
   Tuning { lowest_note, pitches, codes, boundaries, fold }
