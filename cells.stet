@@ -15,7 +15,7 @@ pub type Cells {
 // Most scales are even enough for cells of one size, and then a sample's cell takes only a
 // multiplication. The number is the cells in a microvolt, times 2^32. Otherwise each cell runs from
 // one note to the next, and is searched for.
-type Layout = equal(u32) | between_notes(Thresholds)
+type Layout = equal(i32) | between_notes(Thresholds)
 
 // Takes the pitches of the repeat's playable notes and of the one after them, and the boundaries
 // between those.
@@ -45,7 +45,7 @@ pub fn Cells.new(pitches: [Int], boundaries: [Int], period: Size) -> Cells {
 fn equal_cells(boundaries: [Int], period: Size, widest_band: Int) -> Cells? {
   require boundaries.size > 0, period > 0
 
-  density = try u32.of((boundaries.size << 32) / period)
+  density = try i32.of((boundaries.size << 32) / period)
   var earliest = Int.min_value(), latest = Int.max_value()
   var previous = boundaries[boundaries.size - 1] - period
   for cell, boundary in boundaries {
@@ -64,14 +64,14 @@ fn equal_cells(boundaries: [Int], period: Size, widest_band: Int) -> Cells? {
   }
 }
 
+pub inline fn Cells.are_equal(self) -> Bool { @layout is :equal(_) }
+
 // Returns the cell that each phase is in. A phase is measured from `origin`, and is under a period.
-pub inline fn Cells.locate<lanes>(self, phases: [i32; lanes]) -> [u32; lanes] {
+pub inline fn Cells.locate<lanes>(self, phases: [i32; lanes]) -> [i32; lanes] {
   match @layout {
     :equal(density) => {
-      var cells = [u32(0); lanes]
-      for k in 0..lanes {
-        cells[k] = u32((u64(u32.wrap(phases[k])) * u64(density)) >> 32)
-      }
+      var cells = [i32(0); lanes]
+      for k in 0..lanes { cells[k] = i32((Int(phases[k]) * Int(density)) >> 32) }
 
       cells
     }

@@ -12,7 +12,7 @@ pub type DeadBand = Int where 0 <= it <= max_microvolts
 // The samples that keep a note held. Both ends are included.
 pub data Window { low: i32, high: i32 }
 
-pub inline fn Window.around(tuning: Tuning, note: u32, dead_band: DeadBand) -> Window {
+pub inline fn Window.around(tuning: Tuning, note: i32, dead_band: DeadBand) -> Window {
   boundaries = tuning.boundaries
   Window {
     low: if note == 0 { i32.min_value() } else { i32(boundaries[note - 1] + 1 - dead_band) },
@@ -31,10 +31,10 @@ pub inline fn Window.has(self, sample: i32) -> Bool { (@low <= sample) & (sample
 pub inline fn suppress<lanes>(
   tuning: Tuning,
   dead_band: DeadBand,
-  held: u32,
+  held: i32,
   samples: [i32; lanes],
   places: Places<lanes>,
-) -> [u32; lanes] {
+) -> [i32; lanes] {
   if dead_band <= tuning.fold.cells.widest_band {
     choose_by_carry(dead_band, held, places)
   } else {
@@ -51,18 +51,18 @@ pub inline fn suppress<lanes>(
 // passes along a run of doubtful samples just as a carry does, and one addition settles them all.
 inline fn choose_by_carry<lanes>(
   dead_band: DeadBand,
-  held: u32,
+  held: i32,
   places: Places<lanes>,
-) -> [u32; lanes] {
+) -> [i32; lanes] {
   nearest = places.nearest()
   previous_below = rows.shift_in(held, places.below)
   band = u32(dead_band)
-  var farther = [u32(0); lanes], doubtful: u32 = 0, odd: u32 = 0
+  var farther = [i32(0); lanes], doubtful: u32 = 0, odd: u32 = 0
   for k in 0..lanes {
     // Wrapping makes each of these tests of a range into one comparison.
-    farther[k] = places.below[k] +% u32(places.past[k] <= 0)
+    farther[k] = places.below[k] +% i32(places.past[k] <= 0)
     is_in_band = u32.wrap(places.past[k]) +% (band -% 1) < 2 * band
-    was_candidate = farther[k] -% previous_below[k] < 2
+    was_candidate = u32.wrap(farther[k] -% previous_below[k]) < 2
     doubtful |= if is_in_band & was_candidate { u32(1) << k } else { 0 }
   }
 
@@ -70,9 +70,9 @@ inline fn choose_by_carry<lanes>(
     odd |= if nearest[k] & 1 != 0 { u32(1) << k } else { 0 }
   }
 
-  sum = Int(odd | doubtful) + Int(odd & ~doubtful) + Int(held & 1)
-  held_back = u32.wrap((sum ^ Int(doubtful)) >> 1) ^ odd
-  var chosen = [u32(0); lanes]
+  sum = (odd | doubtful) +% (odd & ~doubtful) +% u32(held & 1)
+  held_back = doubtful & ~(sum ^ odd)
+  var chosen = [i32(0); lanes]
   for k in 0..lanes {
     chosen[k] = if (held_back >> k) & 1 != 0 { farther[k] } else { nearest[k] }
   }
@@ -87,10 +87,10 @@ inline fn choose_by_carry<lanes>(
 inline fn follow_holds<lanes>(
   tuning: Tuning,
   dead_band: DeadBand,
-  held: u32,
+  held: i32,
   samples: [i32; lanes],
-  nearest: [u32; lanes],
-) -> [u32; lanes] {
+  nearest: [i32; lanes],
+) -> [i32; lanes] {
   previous = rows.shift_in(held, nearest)
   starts = shallow_crossings(tuning, dead_band, samples, previous, nearest)
   var chosen = nearest, k = 0
@@ -115,11 +115,11 @@ inline fn shallow_crossings<lanes>(
   tuning: Tuning,
   dead_band: DeadBand,
   samples: [i32; lanes],
-  previous: [u32; lanes],
-  nearest: [u32; lanes],
+  previous: [i32; lanes],
+  nearest: [i32; lanes],
 ) -> u32 {
   var sides = previous
-  for k in 0..lanes { sides[k] = previous[k] -% u32(nearest[k] < previous[k]) }
+  for k in 0..lanes { sides[k] = previous[k] -% i32(nearest[k] < previous[k]) }
   crossed = rows.gather(tuning.boundaries, sides)
 
   // Only the highest note's boundary can wrap, and no sample crosses that one.

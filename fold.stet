@@ -16,7 +16,7 @@ pub type Fold {
   period: u32,
   // This is 2^32 / period, less at most 1.
   reciprocal: u32,
-  notes_per_repeat: u32,
+  notes_per_repeat: i32,
   pub readonly cells: Cells,
   // Each cell's boundary, measured from `origin`, and then any padding.
   boundaries: List<i32>,
@@ -25,7 +25,7 @@ pub type Fold {
 // Where each sample of a row is in the scale.
 pub data Places<lanes> {
   // The index of the note that's just below the boundary in the sample's cell.
-  below: [u32; lanes],
+  below: [i32; lanes],
   // How many microvolts the sample is above that boundary. At 0 or less, the lower note is nearer.
   past: [i32; lanes],
 }
@@ -48,7 +48,7 @@ pub fn Fold.new(scale: Scale, lowest_note: Note, highest_note: Note) -> Fold {
     highest: i32(scale.pitch(highest_note)),
     period: u32(scale.period),
     reciprocal: u32.max_value() / u32(scale.period),
-    notes_per_repeat: u32(scale.degrees.size),
+    notes_per_repeat: i32(scale.degrees.size),
     cells,
     boundaries,
   }
@@ -57,7 +57,7 @@ pub fn Fold.new(scale: Scale, lowest_note: Note, highest_note: Note) -> Fold {
 // No value here exceeds `highest - origin`, which is under 2^32, so the wrapping operators only
 // keep guards out of the vector code and change its sign.
 pub inline fn Fold.place<lanes>(self, samples: [i32; lanes]) -> Places<lanes> {
-  var phases = [i32(0); lanes], below = [u32(0); lanes]
+  var phases = [i32(0); lanes], below = [i32(0); lanes]
   for k in 0..lanes {
     // A sample beyond the range gets the note at that end.
     offset = u32.wrap(max(min(samples[k], @highest), @origin) -% @origin)
@@ -67,14 +67,16 @@ pub inline fn Fold.place<lanes>(self, samples: [i32; lanes]) -> Places<lanes> {
     remainder = offset -% quotient *% @period
     is_short = remainder >= @period
     phases[k] = i32.wrap(if is_short { remainder -% @period } else { remainder })
-    below[k] = (if is_short { quotient +% 1 } else { quotient }) *% @notes_per_repeat
+    below[k] = i32.wrap(if is_short { quotient +% 1 } else { quotient }) *% @notes_per_repeat
   }
 
   cells = @cells.locate(phases)
   var past = [i32(0); lanes]
   if lanes > 1 and @boundaries.size == small_table {
     boundaries = rows.load<small_table>(@boundaries, 0)
-    for k in 0..lanes { past[k] = phases[k] -% boundaries[cells[k] % small_table] }
+    for k in 0..lanes {
+      past[k] = phases[k] -% boundaries[cells[k] & (small_table - 1)]
+    }
   } else {
     boundaries = rows.gather(@boundaries, cells)
     for k in 0..lanes { past[k] = phases[k] -% boundaries[k] }
@@ -85,8 +87,8 @@ pub inline fn Fold.place<lanes>(self, samples: [i32; lanes]) -> Places<lanes> {
 }
 
 // Returns the index of the note that's nearest to each sample.
-pub inline fn Places.nearest(self) -> [u32; lanes] {
-  var notes = [u32(0); lanes]
-  for k in 0..lanes { notes[k] = @below[k] +% u32(@past[k] > 0) }
+pub inline fn Places.nearest(self) -> [i32; lanes] {
+  var notes = [i32(0); lanes]
+  for k in 0..lanes { notes[k] = @below[k] +% i32(@past[k] > 0) }
   notes
 }

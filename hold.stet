@@ -20,12 +20,12 @@ pub type Hold {
   pub readonly code: Code,
   pub readonly pitch: i32,
   // The note's index in the tuning.
-  pub readonly index: u32,
+  pub readonly index: i32,
   // The dead band that the window was made for.
   dead_band: Int,
 }
 
-pub inline fn Hold.new(tuning: Tuning, index: u32, dead_band: DeadBand) -> Hold {
+pub inline fn Hold.new(tuning: Tuning, index: i32, dead_band: DeadBand) -> Hold {
   Hold {
     window: Window.around(tuning, index, dead_band),
     note: i32(Int(tuning.lowest_note) + Int(index)),
@@ -47,8 +47,8 @@ pub inline fn Hold.is_up_to_date(self, dead_band: DeadBand) -> Bool { @dead_band
 pub fn Hold.mark_out_of_date(edit self) { @dead_band = out_of_date }
 
 // Plays the note from `start` on, 16 samples at a time, for as long as they all keep it held.
-// Returns where it stopped.
-pub inline fn Hold.sustain_from(
+// Returns where it stopped. Most calls of `process` need only this, so keep it small.
+pub simd fn Hold.sustain(
   self,
   start: Size,
   samples: [i32],
@@ -82,17 +82,4 @@ pub inline fn Hold.sustain_from(
   }
 
   at
-}
-
-// Most calls of `process` need only this. As a function of its own, it has no registers to save.
-pub simd fn Hold.sustain(
-  self,
-  samples: [i32],
-  edit notes: [Note],
-  edit codes: [Code],
-  edit triggers: [Bool],
-) -> Size {
-  require notes.size == samples.size, codes.size == samples.size, triggers.size == samples.size
-
-  @sustain_from(0, samples, edit notes, edit codes, edit triggers)
 }

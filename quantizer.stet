@@ -9,7 +9,7 @@ import cpu/simd512
 
 import ./calibration
 import ./chatter
-import ./hold { Hold }
+import ./hold { Hold, prefetch_distance }
 import ./rows
 import ./scale
 import ./tuning
@@ -105,9 +105,14 @@ inline fn Quantizer.play(
   require notes.size == samples.size, codes.size == samples.size, triggers.size == samples.size
 
   if samples.size >= fewest_lanes {
-    sustained = @hold.sustain(samples, edit notes, edit codes, edit triggers)
-    if sustained == samples.size { return }
-    @play_rows(sustained, samples, edit notes, edit codes, edit triggers)
+    var at: Size = 0
+    loop {
+      at = @hold.sustain(at, samples, edit notes, edit codes, edit triggers)
+      if at == samples.size { return }
+      if at + fewest_lanes > samples.size { break }
+      at = @play_row(at, samples, edit notes, edit codes, edit triggers)
+      if at == samples.size { return }
+    }
   }
 
   // These last few samples wouldn't fill a row.
@@ -124,49 +129,89 @@ fn Quantizer.move_to(edit self, sample: i32) {
   @hold = Hold(@tuning, @tuning.nearest(sample), @dead_band)
 }
 
-// Plays the samples from `start` up to the last multiple of `fewest_lanes`.
-simd fn Quantizer.play_rows(
-  edit self,
-  start: Size,
-  samples: [i32],
-  edit notes: [Note],
-  edit codes: [Code],
-  edit triggers: [Bool],
-) {
-  require notes.size == samples.size, codes.size == samples.size, triggers.size == samples.size
-
-  simd.enable_gathers()
-  simd512.enable()
-  var at = start
-  while at + 16 <= samples.size {
-    @play_row<16>(at, samples, edit notes, edit codes, edit triggers)
-    at = @hold.sustain_from(at + 16, samples, edit notes, edit codes, edit triggers)
-  }
-
-  if at + fewest_lanes <= samples.size {
-    @play_row<fewest_lanes>(at, samples, edit notes, edit codes, edit triggers)
-  }
-}
-
-inline fn Quantizer.play_row<lanes>(
+// Runs both passes over the next 32, 16 or 8 samples, and returns where they end.
+simd fn Quantizer.play_row(
   edit self,
   at: Size,
   samples: [i32],
   edit notes: [Note],
   edit codes: [Code],
   edit triggers: [Bool],
-) {
+) -> Size {
+  require notes.size == samples.size, codes.size == samples.size, triggers.size == samples.size
+  require at + fewest_lanes <= samples.size
+
+  simd.enable_gathers()
+  simd512.enable()
+
+  // Both calls do the same. But after this test, the second is compiled without the searches that
+  // an uneven scale or a wide dead band needs, and has few registers to save.
+  cells = @tuning.fold.cells
+  if not cells.are_equal() or @dead_band > cells.widest_band {
+    return @play_any_row(at, samples, edit notes, edit codes, edit triggers)
+  }
+
+  @play_widest_row(at, samples, edit notes, edit codes, edit triggers)
+}
+
+simd fn Quantizer.play_any_row(
+  edit self,
+  at: Size,
+  samples: [i32],
+  edit notes: [Note],
+  edit codes: [Code],
+  edit triggers: [Bool],
+) -> Size {
+  require notes.size == samples.size, codes.size == samples.size, triggers.size == samples.size
+  require at + fewest_lanes <= samples.size
+
+  simd.enable_gathers()
+  simd512.enable()
+  hint.no_inline()
+  @play_widest_row(at, samples, edit notes, edit codes, edit triggers)
+}
+
+inline fn Quantizer.play_widest_row(
+  edit self,
+  at: Size,
+  samples: [i32],
+  edit notes: [Note],
+  edit codes: [Code],
+  edit triggers: [Bool],
+) -> Size {
+  require notes.size == samples.size, codes.size == samples.size, triggers.size == samples.size
+  require at + fewest_lanes <= samples.size
+
+  if at + 32 <= samples.size {
+    @play_lanes<32>(at, samples, edit notes, edit codes, edit triggers)
+  } else if at + 16 <= samples.size {
+    @play_lanes<16>(at, samples, edit notes, edit codes, edit triggers)
+  } else {
+    @play_lanes<fewest_lanes>(at, samples, edit notes, edit codes, edit triggers)
+  }
+}
+
+inline fn Quantizer.play_lanes<lanes>(
+  edit self,
+  at: Size,
+  samples: [i32],
+  edit notes: [Note],
+  edit codes: [Code],
+  edit triggers: [Bool],
+) -> Size {
   require notes.size == samples.size, codes.size == samples.size, triggers.size == samples.size
   require at + lanes <= samples.size
 
+  for k in 0..lanes / 16 { samples.prefetch(at + 16 * k + prefetch_distance) }
   (row, held) = (rows.load<lanes>(samples, at), @hold.index)
   chosen = chatter.suppress(@tuning, @dead_band, held, row, @tuning.fold.place(row))
   corrected = rows.gather(@tuning.codes, chosen)
   previous = rows.shift_in(held, chosen)
 
   // This sum is a playable note's number, so it doesn't wrap.
-  for k in 0..lanes { notes[at + k] = @tuning.lowest_note +% i32.wrap(chosen[k]) }
+  for k in 0..lanes { notes[at + k] = @tuning.lowest_note +% chosen[k] }
   for k in 0..lanes { codes[at + k] = corrected[k] }
   for k in 0..lanes { triggers[at + k] = chosen[k] != previous[k] }
   @hold = Hold(@tuning, chosen[lanes - 1], @dead_band)
+  at + lanes
 }

@@ -69,7 +69,7 @@ test "a voltage beyond the range gets the note at that end" {
 }
 
 test "a hold may begin and end in any lane, at every width" {
-  // That's three rows of 16, one of 8 and three more samples.
+  // That's a row of 32, one of 16, one of 8 and three more samples.
   size = 59
   dead_band = each(10, 60)
   for start in 1..size {

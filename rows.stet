@@ -10,14 +10,14 @@ pub inline fn load<lanes>(items: [i32], at: Size) -> [i32; lanes] {
 }
 
 // Looks up each index in a table.
-pub inline fn gather<lanes>(items: [i32], indexes: [u32; lanes]) -> [i32; lanes] {
+pub inline fn gather<lanes>(items: [i32], indexes: [i32; lanes]) -> [i32; lanes] {
   var row = [i32(0); lanes]
   for k in 0..lanes { row[k] = items[indexes[k]] }
   row
 }
 
 // Moves each item up by one lane, and puts `first` in lane 0.
-pub inline fn shift_in<lanes>(first: u32, row: [u32; lanes]) -> [u32; lanes] {
+pub inline fn shift_in<lanes>(first: i32, row: [i32; lanes]) -> [i32; lanes] {
   var shifted = row
   for k in 0..lanes {
     shifted[k] = if k == 0 { first } else { row[k - 1] }

@@ -41,7 +41,7 @@ pub fn Thresholds.new(take sorted: List<i32>, period: Size) -> Thresholds {
 }
 
 // Counts the thresholds that are below each phase. A phase is from 0 up to the period.
-pub inline fn Thresholds.count_below<lanes>(self, phases: [i32; lanes]) -> [u32; lanes] {
+pub inline fn Thresholds.count_below<lanes>(self, phases: [i32; lanes]) -> [i32; lanes] {
   match self {
     :few(thresholds) => scan(thresholds, phases)
     :many(buckets) => buckets.search(phases)
@@ -49,23 +49,22 @@ pub inline fn Thresholds.count_below<lanes>(self, phases: [i32; lanes]) -> [u32;
 }
 
 // In both of these searches, a count never exceeds the number of thresholds, so it doesn't wrap.
-inline fn scan<lanes>(thresholds: [i32], phases: [i32; lanes]) -> [u32; lanes] {
-  var counts = [u32(0); lanes]
+inline fn scan<lanes>(thresholds: [i32], phases: [i32; lanes]) -> [i32; lanes] {
+  var counts = [i32(0); lanes]
   for threshold in thresholds {
-    for k in 0..lanes { counts[k] = counts[k] +% u32(phases[k] > threshold) }
+    for k in 0..lanes { counts[k] = counts[k] +% i32(phases[k] > threshold) }
   }
 
   counts
 }
 
-inline fn Buckets.search<lanes>(self, phases: [i32; lanes]) -> [u32; lanes] {
-  var indexes = [u32(0); lanes], counts = [u32(0); lanes]
-  for k in 0..lanes { indexes[k] = u32.wrap(phases[k]) >> @shift }
-  before = rows.gather(@counts_before, indexes)
-  for k in 0..lanes { counts[k] = u32.wrap(before[k]) }
+inline fn Buckets.search<lanes>(self, phases: [i32; lanes]) -> [i32; lanes] {
+  var indexes = [i32(0); lanes]
+  for k in 0..lanes { indexes[k] = phases[k] >> @shift }
+  var counts = rows.gather(@counts_before, indexes)
 
   for round in reverse 0..@rounds {
-    step = u32(1) << round
+    step = i32(1) << round
     for k in 0..lanes { indexes[k] = counts[k] +% (step - 1) }
     probes = rows.gather(@padded, indexes)
     for k in 0..lanes {

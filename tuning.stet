@@ -56,10 +56,10 @@ fn boundaries_above(pitches: [i32]) -> List<i32> {
 pub fn Tuning.pitch(self, note: Note) -> i32? { @pitches.get(Int(note) - Int(@lowest_note)) }
 
 // Returns the index of the note that's nearest to a voltage.
-internal fn Tuning.nearest(self, microvolts: i32) -> u32 { @fold.place([microvolts]).nearest()[0] }
+internal fn Tuning.nearest(self, microvolts: i32) -> i32 { @fold.place([microvolts]).nearest()[0] }
 
 // Returns the index of the note that's the same as the one that another tuning has at this pitch.
-internal fn Tuning.find(self, pitch: i32) -> u32? {
+internal fn Tuning.find(self, pitch: i32) -> i32? {
   index = @nearest(pitch)
   if (Int(@pitches[index]) - Int(pitch)).abs() <= same_note_microvolts { index } else { none }
 }

@@ -43,11 +43,11 @@ test "folding finds the nearest note on both sides of every boundary" (seed: u64
   var rng = random.new(seed)
   setup = generate.setup(edit rng)
   tuning = Tuning.new(setup.scale, Calibration.new(setup.readings))
-  last = u32(tuning.pitches.size - 1)
+  last = i32(tuning.pitches.size - 1)
   expect tuning.fold.place([i32.min_value(), i32.max_value()]).nearest() == [0, last]
 
   for index in 0..Int(last) {
-    (below, above) = (u32(index), u32(index + 1))
+    (below, above) = (i32(index), i32(index + 1))
     halfway = (tuning.pitches[below] + tuning.pitches[above]) >> 1
     samples = [tuning.pitches[below], halfway, halfway + 1, tuning.pitches[above]]
     expect tuning.fold.place(samples).nearest() == [below, below, above, above]
