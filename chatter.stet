@@ -9,19 +9,24 @@ import ./voltage { max_microvolts }
 // In microvolts.
 pub type DeadBand = Int where 0 <= it <= max_microvolts
 
-// The samples that keep a note held. Both ends are included.
+// The samples that keep a note held. Both ends are included. A boundary is halfway between two
+// notes, and belongs to the lower one.
 pub data Window { low: i32, high: i32 }
 
-pub inline fn Window.around(tuning: Tuning, note: i32, dead_band: DeadBand) -> Window {
-  boundaries = tuning.boundaries
-  Window {
-    low: if note == 0 { i32.min_value() } else { i32(boundaries[note - 1] + 1 - dead_band) },
-    high: if note == boundaries.size - 1 {
-      i32.max_value()
-    } else {
-      i32(boundaries[note] + dead_band)
-    },
+pub inline fn Window.around(tuning: Tuning, note: Size, dead_band: DeadBand) -> Window {
+  require note < tuning.pitches.size
+
+  (pitches, band) = (tuning.pitches, i32(dead_band))
+  var window = Window { low: i32.min_value(), high: i32.max_value() }
+  if note > 0 {
+    window.low = ((pitches[note - 1] + pitches[note]) >> 1) + (1 - band)
   }
+
+  if note < pitches.size - 1 {
+    window.high = ((pitches[note] + pitches[note + 1]) >> 1) + band
+  }
+
+  window
 }
 
 pub inline fn Window.has(self, sample: i32) -> Bool { (@low <= sample) & (sample <= @high) }
@@ -118,15 +123,18 @@ inline fn shallow_crossings<lanes>(
   previous: [i32; lanes],
   nearest: [i32; lanes],
 ) -> u32 {
-  var sides = previous
-  for k in 0..lanes { sides[k] = previous[k] -% i32(nearest[k] < previous[k]) }
-  crossed = rows.gather(tuning.boundaries, sides)
+  var neighbors = [i32(0); lanes]
+  for k in 0..lanes {
+    neighbors[k] = previous[k] +% i32(nearest[k] > previous[k]) -% i32(nearest[k] < previous[k])
+  }
 
-  // Only the highest note's boundary can wrap, and no sample crosses that one.
+  // Pitches and dead bands are within 1,000 V, so none of this wraps.
+  (left, entered) = (rows.gather(tuning.pitches, previous), rows.gather(tuning.pitches, neighbors))
   band = i32(dead_band)
   var found: u32 = 0
   for k in 0..lanes {
-    is_close = (crossed[k] -% band < samples[k]) & (samples[k] <= crossed[k] +% band)
+    crossed = (left[k] +% entered[k]) >> 1
+    is_close = (crossed -% band < samples[k]) & (samples[k] <= crossed +% band)
     found |= if is_close & (nearest[k] != previous[k]) { u32(1) << k } else { 0 }
   }
 

@@ -28,7 +28,7 @@ pub type Hold {
 pub inline fn Hold.new(tuning: Tuning, index: i32, dead_band: DeadBand) -> Hold {
   Hold {
     window: Window.around(tuning, index, dead_band),
-    note: i32(Int(tuning.lowest_note) + Int(index)),
+    note: tuning.lowest_note + index,
     code: tuning.codes[index],
     pitch: tuning.pitches[index],
     index,

@@ -12,10 +12,8 @@ pub type Tuning {
   pub readonly lowest_note: Note,
   pub readonly pitches: List<i32>,
   pub readonly codes: List<Code>,
-  // The highest voltage that's nearest to each note. A tie goes to the lower note.
-  internal readonly boundaries: List<i32>,
   internal readonly fold: Fold,
-} where 1 <= pitches.size, codes.size == pitches.size, boundaries.size == pitches.size
+} where 1 <= pitches.size, codes.size == pitches.size
 
 pub data NoNoteInRange {}
 
@@ -40,16 +38,8 @@ pub fn Tuning.new(scale: Scale, output: Calibration) -> Tuning fails NoNoteInRan
   count = Int(end) - Int(lowest_note)
   pitches = scale.pitches_from(lowest_note, count)
   codes = output.codes(pitches)
-  boundaries = boundaries_above(pitches)
   fold = Fold(scale, lowest_note, end - 1)
-  Tuning { lowest_note, pitches, codes, boundaries, fold }
-}
-
-fn boundaries_above(pitches: [i32]) -> List<i32> {
-  List.filled_by(pitches.size, index => {
-    next = pitches.get(index + 1) else return i32.max_value()
-    (pitches[index] + next).floor_div(2)
-  })
+  Tuning { lowest_note, pitches, codes, fold }
 }
 
 // Returns a note's ideal voltage in microvolts, or none if it's outside the output's range.
