@@ -31,6 +31,16 @@ pub inline fn Window.around(tuning: Tuning, note: Size, dead_band: DeadBand) -> 
 
 pub inline fn Window.has(self, sample: i32) -> Bool { (@low <= sample) & (sample <= @high) }
 
+pub inline fn Window.has_all(self, first: [i32; 8], second: [i32; 8]) -> Bool {
+  var outside: u32 = 0
+  for k in 0..8 {
+    is_outside = (min(first[k], second[k]) < @low) | (max(first[k], second[k]) > @high)
+    outside |= if is_outside { u32(1) << k } else { 0 }
+  }
+
+  outside == 0
+}
+
 // Takes the note that's held before a row, and where the row's samples are. Returns the notes to
 // play.
 pub inline fn suppress<lanes>(

@@ -46,9 +46,21 @@ pub fn Hold.silence() -> Hold {
 pub inline fn Hold.is_up_to_date(self, dead_band: DeadBand) -> Bool { @dead_band == dead_band }
 pub fn Hold.mark_out_of_date(edit self) { @dead_band = out_of_date }
 
-// Plays the note from `start` on, 16 samples at a time, for as long as they all keep it held.
-// Returns where it stopped. Most calls of `process` need only this, so keep it small.
+// Plays the note 16 samples at a time, for as long as they all keep it held. Returns where it
+// stopped. Most calls of `process` need only this, so keep it too small to save any registers.
 pub simd fn Hold.sustain(
+  self,
+  samples: [i32],
+  edit notes: [Note],
+  edit codes: [Code],
+  edit triggers: [Bool],
+) -> Size {
+  require notes.size == samples.size, codes.size == samples.size, triggers.size == samples.size
+
+  @sustain_from(0, samples, edit notes, edit codes, edit triggers)
+}
+
+pub inline fn Hold.sustain_from(
   self,
   start: Size,
   samples: [i32],
@@ -58,28 +70,29 @@ pub simd fn Hold.sustain(
 ) -> Size {
   require notes.size == samples.size, codes.size == samples.size, triggers.size == samples.size
 
-  (low, high, note, code) = (@window.low, @window.high, @note, @code)
   last_start = samples.size - 16
   var at = start
   while at <= last_start {
     samples.prefetch(at + prefetch_distance)
-
-    // These are two rows of 8, since a caller waits longer to read back a 64-byte store.
-    (first, second) = (rows.load<8>(samples, at), rows.load<8>(samples, at + 8))
-    var outside: u32 = 0
-    for k in 0..8 {
-      is_outside = (min(first[k], second[k]) < low) | (max(first[k], second[k]) > high)
-      outside |= if is_outside { u32(1) << k } else { 0 }
-    }
-
-    if outside != 0 { break }
-    for k in 0..8 { notes[at + k] = note }
-    for k in 0..8 { notes[at + 8 + k] = note }
-    for k in 0..8 { codes[at + k] = code }
-    for k in 0..8 { codes[at + 8 + k] = code }
-    for k in 0..16 { triggers[at + k] = false }
+    if not @window.has_all(rows.load<8>(samples, at), rows.load<8>(samples, at + 8)) { break }
+    @fill<16>(at, edit notes, edit codes, edit triggers)
     at += 16
   }
 
   at
+}
+
+// Plays the note for one row.
+pub inline fn Hold.fill<lanes>(
+  self,
+  at: Size,
+  edit notes: [Note],
+  edit codes: [Code],
+  edit triggers: [Bool],
+) {
+  require at + lanes <= notes.size, codes.size == notes.size, triggers.size == notes.size
+
+  rows.store(edit notes, at, [@note; lanes])
+  rows.store(edit codes, at, [@code; lanes])
+  for k in 0..lanes { triggers[at + k] = false }
 }

@@ -70,53 +70,78 @@ pub inline fn Quantizer.process(
   claim never frees
   claim terminates
 
+  // This is copied into the caller, so it has only the steps that most short blocks need.
+  var at: Size = 0
   if @hold.is_up_to_date(@dead_band) {
-    @play(samples, edit notes, edit codes, edit triggers)
-  } else {
-    @play_after_change(samples, edit notes, edit codes, edit triggers)
-  }
-}
+    if samples.size < fewest_lanes {
+      return @play_singly(0, samples, edit notes, edit codes, edit triggers)
+    }
 
-// Plays a stream's first block, or the first since its tuning or dead band was changed.
-fn Quantizer.play_after_change(
-  edit self,
-  samples: [i32],
-  edit notes: [Note],
-  edit codes: [Code],
-  edit triggers: [Bool],
-) {
-  require notes.size == samples.size, codes.size == samples.size, triggers.size == samples.size
-
-  hint.no_inline()
-  first = samples.first() else return
-  same_note = @tuning.find(@hold.pitch)
-  @hold = Hold(@tuning, same_note else @tuning.nearest(first), @dead_band)
-  @play(samples, edit notes, edit codes, edit triggers)
-  if same_note is none { triggers[0] = true }
-}
-
-inline fn Quantizer.play(
-  edit self,
-  samples: [i32],
-  edit notes: [Note],
-  edit codes: [Code],
-  edit triggers: [Bool],
-) {
-  require notes.size == samples.size, codes.size == samples.size, triggers.size == samples.size
-
-  if samples.size >= fewest_lanes {
-    var at: Size = 0
-    loop {
-      at = @hold.sustain(at, samples, edit notes, edit codes, edit triggers)
-      if at == samples.size { return }
-      if at + fewest_lanes > samples.size { break }
+    at = @hold.sustain(samples, edit notes, edit codes, edit triggers)
+    if at == samples.size { return }
+    if at + 16 <= samples.size {
       at = @play_row(at, samples, edit notes, edit codes, edit triggers)
-      if at == samples.size { return }
     }
   }
 
-  // These last few samples wouldn't fill a row.
-  for at in samples.size.round_down(fewest_lanes)..samples.size {
+  if at < samples.size {
+    @play_from(at, samples, edit notes, edit codes, edit triggers)
+  }
+}
+
+// Plays the rest of a block.
+simd fn Quantizer.play_from(
+  edit self,
+  start: Size,
+  samples: [i32],
+  edit notes: [Note],
+  edit codes: [Code],
+  edit triggers: [Bool],
+) {
+  require notes.size == samples.size, codes.size == samples.size, triggers.size == samples.size
+  require start < samples.size
+
+  hint.no_inline()
+  var starts_new_note = false
+  if not @hold.is_up_to_date(@dead_band) {
+    same_note = @tuning.find(@hold.pitch)
+    @hold = Hold(@tuning, same_note else @tuning.nearest(samples[start]), @dead_band)
+    starts_new_note = same_note is none
+  }
+
+  var at = start
+  loop {
+    at = @hold.sustain_from(at, samples, edit notes, edit codes, edit triggers)
+    if at + 16 > samples.size { break }
+    at = @play_row(at, samples, edit notes, edit codes, edit triggers)
+  }
+
+  if at + fewest_lanes <= samples.size {
+    row = rows.load<fewest_lanes>(samples, at)
+    if @hold.window.has_all(row, row) {
+      @hold.fill<fewest_lanes>(at, edit notes, edit codes, edit triggers)
+      at += fewest_lanes
+    } else {
+      at = @play_row(at, samples, edit notes, edit codes, edit triggers)
+    }
+  }
+
+  @play_singly(at, samples, edit notes, edit codes, edit triggers)
+  if starts_new_note { triggers[start] = true }
+}
+
+// Plays the last few samples of a block, which wouldn't fill a row.
+inline fn Quantizer.play_singly(
+  edit self,
+  start: Size,
+  samples: [i32],
+  edit notes: [Note],
+  edit codes: [Code],
+  edit triggers: [Bool],
+) {
+  require notes.size == samples.size, codes.size == samples.size, triggers.size == samples.size
+
+  for at in start..samples.size {
     triggers[at] = not @hold.window.has(samples[at])
     if triggers[at] { @move_to(samples[at]) }
     notes[at] = @hold.note
@@ -209,8 +234,11 @@ inline fn Quantizer.play_lanes<lanes>(
   previous = rows.shift_in(held, chosen)
 
   // This sum is a playable note's number, so it doesn't wrap.
-  for k in 0..lanes { notes[at + k] = @tuning.lowest_note +% chosen[k] }
-  for k in 0..lanes { codes[at + k] = corrected[k] }
+  var numbers = [i32(0); lanes]
+  for k in 0..lanes { numbers[k] = @tuning.lowest_note +% chosen[k] }
+
+  rows.store(edit notes, at, numbers)
+  rows.store(edit codes, at, corrected)
   for k in 0..lanes { triggers[at + k] = chosen[k] != previous[k] }
   @hold = Hold(@tuning, chosen[lanes - 1], @dead_band)
   at + lanes

@@ -9,6 +9,15 @@ pub inline fn load<lanes>(items: [i32], at: Size) -> [i32; lanes] {
   row
 }
 
+// Writes a row 8 items at a time, since a caller waits longer to read back a wider store.
+pub inline fn store<lanes>(edit items: [i32], at: Size, row: [i32; lanes]) {
+  require at + lanes <= items.size, lanes % 8 == 0
+
+  for part in 0..lanes by 8 {
+    for k in 0..8 { items[at + part + k] = row[part + k] }
+  }
+}
+
 // Looks up each index in a table.
 pub inline fn gather<lanes>(items: [i32], indexes: [i32; lanes]) -> [i32; lanes] {
   var row = [i32(0); lanes]

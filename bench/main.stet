@@ -6,7 +6,7 @@ import random
 
 const sample_rate = 48_000
 const rounds = 200
-const block_sizes = [1, 16, 32, 256]
+const block_sizes = [1, 8, 16, 32, 256]
 
 // One second of a sine wave from 1 V to 9 V, with 4 mV of noise.
 fn noisy_sine(hertz: F64) -> List<i32> {
