@@ -172,7 +172,7 @@ simd fn Quantizer.play_row(
   // Both calls do the same. But after this test, the second is compiled without the searches that
   // an uneven scale or a wide dead band needs, and has few registers to save.
   cells = @tuning.fold.cells
-  if not cells.are_equal() or @dead_band > cells.widest_band {
+  if cells.layout is not :equal(_) or @dead_band > cells.widest_band {
     return @play_any_row(at, samples, edit notes, edit codes, edit triggers)
   }
 

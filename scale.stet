@@ -84,7 +84,7 @@ pub fn Scale.pitch(self, note: Note) -> Int {
   @root + Int(note).floor_div(@degrees.size) * @period + @degrees[@degree(note)]
 }
 
-// Returns the pitches of `count` notes in a row. They have to be within 1,000 V.
+// Returns the pitches of `count` notes in a row. They have to fit in an i32.
 internal fn Scale.pitches_from(self, first: Note, count: Size) -> List<i32> {
   var pitches = List.filled(count, i32(0))
   var degree = @degree(first)

@@ -53,3 +53,28 @@ test "folding finds the nearest note on both sides of every boundary" (seed: u64
     expect tuning.fold.place(samples).nearest() == [below, below, above, above]
   }
 }
+
+fn keeps_bands_in_cells(tuning: Tuning) -> Bool {
+  band = i32(tuning.fold.cells.widest_band)
+  for index in 0..tuning.pitches.size - 1 {
+    halfway = (tuning.pitches[index] + tuning.pitches[index + 1]) >> 1
+    places = tuning.fold.place([halfway + 1 - band, halfway + band])
+    if places.below != [i32(index); 2] or places.past != [1 - band, band] { return false }
+  }
+
+  true
+}
+
+test "each boundary's widest dead band is inside its own cell, in every repeat" (seed: u64) {
+  var rng = random.new(seed)
+  setup = generate.setup(edit rng)
+  tuning = Tuning.new(setup.scale, Calibration.new(setup.readings))
+  expect tuning.fold.cells.widest_band == 0 or keeps_bands_in_cells(tuning)
+}
+
+test "cells that drift over 2,000 V still have the right boundaries" {
+  (steps, period) = each((1, 3.0), (7, 2.0), (15, 2.0), (16, 1.5), (53, 2.0))
+  tuning = Tuning.new(Scale.equal_steps(steps, period), output(-1_000_000_000, 1_000_000_000))
+  expect tuning.fold.cells.layout is :equal(_)
+  expect keeps_bands_in_cells(tuning)
+}
