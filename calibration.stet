@@ -61,11 +61,24 @@ pub fn Calibration.code(self, microvolts: Int) -> Code? {
   interpolate(@readings[above - 1], @readings[above], microvolts)
 }
 
-// Returns `code` of each voltage. They have to be in range, and in rising order.
+// Returns `code` of each voltage. They have to be in range, and it's quickest if they rise.
 internal fn Calibration.codes(self, voltages: [i32]) -> List<Code> {
+  claim result.size == voltages.size
+  claim every at, voltage in voltages { @code(voltage) == result[at] }
+
   var codes = List.filled(voltages.size, i32(0)), above: Size = 1
   for at, voltage in voltages {
-    while @readings[above].microvolts < voltage { above += 1 }
+    invariant every earlier in 0..at { @code(voltages[earlier]) == codes[earlier] }
+
+    // Only a voltage that's out of order starts the search again.
+    if voltage <= @readings[above - 1].microvolts { above = 1 }
+    while @readings[above].microvolts < voltage {
+      invariant above >= 1, above == 1 or @readings[above - 1].microvolts < voltage
+
+      above += 1
+    }
+
+    prove 1 + @readings[1..].partition_point(reading => reading.microvolts < voltage) == above
     codes[at] = interpolate(@readings[above - 1], @readings[above], voltage)
   }
 

@@ -111,6 +111,8 @@ simd fn Quantizer.play_from(
 
   var at = start
   loop {
+    decreases samples.size - at
+
     at = @hold.sustain_from(at, samples, edit notes, edit codes, edit triggers)
     if at + 16 > samples.size { break }
     at = @play_row(at, samples, edit notes, edit codes, edit triggers)
@@ -166,6 +168,8 @@ simd fn Quantizer.play_row(
   require notes.size == samples.size, codes.size == samples.size, triggers.size == samples.size
   require at + fewest_lanes <= samples.size
 
+  claim at < result <= samples.size
+
   simd.enable_gathers()
   simd512.enable()
 
@@ -190,6 +194,8 @@ simd fn Quantizer.play_any_row(
   require notes.size == samples.size, codes.size == samples.size, triggers.size == samples.size
   require at + fewest_lanes <= samples.size
 
+  claim at < result <= samples.size
+
   simd.enable_gathers()
   simd512.enable()
   hint.no_inline()
@@ -206,6 +212,8 @@ inline fn Quantizer.play_widest_row(
 ) -> Size {
   require notes.size == samples.size, codes.size == samples.size, triggers.size == samples.size
   require at + fewest_lanes <= samples.size
+
+  claim at < result <= samples.size
 
   if at + 32 <= samples.size {
     @play_lanes<32>(at, samples, edit notes, edit codes, edit triggers)

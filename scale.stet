@@ -86,13 +86,21 @@ pub fn Scale.pitch(self, note: Note) -> Int {
 
 // Returns the pitches of `count` notes in a row. They have to fit in an i32.
 internal fn Scale.pitches_from(self, first: Note, count: Size) -> List<i32> {
+  require first + count - 1 <= i32.max_value()
+
+  claim result.size == count
+  claim every index, pitch in result { pitch == @pitch(i32(first + index)) }
+  claim every index in 0..count { @pitch(i32(first + index)) returns _ }
+
   var pitches = List.filled(count, i32(0))
-  var degree = @degree(first)
-  var start = @pitch(first) - @degrees[degree]
-  for edit pitch in pitches {
-    pitch = i32(start + @degrees[degree])
+  var repeat = Int(first).floor_div(@degrees.size), degree = @degree(first)
+  for index in 0..count {
+    invariant 0 <= degree < @degrees.size, repeat * @degrees.size + degree == first + index
+    invariant every earlier in 0..index { pitches[earlier] == @pitch(i32(first + earlier)) }
+
+    pitches[index] = i32(@root + repeat * @period + @degrees[degree])
     degree += 1
-    if degree == @degrees.size { (degree, start) = (0, start + @period) }
+    if degree == @degrees.size { (repeat, degree) = (repeat + 1, 0) }
   }
 
   pitches

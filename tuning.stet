@@ -23,7 +23,7 @@ pub NoNoteInRange is Shown {
 
 // This takes time and memory for each note in range, so call it outside the audio callback.
 pub fn Tuning.new(scale: Scale, output: Calibration) -> Tuning fails NoNoteInRange {
-  tested claim if succeeds {
+  claim if succeeds {
     every index, pitch in result.pitches {
       pitch == scale.pitch(i32(result.lowest_note + index))
         and output.lowest() <= pitch <= output.highest()
