@@ -40,6 +40,16 @@ fn nanoseconds_per_sample(edit voice: Quantizer, samples: [i32], block_size: Int
   times.sorted()[rounds / 2].float_seconds() * 1e9 / F64(blocks * block_size)
 }
 
+// The last two are too bunched for equal cells, and the dead band is wider than 1,200's steps.
+fn scales() -> List<(Text, Scale)> {
+  var named = [7, 12, 31, 53, 1200].map(steps => ("{steps} notes", Scale.equal_steps(steps)))
+  for count in [4, 24] {
+    named.push(("{count} bunched", Scale.from_cents(List.filled_by(count, i => 25.0 * F64(i)))))
+  }
+
+  named
+}
+
 fn main() {
   output = Calibration([
     Reading { code: 0, microvolts: -12_000 },
@@ -53,10 +63,10 @@ fn main() {
   ]
 
   Console.print("Nanoseconds per sample, in blocks of {block_sizes}")
-  for steps in [7, 12, 31, 53, 1200] {
-    var voice = Quantizer(Tuning(Scale.equal_steps(steps), output), dead_band: 5000)
+  for (scale_name, scale) in scales() {
+    var voice = Quantizer(Tuning(scale, output), dead_band: 5000)
     for (name, samples) in signals {
-      var line = "{steps} notes, {name}".pad_start(24)
+      var line = "{scale_name}, {name}".pad_start(24)
       for size in block_sizes {
         line.add(nanoseconds_per_sample(edit voice, samples, size).to_fixed(2).pad_start(8))
       }
