@@ -85,6 +85,7 @@ inline fn choose_by_carry<lanes>(
     odd |= if nearest[k] & 1 != 0 { u32(1) << k } else { 0 }
   }
 
+  // An odd sample that isn't in doubt starts a carry. The one out of the last lane isn't needed.
   sum = (odd | doubtful) +% (odd & ~doubtful) +% u32(held & 1)
   held_back = doubtful & ~(sum ^ odd)
   var chosen = [i32(0); lanes]
