@@ -39,7 +39,7 @@ Voltages are whole microvolts, at one volt to the octave. A sample may be any i3
 | `Scale.equal_steps(13, period: 3.0)` | Divides a frequency ratio equally. This one is Bohlen-Pierce. |
 | `scale.pitch(note)`, `scale.degree(note)` | Give a note's voltage and its place in the repeat. Note 0 is the first at or above the root. |
 | `Calibration(readings)` | Joins two or more readings of one output by straight lines. The output may invert. |
-| `Tuning(scale, output)` | Works out each note in range and its code. It takes 12 bytes a note, and up to about 44 a degree. |
+| `Tuning(scale, output)` | Works out each note in range and its code. It takes 8 bytes a note, and about 4 a degree, or up to 50 if the degrees are bunched. |
 | `Quantizer(tuning, dead_band)` | Holds one stream's state. Make one for each output. |
 | `voice.process(samples, edit notes, edit codes, edit triggers)` | Quantizes the next samples. The four slices have to be the same size. |
 | `voice.retune(tuning)` | Changes the key, the scale or the calibration, and returns the previous tuning. |
@@ -68,16 +68,23 @@ Rounding can give one note slightly different pitches in two keys. So `retune` f
 If your scale doesn't repeat at the octave, keep its keys' roots within one period of each other. The period's rounding adds up with each repeat between them, and can pass the limit.
 
 ## Speed
-The first pass (fold.stet) folds up to 32 samples into one repeat and compares them with its boundaries. The second (chatter.stet) finds and holds the crossings that are inside the dead band. The corrected codes are then gathered from the tuning's table. A block that stays on one note skips both passes.
+While the voltage stays on one note, `process` only checks that it does, and writes that note (hold.stet). Otherwise it takes up to 32 samples through two passes, with AVX-512 if the processor has it.
+1. The first (fold.stet) folds them into one repeat, and compares each with the one boundary in its cell (cells.stet). In most scales the cells are of one size, and a multiplication finds them. In a scale whose degrees are bunched together, they're searched for.
+2. The second (chatter.stet) holds the crossings that are inside the dead band. If that's narrow, one addition settles them all. In an equal temperament, narrow means a little under half a step, and in any scale it means at least about an eighth of the smallest step. With a wider band, each hold is followed in turn.
 
-These are rough nanoseconds per sample from bench/main.stet, on one core of a Xeon with AVX2. Blocks in multiples of 8 are fastest.
+The corrected codes are then gathered from the tuning's table.
 
-| Notes per octave | Signal | Blocks of 1 | 32 | 256 |
-|-|-|-|-|-|
-| 12 | A slow sweep | 4 | 0.5 | 0.3 |
-| 12 | A 110 Hz sine | 7 | 2.4 | 2.2 |
-| 12 | White noise | 9 | 1.7 | 1.6 |
-| 1,200 | White noise | 20 | 2.2 | 2.0 |
+bench/hour.stet plays an hour of a module with eight outputs at 48 kHz, each changing key once a second. That takes about 0.9 s on one core of a shared Xeon, or 1.1 s without AVX-512, and the eight tunings take about 12 KB. To time it: `stet build bench/hour.stet -o tmp/hour && tmp/hour`.
+
+These are rough nanoseconds per sample from bench/main.stet, on the same core. Without AVX-512, a fast signal takes up to twice as long. Blocks in multiples of 16 are fastest.
+
+| Notes per octave | Signal | Blocks of 1 | 16 | 32 | 256 |
+|-|-|-|-|-|-|
+| 12 | A slow sweep | 2 | 0.3 | 0.2 | 0.15 |
+| 12 | A 110 Hz sine | 7 | 1.5 | 1.1 | 1.1 |
+| 12 | White noise | 11 | 1.8 | 1.2 | 1.1 |
+| 24, bunched | White noise | 17 | 3.4 | 2.2 | 2.2 |
+| 1,200 | White noise | 15 | 3.2 | 2.4 | 2.4 |
 
 ## What's proved, and what's tested
 Proved of the package:
@@ -92,7 +99,7 @@ Proved of the plain integer version (checks/plain.stet and proved.stet), given i
 - If the nearest note to the pitch last played is within 2 microvolts of it, and a block's samples all stay within that note's boundaries and dead band, they all play that note with no trigger.
 
 Only tested:
-- `process` gives exactly the plain version's notes, codes and triggers, however the stream is split and across changes of scale. test/optimized.sh checks the optimized build on 30,000 generated streams, and at every microvolt of a 20 V sweep.
+- `process` gives exactly the plain version's notes, codes and triggers, however the stream is split and across changes of scale. The scripts in test/ check the optimized build, with and without AVX-512, on 30,000 generated streams, on the benchmark's signals in each of its scales, and at every microvolt of a 20 V sweep.
 - Keys whose roots are within a period of each other put a shared note within 2 microvolts, and a note that's further away triggers. The tests try every pair of major keys, and generated keys of other equal temperaments.
 - Building scales from degrees, cents and ratios, and refusing bad scales and readings.
 - No sample makes `process` panic. Its table lookups and the sizes of its slices are checked at run time.
