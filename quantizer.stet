@@ -3,7 +3,6 @@
 
 pub module
 
-import hint
 import cpu/simd
 import cpu/simd512
 
@@ -101,7 +100,6 @@ simd fn Quantizer.play_from(
   require notes.size == samples.size, codes.size == samples.size, triggers.size == samples.size
   require start < samples.size
 
-  hint.no_inline()
   var starts_new_note = false
   if not @hold.is_up_to_date(@dead_band) {
     same_note = @tuning.find(@hold.pitch)
@@ -145,15 +143,13 @@ inline fn Quantizer.play_singly(
 
   for at in start..samples.size {
     triggers[at] = not @hold.window.has(samples[at])
-    if triggers[at] { @move_to(samples[at]) }
+    if triggers[at] {
+      @hold = Hold(@tuning, @tuning.nearest(samples[at]), @dead_band)
+    }
+
     notes[at] = @hold.note
     codes[at] = @hold.code
   }
-}
-
-fn Quantizer.move_to(edit self, sample: i32) {
-  hint.no_inline()
-  @hold = Hold(@tuning, @tuning.nearest(sample), @dead_band)
 }
 
 // Runs both passes over the next 32, 16 or 8 samples, and returns where they end.
@@ -198,7 +194,6 @@ simd fn Quantizer.play_any_row(
 
   simd.enable_gathers()
   simd512.enable()
-  hint.no_inline()
   @play_widest_row(at, samples, edit notes, edit codes, edit triggers)
 }
 
