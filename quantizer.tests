@@ -3,6 +3,7 @@ import random { Rng }
 import ./checks/compare
 import ./checks/generate
 import ./checks/plain { Frame }
+import ./voltage { max_microvolts }
 
 // The output runs from -1,000 to 1,000 microvolts, and has a code for every ten.
 fn small_tuning(degrees: [Int]) -> Tuning {
@@ -293,6 +294,30 @@ test "small scales match the plain version at every dead band" (seed: u64) {
   samples = List.filled_by(123, _ => i32(rng.between(-period - 3, period + 3)))
 
   for dead_band in 0..=period / 2 + 1 {
+    var quantizer = Quantizer(Tuning(scale, Calibration(readings)), dead_band)
+    var held: Microvolts? = none
+    expect quantizer.frames(samples) == plain.quantize(notes, u32(dead_band), edit held, samples)
+  }
+}
+
+test "the largest settings match the plain version" {
+  period = each(max_microvolts, max_microvolts - 1, 666_666_667, 147_483_647, 147_483_648)
+  degree_count = each(1, 2, 3)
+  root = each(0, -max_microvolts, 1)
+  scale = Scale(List.filled_by(degree_count, step => step * period / degree_count), period, root)
+  readings = [
+    Reading { code: i32.min_value(), microvolts: -max_microvolts },
+    Reading { code: i32.max_value(), microvolts: max_microvolts },
+  ]
+
+  notes = plain.notes_in_range(scale, readings)
+  var samples: List<i32> = [i32.min_value(), i32.max_value()]
+  for index, note in notes {
+    halfway = i32((notes[max(index - 1, 0)].pitch + note.pitch) >> 1)
+    samples.extend([halfway, halfway + 1, i32(note.pitch), i32.min_value(), i32.max_value()])
+  }
+
+  for dead_band in [0, 5000, max_microvolts] {
     var quantizer = Quantizer(Tuning(scale, Calibration(readings)), dead_band)
     var held: Microvolts? = none
     expect quantizer.frames(samples) == plain.quantize(notes, u32(dead_band), edit held, samples)

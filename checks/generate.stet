@@ -11,20 +11,38 @@ import ../voltage { Microvolts, max_microvolts }
 pub data Setup { scale: Scale, readings: List<Reading> }
 
 pub fn setup(edit rng: Rng) -> Setup {
+  if rng.chance(0.15) { return widest_setup(edit rng) }
+
   // Tiny periods make ties and neighboring notes common.
   period = rng.between(1, one_of(edit rng, [4, 40, 1000, 2_000_000, max_microvolts]))
   degree_count = rng.between(1, one_of(edit rng, [2, 13, 13, 70, 300]))
-  degrees = random_degrees(edit rng, degree_count, period)
-  root = near_ends(edit rng, -max_microvolts, max_microvolts)
-  scale = Scale.new(degrees, period, root)
+  scale = scale_with(edit rng, degree_count, period)
 
   // The range is built around a note, and may be narrower than a repeat.
   anchor = near_ends(edit rng, period - max_microvolts, max_microvolts)
-  pitch = anchor - (anchor - root - degrees[0]).floor_mod(period)
+  degree = one_of(edit rng, scale.degrees)
+  pitch = anchor - (anchor - scale.root - degree).floor_mod(period)
   reach = one_of(edit rng, [1, period / 3 + 1, period * (1 + 60 / degree_count)])
   lowest = max(pitch - rng.between(1, reach), -max_microvolts)
   highest = min(pitch + rng.between(0, reach), max_microvolts)
   Setup { scale, readings: readings(edit rng, lowest, highest) }
+}
+
+// An output of at least 1,000 V, with up to 500 notes. Cells drift furthest there, and a lane has
+// the least room to spare.
+fn widest_setup(edit rng: Rng) -> Setup {
+  degree_count = rng.between(1, one_of(edit rng, [1, 2, 13, 70]))
+  period = near_ends(edit rng, degree_count * 4_000_000, max_microvolts)
+  scale = scale_with(edit rng, degree_count, period)
+  lowest = near_ends(edit rng, -max_microvolts, -max_microvolts / 2)
+  highest = near_ends(edit rng, max_microvolts / 2, max_microvolts)
+  Setup { scale, readings: readings(edit rng, lowest, highest) }
+}
+
+// Makes a scale with any root, and at most this many degrees.
+pub fn scale_with(edit rng: Rng, degree_count: Size, period: Size) -> Scale {
+  degrees = random_degrees(edit rng, degree_count, period)
+  Scale.new(degrees, period, near_ends(edit rng, -max_microvolts, max_microvolts))
 }
 
 // Half of the time, these are equal steps that have each been moved a little, as most scales are.
