@@ -3,6 +3,7 @@
 
 pub module
 
+import hint
 import cpu/simd
 import cpu/simd512
 
@@ -143,13 +144,16 @@ inline fn Quantizer.play_singly(
 
   for at in start..samples.size {
     triggers[at] = not @hold.window.has(samples[at])
-    if triggers[at] {
-      @hold = Hold(@tuning, @tuning.nearest(samples[at]), @dead_band)
-    }
-
+    if triggers[at] { @move_to(samples[at]) }
     notes[at] = @hold.note
     codes[at] = @hold.code
   }
+}
+
+// Inlined, this would make a steady sample in a block of 1 take about three times as long.
+fn Quantizer.move_to(edit self, sample: i32) {
+  hint.no_inline()
+  @hold = Hold(@tuning, @tuning.nearest(sample), @dead_band)
 }
 
 // Runs both passes over the next 32, 16 or 8 samples, and returns where they end.
