@@ -5,6 +5,7 @@ import ./cells { Cells, Rates }
 import ./rows
 import ./scale { Note, Scale }
 import ./thresholds { Thresholds }
+import ./voltage { max_microvolts }
 
 // A table of this many boundaries fits in registers, so it's read without a gather.
 const small_table = 16
@@ -43,9 +44,14 @@ data Folded<lanes> {
 // Takes the first and last of the scale's playable notes.
 pub fn Fold.new(scale: Scale, lowest_note: Note, highest_note: Note) -> Fold {
   require lowest_note <= highest_note
+  proved require -max_microvolts <= scale.exact_pitch(lowest_note)
+  proved require scale.exact_pitch(highest_note) <= max_microvolts
 
   (lowest, highest) = (scale.pitch(lowest_note), scale.pitch(highest_note))
   count = min(scale.degrees.size, Int(highest_note) - Int(lowest_note) + 1)
+  proof scale.notes_rise(lowest_note + count - 1, highest_note)
+  proof scale.notes_rise(lowest_note + count, lowest_note + count - 1 + scale.degrees.size)
+  proof scale.pitches_repeat(lowest_note + count - 1, 1)
   pitches = scale.pitches_from(lowest_note, count + 1).map(pitch => pitch - lowest)
   halfway = List.filled_by(count, i => (pitches[i] + pitches[i + 1]) / 2)
   cells = Cells(pitches, halfway, scale.period, highest - lowest)

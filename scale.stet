@@ -1,5 +1,7 @@
 // A scale is a pattern of degrees that repeats at some period, which needn't be an octave.
 
+part proofs/scale
+
 import ./voltage { Microvolts, max_microvolts, octave }
 
 // A note is numbered by its steps along the scale. Note 0 is the first at or above the root.
@@ -13,6 +15,11 @@ pub type Scale {
   pub readonly period: Period,
   pub readonly root: Microvolts,
 } where 1 <= degrees.size
+  // The degrees are sorted, distinct and inside the period.
+  claim every degree in @degrees { 0 <= degree < @period }
+  claim every j in 0..@degrees.size {
+    every i in 0..j { @degrees[i] < @degrees[j] }
+  }
 
 pub type ScaleError = no_degrees | bad_period | bad_degree(Int)
 
@@ -30,6 +37,16 @@ pub ScaleError is Shown {
 // repeat, and those that name the same note count once.
 pub fn Scale.new(degrees: [Int], period: Int = octave, root: Microvolts = 0) -> Scale
     fails ScaleError {
+  claim succeeds == (degrees.size > 0 and 1 <= period <= max_microvolts)
+  claim if succeeds { result.period == period and result.root == root }
+  claim if succeeds {
+    every degree in degrees { result.degrees.has(degree.floor_mod(period)) }
+  }
+
+  claim if succeeds {
+    every kept in result.degrees { degrees.any(degree => degree.floor_mod(period) == kept) }
+  }
+
   if degrees.is_empty() { fail :no_degrees }
   valid_period = Period.of(period) else fail :bad_period
 
@@ -81,23 +98,36 @@ pub fn Scale.degree(self, note: Note) -> Int { Int(note).floor_mod(@degrees.size
 
 // Returns a note's ideal voltage, in microvolts.
 pub fn Scale.pitch(self, note: Note) -> Int {
+  claim result == @exact_pitch(note)
+
   @root + Int(note).floor_div(@degrees.size) * @period + @degrees[@degree(note)]
+}
+
+// The same for claims, where a note's number has no limit.
+pub spec fn Scale.exact_pitch(self, note: Int) -> Int {
+  opaque
+
+  @root + note.floor_div(@degrees.size) * @period + @degrees[note.floor_mod(@degrees.size)]
 }
 
 // Returns the pitches of `count` notes in a row. They have to fit in an i32.
 internal fn Scale.pitches_from(self, first: Note, count: Size) -> List<i32> {
-  require first + count - 1 <= i32.max_value()
+  proved require i32.min_value() <= @exact_pitch(first)
+  proved require @exact_pitch(first + count - 1) <= i32.max_value()
 
+  claim never panics
   claim result.size == count
-  claim every index, pitch in result { pitch == @pitch(i32(first + index)) }
-  claim every index in 0..count { @pitch(i32(first + index)) returns _ }
+  claim every index, pitch in result { pitch == @exact_pitch(first + index) }
 
   var pitches = List.filled(count, i32(0))
   var repeat = Int(first).floor_div(@degrees.size), degree = @degree(first)
   for index in 0..count {
     invariant 0 <= degree < @degrees.size, repeat * @degrees.size + degree == first + index
-    invariant every earlier in 0..index { pitches[earlier] == @pitch(i32(first + earlier)) }
+    invariant every earlier in 0..index { pitches[earlier] == @exact_pitch(first + earlier) }
 
+    proof @pitch_in_repeat(repeat, degree)
+    proof @notes_rise(first, first + index)
+    proof @notes_rise(first + index, first + count - 1)
     pitches[index] = i32(@root + repeat * @period + @degrees[degree])
     degree += 1
     if degree == @degrees.size { (repeat, degree) = (repeat + 1, 0) }
@@ -110,9 +140,15 @@ internal fn Scale.pitches_from(self, first: Note, count: Size) -> List<i32> {
 internal fn Scale.first_note_from(self, microvolts: Int) -> Note {
   require -max_microvolts <= microvolts <= max_microvolts + 1
 
+  claim never panics
+  claim @exact_pitch(result - 1) < microvolts <= @exact_pitch(result)
+  claim Int(result).abs() <= 2 * max_microvolts + 1
+
   repeat = (microvolts - @root).floor_div(@period)
   phase = (microvolts - @root).floor_mod(@period)
+  passed = @degrees.partition_point(degree => degree < phase)
 
   // Notes are at least a microvolt apart, so the number fits if the distance from the root does.
-  i32(repeat * @degrees.size + @degrees.partition_point(degree => degree < phase))
+  proof @first_in_repeat(repeat, phase, passed)
+  i32(repeat * @degrees.size + passed)
 }

@@ -23,16 +23,25 @@ pub NoNoteInRange is Shown {
 
 // This takes time and memory for each note in range, so call it outside the audio callback.
 pub fn Tuning.new(scale: Scale, output: Calibration) -> Tuning fails NoNoteInRange {
+  // Each note is the scale's, is in range, and has the calibration's code.
   claim if succeeds {
     every index, pitch in result.pitches {
-      pitch == scale.pitch(i32(result.lowest_note + index))
+      pitch == scale.exact_pitch(result.lowest_note + index)
         and output.lowest() <= pitch <= output.highest()
         and output.code(pitch) == result.codes[index]
     }
   }
 
+  // No note that's in range is left out.
+  claim every note: Int {
+    if output.lowest() <= scale.exact_pitch(note) <= output.highest() {
+      succeeds and 0 <= note - result.lowest_note < result.pitches.size
+    }
+  }
+
   lowest_note = scale.first_note_from(output.lowest())
   end = scale.first_note_from(output.highest() + 1)
+  proof scale.notes_between(lowest_note, end, output.lowest(), output.highest())
   if lowest_note >= end { fail NoNoteInRange {} }
 
   count = Int(end) - Int(lowest_note)
