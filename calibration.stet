@@ -27,15 +27,36 @@ pub CalibrationError is Shown {
 // fall throughout, as it does after an inverting amplifier. Anything else is a misreading or a
 // clipped output, and would put notes out of tune.
 pub fn Calibration.new(readings: [Reading]) -> Calibration fails CalibrationError {
+  claim never panics
+  claim succeeds
+    == (readings.any(reading => reading != readings[0])
+      and (runs_one_way(readings, 1) or runs_one_way(readings, -1)))
+
+  // No reading is lost or made up.
+  claim if succeeds { readings.all(reading => result.readings.has(reading)) }
+  claim if succeeds { result.readings.all(reading => readings.has(reading)) }
+
   var sorted = readings.sorted_by(reading => reading.microvolts)
   sorted.dedup()
   if sorted.size < 2 { fail :too_few_readings }
 
   is_inverting = sorted[0].code > sorted[sorted.size - 1].code
   for i in 1..sorted.size {
+    invariant every j in 1..i { sorted[j - 1].microvolts < sorted[j].microvolts }
+    invariant every j in 0..i {
+      every k in 0..j {
+        is_step(sorted[k], sorted[j], if is_inverting { -1 } else { 1 })
+      }
+    }
+
     (below, above) = (sorted[i - 1], sorted[i])
     keeps_direction = if is_inverting { below.code > above.code } else { below.code < above.code }
     if below.microvolts == above.microvolts or not keeps_direction {
+      prove readings.has(below) and readings.has(above) and below != above
+      prove readings.has(sorted[0]) and readings.has(sorted[sorted.size - 1])
+      prove below.microvolts <= above.microvolts
+      prove sorted[0].microvolts <= below.microvolts
+        and above.microvolts <= sorted[sorted.size - 1].microvolts
       fail :not_monotonic(below, above)
     }
   }
@@ -44,16 +65,46 @@ pub fn Calibration.new(readings: [Reading]) -> Calibration fails CalibrationErro
   Calibration { readings: sorted }
 }
 
+// Says that the voltage rises from one reading to the other, as the code moves in this direction.
+spec fn is_step(below: Reading, above: Reading, direction: Int) -> Bool {
+  below.microvolts < above.microvolts and direction * (above.code - below.code) > 0
+}
+
+spec fn runs_one_way(readings: [Reading], direction: Int) -> Bool {
+  every a in readings {
+    every b in readings {
+      a == b or is_step(a, b, direction) or is_step(b, a, direction)
+    }
+  }
+}
+
 // The output's range runs from `lowest` to `highest`, and includes both.
-pub fn Calibration.lowest(self) -> Microvolts { @readings[0].microvolts }
-pub fn Calibration.highest(self) -> Microvolts { @readings[@readings.size - 1].microvolts }
+pub fn Calibration.lowest(self) -> Microvolts {
+  claim every reading in @readings { result <= reading.microvolts }
+
+  @readings[0].microvolts
+}
+
+pub fn Calibration.highest(self) -> Microvolts {
+  claim every reading in @readings { reading.microvolts <= result }
+
+  @readings[@readings.size - 1].microvolts
+}
 
 // Returns the code that comes closest to a voltage, or none if that's outside the output's range.
 pub fn Calibration.code(self, microvolts: Int) -> Code? {
+  claim never panics
   claim (result is not none) == (@lowest() <= microvolts <= @highest())
   claim if result is some(code) {
     @readings.any(reading => reading.code <= code)
       and @readings.any(reading => reading.code >= code)
+  }
+
+  // The code comes from the readings on either side of the voltage.
+  claim every i in 1..@readings.size {
+    if @readings[i - 1].microvolts <= microvolts <= @readings[i].microvolts {
+      result is some(code) and is_closest(code, @readings[i - 1], @readings[i], microvolts)
+    }
   }
 
   if microvolts < @lowest() or microvolts > @highest() { return none }
@@ -63,17 +114,22 @@ pub fn Calibration.code(self, microvolts: Int) -> Code? {
 
 // Returns `code` of each voltage. They have to be in range, and it's quickest if they rise.
 internal fn Calibration.codes(self, voltages: [i32]) -> List<Code> {
+  proved require every voltage in voltages { @lowest() <= voltage <= @highest() }
+
+  claim never panics
   claim result.size == voltages.size
   claim every at, voltage in voltages { @code(voltage) == result[at] }
 
   var codes = List.filled(voltages.size, i32(0)), above: Size = 1
   for at, voltage in voltages {
+    invariant 1 <= above < @readings.size
     invariant every earlier in 0..at { @code(voltages[earlier]) == codes[earlier] }
 
     // Only a voltage that's out of order starts the search again.
     if voltage <= @readings[above - 1].microvolts { above = 1 }
     while @readings[above].microvolts < voltage {
-      invariant above >= 1, above == 1 or @readings[above - 1].microvolts < voltage
+      invariant 1 <= above < @readings.size
+      invariant above == 1 or @readings[above - 1].microvolts < voltage
 
       above += 1
     }
@@ -85,16 +141,21 @@ internal fn Calibration.codes(self, voltages: [i32]) -> List<Code> {
   codes
 }
 
+// Says that a code is within half a code of the straight line between two readings.
+spec fn is_closest(code: Int, below: Reading, above: Reading, microvolts: Int) -> Bool {
+  width = above.microvolts - below.microvolts
+  weighted =
+    below.code * (above.microvolts - microvolts) + above.code * (microvolts - below.microvolts)
+
+  -width < 2 * (code * width - weighted) <= width
+}
+
 // Follows the straight line between two readings. A tie goes to the higher code.
 fn interpolate(below: Reading, above: Reading, microvolts: Int) -> Code {
   require below.microvolts <= microvolts <= above.microvolts, below.microvolts < above.microvolts
 
-  // The answer is within half a code of the line, and never beyond either reading.
-  spec width = above.microvolts - below.microvolts
-  spec weighted =
-    below.code * (above.microvolts - microvolts) + above.code * (microvolts - below.microvolts)
-
-  claim -width < 2 * (result * width - weighted) <= width
+  claim never panics
+  claim is_closest(result, below, above, microvolts)
   claim min(below.code, above.code) <= result <= max(below.code, above.code)
 
   run = above.microvolts - below.microvolts
