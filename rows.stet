@@ -4,6 +4,8 @@
 pub inline fn load<lanes>(items: [i32], at: Size) -> [i32; lanes] {
   require at + lanes <= items.size
 
+  claim every k in 0..lanes { result[k] == items[at + k] }
+
   var row = [i32(0); lanes]
   for k in 0..lanes { row[k] = items[at + k] }
   row
@@ -13,6 +15,10 @@ pub inline fn load<lanes>(items: [i32], at: Size) -> [i32; lanes] {
 pub inline fn store<lanes>(edit items: [i32], at: Size, row: [i32; lanes]) {
   require at + lanes <= items.size, lanes % 8 == 0
 
+  claim every i in 0..items.size {
+    items[i] == if at <= i < at + lanes { row[i - at] } else { (old items)[i] }
+  }
+
   for part in 0..lanes by 8 {
     for k in 0..8 { items[at + part + k] = row[part + k] }
   }
@@ -20,6 +26,8 @@ pub inline fn store<lanes>(edit items: [i32], at: Size, row: [i32; lanes]) {
 
 // Looks up each index in a table.
 pub inline fn gather<lanes>(items: [i32], indexes: [i32; lanes]) -> [i32; lanes] {
+  claim every k in 0..lanes { result[k] == items[indexes[k]] }
+
   var row = [i32(0); lanes]
   for k in 0..lanes { row[k] = items[indexes[k]] }
   row
@@ -27,6 +35,10 @@ pub inline fn gather<lanes>(items: [i32], indexes: [i32; lanes]) -> [i32; lanes]
 
 // Moves each item up by one lane, and puts `first` in lane 0.
 pub inline fn shift_in<lanes>(first: i32, row: [i32; lanes]) -> [i32; lanes] {
+  claim every k in 0..lanes {
+    result[k] == if k == 0 { first } else { row[k - 1] }
+  }
+
   var shifted = row
   for k in 0..lanes {
     shifted[k] = if k == 0 { first } else { row[k - 1] }
