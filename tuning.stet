@@ -2,6 +2,7 @@
 
 import ./calibration { Calibration, Code }
 import ./fold { Fold }
+import ./rules { are_playable, is_nearest }
 import ./scale { Note, Scale }
 
 // A root, a degree and a period are each rounded, so two keys can put one note this far apart.
@@ -14,6 +15,8 @@ pub type Tuning {
   pub readonly codes: List<Code>,
   internal readonly fold: Fold,
 } where 1 <= pitches.size, codes.size == pitches.size
+  claim @fold.pitches == @pitches and are_playable(@pitches)
+  claim @lowest_note + @pitches.size <= i32.max_value()
 
 pub data NoNoteInRange {}
 
@@ -23,6 +26,8 @@ pub NoNoteInRange is Shown {
 
 // This takes time and memory for each note in range, so call it outside the audio callback.
 pub fn Tuning.new(scale: Scale, output: Calibration) -> Tuning fails NoNoteInRange {
+  claim never panics
+
   // Each note is the scale's, is in range, and has the calibration's code.
   claim if succeeds {
     every index, pitch in result.pitches {
@@ -55,7 +60,12 @@ pub fn Tuning.new(scale: Scale, output: Calibration) -> Tuning fails NoNoteInRan
 pub fn Tuning.pitch(self, note: Note) -> i32? { @pitches.get(Int(note) - Int(@lowest_note)) }
 
 // Returns the index of the note that's nearest to a voltage.
-internal fn Tuning.nearest(self, microvolts: i32) -> i32 { @fold.place([microvolts]).nearest()[0] }
+internal fn Tuning.nearest(self, microvolts: i32) -> i32 {
+  claim never panics
+  claim is_nearest(@pitches, result, microvolts)
+
+  @fold.place([microvolts]).nearest()[0]
+}
 
 // Returns the index of the note that's the same as the one that another tuning has at this pitch.
 internal fn Tuning.find(self, pitch: i32) -> i32? {
