@@ -1,8 +1,11 @@
 // The second pass. It suppresses chatter, by holding a note until a sample is more than the dead
 // band past one of its boundaries.
 
-import ./fold { Places }
+part proofs/chatter
+
+import ./fold { Places, has_room, is_place }
 import ./rows
+import ./rules { are_playable, follows, is_nearest, keeps }
 import ./tuning { Tuning }
 import ./voltage { max_microvolts }
 
@@ -13,8 +16,17 @@ pub type DeadBand = Int where 0 <= it <= max_microvolts
 // notes, and belongs to the lower one.
 pub data Window { low: i32, high: i32 }
 
+pub spec fn Window.is_around(self, pitches: [Int], note: Int, dead_band: Int) -> Bool {
+  every sample: i32 {
+    (@low <= sample <= @high) == keeps(pitches, dead_band, note, sample)
+  }
+}
+
 pub inline fn Window.around(tuning: Tuning, note: Size, dead_band: DeadBand) -> Window {
   require note < tuning.pitches.size
+
+  claim never panics
+  claim result.is_around(tuning.pitches, note, dead_band)
 
   (pitches, band) = (tuning.pitches, i32(dead_band))
   var window = Window { low: i32.min_value(), high: i32.max_value() }
@@ -32,6 +44,8 @@ pub inline fn Window.around(tuning: Tuning, note: Size, dead_band: DeadBand) -> 
 pub inline fn Window.has(self, sample: i32) -> Bool { (@low <= sample) & (sample <= @high) }
 
 pub inline fn Window.has_all(self, first: [i32; 8], second: [i32; 8]) -> Bool {
+  claim result == every k in 0..8 { @low <= first[k] <= @high and @low <= second[k] <= @high }
+
   var outside: u32 = 0
   for k in 0..8 {
     is_outside = (min(first[k], second[k]) < @low) | (max(first[k], second[k]) > @high)
@@ -39,6 +53,20 @@ pub inline fn Window.has_all(self, first: [i32; 8], second: [i32; 8]) -> Bool {
   }
 
   outside == 0
+}
+
+// Says that a lane's note follows from the one before it, or from `held` if it's the first.
+pub spec fn follows_in_row(
+  pitches: [Int],
+  dead_band: Int,
+  held: Int,
+  samples: [i32],
+  notes: [i32],
+  k: Int,
+) -> Bool {
+  require 0 <= k < samples.size, notes.size == samples.size
+
+  follows(pitches, dead_band, if k == 0 { held } else { notes[k - 1] }, samples[k], notes[k])
 }
 
 // Takes the note that's held before a row, and where the row's samples are. Returns the notes to
@@ -50,8 +78,30 @@ pub inline fn suppress<lanes>(
   samples: [i32; lanes],
   places: Places<lanes>,
 ) -> [i32; lanes] {
+  proved require lanes <= 32, 0 <= held < tuning.pitches.size
+  proved require every k in 0..lanes {
+    is_place(
+      tuning.pitches,
+      tuning.fold.cells.widest_band,
+      samples[k],
+      places.below[k],
+      places.past[k],
+    )
+  }
+
+  claim never panics
+  claim terminates
+  claim every k in 0..lanes {
+    follows_in_row(tuning.pitches, dead_band, held, samples, result, k)
+  }
+
   if dead_band <= tuning.fold.cells.widest_band {
-    choose_by_carry(dead_band, held, places)
+    chosen = choose_by_carry(dead_band, held, places)
+    proof parity_settles_row(
+      tuning.pitches, tuning.fold.cells.widest_band, dead_band, held, samples, places.below,
+      places.past, chosen,
+    )
+    chosen
   } else {
     follow_holds(tuning, dead_band, held, samples, places.nearest())
   }
@@ -69,31 +119,68 @@ inline fn choose_by_carry<lanes>(
   held: i32,
   places: Places<lanes>,
 ) -> [i32; lanes] {
+  proved require lanes <= 32, held >= 0
+  proved require every below in places.below { 0 <= below < i32.max_value() }
+
+  claim never panics
+  claim every k in 0..lanes {
+    keeps_parity(dead_band, held, places.below, places.past, result, k)
+  }
+
   nearest = places.nearest()
   previous_below = rows.shift_in(held, places.below)
   band = u32(dead_band)
   var farther = [i32(0); lanes], doubtful: u32 = 0, odd: u32 = 0
   for k in 0..lanes {
+    invariant every j in 0..k { farther[j] == farther_note(places.below[j], places.past[j]) }
+    invariant every j in 0..32 {
+      has_bit(doubtful, j)
+        == (j < k and is_in_doubt(dead_band, previous_below[j], places.below[j], places.past[j]))
+    }
+
     // Wrapping makes each of these tests of a range into one comparison.
     farther[k] = places.below[k] +% i32(places.past[k] <= 0)
     is_in_band = u32.wrap(places.past[k]) +% (band -% 1) < 2 * band
     was_candidate = u32.wrap(farther[k] -% previous_below[k]) < 2
+    prove (is_in_band & was_candidate)
+      == is_in_doubt(dead_band, previous_below[k], places.below[k], places.past[k])
     doubtful |= if is_in_band & was_candidate { u32(1) << k } else { 0 }
   }
 
   for k in 0..lanes {
+    invariant every j in 0..32 { has_bit(odd, j) == (j < k and nearest[j] % 2 == 1) }
+
     odd |= if nearest[k] & 1 != 0 { u32(1) << k } else { 0 }
   }
 
-  // An odd sample that isn't in doubt starts a carry. The one out of the last lane isn't needed.
-  sum = (odd | doubtful) +% (odd & ~doubtful) +% u32(held & 1)
-  held_back = doubtful & ~(sum ^ odd)
+  held_back = settle(doubtful, odd, u32(held & 1))
+  proof bits_of_settled(doubtful, odd, u32(held & 1), held_back)
   var chosen = [i32(0); lanes]
   for k in 0..lanes {
+    invariant every j in 0..k {
+      chosen[j] == if has_bit(held_back, j) { farther[j] } else { nearest[j] }
+    }
+
     chosen[k] = if (held_back >> k) & 1 != 0 { farther[k] } else { nearest[k] }
   }
 
+  prove every k in 0..lanes {
+    (chosen[k] % 2 == 1) == (has_bit(odd, k) != has_bit(held_back, k))
+  }
+
   chosen
+}
+
+// Takes a bit for each sample that's in doubt, and for each whose nearest note is odd. Returns a
+// bit for each that has to play its farther note, to be as odd as the note before it.
+inline fn settle(doubtful: u32, odd: u32, starts_odd: u32) -> u32 {
+  proved require starts_odd <= 1
+
+  claim result == doubtful & (odd ^ (((odd ^ result) <<% 1) | starts_odd)) by bits
+
+  // An odd sample that isn't in doubt starts a carry. The one out of the last lane isn't needed.
+  sum = (odd | doubtful) +% (odd & ~doubtful) +% starts_odd
+  doubtful & ~(sum ^ odd)
 }
 
 // This is for any dead band.
@@ -107,14 +194,45 @@ inline fn follow_holds<lanes>(
   samples: [i32; lanes],
   nearest: [i32; lanes],
 ) -> [i32; lanes] {
+  proved require lanes <= 32, 0 <= held < tuning.pitches.size
+  proved require every k in 0..lanes { is_nearest(tuning.pitches, nearest[k], samples[k]) }
+
+  claim never panics
+  claim terminates
+  claim every k in 0..lanes {
+    follows_in_row(tuning.pitches, dead_band, held, samples, result, k)
+  }
+
   previous = rows.shift_in(held, nearest)
   starts = shallow_crossings(tuning, dead_band, samples, previous, nearest)
+  prove every j in 0..lanes {
+    has_bit(starts, j) or follows(tuning.pitches, dead_band, previous[j], samples[j], nearest[j])
+  }
+
   var chosen = nearest, k = 0
   while k < lanes and (starts >> k) != 0 {
+    invariant 0 <= k <= lanes + 1
+    invariant every j in 0..min(k, lanes) {
+      follows_in_row(tuning.pitches, dead_band, held, samples, chosen, j)
+    }
+
+    invariant every j in max(k - 1, 0)..lanes { chosen[j] == nearest[j] }
+    decreases lanes + 1 - k
+
+    proof next_set_bit(starts, k)
     k += (starts >> k).trailing_zeros()
     note = previous[k]
     window = Window.around(tuning, note, dead_band)
+    spec start = k
     while k < lanes and window.has(samples[k]) {
+      invariant start <= k <= lanes
+      invariant every j in 0..k {
+        follows_in_row(tuning.pitches, dead_band, held, samples, chosen, j)
+      }
+
+      invariant every j in k..lanes { chosen[j] == nearest[j] }
+      invariant note == if k == 0 { held } else { chosen[k - 1] }
+
       chosen[k] = note
       k += 1
     }
@@ -123,6 +241,7 @@ inline fn follow_holds<lanes>(
     k += 1
   }
 
+  proof if k < lanes { no_bits_left(starts, k) }
   chosen
 }
 
@@ -134,8 +253,23 @@ inline fn shallow_crossings<lanes>(
   previous: [i32; lanes],
   nearest: [i32; lanes],
 ) -> u32 {
+  proved require lanes <= 32, every note in previous { 0 <= note < tuning.pitches.size }
+  proved require every k in 0..lanes { is_nearest(tuning.pitches, nearest[k], samples[k]) }
+
+  claim never panics
+  claim every k in 0..32 {
+    has_bit(result, k)
+      == (k < lanes
+        and nearest[k] != previous[k]
+        and keeps(tuning.pitches, dead_band, previous[k], samples[k]))
+  }
+
   var neighbors = [i32(0); lanes]
   for k in 0..lanes {
+    invariant every j in 0..k {
+      neighbors[j] == previous[j] + (nearest[j] - previous[j]).clamp(-1, 1)
+    }
+
     neighbors[k] = previous[k] +% i32(nearest[k] > previous[k]) -% i32(nearest[k] < previous[k])
   }
 
@@ -144,8 +278,17 @@ inline fn shallow_crossings<lanes>(
   band = i32(dead_band)
   var found: u32 = 0
   for k in 0..lanes {
+    invariant every j in 0..32 {
+      has_bit(found, j)
+        == (j < k
+          and nearest[j] != previous[j]
+          and keeps(tuning.pitches, dead_band, previous[j], samples[j]))
+    }
+
     crossed = (left[k] +% entered[k]) >> 1
     is_close = (crossed -% band < samples[k]) & (samples[k] <= crossed +% band)
+    prove nearest[k] == previous[k]
+      or is_close == keeps(tuning.pitches, dead_band, previous[k], samples[k])
     found |= if is_close & (nearest[k] != previous[k]) { u32(1) << k } else { 0 }
   }
 

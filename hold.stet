@@ -25,7 +25,22 @@ pub type Hold {
   dead_band: Int,
 }
 
+// Says that all of a hold describes one of this tuning's notes, unless it's out of date.
+pub spec fn Hold.belongs_to(self, tuning: Tuning) -> Bool {
+  if @dead_band == out_of_date { return true }
+  0 <= @index < tuning.pitches.size
+    and @note == tuning.lowest_note + @index
+    and @code == tuning.codes[@index]
+    and @pitch == tuning.pitches[@index]
+    and @window.is_around(tuning.pitches, @index, @dead_band)
+}
+
 pub inline fn Hold.new(tuning: Tuning, index: i32, dead_band: DeadBand) -> Hold {
+  proved require 0 <= index < tuning.pitches.size
+
+  claim never panics
+  claim result.belongs_to(tuning) and result.index == index and result.is_up_to_date(dead_band)
+
   Hold {
     window: Window.around(tuning, index, dead_band),
     note: tuning.lowest_note + index,

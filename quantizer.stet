@@ -36,6 +36,9 @@ pub type Quantizer {
   pub dead_band: DeadBand,
   hold: Hold,
 }
+  claim @hold.belongs_to(@tuning)
+
+spec fn Quantizer.is_ready(self) -> Bool { @hold.is_up_to_date(@dead_band) }
 
 pub fn Quantizer.new(take tuning: Tuning, dead_band: DeadBand) -> Quantizer {
   Quantizer { tuning, dead_band, hold: Hold.silence() }
@@ -110,6 +113,7 @@ simd fn Quantizer.play_from(
 
   var at = start
   loop {
+    invariant @is_ready() and at <= samples.size
     decreases samples.size - at
 
     at = @hold.sustain_from(at, samples, edit notes, edit codes, edit triggers)
@@ -167,8 +171,10 @@ simd fn Quantizer.play_row(
 ) -> Size {
   require notes.size == samples.size, codes.size == samples.size, triggers.size == samples.size
   require at + fewest_lanes <= samples.size
+  proved require @is_ready()
 
   claim at < result <= samples.size
+  claim @is_ready()
 
   simd.enable_gathers()
   simd512.enable()
@@ -193,8 +199,10 @@ simd fn Quantizer.play_any_row(
 ) -> Size {
   require notes.size == samples.size, codes.size == samples.size, triggers.size == samples.size
   require at + fewest_lanes <= samples.size
+  proved require @is_ready()
 
   claim at < result <= samples.size
+  claim @is_ready()
 
   simd.enable_gathers()
   simd512.enable()
@@ -211,8 +219,10 @@ inline fn Quantizer.play_widest_row(
 ) -> Size {
   require notes.size == samples.size, codes.size == samples.size, triggers.size == samples.size
   require at + fewest_lanes <= samples.size
+  proved require @is_ready()
 
   claim at < result <= samples.size
+  claim @is_ready()
 
   if at + 32 <= samples.size {
     @play_lanes<32>(at, samples, edit notes, edit codes, edit triggers)
@@ -233,6 +243,10 @@ inline fn Quantizer.play_lanes<lanes>(
 ) -> Size {
   require notes.size == samples.size, codes.size == samples.size, triggers.size == samples.size
   require at + lanes <= samples.size
+  proved require @is_ready(), lanes <= 32
+
+  claim result == at + lanes
+  claim @is_ready()
 
   for k in 0..lanes / 16 { samples.prefetch(at + 16 * k + prefetch_distance) }
   (row, held) = (rows.load<lanes>(samples, at), @hold.index)

@@ -29,3 +29,12 @@ pub spec fn keeps(pitches: [Int], dead_band: Int, note: Int, sample: Int) -> Boo
 pub spec fn is_nearest(pitches: [Int], note: Int, sample: Int) -> Bool {
   keeps(pitches, 0, note, sample)
 }
+
+// Says that `note` is what a sample plays after `previous`.
+pub spec fn follows(pitches: [Int], dead_band: Int, previous: Int, sample: Int, note: Int) -> Bool {
+  if keeps(pitches, dead_band, previous, sample) {
+    note == previous
+  } else {
+    is_nearest(pitches, note, sample)
+  }
+}
