@@ -61,6 +61,38 @@ pub fn Hold.silence() -> Hold {
 pub inline fn Hold.is_up_to_date(self, dead_band: DeadBand) -> Bool { @dead_band == dead_band }
 pub fn Hold.mark_out_of_date(edit self) { @dead_band = out_of_date }
 
+// The pitch last played, or none before a stream's first sample.
+pub spec fn Hold.last_pitch(self) -> Int? {
+  if @pitch == i32.min_value() { none } else { @pitch }
+}
+
+// What a block's three outputs hold at some moment.
+pub spec data Outputs { notes: List<i32>, codes: List<i32>, triggers: List<Bool> }
+
+pub spec fn Outputs.have_size(self, size: Int) -> Bool {
+  @notes.size == size and @codes.size == size and @triggers.size == size
+}
+
+pub spec fn Outputs.agree_before(self, earlier: Outputs, end: Int) -> Bool {
+  @have_size(earlier.notes.size)
+    and earlier.have_size(@notes.size)
+    and end <= @notes.size
+    and every k in 0..end {
+      @notes[k] == earlier.notes[k]
+        and @codes[k] == earlier.codes[k]
+        and @triggers[k] == earlier.triggers[k]
+    }
+}
+
+// Says that the note was played from `start` to `end`, and that nothing before that was changed.
+pub spec fn Hold.has_filled(self, earlier: Outputs, now: Outputs, start: Int, end: Int) -> Bool {
+  0 <= start <= end <= now.notes.size
+    and now.agree_before(earlier, start)
+    and every k in start..end {
+      now.notes[k] == @note and now.codes[k] == @code and not now.triggers[k]
+    }
+}
+
 // Plays the note 16 samples at a time, for as long as they all keep it held. Returns where it
 // stopped. Most calls of `process` need only this, so keep it too small to save any registers.
 pub simd fn Hold.sustain(
@@ -71,6 +103,15 @@ pub simd fn Hold.sustain(
   edit triggers: [Bool],
 ) -> Size {
   require notes.size == samples.size, codes.size == samples.size, triggers.size == samples.size
+
+  claim never panics
+  claim @has_filled(
+    old Outputs { notes, codes, triggers },
+    Outputs { notes, codes, triggers },
+    0,
+    result,
+  )
+  claim every k in 0..result { @window.has(samples[k]) }
 
   @sustain_from(0, samples, edit notes, edit codes, edit triggers)
 }
@@ -84,10 +125,20 @@ pub inline fn Hold.sustain_from(
   edit triggers: [Bool],
 ) -> Size {
   require notes.size == samples.size, codes.size == samples.size, triggers.size == samples.size
+  proved require start <= samples.size
+
+  spec earlier = old Outputs { notes, codes, triggers }
+
+  claim never panics
+  claim @has_filled(earlier, Outputs { notes, codes, triggers }, start, result)
+  claim every k in start..result { @window.has(samples[k]) }
 
   last_start = samples.size - 16
   var at = start
   while at <= last_start {
+    invariant @has_filled(earlier, Outputs { notes, codes, triggers }, start, at)
+    invariant every k in start..at { @window.has(samples[k]) }
+
     samples.prefetch(at + prefetch_distance)
     if not @window.has_all(rows.load<8>(samples, at), rows.load<8>(samples, at + 8)) { break }
     @fill<16>(at, edit notes, edit codes, edit triggers)
@@ -106,6 +157,15 @@ pub inline fn Hold.fill<lanes>(
   edit triggers: [Bool],
 ) {
   require at + lanes <= notes.size, codes.size == notes.size, triggers.size == notes.size
+  proved require lanes % 8 == 0
+
+  claim never panics
+  claim @has_filled(
+    old Outputs { notes, codes, triggers },
+    Outputs { notes, codes, triggers },
+    at,
+    at + lanes,
+  )
 
   rows.store(edit notes, at, [@note; lanes])
   rows.store(edit codes, at, [@code; lanes])

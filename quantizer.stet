@@ -3,14 +3,17 @@
 
 pub module
 
+part proofs/quantizer
+
 import hint
 import cpu/simd
 import cpu/simd512
 
 import ./calibration
 import ./chatter
-import ./hold { Hold, prefetch_distance }
+import ./hold { Hold, Outputs, prefetch_distance }
 import ./rows
+import ./rules { a_note_is_itself, follows, is_nearest, is_same_note, plays }
 import ./scale
 import ./tuning
 import ./voltage
@@ -38,9 +41,45 @@ pub type Quantizer {
 }
   claim @hold.belongs_to(@tuning)
 
-spec fn Quantizer.is_ready(self) -> Bool { @hold.is_up_to_date(@dead_band) }
+// For claims: the pitch last played, or none before the stream's first sample.
+pub spec fn Quantizer.last_pitch(self) -> Int? { @hold.last_pitch() }
+
+// For claims: says that these outputs are right for a block, and that its last note is remembered.
+// `played` is the pitch before the block. The rule for each sample is in rules.stet.
+pub spec fn Quantizer.has_played(
+  self,
+  played: Int?,
+  samples: [i32],
+  notes: [Note],
+  codes: [Code],
+  triggers: [Bool],
+) -> Bool {
+  require notes.size == samples.size, codes.size == samples.size, triggers.size == samples.size
+
+  @last_pitch() == @pitch_before(played, notes, samples.size) and every k, sample in samples {
+    plays(
+      @tuning.pitches,
+      @dead_band,
+      @pitch_before(played, notes, k),
+      sample,
+      notes[k] - @tuning.lowest_note,
+      triggers[k],
+    ) and @tuning.codes.get(notes[k] - @tuning.lowest_note) == codes[k]
+  }
+}
+
+pub spec fn Quantizer.pitch_before(self, played: Int?, notes: [Note], k: Int) -> Int? {
+  require 0 <= k <= notes.size
+
+  if k == 0 { return played }
+  index = notes[k - 1] - @tuning.lowest_note
+  if 0 <= index < @tuning.pitches.size { @tuning.pitches[index] } else { none }
+}
 
 pub fn Quantizer.new(take tuning: Tuning, dead_band: DeadBand) -> Quantizer {
+  claim identical(result.tuning, tuning) and result.dead_band == dead_band
+  claim result.last_pitch() is none
+
   Quantizer { tuning, dead_band, hold: Hold.silence() }
 }
 
@@ -52,7 +91,10 @@ pub fn Quantizer.new(take tuning: Tuning, dead_band: DeadBand) -> Quantizer {
 pub fn Quantizer.retune(edit self, take tuning: Tuning) -> Tuning {
   claim never allocates
   claim never frees
+  claim never panics
   claim terminates
+  claim identical(@tuning, tuning) and identical(result, old @tuning)
+  claim @last_pitch() == (old self).last_pitch() and @dead_band == old @dead_band
 
   @hold.mark_out_of_date()
   replace(edit @tuning, tuning)
@@ -71,7 +113,19 @@ pub inline fn Quantizer.process(
 
   claim never allocates
   claim never frees
+  claim never panics
   claim terminates
+  claim @has_played((old self).last_pitch(), samples, notes, codes, triggers) by {
+    if (old self).is_ready() {
+      @plays_on(old self, samples, old Outputs { notes, codes, triggers }, Outputs {
+        notes,
+        codes,
+        triggers,
+      })
+    }
+  }
+
+  claim identical(@tuning, old @tuning) and @dead_band == old @dead_band
 
   // This is copied into the caller, so it has only the steps that most short blocks need.
   var at: Size = 0
@@ -104,6 +158,22 @@ simd fn Quantizer.play_from(
   require notes.size == samples.size, codes.size == samples.size, triggers.size == samples.size
   require start < samples.size
 
+  claim never panics
+  claim if (old self).is_ready() {
+    @has_advanced(
+      old self,
+      samples,
+      old Outputs { notes, codes, triggers },
+      Outputs { notes, codes, triggers },
+      start,
+      samples.size,
+    )
+  }
+
+  claim if start == 0 and not (old self).is_ready() {
+    @has_played((old self).last_pitch(), samples, notes, codes, triggers)
+  }
+
   var starts_new_note = false
   if not @hold.is_up_to_date(@dead_band) {
     same_note = @tuning.find(@hold.pitch)
@@ -111,9 +181,11 @@ simd fn Quantizer.play_from(
     starts_new_note = same_note is none
   }
 
+  spec ready = self
+  spec earlier = Outputs { notes, codes, triggers }
   var at = start
   loop {
-    invariant @is_ready() and at <= samples.size
+    invariant @has_advanced(ready, samples, earlier, Outputs { notes, codes, triggers }, start, at)
     decreases samples.size - at
 
     at = @hold.sustain_from(at, samples, edit notes, edit codes, edit triggers)
@@ -132,7 +204,12 @@ simd fn Quantizer.play_from(
   }
 
   @play_singly(at, samples, edit notes, edit codes, edit triggers)
+  spec later = Outputs { notes, codes, triggers }
+  prove @has_advanced(ready, samples, earlier, later, start, samples.size)
   if starts_new_note { triggers[start] = true }
+  proof if start == 0 and not (old self).is_ready() {
+    @plays_afresh(ready, (old self).last_pitch(), samples, earlier, later, starts_new_note)
+  }
 }
 
 // Plays the last few samples of a block, which wouldn't fill a row.
@@ -145,8 +222,28 @@ inline fn Quantizer.play_singly(
   edit triggers: [Bool],
 ) {
   require notes.size == samples.size, codes.size == samples.size, triggers.size == samples.size
+  proved require @is_ready(), start <= samples.size
+
+  claim never panics
+  claim @has_advanced(
+    old self,
+    samples,
+    old Outputs { notes, codes, triggers },
+    Outputs { notes, codes, triggers },
+    start,
+    samples.size,
+  )
 
   for at in start..samples.size {
+    invariant @has_advanced(
+      old self,
+      samples,
+      old Outputs { notes, codes, triggers },
+      Outputs { notes, codes, triggers },
+      start,
+      at,
+    )
+
     triggers[at] = not @hold.window.has(samples[at])
     if triggers[at] { @move_to(samples[at]) }
     notes[at] = @hold.note
@@ -156,6 +253,9 @@ inline fn Quantizer.play_singly(
 
 // Inlined, this would make a steady sample in a block of 1 take about three times as long.
 fn Quantizer.move_to(edit self, sample: i32) {
+  claim never panics
+  claim @is_ready() and is_nearest(@tuning.pitches, @hold.index, sample)
+
   hint.no_inline()
   @hold = Hold(@tuning, @tuning.nearest(sample), @dead_band)
 }
@@ -173,8 +273,16 @@ simd fn Quantizer.play_row(
   require at + fewest_lanes <= samples.size
   proved require @is_ready()
 
+  claim never panics
   claim at < result <= samples.size
-  claim @is_ready()
+  claim @has_advanced(
+    old self,
+    samples,
+    old Outputs { notes, codes, triggers },
+    Outputs { notes, codes, triggers },
+    at,
+    result,
+  )
 
   simd.enable_gathers()
   simd512.enable()
@@ -201,8 +309,16 @@ simd fn Quantizer.play_any_row(
   require at + fewest_lanes <= samples.size
   proved require @is_ready()
 
+  claim never panics
   claim at < result <= samples.size
-  claim @is_ready()
+  claim @has_advanced(
+    old self,
+    samples,
+    old Outputs { notes, codes, triggers },
+    Outputs { notes, codes, triggers },
+    at,
+    result,
+  )
 
   simd.enable_gathers()
   simd512.enable()
@@ -221,8 +337,16 @@ inline fn Quantizer.play_widest_row(
   require at + fewest_lanes <= samples.size
   proved require @is_ready()
 
+  claim never panics
   claim at < result <= samples.size
-  claim @is_ready()
+  claim @has_advanced(
+    old self,
+    samples,
+    old Outputs { notes, codes, triggers },
+    Outputs { notes, codes, triggers },
+    at,
+    result,
+  )
 
   if at + 32 <= samples.size {
     @play_lanes<32>(at, samples, edit notes, edit codes, edit triggers)
@@ -243,10 +367,18 @@ inline fn Quantizer.play_lanes<lanes>(
 ) -> Size {
   require notes.size == samples.size, codes.size == samples.size, triggers.size == samples.size
   require at + lanes <= samples.size
-  proved require @is_ready(), lanes <= 32
+  proved require @is_ready(), lanes <= 32, lanes % 8 == 0
 
+  claim never panics
   claim result == at + lanes
-  claim @is_ready()
+  claim @has_advanced(
+    old self,
+    samples,
+    old Outputs { notes, codes, triggers },
+    Outputs { notes, codes, triggers },
+    at,
+    result,
+  )
 
   for k in 0..lanes / 16 { samples.prefetch(at + 16 * k + prefetch_distance) }
   (row, held) = (rows.load<lanes>(samples, at), @hold.index)

@@ -38,3 +38,47 @@ pub spec fn follows(pitches: [Int], dead_band: Int, previous: Int, sample: Int, 
     is_nearest(pitches, note, sample)
   }
 }
+
+// Says that a note is the same as the pitch last played, which may have been in another tuning.
+pub spec fn is_same_note(pitches: [Int], note: Int, played: Int?) -> Bool {
+  pitch = played else return false
+  is_nearest(pitches, note, pitch) and (pitches[note] - pitch).abs() <= 2
+}
+
+// The whole rule. Says that a sample gives this note and trigger, after the pitch last played.
+pub spec fn plays(
+  pitches: [Int],
+  dead_band: Int,
+  played: Int?,
+  sample: Int,
+  note: Int,
+  trigger: Bool,
+) -> Bool {
+  if every held in 0..pitches.size { not is_same_note(pitches, held, played) } {
+    return is_nearest(pitches, note, sample) and trigger
+  }
+
+  any held in 0..pitches.size {
+    is_same_note(pitches, held, played)
+      and follows(pitches, dead_band, held, sample, note)
+      and trigger == (note != held)
+  }
+}
+
+pub proof fn one_note_is_nearest(pitches: [Int], note: Int, sample: Int) {
+  require are_playable(pitches), is_nearest(pitches, note, sample)
+
+  claim every other in 0..pitches.size { other == note or not is_nearest(pitches, other, sample) }
+}
+
+// Within one tuning, the only note that's the same as a note is itself.
+pub proof fn a_note_is_itself(pitches: [Int], note: Int) {
+  require are_playable(pitches), 0 <= note < pitches.size
+
+  claim is_same_note(pitches, note, pitches[note])
+  claim every other in 0..pitches.size {
+    other == note or not is_same_note(pitches, other, pitches[note])
+  }
+
+  one_note_is_nearest(pitches, note, pitches[note])
+}

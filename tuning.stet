@@ -2,7 +2,7 @@
 
 import ./calibration { Calibration, Code }
 import ./fold { Fold }
-import ./rules { are_playable, is_nearest }
+import ./rules { are_playable, is_nearest, is_same_note, one_note_is_nearest }
 import ./scale { Note, Scale }
 
 // A root, a degree and a period are each rounded, so two keys can put one note this far apart.
@@ -69,6 +69,11 @@ internal fn Tuning.nearest(self, microvolts: i32) -> i32 {
 
 // Returns the index of the note that's the same as the one that another tuning has at this pitch.
 internal fn Tuning.find(self, pitch: i32) -> i32? {
+  claim never panics
+  claim if result is some(found) { is_same_note(@pitches, found, pitch) }
+  claim every note in 0..@pitches.size { is_same_note(@pitches, note, pitch) == (result == note) }
+
   index = @nearest(pitch)
+  proof one_note_is_nearest(@pitches, index, pitch)
   if (Int(@pitches[index]) - Int(pitch)).abs() <= same_note_microvolts { index } else { none }
 }

@@ -1,0 +1,131 @@
+// How the parts of a block add up to the whole.
+
+part of quantizer
+
+spec fn Quantizer.is_ready(self) -> Bool { @hold.is_up_to_date(@dead_band) }
+
+// Says that a sample gives this note, code and trigger after the note `previous`.
+spec fn Quantizer.is_next(
+  self,
+  previous: Int,
+  sample: Int,
+  note: Int,
+  code: Int,
+  trigger: Bool,
+) -> Bool {
+  (held, index) = (previous - @tuning.lowest_note, note - @tuning.lowest_note)
+  0 <= index < @tuning.codes.size
+    and follows(@tuning.pitches, @dead_band, held, sample, index)
+    and code == @tuning.codes[index]
+    and trigger == (note != previous)
+}
+
+// Says that the samples from `start` to `end` have been played since `before`, and that the outputs
+// for earlier ones are as they were.
+spec fn Quantizer.has_advanced(
+  self,
+  before: Quantizer,
+  samples: [i32],
+  earlier: Outputs,
+  now: Outputs,
+  start: Int,
+  end: Int,
+) -> Bool {
+  identical(@tuning, before.tuning)
+    and @dead_band == before.dead_band
+    and @is_ready()
+    and 0 <= start <= end <= samples.size
+    and now.have_size(samples.size)
+    and now.agree_before(earlier, start)
+    and @hold.note == (if end == start { before.hold.note } else { now.notes[end - 1] })
+    and every k in start..end {
+      before.is_next(
+        if k == start { before.hold.note } else { now.notes[k - 1] },
+        samples[k],
+        now.notes[k],
+        now.codes[k],
+        now.triggers[k],
+      )
+    }
+}
+
+// A step from one of this tuning's notes is a step from its pitch.
+proof fn Quantizer.next_plays(
+  self,
+  previous: Int,
+  sample: Int,
+  note: Int,
+  code: Int,
+  trigger: Bool,
+) {
+  spec held = previous - @tuning.lowest_note
+
+  require 0 <= held < @tuning.pitches.size, @is_next(previous, sample, note, code, trigger)
+
+  claim plays(
+    @tuning.pitches,
+    @dead_band,
+    @tuning.pitches[held],
+    sample,
+    note - @tuning.lowest_note,
+    trigger,
+  )
+
+  a_note_is_itself(@tuning.pitches, held)
+}
+
+// `ready` holds the note that's the same as the pitch last played. If there's no such note, it
+// holds the one that's nearest to the first sample, and that sample's trigger is set afterward.
+proof fn Quantizer.plays_afresh(
+  self,
+  ready: Quantizer,
+  played: Int?,
+  samples: [i32],
+  earlier: Outputs,
+  now: Outputs,
+  is_new: Bool,
+) {
+  require samples.size > 0, ready.is_ready()
+  require @has_advanced(ready, samples, earlier, now, 0, samples.size)
+  require is_new or is_same_note(@tuning.pitches, ready.hold.index, played)
+  require not is_new or is_nearest(@tuning.pitches, ready.hold.index, samples[0])
+  require not is_new
+    or every held in 0..@tuning.pitches.size { not is_same_note(@tuning.pitches, held, played) }
+
+  spec triggers = if is_new { now.triggers.with_item_at(0, true) } else { now.triggers }
+
+  claim @has_played(played, samples, now.notes, now.codes, triggers)
+
+  prove every k, sample in samples {
+    plays(
+      @tuning.pitches,
+      @dead_band,
+      @pitch_before(played, now.notes, k),
+      sample,
+      now.notes[k] - @tuning.lowest_note,
+      triggers[k],
+    )
+  } by {
+    if k > 0 {
+      prove 0 <= now.notes[k - 1] - @tuning.lowest_note < @tuning.pitches.size
+      ready.next_plays(now.notes[k - 1], sample, now.notes[k], now.codes[k], now.triggers[k])
+    }
+  }
+}
+
+proof fn Quantizer.plays_on(
+  self,
+  ready: Quantizer,
+  samples: [i32],
+  earlier: Outputs,
+  now: Outputs,
+) {
+  require ready.is_ready(), @has_advanced(ready, samples, earlier, now, 0, samples.size)
+
+  claim @has_played(ready.last_pitch(), samples, now.notes, now.codes, now.triggers)
+
+  a_note_is_itself(@tuning.pitches, ready.hold.index)
+  if samples.size > 0 {
+    @plays_afresh(ready, ready.last_pitch(), samples, earlier, now, false)
+  }
+}
