@@ -3,6 +3,9 @@
 
 pub module
 
+// The only `panic` is in `Scale.from_cents`, which an audio callback doesn't call.
+must only panic explicitly
+
 part proofs/quantizer
 
 import hint

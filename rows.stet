@@ -26,6 +26,8 @@ pub inline fn store<lanes>(edit items: [i32], at: Size, row: [i32; lanes]) {
 
 // Looks up each index in a table.
 pub inline fn gather<lanes>(items: [i32], indexes: [i32; lanes]) -> [i32; lanes] {
+  proved require every index in indexes { 0 <= index < items.size }
+
   claim every k in 0..lanes { result[k] == items[indexes[k]] }
 
   var row = [i32(0); lanes]
