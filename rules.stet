@@ -82,3 +82,27 @@ pub proof fn a_note_is_itself(pitches: [Int], note: Int) {
 
   one_note_is_nearest(pitches, note, pitches[note])
 }
+
+// The rule allows only one note and trigger.
+pub proof fn one_outcome_plays(
+  pitches: [Int],
+  dead_band: Int,
+  played: Int?,
+  sample: Int,
+  note: Int,
+  trigger: Bool,
+  other_note: Int,
+  other_trigger: Bool,
+) {
+  require are_playable(pitches), plays(pitches, dead_band, played, sample, note, trigger)
+  require plays(pitches, dead_band, played, sample, other_note, other_trigger)
+
+  claim note == other_note and trigger == other_trigger
+
+  if is_nearest(pitches, note, sample) { one_note_is_nearest(pitches, note, sample) }
+  if played is some(pitch)
+      and range_list(0, pitches.size).first_where(held => is_same_note(pitches, held, played))
+        is some(held) {
+    one_note_is_nearest(pitches, held, pitch)
+  }
+}

@@ -1,8 +1,11 @@
 // The plain integer version, which says what the package has to do. It's for the tests and proofs,
 // and users can't import it. It calls none of the package's code, and mustn't, or one mistake
-// would change both.
+// would change both. Its claims tie it to rules.stet, as the package's do.
 
 import ../calibration { Reading }
+import ../rules {
+  a_note_is_itself, are_playable, follows, is_nearest, is_same_note, one_note_is_nearest, plays,
+}
 import ../scale { Scale }
 import ../voltage { Microvolts }
 
@@ -48,6 +51,9 @@ pub fn nearest(pitches: [Microvolts], voltage: Int) -> Microvolts {
 
   claim pitches.has(result)
   claim every other in pitches { is_on_its_side(voltage, result, other) }
+  claim if are_playable(pitches) {
+    every note, pitch in pitches { (pitch == result) == is_nearest(pitches, note, voltage) }
+  }
 
   var best = pitches[0]
   for at, pitch in pitches {
@@ -55,6 +61,11 @@ pub fn nearest(pitches: [Microvolts], voltage: Int) -> Microvolts {
     invariant every other in pitches[..at] { is_on_its_side(voltage, best, other) }
 
     if ((pitch - voltage).abs(), pitch) < ((best - voltage).abs(), best) { best = pitch }
+  }
+
+  proof if are_playable(pitches) and pitches.find(best) is some(note) {
+    prove is_nearest(pitches, note, voltage)
+    one_note_is_nearest(pitches, note, voltage)
   }
 
   best
@@ -70,6 +81,11 @@ spec fn is_on_its_side(voltage: Int, pitch: Int, other: Int) -> Bool {
 fn same_note(pitches: [Microvolts], played: Microvolts) -> Microvolts? {
   require pitches.size > 0
 
+  claim if result is some(pitch) { pitches.has(pitch) }
+  claim if are_playable(pitches) {
+    every note, pitch in pitches { (result == pitch) == is_same_note(pitches, note, played) }
+  }
+
   closest = nearest(pitches, played)
   if (closest - played).abs() <= 2 { closest } else { none }
 }
@@ -82,6 +98,18 @@ pub fn next_pitch(
   sample: i32,
 ) -> Microvolts {
   require pitches.size > 0
+
+  claim pitches.has(result)
+  claim if are_playable(pitches) {
+    every note, pitch in pitches {
+      if pitch == result {
+        (held is not none or is_nearest(pitches, note, sample))
+          and every previous, sounding in pitches {
+            held != sounding or follows(pitches, dead_band, previous, sample, note)
+          }
+      }
+    }
+  }
 
   lowest = nearest(pitches, Int(sample) - Int(dead_band))
   highest = nearest(pitches, Int(sample) + Int(dead_band))
@@ -120,6 +148,37 @@ spec fn sustains(frames: [Frame], notes: [PlainNote], pitch: Microvolts) -> Bool
   }
 }
 
+// Says that the notes rise, and are numbered one after another.
+pub spec fn are_in_order(notes: [PlainNote]) -> Bool {
+  are_playable(notes.map(note => note.pitch))
+    and every index, note in notes { note.number == notes[0].number + index }
+}
+
+// The pitch that was played before the frame at `at`, given the one before them all.
+pub spec fn pitch_before(notes: [PlainNote], played: Int?, frames: [Frame], at: Int) -> Int? {
+  require notes.size > 0, 0 <= at <= frames.size
+
+  if at == 0 { return played }
+  index = frames[at - 1].note - notes[0].number
+  if 0 <= index < notes.size { notes[index].pitch } else { none }
+}
+
+// Says that a frame is the one that the rules give for a sample, after the pitch last played.
+pub spec fn is_right(
+  frame: Frame,
+  notes: [PlainNote],
+  dead_band: Int,
+  played: Int?,
+  sample: Int,
+) -> Bool {
+  require notes.size > 0
+
+  index = frame.note - notes[0].number
+  0 <= index < notes.size
+    and frame.code == notes[index].code
+    and plays(notes.map(note => note.pitch), dead_band, played, sample, index, frame.trigger)
+}
+
 // `held` is the pitch that's sounding.
 pub fn quantize(
   notes: [PlainNote],
@@ -145,11 +204,19 @@ pub fn quantize(
     if stays_on(kept, allowed, dead_band, old held, samples) { sustains(result, notes, kept) }
   }
 
+  // Each frame follows the rules, and the last pitch is remembered.
+  claim if are_in_order(notes) {
+    held == pitch_before(notes, old held, result, result.size) and every at, frame in result {
+      is_right(frame, notes, dead_band, pitch_before(notes, old held, result, at), samples[at])
+    }
+  }
+
   pitches = notes.map(note => note.pitch)
   if held is some(played) and not samples.is_empty() { held = same_note(pitches, played) }
 
   var frames = List<Frame>()
   spec var last_change = 0
+  spec first_held = held
   for at, sample in samples {
     invariant if is_wobble { frames.count(frame => frame.trigger) <= 1 }
     invariant if frames.count(frame => frame.trigger) > 0 {
@@ -165,8 +232,29 @@ pub fn quantize(
       }
     }
 
+    invariant frames.size == at and (at > 0 or held == first_held)
+    invariant if are_in_order(notes) {
+      (at == 0 or held == pitch_before(notes, old held, frames, at)) and every k, frame in frames {
+        is_right(frame, notes, dead_band, pitch_before(notes, old held, frames, k), samples[k])
+      }
+    }
+
     pitch = next_pitch(pitches, dead_band, held, sample)
     note = notes[pitches.find(pitch) else panic("the pitch came from this list")]
+    proof if are_in_order(notes) {
+      if at > 0 {
+        a_note_is_itself(pitches, frames[at - 1].note - notes[0].number)
+      }
+
+      prove is_right(
+        Frame { note: note.number, code: note.code, trigger: held != pitch },
+        notes,
+        dead_band,
+        pitch_before(notes, old held, frames, at),
+        sample,
+      )
+    }
+
     frames.push(Frame { note: note.number, code: note.code, trigger: held != pitch })
     spec last_change = if held == pitch { last_change } else { at }
     held = pitch
