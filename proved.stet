@@ -3,9 +3,62 @@
 part proofs/proved
 
 import ./checks/plain { Frame, PlainNote }
-import ./quantizer { Code, Note, Quantizer, Tuning }
-import ./rules { one_outcome_plays }
+import ./quantizer { Calibration, Code, Note, Quantizer, Scale, Tuning }
+import ./rules {
+  a_note_is_itself, are_playable, is_nearest, is_same_note, keeps, one_note_is_nearest,
+  one_outcome_plays, plays,
+}
 import ./voltage { Microvolts }
+
+// What came out for some samples.
+pub data Played { notes: List<Note>, codes: List<Code>, triggers: List<Bool> }
+
+spec fn Played.has_size(self, size: Int) -> Bool {
+  @notes.size == size and @codes.size == size and @triggers.size == size
+}
+
+spec fn Played.is_right(self, voice: Quantizer, before: Int?, samples: [i32]) -> Bool {
+  @has_size(samples.size) and voice.has_played(before, samples, @notes, @codes, @triggers)
+}
+
+// Gives the samples to `process` in blocks of these sizes, and then in one more for any that are
+// left. The laws go through this, so they hold however the stream is split.
+fn play(edit voice: Quantizer, samples: [i32], sizes: [Size]) -> Played {
+  claim result.is_right(voice, (old voice).last_pitch(), samples)
+  claim identical(voice.tuning, old voice.tuning) and voice.dead_band == old voice.dead_band
+
+  var played = Played { notes: [], codes: [], triggers: [] }, at: Size = 0
+  for block in 0..sizes.size + 1 {
+    invariant at <= samples.size and (block <= sizes.size or at == samples.size)
+    invariant played.is_right(voice, (old voice).last_pitch(), samples[..at])
+    invariant identical(voice.tuning, old voice.tuning) and voice.dead_band == old voice.dead_band
+
+    size = min(sizes.get(block) else samples.size, samples.size - at)
+    var notes = List.filled(size, i32(0)), codes = List.filled(size, i32(0))
+    var triggers = List.filled(size, false)
+    spec paused = voice
+    voice.process(samples[at..at + size], edit notes, edit codes, edit triggers)
+    proof blocks_join(
+      paused,
+      voice,
+      (old voice).last_pitch(),
+      samples[..at],
+      samples[at..at + size],
+      played,
+      Played { notes, codes, triggers },
+    )
+    prove samples[..at + size] == samples[..at] + samples[at..at + size]
+    played = Played {
+      notes: played.notes + notes,
+      codes: played.codes + codes,
+      triggers: played.triggers + triggers,
+    }
+
+    at += size
+  }
+
+  played
+}
 
 // Says that the plain version's list has just a tuning's notes.
 spec fn lists_notes_of(listed: [PlainNote], tuning: Tuning) -> Bool {
@@ -24,25 +77,166 @@ pub fn process_matches_the_plain_version(
   listed: [PlainNote],
   edit held: Microvolts?,
   samples: [i32],
-  edit notes: [Note],
-  edit codes: [Code],
-  edit triggers: [Bool],
-) -> List<Frame> {
-  require notes.size == samples.size, codes.size == samples.size, triggers.size == samples.size
+  sizes: [Size],
+) -> (Played, List<Frame>) {
   proved require lists_notes_of(listed, voice.tuning), held == voice.last_pitch()
 
-  claim result.size == samples.size and held == voice.last_pitch()
-  claim every k, frame in result {
-    frame.note == notes[k] and frame.code == codes[k] and frame.trigger == triggers[k]
+  spec played = result.0
+  spec frames = result.1
+
+  claim played.has_size(samples.size) and frames.size == samples.size and held == voice.last_pitch()
+  claim every k, frame in frames {
+    frame.note == played.notes[k]
+      and frame.code == played.codes[k]
+      and frame.trigger == played.triggers[k]
   }
 
-  voice.process(samples, edit notes, edit codes, edit triggers)
-  frames = plain.quantize(listed, u32(voice.dead_band), edit held, samples)
+  actual = play(edit voice, samples, sizes)
+  expected = plain.quantize(listed, u32(voice.dead_band), edit held, samples)
   prove listed.map(note => note.pitch) == voice.tuning.pitches
   prove plain.are_in_order(listed)
-  proof frames_agree(voice, listed, old held, samples, notes, codes, triggers, frames, samples.size)
-  frames
+  proof frames_agree(
+    voice,
+    listed,
+    old held,
+    samples,
+    actual.notes,
+    actual.codes,
+    actual.triggers,
+    expected,
+    samples.size,
+  )
+  (actual, expected)
 }
+
+// From the first sample after a change, each note is in the new scale and the new output's range,
+// and has the new calibration's code.
+pub fn only_playable_notes_are_heard(
+  edit voice: Quantizer,
+  scale: Scale,
+  output: Calibration,
+  samples: [i32],
+  sizes: [Size],
+) -> Played? {
+  claim if result is some(played) {
+    played.has_size(samples.size) and every k, note in played.notes {
+      output.lowest() <= scale.pitch(note) <= output.highest()
+        and output.code(scale.pitch(note)) == played.codes[k]
+    }
+  }
+
+  tuning = Tuning(scale, output) catch _ { return none }
+  _ = voice.retune(tuning)
+  play(edit voice, samples, sizes)
+}
+
+// A trigger fires when the note changes, and at no other time. The first sample's fires unless its
+// note is the same as the one last played, which may have been in another tuning.
+pub fn triggers_mark_changes(edit voice: Quantizer, samples: [i32], sizes: [Size]) -> Played {
+  spec pitches = old voice.tuning.pitches
+
+  claim result.has_size(samples.size)
+  claim every k in 1..samples.size {
+    result.triggers[k] == (result.notes[k] != result.notes[k - 1])
+  }
+
+  claim samples.is_empty()
+    or result.triggers[0]
+      != is_same_note(pitches, result.notes[0] - voice.tuning.lowest_note, (old voice).last_pitch())
+
+  played = play(edit voice, samples, sizes)
+  prove every k in 0..samples.size {
+    played.triggers[k] != is_same_note(
+      pitches,
+      played.notes[k] - voice.tuning.lowest_note,
+      voice.pitch_before((old voice).last_pitch(), played.notes, k),
+    )
+  } by {
+    trigger_means_new(
+      pitches,
+      voice.dead_band,
+      voice.pitch_before((old voice).last_pitch(), played.notes, k),
+      samples[k],
+      played.notes[k] - voice.tuning.lowest_note,
+      played.triggers[k],
+    )
+  }
+
+  prove every k in 1..samples.size {
+    played.triggers[k] == (played.notes[k] != played.notes[k - 1])
+  } by {
+    a_note_is_itself(pitches, played.notes[k - 1] - voice.tuning.lowest_note)
+  }
+
+  played
+}
+
+// After a trigger, there isn't another while the voltage stays within the dead band of the sample
+// that fired it.
+pub fn a_wobble_triggers_once(edit voice: Quantizer, samples: [i32], sizes: [Size]) -> Played {
+  claim result.has_size(samples.size)
+  claim every later in 0..samples.size {
+    every first in 0..later {
+      if result.triggers[first] and stays_near(samples, first, later, voice.dead_band) {
+        not result.triggers[later]
+      }
+    }
+  }
+
+  played = play(edit voice, samples, sizes)
+  prove every later in 0..samples.size {
+    every first in 0..later {
+      if played.triggers[first] and stays_near(samples, first, later, voice.dead_band) {
+        not played.triggers[later]
+      }
+    }
+  } by {
+    wobble_is_held(voice, (old voice).last_pitch(), samples, played, first, later)
+  }
+
+  played
+}
+
+spec fn stays_near(samples: [i32], first: Int, last: Int, dead_band: Int) -> Bool {
+  require 0 <= first <= last < samples.size
+
+  every k in first..=last { -dead_band <= samples[k] - samples[first] <= dead_band }
+}
+
+// Changing key neither retriggers nor drops a note that both keys have, for as long as the voltage
+// stays within that note's boundaries and dead band in the new key.
+pub fn a_shared_note_is_held(
+  edit voice: Quantizer,
+  key: Tuning,
+  index: Size,
+  samples: [i32],
+  sizes: [Size],
+) -> Played {
+  proved require is_same_note(key.pitches, index, voice.last_pitch())
+
+  claim result.has_size(samples.size)
+  claim every last in 0..samples.size {
+    if every sample in samples[..last + 1] { keeps(key.pitches, voice.dead_band, index, sample) } {
+      result.notes[last] == key.lowest_note + index
+        and result.codes[last] == key.codes[index]
+        and not result.triggers[last]
+    }
+  }
+
+  _ = voice.retune(key)
+  played = play(edit voice, samples, sizes)
+  prove every last in 0..samples.size {
+    if every sample in samples[..last + 1] { keeps(key.pitches, voice.dead_band, index, sample) } {
+      played.notes[last] == key.lowest_note + index and not played.triggers[last]
+    }
+  } by {
+    note_is_held(voice, (old voice).last_pitch(), samples, played, index, 0, last)
+  }
+
+  played
+}
+
+// The rest are laws of the plain version. They're in terms of distances, and not of rules.stet.
 
 // Whatever was held before, even a pitch from another scale, the next pitch is an allowed one.
 pub proof fn only_allowed_pitches_are_chosen(

@@ -51,3 +51,113 @@ proof fn frames_agree(
     )
   }
 }
+
+proof fn blocks_join(
+  paused: Quantizer,
+  voice: Quantizer,
+  before: Int?,
+  first: [i32],
+  second: [i32],
+  a: Played,
+  b: Played,
+) {
+  require identical(voice.tuning, paused.tuning), voice.dead_band == paused.dead_band
+  require a.is_right(paused, before, first), b.is_right(voice, paused.last_pitch(), second)
+
+  spec notes = a.notes + b.notes
+
+  claim voice.has_played(before, first + second, notes, a.codes + b.codes, a.triggers + b.triggers)
+
+  prove every k in 0..=first.size {
+    voice.pitch_before(before, notes, k) == paused.pitch_before(before, a.notes, k)
+  }
+
+  prove every k in first.size..=notes.size {
+    voice.pitch_before(before, notes, k)
+      == voice.pitch_before(paused.last_pitch(), b.notes, k - first.size)
+  }
+}
+
+proof fn trigger_means_new(
+  pitches: [Int],
+  dead_band: Int,
+  played: Int?,
+  sample: Int,
+  note: Int,
+  trigger: Bool,
+) {
+  require are_playable(pitches), plays(pitches, dead_band, played, sample, note, trigger)
+
+  claim trigger != is_same_note(pitches, note, played)
+  claim not trigger or is_nearest(pitches, note, sample)
+
+  if played is some(pitch) and is_same_note(pitches, note, played) {
+    one_note_is_nearest(pitches, note, pitch)
+  }
+}
+
+// A note goes on for as long as each sample keeps it.
+proof fn note_is_held(
+  voice: Quantizer,
+  before: Int?,
+  samples: [i32],
+  played: Played,
+  index: Int,
+  first: Int,
+  last: Int,
+) {
+  require played.is_right(voice, before, samples), 0 <= first <= last < samples.size
+  require is_same_note(voice.tuning.pitches, index, voice.pitch_before(before, played.notes, first))
+  require every k in first..=last {
+    keeps(voice.tuning.pitches, voice.dead_band, index, samples[k])
+  }
+
+  decreases last - first
+
+  claim played.notes[last] == voice.tuning.lowest_note + index and not played.triggers[last]
+
+  (pitches, previous) = (voice.tuning.pitches, voice.pitch_before(before, played.notes, last))
+  if first < last {
+    note_is_held(voice, before, samples, played, index, first, last - 1)
+    a_note_is_itself(pitches, index)
+  }
+
+  prove is_same_note(pitches, index, previous)
+  prove plays(pitches, voice.dead_band, previous, samples[last], index, false)
+  one_outcome_plays(
+    pitches,
+    voice.dead_band,
+    previous,
+    samples[last],
+    index,
+    false,
+    played.notes[last] - voice.tuning.lowest_note,
+    played.triggers[last],
+  )
+}
+
+proof fn wobble_is_held(
+  voice: Quantizer,
+  before: Int?,
+  samples: [i32],
+  played: Played,
+  first: Int,
+  later: Int,
+) {
+  require played.is_right(voice, before, samples), 0 <= first < later < samples.size
+  require played.triggers[first], stays_near(samples, first, later, voice.dead_band)
+
+  claim not played.triggers[later]
+
+  (pitches, index) = (voice.tuning.pitches, played.notes[first] - voice.tuning.lowest_note)
+  trigger_means_new(
+    pitches,
+    voice.dead_band,
+    voice.pitch_before(before, played.notes, first),
+    samples[first],
+    index,
+    true,
+  )
+  a_note_is_itself(pitches, index)
+  note_is_held(voice, before, samples, played, index, first + 1, later)
+}
