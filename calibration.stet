@@ -1,5 +1,7 @@
 // What one output was measured to do, and from that, the code that gives a wanted voltage.
 
+part proofs/calibration
+
 import ./voltage { Microvolts }
 
 // The number that's written to a converter, which may be signed and have up to 32 bits.
@@ -33,8 +35,7 @@ pub fn Calibration.new(readings: [Reading]) -> Calibration fails CalibrationErro
       and (runs_one_way(readings, 1) or runs_one_way(readings, -1)))
 
   // No reading is lost or made up.
-  claim if succeeds { readings.all(reading => result.readings.has(reading)) }
-  claim if succeeds { result.readings.all(reading => readings.has(reading)) }
+  claim if succeeds { result.has_just(readings) }
 
   var sorted = readings.sorted_by(reading => reading.microvolts)
   sorted.dedup()
@@ -63,6 +64,11 @@ pub fn Calibration.new(readings: [Reading]) -> Calibration fails CalibrationErro
 
   // allow(slow-guard): It runs once for each calibration, and costs less than the sort.
   Calibration { readings: sorted }
+}
+
+pub spec fn Calibration.has_just(self, readings: [Reading]) -> Bool {
+  readings.all(reading => @readings.has(reading))
+    and @readings.all(reading => readings.has(reading))
 }
 
 // Says that the voltage rises from one reading to the other, as the code moves in this direction.
@@ -142,7 +148,7 @@ internal fn Calibration.codes(self, voltages: [i32]) -> List<Code> {
 }
 
 // Says that a code is within half a code of the straight line between two readings.
-spec fn is_closest(code: Int, below: Reading, above: Reading, microvolts: Int) -> Bool {
+pub spec fn is_closest(code: Int, below: Reading, above: Reading, microvolts: Int) -> Bool {
   width = above.microvolts - below.microvolts
   weighted =
     below.code * (above.microvolts - microvolts) + above.code * (microvolts - below.microvolts)

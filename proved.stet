@@ -2,8 +2,9 @@
 
 part proofs/proved
 
+import ./calibration { spans }
 import ./checks/plain { Frame, PlainNote }
-import ./quantizer { Calibration, Code, Note, Quantizer, Scale, Tuning }
+import ./quantizer { Calibration, Code, Note, Quantizer, Reading, Scale, Tuning }
 import ./rules {
   a_note_is_itself, are_playable, is_nearest, is_same_note, keeps, one_note_is_nearest,
   one_outcome_plays, plays,
@@ -67,6 +68,29 @@ spec fn lists_notes_of(listed: [PlainNote], tuning: Tuning) -> Bool {
       and note.pitch == tuning.pitches[i]
       and note.code == tuning.codes[i]
   }
+}
+
+// From the same scale and readings, the package and the plain version get the same notes and codes.
+pub fn a_tuning_matches_the_plain_version(
+  scale: Scale,
+  readings: [Reading],
+) -> (Tuning, List<PlainNote>) {
+  claim if succeeds { lists_notes_of(result.1, result.0) }
+
+  output = Calibration(readings)
+  tuning = Tuning(scale, output)
+  listed = plain.notes_in_range(scale, readings)
+  proof output.has_their_span(readings)
+  prove spans(readings, scale.exact_pitch(tuning.lowest_note))
+  prove spans(readings, scale.exact_pitch(tuning.lowest_note + tuning.pitches.size - 1))
+  prove listed.size > 0 and spans(readings, scale.exact_pitch(listed[0].number))
+  prove spans(readings, scale.exact_pitch(listed[0].number + listed.size - 1))
+  prove listed[0].number == tuning.lowest_note and listed.size == tuning.pitches.size
+  prove every i, note in listed { note.code == tuning.codes[i] } by {
+    output.gives_corrected_code(readings, note.pitch, note.code)
+  }
+
+  (tuning, listed)
 }
 
 // If the package and the plain version last played the same pitch, they give the same notes, codes

@@ -2,7 +2,7 @@
 // and users can't import it. It calls none of the package's code, and mustn't, or one mistake
 // would change both. Its claims tie it to rules.stet, as the package's do.
 
-import ../calibration { Reading }
+import ../calibration { Reading, comes_from, is_closest, is_corrected, spans }
 import ../rules {
   a_note_is_itself, are_playable, follows, is_nearest, is_same_note, one_note_is_nearest, plays,
 }
@@ -11,16 +11,58 @@ import ../voltage { Microvolts }
 
 pub data PlainNote { number: Int, pitch: Microvolts, code: Int }
 
+// Says that these are a scale's notes from the number `first` on, with the codes for these
+// readings.
+pub spec fn run_from(notes: [PlainNote], first: Int, scale: Scale, readings: [Reading]) -> Bool {
+  every i, note in notes {
+    note.number == first + i
+      and note.pitch == scale.exact_pitch(first + i)
+      and is_corrected(readings, note.pitch, note.code)
+  }
+}
+
 // Lists the scale's notes from the lowest reading to the highest.
 pub fn notes_in_range(scale: Scale, readings: [Reading]) -> List<PlainNote> {
+  spec first = result.first()?.number else 0
+
+  claim run_from(result, first, scale, readings)
+  claim every number: Int {
+    spans(readings, scale.exact_pitch(number)) == (first <= number < first + result.size)
+  }
+
   voltages = readings.map(reading => reading.microvolts).sorted()
   (lowest, highest) = (voltages[0], voltages[voltages.size - 1])
+
+  prove every voltage: Int { spans(readings, voltage) == (lowest <= voltage <= highest) }
+  spec start = scale.first_note_from(lowest)
 
   var notes = List<PlainNote>()
   first_repeat = (lowest - scale.root) / scale.period - 1
   last_repeat = (highest - scale.root) / scale.period
-  for repeat in first_repeat..=last_repeat {
+  proof scale.repeats_cover(first_repeat, last_repeat, start, lowest, highest)
+  for repeat in first_repeat..last_repeat + 1 {
+    invariant run_from(notes, start, scale, readings)
+    invariant has_reached(scale, start, notes.size, repeat * scale.degrees.size, highest)
+
     for position, degree in scale.degrees {
+      invariant run_from(notes, start, scale, readings)
+      invariant has_reached(
+        scale,
+        start,
+        notes.size,
+        repeat * scale.degrees.size + position,
+        highest,
+      )
+
+      proof scale.pitch_in_repeat(repeat, position)
+      proof next_is_reached(
+        scale,
+        start,
+        notes.size,
+        repeat * scale.degrees.size + position,
+        lowest,
+        highest,
+      )
       pitch = scale.root + repeat * scale.period + degree
       if lowest <= pitch <= highest {
         number = repeat * scale.degrees.size + position
@@ -29,20 +71,63 @@ pub fn notes_in_range(scale: Scale, readings: [Reading]) -> List<PlainNote> {
     }
   }
 
+  proof scale.notes_between(start, start + notes.size, lowest, highest)
   notes
+}
+
+// Says that `count` notes from `start` on are all of those before `end` that aren't too high.
+spec fn has_reached(scale: Scale, start: Int, count: Int, end: Int, highest: Int) -> Bool {
+  scale.exact_pitch(start + count - 1) <= highest
+    and (count == max(end - start, 0)
+      or (start + count < end and scale.exact_pitch(start + count) > highest))
+}
+
+proof fn next_is_reached(
+  scale: Scale,
+  start: Int,
+  count: Int,
+  next: Int,
+  lowest: Int,
+  highest: Int,
+) {
+  require scale.exact_pitch(start - 1) < lowest <= scale.exact_pitch(start), count >= 0
+  require has_reached(scale, start, count, next, highest)
+
+  claim if lowest <= scale.exact_pitch(next) <= highest {
+    next == start + count and has_reached(scale, start, count + 1, next + 1, highest)
+  } else {
+    has_reached(scale, start, count, next + 1, highest)
+  }
+
+  if next < start { scale.notes_rise(next, start - 1) } else { scale.notes_rise(start, next) }
+  if start + count <= next { scale.notes_rise(start + count, next) }
 }
 
 // Takes the mean of the codes that were measured on either side, weighted by how close they are.
 fn corrected_code(readings: [Reading], pitch: Int) -> Int {
+  claim is_corrected(readings, pitch, result)
+
   sorted = readings.sorted_by(reading => reading.microvolts)
   below = sorted.last_where(reading => reading.microvolts <= pitch) else panic("it's in range")
   above = sorted.first_where(reading => reading.microvolts >= pitch) else panic("it's in range")
+  prove readings.has(below) and readings.has(above)
+  prove every other in readings {
+    other.microvolts <= below.microvolts or other.microvolts > pitch
+  }
+
+  prove every other in readings {
+    other.microvolts >= above.microvolts or other.microvolts < pitch
+  }
+
   if below == above { return below.code }
 
   (to_below, to_above) = (pitch - below.microvolts, above.microvolts - pitch)
   total = Int(below.code) * to_above + Int(above.code) * to_below
   weight = to_below + to_above
-  (2 * total + weight).floor_div(2 * weight)
+  code = (2 * total + weight).floor_div(2 * weight)
+  prove weight > 0 and is_closest(code, below, above, pitch)
+  prove comes_from(readings, below, above, pitch, code)
+  code
 }
 
 // Returns the pitch that's closest to a voltage, or the lower of two that are as close.

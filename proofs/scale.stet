@@ -2,7 +2,7 @@
 
 part of scale
 
-proof fn Scale.pitch_in_repeat(self, repeat: Int, degree: Int) {
+pub proof fn Scale.pitch_in_repeat(self, repeat: Int, degree: Int) {
   require 0 <= degree < @degrees.size
 
   claim @exact_pitch(repeat * @degrees.size + degree) == @root + repeat * @period + @degrees[degree]
@@ -88,4 +88,28 @@ pub proof fn Scale.notes_between(self, first: Int, end: Int, lowest: Int, highes
     if note < first { @notes_rise(note, first - 1) } else { @notes_rise(first, note) }
     if note < end { @notes_rise(note, end - 1) } else { @notes_rise(end, note) }
   }
+}
+
+// A range's notes are all in the repeats from the one with its lowest voltage to the one with its
+// highest. `first` is the first of those notes.
+pub proof fn Scale.repeats_cover(
+  self,
+  first_repeat: Int,
+  last_repeat: Int,
+  first: Int,
+  lowest: Int,
+  highest: Int,
+) {
+  require @root + first_repeat * @period <= lowest <= @exact_pitch(first)
+  require highest < @root + (last_repeat + 1) * @period
+
+  spec end = (last_repeat + 1) * @degrees.size
+
+  claim first_repeat * @degrees.size <= first
+  claim highest < @exact_pitch(max(end, first))
+
+  @pitch_in_repeat(first_repeat - 1, @degrees.size - 1)
+  if first < first_repeat * @degrees.size { @notes_rise(first, first_repeat * @degrees.size - 1) }
+  @pitch_in_repeat(last_repeat + 1, 0)
+  @notes_rise(end, max(end, first))
 }
