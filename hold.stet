@@ -1,5 +1,7 @@
 // A pitch voltage spends most of its time on one note, and then neither pass is needed.
 
+import cost
+
 import ./calibration { Code }
 import ./chatter { DeadBand, Window }
 import ./rows
@@ -105,6 +107,7 @@ pub simd fn Hold.sustain(
   require notes.size == samples.size, codes.size == samples.size, triggers.size == samples.size
 
   claim never panics
+  claim cost.steps() <= 10 * result + 100
   claim @has_filled(
     old Outputs { notes, codes, triggers },
     Outputs { notes, codes, triggers },
@@ -130,6 +133,7 @@ pub inline fn Hold.sustain_from(
   spec earlier = old Outputs { notes, codes, triggers }
 
   claim never panics
+  claim cost.steps() <= 10 * (result - start) + 100
   claim @has_filled(earlier, Outputs { notes, codes, triggers }, start, result)
   claim every k in start..result { @window.has(samples[k]) }
 

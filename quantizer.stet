@@ -8,6 +8,7 @@ must only panic explicitly
 
 part proofs/quantizer
 
+import cost
 import hint
 import cpu/simd
 import cpu/simd512
@@ -118,6 +119,7 @@ pub inline fn Quantizer.process(
   claim never frees
   claim never panics
   claim terminates
+  claim cost.steps() <= 500 * samples.size + 1200  // The size of the tuning plays no part.
   claim @has_played((old self).last_pitch(), samples, notes, codes, triggers) by {
     if (old self).is_ready() {
       @plays_on(old self, samples, old Outputs { notes, codes, triggers }, Outputs {
@@ -162,6 +164,7 @@ simd fn Quantizer.play_from(
   require start < samples.size
 
   claim never panics
+  claim cost.steps() <= 500 * (samples.size - start) + 1000
   claim if (old self).is_ready() {
     @has_advanced(
       old self,
@@ -228,6 +231,7 @@ inline fn Quantizer.play_singly(
   proved require @is_ready(), start <= samples.size
 
   claim never panics
+  claim cost.steps() <= 400 * (samples.size - start)
   claim @has_advanced(
     old self,
     samples,
@@ -277,6 +281,7 @@ simd fn Quantizer.play_row(
   proved require @is_ready()
 
   claim never panics
+  claim cost.steps() <= 400 * (result - at)
   claim at < result <= samples.size
   claim @has_advanced(
     old self,
@@ -313,6 +318,7 @@ simd fn Quantizer.play_any_row(
   proved require @is_ready()
 
   claim never panics
+  claim cost.steps() <= 400 * (result - at)
   claim at < result <= samples.size
   claim @has_advanced(
     old self,
@@ -341,6 +347,7 @@ inline fn Quantizer.play_widest_row(
   proved require @is_ready()
 
   claim never panics
+  claim cost.steps() <= 400 * (result - at)
   claim at < result <= samples.size
   claim @has_advanced(
     old self,
@@ -373,6 +380,7 @@ inline fn Quantizer.play_lanes<lanes>(
   proved require @is_ready(), lanes <= 32, lanes % 8 == 0
 
   claim never panics
+  claim cost.steps() <= 400 * (result - at)
   claim result == at + lanes
   claim @has_advanced(
     old self,
