@@ -43,7 +43,6 @@ pub fn Calibration.new(readings: [Reading]) -> Calibration fails CalibrationErro
 
   is_inverting = sorted[0].code > sorted[sorted.size - 1].code
   for i in 1..sorted.size {
-    invariant every j in 1..i { sorted[j - 1].microvolts < sorted[j].microvolts }
     invariant every j in 0..i {
       every k in 0..j {
         is_step(sorted[k], sorted[j], if is_inverting { -1 } else { 1 })
@@ -55,9 +54,6 @@ pub fn Calibration.new(readings: [Reading]) -> Calibration fails CalibrationErro
     if below.microvolts == above.microvolts or not keeps_direction {
       prove readings.has(below) and readings.has(above) and below != above
       prove readings.has(sorted[0]) and readings.has(sorted[sorted.size - 1])
-      prove below.microvolts <= above.microvolts
-      prove sorted[0].microvolts <= below.microvolts
-        and above.microvolts <= sorted[sorted.size - 1].microvolts
       fail :not_monotonic(below, above)
     }
   }
@@ -128,19 +124,10 @@ internal fn Calibration.codes(self, voltages: [i32]) -> List<Code> {
 
   var codes = List.filled(voltages.size, i32(0)), above: Size = 1
   for at, voltage in voltages {
-    invariant 1 <= above < @readings.size
-    invariant every earlier in 0..at { @code(voltages[earlier]) == codes[earlier] }
-
     // Only a voltage that's out of order starts the search again.
     if voltage <= @readings[above - 1].microvolts { above = 1 }
-    while @readings[above].microvolts < voltage {
-      invariant 1 <= above < @readings.size
-      invariant above == 1 or @readings[above - 1].microvolts < voltage
+    while @readings[above].microvolts < voltage { above += 1 }
 
-      above += 1
-    }
-
-    prove 1 + @readings[1..].partition_point(reading => reading.microvolts < voltage) == above
     codes[at] = interpolate(@readings[above - 1], @readings[above], voltage)
   }
 

@@ -87,9 +87,6 @@ pub fn Cells.new(pitches: [Int], boundaries: [Int], period: Size, highest: Size)
 
   var smallest_step: Int = period
   for i in 1..pitches.size {
-    invariant 1 <= smallest_step <= period
-    invariant every j in 0..i - 1 { pitches[j + 1] - pitches[j] >= smallest_step }
-
     smallest_step = min(smallest_step, pitches[i] - pitches[i - 1])
   }
 

@@ -145,8 +145,6 @@ inline fn choose_by_carry<lanes>(
     farther[k] = places.below[k] +% i32(places.past[k] <= 0)
     is_in_band = u32.wrap(places.past[k]) +% (band -% 1) < 2 * band
     was_candidate = u32.wrap(farther[k] -% previous_below[k]) < 2
-    prove (is_in_band & was_candidate)
-      == is_in_doubt(dead_band, previous_below[k], places.below[k], places.past[k])
     doubtful |= if is_in_band & was_candidate { u32(1) << k } else { 0 }
   }
 
@@ -215,7 +213,6 @@ inline fn follow_holds<lanes>(
 
   var chosen = nearest, k = 0
   while k < lanes and (starts >> k) != 0 {
-    invariant 0 <= k <= lanes + 1
     invariant every j in 0..min(k, lanes) {
       follows_in_row(tuning.pitches, dead_band, held, samples, chosen, j)
     }
@@ -227,14 +224,11 @@ inline fn follow_holds<lanes>(
     k += (starts >> k).trailing_zeros()
     note = previous[k]
     window = Window.around(tuning, note, dead_band)
-    spec start = k
     while k < lanes and window.has(samples[k]) {
-      invariant start <= k <= lanes
       invariant every j in 0..k {
         follows_in_row(tuning.pitches, dead_band, held, samples, chosen, j)
       }
 
-      invariant every j in k..lanes { chosen[j] == nearest[j] }
       invariant note == if k == 0 { held } else { chosen[k - 1] }
 
       chosen[k] = note
@@ -245,7 +239,6 @@ inline fn follow_holds<lanes>(
     k += 1
   }
 
-  proof if k < lanes { no_bits_left(starts, k) }
   chosen
 }
 
@@ -270,10 +263,6 @@ inline fn shallow_crossings<lanes>(
 
   var neighbors = [i32(0); lanes]
   for k in 0..lanes {
-    invariant every j in 0..k {
-      neighbors[j] == previous[j] + (nearest[j] - previous[j]).clamp(-1, 1)
-    }
-
     neighbors[k] = previous[k] +% i32(nearest[k] > previous[k]) -% i32(nearest[k] < previous[k])
   }
 

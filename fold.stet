@@ -180,10 +180,6 @@ pub inline fn Fold.place<lanes>(self, samples: [i32; lanes]) -> Places<lanes> {
     offsets[k] = max(min(samples[k], @highest), @origin) -% @origin
   }
 
-  prove every k in 0..lanes {
-    offsets[k] == max(min(samples[k], @highest), @origin) - @origin
-  }
-
   folded = match @cells.layout {
     :equal(rates) => @fold_evenly(rates, offsets)
     :between_notes(thresholds) => @fold_and_search(thresholds, offsets)
@@ -199,7 +195,6 @@ pub inline fn Fold.place<lanes>(self, samples: [i32; lanes]) -> Places<lanes> {
     for k in 0..lanes { past[k] = folded.phases[k] -% boundaries[k] }
   }
 
-  prove every k in 0..lanes { past[k] == folded.phases[k] - @boundaries[folded.cells[k]] }
   prove every k in 0..lanes {
     is_place(@pitches, @cells.widest_band, samples[k], folded.below[k], past[k])
   } by {
@@ -221,10 +216,6 @@ inline fn Fold.fold_evenly<lanes>(self, rates: Rates, offsets: [i32; lanes]) -> 
 
   var below = [i32(0); lanes], cells = [i32(0); lanes], phases = [i32(0); lanes]
   for k in 0..lanes {
-    invariant every j in 0..k {
-      @lookup().is_folded(offsets[j], below[j], cells[j], phases[j])
-    }
-
     proof @even_lane_fits(rates, offsets[k])
     below[k] = i32((Int(offsets[k]) * Int(rates.cells)) >> 32)
     repeats = i32((Int(offsets[k]) * Int(rates.repeats)) >> 32)

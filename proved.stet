@@ -31,8 +31,6 @@ fn play(edit voice: Quantizer, samples: [i32], sizes: [Size]) -> Played {
   var played = Played { notes: [], codes: [], triggers: [] }, at: Size = 0
   for block in 0..sizes.size + 1 {
     invariant at <= samples.size and (block <= sizes.size or at == samples.size)
-    invariant played.is_right(voice, (old voice).last_pitch(), samples[..at])
-    invariant identical(voice.tuning, old voice.tuning) and voice.dead_band == old voice.dead_band
 
     size = min(sizes.get(block) else samples.size, samples.size - at)
     var notes = List.filled(size, i32(0)), codes = List.filled(size, i32(0))
@@ -48,7 +46,6 @@ fn play(edit voice: Quantizer, samples: [i32], sizes: [Size]) -> Played {
       played,
       Played { notes, codes, triggers },
     )
-    prove samples[..at + size] == samples[..at] + samples[at..at + size]
     played = Played {
       notes: played.notes + notes,
       codes: played.codes + codes,
@@ -82,10 +79,8 @@ pub fn a_tuning_matches_the_plain_version(
   listed = plain.notes_in_range(scale, readings)
   proof output.has_their_span(readings)
   prove spans(readings, scale.exact_pitch(tuning.lowest_note))
-  prove spans(readings, scale.exact_pitch(tuning.lowest_note + tuning.pitches.size - 1))
   prove listed.size > 0 and spans(readings, scale.exact_pitch(listed[0].number))
   prove spans(readings, scale.exact_pitch(listed[0].number + listed.size - 1))
-  prove listed[0].number == tuning.lowest_note and listed.size == tuning.pitches.size
   prove every i, note in listed { note.code == tuning.codes[i] } by {
     output.gives_corrected_code(readings, note.pitch, note.code)
   }
@@ -117,8 +112,6 @@ pub fn process_matches_the_plain_version(
 
   actual = play(edit voice, samples, sizes)
   expected = plain.quantize(listed, u32(voice.dead_band), edit held, samples)
-  prove listed.map(note => note.pitch) == voice.tuning.pitches
-  prove plain.are_in_order(listed)
   proof frames_agree(
     voice,
     listed,
@@ -188,8 +181,6 @@ pub fn triggers_mark_changes(edit voice: Quantizer, samples: [i32], sizes: [Size
 
   prove every k in 1..samples.size {
     played.triggers[k] == (played.notes[k] != played.notes[k - 1])
-  } by {
-    a_note_is_itself(pitches, played.notes[k - 1] - voice.tuning.lowest_note)
   }
 
   played

@@ -242,15 +242,6 @@ inline fn Quantizer.play_singly(
   )
 
   for at in start..samples.size {
-    invariant @has_advanced(
-      old self,
-      samples,
-      old Outputs { notes, codes, triggers },
-      Outputs { notes, codes, triggers },
-      start,
-      at,
-    )
-
     triggers[at] = not @hold.window.has(samples[at])
     if triggers[at] { @move_to(samples[at]) }
     notes[at] = @hold.note

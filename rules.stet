@@ -79,8 +79,6 @@ pub proof fn a_note_is_itself(pitches: [Int], note: Int) {
   claim every other in 0..pitches.size {
     other == note or not is_same_note(pitches, other, pitches[note])
   }
-
-  one_note_is_nearest(pitches, note, pitches[note])
 }
 
 // The rule allows only one note and trigger.
@@ -100,9 +98,4 @@ pub proof fn one_outcome_plays(
   claim note == other_note and trigger == other_trigger
 
   if is_nearest(pitches, note, sample) { one_note_is_nearest(pitches, note, sample) }
-  if played is some(pitch)
-      and range_list(0, pitches.size).first_where(held => is_same_note(pitches, held, played))
-        is some(held) {
-    one_note_is_nearest(pitches, held, pitch)
-  }
 }

@@ -123,7 +123,6 @@ internal fn Scale.pitches_from(self, first: Note, count: Size) -> List<i32> {
   var repeat = Int(first).floor_div(@degrees.size), degree = @degree(first)
   for index in 0..count {
     invariant 0 <= degree < @degrees.size, repeat * @degrees.size + degree == first + index
-    invariant every earlier in 0..index { pitches[earlier] == @exact_pitch(first + earlier) }
 
     proof @pitch_in_repeat(repeat, degree)
     proof @notes_rise(first, first + index)

@@ -111,9 +111,7 @@ inline fn scan<lanes>(thresholds: [i32], phases: [i32; lanes]) -> [i32; lanes] {
   claim every k in 0..lanes { is_count_below(thresholds, phases[k], result[k]) }
 
   var counts = [i32(0); lanes]
-  for at, threshold in thresholds {
-    invariant every k in 0..lanes { is_count_below(thresholds[..at], phases[k], counts[k]) }
-
+  for threshold in thresholds {
     for k in 0..lanes { counts[k] = counts[k] +% i32(phases[k] > threshold) }
   }
 
@@ -132,10 +130,6 @@ inline fn Buckets.search<lanes>(self, phases: [i32; lanes]) -> [i32; lanes] {
   var indexes = [i32(0); lanes]
   for k in 0..lanes { indexes[k] = phases[k] >> @shift }
   var counts = rows.gather(@counts_before, indexes)
-
-  prove every k in 0..lanes { @is_within(phases[k], counts[k], 1 << @rounds) } by {
-    @bucket_narrows(phases[k])
-  }
 
   for round in reverse 0..@rounds {
     invariant every k in 0..lanes { @is_within(phases[k], counts[k], 1 << round) }
@@ -157,16 +151,4 @@ spec fn Buckets.is_within(self, phase: Int, count: Int, span: Int) -> Bool {
     and (count == 0 or @padded[count - 1] < phase)
     and 1 <= span <= 1 << @rounds
     and phase <= @padded[count + span - 1]
-}
-
-proof fn Buckets.bucket_narrows(self, phase: i32) {
-  require phase >= 0, (phase >> @shift) + 1 < @counts_before.size
-
-  claim @is_within(phase, @counts_before[phase >> @shift], 1 << @rounds)
-
-  bucket = phase >> @shift
-  prove bucket << @shift <= phase < (bucket + 1) << @shift
-  prove is_count_below(@items(), bucket << @shift, @counts_before[bucket])
-  prove is_count_below(@items(), (bucket + 1) << @shift, @counts_before[bucket + 1])
-  prove phase <= @padded[@counts_before[bucket + 1]]
 }

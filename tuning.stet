@@ -77,6 +77,5 @@ internal fn Tuning.find(self, pitch: i32) -> i32? {
   claim every note in 0..@pitches.size { is_same_note(@pitches, note, pitch) == (result == note) }
 
   index = @nearest(pitch)
-  proof one_note_is_nearest(@pitches, index, pitch)
   if (Int(@pitches[index]) - Int(pitch)).abs() <= same_note_microvolts { index } else { none }
 }

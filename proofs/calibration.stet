@@ -61,11 +61,8 @@ pub proof fn Calibration.gives_corrected_code(
     }
   } by {
     prove i <= j
-    if i < j { prove readings.has(@readings[i + 1]) and j == i + 1 }
     if @code(microvolts) is some(given) {
       k = min(i, @readings.size - 2)
-      prove is_closest(given, @readings[k], @readings[k + 1], microvolts)
-      prove is_closest(code, @readings[k], @readings[k + 1], microvolts)
       one_code_is_closest(given, code, @readings[k], @readings[k + 1], microvolts)
     }
   }

@@ -37,10 +37,6 @@ proof fn boundaries_repeat(boundaries: [Int], period: Int, cell: Int, repeats: I
 
   claim repeated(boundaries, period, cell + repeats * boundaries.size)
     == repeated(boundaries, period, cell) + repeats * period
-
-  (repeat, first) = (cell.floor_div(boundaries.size), cell.floor_mod(boundaries.size))
-  boundary_in_repeat(boundaries, period, repeat, first)
-  boundary_in_repeat(boundaries, period, repeat + repeats, first)
 }
 
 proof fn starts_repeat(count: Int, period: Int, cell: Int, repeats: Int) {
@@ -66,9 +62,7 @@ proof fn every_repeat_fits(
   claim fits(boundaries, period, drift, cell, earliest, latest)
 
   (repeats, first) = (cell.floor_div(boundaries.size), cell.floor_mod(boundaries.size))
-  prove fits(boundaries, period, drift, first, earliest, latest)
   starts_repeat(boundaries.size, period, first, repeats)
-  boundaries_repeat(boundaries, period, first, repeats)
   boundaries_repeat(boundaries, period, first - 1, repeats)
 }
 
@@ -81,16 +75,14 @@ proof fn drift_is_bounded(count: Int, period: Int, rates: Rates, reach: Int, off
 
   claim ideal_start(count, period, cell) <= offset < ideal_start(count, period, cell + 1) + drift
 
+  // The rate is rounded down, by less than 1.
   prove (count << 32) - period < rates.cells * period <= count << 32
-  prove cell << 32 <= offset * rates.cells < (cell + 1) << 32
   mul_monotonic(cell << 32, offset * rates.cells, period)
-  mul_monotonic(rates.cells * period, count << 32, offset)
+
+  // So the cell is never too high.
   prove cell * period <= offset * count
 
-  mul_monotonic(offset * rates.cells + 1, (cell + 1) << 32, period)
-  mul_monotonic((count << 32) - period, rates.cells * period, offset)
-  mul_monotonic(offset, reach, period)
-  prove reach * period <= drift * (count << 32)
+  // And what the rounding loses on the way to `reach` is within the drift.
   prove (offset - drift) * count < (cell + 1) * period
 }
 
@@ -112,8 +104,6 @@ proof fn cells_stay_apart(
 
   claim boundaries[boundaries.size - 1] - period < earliest and latest <= boundaries[0] by {
     prove fits(boundaries, period, drift, 0, earliest, latest)
-    boundary_in_repeat(boundaries, period, -1, boundaries.size - 1)
-    boundary_in_repeat(boundaries, period, 0, 0)
   }
 
   claim every offset in 0..=reach {

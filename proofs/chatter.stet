@@ -48,30 +48,6 @@ spec fn keeps_parity(
   has_parity_note(dead_band, notes[k - 1], below[k - 1], below[k], past[k], notes[k])
 }
 
-proof fn parity_settles_sample(
-  pitches: [Int],
-  widest_band: Int,
-  dead_band: Int,
-  previous: Int,
-  previous_below: Int,
-  sample: Int,
-  below: Int,
-  past: Int,
-  note: Int,
-) {
-  require are_playable(pitches), 0 <= dead_band <= widest_band
-  require 0 <= previous_below <= previous <= previous_below + 1
-  require is_place(pitches, widest_band, sample, below, past)
-  require has_parity_note(dead_band, previous, previous_below, below, past, note)
-
-  claim follows(pitches, dead_band, previous, sample, note)
-
-  prove is_nearest(pitches, nearer_note(below, past), sample)
-  prove if keeps(pitches, dead_band, previous, sample) { below <= previous <= below + 1 }
-  prove keeps(pitches, dead_band, farther_note(below, past), sample)
-    == (-dead_band < past <= dead_band)
-}
-
 proof fn parity_settles_row(
   pitches: [Int],
   widest_band: Int,
@@ -90,24 +66,14 @@ proof fn parity_settles_row(
   claim every k in 0..samples.size {
     follows_in_row(pitches, dead_band, held, samples, notes, k)
   } by {
-    (previous, previous_below) = if k == 0 {
-      (held, held)
-    } else {
-      (Int(notes[k - 1]), Int(below[k - 1]))
+    // A sample can only keep one of its own two notes.
+    prove every note in 0..pitches.size {
+      if keeps(pitches, dead_band, note, samples[k]) { below[k] <= note <= below[k] + 1 }
     }
 
-    prove k == 0 or keeps_parity(dead_band, held, below, past, notes, k - 1)
-    parity_settles_sample(
-      pitches,
-      widest_band,
-      dead_band,
-      previous,
-      previous_below,
-      samples[k],
-      below[k],
-      past[k],
-      notes[k],
-    )
+    // It keeps the farther one just when it's inside the dead band.
+    prove keeps(pitches, dead_band, farther_note(below[k], past[k]), samples[k])
+      == (-dead_band < past[k] <= dead_band)
   }
 }
 
@@ -129,10 +95,4 @@ proof fn next_set_bit(bits: u32, from: Int) {
 
   claim from <= next < 32 and has_bit(bits, next)
   claim every k in 0..32 { not (from <= k < next and has_bit(bits, k)) }
-}
-
-proof fn no_bits_left(bits: u32, from: Int) {
-  require 0 <= from < 32, bits >> from == 0
-
-  claim every k in 0..32 { k < from or not has_bit(bits, k) }
 }

@@ -81,8 +81,6 @@ proof fn pitches_are_playable(pitches: [Int], scale: Scale, lowest_note: Int) {
   scale.notes_rise(lowest_note, lowest_note + pitches.size - 1)
   prove every j in 0..pitches.size {
     every i in 0..j { pitches[i] < pitches[j] }
-  } by {
-    scale.notes_rise(lowest_note + i, lowest_note + j)
   }
 }
 
@@ -91,16 +89,10 @@ proof fn first_repeat_rises(scale: Scale, first: Int, count: Int) {
 
   claim every i in 0..=count {
     0 <= scale.exact_pitch(first + i) - scale.exact_pitch(first) <= scale.period
-  } by {
-    scale.pitches_repeat(first, 1)
-    scale.notes_rise(first, first + i)
-    scale.notes_rise(first + i, first + scale.degrees.size)
   }
 
   claim every j in 0..=count {
     every i in 0..j { scale.exact_pitch(first + i) < scale.exact_pitch(first + j) }
-  } by {
-    scale.notes_rise(first + i, first + j)
   }
 }
 
@@ -111,7 +103,6 @@ proof fn repeat_is_whole(scale: Scale, first: Int, count: Int) {
   claim count == scale.degrees.size
 
   scale.pitches_repeat(first, 1)
-  scale.notes_rise(first + count, first + scale.degrees.size)
 }
 
 proof fn every_step_has_room(scale: Scale, first: Int, playable: Int, count: Int, band: Int) {
@@ -121,7 +112,6 @@ proof fn every_step_has_room(scale: Scale, first: Int, playable: Int, count: Int
     scale.exact_pitch(first + i + 1) - scale.exact_pitch(first + i) > 2 * band
   } by {
     (repeats, step) = (i / scale.degrees.size, i % scale.degrees.size)
-    prove scale.exact_pitch(first + step + 1) - scale.exact_pitch(first + step) > 2 * band
     scale.pitches_repeat(first + step, repeats)
     scale.pitches_repeat(first + step + 1, repeats)
   }
@@ -137,8 +127,6 @@ proof fn overrun_is_short(rates: Rates, count: Int, period: Int, span: Int) {
   claim 0 <= rates.cells - rates.repeats * count < count
   claim 0 <= span * (rates.cells - rates.repeats * count) <= count << 31
   claim 0 <= overrun_of(rates, count, span) <= count
-
-  product_grows(span, rates.cells - rates.repeats * count, 1 << 31, count)
 }
 
 // The count of repeats is never too high, and is too low by no more than the overrun covers.
@@ -178,7 +166,6 @@ proof fn halfway_repeats(scale: Scale, first: Int, halfway: [Int], cell: Int) {
     == boundary_in(scale, first + cell) - scale.exact_pitch(first)
 
   (repeats, i) = (cell.floor_div(halfway.size), cell.floor_mod(halfway.size))
-  boundary_in_repeat(halfway, scale.period, repeats, i)
   boundaries_repeat(scale, first + i, repeats)
 }
 
@@ -270,11 +257,6 @@ proof fn searched_cell_is_found(
 
   (repeats, phase, last) = (offset / scale.period, offset % scale.period, lookup.pitches.size - 1)
   scale.pitches_repeat(first, 1)
-  if last < scale.degrees.size {
-    scale.notes_rise(first + last, first + scale.degrees.size)
-    scale.notes_rise(first + last, first + last + 1)
-    prove repeats == 0
-  }
 
   prove 0 <= repeats * scale.degrees.size and phase <= offset
   prove every cell in 0..=ends.size {
@@ -283,10 +265,8 @@ proof fn searched_cell_is_found(
     }
   } by {
     (below, sample) = (repeats * scale.degrees.size + cell, lowest + offset)
-    prove scale.exact_pitch(first + cell) <= lowest + phase < scale.exact_pitch(first + cell + 1)
     scale.pitches_repeat(first + cell, repeats)
     scale.pitches_repeat(first + cell + 1, repeats)
-    prove scale.exact_pitch(first + below) <= sample < scale.exact_pitch(first + below + 1)
     if below > last { scale.notes_rise(first + last, first + below) }
     prove 0 <= below <= last
     prove is_place(
@@ -296,7 +276,6 @@ proof fn searched_cell_is_found(
       below,
       sample - boundary_in(scale, first + below),
     )
-    boundaries_repeat(scale, first + cell, repeats)
   }
 }
 
@@ -313,7 +292,6 @@ proof fn Fold.even_lane_fits(self, rates: Rates, offset: Int) {
     .is_folded(offset, below, below - repeats * @notes_per_repeat, offset - repeats * @period)
 
   prove @lookup().finds_cell(offset)
-  repeats_are_close(rates, @notes_per_repeat, @period, offset, offset)
 }
 
 proof fn Fold.searched_lane_fits(self, thresholds: Thresholds, offset: Int, cell: Int) {
@@ -323,8 +301,6 @@ proof fn Fold.searched_lane_fits(self, thresholds: Thresholds, offset: Int, cell
 
   claim @lookup()
     .is_folded(offset, offset / @period * @notes_per_repeat + cell, cell, offset % @period)
-
-  prove @lookup().finds_cell(offset)
 }
 
 proof fn quotient_is_close(offset: Int, period: Int, reciprocal: Int, notes_per_repeat: Int) {
@@ -338,14 +314,9 @@ proof fn quotient_is_close(offset: Int, period: Int, reciprocal: Int, notes_per_
     == if offset - quotient * period >= period { quotient + 1 } else { quotient }
   claim 0 <= offset / period * notes_per_repeat <= offset
 
+  // The reciprocal is short by at most 1, which costs under half a repeat in 2^31 microvolts.
   prove (1 << 32) - period <= reciprocal * period < 1 << 32
-  prove quotient << 32 <= offset * reciprocal < (quotient + 1) << 32
   mul_monotonic(quotient << 32, offset * reciprocal, period)
-  mul_monotonic(reciprocal * period, 1 << 32, offset)
-  mul_monotonic(offset * reciprocal, (quotient + 1) << 32, period)
-  mul_monotonic((1 << 32) - period, reciprocal * period, offset)
-  mul_monotonic(offset, 1 << 31, period)
-  mul_monotonic(notes_per_repeat, period, offset / period)
 }
 
 proof fn Fold.clamping_keeps_place(self, sample: Int, below: Int, past: Int) {

@@ -38,7 +38,6 @@ proof fn frames_agree(
     (k, lowest) = (end - 1, voice.tuning.lowest_note)
     frames_agree(voice, listed, played, samples, notes, codes, triggers, frames, k)
     before = voice.pitch_before(played, notes, k)
-    prove before == plain.pitch_before(listed, played, frames, k)
     one_outcome_plays(
       voice.tuning.pitches,
       voice.dead_band,
@@ -71,11 +70,6 @@ proof fn blocks_join(
   prove every k in 0..=first.size {
     voice.pitch_before(before, notes, k) == paused.pitch_before(before, a.notes, k)
   }
-
-  prove every k in first.size..=notes.size {
-    voice.pitch_before(before, notes, k)
-      == voice.pitch_before(paused.last_pitch(), b.notes, k - first.size)
-  }
 }
 
 proof fn trigger_means_new(
@@ -90,10 +84,6 @@ proof fn trigger_means_new(
 
   claim trigger != is_same_note(pitches, note, played)
   claim not trigger or is_nearest(pitches, note, sample)
-
-  if played is some(pitch) and is_same_note(pitches, note, played) {
-    one_note_is_nearest(pitches, note, pitch)
-  }
 }
 
 // A note goes on for as long as each sample keeps it.
@@ -119,11 +109,8 @@ proof fn note_is_held(
   (pitches, previous) = (voice.tuning.pitches, voice.pitch_before(before, played.notes, last))
   if first < last {
     note_is_held(voice, before, samples, played, index, first, last - 1)
-    a_note_is_itself(pitches, index)
   }
 
-  prove is_same_note(pitches, index, previous)
-  prove plays(pitches, voice.dead_band, previous, samples[last], index, false)
   one_outcome_plays(
     pitches,
     voice.dead_band,
@@ -150,14 +137,5 @@ proof fn wobble_is_held(
   claim not played.triggers[later]
 
   (pitches, index) = (voice.tuning.pitches, played.notes[first] - voice.tuning.lowest_note)
-  trigger_means_new(
-    pitches,
-    voice.dead_band,
-    voice.pitch_before(before, played.notes, first),
-    samples[first],
-    index,
-    true,
-  )
-  a_note_is_itself(pitches, index)
   note_is_held(voice, before, samples, played, index, first + 1, later)
 }

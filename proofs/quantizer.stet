@@ -70,8 +70,6 @@ proof fn Quantizer.next_plays(
     note - @tuning.lowest_note,
     trigger,
   )
-
-  a_note_is_itself(@tuning.pitches, held)
 }
 
 // `ready` holds the note that's the same as the pitch last played. If there's no such note, it
@@ -107,7 +105,6 @@ proof fn Quantizer.plays_afresh(
     )
   } by {
     if k > 0 {
-      prove 0 <= now.notes[k - 1] - @tuning.lowest_note < @tuning.pitches.size
       ready.next_plays(now.notes[k - 1], sample, now.notes[k], now.codes[k], now.triggers[k])
     }
   }
@@ -124,7 +121,6 @@ proof fn Quantizer.plays_on(
 
   claim @has_played(ready.last_pitch(), samples, now.notes, now.codes, now.triggers)
 
-  a_note_is_itself(@tuning.pitches, ready.hold.index)
   if samples.size > 0 {
     @plays_afresh(ready, ready.last_pitch(), samples, earlier, now, false)
   }
