@@ -5,7 +5,7 @@ part proofs/chatter
 
 import cost
 
-import ./fold { Places, has_room, is_place }
+import ./fold { Places, is_place }
 import ./rows
 import ./rules { are_playable, follows, is_nearest, keeps }
 import ./tuning { Tuning }

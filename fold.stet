@@ -5,9 +5,9 @@ part proofs/fold
 
 import cost
 
-import ./cells { Cells, Rates, boundary_in_repeat, repeated }
+import ./cells { Cells, Rates, repeated }
 import ./rows
-import ./rules { are_playable, boundary_above, is_nearest }
+import ./rules { are_playable, boundary_above }
 import ./scale { Note, Scale }
 import ./thresholds { Thresholds, is_count_below }
 import ./voltage { max_microvolts }
@@ -51,7 +51,7 @@ pub data Places<lanes> {
 }
 
 // Says that a dead band on each boundary leaves the notes themselves outside it.
-pub spec fn has_room(pitches: [Int], band: Int) -> Bool {
+spec fn has_room(pitches: [Int], band: Int) -> Bool {
   band >= 0 and every i in 0..pitches.size - 1 { pitches[i + 1] - pitches[i] > 2 * band }
 }
 

@@ -106,14 +106,11 @@ pub simd fn Hold.sustain(
 ) -> Size {
   require notes.size == samples.size, codes.size == samples.size, triggers.size == samples.size
 
+  spec earlier = old Outputs { notes, codes, triggers }
+
   claim never panics
   claim cost.steps() <= 10 * result + 100
-  claim @has_filled(
-    old Outputs { notes, codes, triggers },
-    Outputs { notes, codes, triggers },
-    0,
-    result,
-  )
+  claim @has_filled(earlier, Outputs { notes, codes, triggers }, 0, result)
   claim every k in 0..result { @window.has(samples[k]) }
 
   @sustain_from(0, samples, edit notes, edit codes, edit triggers)
@@ -163,13 +160,10 @@ pub inline fn Hold.fill<lanes>(
   require at + lanes <= notes.size, codes.size == notes.size, triggers.size == notes.size
   proved require lanes % 8 == 0
 
+  spec earlier = old Outputs { notes, codes, triggers }
+
   claim never panics
-  claim @has_filled(
-    old Outputs { notes, codes, triggers },
-    Outputs { notes, codes, triggers },
-    at,
-    at + lanes,
-  )
+  claim @has_filled(earlier, Outputs { notes, codes, triggers }, at, at + lanes)
 
   rows.store(edit notes, at, [@note; lanes])
   rows.store(edit codes, at, [@code; lanes])

@@ -5,10 +5,7 @@ part proofs/proved
 import ./calibration { spans }
 import ./checks/plain { Frame, PlainNote }
 import ./quantizer { Calibration, Code, Note, Quantizer, Reading, Scale, Tuning }
-import ./rules {
-  a_note_is_itself, are_playable, is_nearest, is_same_note, keeps, one_note_is_nearest,
-  one_outcome_plays, plays,
-}
+import ./rules { are_playable, is_nearest, is_same_note, keeps, one_outcome_plays, plays }
 import ./voltage { Microvolts }
 
 // What came out for some samples.

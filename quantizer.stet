@@ -17,7 +17,7 @@ import ./calibration
 import ./chatter
 import ./hold { Hold, Outputs, prefetch_distance }
 import ./rows
-import ./rules { a_note_is_itself, follows, is_nearest, is_same_note, plays }
+import ./rules { follows, is_nearest, is_same_note, plays }
 import ./scale
 import ./tuning
 import ./voltage
@@ -115,6 +115,8 @@ pub inline fn Quantizer.process(
 ) {
   require notes.size == samples.size, codes.size == samples.size, triggers.size == samples.size
 
+  spec earlier = old Outputs { notes, codes, triggers }
+
   claim never allocates
   claim never frees
   claim never panics
@@ -122,11 +124,7 @@ pub inline fn Quantizer.process(
   claim cost.steps() <= 500 * samples.size + 1200  // The size of the tuning plays no part.
   claim @has_played((old self).last_pitch(), samples, notes, codes, triggers) by {
     if (old self).is_ready() {
-      @plays_on(old self, samples, old Outputs { notes, codes, triggers }, Outputs {
-        notes,
-        codes,
-        triggers,
-      })
+      @plays_on(old self, samples, earlier, Outputs { notes, codes, triggers })
     }
   }
 
@@ -163,13 +161,15 @@ simd fn Quantizer.play_from(
   require notes.size == samples.size, codes.size == samples.size, triggers.size == samples.size
   require start < samples.size
 
+  spec earlier = old Outputs { notes, codes, triggers }
+
   claim never panics
   claim cost.steps() <= 500 * (samples.size - start) + 1000
   claim if (old self).is_ready() {
     @has_advanced(
       old self,
       samples,
-      old Outputs { notes, codes, triggers },
+      earlier,
       Outputs { notes, codes, triggers },
       start,
       samples.size,
@@ -188,7 +188,6 @@ simd fn Quantizer.play_from(
   }
 
   spec ready = self
-  spec earlier = Outputs { notes, codes, triggers }
   var at = start
   loop {
     invariant @has_advanced(ready, samples, earlier, Outputs { notes, codes, triggers }, start, at)
@@ -230,12 +229,14 @@ inline fn Quantizer.play_singly(
   require notes.size == samples.size, codes.size == samples.size, triggers.size == samples.size
   proved require @is_ready(), start <= samples.size
 
+  spec earlier = old Outputs { notes, codes, triggers }
+
   claim never panics
   claim cost.steps() <= 400 * (samples.size - start)
   claim @has_advanced(
     old self,
     samples,
-    old Outputs { notes, codes, triggers },
+    earlier,
     Outputs { notes, codes, triggers },
     start,
     samples.size,
@@ -271,17 +272,12 @@ simd fn Quantizer.play_row(
   require at + fewest_lanes <= samples.size
   proved require @is_ready()
 
+  spec earlier = old Outputs { notes, codes, triggers }
+
   claim never panics
   claim cost.steps() <= 400 * (result - at)
   claim at < result <= samples.size
-  claim @has_advanced(
-    old self,
-    samples,
-    old Outputs { notes, codes, triggers },
-    Outputs { notes, codes, triggers },
-    at,
-    result,
-  )
+  claim @has_advanced(old self, samples, earlier, Outputs { notes, codes, triggers }, at, result)
 
   simd.enable_gathers()
   simd512.enable()
@@ -308,17 +304,12 @@ simd fn Quantizer.play_any_row(
   require at + fewest_lanes <= samples.size
   proved require @is_ready()
 
+  spec earlier = old Outputs { notes, codes, triggers }
+
   claim never panics
   claim cost.steps() <= 400 * (result - at)
   claim at < result <= samples.size
-  claim @has_advanced(
-    old self,
-    samples,
-    old Outputs { notes, codes, triggers },
-    Outputs { notes, codes, triggers },
-    at,
-    result,
-  )
+  claim @has_advanced(old self, samples, earlier, Outputs { notes, codes, triggers }, at, result)
 
   simd.enable_gathers()
   simd512.enable()
@@ -337,17 +328,12 @@ inline fn Quantizer.play_widest_row(
   require at + fewest_lanes <= samples.size
   proved require @is_ready()
 
+  spec earlier = old Outputs { notes, codes, triggers }
+
   claim never panics
   claim cost.steps() <= 400 * (result - at)
   claim at < result <= samples.size
-  claim @has_advanced(
-    old self,
-    samples,
-    old Outputs { notes, codes, triggers },
-    Outputs { notes, codes, triggers },
-    at,
-    result,
-  )
+  claim @has_advanced(old self, samples, earlier, Outputs { notes, codes, triggers }, at, result)
 
   if at + 32 <= samples.size {
     @play_lanes<32>(at, samples, edit notes, edit codes, edit triggers)
@@ -370,17 +356,12 @@ inline fn Quantizer.play_lanes<lanes>(
   require at + lanes <= samples.size
   proved require @is_ready(), lanes <= 32, lanes % 8 == 0
 
+  spec earlier = old Outputs { notes, codes, triggers }
+
   claim never panics
   claim cost.steps() <= 400 * (result - at)
   claim result == at + lanes
-  claim @has_advanced(
-    old self,
-    samples,
-    old Outputs { notes, codes, triggers },
-    Outputs { notes, codes, triggers },
-    at,
-    result,
-  )
+  claim @has_advanced(old self, samples, earlier, Outputs { notes, codes, triggers }, at, result)
 
   for k in 0..lanes / 16 { samples.prefetch(at + 16 * k + prefetch_distance) }
   (row, held) = (rows.load<lanes>(samples, at), @hold.index)

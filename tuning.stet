@@ -4,7 +4,7 @@ import cost
 
 import ./calibration { Calibration, Code }
 import ./fold { Fold }
-import ./rules { are_playable, is_nearest, is_same_note, one_note_is_nearest }
+import ./rules { are_playable, is_nearest, is_same_note }
 import ./scale { Note, Scale }
 
 // A root, a degree and a period are each rounded, so two keys can put one note this far apart.
