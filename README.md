@@ -80,26 +80,33 @@ These are rough nanoseconds per sample from bench/main.stet, on the same core. W
 
 | Notes per octave | Signal | Blocks of 1 | 16 | 32 | 256 |
 |-|-|-|-|-|-|
-| 12 | A slow sweep | 2 | 0.3 | 0.2 | 0.15 |
+| 12 | A slow sweep | 2.5 | 0.3 | 0.2 | 0.15 |
 | 12 | A 110 Hz sine | 7 | 1.5 | 1.1 | 1.1 |
 | 12 | White noise | 11 | 1.8 | 1.2 | 1.1 |
 | 24, bunched | White noise | 17 | 3.4 | 2.2 | 2.2 |
 | 1,200 | White noise | 15 | 3.2 | 2.4 | 2.4 |
 
 ## What's proved, and what's tested
-Proved of the package:
-- Every note in a tuning is a note of its scale, is in the output's range, and has the code that the calibration gives for it. That no note is left out is only tested.
-- A calibration gives a code for exactly the voltages in its range, and never one beyond the codes in its readings. Between two readings, the code is within half a code of the straight line. Choosing the right two is only tested.
-- `process` and `retune` always end, and neither allocate nor free memory.
+**Proved of the calls that you make,** for any scale, readings, dead band and samples, however the stream is split. rules.stet states the rule for one sample, and proved.stet has the laws.
+- `process` gives exactly the notes, codes and triggers of the plain integer version (checks/plain.stet), from the same scale and readings. That's proved for any stretch between two changes of tuning or dead band, given that both last played the same pitch. They start that way, end each stretch that way, and `retune` keeps it so.
+- Each note is in the current scale and the output's range, and has the current calibration's code, from the first sample after a change.
+- A note is held until a sample is more than the dead band past its boundary, and then the nearest note is played.
+- A trigger fires when the note changes, and at no other time. After one, there isn't another while the voltage stays within the dead band of the sample that fired it, unless you change the tuning or the dead band.
+- After `retune`, the note that's nearest to the pitch last played goes on with no trigger if it's within 2 microvolts, for as long as the voltage stays within its boundaries and dead band. If it's further away, the next sample triggers.
+- `process` and `retune` never panic, allocate or free memory, and always end. The work of `process` is at most linear in the block's size, whatever the tuning. That's a loose count of loop passes, and not a time.
+- A tuning has every note of its scale that's in range, and no other. It's only refused if there's none.
+- A code is within half a code of the straight line between the two readings on either side of its voltage, and is never beyond the codes that you measured. Readings are accepted just when two of them differ and the voltage always rises with the code, or always falls.
+- A scale made from microvolts has just the degrees that you gave, folded into one period, sorted and counted once. It's only refused for having no degrees or a bad period.
+- No index is out of range, and no arithmetic overflows, anywhere in the package.
 
-Proved of the plain integer version (checks/plain.stet and proved.stet), given its list of allowed notes:
-- It only chooses from that list, whatever was held before, and a new note is always the closest one.
-- It never holds a note beyond the dead band.
-- Samples that are all within the dead band of each other fire at most one trigger.
-- If the nearest note to the pitch last played is within 2 microvolts of it, and a block's samples all stay within that note's boundaries and dead band, they all play that note with no trigger.
+**Checked at run time:**
+- `process` panics if its four slices aren't the same size. So does a call that's given a root, a reading or a dead band outside its range.
+- `Scale.from_cents`, which `from_ratios` and `equal_steps` call, has one `panic` for a rounding that shouldn't be possible.
 
-Only tested:
-- `process` gives exactly the plain version's notes, codes and triggers, however the stream is split and across changes of scale. The scripts in test/ check the optimized build, with and without AVX-512, on 30,000 generated streams, on the benchmark's signals in each of its scales, and at every microvolt of a 20 V sweep.
-- Keys whose roots are within a period of each other put a shared note within 2 microvolts, and a note that's further away triggers. The tests try every pair of major keys, and generated keys of other equal temperaments.
-- Building scales from degrees, cents and ratios, and refusing bad scales and readings.
-- No sample makes `process` panic. Its table lookups and the sizes of its slices are checked at run time.
+**Only tested:**
+- Turning cents and ratios into microvolts, and refusing bad ones. The proofs start from the rounded scale.
+- Keys whose roots are within a period of each other put a shared note within 2 microvolts. The tests try every pair of major keys, and generated keys of other equal temperaments.
+- `scale.degree`, `tuning.pitch`, and which error a refusal gives.
+- The machine code, since the proofs are about the source. The scripts in test/ compare the optimized build with the plain version, with and without AVX-512, on 30,000 generated streams, on the benchmark's signals in each of its scales, and at every microvolt of a 20 V sweep.
+
+The times under Speed are measured by hand, and nothing checks them.
