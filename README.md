@@ -97,7 +97,7 @@ These are rough nanoseconds per sample from bench/main.stet, on the same core. W
 - A tuning has every note of its scale that's in range, and no other. It's only refused if there's none.
 - A code is within half a code of the straight line between the two readings on either side of its voltage, and is never beyond the codes that you measured. Readings are accepted just when two of them differ and the voltage always rises with the code, or always falls.
 - A scale made from microvolts has just the degrees that you gave, folded into one period, sorted and counted once. It's only refused for having no degrees or a bad period.
-- No index is out of range, and no arithmetic overflows, anywhere in the package.
+- `Scale(…)`, `Calibration(…)` and `Tuning(…)` never panic either, short of running out of memory, and no index anywhere in the package is out of range.
 
 **Checked at run time:**
 - `process` panics if its four slices aren't the same size. So does a call that's given a root, a reading or a dead band outside its range.

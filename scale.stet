@@ -37,6 +37,7 @@ pub ScaleError is Shown {
 // repeat, and those that name the same note count once.
 pub fn Scale.new(degrees: [Int], period: Int = octave, root: Microvolts = 0) -> Scale
     fails ScaleError {
+  claim never panics
   claim succeeds == (degrees.size > 0 and 1 <= period <= max_microvolts)
   claim if succeeds { result.period == period and result.root == root }
   claim if succeeds {
@@ -98,6 +99,7 @@ pub fn Scale.degree(self, note: Note) -> Int { Int(note).floor_mod(@degrees.size
 
 // Returns a note's ideal voltage, in microvolts.
 pub fn Scale.pitch(self, note: Note) -> Int {
+  claim never panics
   claim result == @exact_pitch(note)
 
   @root + Int(note).floor_div(@degrees.size) * @period + @degrees[@degree(note)]
