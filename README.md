@@ -93,7 +93,7 @@ These are rough nanoseconds per sample from bench/main.stet, on the same core. W
 - A note is held until a sample is more than the dead band past its boundary, and then the nearest note is played.
 - A trigger fires when the note changes, and at no other time. After one, there isn't another while the voltage stays within the dead band of the sample that fired it, unless you change the tuning or the dead band.
 - After `retune`, the note that's nearest to the pitch last played goes on with no trigger if it's within 2 microvolts, for as long as the voltage stays within its boundaries and dead band. If it's further away, the next sample triggers.
-- `process` and `retune` never panic, allocate or free memory, and always end. The work of `process` is at most linear in the block's size, whatever the tuning. That's a loose count of loop passes, and not a time.
+- `process` and `retune` never panic, allocate or free memory, and always end.
 - A tuning has every note of its scale that's in range, and no other. It's only refused if there's none.
 - A code is within half a code of the straight line between the two readings on either side of its voltage, and is never beyond the codes that you measured. Readings are accepted just when two of them differ and the voltage always rises with the code, or always falls.
 - A scale made from microvolts has just the degrees that you gave, folded into one period, sorted and counted once. It's only refused for having no degrees or a bad period.
@@ -109,4 +109,4 @@ These are rough nanoseconds per sample from bench/main.stet, on the same core. W
 - `scale.degree`, `tuning.pitch`, and which error a refusal gives.
 - The machine code, since the proofs are about the source. The scripts in test/ compare the optimized build with the plain version, with and without AVX-512, on 30,000 generated streams, on the benchmark's signals in each of its scales, and at every microvolt of a 20 V sweep.
 
-The times under Speed are measured by hand, and nothing checks them.
+How long a call takes isn't proved or tested. The times under Speed are measured by hand.

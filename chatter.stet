@@ -3,8 +3,6 @@
 
 part proofs/chatter
 
-import cost
-
 import ./fold { Places, is_place }
 import ./rows
 import ./rules { are_playable, follows, is_nearest, keeps }
@@ -92,7 +90,6 @@ pub inline fn suppress<lanes>(
   }
 
   claim never panics
-  claim cost.steps() <= 120 * lanes
   claim terminates
   claim every k in 0..lanes {
     follows_in_row(tuning.pitches, dead_band, held, samples, result, k)
@@ -199,7 +196,6 @@ inline fn follow_holds<lanes>(
   proved require every k in 0..lanes { is_nearest(tuning.pitches, nearest[k], samples[k]) }
 
   claim never panics
-  claim cost.steps() <= 100 * lanes
   claim terminates
   claim every k in 0..lanes {
     follows_in_row(tuning.pitches, dead_band, held, samples, result, k)

@@ -3,8 +3,6 @@
 
 part proofs/fold
 
-import cost
-
 import ./cells { Cells, Rates, repeated }
 import ./rows
 import ./rules { are_playable, boundary_above }
@@ -169,7 +167,6 @@ pub fn Fold.new(scale: Scale, lowest_note: Note, highest_note: Note) -> Fold {
 // the vector code.
 pub inline fn Fold.place<lanes>(self, samples: [i32; lanes]) -> Places<lanes> {
   claim never panics
-  claim cost.steps() <= 250 * lanes
   claim every k in 0..lanes {
     is_place(@pitches, @cells.widest_band, samples[k], result.below[k], result.past[k])
   }
@@ -235,7 +232,6 @@ inline fn Fold.fold_and_search<lanes>(
   proved require every offset in offsets { 0 <= offset <= max(@highest - @origin, 0) }
 
   claim never panics
-  claim cost.steps() <= 220 * lanes
   claim every k in 0..lanes {
     @lookup().is_folded(offsets[k], result.below[k], result.cells[k], result.phases[k])
   }

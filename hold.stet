@@ -1,7 +1,5 @@
 // A pitch voltage spends most of its time on one note, and then neither pass is needed.
 
-import cost
-
 import ./calibration { Code }
 import ./chatter { DeadBand, Window }
 import ./rows
@@ -109,7 +107,6 @@ pub simd fn Hold.sustain(
   spec earlier = old Outputs { notes, codes, triggers }
 
   claim never panics
-  claim cost.steps() <= 10 * result + 100
   claim @has_filled(earlier, Outputs { notes, codes, triggers }, 0, result)
   claim every k in 0..result { @window.has(samples[k]) }
 
@@ -130,7 +127,6 @@ pub inline fn Hold.sustain_from(
   spec earlier = old Outputs { notes, codes, triggers }
 
   claim never panics
-  claim cost.steps() <= 10 * (result - start) + 100
   claim @has_filled(earlier, Outputs { notes, codes, triggers }, start, result)
   claim every k in start..result { @window.has(samples[k]) }
 

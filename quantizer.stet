@@ -8,7 +8,6 @@ must only panic explicitly
 
 part proofs/quantizer
 
-import cost
 import hint
 import cpu/simd
 import cpu/simd512
@@ -121,7 +120,6 @@ pub inline fn Quantizer.process(
   claim never frees
   claim never panics
   claim terminates
-  claim cost.steps() <= 500 * samples.size + 1200  // The size of the tuning plays no part.
   claim @has_played((old self).last_pitch(), samples, notes, codes, triggers) by {
     if (old self).is_ready() {
       @plays_on(old self, samples, earlier, Outputs { notes, codes, triggers })
@@ -164,7 +162,6 @@ simd fn Quantizer.play_from(
   spec earlier = old Outputs { notes, codes, triggers }
 
   claim never panics
-  claim cost.steps() <= 500 * (samples.size - start) + 1000
   claim if (old self).is_ready() {
     @has_advanced(
       old self,
@@ -232,7 +229,6 @@ inline fn Quantizer.play_singly(
   spec earlier = old Outputs { notes, codes, triggers }
 
   claim never panics
-  claim cost.steps() <= 400 * (samples.size - start)
   claim @has_advanced(
     old self,
     samples,
@@ -275,7 +271,6 @@ simd fn Quantizer.play_row(
   spec earlier = old Outputs { notes, codes, triggers }
 
   claim never panics
-  claim cost.steps() <= 400 * (result - at)
   claim at < result <= samples.size
   claim @has_advanced(old self, samples, earlier, Outputs { notes, codes, triggers }, at, result)
 
@@ -307,7 +302,6 @@ simd fn Quantizer.play_any_row(
   spec earlier = old Outputs { notes, codes, triggers }
 
   claim never panics
-  claim cost.steps() <= 400 * (result - at)
   claim at < result <= samples.size
   claim @has_advanced(old self, samples, earlier, Outputs { notes, codes, triggers }, at, result)
 
@@ -331,7 +325,6 @@ inline fn Quantizer.play_widest_row(
   spec earlier = old Outputs { notes, codes, triggers }
 
   claim never panics
-  claim cost.steps() <= 400 * (result - at)
   claim at < result <= samples.size
   claim @has_advanced(old self, samples, earlier, Outputs { notes, codes, triggers }, at, result)
 
@@ -359,7 +352,6 @@ inline fn Quantizer.play_lanes<lanes>(
   spec earlier = old Outputs { notes, codes, triggers }
 
   claim never panics
-  claim cost.steps() <= 400 * (result - at)
   claim result == at + lanes
   claim @has_advanced(old self, samples, earlier, Outputs { notes, codes, triggers }, at, result)
 

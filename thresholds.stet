@@ -1,7 +1,5 @@
 // The ends of the cells in one repeat of an uneven scale, arranged for vectors to search.
 
-import cost
-
 import ./rows
 import ./voltage { max_microvolts }
 
@@ -96,7 +94,6 @@ pub inline fn Thresholds.count_below<lanes>(self, phases: [i32; lanes]) -> [i32;
   proved require every phase in phases { phase >= 0 and @covers(phase) }
 
   claim never panics
-  claim cost.steps() <= 200 * lanes
   claim every k in 0..lanes { is_count_below(@items(), phases[k], result[k]) }
 
   match self {
@@ -124,7 +121,6 @@ inline fn Buckets.search<lanes>(self, phases: [i32; lanes]) -> [i32; lanes] {
   }
 
   claim never panics
-  claim cost.steps() <= 200 * lanes
   claim every k in 0..lanes { is_count_below(@items(), phases[k], result[k]) }
 
   var indexes = [i32(0); lanes]

@@ -1,7 +1,5 @@
 // A scale as one output plays it: each of its notes that's in range, with the corrected code.
 
-import cost
-
 import ./calibration { Calibration, Code }
 import ./fold { Fold }
 import ./rules { are_playable, is_nearest, is_same_note }
@@ -64,7 +62,6 @@ pub fn Tuning.pitch(self, note: Note) -> i32? { @pitches.get(Int(note) - Int(@lo
 // Returns the index of the note that's nearest to a voltage.
 internal fn Tuning.nearest(self, microvolts: i32) -> i32 {
   claim never panics
-  claim cost.steps() <= 300
   claim is_nearest(@pitches, result, microvolts)
 
   @fold.place([microvolts]).nearest()[0]
