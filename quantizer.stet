@@ -8,7 +8,6 @@ must only panic explicitly
 
 part proofs/quantizer
 
-import hint
 import cpu/simd
 import cpu/simd512
 
@@ -246,12 +245,12 @@ inline fn Quantizer.play_singly(
   }
 }
 
-// Inlined, this would make a steady sample in a block of 1 take about three times as long.
-fn Quantizer.move_to(edit self, sample: i32) {
+// This is `simd` so that it isn't inlined into the caller of `process`, where it would make a
+// steady sample in a block of 1 take over twice as long.
+simd fn Quantizer.move_to(edit self, sample: i32) {
   claim never panics
   claim @is_ready() and is_nearest(@tuning.pitches, @hold.index, sample)
 
-  hint.no_inline()
   @hold = Hold(@tuning, @tuning.nearest(sample), @dead_band)
 }
 
