@@ -86,6 +86,12 @@ test "a hold may begin and end in any lane, at every width" {
   }
 }
 
+test "a fifth that's also given as a twelfth is one note, with one trigger" {
+  var quantizer = Quantizer(ten_volt_tuning(Scale.from_cents([0.0, 701.955, 1901.955])), 5000)
+  expect quantizer.frames([570_000, 600_000])
+    == [Frame { note: 1, code: 3892, trigger: true }, Frame { note: 1, code: 3892, trigger: false }]
+}
+
 test "an empty block doesn't use up the first trigger" {
   var quantizer = even_steps(10)
   expect quantizer.frames([]).is_empty()

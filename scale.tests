@@ -26,6 +26,16 @@ test "rounding doesn't split a degree that's given in several repeats" {
     == [0, 1_222_392]
 }
 
+// 701.955 cents is 584,962.5 microvolts, so the least error in folding it changes how it rounds.
+test "a degree that's halfway between two microvolts isn't split either" {
+  expect Scale.from_cents([0.0, 701.955, each(1901.955, -498.045, 3101.955)]).degrees.size == 2
+}
+
+test "a whole number of periods is the root" {
+  expect Scale.from_cents([0.0, 701.955, 1403.91, 2105.865, 2807.82, 3509.775], 701.955).degrees
+    == [0]
+}
+
 test "a scale needs a degree and a period" {
   expect Scale.new([]) fails :no_degrees
   expect Scale.equal_steps(0) fails :no_degrees
