@@ -1,3 +1,5 @@
+import random
+
 test "degrees are folded into one repeat, sorted and counted once" {
   expect Scale.new([70, 100, -10, 0, 270], 100).degrees == [0, 70, 90]
 }
@@ -35,6 +37,34 @@ test "a whole number of periods is the root" {
   expect Scale.from_cents([0.0, 701.955, 1403.91, 2105.865, 2807.82, 3509.775], 701.955).degrees
     == [0]
 }
+
+// Intervals are drawn as whole ticks of 0.003 cents, so which of them name one note is known
+// exactly. A tick is 2.5 microvolts, which keeps notes apart and makes half of them ties to round.
+test "cents and ratios give each note once, whichever repeats name it" (seed: u64) {
+  var rng = random.new(seed)
+  period = rng.between(1, 1 << rng.between(1, 21))
+  notes = Set.of(List.filled_by(rng.below(12), _ => rng.below(period)) + [0]).keys().sorted()
+
+  furthest = min(1 << rng.below(20), 400_000_000 / period - 1)
+  var ticks = List<Int>()
+  for note in notes {
+    for _ in 0..rng.between(1, 4) { ticks.push(note + period * rng.between(-furthest, furthest)) }
+  }
+
+  rng.shuffle(edit ticks)
+  scale = if each(false, true) {
+    Scale.from_ratios(ticks.map(ticks_to_ratio), ticks_to_ratio(period))
+  } else {
+    Scale.from_cents(ticks.map(ticks_to_cents), ticks_to_cents(period))
+  }
+
+  expect scale.degrees.size == notes.size
+  expect (2 * scale.period - 5 * period).abs() <= 1
+  for index, note in notes { expect (2 * scale.degrees[index] - 5 * note).abs() <= 1 }
+}
+
+fn ticks_to_cents(ticks: Int) -> F64 { F64(3 * ticks) / 1000.0 }
+fn ticks_to_ratio(ticks: Int) -> F64 { (2.0).pow(ticks_to_cents(ticks) / 1200.0) }
 
 test "a scale needs a degree and a period" {
   expect Scale.new([]) fails :no_degrees
