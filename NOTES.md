@@ -21,6 +21,6 @@ SPEC.md is silent on these, so each has been decided as it says here.
 - A stream's first sample fires a trigger.
 - Two notes may share a code if the scale is finer than the converter. Moving between them still fires a trigger.
 - After `retune`, a note that's still held has its new number, pitch, code and boundaries.
-- Degrees may come in any order and from any repeat, and those that name the same note count once. The root is only a note if a degree names it.
+- Degrees may come in any order and from any repeat, and those that name the same note count once. Cents and ratios do if they're within a millionth of a cent once folded into one period, or if they round to the same microvolt. The root is only a note if a degree names it.
 - Cents and ratios are rounded to the nearest microvolt, and so is the period. A scale that doesn't repeat at the octave can therefore drift by half a microvolt in each repeat.
 - Readings may come in any order, and may be repeated exactly. They're refused unless the voltage always rises with the code, or always falls.

@@ -9,6 +9,10 @@ pub type Note = i32
 
 type Period = Int where 1 <= it <= max_microvolts
 
+// Floats put one note's repeats a little apart, and if it's halfway between two microvolts, they'd
+// round both ways. This is far more than that error, and about a thousandth of a microvolt.
+const same_degree_cents = 1e-6
+
 // Each degree is a distance in microvolts from the start of a repeat. One repeat starts at `root`.
 pub type Scale {
   pub readonly degrees: List<Int>,
@@ -63,14 +67,14 @@ pub fn Scale.from_cents(degrees: [F64], period: F64 = 1200.0, root: Microvolts =
   rounded_period = cents_to_microvolts(period) else fail :bad_period
   if rounded_period < 1 { fail :bad_period }
 
-  var rounded = List<Int>()
-  for index, degree in degrees {
-    if cents_to_microvolts(degree) is none { fail :bad_degree(index) }
-
-    // If it were rounded first, a degree that's given in two repeats could become two notes.
-    folded = degree - (degree / period).floor() * period
-    rounded.push(cents_to_microvolts(folded) else panic("a folded degree is within the period"))
+  if degrees.find_where(degree => cents_to_microvolts(degree) is none) is some(index) {
+    fail :bad_degree(index)
   }
+
+  // If it were rounded first, a degree that's given in two repeats could become two notes.
+  rounded = distinct_in_period(degrees, period).map(degree => {
+    cents_to_microvolts(degree) else panic("a folded degree is within the period")
+  })
 
   Scale.new(rounded, rounded_period, root)
 }
@@ -86,6 +90,22 @@ pub fn Scale.equal_steps(steps: Size, period: F64 = 2.0, root: Microvolts = 0) -
     fails ScaleError {
   cents = ratio_to_cents(period)
   Scale.from_cents(List.filled_by(steps, step => cents * F64(step) / F64(steps)), cents, root)
+}
+
+// Folds intervals in cents into one period, and keeps one of each group that names the same note.
+fn distinct_in_period(degrees: [F64], period: F64) -> List<F64> {
+  folded = degrees.map(degree => {
+    phase = degree - (degree / period).floor() * period
+    if period - phase < same_degree_cents { 0.0 } else { phase }
+  })
+
+  var kept = List<F64>()
+  for degree in folded.sorted() {
+    if kept.last() is some(last) and degree - last < same_degree_cents { continue }
+    kept.push(degree)
+  }
+
+  kept
 }
 
 fn ratio_to_cents(ratio: F64) -> F64 { 1200.0 * ratio.log2() }
