@@ -1,3 +1,5 @@
+import random
+
 import ./voltage { max_microvolts }
 
 fn measured(readings: [(Code, Int)]) -> Calibration {
@@ -70,4 +72,26 @@ test "a wrong sign at either end doesn't get two good readings blamed" {
   middle: List<(Code, Int)> = [(1000, -2_500_000), (2000, 0), (3000, 2_500_000)]
   expect blamed(middle + [(0, 5_010_000), (4000, 4_990_000)]) == (0, 1000)
   expect blamed(middle + [(0, -4_990_000), (4000, -5_010_000)]) == (3000, 4000)
+}
+
+// With only three readings, there's no telling which one is wrong.
+test "among four or more readings, a refusal names the wrong one and its neighbor" (seed: u64) {
+  var rng = random.new(seed), microvolts = 0
+  direction = each(1, -1)
+  var readings = List<(Code, Int)>()
+  for step in 0..rng.between(4, 12) {
+    microvolts += direction * rng.between(1, 10)
+    readings.push((i32(100 * step - 500), microvolts))
+  }
+
+  // The misreading takes a good one's place, or is a second try at its code.
+  wrong = rng.below(readings.size)
+  misreading = (readings[wrong].0, rng.between(-130, 130))
+  if each(false, true) { readings.push(misreading) } else { readings[wrong] = misreading }
+
+  rng.shuffle(edit readings)
+  if blamed(readings) is some((first, second)) {
+    expect misreading.0 == first or misreading.0 == second
+    expect second - first == 0 or second - first == 100
+  }
 }
