@@ -24,3 +24,4 @@ SPEC.md is silent on these, so each has been decided as it says here.
 - Degrees may come in any order and from any repeat, and those that name the same note count once. Cents and ratios do if they're within a millionth of a cent once folded into one period, or if they round to the same microvolt. The root is only a note if a degree names it.
 - Cents and ratios are rounded to the nearest microvolt, and so is the period. A scale that doesn't repeat at the octave can therefore drift by half a microvolt in each repeat.
 - Readings may come in any order, and may be repeated exactly. They're refused unless the voltage always rises with the code, or always falls.
+- A refusal names the first two readings, in order of code, that stall or go against the way that most of the others run. If one of four or more readings is wrong, it's one of those two.

@@ -37,29 +37,50 @@ pub fn Calibration.new(readings: [Reading]) -> Calibration fails CalibrationErro
   // No reading is lost or made up.
   claim if succeeds { result.has_just(readings) }
 
-  var sorted = readings.sorted_by(reading => reading.microvolts)
+  var sorted = readings.sorted_by(reading => reading.code)
   sorted.dedup()
   if sorted.size < 2 { fail :too_few_readings }
 
-  is_inverting = sorted[0].code > sorted[sorted.size - 1].code
+  is_inverting = mostly_falls(sorted)
   for i in 1..sorted.size {
-    invariant every j in 0..i {
-      every k in 0..j {
-        is_step(sorted[k], sorted[j], if is_inverting { -1 } else { 1 })
-      }
-    }
+    invariant are_steps(sorted[..i], is_inverting)
 
-    (below, above) = (sorted[i - 1], sorted[i])
-    keeps_direction = if is_inverting { below.code > above.code } else { below.code < above.code }
-    if below.microvolts == above.microvolts or not keeps_direction {
-      prove readings.has(below) and readings.has(above) and below != above
-      prove readings.has(sorted[0]) and readings.has(sorted[sorted.size - 1])
-      fail :not_monotonic(below, above)
+    (before, after) = (sorted[i - 1], sorted[i])
+    rise = after.microvolts - before.microvolts
+    keeps_direction = if is_inverting { rise < 0 } else { rise > 0 }
+    if before.code == after.code or not keeps_direction {
+      proof neighbors_are_steps(sorted, readings)
+      fail :not_monotonic(before, after)
     }
   }
 
+  prove sorted.all(reading => readings.has(reading))
+    and readings.all(reading => sorted.has(reading))
+  proof steps_run_one_way(sorted, readings, is_inverting)
+  if is_inverting { sorted.reverse() }
+
   // allow(slow-guard): It runs once for each calibration, and costs less than the sort.
   Calibration { readings: sorted }
+}
+
+// Says whether the voltage falls from one reading to the next more often than it rises. One
+// misreading can't outvote the rest, so a refusal names it and not two good ones.
+fn mostly_falls(readings: [Reading]) -> Bool {
+  claim never panics
+  claim if result {
+    any i in 1..readings.size { readings[i].microvolts < readings[i - 1].microvolts }
+  }
+
+  claim if readings.size >= 2 and not result {
+    any i in 1..readings.size { readings[i].microvolts >= readings[i - 1].microvolts }
+  }
+
+  var trend = 0
+  for i in 1..readings.size {
+    trend += (readings[i].microvolts - readings[i - 1].microvolts).sign()
+  }
+
+  trend < 0
 }
 
 pub spec fn Calibration.has_just(self, readings: [Reading]) -> Bool {

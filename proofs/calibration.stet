@@ -34,6 +34,40 @@ pub spec fn is_corrected(readings: [Reading], microvolts: Int, code: Int) -> Boo
   }
 }
 
+// Says that the codes rise, and that the voltages all fall or all rise with them.
+spec fn are_steps(sorted: [Reading], is_inverting: Bool) -> Bool {
+  every j in 0..sorted.size {
+    every k in 0..j {
+      if is_inverting {
+        is_step(sorted[j], sorted[k], -1)
+      } else {
+        is_step(sorted[k], sorted[j], 1)
+      }
+    }
+  }
+}
+
+proof fn steps_run_one_way(sorted: [Reading], readings: [Reading], is_inverting: Bool) {
+  require are_steps(sorted, is_inverting), readings.all(reading => sorted.has(reading))
+
+  claim if is_inverting { runs_one_way(readings, -1) } else { runs_one_way(readings, 1) }
+}
+
+proof fn neighbors_are_steps(sorted: [Reading], readings: [Reading]) {
+  require every i in 0..sorted.size { readings.has(sorted[i]) }
+  require every i in 1..sorted.size {
+    sorted[i - 1] != sorted[i] and sorted[i - 1].code <= sorted[i].code
+  }
+
+  claim if runs_one_way(readings, 1) {
+    every i in 1..sorted.size { is_step(sorted[i - 1], sorted[i], 1) }
+  }
+
+  claim if runs_one_way(readings, -1) {
+    every i in 1..sorted.size { is_step(sorted[i], sorted[i - 1], -1) }
+  }
+}
+
 pub proof fn Calibration.has_their_span(self, readings: [Reading]) {
   require @has_just(readings)
 
