@@ -96,7 +96,7 @@ These are rough nanoseconds per sample from bench/main.stet, on the same core. W
 - `process` and `retune` never panic, allocate or free memory, and always end.
 - A tuning has every note of its scale that's in range, and no other. It's only refused if there's none.
 - A code is within half a code of the straight line between the two readings on either side of its voltage, and is never beyond the codes that you measured. Readings are accepted just when two of them differ and the voltage always rises with the code, or always falls.
-- A scale made from microvolts has just the degrees that you gave, folded into one period, sorted and counted once. It's only refused for having no degrees or a bad period.
+- A scale made from microvolts has just the degrees that you gave, folded into one period, sorted and counted once. It's only refused for having no degrees or a bad period. A scale made in any way has the root that you gave.
 - `Scale(…)`, `Calibration(…)` and `Tuning(…)` never panic either, short of running out of memory, and no index anywhere in the package is out of range.
 
 **Checked at run time:**
@@ -104,9 +104,9 @@ These are rough nanoseconds per sample from bench/main.stet, on the same core. W
 - `Scale.from_cents`, which `from_ratios` and `equal_steps` call, has one `panic` for a rounding that shouldn't be possible.
 
 **Only tested:**
-- Turning cents and ratios into microvolts, and refusing bad ones. The proofs start from the rounded scale.
+- Turning cents and ratios into microvolts, counting each note once, and refusing bad ones. The proofs start from the rounded scale.
 - Keys whose roots are within a period of each other put a shared note within 2 microvolts. The tests try every pair of major keys, and generated keys of other equal temperaments.
-- `scale.degree`, `tuning.pitch`, and which error a refusal gives.
+- `scale.degree`, `tuning.pitch`, which error a refusal gives, and which readings it names.
 - The machine code, since the proofs are about the source. The scripts in test/ compare the optimized build with the plain version, with and without AVX-512, on 30,000 generated streams, on the benchmark's signals in each of its scales, and at every microvolt of a 20 V sweep.
 
 How long a call takes isn't proved or tested. The times under Speed are measured by hand.

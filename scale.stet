@@ -64,6 +64,8 @@ pub fn Scale.new(degrees: [Int], period: Int = octave, root: Microvolts = 0) -> 
 // Makes a scale from intervals in cents, each rounded to the nearest microvolt.
 pub fn Scale.from_cents(degrees: [F64], period: F64 = 1200.0, root: Microvolts = 0) -> Scale
     fails ScaleError {
+  claim if succeeds { result.root == root }
+
   rounded_period = cents_to_microvolts(period) else fail :bad_period
   if rounded_period < 1 { fail :bad_period }
 
@@ -82,12 +84,16 @@ pub fn Scale.from_cents(degrees: [F64], period: F64 = 1200.0, root: Microvolts =
 // Makes a scale from frequency ratios, such as 1.0 for the root and 3.0 / 2.0 for a pure fifth.
 pub fn Scale.from_ratios(degrees: [F64], period: F64 = 2.0, root: Microvolts = 0) -> Scale
     fails ScaleError {
+  claim if succeeds { result.root == root }
+
   Scale.from_cents(degrees.map(ratio_to_cents), ratio_to_cents(period), root)
 }
 
 // Divides a period, given as a frequency ratio, into equal steps.
 pub fn Scale.equal_steps(steps: Size, period: F64 = 2.0, root: Microvolts = 0) -> Scale
     fails ScaleError {
+  claim if succeeds { result.root == root }
+
   cents = ratio_to_cents(period)
   Scale.from_cents(List.filled_by(steps, step => cents * F64(step) / F64(steps)), cents, root)
 }

@@ -33,6 +33,10 @@ test "a degree that's halfway between two microvolts isn't split either" {
   expect Scale.from_cents([0.0, 701.955, each(1901.955, -498.045, 3101.955)]).degrees.size == 2
 }
 
+test "degrees that round a microvolt apart are different notes" {
+  expect Scale.from_cents([0.0, 0.0007, 1199.9993]).degrees == [0, 1, 999_999]
+}
+
 test "a whole number of periods is the root" {
   expect Scale.from_cents([0.0, 701.955, 1403.91, 2105.865, 2807.82, 3509.775], 701.955).degrees
     == [0]
@@ -75,6 +79,13 @@ test "a scale needs a degree and a period" {
 
 test "a ratio that isn't an interval is refused" {
   expect Scale.from_ratios([1.0, each(0.0, -1.5, 0.0 / 0.0, F64.infinity())]) fails :bad_degree(1)
+}
+
+test "a refusal gives the place of the first bad degree" {
+  good = each(0..4)
+  expect Scale.from_cents(
+    List.filled(good, 100.0) + [1_200_001.0, 200.0, F64.infinity()]
+  ) fails :bad_degree(good)
 }
 
 test "any cents give a scale or a refusal" (degrees: List<F64>, period: F64) {
