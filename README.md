@@ -60,6 +60,16 @@ g_major = Tuning(Scale.from_cents(cents, root: 583_333), output)  // G is 7/12 o
 c_major = voice.retune(g_major)
 ```
 
+**In an audio callback, move the tuning in.** If you pass one that you still have, as in `voice.retune(keys[k])` or `spare = voice.retune(spare)`, Stet copies it first, which allocates. So keep it in an optional, and take it out. The claim makes `stet prove` report any copy.
+
+```stet
+fn swap_keys(edit voice: Quantizer, edit spare: Tuning?) {
+  claim never allocates
+
+  if spare.take() is some(next) { spare = voice.retune(next) }
+}
+```
+
 Rounding can give one note slightly different pitches in two keys. So `retune` finds the new tuning's playable note that's nearest to the pitch last played, or the lower of two that are as near.
 - **If it's at most 2 microvolts away, it's the same note.** It's held with its new number, pitch, code and boundaries, and fires no trigger. A sample beyond its dead band still moves on, and triggers.
 - If it's 3 microvolts or more away, the next sample starts a new note, and triggers.
@@ -93,7 +103,7 @@ These are rough nanoseconds per sample from bench/main.stet, on the same core. W
 - A note is held until a sample is more than the dead band past its boundary, and then the nearest note is played.
 - A trigger fires when the note changes, and at no other time. After one, there isn't another while the voltage stays within the dead band of the sample that fired it, unless you change the tuning or the dead band.
 - After `retune`, the note that's nearest to the pitch last played goes on with no trigger if it's within 2 microvolts, for as long as the voltage stays within its boundaries and dead band. If it's further away, the next sample triggers.
-- `process` and `retune` never panic, allocate or free memory, and always end.
+- `process` and `retune` never panic, allocate or free memory, and always end. That doesn't cover your own code copying a tuning to pass it in, or dropping the one that comes back. `swap_keys` above never allocates.
 - A tuning has every note of its scale that's in range, and no other. It's only refused if there's none.
 - A code is within half a code of the straight line between the two readings on either side of its voltage, and is never beyond the codes that you measured. Readings are accepted just when two of them differ and the voltage always rises with the code, or always falls.
 - A scale made from microvolts has just the degrees that you gave, folded into one period, sorted and counted once. It's only refused for having no degrees or a bad period. A scale made in any way has the root that you gave.

@@ -248,6 +248,13 @@ pub fn a_shared_note_is_held(
   played
 }
 
+// README.md's way to change to a stored tuning doesn't copy it, as passing it to `retune` would.
+pub fn a_spare_tuning_is_not_copied(edit voice: Quantizer, edit spare: Tuning?) {
+  claim never allocates
+
+  if spare.take() is some(next) { spare = voice.retune(next) }
+}
+
 // The rest are laws of the plain version. They're in terms of distances, and not of rules.stet.
 
 // Whatever was held before, even a pitch from another scale, the next pitch is an allowed one.

@@ -89,7 +89,8 @@ pub fn Quantizer.new(take tuning: Tuning, dead_band: DeadBand) -> Quantizer {
 // the pitch last played is at most 2 microvolts from it, it's the same note, and is still held.
 // Otherwise the next sample starts a new note.
 //
-// Returns the previous tuning, so that an audio callback needn't free it.
+// Returns the previous tuning, so that an audio callback needn't free it. Move the new one in, as
+// `spare.take()` does. One that the caller still has is copied on the way, which allocates.
 pub fn Quantizer.retune(edit self, take tuning: Tuning) -> Tuning {
   claim never allocates
   claim never frees
