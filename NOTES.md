@@ -4,7 +4,7 @@
 SPEC.md is silent on these, so each has been decided as it says here.
 - **What is an output's range?** The span of its calibration readings. Nothing is extrapolated, so if the lowest reading is +3 mV, the note at 0 V isn't played.
 - **Is the dead band on each side of a boundary, or across it?** On each side. That's the least that keeps every wobble as wide as the dead band to one trigger. A dead band of over half a step is allowed, though a move of exactly one step is then ignored.
-- **What if rounding puts one note 3 microvolts or more apart in two keys?** It counts as two notes, and triggers. That can happen if the period isn't a whole number of microvolts and the roots are several repeats apart, as with a period of 100 cents and roots at 0 and 666,667.
+- **What if rounding puts one note 3 microvolts or more apart in two keys?** It counts as two notes, and triggers. That follows rule 4, but breaks rule 7 for anyone who hears them as one. It can happen if a period isn't a whole number of microvolts, and either the roots are several repeats apart or the two scales have different periods. With one degree every 100 cents, roots at 0 and 666,667 do it. So does changing from a major scale to one degree every 200 cents, at 2 V or above. Keeping the period's fraction would cure it, but would move today's pitches. A wider limit would make it rarer.
 - **Should `retune` swap tunings in place?** It takes one and returns the other, so a caller who passes a stored tuning gets a silent copy, on the heap, in the audio callback. README.md shows how to avoid that. `retune(edit tuning)` would rule it out, but every caller would have to change.
 - **What form do samples take?** Whole microvolts, at one volt to the octave. Correcting the input's own errors is left to the caller.
 

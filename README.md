@@ -75,7 +75,9 @@ Rounding can give one note slightly different pitches in two keys. So `retune` f
 - If it's 3 microvolts or more away, the next sample starts a new note, and triggers.
 - When several changes come between two samples, only the last tuning counts. An empty block plays nothing.
 
-If your scale doesn't repeat at the octave, keep its keys' roots within one period of each other. The period's rounding adds up with each repeat between them, and can pass the limit.
+If a period isn't a whole number of microvolts, its rounding adds up with each repeat, and can pass the limit.
+- Keep the roots of such a scale's keys within one period of each other.
+- To change between two scales, give them the same period if you can. Write the whole-tone scale as `Scale.equal_steps(6)`. As one degree that repeats every 200 cents, it's 4 microvolts sharp at 2 V, so changing to it from a major scale retriggers there.
 
 ## Speed
 While the voltage stays on one note, `process` only checks that it does, and writes that note (hold.stet). Otherwise it takes up to 32 samples through two passes, with AVX-512 if the processor has it.
@@ -115,7 +117,7 @@ These are rough nanoseconds per sample from bench/main.stet, on the same core. W
 
 **Only tested:**
 - Turning cents and ratios into microvolts, counting each note once, and refusing bad ones. The proofs start from the rounded scale.
-- Keys whose roots are within a period of each other put a shared note within 2 microvolts. The tests try every pair of major keys, and generated keys of other equal temperaments.
+- Keys that have the same period, and roots within a period of each other, put a shared note within 2 microvolts. The tests try every pair of major keys, and generated keys of other equal temperaments.
 - `scale.degree`, `tuning.pitch`, which error a refusal gives, and which readings it names.
 - The machine code, since the proofs are about the source. The scripts in test/ compare the optimized build with the plain version, with and without AVX-512, on 30,000 generated streams, on the benchmark's signals in each of its scales, and at every microvolt of a 20 V sweep.
 

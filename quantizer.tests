@@ -200,6 +200,15 @@ test "a note that moves by 2 microvolts is the same note, and by 3 is a new one"
   expect quantizer.frames([1_000_000]) == [Frame { note: 1, code: 6598, trigger }]
 }
 
+test "a whole-tone scale shares its notes with a major scale if they have the same period" {
+  (whole_tone, trigger) =
+    each((Scale.equal_steps(6), false), (Scale.from_cents([0.0], period: 200.0), true))
+  var quantizer = Quantizer(major(key_of_c), 5000)
+  expect quantizer.notes([2_000_000]) == [14]
+  _ = quantizer.retune(ten_volt_tuning(whole_tone))
+  expect quantizer.frames([2_000_000]) == [Frame { note: 12, code: 13_117, trigger }]
+}
+
 test "a tuning that plays no sample doesn't move the note" {
   var quantizer = Quantizer(octaves_at(0), 5000)
   expect quantizer.notes([1_000_000]) == [1]
