@@ -225,6 +225,7 @@ inline fn follow_holds<lanes>(
         follows_in_row(tuning.pitches, dead_band, held, samples, chosen, j)
       }
 
+      // The note that's being held is the one that the previous sample played.
       invariant note == if k == 0 { held } else { chosen[k - 1] }
 
       chosen[k] = note

@@ -133,6 +133,7 @@ pub inline fn Hold.sustain_from(
   last_start = samples.size - 16
   var at = start
   while at <= last_start {
+    // Every sample so far has kept the note held, and has been given it.
     invariant @has_filled(earlier, Outputs { notes, codes, triggers }, start, at)
     invariant every k in start..at { @window.has(samples[k]) }
 

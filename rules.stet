@@ -96,6 +96,4 @@ pub proof fn one_outcome_plays(
   require plays(pitches, dead_band, played, sample, other_note, other_trigger)
 
   claim note == other_note and trigger == other_trigger
-
-  if is_nearest(pitches, note, sample) { one_note_is_nearest(pitches, note, sample) }
 }

@@ -152,7 +152,6 @@ internal fn Scale.pitches_from(self, first: Note, count: Size) -> List<i32> {
   for index in 0..count {
     invariant 0 <= degree < @degrees.size, repeat * @degrees.size + degree == first + index
 
-    proof @pitch_in_repeat(repeat, degree)
     proof @notes_rise(first, first + index)
     proof @notes_rise(first + index, first + count - 1)
     pitches[index] = i32(@root + repeat * @period + @degrees[degree])

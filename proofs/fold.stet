@@ -213,13 +213,14 @@ proof fn equal_cell_is_found(
 
   prove 0 <= cell < halfway.size + overrun and 0 <= below and 0 <= repeats * scale.period <= offset
 
-  scale.notes_rise(first, first + lookup.pitches.size - 1)
   scale.notes_rise(first + halfway.size - 1, first + halfway.size)
   scale.notes_rise(first, first + halfway.size - 1)
   prove halfway[halfway.size - 1] >= 0
   prove offset <= highest - lowest + scale.period
   halfway_repeats(scale, first, halfway, below - 1)
   halfway_repeats(scale, first, halfway, below + 1)
+
+  // The sample is clear of the boundaries on either side of its cell's own.
   prove boundary_in(scale, first + below - 1) + band
     < sample
     <= boundary_in(scale, first + below + 1) - band
@@ -229,12 +230,8 @@ proof fn equal_cell_is_found(
     scale.notes_rise(first + below - 1, first + below)
   }
 
-  prove below < lookup.pitches.size
-  prove offset == 0 or sample <= highest
-  prove lookup.origin <= boundary_in(scale, first) - band
   prove is_place(lookup.pitches, band, sample, below, sample - boundary_in(scale, first + below))
   boundaries_repeat(scale, first + cell, repeats)
-  prove lookup.is_folded(offset, below, cell, offset - repeats * scale.period)
 }
 
 proof fn searched_cell_is_found(
@@ -268,14 +265,6 @@ proof fn searched_cell_is_found(
     scale.pitches_repeat(first + cell, repeats)
     scale.pitches_repeat(first + cell + 1, repeats)
     if below > last { scale.notes_rise(first + last, first + below) }
-    prove 0 <= below <= last
-    prove is_place(
-      lookup.pitches,
-      lookup.cells.widest_band,
-      sample,
-      below,
-      sample - boundary_in(scale, first + below),
-    )
   }
 }
 
@@ -316,7 +305,6 @@ proof fn quotient_is_close(offset: Int, period: Int, reciprocal: Int, notes_per_
 
   // The reciprocal is short by at most 1, which costs under half a repeat in 2^31 microvolts.
   prove (1 << 32) - period <= reciprocal * period < 1 << 32
-  mul_monotonic(quotient << 32, offset * reciprocal, period)
 }
 
 proof fn Fold.clamping_keeps_place(self, sample: Int, below: Int, past: Int) {
