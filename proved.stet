@@ -91,16 +91,18 @@ pub fn a_tuning_matches_the_plain_version(
 pub fn process_matches_the_plain_version(
   edit voice: Quantizer,
   listed: [PlainNote],
-  edit held: Microvolts?,
+  edit stream: plain.Stream,
   samples: [i32],
   sizes: [Size],
 ) -> (Played, List<Frame>) {
-  proved require lists_notes_of(listed, voice.tuning), held == voice.last_pitch()
+  proved require lists_notes_of(listed, voice.tuning), stream.held == voice.last_pitch()
 
   spec played = result.0
   spec frames = result.1
 
-  claim played.has_size(samples.size) and frames.size == samples.size and held == voice.last_pitch()
+  claim played.has_size(samples.size)
+    and frames.size == samples.size
+    and stream.held == voice.last_pitch()
   claim every k, frame in frames {
     frame.note == played.notes[k]
       and frame.code == played.codes[k]
@@ -108,11 +110,11 @@ pub fn process_matches_the_plain_version(
   }
 
   actual = play(edit voice, samples, sizes)
-  expected = plain.quantize(listed, u32(voice.dead_band), edit held, samples)
+  expected = plain.quantize(listed, u32(voice.dead_band), edit stream, samples)
   proof frames_agree(
     voice,
     listed,
-    old held,
+    old stream.held,
     samples,
     actual.notes,
     actual.codes,

@@ -6,7 +6,7 @@ pub module
 // The only `panic` is in `Scale.from_cents`, which an audio callback doesn't call.
 must only panic explicitly
 
-part proofs/quantizer
+part waiting, proofs/quantizer
 
 import cpu/simd
 import cpu/simd512
@@ -17,6 +17,7 @@ import ./hold { Hold, Outputs, prefetch_distance }
 import ./rows
 import ./rules { follows, is_nearest, is_same_note, plays }
 import ./scale
+import ./timing { Timing }
 import ./tuning
 import ./voltage
 
@@ -30,6 +31,7 @@ pub type Note = scale.Note
 pub type Reading = calibration.Reading
 pub type Scale = scale.Scale
 pub type ScaleError = scale.ScaleError
+pub type SettlingTime = timing.SettlingTime
 pub type Tuning = tuning.Tuning
 
 const fewest_lanes = 8
@@ -39,7 +41,10 @@ pub type Quantizer {
   pub readonly tuning: Tuning,
   // How far past a boundary the voltage may go before the note changes. Set it at any time.
   pub dead_band: DeadBand,
+  // How many samples a new note waits for the voltage to arrive. Set it at any time.
+  pub settling_time: SettlingTime,
   hold: Hold,
+  timing: Timing,
 }
   claim @hold.belongs_to(@tuning)
 
@@ -78,16 +83,20 @@ pub spec fn Quantizer.pitch_before(self, played: Int?, notes: [Note], k: Int) ->
   if 0 <= index < @tuning.pitches.size { @tuning.pitches[index] } else { none }
 }
 
-pub fn Quantizer.new(take tuning: Tuning, dead_band: DeadBand) -> Quantizer {
+pub fn Quantizer.new(
+  take tuning: Tuning,
+  dead_band: DeadBand,
+  settling_time: SettlingTime = 0,
+) -> Quantizer {
   claim identical(result.tuning, tuning) and result.dead_band == dead_band
-  claim result.last_pitch() is none
+  claim result.settling_time == settling_time and result.last_pitch() is none
 
-  Quantizer { tuning, dead_band, hold: Hold.silence() }
+  Quantizer { tuning, dead_band, settling_time, hold: Hold.silence(), timing: Timing.at_rest() }
 }
 
 // Changes the scale or the calibration from the next sample on. If the new tuning's nearest note to
 // the pitch last played is at most 2 microvolts from it, it's the same note, and is still held.
-// Otherwise the next sample starts a new note.
+// Otherwise the next sample starts a new note, without waiting. Any wait is kept.
 //
 // Returns the previous tuning, so that an audio callback needn't free it. Move the new one in, as
 // `spare.take()` does. One that the caller still has is copied on the way, which allocates.
@@ -100,12 +109,46 @@ pub fn Quantizer.retune(edit self, take tuning: Tuning) -> Tuning {
   claim @last_pitch() == (old self).last_pitch() and @dead_band == old @dead_band
 
   @hold.mark_out_of_date()
+  @timing.retune(tuning)
   replace(edit @tuning, tuning)
 }
 
 // Takes the stream's next samples, in microvolts. For each, it writes the note, the code for the
 // output and whether the note has just changed. The stream's first note counts as a change.
+//
+// A new note plays once the voltage has stayed on it for the settling time.
 pub inline fn Quantizer.process(
+  edit self,
+  samples: [i32],
+  edit notes: [Note],
+  edit codes: [Code],
+  edit triggers: [Bool],
+) {
+  require notes.size == samples.size, codes.size == samples.size, triggers.size == samples.size
+
+  claim never allocates
+  claim never frees
+  claim never panics
+  claim terminates
+  claim if @settling_time == 0 {
+    @has_played((old self).last_pitch(), samples, notes, codes, triggers)
+  }
+
+  claim identical(@tuning, old @tuning) and @dead_band == old @dead_band
+
+  if @settling_time > 0 {
+    return @play_settling(samples, edit notes, edit codes, edit triggers)
+  }
+
+  if samples.is_empty() { return }
+
+  // Any wait is canceled or due at the first sample.
+  @timing = Timing.at_rest()
+  @play_at_once(samples, edit notes, edit codes, edit triggers)
+}
+
+// Plays a block with no settling time.
+inline fn Quantizer.play_at_once(
   edit self,
   samples: [i32],
   edit notes: [Note],
@@ -116,10 +159,7 @@ pub inline fn Quantizer.process(
 
   spec earlier = old Outputs { notes, codes, triggers }
 
-  claim never allocates
-  claim never frees
   claim never panics
-  claim terminates
   claim @has_played((old self).last_pitch(), samples, notes, codes, triggers) by {
     if (old self).is_ready() {
       @plays_on(old self, samples, earlier, Outputs { notes, codes, triggers })

@@ -296,7 +296,7 @@ test "in any temperament, a note is held through every key that has it" (seed: u
 }
 
 test "it matches the plain version, however the stream is split" (seed: u64) {
-  (actual, expected) = compare.run_both(seed)
+  (actual, expected) = compare.run_both(seed, may_wait: false)
   expect actual == expected
 }
 
@@ -310,8 +310,8 @@ test "small scales match the plain version at every dead band" (seed: u64) {
 
   for dead_band in 0..=period / 2 + 1 {
     var quantizer = Quantizer(Tuning(scale, Calibration(readings)), dead_band)
-    var held: Microvolts? = none
-    expect quantizer.frames(samples) == plain.quantize(notes, u32(dead_band), edit held, samples)
+    var stream = plain.Stream {}
+    expect quantizer.frames(samples) == plain.quantize(notes, u32(dead_band), edit stream, samples)
   }
 }
 
@@ -334,8 +334,8 @@ test "the largest settings match the plain version" {
 
   for dead_band in [0, 5000, max_microvolts] {
     var quantizer = Quantizer(Tuning(scale, Calibration(readings)), dead_band)
-    var held: Microvolts? = none
-    expect quantizer.frames(samples) == plain.quantize(notes, u32(dead_band), edit held, samples)
+    var stream = plain.Stream {}
+    expect quantizer.frames(samples) == plain.quantize(notes, u32(dead_band), edit stream, samples)
   }
 }
 

@@ -4,7 +4,7 @@ import random
 
 import ./generate
 import ./plain { Frame }
-import ../quantizer { Calibration, Microvolts, Quantizer, Tuning }
+import ../quantizer { Calibration, Quantizer, Tuning }
 
 // Gives the samples to a quantizer in blocks of these sizes.
 pub fn run_in_blocks(edit quantizer: Quantizer, samples: [i32], sizes: [Int]) -> List<Frame> {
@@ -28,26 +28,33 @@ pub fn run_in_blocks(edit quantizer: Quantizer, samples: [i32], sizes: [Int]) ->
   List.filled_by(samples.size, i => Frame { note: notes[i], code: codes[i], trigger: triggers[i] })
 }
 
-// Plays a generated stream, whose scale, output and dead band change along the way. Some tunings
+// Plays a generated stream, whose scale, output and settings change along the way. Some tunings
 // only get an empty block. Returns the package's frames and then the plain version's.
-pub fn run_both(seed: u64) -> (List<Frame>, List<Frame>) {
+// Unless `may_wait` is set, the settling time stays at 0.
+pub fn run_both(seed: u64, may_wait: Bool) -> (List<Frame>, List<Frame>) {
   var rng = random.new(seed), actual = List<Frame>(), expected = List<Frame>()
   var setup = generate.setup(edit rng)
   var quantizer = Quantizer(Tuning(setup.scale, Calibration(setup.readings)), 0)
-  var held: Microvolts? = none
+  var stream = plain.Stream {}
   for _ in 0..8 {
     notes = plain.notes_in_range(setup.scale, setup.readings)
     dead_band = generate.dead_band(edit rng, setup.scale)
     var samples = generate.stream(edit rng, notes.map(note => note.pitch), dead_band)
-    if held is some(pitch) and rng.chance(0.5) { samples.insert(0, i32(pitch)) }
+    if stream.held is some(pitch) and rng.chance(0.5) { samples.insert(0, i32(pitch)) }
+    if stream.wait is some(wait) and rng.chance(0.7) {
+      samples = List.filled(rng.below(40), wait.sample) + samples
+    }
+
     if rng.chance(0.2) { samples.clear() }
 
+    settling_time = if may_wait { generate.settling_time(edit rng) } else { 0 }
     quantizer.dead_band = dead_band
+    quantizer.settling_time = settling_time
     sizes = generate.block_sizes(edit rng, samples.size) + [0]
     actual.append(run_in_blocks(edit quantizer, samples, sizes))
-    expected.append(plain.quantize(notes, u32(dead_band), edit held, samples))
+    expected.append(plain.quantize(notes, u32(dead_band), edit stream, samples, u32(settling_time)))
 
-    // Sometimes only the dead band changes.
+    // Sometimes only the settings change.
     if rng.chance(0.25) { continue }
 
     setup = if rng.chance(0.5) {

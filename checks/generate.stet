@@ -91,6 +91,11 @@ pub fn dead_band(edit rng: Rng, scale: Scale) -> Int {
   near_ends(edit rng, 0, min(widest, max_microvolts))
 }
 
+// Most are short enough to come due in one of `stream`'s runs.
+pub fn settling_time(edit rng: Rng) -> Int {
+  near_ends(edit rng, 0, one_of(edit rng, [1, 3, 3, 20, 20, 70, 70, 1_000_000]))
+}
+
 // Makes runs that stay still, wobble or sweep. They start on a note, at a boundary, at the edge of
 // its dead band, or anywhere at all.
 pub fn stream(edit rng: Rng, pitches: [Int], dead_band: Int) -> List<i32> {

@@ -4,7 +4,7 @@
 import random
 
 import ../bench/patch { Signal, Temperament }
-import ../quantizer { Calibration, Microvolts, Quantizer, Reading, Scale, Tuning }
+import ../quantizer { Calibration, Quantizer, Reading, Scale, Tuning }
 import ./compare
 import ./plain
 
@@ -21,11 +21,11 @@ fn check_sweep() {
 
   notes = plain.notes_in_range(scale, readings)
   var quantizer = Quantizer(Tuning(scale, Calibration(readings)), 5000)
-  var held: Microvolts? = none
+  var stream = plain.Stream {}
   var samples = List.filled_by(20_200_000, at => i32(at - 10_100_000))
   for _ in 0..2 {
     actual = compare.run_in_blocks(edit quantizer, samples, [samples.size])
-    if actual != plain.quantize(notes, 5000, edit held, samples) {
+    if actual != plain.quantize(notes, 5000, edit stream, samples) {
       fail Mismatch { case_name: "sweep" }
     }
 
@@ -49,7 +49,7 @@ fn check_finest_scale() {
 
 // Plays a second of one of the benchmark's signals, in a new key at each block size.
 fn check_patch(signal: Signal, temperament: Temperament) {
-  var rng = random.new(1), held: Microvolts? = none
+  var rng = random.new(1), stream = plain.Stream {}
   readings = patch.readings(edit rng)
   output = Calibration(readings)
   input = signal.record(temperament.in_key(0), 1, edit rng)
@@ -60,7 +60,7 @@ fn check_patch(signal: Signal, temperament: Temperament) {
     samples = input[key * 11_776..(key + 1) * 11_776]
     actual = compare.run_in_blocks(edit quantizer, samples, List.filled(samples.size / size, size))
     notes = plain.notes_in_range(scale, readings)
-    if actual != plain.quantize(notes, patch.dead_band, edit held, samples) {
+    if actual != plain.quantize(notes, patch.dead_band, edit stream, samples) {
       fail Mismatch { case_name: "{signal} in {temperament}" }
     }
   }
@@ -68,8 +68,12 @@ fn check_patch(signal: Signal, temperament: Temperament) {
 
 fn main() {
   for seed in 0..30_000 {
-    (actual, expected) = compare.run_both(u64(seed))
-    if actual != expected { fail Mismatch { case_name: "seed {seed}" } }
+    for may_wait in [false, true] {
+      (actual, expected) = compare.run_both(u64(seed), may_wait)
+      if actual != expected {
+        fail Mismatch { case_name: "seed {seed}, may wait: {may_wait}" }
+      }
+    }
   }
 
   for signal in patch.signals {

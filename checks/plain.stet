@@ -264,12 +264,53 @@ pub spec fn is_right(
     and plays(notes.map(note => note.pitch), dead_band, played, sample, index, frame.trigger)
 }
 
-// `held` is the pitch that's sounding.
+// A wait began at this time, with this sample.
+pub data Wait { began: Int, sample: i32 }
+
+// `held` is the pitch that's sounding, and `time` counts the samples so far.
+pub data Stream { held: Microvolts? = none, time: Int = 0, wait: Wait? = none }
+
+fn fits(pitches: [Microvolts], dead_band: u32, pitch: Microvolts, sample: i32) -> Bool {
+  require pitches.size > 0
+
+  next_pitch(pitches, dead_band, pitch, sample) == pitch
+}
+
+// Ends the wait if it's due at this sample, and says whether it did.
+fn Stream.end_due_wait(edit self, settling_time: u32) -> Bool {
+  wait = @wait else return false
+  if @time - wait.began < settling_time { return false }
+  @wait = none
+  true
+}
+
+// Returns the pitch that a sample plays.
+fn Stream.settle(
+  edit self,
+  pitches: [Microvolts],
+  dead_band: u32,
+  settling_time: u32,
+  sample: i32,
+) -> Microvolts {
+  require pitches.size > 0
+
+  held = @held else nearest(pitches, sample)
+  if fits(pitches, dead_band, held, sample) {
+    @wait = none
+    return held
+  }
+
+  goes_on = @wait is some(wait) and fits(pitches, dead_band, nearest(pitches, wait.sample), sample)
+  if not goes_on { @wait = Wait { began: @time, sample } }
+  if @end_due_wait(settling_time) { nearest(pitches, sample) } else { held }
+}
+
 pub fn quantize(
   notes: [PlainNote],
   dead_band: u32,
-  edit held: Microvolts?,
+  edit stream: Stream,
   samples: [i32],
+  settling_time: u32 = 0,
 ) -> List<Frame> {
   require notes.size > 0
 
@@ -286,63 +327,82 @@ pub fn quantize(
 
   claim result.size == samples.size
   claim every kept in allowed {
-    if stays_on(kept, allowed, dead_band, old held, samples) { sustains(result, notes, kept) }
-  }
-
-  // Each frame follows the rules, and the last pitch is remembered.
-  claim if are_in_order(notes) {
-    held == pitch_before(notes, old held, result, result.size) and every at, frame in result {
-      is_right(frame, notes, dead_band, pitch_before(notes, old held, result, at), samples[at])
+    if stays_on(kept, allowed, dead_band, old stream.held, samples) {
+      sustains(result, notes, kept)
     }
   }
 
+  // With no settling time, each frame follows the rules, and the last pitch is remembered.
+  claim if are_in_order(notes) and settling_time == 0 {
+    stream.held == pitch_before(notes, old stream.held, result, result.size)
+      and every at, frame in result {
+        is_right(
+          frame,
+          notes,
+          dead_band,
+          pitch_before(notes, old stream.held, result, at),
+          samples[at],
+        )
+      }
+  }
+
   pitches = notes.map(note => note.pitch)
-  if held is some(played) and not samples.is_empty() { held = same_note(pitches, played) }
+  if stream.held is some(played) and not samples.is_empty() {
+    stream.held = same_note(pitches, played)
+  }
 
   var frames = List<Frame>()
   spec var last_change = 0
-  spec first_held = held
+  spec first_held = stream.held
   for at, sample in samples {
     invariant if is_wobble { frames.count(frame => frame.trigger) <= 1 }
     invariant if frames.count(frame => frame.trigger) > 0 {
       0 <= last_change < at
-        and held is some(sounding)
+        and stream.held is some(sounding)
         and pitches.has(sounding)
         and every other in pitches { is_on_its_side(samples[last_change], sounding, other) }
     }
 
     invariant every kept in allowed {
-      if stays_on(kept, allowed, dead_band, old held, samples) {
-        sustains(frames, notes, kept) and (samples.is_empty() or held == kept)
+      if stays_on(kept, allowed, dead_band, old stream.held, samples) {
+        sustains(frames, notes, kept) and (samples.is_empty() or stream.held == kept)
       }
     }
 
-    invariant frames.size == at and (at > 0 or held == first_held)
-    invariant if are_in_order(notes) {
-      (at == 0 or held == pitch_before(notes, old held, frames, at)) and every k, frame in frames {
-        is_right(frame, notes, dead_band, pitch_before(notes, old held, frames, k), samples[k])
-      }
+    invariant frames.size == at and (at > 0 or stream.held == first_held)
+    invariant if are_in_order(notes) and settling_time == 0 {
+      (at == 0 or stream.held == pitch_before(notes, old stream.held, frames, at))
+        and every k, frame in frames {
+          is_right(
+            frame,
+            notes,
+            dead_band,
+            pitch_before(notes, old stream.held, frames, k),
+            samples[k],
+          )
+        }
     }
 
-    pitch = next_pitch(pitches, dead_band, held, sample)
+    pitch = stream.settle(pitches, dead_band, settling_time, sample)
     note = notes[pitches.find(pitch) else panic("the pitch came from this list")]
-    proof if are_in_order(notes) {
+    proof if are_in_order(notes) and settling_time == 0 {
       if at > 0 {
         a_note_is_itself(pitches, frames[at - 1].note - notes[0].number)
       }
 
       prove is_right(
-        Frame { note: note.number, code: note.code, trigger: held != pitch },
+        Frame { note: note.number, code: note.code, trigger: stream.held != pitch },
         notes,
         dead_band,
-        pitch_before(notes, old held, frames, at),
+        pitch_before(notes, old stream.held, frames, at),
         sample,
       )
     }
 
-    frames.push(Frame { note: note.number, code: note.code, trigger: held != pitch })
-    spec last_change = if held == pitch { last_change } else { at }
-    held = pitch
+    frames.push(Frame { note: note.number, code: note.code, trigger: stream.held != pitch })
+    spec last_change = if stream.held == pitch { last_change } else { at }
+    stream.held = pitch
+    stream.time += 1
   }
 
   frames

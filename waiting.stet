@@ -1,0 +1,56 @@
+// Plays a block whose notes have to wait. Rows in which nothing happens are written with vectors,
+// and the other samples are taken one at a time.
+
+part of quantizer
+
+// Plays a block with a settling time.
+simd fn Quantizer.play_settling(
+  edit self,
+  samples: [i32],
+  edit notes: [Note],
+  edit codes: [Code],
+  edit triggers: [Bool],
+) {
+  require notes.size == samples.size, codes.size == samples.size, triggers.size == samples.size
+
+  var at: Size = 0
+  while at < samples.size {
+    if @hold.is_up_to_date(@dead_band) {
+      start = at
+      at = @hold.sustain_from(start, samples, edit notes, edit codes, edit triggers)
+      if at > start { @timing = Timing.at_rest() }
+    }
+
+    end = min(at + 16, samples.size)
+    for k in at..end {
+      triggers[k] = @step_settling(samples[k])
+      notes[k] = @hold.note
+      codes[k] = @hold.code
+    }
+
+    at = end
+  }
+}
+
+// Takes one sample, and returns its trigger.
+inline fn Quantizer.step_settling(edit self, sample: i32) -> Bool {
+  has_note = @refresh_hold()
+  if has_note and not @hold.window.has(sample) {
+    is_due = @timing.settle(@tuning, @dead_band, @settling_time, sample)
+    if is_due { @move_to(sample) }
+    return is_due
+  }
+
+  @timing = Timing.at_rest()
+  if not has_note { @move_to(sample) }
+  not has_note
+}
+
+// Brings the hold up to date with the tuning and the dead band. Returns false if there's no note to
+// hold, because the stream hasn't started or the tuning has lost it.
+inline fn Quantizer.refresh_hold(edit self) -> Bool {
+  if @hold.is_up_to_date(@dead_band) { return true }
+  same_note = @tuning.find(@hold.pitch) else return false
+  @hold = Hold(@tuning, same_note, @dead_band)
+  true
+}
