@@ -57,6 +57,8 @@ pub fn Hold.silence() -> Hold {
   Hold { window, note: 0, code: 0, pitch: i32.min_value(), index: 0, dead_band: out_of_date }
 }
 
+pub inline fn Hold.is_silent(self) -> Bool { @pitch == i32.min_value() }
+
 // Only the pitch of a hold that isn't up to date may be used.
 pub inline fn Hold.is_up_to_date(self, dead_band: DeadBand) -> Bool { @dead_band == dead_band }
 pub fn Hold.mark_out_of_date(edit self) { @dead_band = out_of_date }

@@ -91,7 +91,7 @@ pub fn Quantizer.new(
   claim identical(result.tuning, tuning) and result.dead_band == dead_band
   claim result.settling_time == settling_time and result.last_pitch() is none
 
-  Quantizer { tuning, dead_band, settling_time, hold: Hold.silence(), timing: Timing.at_rest() }
+  Quantizer { tuning, dead_band, settling_time, hold: Hold.silence(), timing: Timing.at_rest(0) }
 }
 
 // Changes the scale or the calibration from the next sample on. If the new tuning's nearest note to
@@ -142,12 +142,51 @@ pub inline fn Quantizer.process(
 
   if samples.is_empty() { return }
 
-  // Any wait is canceled or due at the first sample.
-  @timing = Timing.at_rest()
+  // With no settling time, no wait outlasts a sample.
+  @timing = Timing.at_rest(samples[samples.size - 1])
   @play_at_once(samples, edit notes, edit codes, edit triggers)
 }
 
-// Plays a block with no settling time.
+// Takes the stream's next samples as `process` does, with a high or low clock beside each. A note
+// only changes at a sample that's read, which is the one that comes the settling time after a tick.
+// A tick is a high after a low, and is ignored while an earlier one is waiting. The stream's first
+// sample is read too.
+pub simd fn Quantizer.process_clocked(
+  edit self,
+  samples: [i32],
+  clock: [Bool],
+  edit notes: [Note],
+  edit codes: [Code],
+  edit triggers: [Bool],
+) {
+  require notes.size == samples.size, codes.size == samples.size, triggers.size == samples.size
+  require clock.size == samples.size
+
+  claim never allocates
+  claim never frees
+  claim never panics
+  claim terminates
+
+  var at: Size = 0
+  while at < samples.size {
+    end = min(at + 16, samples.size)
+    if end == at + 16
+        and @hold.is_up_to_date(@dead_band)
+        and @timing.skip_row(@settling_time, clock, at) {
+      @hold.fill<16>(at, edit notes, edit codes, edit triggers)
+    } else {
+      for k in at..end {
+        triggers[k] = @step_clocked(samples[k], clock[k])
+        notes[k] = @hold.note
+        codes[k] = @hold.code
+      }
+    }
+
+    at = end
+  }
+}
+
+// Plays a block that has no settling time and no clock.
 inline fn Quantizer.play_at_once(
   edit self,
   samples: [i32],

@@ -1,4 +1,4 @@
-// Decides when a note may change, which is once the voltage has settled.
+// Decides when a note may change, which is once the voltage has settled, or after a clock's tick.
 
 import ./chatter { DeadBand, Window }
 import ./tuning { Tuning }
@@ -6,16 +6,25 @@ import ./tuning { Tuning }
 // In samples.
 pub type SettlingTime = Int where 0 <= it <= 1_000_000
 
-// `waited` counts the samples that a wait has taken so far, including the one that began it.
-pub type Wait = idle | settling(Settling)
+// A wait counts the samples that it has taken so far, including the one that began it. A sample
+// only looks at a wait of its own kind, which is how switching between the two calls drops the
+// other.
+pub type Wait = idle | settling(Settling) | after_tick(SettlingTime)
 
 // A wait for the voltage to stay on the note that's nearest to `first_sample`, which began it.
 pub data Settling { first_sample: i32, index: i32, waited: SettlingTime }
 
-pub type Timing { pub readonly wait: Wait }
+pub data Timing {
+  wait: Wait,
+  is_clock_high: Bool,
+  // This chooses the next note if the tuning loses the held one between two ticks.
+  last_read: i32,
+}
 
-// No wait is under way.
-pub inline fn Timing.at_rest() -> Timing { Timing { wait: :idle } }
+// What follows a sample that has no clock, and leaves no wait under way.
+pub inline fn Timing.at_rest(last_read: i32) -> Timing {
+  Timing { wait: :idle, is_clock_high: false, last_read }
+}
 
 // A wait goes on in the new tuning, for whichever note is now nearest to its first sample.
 pub fn Timing.retune(edit self, tuning: Tuning) {
@@ -24,7 +33,8 @@ pub fn Timing.retune(edit self, tuning: Tuning) {
   }
 }
 
-// Takes a sample that doesn't fit the held note. Returns true if its wait is due, which ends it.
+// Takes a sample that has no clock, and doesn't fit the held note. Returns true if its wait is due,
+// which ends it.
 pub inline fn Timing.settle(
   edit self,
   tuning: Tuning,
@@ -38,6 +48,52 @@ pub inline fn Timing.settle(
   }
 
   is_due = wait.waited >= settling_time
-  @wait = if is_due { :idle } else { :settling(Settling { ..wait, waited: wait.waited + 1 }) }
+  self = Timing.at_rest(sample)
+  if not is_due {
+    @wait = :settling(Settling { ..wait, waited: wait.waited + 1 })
+  }
+
   is_due
+}
+
+// Takes one sample's clock. Returns true if a wait is due at that sample, which ends it.
+pub inline fn Timing.follow_clock(edit self, settling_time: SettlingTime, is_high: Bool) -> Bool {
+  is_tick = is_high and not @is_clock_high
+  @is_clock_high = is_high
+  waited = match @wait {
+    :after_tick(waited) => waited
+    _ if is_tick => 0
+    else => {
+      @wait = :idle
+      return false
+    }
+  }
+
+  is_due = waited >= settling_time
+  @wait = if is_due { :idle } else { :after_tick(waited + 1) }
+  is_due
+}
+
+// Takes the clock for 16 samples, if it doesn't change in them and none of them is read. Otherwise
+// it changes nothing, and returns false.
+pub inline fn Timing.skip_row(
+  edit self,
+  settling_time: SettlingTime,
+  clock: [Bool],
+  at: Size,
+) -> Bool {
+  require at + 16 <= clock.size
+
+  var has_edge = false
+  for k in 0..16 { has_edge |= clock[at + k] != @is_clock_high }
+  if has_edge { return false }
+
+  if @wait is :after_tick(waited) {
+    if waited + 16 > settling_time { return false }
+    @wait = :after_tick(waited + 16)
+  } else {
+    @wait = :idle
+  }
+
+  true
 }

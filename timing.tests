@@ -35,15 +35,20 @@ fn Voice.change_key(edit self, root: Int) {
   _ = @quantizer.retune(Tuning(@scale, Calibration(readings)))
 }
 
-// Returns the notes.
-fn Voice.play(edit self, millivolts: [Int]) -> List<Int> {
+// These two return the notes.
+fn Voice.play_clocked(edit self, millivolts: [Int], clock: [Int]) -> List<Int> {
+  levels = clock.map(level => level == 1)
+  @play(millivolts, levels[..])
+}
+
+fn Voice.play(edit self, millivolts: [Int], clock: [Bool]? = none) -> List<Int> {
   samples = millivolts.map(level => i32(1000 * level))
   sizes = samples.chunks(@block_size).map(block => block.size) + [0]
-  frames = compare.run_in_blocks(edit @quantizer, samples, sizes)
+  frames = compare.run_in_blocks(edit @quantizer, samples, sizes, clock)
 
   notes = plain.notes_in_range(@scale, readings)
   (dead_band, settling_time) = (u32(@quantizer.dead_band), u32(@quantizer.settling_time))
-  expect frames == plain.quantize(notes, dead_band, edit @stream, samples, settling_time)
+  expect frames == plain.quantize(notes, dead_band, edit @stream, samples, settling_time, clock)
   @frames.extend(frames)
   frames.map(frame => frame.note)
 }
@@ -145,7 +150,114 @@ test "the settling time is from 0 to a million samples, and 0 unless it's given"
     == [false, true, true, false]
 }
 
-test "waits match the plain version, however the stream is split" (seed: u64) {
+test "with a clock, a note only changes at a tick" {
+  var voice = Voice(settling_time: 0)
+  samples = [1000, 1170, 1330, 1580, 1580, 1378, 1750, 1750]
+  expect voice.play_clocked(samples, [0, 0, 1, 1, 0, 1, 0, 1]) == [7, 7, 9, 9, 9, 9, 9, 12]
+  expect voice.triggers() == [0, 2, 7]
+}
+
+test "a tick waits for a late voltage, and a tick during the wait is ignored" {
+  var voice = Voice(settling_time: 2)
+  samples = [1000, 1000, 1100, 1170, 1330, 1330, 1330, 1500, 1580, 1750, 1750]
+  expect voice.play_clocked(samples, [0, 1, 0, 1, 0, 0, 1, 1, 0, 0, 0])
+    == [7, 7, 7, 8, 8, 8, 8, 8, 11, 11, 11]
+  expect voice.triggers() == [0, 3, 8]
+}
+
+test "a stream's first sample is read at once, and can be a tick too" {
+  var voice = Voice(settling_time: 2)
+  expect voice.play_clocked([1000, 1330, 1580, 2000], [1, 1, 1, 1]) == [7, 7, 11, 11]
+  expect voice.triggers() == [0, 2]
+}
+
+test "a note that's lost between ticks gives way to the one nearest the voltage last read" {
+  var voice = Voice(settling_time: 0)
+  expect voice.play_clocked([1400, 2000], [1, 0]) == [10, 10]
+  voice.change_key(key_of_g)
+  expect voice.play_clocked([2000, 2000, 2000], [0, 0, 1]) == [5, 5, 10]
+  expect voice.triggers() == [0, 2, 4]
+  expect voice.codes() == [9314, 9314, 8771, 8771, 13_117]
+}
+
+test "the voltage last read may have fitted the note, or have had no clock" {
+  // Both voltages fit F. The first is nearest to G major's E, and the second to its F sharp.
+  var voice = Voice(settling_time: each(0, 2))
+  if each(false, true) {
+    expect voice.play(List.filled(31, 1400) + [1430]) == List.filled(32, 10)
+  } else {
+    expect voice.play_clocked([1400, 1430, 1430, 1430], [0, 1, 1, 1]) == [10, 10, 10, 10]
+  }
+
+  voice.change_key(key_of_g)
+  expect voice.play_clocked([2000], [0]) == [6]
+}
+
+test "a lost note gives way to the sample's own nearest note if that sample is read" {
+  // The second voltage fits E, which the first would have chosen, but it's nearer to F sharp.
+  var voice = Voice(settling_time: 0)
+  expect voice.play_clocked([1400], [0]) == [10]
+  voice.change_key(key_of_g)
+  expect voice.play_clocked([1419], [1]) == [6]
+}
+
+test "a tick's wait goes on when the note is lost" {
+  var voice = Voice(settling_time: 2)
+  expect voice.play_clocked([1400, 2000], [0, 1]) == [10, 10]
+  voice.change_key(key_of_g)
+  expect voice.play_clocked([2000, 2000], [0, 0]) == [5, 10]
+  expect voice.triggers() == [0, 2, 3]
+}
+
+test "unplugging the clock drops its wait" {
+  var voice = Voice(settling_time: 2)
+  expect voice.play_clocked([1000, 2000], [0, 1]) == [7, 7]
+  expect voice.play([2000, 2000, 2000]) == [7, 7, 14]
+  expect voice.triggers() == [0, 4]
+}
+
+test "plugging in a clock drops the wait, even if it never ticks" {
+  var voice = Voice(settling_time: 2)
+  size = each(1, 16)
+  expect voice.play([1000, 2000, 2000]) == [7, 7, 7]
+  expect voice.play_clocked(List.filled(size, 2000), List.filled(size, 0)) == List.filled(size, 7)
+  expect voice.play([2000, 2000, 2000]) == [7, 7, 14]
+}
+
+test "the clock counts as low during samples that have none" {
+  var voice = Voice(settling_time: 0)
+  expect voice.play_clocked([1000], [1]) == [7]
+  expect voice.play([1000]) == [7]
+  expect voice.play_clocked([2000], [1]) == [14]
+}
+
+test "an empty block of the other kind keeps the wait and the clock" {
+  var voice = Voice(settling_time: 1)
+  expect voice.play([1000, 2000]) == [7, 7]
+  expect voice.play_clocked([], []).is_empty()
+  expect voice.play([2000]) == [14]
+
+  expect voice.play_clocked([1000], [1]) == [14]
+  voice.quantizer.settling_time = each(0, 1)
+  expect voice.play([]).is_empty()
+  expect voice.play_clocked([1000, 2000, 2000], [1, 1, 1]) == [7, 7, 7]
+}
+
+test "a tick and its wait may fall in any lane" {
+  // That's three rows and five more samples. Each sample is an octave from the one before it.
+  size = 53
+  settling_time = each(0, 1, 15, 16, 17, 32, 33)
+  var voice = Voice(settling_time)
+  for tick in 1..size - settling_time {
+    expect voice.play(List.filled(settling_time + 1, 0)).last() == 0
+    samples = List.filled_by(size, at => 1000 + 1000 * (at % 9))
+    read = tick + settling_time
+    expect voice.play_clocked(samples, List.filled_by(size, at => Int(at >= tick)))
+      == List.filled_by(size, at => if at < read { 0 } else { 7 + 7 * (read % 9) })
+  }
+}
+
+test "waits and clocks match the plain version, however the stream is split" (seed: u64) {
   (actual, expected) = compare.run_both(seed, may_wait: true)
   expect actual == expected
 }

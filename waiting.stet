@@ -3,7 +3,7 @@
 
 part of quantizer
 
-// Plays a block with a settling time.
+// Plays a block that has a settling time and no clock.
 simd fn Quantizer.play_settling(
   edit self,
   samples: [i32],
@@ -18,7 +18,7 @@ simd fn Quantizer.play_settling(
     if @hold.is_up_to_date(@dead_band) {
       start = at
       at = @hold.sustain_from(start, samples, edit notes, edit codes, edit triggers)
-      if at > start { @timing = Timing.at_rest() }
+      if at > start { @timing = Timing.at_rest(samples[at - 1]) }
     }
 
     end = min(at + 16, samples.size)
@@ -32,7 +32,7 @@ simd fn Quantizer.play_settling(
   }
 }
 
-// Takes one sample, and returns its trigger.
+// Takes one sample that has no clock, and returns its trigger.
 inline fn Quantizer.step_settling(edit self, sample: i32) -> Bool {
   has_note = @refresh_hold()
   if has_note and not @hold.window.has(sample) {
@@ -41,9 +41,19 @@ inline fn Quantizer.step_settling(edit self, sample: i32) -> Bool {
     return is_due
   }
 
-  @timing = Timing.at_rest()
+  @timing = Timing.at_rest(sample)
   if not has_note { @move_to(sample) }
   not has_note
+}
+
+// Takes one sample and its clock, and returns its trigger.
+inline fn Quantizer.step_clocked(edit self, sample: i32, is_high: Bool) -> Bool {
+  is_read = @timing.follow_clock(@settling_time, is_high) or @hold.is_silent()
+  if is_read { @timing.last_read = sample }
+
+  is_new = not @refresh_hold() or (is_read and not @hold.window.has(sample))
+  if is_new { @move_to(@timing.last_read) }
+  is_new
 }
 
 // Brings the hold up to date with the tuning and the dead band. Returns false if there's no note to

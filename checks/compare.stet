@@ -6,8 +6,13 @@ import ./generate
 import ./plain { Frame }
 import ../quantizer { Calibration, Quantizer, Tuning }
 
-// Gives the samples to a quantizer in blocks of these sizes.
-pub fn run_in_blocks(edit quantizer: Quantizer, samples: [i32], sizes: [Int]) -> List<Frame> {
+// Gives the samples to a quantizer in blocks of these sizes, with their clock if they have one.
+pub fn run_in_blocks(
+  edit quantizer: Quantizer,
+  samples: [i32],
+  sizes: [Int],
+  clock: [Bool]? = none,
+) -> List<Frame> {
   // These start as junk, so that an item which isn't written shows.
   var notes = List.filled(samples.size, i32.min_value())
   var codes = List.filled(samples.size, i32.min_value())
@@ -16,12 +21,23 @@ pub fn run_in_blocks(edit quantizer: Quantizer, samples: [i32], sizes: [Int]) ->
   var at = 0
   for size in sizes {
     end = at + size
-    quantizer.process(
-      samples[at..end],
-      edit notes[at..end],
-      edit codes[at..end],
-      edit triggers[at..end],
-    )
+    if clock is some(levels) {
+      quantizer.process_clocked(
+        samples[at..end],
+        levels[at..end],
+        edit notes[at..end],
+        edit codes[at..end],
+        edit triggers[at..end],
+      )
+    } else {
+      quantizer.process(
+        samples[at..end],
+        edit notes[at..end],
+        edit codes[at..end],
+        edit triggers[at..end],
+      )
+    }
+
     at = end
   }
 
@@ -30,7 +46,7 @@ pub fn run_in_blocks(edit quantizer: Quantizer, samples: [i32], sizes: [Int]) ->
 
 // Plays a generated stream, whose scale, output and settings change along the way. Some tunings
 // only get an empty block. Returns the package's frames and then the plain version's.
-// Unless `may_wait` is set, the settling time stays at 0.
+// Unless `may_wait` is set, the settling time stays at 0 and there's no clock.
 pub fn run_both(seed: u64, may_wait: Bool) -> (List<Frame>, List<Frame>) {
   var rng = random.new(seed), actual = List<Frame>(), expected = List<Frame>()
   var setup = generate.setup(edit rng)
@@ -48,11 +64,15 @@ pub fn run_both(seed: u64, may_wait: Bool) -> (List<Frame>, List<Frame>) {
     if rng.chance(0.2) { samples.clear() }
 
     settling_time = if may_wait { generate.settling_time(edit rng) } else { 0 }
+    levels = generate.clock(edit rng, samples.size)
+    clock: [Bool]? = if may_wait and rng.chance(0.5) { levels[..] } else { none }
     quantizer.dead_band = dead_band
     quantizer.settling_time = settling_time
     sizes = generate.block_sizes(edit rng, samples.size) + [0]
-    actual.append(run_in_blocks(edit quantizer, samples, sizes))
-    expected.append(plain.quantize(notes, u32(dead_band), edit stream, samples, u32(settling_time)))
+    actual.append(run_in_blocks(edit quantizer, samples, sizes, clock))
+    expected.append(
+      plain.quantize(notes, u32(dead_band), edit stream, samples, u32(settling_time), clock)
+    )
 
     // Sometimes only the settings change.
     if rng.chance(0.25) { continue }

@@ -120,6 +120,15 @@ pub fn stream(edit rng: Rng, pitches: [Int], dead_band: Int) -> List<i32> {
   samples
 }
 
+// Makes a clock whose highs and lows last from one sample to several rows.
+pub fn clock(edit rng: Rng, size: Size) -> List<Bool> {
+  longest = one_of(edit rng, [1, 4, 40, 200])
+  var levels = List<Bool>()
+  while levels.size < size { levels.grow_by(rng.between(1, longest), rng.chance(0.5)) }
+  levels.truncate(size)
+  levels
+}
+
 // Returns the sizes of some blocks that add up to `total`. Some may be empty.
 pub fn block_sizes(edit rng: Rng, total: Size) -> List<Int> {
   largest = one_of(edit rng, [1, 7, 33, 100, 1000])

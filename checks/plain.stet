@@ -267,8 +267,16 @@ pub spec fn is_right(
 // A wait began at this time, with this sample.
 pub data Wait { began: Int, sample: i32 }
 
-// `held` is the pitch that's sounding, and `time` counts the samples so far.
-pub data Stream { held: Microvolts? = none, time: Int = 0, wait: Wait? = none }
+pub data Stream {
+  // The pitch that's sounding.
+  held: Microvolts? = none,
+  // How many samples there have been.
+  time: Int = 0,
+  wait: Wait? = none,
+  last_read: i32 = 0,
+  // The last sample's clock, if it had one.
+  clock: Bool? = none,
+}
 
 fn fits(pitches: [Microvolts], dead_band: u32, pitch: Microvolts, sample: i32) -> Bool {
   require pitches.size > 0
@@ -284,7 +292,7 @@ fn Stream.end_due_wait(edit self, settling_time: u32) -> Bool {
   true
 }
 
-// Returns the pitch that a sample plays.
+// Returns the pitch that a sample plays without a clock.
 fn Stream.settle(
   edit self,
   pitches: [Microvolts],
@@ -293,6 +301,10 @@ fn Stream.settle(
   sample: i32,
 ) -> Microvolts {
   require pitches.size > 0
+
+  if @clock is not none { @wait = none }
+  @clock = none
+  @last_read = sample
 
   held = @held else nearest(pitches, sample)
   if fits(pitches, dead_band, held, sample) {
@@ -305,14 +317,39 @@ fn Stream.settle(
   if @end_due_wait(settling_time) { nearest(pitches, sample) } else { held }
 }
 
+// Returns the pitch that a sample plays with a clock.
+fn Stream.follow_clock(
+  edit self,
+  pitches: [Microvolts],
+  dead_band: u32,
+  settling_time: u32,
+  sample: i32,
+  is_high: Bool,
+) -> Microvolts {
+  require pitches.size > 0
+
+  if @clock is none { @wait = none }
+  is_tick = is_high and @clock != true
+  @clock = is_high
+  if is_tick and @wait is none { @wait = Wait { began: @time, sample } }
+
+  if @end_due_wait(settling_time) or @time == 0 {
+    @last_read = sample
+    return next_pitch(pitches, dead_band, @held, sample)
+  }
+
+  @held else nearest(pitches, @last_read)
+}
+
 pub fn quantize(
   notes: [PlainNote],
   dead_band: u32,
   edit stream: Stream,
   samples: [i32],
   settling_time: u32 = 0,
+  clock: [Bool]? = none,
 ) -> List<Frame> {
-  require notes.size > 0
+  require notes.size > 0, (clock?.size else samples.size) == samples.size
 
   // Samples that are all within the dead band of each other fire at most one trigger.
   spec is_wobble = every a in samples {
@@ -332,8 +369,8 @@ pub fn quantize(
     }
   }
 
-  // With no settling time, each frame follows the rules, and the last pitch is remembered.
-  claim if are_in_order(notes) and settling_time == 0 {
+  // With no wait, each frame follows the rules, and the last pitch is remembered.
+  claim if are_in_order(notes) and settling_time == 0 and clock is none {
     stream.held == pitch_before(notes, old stream.held, result, result.size)
       and every at, frame in result {
         is_right(
@@ -370,7 +407,7 @@ pub fn quantize(
     }
 
     invariant frames.size == at and (at > 0 or stream.held == first_held)
-    invariant if are_in_order(notes) and settling_time == 0 {
+    invariant if are_in_order(notes) and settling_time == 0 and clock is none {
       (at == 0 or stream.held == pitch_before(notes, old stream.held, frames, at))
         and every k, frame in frames {
           is_right(
@@ -383,9 +420,14 @@ pub fn quantize(
         }
     }
 
-    pitch = stream.settle(pitches, dead_band, settling_time, sample)
+    pitch = if clock is some(levels) {
+      stream.follow_clock(pitches, dead_band, settling_time, sample, levels[at])
+    } else {
+      stream.settle(pitches, dead_band, settling_time, sample)
+    }
+
     note = notes[pitches.find(pitch) else panic("the pitch came from this list")]
-    proof if are_in_order(notes) and settling_time == 0 {
+    proof if are_in_order(notes) and settling_time == 0 and clock is none {
       if at > 0 {
         a_note_is_itself(pitches, frames[at - 1].note - notes[0].number)
       }
