@@ -1,4 +1,5 @@
-// Times `process` on several scales, signals and block sizes.
+// Times `process` on several scales, signals and block sizes, and then with a settling time and
+// with a clock.
 
 import math { tau }
 import quantizer { Calibration, Quantizer, Reading, Scale, Tuning }
@@ -22,22 +23,54 @@ fn white_noise() -> List<i32> {
   List.filled_by(sample_rate, _ => i32(rng.below(10_000_000)))
 }
 
+// One second of a square wave.
+fn square_clock(hertz: Int) -> List<Bool> {
+  List.filled_by(sample_rate, time => 2 * hertz * time / sample_rate % 2 == 0)
+}
+
 // Returns the median of the rounds.
-fn nanoseconds_per_sample(edit voice: Quantizer, samples: [i32], block_size: Int) -> F64 {
+fn nanoseconds_per_sample(
+  edit voice: Quantizer,
+  samples: [i32],
+  clock: [Bool]?,
+  block_size: Int,
+) -> F64 {
   var notes = List.filled(block_size, i32(0)), codes = List.filled(block_size, i32(0))
   var triggers = List.filled(block_size, false), times = List<Duration>()
   blocks = samples.size / block_size
   for _ in 0..rounds {
     start = Clock.monotonic()
-    for block in 0..blocks {
-      at = block * block_size
-      voice.process(samples[at..at + block_size], edit notes, edit codes, edit triggers)
+    if clock is some(levels) {
+      for block in 0..blocks {
+        (at, end) = (block * block_size, (block + 1) * block_size)
+        voice.process_clocked(
+          samples[at..end],
+          levels[at..end],
+          edit notes,
+          edit codes,
+          edit triggers,
+        )
+      }
+    } else {
+      for block in 0..blocks {
+        at = block * block_size
+        voice.process(samples[at..at + block_size], edit notes, edit codes, edit triggers)
+      }
     }
 
     times.push(Clock.monotonic() - start)
   }
 
   times.sorted()[rounds / 2].float_seconds() * 1e9 / F64(blocks * block_size)
+}
+
+fn print_times(name: Str, edit voice: Quantizer, samples: [i32], clock: [Bool]? = none) {
+  var line = name.pad_start(28)
+  for size in block_sizes {
+    line.add(nanoseconds_per_sample(edit voice, samples, clock, size).to_fixed(2).pad_start(8))
+  }
+
+  Console.print(line)
 }
 
 // The last two are too bunched for equal cells, and the dead band is wider than 1,200's steps.
@@ -65,13 +98,15 @@ fn main() {
   Console.print("Nanoseconds per sample, in blocks of {block_sizes}")
   for (scale_name, scale) in scales() {
     var voice = Quantizer(Tuning(scale, output), dead_band: 5000)
-    for (name, samples) in signals {
-      var line = "{scale_name}, {name}".pad_start(24)
-      for size in block_sizes {
-        line.add(nanoseconds_per_sample(edit voice, samples, size).to_fixed(2).pad_start(8))
-      }
-
-      Console.print(line)
-    }
+    for (name, samples) in signals { print_times("{scale_name}, {name}", edit voice, samples) }
   }
+
+  Console.print("With 12 notes, and a settling time of 2 ms")
+  var voice = Quantizer(Tuning(Scale.equal_steps(12), output), dead_band: 5000, settling_time: 96)
+  for (name, samples) in signals { print_times(name, edit voice, samples) }
+  print_times("white noise, 8 Hz clock", edit voice, white_noise(), square_clock(8)[..])
+
+  Console.print("With no settling time, and a tick at every other sample")
+  voice.settling_time = 0
+  print_times("white noise", edit voice, white_noise(), square_clock(sample_rate / 2)[..])
 }
