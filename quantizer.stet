@@ -126,25 +126,51 @@ pub inline fn Quantizer.process(
 ) {
   require notes.size == samples.size, codes.size == samples.size, triggers.size == samples.size
 
+  spec earlier = old Outputs { notes, codes, triggers }
+
   claim never allocates
   claim never frees
   claim never panics
   claim terminates
   claim if @settling_time == 0 {
     @has_played((old self).last_pitch(), samples, notes, codes, triggers)
+  } by {
+    if (old self).is_ready() {
+      @plays_on(old self, samples, earlier, Outputs { notes, codes, triggers })
+    }
   }
 
   claim identical(@tuning, old @tuning) and @dead_band == old @dead_band
 
+  // This is copied into the caller, so it has only the steps that most short blocks need.
+  var at: Size = 0
+  if @hold.is_up_to_date(@dead_band) and @settling_time == 0 {
+    if samples.size < fewest_lanes {
+      // Both ways do the same, but the first is compiled without a loop.
+      if samples.size == 1 {
+        @timing.read_at_once(samples)
+        return @play_singly(0, samples, edit notes, edit codes, edit triggers)
+      }
+
+      @timing.read_at_once(samples)
+      return @play_singly(0, samples, edit notes, edit codes, edit triggers)
+    }
+
+    @timing.read_at_once(samples)
+    at = @hold.sustain(samples, edit notes, edit codes, edit triggers)
+    if at == samples.size { return }
+    if at + 16 <= samples.size {
+      at = @play_row(at, samples, edit notes, edit codes, edit triggers)
+    }
+  }
+
+  if at == samples.size { return }
   if @settling_time > 0 {
     return @play_settling(samples, edit notes, edit codes, edit triggers)
   }
 
-  if samples.is_empty() { return }
-
-  // With no settling time, no wait outlasts a sample.
-  @timing = Timing.at_rest(samples[samples.size - 1])
-  @play_at_once(samples, edit notes, edit codes, edit triggers)
+  @timing.read_at_once(samples)
+  @play_from(at, samples, edit notes, edit codes, edit triggers)
 }
 
 // Takes the stream's next samples as `process` does, with a high or low clock beside each. A note
@@ -186,47 +212,7 @@ pub simd fn Quantizer.process_clocked(
   }
 }
 
-// Plays a block that has no settling time and no clock.
-inline fn Quantizer.play_at_once(
-  edit self,
-  samples: [i32],
-  edit notes: [Note],
-  edit codes: [Code],
-  edit triggers: [Bool],
-) {
-  require notes.size == samples.size, codes.size == samples.size, triggers.size == samples.size
-
-  spec earlier = old Outputs { notes, codes, triggers }
-
-  claim never panics
-  claim @has_played((old self).last_pitch(), samples, notes, codes, triggers) by {
-    if (old self).is_ready() {
-      @plays_on(old self, samples, earlier, Outputs { notes, codes, triggers })
-    }
-  }
-
-  claim identical(@tuning, old @tuning) and @dead_band == old @dead_band
-
-  // This is copied into the caller, so it has only the steps that most short blocks need.
-  var at: Size = 0
-  if @hold.is_up_to_date(@dead_band) {
-    if samples.size < fewest_lanes {
-      return @play_singly(0, samples, edit notes, edit codes, edit triggers)
-    }
-
-    at = @hold.sustain(samples, edit notes, edit codes, edit triggers)
-    if at == samples.size { return }
-    if at + 16 <= samples.size {
-      at = @play_row(at, samples, edit notes, edit codes, edit triggers)
-    }
-  }
-
-  if at < samples.size {
-    @play_from(at, samples, edit notes, edit codes, edit triggers)
-  }
-}
-
-// Plays the rest of a block.
+// Plays the rest of a block that has no settling time and no clock.
 simd fn Quantizer.play_from(
   edit self,
   start: Size,

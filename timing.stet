@@ -26,6 +26,11 @@ pub inline fn Timing.at_rest(last_read: i32) -> Timing {
   Timing { wait: :idle, is_clock_high: false, last_read }
 }
 
+// Takes a block that has no settling time and no clock, so that no wait outlasts a sample.
+pub inline fn Timing.read_at_once(edit self, samples: [i32]) {
+  if samples.size > 0 { self = Timing.at_rest(samples[samples.size - 1]) }
+}
+
 // A wait goes on in the new tuning, for whichever note is now nearest to its first sample.
 pub fn Timing.retune(edit self, tuning: Tuning) {
   if @wait is :settling(wait) {
