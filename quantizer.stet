@@ -18,6 +18,7 @@ import ./rows
 import ./rules { follows, is_nearest, is_same_note, plays }
 import ./scale
 import ./timing { Timing }
+import ./timing_rules { Run, Settings, State, is_the_nearest_note, nearest_note }
 import ./tuning
 import ./voltage
 
@@ -46,12 +47,43 @@ pub type Quantizer {
   hold: Hold,
   timing: Timing,
 }
-  claim @hold.belongs_to(@tuning)
+  claim @hold.belongs_to(@tuning) and @timing.belongs_to(@tuning)
 
 // For claims: the pitch last played, or none before the stream's first sample.
 pub spec fn Quantizer.last_pitch(self) -> Int? { @hold.last_pitch() }
 
-// For claims: says that these outputs are right for a block, and that its last note is remembered.
+// For claims: all that the stream remembers, and all that it has been set to.
+internal spec fn Quantizer.state(self) -> State { @timing.state(@last_pitch()) }
+
+internal spec fn Quantizer.settings(self) -> Settings {
+  Settings { pitches: @tuning.pitches, dead_band: @dead_band, settling_time: @settling_time }
+}
+
+internal spec fn Quantizer.has_settings_of(self, other: Quantizer) -> Bool {
+  identical(@tuning, other.tuning)
+    and @dead_band == other.dead_band
+    and @settling_time == other.settling_time
+}
+
+// For claims: these samples as the stream's next. timing_rules.stet says what they should play.
+internal spec fn Quantizer.run(self, samples: [i32], clock: [Bool]?) -> Run {
+  Run { settings: @settings(), start: @state(), samples, clock }
+}
+
+// For claims: says that the outputs are right for a run's first `end` samples, and that the stream
+// has got that far.
+internal spec fn Quantizer.has_followed(self, run: Run, outputs: Outputs, end: Int) -> Bool {
+  outputs.have_size(run.samples.size)
+    and 0 <= end <= run.samples.size
+    and @state() == run.state(end)
+    and every k in 0..end {
+      run.gives(k, outputs.notes[k] - @tuning.lowest_note, outputs.triggers[k])
+        and @tuning.codes.get(outputs.notes[k] - @tuning.lowest_note) == outputs.codes[k]
+    }
+}
+
+// For claims: says that these outputs are right for a block that has no settling time and no clock,
+// and that its last note is remembered.
 // `played` is the pitch before the block. The rule for each sample is in rules.stet.
 pub spec fn Quantizer.has_played(
   self,
@@ -90,6 +122,7 @@ pub fn Quantizer.new(
 ) -> Quantizer {
   claim identical(result.tuning, tuning) and result.dead_band == dead_band
   claim result.settling_time == settling_time and result.last_pitch() is none
+  claim result.state().wait is :idle and not result.state().is_clock_high
 
   Quantizer { tuning, dead_band, settling_time, hold: Hold.silence(), timing: Timing.at_rest(0) }
 }
@@ -107,6 +140,7 @@ pub fn Quantizer.retune(edit self, take tuning: Tuning) -> Tuning {
   claim terminates
   claim identical(@tuning, tuning) and identical(result, old @tuning)
   claim @last_pitch() == (old self).last_pitch() and @dead_band == old @dead_band
+  claim @state() == (old self).state() and @settling_time == old @settling_time
 
   @hold.mark_out_of_date()
   @timing.retune(tuning)
@@ -140,7 +174,17 @@ pub inline fn Quantizer.process(
     }
   }
 
-  claim identical(@tuning, old @tuning) and @dead_band == old @dead_band
+  claim @has_followed(
+    (old self).run(samples, none),
+    Outputs { notes, codes, triggers },
+    samples.size,
+  ) by {
+    if @settling_time == 0 {
+      @follows_at_once(old self, samples, Outputs { notes, codes, triggers })
+    }
+  }
+
+  claim @has_settings_of(old self)
 
   // This is copied into the caller, so it has only the steps that most short blocks need.
   var at: Size = 0
@@ -188,20 +232,32 @@ pub simd fn Quantizer.process_clocked(
   require notes.size == samples.size, codes.size == samples.size, triggers.size == samples.size
   require clock.size == samples.size
 
+  spec run = (old self).run(samples, clock)
+
   claim never allocates
   claim never frees
   claim never panics
   claim terminates
+  claim @has_followed(run, Outputs { notes, codes, triggers }, samples.size)
+  claim @has_settings_of(old self)
 
   var at: Size = 0
   while at < samples.size {
+    invariant @has_followed(run, Outputs { notes, codes, triggers }, at)
+      and @has_settings_of(old self)
+    decreases samples.size - at
+
     end = min(at + 16, samples.size)
     if end == at + 16
         and @hold.is_up_to_date(@dead_band)
         and @timing.skip_row(@settling_time, clock, at) {
+      proof run.skips(@hold.index, at, end)
       @hold.fill<16>(at, edit notes, edit codes, edit triggers)
     } else {
       for k in at..end {
+        invariant @has_followed(run, Outputs { notes, codes, triggers }, k)
+          and @has_settings_of(old self)
+
         triggers[k] = @step_clocked(samples[k], clock[k])
         notes[k] = @hold.note
         codes[k] = @hold.code
@@ -316,6 +372,9 @@ inline fn Quantizer.play_singly(
 simd fn Quantizer.move_to(edit self, sample: i32) {
   claim never panics
   claim @is_ready() and is_nearest(@tuning.pitches, @hold.index, sample)
+  claim @hold.index == nearest_note(@tuning.pitches, sample) by {
+    is_the_nearest_note(@tuning.pitches, @hold.index, sample)
+  }
 
   @hold = Hold(@tuning, @tuning.nearest(sample), @dead_band)
 }

@@ -1,6 +1,8 @@
 // Decides when a note may change, which is once the voltage has settled, or after a clock's tick.
 
 import ./chatter { DeadBand, Window }
+import ./rules { is_nearest }
+import ./timing_rules { State }
 import ./tuning { Tuning }
 
 // In samples.
@@ -19,6 +21,29 @@ pub data Timing {
   is_clock_high: Bool,
   // This chooses the next note if the tuning loses the held one between two ticks.
   last_read: i32,
+}
+
+// Says that any wait is for the right one of this tuning's notes.
+pub spec fn Timing.belongs_to(self, tuning: Tuning) -> Bool {
+  if @wait is :settling(wait) {
+    is_nearest(tuning.pitches, wait.index, wait.first_sample)
+  } else {
+    true
+  }
+}
+
+// What the rules remember, given the pitch last played.
+pub spec fn Timing.state(self, played: Int?) -> State {
+  State {
+    played,
+    last_read: @last_read,
+    is_clock_high: @is_clock_high,
+    wait: match @wait {
+      :idle => :idle
+      :settling(wait) => :settling(wait.waited, wait.first_sample)
+      :after_tick(waited) => :after_tick(waited)
+    },
+  }
 }
 
 // What follows a sample that has no clock, and leaves no wait under way.
@@ -47,6 +72,8 @@ pub inline fn Timing.settle(
   settling_time: SettlingTime,
   sample: i32,
 ) -> Bool {
+  proved require @belongs_to(tuning)
+
   wait = match @wait {
     :settling(wait) if Window.around(tuning, wait.index, dead_band).has(sample) => wait
     else => Settling { first_sample: sample, index: tuning.nearest(sample), waited: 0 }

@@ -13,16 +13,30 @@ simd fn Quantizer.play_settling(
 ) {
   require notes.size == samples.size, codes.size == samples.size, triggers.size == samples.size
 
+  spec run = (old self).run(samples, none)
+
+  claim never panics
+  claim @has_followed(run, Outputs { notes, codes, triggers }, samples.size)
+  claim @has_settings_of(old self)
+
   var at: Size = 0
   while at < samples.size {
+    invariant @has_followed(run, Outputs { notes, codes, triggers }, at)
+      and @has_settings_of(old self)
+    decreases samples.size - at
+
     if @hold.is_up_to_date(@dead_band) {
       start = at
       at = @hold.sustain_from(start, samples, edit notes, edit codes, edit triggers)
+      proof run.rests(@hold.index, start, at)
       if at > start { @timing = Timing.at_rest(samples[at - 1]) }
     }
 
     end = min(at + 16, samples.size)
     for k in at..end {
+      invariant @has_followed(run, Outputs { notes, codes, triggers }, k)
+        and @has_settings_of(old self)
+
       triggers[k] = @step_settling(samples[k])
       notes[k] = @hold.note
       codes[k] = @hold.code
@@ -34,6 +48,13 @@ simd fn Quantizer.play_settling(
 
 // Takes one sample that has no clock, and returns its trigger.
 inline fn Quantizer.step_settling(edit self, sample: i32) -> Bool {
+  claim never panics
+  claim @has_stepped(old self, sample, none, result)
+
+  proof if @timing.wait is :settling(wait) {
+    is_the_nearest_note(@tuning.pitches, wait.index, wait.first_sample)
+  }
+
   has_note = @refresh_hold()
   if has_note and not @hold.window.has(sample) {
     is_due = @timing.settle(@tuning, @dead_band, @settling_time, sample)
@@ -48,6 +69,9 @@ inline fn Quantizer.step_settling(edit self, sample: i32) -> Bool {
 
 // Takes one sample and its clock, and returns its trigger.
 inline fn Quantizer.step_clocked(edit self, sample: i32, is_high: Bool) -> Bool {
+  claim never panics
+  claim @has_stepped(old self, sample, is_high, result)
+
   is_read = @timing.follow_clock(@settling_time, is_high) or @hold.is_silent()
   if is_read { @timing.last_read = sample }
 
@@ -59,6 +83,13 @@ inline fn Quantizer.step_clocked(edit self, sample: i32, is_high: Bool) -> Bool 
 // Brings the hold up to date with the tuning and the dead band. Returns false if there's no note to
 // hold, because the stream hasn't started or the tuning has lost it.
 inline fn Quantizer.refresh_hold(edit self) -> Bool {
+  spec held = (old self).settings().held_note((old self).state())
+
+  claim never panics
+  claim result == (held is not none)
+  claim if result { @is_ready() and held == @hold.index }
+
+  proof @settings().holds_the_same_note(@state())
   if @hold.is_up_to_date(@dead_band) { return true }
   same_note = @tuning.find(@hold.pitch) else return false
   @hold = Hold(@tuning, same_note, @dead_band)

@@ -1,0 +1,92 @@
+// What follows from the rules for when a note changes.
+
+part of timing_rules
+
+pub spec fn Settings.are_valid(self) -> Bool {
+  are_playable(@pitches) and @dead_band >= 0 and @settling_time >= 0
+}
+
+pub proof fn is_the_nearest_note(pitches: [Int], note: Int, sample: Int) {
+  require are_playable(pitches), is_nearest(pitches, note, sample)
+
+  claim note == nearest_note(pitches, sample)
+}
+
+pub proof fn Settings.holds_the_same_note(self, state: State) {
+  require @are_valid()
+
+  claim every note: Int {
+    is_same_note(@pitches, note, state.played) == (@held_note(state) == note)
+  }
+}
+
+// With no settling time and no clock, a sample is played at once, as rules.stet says.
+pub proof fn Settings.plays_at_once(self, state: State, sample: Int, note: Int, trigger: Bool) {
+  require @are_valid(), @settling_time == 0
+  require if state.wait is :settling(waited, _) { waited >= 0 }
+  require plays(@pitches, @dead_band, state.played, sample, note, trigger)
+
+  spec after = State {
+    played: @pitches[note],
+    last_read: sample,
+    is_clock_high: false,
+    wait: :idle,
+  }
+
+  claim @next(state, sample, none) == after and @is_heard(state, after, note, trigger)
+
+  @holds_the_same_note(state)
+  if is_nearest(@pitches, note, sample) { is_the_nearest_note(@pitches, note, sample) }
+}
+
+// Without a clock, samples that fit the held note leave the stream at rest on it.
+pub proof fn Run.rests(self, note: Int, start: Int, end: Int) {
+  require @settings.are_valid(), @clock is none, 0 <= start <= end <= @samples.size
+  require 0 <= note < @settings.pitches.size, @state(start).played == @settings.pitches[note]
+  require every k in start..end { @settings.fits(note, @samples[k]) }
+
+  decreases end - start
+
+  claim every k in start..end { @gives(k, note, false) }
+  claim end == start
+    or @state(end) == State {
+      played: @settings.pitches[note],
+      last_read: @samples[end - 1],
+      is_clock_high: false,
+      wait: :idle,
+    }
+
+  if end > start {
+    @rests(note, start, end - 1)
+    @settings.holds_the_same_note(@state(end - 1))
+    prove is_same_note(@settings.pitches, note, @state(end - 1).played)
+  }
+}
+
+// The state after some samples in which the clock doesn't change, and none is read.
+pub spec fn State.after_unread(self, count: Int) -> State {
+  State {
+    ..self,
+    wait: if @wait is :after_tick(waited) { :after_tick(waited + count) } else { :idle },
+  }
+}
+
+pub proof fn Run.skips(self, note: Int, start: Int, end: Int) {
+  spec paused = @state(start)
+
+  require @settings.are_valid(), 0 <= start <= end <= @samples.size
+  require 0 <= note < @settings.pitches.size, paused.played == @settings.pitches[note]
+  require every k in start..end { @clock_at(k) == paused.is_clock_high }
+  require if paused.wait is :after_tick(waited) { waited + end - start <= @settings.settling_time }
+
+  decreases end - start
+
+  claim every k in start..end { @gives(k, note, false) }
+  claim end == start or @state(end) == paused.after_unread(end - start)
+
+  if end > start {
+    @skips(note, start, end - 1)
+    @settings.holds_the_same_note(@state(end - 1))
+    prove is_same_note(@settings.pitches, note, @state(end - 1).played)
+  }
+}
