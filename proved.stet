@@ -4,8 +4,12 @@ part proofs/proved
 
 import ./calibration { spans }
 import ./checks/plain { Frame, PlainNote }
-import ./quantizer { Calibration, Code, Note, Quantizer, Reading, Scale, Tuning }
-import ./rules { are_playable, is_nearest, is_same_note, keeps, one_outcome_plays, plays }
+import ./hold { Outputs }
+import ./quantizer {
+  Calibration, Code, DeadBand, Note, Quantizer, Reading, Scale, SettlingTime, Tuning,
+}
+import ./rules { is_nearest, is_same_note, keeps }
+import ./timing_rules { Run }
 import ./voltage { Microvolts }
 
 // What came out for some samples.
@@ -15,34 +19,47 @@ spec fn Played.has_size(self, size: Int) -> Bool {
   @notes.size == size and @codes.size == size and @triggers.size == size
 }
 
-spec fn Played.is_right(self, voice: Quantizer, before: Int?, samples: [i32]) -> Bool {
-  @has_size(samples.size) and voice.has_played(before, samples, @notes, @codes, @triggers)
+spec fn Played.is_right(self, voice: Quantizer, run: Run) -> Bool {
+  outputs = Outputs { notes: @notes, codes: @codes, triggers: @triggers }
+  voice.has_followed(run, outputs, run.samples.size)
 }
 
-// Gives the samples to `process` in blocks of these sizes, and then in one more for any that are
-// left. The laws go through this, so they hold however the stream is split.
-fn play(edit voice: Quantizer, samples: [i32], sizes: [Size]) -> Played {
-  claim result.is_right(voice, (old voice).last_pitch(), samples)
-  claim identical(voice.tuning, old voice.tuning) and voice.dead_band == old voice.dead_band
+// Gives the samples to `process`, or to `process_clocked` if they have a clock, in blocks of these
+// sizes, and then in one more for any that are left. The laws go through this, so they hold however
+// the stream is split.
+fn play(edit voice: Quantizer, samples: [i32], clock: [Bool]?, sizes: [Size]) -> Played {
+  require (clock?.size else samples.size) == samples.size
+
+  spec run = (old voice).run(samples, clock)
+
+  claim result.is_right(voice, run) and voice.has_settings_of(old voice)
 
   var played = Played { notes: [], codes: [], triggers: [] }, at: Size = 0
   for block in 0..sizes.size + 1 {
     invariant at <= samples.size and (block <= sizes.size or at == samples.size)
+    invariant voice.has_settings_of(old voice) and voice.state() == run.state(at)
+    invariant played.has_size(at) and every k in 0..at {
+      run.gives(k, played.notes[k] - voice.tuning.lowest_note, played.triggers[k])
+        and voice.tuning.codes.get(played.notes[k] - voice.tuning.lowest_note) == played.codes[k]
+    }
 
     size = min(sizes.get(block) else samples.size, samples.size - at)
     var notes = List.filled(size, i32(0)), codes = List.filled(size, i32(0))
     var triggers = List.filled(size, false)
-    spec paused = voice
-    voice.process(samples[at..at + size], edit notes, edit codes, edit triggers)
-    proof blocks_join(
-      paused,
-      voice,
-      (old voice).last_pitch(),
-      samples[..at],
-      samples[at..at + size],
-      played,
-      Played { notes, codes, triggers },
-    )
+    if clock is some(levels) {
+      proof run.splits(voice.run(samples[at..at + size], levels[at..at + size]), at, size)
+      voice.process_clocked(
+        samples[at..at + size],
+        levels[at..at + size],
+        edit notes,
+        edit codes,
+        edit triggers,
+      )
+    } else {
+      proof run.splits(voice.run(samples[at..at + size], none), at, size)
+      voice.process(samples[at..at + size], edit notes, edit codes, edit triggers)
+    }
+
     played = Played {
       notes: played.notes + notes,
       codes: played.codes + codes,
@@ -85,44 +102,44 @@ pub fn a_tuning_matches_the_plain_version(
   (tuning, listed)
 }
 
-// If the package and the plain version last played the same pitch, they give the same notes, codes
-// and triggers for any block, and end on the same pitch. Neither starts with one, and `retune`
-// leaves it alone, so they agree on a whole stream.
+// If the package and the plain version remember the same things, they give the same notes, codes
+// and triggers for any samples, and still remember the same things. They start that way, and no
+// change of tuning or settings touches what's remembered, so they agree on a whole stream.
 pub fn process_matches_the_plain_version(
   edit voice: Quantizer,
   listed: [PlainNote],
   edit stream: plain.Stream,
   samples: [i32],
+  clock: [Bool]?,
   sizes: [Size],
 ) -> (Played, List<Frame>) {
-  proved require lists_notes_of(listed, voice.tuning), stream.held == voice.last_pitch()
+  proved require lists_notes_of(listed, voice.tuning), stream.state() == voice.state()
 
   spec played = result.0
   spec frames = result.1
 
-  claim played.has_size(samples.size)
-    and frames.size == samples.size
-    and stream.held == voice.last_pitch()
+  claim played.has_size(samples.size) and frames.size == samples.size
+  claim stream.state() == voice.state()
   claim every k, frame in frames {
     frame.note == played.notes[k]
       and frame.code == played.codes[k]
       and frame.trigger == played.triggers[k]
   }
 
-  actual = play(edit voice, samples, sizes)
-  expected = plain.quantize(listed, u32(voice.dead_band), edit stream, samples)
-  proof frames_agree(
-    voice,
-    listed,
-    old stream.held,
-    samples,
-    actual.notes,
-    actual.codes,
-    actual.triggers,
-    expected,
-    samples.size,
-  )
-  (actual, expected)
+  prove listed.map(note => note.pitch) == voice.tuning.pitches
+  actual = play(edit voice, samples, clock, sizes)
+  (dead_band, settling_time) = (u32(voice.dead_band), u32(voice.settling_time))
+  (actual, plain.quantize(listed, dead_band, edit stream, samples, settling_time, clock))
+}
+
+pub fn a_new_stream_matches_the_plain_version(
+  tuning: Tuning,
+  dead_band: DeadBand,
+  settling_time: SettlingTime,
+) -> (Quantizer, plain.Stream) {
+  claim result.0.state() == result.1.state()
+
+  (Quantizer(tuning, dead_band, settling_time), plain.Stream {})
 }
 
 // From the first sample after a change, each note is in the new scale and the new output's range,
@@ -132,6 +149,7 @@ pub fn only_playable_notes_are_heard(
   scale: Scale,
   output: Calibration,
   samples: [i32],
+  clock: [Bool]?,
   sizes: [Size],
 ) -> Played? {
   claim if result is some(played) {
@@ -143,12 +161,17 @@ pub fn only_playable_notes_are_heard(
 
   tuning = Tuning(scale, output) catch _ { return none }
   _ = voice.retune(tuning)
-  play(edit voice, samples, sizes)
+  play(edit voice, samples, clock, sizes)
 }
 
 // A trigger fires when the note changes, and at no other time. The first sample's fires unless its
 // note is the same as the one last played, which may have been in another tuning.
-pub fn triggers_mark_changes(edit voice: Quantizer, samples: [i32], sizes: [Size]) -> Played {
+pub fn triggers_mark_changes(
+  edit voice: Quantizer,
+  samples: [i32],
+  clock: [Bool]?,
+  sizes: [Size],
+) -> Played {
   spec pitches = old voice.tuning.pitches
 
   claim result.has_size(samples.size)
@@ -160,61 +183,47 @@ pub fn triggers_mark_changes(edit voice: Quantizer, samples: [i32], sizes: [Size
     or result.triggers[0]
       != is_same_note(pitches, result.notes[0] - voice.tuning.lowest_note, (old voice).last_pitch())
 
-  played = play(edit voice, samples, sizes)
-  prove every k in 0..samples.size {
-    played.triggers[k] != is_same_note(
-      pitches,
-      played.notes[k] - voice.tuning.lowest_note,
-      voice.pitch_before((old voice).last_pitch(), played.notes, k),
-    )
-  } by {
-    trigger_means_new(
-      pitches,
-      voice.dead_band,
-      voice.pitch_before((old voice).last_pitch(), played.notes, k),
-      samples[k],
-      played.notes[k] - voice.tuning.lowest_note,
-      played.triggers[k],
-    )
-  }
-
-  prove every k in 1..samples.size {
-    played.triggers[k] == (played.notes[k] != played.notes[k - 1])
-  }
-
-  played
+  play(edit voice, samples, clock, sizes)
 }
 
-// After a trigger, there isn't another while the voltage stays within the dead band of the sample
-// that fired it.
-pub fn a_wobble_triggers_once(edit voice: Quantizer, samples: [i32], sizes: [Size]) -> Played {
+// After a trigger, there isn't another while the voltage stays within the dead band of the one that
+// chose its note.
+pub fn a_wobble_triggers_once(
+  edit voice: Quantizer,
+  samples: [i32],
+  clock: [Bool]?,
+  sizes: [Size],
+) -> Played {
+  spec run = (old voice).run(samples, clock)
+
   claim result.has_size(samples.size)
   claim every later in 0..samples.size {
     every first in 0..later {
-      if result.triggers[first] and stays_near(samples, first, later, voice.dead_band) {
-        not result.triggers[later]
-      }
+      if result.triggers[first] and stays_near(run, first, later) { not result.triggers[later] }
     }
   }
 
-  played = play(edit voice, samples, sizes)
+  played = play(edit voice, samples, clock, sizes)
   prove every later in 0..samples.size {
     every first in 0..later {
-      if played.triggers[first] and stays_near(samples, first, later, voice.dead_band) {
-        not played.triggers[later]
-      }
+      if played.triggers[first] and stays_near(run, first, later) { not played.triggers[later] }
     }
   } by {
-    wobble_is_held(voice, (old voice).last_pitch(), samples, played, first, later)
+    wobble_is_held(run, played.notes[first] - voice.tuning.lowest_note, first, later)
   }
 
   played
 }
 
-spec fn stays_near(samples: [i32], first: Int, last: Int, dead_band: Int) -> Bool {
-  require 0 <= first <= last < samples.size
+// A sample that triggers has chosen its own note, unless it's the first since the tuning lost a
+// note and the clock doesn't read it.
+spec fn stays_near(run: Run, first: Int, last: Int) -> Bool {
+  require 0 <= first <= last < run.samples.size
 
-  every k in first..=last { -dead_band <= samples[k] - samples[first] <= dead_band }
+  chooser = if first > 0 or run.reads(0) { run.samples[first] } else { run.start.last_read }
+  every k in first + 1..=last {
+    (Int(run.samples[k]) - chooser).abs() <= run.settings.dead_band
+  }
 }
 
 // Changing key neither retriggers nor drops a note that both keys have, for as long as the voltage
@@ -224,6 +233,7 @@ pub fn a_shared_note_is_held(
   key: Tuning,
   index: Size,
   samples: [i32],
+  clock: [Bool]?,
   sizes: [Size],
 ) -> Played {
   proved require is_same_note(key.pitches, index, voice.last_pitch())
@@ -238,13 +248,14 @@ pub fn a_shared_note_is_held(
   }
 
   _ = voice.retune(key)
-  played = play(edit voice, samples, sizes)
+  spec run = voice.run(samples, clock)
+  played = play(edit voice, samples, clock, sizes)
   prove every last in 0..samples.size {
     if every sample in samples[..last + 1] { keeps(key.pitches, voice.dead_band, index, sample) } {
       played.notes[last] == key.lowest_note + index and not played.triggers[last]
     }
   } by {
-    note_is_held(voice, (old voice).last_pitch(), samples, played, index, 0, last)
+    note_is_held(run, index, 0, last)
   }
 
   played

@@ -122,7 +122,7 @@ pub fn Quantizer.new(
 ) -> Quantizer {
   claim identical(result.tuning, tuning) and result.dead_band == dead_band
   claim result.settling_time == settling_time and result.last_pitch() is none
-  claim result.state().wait is :idle and not result.state().is_clock_high
+  claim result.state() == State { played: none, last_read: 0, is_clock_high: false, wait: :idle }
 
   Quantizer { tuning, dead_band, settling_time, hold: Hold.silence(), timing: Timing.at_rest(0) }
 }

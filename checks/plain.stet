@@ -1,12 +1,11 @@
 // The plain integer version, which says what the package has to do. It's for the tests and proofs,
 // and users can't import it. It calls none of the package's code, and mustn't, or one mistake
-// would change both. Its claims tie it to rules.stet, as the package's do.
+// would change both. Its claims tie it to rules.stet and timing_rules.stet, as the package's do.
 
 import ../calibration { Reading, comes_from, is_closest, is_corrected, spans }
-import ../rules {
-  a_note_is_itself, are_playable, follows, is_nearest, is_same_note, one_note_is_nearest, plays,
-}
+import ../rules { are_playable, follows, is_nearest, is_same_note, keeps, one_note_is_nearest }
 import ../scale { Scale }
+import ../timing_rules { Run, Settings, State, is_the_nearest_note, nearest_note }
 import ../voltage { Microvolts }
 
 pub data PlainNote { number: Int, pitch: Microvolts, code: Int }
@@ -140,6 +139,8 @@ pub fn nearest(pitches: [Microvolts], voltage: Int) -> Microvolts {
     every note, pitch in pitches { (pitch == result) == is_nearest(pitches, note, voltage) }
   }
 
+  claim if are_playable(pitches) { result == pitches[nearest_note(pitches, voltage)] }
+
   var best = pitches[0]
   for at, pitch in pitches {
     invariant pitches.has(best)
@@ -239,29 +240,14 @@ pub spec fn are_in_order(notes: [PlainNote]) -> Bool {
     and every index, note in notes { note.number == notes[0].number + index }
 }
 
-// The pitch that was played before the frame at `at`, given the one before them all.
-pub spec fn pitch_before(notes: [PlainNote], played: Int?, frames: [Frame], at: Int) -> Int? {
-  require notes.size > 0, 0 <= at <= frames.size
-
-  if at == 0 { return played }
-  index = frames[at - 1].note - notes[0].number
-  if 0 <= index < notes.size { notes[index].pitch } else { none }
-}
-
-// Says that a frame is the one that the rules give for a sample, after the pitch last played.
-pub spec fn is_right(
-  frame: Frame,
-  notes: [PlainNote],
-  dead_band: Int,
-  played: Int?,
-  sample: Int,
-) -> Bool {
+// Says that a frame is the one that the rules give for one of a run's samples.
+pub spec fn is_right(frame: Frame, notes: [PlainNote], run: Run, at: Int) -> Bool {
   require notes.size > 0
 
   index = frame.note - notes[0].number
   0 <= index < notes.size
     and frame.code == notes[index].code
-    and plays(notes.map(note => note.pitch), dead_band, played, sample, index, frame.trigger)
+    and run.gives(at, index, frame.trigger)
 }
 
 // A wait began at this time, with this sample.
@@ -278,8 +264,28 @@ pub data Stream {
   clock: Bool? = none,
 }
 
+// What the rules remember of a stream.
+pub spec fn Stream.state(self) -> State {
+  State {
+    played: @held,
+    last_read: @last_read,
+    is_clock_high: @clock == true,
+    wait: match @wait {
+      none => :idle
+      some(wait) if @clock is none => :settling(@time - wait.began, wait.sample)
+      some(wait) => :after_tick(@time - wait.began)
+    },
+  }
+}
+
 fn fits(pitches: [Microvolts], dead_band: u32, pitch: Microvolts, sample: i32) -> Bool {
   require pitches.size > 0
+
+  claim if are_playable(pitches) {
+    every note, own in pitches {
+      own != pitch or result == keeps(pitches, dead_band, note, sample)
+    }
+  }
 
   next_pitch(pitches, dead_band, pitch, sample) == pitch
 }
@@ -325,6 +331,7 @@ fn Stream.follow_clock(
   settling_time: u32,
   sample: i32,
   is_high: Bool,
+  is_first: Bool,
 ) -> Microvolts {
   require pitches.size > 0
 
@@ -333,7 +340,7 @@ fn Stream.follow_clock(
   @clock = is_high
   if is_tick and @wait is none { @wait = Wait { began: @time, sample } }
 
-  if @end_due_wait(settling_time) or @time == 0 {
+  if @end_due_wait(settling_time) or is_first {
     @last_read = sample
     return next_pitch(pitches, dead_band, @held, sample)
   }
@@ -341,6 +348,52 @@ fn Stream.follow_clock(
   @held else nearest(pitches, @last_read)
 }
 
+// Plays one sample, and returns true if it triggers.
+fn Stream.play(
+  edit self,
+  pitches: [Microvolts],
+  dead_band: u32,
+  settling_time: u32,
+  sample: i32,
+  clock: Bool?,
+) -> Bool {
+  require pitches.size > 0
+
+  spec settings = Settings { pitches, dead_band, settling_time }
+
+  claim @held is some(pitch) and pitches.has(pitch)
+  claim @last_read == sample or (clock is not none and @last_read == old @last_read)
+  claim if result and @held is some(pitch) {
+    every other in pitches { is_on_its_side(@last_read, pitch, other) }
+  }
+
+  claim every kept in pitches {
+    if stays_on(kept, pitches, dead_band, old @held, [sample]) { @held == kept and not result }
+  }
+
+  claim if are_playable(pitches) {
+    @state() == settings.next((old self).state(), sample, clock) and every note, pitch in pitches {
+      @held != pitch or settings.is_heard((old self).state(), @state(), note, result)
+    }
+  }
+
+  proof if are_playable(pitches) { settings.holds_the_same_note(@state()) }
+  is_first = @held is none
+  if @held is some(played) { @held = same_note(pitches, played) }
+
+  pitch = if clock is some(is_high) {
+    @follow_clock(pitches, dead_band, settling_time, sample, is_high, is_first)
+  } else {
+    @settle(pitches, dead_band, settling_time, sample)
+  }
+
+  trigger = @held != pitch
+  @held = pitch
+  @time += 1
+  trigger
+}
+
+// Plays some samples, with a high or low for each if they have a clock.
 pub fn quantize(
   notes: [PlainNote],
   dead_band: u32,
@@ -351,9 +404,11 @@ pub fn quantize(
 ) -> List<Frame> {
   require notes.size > 0, (clock?.size else samples.size) == samples.size
 
-  // Samples that are all within the dead band of each other fire at most one trigger.
+  // Samples that are all within the dead band of each other fire at most one trigger. With a clock,
+  // the voltage last read counts among them, since it may choose the first note.
   spec is_wobble = every a in samples {
-    every b in samples { a - b <= dead_band }
+    (clock is none or (Int(a) - old stream.last_read).abs() <= dead_band)
+      and every b in samples { a - b <= dead_band }
   }
 
   claim if is_wobble { result.count(frame => frame.trigger) <= 1 }
@@ -369,82 +424,48 @@ pub fn quantize(
     }
   }
 
-  // With no wait, each frame follows the rules, and the last pitch is remembered.
-  claim if are_in_order(notes) and settling_time == 0 and clock is none {
-    stream.held == pitch_before(notes, old stream.held, result, result.size)
-      and every at, frame in result {
-        is_right(
-          frame,
-          notes,
-          dead_band,
-          pitch_before(notes, old stream.held, result, at),
-          samples[at],
-        )
-      }
+  // Each frame follows the rules, and so does all that's remembered.
+  spec settings = Settings { pitches: allowed, dead_band, settling_time }
+  spec run = Run { settings, start: (old stream).state(), samples, clock }
+
+  claim if are_in_order(notes) {
+    stream.state() == run.state(samples.size)
+      and every at, frame in result { is_right(frame, notes, run, at) }
   }
 
   pitches = notes.map(note => note.pitch)
-  if stream.held is some(played) and not samples.is_empty() {
-    stream.held = same_note(pitches, played)
-  }
-
   var frames = List<Frame>()
-  spec var last_change = 0
-  spec first_held = stream.held
+  spec var chooser = 0
   for at, sample in samples {
+    invariant frames.size == at and (at > 0 or stream == old stream)
     invariant if is_wobble { frames.count(frame => frame.trigger) <= 1 }
-    invariant if frames.count(frame => frame.trigger) > 0 {
-      0 <= last_change < at
-        and stream.held is some(sounding)
+    invariant if is_wobble and clock is not none {
+      every a in samples { (Int(a) - stream.last_read).abs() <= dead_band }
+    }
+
+    invariant if is_wobble and frames.count(frame => frame.trigger) > 0 {
+      stream.held is some(sounding)
         and pitches.has(sounding)
-        and every other in pitches { is_on_its_side(samples[last_change], sounding, other) }
+        and (every a in samples { (Int(a) - chooser).abs() <= dead_band })
+        and every other in pitches { is_on_its_side(chooser, sounding, other) }
     }
 
     invariant every kept in allowed {
       if stays_on(kept, allowed, dead_band, old stream.held, samples) {
-        sustains(frames, notes, kept) and (samples.is_empty() or stream.held == kept)
+        sustains(frames, notes, kept) and (at == 0 or stream.held == kept)
       }
     }
 
-    invariant frames.size == at and (at > 0 or stream.held == first_held)
-    invariant if are_in_order(notes) and settling_time == 0 and clock is none {
-      (at == 0 or stream.held == pitch_before(notes, old stream.held, frames, at))
-        and every k, frame in frames {
-          is_right(
-            frame,
-            notes,
-            dead_band,
-            pitch_before(notes, old stream.held, frames, k),
-            samples[k],
-          )
-        }
+    invariant if are_in_order(notes) {
+      stream.state() == run.state(at)
+        and every k, frame in frames { is_right(frame, notes, run, k) }
     }
 
-    pitch = if clock is some(levels) {
-      stream.follow_clock(pitches, dead_band, settling_time, sample, levels[at])
-    } else {
-      stream.settle(pitches, dead_band, settling_time, sample)
-    }
-
+    trigger = stream.play(pitches, dead_band, settling_time, sample, clock?.get(at))
+    pitch = stream.held else panic("a sample has been played")
     note = notes[pitches.find(pitch) else panic("the pitch came from this list")]
-    proof if are_in_order(notes) and settling_time == 0 and clock is none {
-      if at > 0 {
-        a_note_is_itself(pitches, frames[at - 1].note - notes[0].number)
-      }
-
-      prove is_right(
-        Frame { note: note.number, code: note.code, trigger: stream.held != pitch },
-        notes,
-        dead_band,
-        pitch_before(notes, old stream.held, frames, at),
-        sample,
-      )
-    }
-
-    frames.push(Frame { note: note.number, code: note.code, trigger: stream.held != pitch })
-    spec last_change = if stream.held == pitch { last_change } else { at }
-    stream.held = pitch
-    stream.time += 1
+    frames.push(Frame { note: note.number, code: note.code, trigger })
+    spec chooser = if trigger { stream.last_read } else { chooser }
   }
 
   frames

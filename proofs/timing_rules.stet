@@ -90,3 +90,18 @@ pub proof fn Run.skips(self, note: Int, start: Int, end: Int) {
     prove is_same_note(@settings.pitches, note, @state(end - 1).played)
   }
 }
+
+// A block plays the same by itself as it does inside a longer run.
+pub proof fn Run.splits(self, block: Run, at: Int, end: Int) {
+  require block.settings == @settings, block.start == @state(at)
+  require 0 <= at, 0 <= end <= block.samples.size, at + end <= @samples.size
+  require every k in 0..end {
+    block.samples[k] == @samples[at + k] and block.clock_at(k) == @clock_at(at + k)
+  }
+
+  decreases end
+
+  claim every k in at..=at + end { @state(k) == block.state(k - at) }
+
+  if end > 0 { @splits(block, at, end - 1) }
+}
