@@ -9,7 +9,7 @@ import ./quantizer {
   Calibration, Code, DeadBand, Note, Quantizer, Reading, Scale, SettlingTime, Tuning,
 }
 import ./rules { is_nearest, is_same_note, keeps }
-import ./timing_rules { Run }
+import ./timing_rules { Run, State }
 import ./voltage { Microvolts }
 
 // What came out for some samples.
@@ -203,7 +203,23 @@ pub fn a_wobble_triggers_once(
     }
   }
 
+  // So the wobble fits the note, and the next law holds it through a new settling time, or a clock
+  // that's plugged in or out.
+  claim every at, note in result.notes {
+    if result.triggers[at] {
+      is_nearest(voice.tuning.pitches, note - voice.tuning.lowest_note, chooser(run, at))
+    }
+  }
+
   played = play(edit voice, samples, clock, sizes)
+  prove every at, note in played.notes {
+    if played.triggers[at] {
+      is_nearest(voice.tuning.pitches, note - voice.tuning.lowest_note, chooser(run, at))
+    }
+  } by {
+    trigger_is_nearest(run, note - voice.tuning.lowest_note, at)
+  }
+
   prove every later in 0..samples.size {
     every first in 0..later {
       if played.triggers[first] and stays_near(run, first, later) { not played.triggers[later] }
@@ -217,12 +233,17 @@ pub fn a_wobble_triggers_once(
 
 // A sample that triggers has chosen its own note, unless it's the first since the tuning lost a
 // note and the clock doesn't read it.
+spec fn chooser(run: Run, at: Int) -> Int {
+  require 0 <= at < run.samples.size
+
+  if at > 0 or run.reads(0) { run.samples[at] } else { run.start.last_read }
+}
+
 spec fn stays_near(run: Run, first: Int, last: Int) -> Bool {
   require 0 <= first <= last < run.samples.size
 
-  chooser = if first > 0 or run.reads(0) { run.samples[first] } else { run.start.last_read }
   every k in first + 1..=last {
-    (Int(run.samples[k]) - chooser).abs() <= run.settings.dead_band
+    (run.samples[k] - chooser(run, first)).abs() <= run.settings.dead_band
   }
 }
 
@@ -259,6 +280,88 @@ pub fn a_shared_note_is_held(
   }
 
   played
+}
+
+// Without a clock, a voltage that leaves a note for no more samples than the settling time never
+// changes it. It may have left `away` samples ago, perhaps in another tuning that has the note. The
+// last claim passes that on to the next samples.
+pub fn a_glitch_is_ignored(
+  edit voice: Quantizer,
+  index: Size,
+  away: Size,
+  samples: [i32],
+  sizes: [Size],
+) -> Played {
+  proved require is_same_note(voice.tuning.pitches, index, voice.last_pitch())
+  proved require has_waited_at_most(voice.state(), away)
+
+  spec run = (old voice).run(samples, none)
+
+  claim result.has_size(samples.size)
+  claim every last in 0..samples.size {
+    if only_glitches(run, index, away, last + 1) {
+      result.notes[last] == voice.tuning.lowest_note + index and not result.triggers[last]
+    }
+  }
+
+  claim if only_glitches(run, index, away, samples.size) {
+    has_waited_at_most(voice.state(), time_away(run, index, away, samples.size))
+  }
+
+  played = play(edit voice, samples, none, sizes)
+  prove every last in 0..samples.size {
+    if only_glitches(run, index, away, last + 1) { run.gives(last, index, false) }
+  } by {
+    glitches_are_held(run, index, away, last + 1)
+  }
+
+  proof if only_glitches(run, index, away, samples.size) {
+    glitches_are_held(run, index, away, samples.size)
+  }
+
+  played
+}
+
+// Counts the samples in a row, up to `end`, that haven't fitted a note.
+spec fn time_away(run: Run, note: Int, at_start: Int, end: Int) -> Int {
+  if end <= 0 or end > run.samples.size { return at_start }
+  if run.settings.fits(note, run.samples[end - 1]) { return 0 }
+  time_away(run, note, at_start, end - 1) + 1
+}
+
+spec fn only_glitches(run: Run, note: Int, at_start: Int, end: Int) -> Bool {
+  every k in 1..=end {
+    time_away(run, note, at_start, k) <= run.settings.settling_time
+  }
+}
+
+spec fn has_waited_at_most(state: State, time: Int) -> Bool {
+  time >= 0 and if state.wait is :settling(waited, _) { waited <= time } else { true }
+}
+
+// With a clock, a voltage that isn't read never affects what's heard, then or later.
+pub fn an_unread_voltage_is_ignored(
+  edit voice: Quantizer,
+  edit twin: Quantizer,
+  samples: [i32],
+  others: [i32],
+  clock: [Bool],
+  sizes: [Size],
+  other_sizes: [Size],
+) -> (Played, Played) {
+  require others.size == samples.size
+  proved require twin.has_settings_of(voice), twin.state() == voice.state()
+  proved require every k in 0..samples.size {
+    samples[k] == others[k] or not voice.run(samples, clock).reads(k)
+  }
+
+  claim result.0 == result.1 and twin.state() == voice.state()
+
+  proof if clock.size == samples.size {
+    unread_runs_agree(voice.run(samples, clock), twin.run(others, clock), samples.size)
+  }
+
+  (play(edit voice, samples, clock, sizes), play(edit twin, others, clock, other_sizes))
 }
 
 // README.md's way to change to a stored tuning doesn't copy it, as passing it to `retune` would.

@@ -1,4 +1,7 @@
+import random
+
 import ./checks/compare
+import ./checks/generate
 import ./checks/plain { Frame }
 import ./quantizer { Calibration, Quantizer, Reading, Scale }
 
@@ -260,4 +263,46 @@ test "a tick and its wait may fall in any lane" {
 test "waits and clocks match the plain version, however the stream is split" (seed: u64) {
   (actual, expected) = compare.run_both(seed, may_wait: true)
   expect actual == expected
+}
+
+test "a glitch that's no longer than the settling time is never heard" (seed: u64) {
+  var rng = random.new(seed)
+  settling_time = rng.between(0, 40)
+  var voice = Voice(settling_time), samples: List<Int> = [1000]
+  for _ in 0..8 {
+    samples.grow_by(generate.near_ends(edit rng, 0, settling_time), rng.between(-1000, 11_000))
+    samples.grow_by(generate.near_ends(edit rng, 1, 20), rng.between(954, 1088))
+  }
+
+  expect voice.play(samples) == List.filled(samples.size, 7)
+
+  // One more sample is enough to change the note.
+  expect voice.play(List.filled(settling_time + 1, 2000)) == List.filled(settling_time, 7) + [14]
+}
+
+test "noise between the samples that a clock reads is never heard" (seed: u64) {
+  var rng = random.new(seed)
+  (settling_time, first_key) = (rng.between(0, 20), rng.below(12))
+  period = settling_time + rng.between(2, 30)
+  var voice = Voice(settling_time)
+
+  // Each step is read once. The key changes after it's read, and before the step is over.
+  for step in 0..6 {
+    wanted = rng.between(0, 10_000)
+    var steady = copy voice
+    var samples = List.filled_by(period, _ => rng.between(-1000, 11_000))
+    samples[settling_time] = wanted
+    if step == 0 { samples[0] = wanted }
+    clock = List.filled_by(period, at => Int(at == 0))
+    cut = rng.between(settling_time + 1, period)
+    expect voice.play_clocked(samples[..cut], clock[..cut])
+      == steady.play_clocked(List.filled(cut, wanted), clock[..cut])
+
+    root = (first_key + step) * 83_333
+    voice.change_key(root)
+    steady.change_key(root)
+    expect voice.play_clocked(samples[cut..], clock[cut..])
+      == steady.play_clocked(List.filled(period - cut, wanted), clock[cut..])
+    expect voice.frames == steady.frames
+  }
 }

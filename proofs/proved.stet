@@ -17,19 +17,61 @@ proof fn note_is_held(run: Run, note: Int, first: Int, last: Int) {
   run.settings.holds_the_same_note(run.state(last))
 }
 
+proof fn trigger_is_nearest(run: Run, note: Int, at: Int) {
+  require run.settings.are_valid(), 0 <= at < run.samples.size, run.gives(at, note, true)
+
+  claim is_nearest(run.settings.pitches, note, chooser(run, at))
+
+  run.settings.holds_the_same_note(run.state(at))
+  prove at == 0 or run.settings.held_note(run.state(at)) is not none
+  prove is_nearest(
+    run.settings.pitches,
+    note,
+    if run.reads(at) { run.samples[at] } else { run.state(at).last_read },
+  )
+  prove at == 0 or run.reads(at)
+}
+
 proof fn wobble_is_held(run: Run, note: Int, first: Int, later: Int) {
   require run.settings.are_valid(), 0 <= first < later < run.samples.size
   require run.gives(first, note, true), stays_near(run, first, later)
 
   claim run.gives(later, note, false)
 
-  run.settings.holds_the_same_note(run.state(first))
-  prove first == 0 or run.settings.held_note(run.state(first)) is not none
-  prove is_nearest(
-    run.settings.pitches,
-    note,
-    if run.reads(first) { run.samples[first] } else { run.state(first).last_read },
-  )
-  prove first == 0 or run.reads(first)
+  trigger_is_nearest(run, note, first)
   note_is_held(run, note, first + 1, later)
+}
+
+// A wait is never longer than the time away, so it doesn't come due.
+proof fn glitches_are_held(run: Run, note: Int, away: Int, end: Int) {
+  require run.settings.are_valid(), run.clock is none, 0 <= end <= run.samples.size
+  require is_same_note(run.settings.pitches, note, run.start.played)
+  require has_waited_at_most(run.start, away), only_glitches(run, note, away, end)
+
+  decreases end
+
+  claim end == 0 or run.gives(end - 1, note, false)
+  claim has_waited_at_most(run.state(end), time_away(run, note, away, end))
+
+  if end > 0 {
+    glitches_are_held(run, note, away, end - 1)
+    prove is_same_note(run.settings.pitches, note, run.state(end - 1).played)
+    prove time_away(run, note, away, end) <= run.settings.settling_time
+    run.settings.holds_the_same_note(run.state(end - 1))
+  }
+}
+
+proof fn unread_runs_agree(run: Run, other: Run, end: Int) {
+  require other == Run { ..run, samples: other.samples }, other.samples.size == run.samples.size
+  require every k in 0..run.samples.size { run.samples[k] == other.samples[k] or not run.reads(k) }
+  require 0 <= end <= run.samples.size
+
+  decreases end
+
+  claim every k in 0..=end { run.state(k) == other.state(k) }
+
+  if end > 0 {
+    unread_runs_agree(run, other, end - 1)
+    prove run.state(end) == other.state(end)
+  }
 }
