@@ -5,6 +5,7 @@ import random { Rng }
 import ./plain
 import ../calibration { Reading }
 import ../scale { Scale }
+import ../timing { SettlingTime }
 import ../voltage { Microvolts, max_microvolts }
 
 // A scale and an output. At least one note is in range.
@@ -92,7 +93,7 @@ pub fn dead_band(edit rng: Rng, scale: Scale) -> Int {
 }
 
 // Most are short enough to come due in one of `stream`'s runs.
-pub fn settling_time(edit rng: Rng) -> Int {
+pub fn settling_time(edit rng: Rng) -> SettlingTime {
   near_ends(edit rng, 0, one_of(edit rng, [1, 3, 3, 20, 20, 70, 70, 1_000_000]))
 }
 

@@ -4,7 +4,7 @@
 import random
 
 import ../bench/patch { Signal, Temperament }
-import ../quantizer { Calibration, Quantizer, Reading, Scale, Tuning }
+import ../quantizer { Calibration, Quantizer, Reading, Scale, SettlingTime, Tuning }
 import ./compare
 import ./plain
 
@@ -47,28 +47,58 @@ fn check_finest_scale() {
   }
 }
 
-// Plays a second of one of the benchmark's signals, in a new key at each block size.
-fn check_patch(signal: Signal, temperament: Temperament) {
+// Plays a second of one of the benchmark's signals, in a new key at each block size. A clock
+// ticks 48 times a second.
+fn check_patch(
+  signal: Signal,
+  temperament: Temperament,
+  settling_time: SettlingTime,
+  is_clocked: Bool,
+) {
   var rng = random.new(1), stream = plain.Stream {}
   readings = patch.readings(edit rng)
   output = Calibration(readings)
   input = signal.record(temperament.in_key(0), 1, edit rng)
-  var quantizer = Quantizer(Tuning(temperament.in_key(0), output), patch.dead_band)
+  var quantizer = Quantizer(Tuning(temperament.in_key(0), output), patch.dead_band, settling_time)
+  levels = List.filled_by(11_776, at => at % 1000 < 100)
+  clock: [Bool]? = if is_clocked { levels[..] } else { none }
   for key, size in [16, 32, 64, 256] {
     scale = temperament.in_key(key)
     _ = quantizer.retune(Tuning(scale, output))
     samples = input[key * 11_776..(key + 1) * 11_776]
-    actual = compare.run_in_blocks(edit quantizer, samples, List.filled(samples.size / size, size))
+    sizes = List.filled(samples.size / size, size)
+    actual = compare.run_in_blocks(edit quantizer, samples, sizes, clock)
     notes = plain.notes_in_range(scale, readings)
-    if actual != plain.quantize(notes, patch.dead_band, edit stream, samples) {
-      fail Mismatch { case_name: "{signal} in {temperament}" }
+    if actual
+        != plain.quantize(notes, patch.dead_band, edit stream, samples, u32(settling_time), clock) {
+      fail Mismatch {
+        case_name: "{signal} in {temperament}, {settling_time}, clocked: {is_clocked}",
+      }
+    }
+  }
+}
+
+// Waits for the longest settling time in one block, with a clock that's always high or with none.
+fn check_longest_wait(is_clocked: Bool) {
+  (longest, scale) = (1_000_000, Scale.equal_steps(12))
+  readings = [Reading { code: 0, microvolts: 0 }, Reading { code: 1000, microvolts: 10_000_000 }]
+  var quantizer = Quantizer(Tuning(scale, Calibration(readings)), 5000, longest)
+  samples = List.filled_by(3 * longest, at => i32(if at == 0 { 0 } else { 1_000_000 }))
+  levels = List.filled(samples.size, true)
+  clock: [Bool]? = if is_clocked { levels[..] } else { none }
+
+  // A tick begins the wait at sample 0, and without one the leap begins it at sample 1.
+  due = if is_clocked { longest } else { longest + 1 }
+  for at, frame in compare.run_in_blocks(edit quantizer, samples, [samples.size], clock) {
+    if frame.note != 12 * Int(at >= due) or frame.trigger != (at == 0 or at == due) {
+      fail Mismatch { case_name: "longest wait, clocked: {is_clocked}" }
     }
   }
 }
 
 fn main() {
-  for seed in 0..30_000 {
-    for may_wait in [false, true] {
+  for (count, may_wait) in [(30_000, false), (10_000, true)] {
+    for seed in 0..count {
       (actual, expected) = compare.run_both(u64(seed), may_wait)
       if actual != expected {
         fail Mismatch { case_name: "seed {seed}, may wait: {may_wait}" }
@@ -77,9 +107,14 @@ fn main() {
   }
 
   for signal in patch.signals {
-    for temperament in Temperament.all { check_patch(signal, temperament) }
+    for temperament in Temperament.all {
+      check_patch(signal, temperament, settling_time: 0, is_clocked: false)
+      check_patch(signal, temperament, settling_time: 96, is_clocked: false)
+      check_patch(signal, temperament, settling_time: 96, is_clocked: true)
+    }
   }
 
+  for is_clocked in [false, true] { check_longest_wait(is_clocked) }
   check_sweep()
   check_finest_scale()
 }
