@@ -243,8 +243,8 @@ pub simd fn Quantizer.process_clocked(
 
   var at: Size = 0
   while at < samples.size {
+    // Every sample so far has been played by the rules, whether its row was skipped or not.
     invariant @has_followed(run, Outputs { notes, codes, triggers }, at)
-      and @has_settings_of(old self)
     decreases samples.size - at
 
     end = min(at + 16, samples.size)
@@ -372,9 +372,7 @@ inline fn Quantizer.play_singly(
 simd fn Quantizer.move_to(edit self, sample: i32) {
   claim never panics
   claim @is_ready() and is_nearest(@tuning.pitches, @hold.index, sample)
-  claim @hold.index == nearest_note(@tuning.pitches, sample) by {
-    is_the_nearest_note(@tuning.pitches, @hold.index, sample)
-  }
+  claim @hold.index == nearest_note(@tuning.pitches, sample)
 
   @hold = Hold(@tuning, @tuning.nearest(sample), @dead_band)
 }

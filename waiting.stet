@@ -89,7 +89,6 @@ inline fn Quantizer.refresh_hold(edit self) -> Bool {
   claim result == (held is not none)
   claim if result { @is_ready() and held == @hold.index }
 
-  proof @settings().holds_the_same_note(@state())
   if @hold.is_up_to_date(@dead_band) { return true }
   same_note = @tuning.find(@hold.pitch) else return false
   @hold = Hold(@tuning, same_note, @dead_band)

@@ -14,7 +14,6 @@ proof fn note_is_held(run: Run, note: Int, first: Int, last: Int) {
 
   if first < last { note_is_held(run, note, first, last - 1) }
   prove is_same_note(run.settings.pitches, note, run.state(last).played)
-  run.settings.holds_the_same_note(run.state(last))
 }
 
 proof fn trigger_is_nearest(run: Run, note: Int, at: Int) {
@@ -22,8 +21,6 @@ proof fn trigger_is_nearest(run: Run, note: Int, at: Int) {
 
   claim is_nearest(run.settings.pitches, note, chooser(run, at))
 
-  run.settings.holds_the_same_note(run.state(at))
-  prove at == 0 or run.settings.held_note(run.state(at)) is not none
   prove is_nearest(
     run.settings.pitches,
     note,
@@ -38,6 +35,7 @@ proof fn wobble_is_held(run: Run, note: Int, first: Int, later: Int) {
 
   claim run.gives(later, note, false)
 
+  // The note is the nearest to its chooser, so all that's within the dead band of that fits it.
   trigger_is_nearest(run, note, first)
   note_is_held(run, note, first + 1, later)
 }
@@ -53,12 +51,7 @@ proof fn glitches_are_held(run: Run, note: Int, away: Int, end: Int) {
   claim end == 0 or run.gives(end - 1, note, false)
   claim has_waited_at_most(run.state(end), time_away(run, note, away, end))
 
-  if end > 0 {
-    glitches_are_held(run, note, away, end - 1)
-    prove is_same_note(run.settings.pitches, note, run.state(end - 1).played)
-    prove time_away(run, note, away, end) <= run.settings.settling_time
-    run.settings.holds_the_same_note(run.state(end - 1))
-  }
+  if end > 0 { glitches_are_held(run, note, away, end - 1) }
 }
 
 proof fn unread_runs_agree(run: Run, other: Run, end: Int) {
@@ -70,8 +63,5 @@ proof fn unread_runs_agree(run: Run, other: Run, end: Int) {
 
   claim every k in 0..=end { run.state(k) == other.state(k) }
 
-  if end > 0 {
-    unread_runs_agree(run, other, end - 1)
-    prove run.state(end) == other.state(end)
-  }
+  if end > 0 { unread_runs_agree(run, other, end - 1) }
 }

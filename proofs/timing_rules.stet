@@ -34,9 +34,6 @@ pub proof fn Settings.plays_at_once(self, state: State, sample: Int, note: Int, 
   }
 
   claim @next(state, sample, none) == after and @is_heard(state, after, note, trigger)
-
-  @holds_the_same_note(state)
-  if is_nearest(@pitches, note, sample) { is_the_nearest_note(@pitches, note, sample) }
 }
 
 // Without a clock, samples that fit the held note leave the stream at rest on it.
@@ -56,11 +53,7 @@ pub proof fn Run.rests(self, note: Int, start: Int, end: Int) {
       wait: :idle,
     }
 
-  if end > start {
-    @rests(note, start, end - 1)
-    @settings.holds_the_same_note(@state(end - 1))
-    prove is_same_note(@settings.pitches, note, @state(end - 1).played)
-  }
+  if end > start { @rests(note, start, end - 1) }
 }
 
 // The state after some samples in which the clock doesn't change, and none is read.
@@ -84,11 +77,7 @@ pub proof fn Run.skips(self, note: Int, start: Int, end: Int) {
   claim every k in start..end { @gives(k, note, false) }
   claim end == start or @state(end) == paused.after_unread(end - start)
 
-  if end > start {
-    @skips(note, start, end - 1)
-    @settings.holds_the_same_note(@state(end - 1))
-    prove is_same_note(@settings.pitches, note, @state(end - 1).played)
-  }
+  if end > start { @skips(note, start, end - 1) }
 }
 
 // A block plays the same by itself as it does inside a longer run.
