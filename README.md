@@ -40,17 +40,59 @@ Voltages are whole microvolts, at one volt to the octave. A sample may be any i3
 | `scale.pitch(note)`, `scale.degree(note)` | Give a note's voltage and its place in the repeat. Note 0 is the first at or above the root. |
 | `Calibration(readings)` | Joins two or more readings of one output by straight lines. The output may invert. |
 | `Tuning(scale, output)` | Works out each note in range and its code. It takes 8 bytes a note, and about 4 a degree, or up to 50 if the degrees are bunched. |
-| `Quantizer(tuning, dead_band)` | Holds one stream's state. Make one for each output. |
+| `Quantizer(tuning, dead_band, settling_time)` | Holds one stream's state. Make one for each output. The settling time is 0 unless you give it. |
 | `voice.process(samples, edit notes, edit codes, edit triggers)` | Quantizes the next samples. The four slices have to be the same size. |
+| `voice.process_clocked(samples, clock, edit notes, edit codes, edit triggers)` | The same, in time with a clock, which has a Bool for each sample. |
 | `voice.retune(tuning)` | Changes the key, the scale or the calibration, and returns the previous tuning. |
 
-`process` and `retune` are for the audio callback. Make scales, calibrations and tunings outside it. Those fail with `ScaleError`, `CalibrationError` and `NoNoteInRange`.
+`process`, `process_clocked` and `retune` are for the audio callback. Make scales, calibrations and tunings outside it. Those fail with `ScaleError`, `CalibrationError` and `NoNoteInRange`.
 
 - **The output's range is the span of its readings,** so measure its lowest and highest usable codes. A voltage beyond the range gets the note at that end.
 - **A note is held until the voltage is more than the dead band past the halfway point** to the next note, and then the nearest note is played. Set it to your input's peak-to-peak noise, and well under half the scale's smallest step. You can assign to `voice.dead_band` at any time.
 
+## Waiting for the voltage to settle
+A smoothed leap passes through other notes on its way, and would trigger each of them. A settling time makes a new note wait until the voltage has stayed on it for that many more samples. To go on from the example above:
+
+```stet
+var smooth = Quantizer(Tuning(major, output), dead_band: 5000, settling_time: 2)
+
+leap: [i32; 6] = [1_000_000, 1_300_000, 1_800_000, 1_970_000, 1_990_000, 2_000_000]
+var heard = [i32(0); 6], levels = [i32(0); 6], changes = [false; 6]
+smooth.process(leap, edit heard, edit levels, edit changes)
+
+Console.print("{heard}")  // [7, 7, 7, 7, 7, 14]
+```
+
+- A sample *fits* a note if it's within that note's boundaries and dead band. One that fits the held note cancels any wait.
+- Any other sample begins a fresh wait, unless it fits the note nearest to the sample that began the current one.
+- When a wait has lasted the settling time, the note nearest to that sample plays and triggers. Until then the held note goes on. A stream's first sample doesn't wait.
+
+The settling time is from 0 to 1,000,000 samples. You can assign to `voice.settling_time` at any time, and that applies to a wait that's under way too.
+
+## Following a clock
+`process_clocked` only reads the voltage after a *tick*, which is a high after a low. The clock counts as low before the stream starts.
+
+```stet
+var stepped = Quantizer(Tuning(major, output), dead_band: 5000)
+
+ramp: [i32; 6] = [1_000_000, 1_170_000, 1_330_000, 1_580_000, 1_670_000, 1_750_000]
+clock = [false, false, true, true, false, true]
+stepped.process_clocked(ramp, clock, edit heard, edit levels, edit changes)
+
+Console.print("{heard}")  // [7, 7, 9, 9, 9, 12]
+```
+
+- The sample that's read comes the settling time after the tick, which lets a late voltage arrive. Further ticks are ignored up to and including that sample. A stream's first sample is read too.
+- If the sample fits the held note, that stays, with no trigger. Otherwise its nearest note plays and triggers.
+- You can switch between the two calls, as when a cable is plugged in. The first sample of the other kind drops any wait, and the clock counts as low while there isn't one. An empty block changes nothing.
+
+## Choosing a settling time
+Every new note is late by the settling time, so use the shortest that works. At 48 kHz, a millisecond is 48 samples.
+- **Without a clock,** make it at least as long as your longest glitch, and as long as a leap spends on any one note that it passes. A smoothed voltage is slowest just before it arrives. With a one-pole filter and a major or chromatic scale, it takes up to about 1.5 time constants to cross the last note before its target, so start with two. Keep it shorter than your shortest note, which would otherwise be skipped. A voltage that never stays on a note for that long, such as a fast sweep, doesn't change the note at all.
+- **With a clock,** make it as long as the voltage takes to arrive after a tick, including any smoothing. Keep it shorter than the time between ticks, or some will be ignored.
+
 ## Changing key
-Give the same degrees another root, and pass the new tuning to `retune`. To go on from the example above:
+Give the same degrees another root, and pass the new tuning to `retune`. To go on from the first example:
 
 ```stet
 cents = [0.0, 200.0, 400.0, 500.0, 700.0, 900.0, 1100.0]
@@ -71,8 +113,9 @@ fn swap_keys(edit voice: Quantizer, edit spare: Tuning?) {
 ```
 
 Rounding can give one note slightly different pitches in two keys. So `retune` finds the new tuning's playable note that's nearest to the pitch last played, or the lower of two that are as near.
-- **If it's at most 2 microvolts away, it's the same note.** It's held with its new number, pitch, code and boundaries, and fires no trigger. A sample beyond its dead band still moves on, and triggers.
-- If it's 3 microvolts or more away, the next sample starts a new note, and triggers.
+- **If it's at most 2 microvolts away, it's the same note.** It's held with its new number, pitch, code and boundaries, and fires no trigger. A voltage beyond its dead band still moves on, and triggers, after any wait.
+- If it's 3 microvolts or more away, the next sample starts a new note without waiting, and triggers. That's the note nearest to the voltage last read, which is the sample's own unless it's between a clock's readings.
+- A wait that's under way goes on in the new tuning. Without a clock, a new note ends it.
 - When several changes come between two samples, only the last tuning counts. An empty block plays nothing.
 
 If a period isn't a whole number of microvolts, its rounding adds up with each repeat, and can pass the limit.
@@ -86,6 +129,8 @@ While the voltage stays on one note, `process` only checks that it does, and wri
 
 The corrected codes are then gathered from the tuning's table.
 
+With a settling time or a clock (waiting.stet and timing.stet), 16 samples are written at once if they all fit the held note, or if the clock doesn't change in them and none is read. The rest are taken one at a time.
+
 bench/hour.stet plays an hour of a module with eight outputs at 48 kHz, each changing key once a second. That takes about 0.9 s on one core of a shared Xeon, or 1.1 s without AVX-512, and the eight tunings take about 12 KB. To time it: `stet build bench/hour.stet -o tmp/hour && tmp/hour`.
 
 These are rough nanoseconds per sample from bench/main.stet, on the same core. Without AVX-512, a fast signal takes up to twice as long. Blocks in multiples of 16 are fastest.
@@ -98,27 +143,39 @@ These are rough nanoseconds per sample from bench/main.stet, on the same core. W
 | 24, bunched | White noise | 17 | 3.4 | 2.2 | 2.2 |
 | 1,200 | White noise | 15 | 3.2 | 2.4 | 2.4 |
 
+These are for 12 notes with a wait. They don't use AVX-512.
+
+| Settling time | Clock | Signal | Blocks of 1 | 16 | 32 | 256 |
+|-|-|-|-|-|-|-|
+| 2 ms | None | A slow sweep | 11 | 2 | 1.7 | 1.5 |
+| 2 ms | None | A 110 Hz sine | 19 | 13 | 13 | 13 |
+| 2 ms | None | White noise | 19 | 14 | 14 | 14 |
+| 2 ms | 8 Hz | White noise | 18 | 1 | 0.6 | 0.3 |
+| 0 | A tick at every other sample | White noise | 25 | 11 | 10 | 10 |
+
 ## What's proved, and what's tested
-**Proved of the calls that you make,** for any scale, readings, dead band and samples, however the stream is split. rules.stet states the rule for one sample, and proved.stet has the laws.
-- `process` gives exactly the notes, codes and triggers of the plain integer version (checks/plain.stet), from the same scale and readings. That's proved for any stretch between two changes of tuning or dead band, given that both last played the same pitch. They start that way, end each stretch that way, and `retune` keeps it so.
+**Proved of the calls that you make,** for any scale, readings, dead band, settling time, clock and samples, however the stream is split. rules.stet and timing_rules.stet state the rules for one sample, and proved.stet has the laws.
+- `process` and `process_clocked` give exactly the notes, codes and triggers of the plain integer version (checks/plain.stet), from the same scale and readings. That's proved for any stretch between two changes of tuning, setting or call, given that both have the same last pitch, voltage last read, clock and wait. They start that way, end each stretch that way, and `retune` keeps it so.
 - Each note is in the current scale and the output's range, and has the current calibration's code, from the first sample after a change.
-- A note is held until a sample is more than the dead band past its boundary, and then the nearest note is played.
-- A trigger fires when the note changes, and at no other time. After one, there isn't another while the voltage stays within the dead band of the sample that fired it, unless you change the tuning or the dead band.
+- With no settling time and no clock, a note is held until a sample is more than the dead band past its boundary, and then the nearest note is played. Otherwise notes wait as this page describes.
+- Without a clock, a voltage that leaves a note for no more samples than the settling time never changes it, unless the tuning loses that note.
+- With a clock, a voltage that isn't read never affects any output, then or later.
+- A trigger fires when the note changes, and at no other time. After one, there isn't another while the voltage stays within the dead band of the one that chose its note, unless you change the tuning or the dead band.
 - After `retune`, the note that's nearest to the pitch last played goes on with no trigger if it's within 2 microvolts, for as long as the voltage stays within its boundaries and dead band. If it's further away, the next sample triggers.
-- `process` and `retune` never panic, allocate or free memory, and always end. That doesn't cover your own code copying a tuning to pass it in, or dropping the one that comes back. `swap_keys` above never allocates.
+- `process`, `process_clocked` and `retune` never panic, allocate or free memory, and always end. That doesn't cover your own code copying a tuning to pass it in, or dropping the one that comes back. `swap_keys` above never allocates.
 - A tuning has every note of its scale that's in range, and no other. It's only refused if there's none.
 - A code is within half a code of the straight line between the two readings on either side of its voltage, and is never beyond the codes that you measured. Readings are accepted just when two of them differ and the voltage always rises with the code, or always falls.
 - A scale made from microvolts has just the degrees that you gave, folded into one period, sorted and counted once. It's only refused for having no degrees or a bad period. A scale made in any way has the root that you gave.
 - `Scale(…)`, `Calibration(…)` and `Tuning(…)` never panic either, short of running out of memory, and no index anywhere in the package is out of range.
 
 **Checked at run time:**
-- `process` panics if its four slices aren't the same size. So does a call that's given a root, a reading or a dead band outside its range.
+- `process` and `process_clocked` panic if their slices aren't all the same size. So does a call or an assignment that's given a root, a reading, a dead band or a settling time outside its range.
 - `Scale.from_cents`, which `from_ratios` and `equal_steps` call, has one `panic` for a rounding that shouldn't be possible.
 
 **Only tested:**
 - Turning cents and ratios into microvolts, counting each note once, and refusing bad ones. The proofs start from the rounded scale.
 - Keys that have the same period, and roots within a period of each other, put a shared note within 2 microvolts. The tests try every pair of major keys, and generated keys of other equal temperaments.
 - `scale.degree`, `tuning.pitch`, which error a refusal gives, and which readings it names.
-- The machine code, since the proofs are about the source. The scripts in test/ compare the optimized build with the plain version, with and without AVX-512, on 30,000 generated streams, on the benchmark's signals in each of its scales, and at every microvolt of a 20 V sweep.
+- The machine code, since the proofs are about the source. The scripts in test/ compare the optimized build with the plain version, with and without AVX-512, on 40,000 generated streams, of which 10,000 have settling times and clocks, on the benchmark's signals in each of its scales, and at every microvolt of a 20 V sweep. They also run the longest settling time.
 
 How long a call takes isn't proved or tested. The times under Speed are measured by hand.
