@@ -83,8 +83,8 @@ internal spec fn Quantizer.has_followed(self, run: Run, outputs: Outputs, end: I
 }
 
 // For claims: says that these outputs are right for a block that has no settling time and no clock,
-// and that its last note is remembered.
-// `played` is the pitch before the block. The rule for each sample is in rules.stet.
+// and that its last note is remembered. `played` is the pitch before the block. The rule for each
+// sample is in rules.stet.
 pub spec fn Quantizer.has_played(
   self,
   played: Int?,
@@ -217,10 +217,10 @@ pub inline fn Quantizer.process(
   @play_from(at, samples, edit notes, edit codes, edit triggers)
 }
 
-// Takes the stream's next samples as `process` does, with a high or low clock beside each. A note
-// only changes at a sample that's read, which is the one that comes the settling time after a tick.
-// A tick is a high after a low, and is ignored while an earlier one is waiting. The stream's first
-// sample is read too.
+// Takes the stream's next samples as `process` does, with a high or low clock beside each. Unless
+// the tuning loses it, a note only changes at a sample that's read, which is the one that comes the
+// settling time after a tick. A tick is a high after a low, and is ignored while an earlier one is
+// waiting. The stream's first sample is read too.
 pub simd fn Quantizer.process_clocked(
   edit self,
   samples: [i32],
