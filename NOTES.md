@@ -2,32 +2,35 @@
 
 ## Open questions
 SPEC.md and the tickets are silent on these, so each has been decided as it says here.
-- **What is an output's range?** The span of its calibration readings. Nothing is extrapolated, so if the lowest reading is +3 mV, the note at 0 V isn't played.
-- **Is the dead band on each side of a boundary, or across it?** On each side. That's the least that keeps every wobble as wide as the dead band to one trigger. A dead band of over half a step is allowed, though a move of exactly one step is then ignored.
-- **Without a clock, does a wait outlive a note that the tuning has lost?** No. The next sample plays its own nearest note, so it fits the held note, and that cancels the wait. Keeping it could change the new note sooner than rule 8 allows. With a clock, the wait goes on.
-- **What form do samples take?** Whole microvolts, at one volt to the octave. Correcting the input's own errors is left to the caller.
+- **What plays if a shift leads out of the output's range?** The note at that end, as for a voltage beyond the range, since rule 2 allows nothing outside it. It doesn't trigger again while it stays there. The steps are counted from the note that the voltage chose, which is in range too.
+- **With a shift, which note do rules 7 and 8 hold on to?** The chosen one, since the boundaries are its own, and the ticket has the voltage choose just as it does with no shift. So a new key can move the note that I hear, even if both keys have it. With a shift of -1, 1.4 V chooses F in C major and plays E. In G major it chooses E and plays D. Keeping E would put the harmony in unison with the melody.
 
 ## Rules that must always hold
-These hold with any settling time, with or without a clock, and however I split the stream.
+These hold with any settling time and shift, with or without a clock, and however I split the stream. My voltage *chooses* a note, and I *hear* that note once it's shifted.
 1. I get exactly the notes, codes and triggers of the plain integer version, however I split the stream.
 2. I only hear notes that are in the current scale and the output's range, even just after I change the scale.
-3. A voltage that wobbles within the dead band never fires a second trigger. If the tuning loses my note between two ticks, that trigger belongs to the voltage last read, which chose the new note.
-4. A trigger fires when the note changes, and at no other time. Two notes of one tuning are different, however close they are. After a change of tuning, the playable note that's nearest to the pitch last played is the same note if it's at most 2 microvolts away.
+3. A voltage that wobbles within the dead band never fires a second trigger. If the tuning loses my note between two ticks, that trigger belongs to the voltage last read, which chose the new note. If the shift or the key moves what I hear while the chosen note stays, that trigger isn't the voltage's.
+4. A trigger fires when the note that I hear changes, and at no other time. Two notes of one tuning are different, however close they are. After a change of tuning, the playable note that's nearest to the pitch last played is the same note if it's at most 2 microvolts away.
 5. A note's code is the one that comes closest to its pitch, going by my readings, and is never beyond the codes that I measured.
 6. No sample can crash or stall my audio callback, and processing never uses the heap.
-7. Changing key never retriggers or drops a note that both keys have, while my voltage stays within that note's boundaries and dead band in the new key. Both keys have it if its two pitches are at most 2 microvolts apart.
-8. Without a clock, a voltage that leaves my note for no more samples than the settling time never changes it, unless the tuning loses that note.
+7. Changing key never retriggers or drops a note that both keys have, while my voltage stays within that note's boundaries and dead band in the new key. Both keys have it if its two pitches are at most 2 microvolts apart. With a shift, it's the chosen note that's kept, and there's no trigger unless its steps now lead to a different note.
+8. Without a clock, a voltage that leaves its chosen note for no more samples than the settling time never changes it, unless the tuning loses that note.
 9. With a clock, a voltage that isn't read never affects what I hear.
+10. Once I set the shift back, I hear the same notes as if I had never moved it.
 
 ## Other rules
+- Nothing is extrapolated from the readings, so if the lowest is +3 mV, the note at 0 V isn't played. Correcting the input's own errors is left to the caller.
+- The dead band is on each side of a boundary. One of over half a step is allowed, though a move of exactly one step is then ignored.
 - A voltage exactly halfway between two notes goes to the lower note. A pitch exactly halfway between two codes gets the higher code.
 - A stream's first sample is read at once, and fires a trigger. It can be a tick too.
-- A sample fits a note if it's within that note's boundaries and dead band.
+- A sample fits a note if it's within that note's boundaries and dead band. The held note is the chosen one, whatever the shift.
+- A shift is from -10,000 to 10,000 steps of the current scale. It applies from the next sample, leaves any wait as it is, and is kept through a change of tuning. Of several between two samples, only the last counts.
+- If the shift, the key or the chosen note changes, and I still hear the same note, there's no trigger.
 - A wait that begins at sample t is due at the first sample from t on that's at least the current settling time after t.
-- Without a clock, a sample that fits the held note cancels any wait. Any other begins a fresh wait, unless it fits the note of one that's under way. That's the note nearest, in the current tuning, to the sample that began it. When the wait is due, the note nearest to that last sample plays.
+- Without a clock, a sample that fits the held note cancels any wait. Any other begins a fresh wait, unless it fits the note of one that's under way. That's the note nearest, in the current tuning, to the sample that began it. When the wait is due, the note nearest to that last sample is chosen.
 - A tick is a high after a low. The clock counts as low before the stream starts, and during samples that have no clock. A tick begins a wait, unless one is under way, even one that's due at that sample. Only the sample at which it's due is read.
 - Switching between the two calls drops any wait, at the first sample of the other kind. An empty block changes nothing.
-- A change of tuning keeps any wait. If the held note is gone, the next sample plays the note nearest to the voltage last read, which may be its own, and triggers.
+- A change of tuning keeps any wait. If the held note is gone, the next sample chooses the note nearest to the voltage last read, which may be its own. Without a clock, that ends the wait.
 - Two notes may share a code if the scale is finer than the converter. Moving between them still fires a trigger.
 - After `retune`, a note that's still held has its new number, pitch, code and boundaries.
 - Degrees may come in any order and from any repeat, and those that name the same note count once. Cents and ratios do if they're within a millionth of a cent once folded into one period, or if they round to the same microvolt. The root is only a note if a degree names it.
