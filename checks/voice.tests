@@ -1,0 +1,63 @@
+// Plays the cases that the tests write out by hand, in millivolts.
+
+import ./compare
+import ./plain { Frame }
+import ../quantizer { Calibration, Quantizer, Reading, Scale, SettlingTime, Tuning }
+
+pub const readings = [
+  Reading { code: 0, microvolts: -12_000 },
+  Reading { code: 65_535, microvolts: 10_040_000 },
+]
+
+pub const key_of_c = 0
+pub const key_of_g = 583_333
+
+pub fn major(root: Int) -> Scale {
+  Scale.from_cents([0.0, 200.0, 400.0, 500.0, 700.0, 900.0, 1100.0], root: root)
+}
+
+// One stream that starts in C major. The package and the plain version both play it.
+pub data Voice {
+  quantizer: Quantizer,
+  block_size: Int,
+  scale: Scale,
+  stream: plain.Stream = plain.Stream {},
+  frames: List<Frame> = [],
+}
+
+// A test that calls this runs once for each size of block.
+pub fn Voice.new(settling_time: SettlingTime) -> Voice {
+  scale = major(key_of_c)
+  quantizer = Quantizer(Tuning(scale, Calibration(readings)), 5000, settling_time)
+  Voice { quantizer, block_size: each(1, 2, 3, 5, 16, 100), scale }
+}
+
+pub fn Voice.change_key(edit self, root: Int) {
+  @scale = major(root)
+  _ = @quantizer.retune(Tuning(@scale, Calibration(readings)))
+}
+
+// These two return the notes.
+pub fn Voice.play_clocked(edit self, millivolts: [Int], clock: [Int]) -> List<Int> {
+  levels = clock.map(level => level == 1)
+  @play(millivolts, levels[..])
+}
+
+pub fn Voice.play(edit self, millivolts: [Int], clock: [Bool]? = none) -> List<Int> {
+  samples = millivolts.map(level => i32(1000 * level))
+  sizes = samples.chunks(@block_size).map(block => block.size) + [0]
+  frames = compare.run_in_blocks(edit @quantizer, samples, sizes, clock)
+
+  notes = plain.notes_in_range(@scale, readings)
+  (dead_band, settling_time) = (u32(@quantizer.dead_band), u32(@quantizer.settling_time))
+  expect frames == plain.quantize(notes, dead_band, edit @stream, samples, settling_time, clock)
+  @frames.extend(frames)
+  frames.map(frame => frame.note)
+}
+
+// Returns which of the stream's samples have triggered.
+pub fn Voice.triggers(self) -> List<Int> {
+  List.filled_by(@frames.size, at => at).filter(at => @frames[at].trigger)
+}
+
+pub fn Voice.codes(self) -> List<Int> { @frames.map(frame => frame.code) }
