@@ -17,6 +17,7 @@ import ./hold { Hold, Outputs, prefetch_distance }
 import ./rows
 import ./rules { follows, is_nearest, is_same_note, plays }
 import ./scale
+import ./shift as shifting
 import ./timing { Timing }
 import ./timing_rules { Run, Settings, State, is_the_nearest_note, nearest_note }
 import ./tuning
@@ -33,6 +34,7 @@ pub type Reading = calibration.Reading
 pub type Scale = scale.Scale
 pub type ScaleError = scale.ScaleError
 pub type SettlingTime = timing.SettlingTime
+pub type Shift = shifting.Shift
 pub type Tuning = tuning.Tuning
 
 const fewest_lanes = 8
@@ -44,8 +46,13 @@ pub type Quantizer {
   pub dead_band: DeadBand,
   // How many samples a new note waits for the voltage to arrive. Set it at any time.
   pub settling_time: SettlingTime,
+  // How many steps of the scale the notes play above those that the voltage chooses, as far as the
+  // output's range goes. Set it at any time.
+  pub shift: Shift,
   hold: Hold,
   timing: Timing,
+  // The pitch last played, if that sample had a shift. Otherwise it's the hold's.
+  shifted_pitch: i32?,
 }
   claim @hold.belongs_to(@tuning) and @timing.belongs_to(@tuning)
 
@@ -119,17 +126,27 @@ pub fn Quantizer.new(
   take tuning: Tuning,
   dead_band: DeadBand,
   settling_time: SettlingTime = 0,
+  shift: Shift = 0,
 ) -> Quantizer {
   claim identical(result.tuning, tuning) and result.dead_band == dead_band
   claim result.settling_time == settling_time and result.last_pitch() is none
   claim result.state() == State { played: none, last_read: 0, is_clock_high: false, wait: :idle }
 
-  Quantizer { tuning, dead_band, settling_time, hold: Hold.silence(), timing: Timing.at_rest(0) }
+  Quantizer {
+    tuning,
+    dead_band,
+    settling_time,
+    shift,
+    hold: Hold.silence(),
+    timing: Timing.at_rest(0),
+    shifted_pitch: none,
+  }
 }
 
 // Changes the scale or the calibration from the next sample on. If the new tuning's nearest note to
 // the pitch last played is at most 2 microvolts from it, it's the same note, and is still held.
-// Otherwise the next sample starts a new note, without waiting. Any wait is kept.
+// Otherwise the next sample starts a new note, without waiting. Any wait is kept, and so is the
+// shift.
 //
 // Returns the previous tuning, so that an audio callback needn't free it. Move the new one in, as
 // `spare.take()` does. One that the caller still has is copied on the way, which allocates.
@@ -150,8 +167,92 @@ pub fn Quantizer.retune(edit self, take tuning: Tuning) -> Tuning {
 // Takes the stream's next samples, in microvolts. For each, it writes the note, the code for the
 // output and whether the note has just changed. The stream's first note counts as a change.
 //
-// A new note plays once the voltage has stayed on it for the settling time.
+// A new note is chosen once the voltage has stayed on it for the settling time. The shift then says
+// which note plays.
 pub inline fn Quantizer.process(
+  edit self,
+  samples: [i32],
+  edit notes: [Note],
+  edit codes: [Code],
+  edit triggers: [Bool],
+) {
+  require notes.size == samples.size, codes.size == samples.size, triggers.size == samples.size
+
+  claim never allocates
+  claim never frees
+  claim never panics
+  claim terminates
+
+  if @is_shifted() {
+    return @play_shifted(samples, edit notes, edit codes, edit triggers)
+  }
+
+  @choose(samples, edit notes, edit codes, edit triggers)
+}
+
+// Takes the stream's next samples as `process` does, with a high or low clock beside each. Unless
+// the tuning loses it, the chosen note only changes at a sample that's read, which is the one that
+// comes the settling time after a tick. A tick is a high after a low, and is ignored while an
+// earlier one is waiting. The stream's first sample is read too.
+pub simd fn Quantizer.process_clocked(
+  edit self,
+  samples: [i32],
+  clock: [Bool],
+  edit notes: [Note],
+  edit codes: [Code],
+  edit triggers: [Bool],
+) {
+  require notes.size == samples.size, codes.size == samples.size, triggers.size == samples.size
+  require clock.size == samples.size
+
+  claim never allocates
+  claim never frees
+  claim never panics
+  claim terminates
+
+  played = @shifted_pitch else @hold.pitch
+  @choose_clocked(samples, clock, edit notes, edit codes, edit triggers)
+  if @is_shifted() { @apply_shift(played, edit notes, edit codes, edit triggers) }
+}
+
+// Says that the chosen notes and their triggers may not be the ones to play.
+inline fn Quantizer.is_shifted(self) -> Bool { @shift != 0 or @shifted_pitch is not none }
+
+// This is `simd` so that it isn't inlined into the caller of `process`.
+simd fn Quantizer.play_shifted(
+  edit self,
+  samples: [i32],
+  edit notes: [Note],
+  edit codes: [Code],
+  edit triggers: [Bool],
+) {
+  require notes.size == samples.size, codes.size == samples.size, triggers.size == samples.size
+
+  claim never panics
+
+  played = @shifted_pitch else @hold.pitch
+  @choose(samples, edit notes, edit codes, edit triggers)
+  @apply_shift(played, edit notes, edit codes, edit triggers)
+}
+
+// Takes a block's chosen notes and the pitch played before them, and writes what plays.
+inline fn Quantizer.apply_shift(
+  edit self,
+  played: i32,
+  edit notes: [Note],
+  edit codes: [Code],
+  edit triggers: [Bool],
+) {
+  require codes.size == notes.size, triggers.size == notes.size
+  proved require every note in notes { 0 <= note - @tuning.lowest_note < @tuning.pitches.size }
+
+  if notes.is_empty() { return }
+  pitch = shifting.apply(@tuning, @shift, played, edit notes, edit codes, edit triggers)
+  @shifted_pitch = if @shift == 0 { none } else { pitch }
+}
+
+// Writes what a block that has no clock would play if the stream had never been shifted.
+inline fn Quantizer.choose(
   edit self,
   samples: [i32],
   edit notes: [Note],
@@ -162,10 +263,7 @@ pub inline fn Quantizer.process(
 
   spec earlier = old Outputs { notes, codes, triggers }
 
-  claim never allocates
-  claim never frees
   claim never panics
-  claim terminates
   claim if @settling_time == 0 {
     @has_played((old self).last_pitch(), samples, notes, codes, triggers)
   } by {
@@ -217,11 +315,8 @@ pub inline fn Quantizer.process(
   @play_from(at, samples, edit notes, edit codes, edit triggers)
 }
 
-// Takes the stream's next samples as `process` does, with a high or low clock beside each. Unless
-// the tuning loses it, a note only changes at a sample that's read, which is the one that comes the
-// settling time after a tick. A tick is a high after a low, and is ignored while an earlier one is
-// waiting. The stream's first sample is read too.
-pub simd fn Quantizer.process_clocked(
+// Does the same as `choose`, with a clock.
+inline fn Quantizer.choose_clocked(
   edit self,
   samples: [i32],
   clock: [Bool],
@@ -234,10 +329,7 @@ pub simd fn Quantizer.process_clocked(
 
   spec run = (old self).run(samples, clock)
 
-  claim never allocates
-  claim never frees
   claim never panics
-  claim terminates
   claim @has_followed(run, Outputs { notes, codes, triggers }, samples.size)
   claim @has_settings_of(old self)
 

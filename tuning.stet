@@ -76,3 +76,14 @@ internal fn Tuning.find(self, pitch: i32) -> i32? {
   index = @nearest(pitch)
   if (Int(@pitches[index]) - Int(pitch)).abs() <= same_note_microvolts { index } else { none }
 }
+
+// Says whether a note is the one that `find` would return, and seldom has to search.
+internal inline fn Tuning.is_same(self, index: i32, pitch: i32) -> Bool {
+  proved require 0 <= index < @pitches.size
+
+  claim never panics
+  claim result == is_same_note(@pitches, index, pitch)
+
+  distance = (Int(@pitches[index]) - Int(pitch)).abs()
+  distance == 0 or (distance <= same_note_microvolts and @find(pitch) == index)
+}

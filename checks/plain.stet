@@ -254,8 +254,10 @@ pub spec fn is_right(frame: Frame, notes: [PlainNote], run: Run, at: Int) -> Boo
 pub data Wait { began: Int, sample: i32 }
 
 pub data Stream {
-  // The pitch that's sounding.
+  // The pitch that the voltage has chosen.
   held: Microvolts? = none,
+  // The pitch that's sounding.
+  played: Microvolts? = none,
   // How many samples there have been.
   time: Int = 0,
   wait: Wait? = none,
@@ -298,7 +300,7 @@ fn Stream.end_due_wait(edit self, settling_time: u32) -> Bool {
   true
 }
 
-// Returns the pitch that a sample plays without a clock.
+// Returns the pitch that a sample chooses without a clock.
 fn Stream.settle(
   edit self,
   pitches: [Microvolts],
@@ -323,7 +325,7 @@ fn Stream.settle(
   if @end_due_wait(settling_time) { nearest(pitches, sample) } else { held }
 }
 
-// Returns the pitch that a sample plays with a clock.
+// Returns the pitch that a sample chooses with a clock.
 fn Stream.follow_clock(
   edit self,
   pitches: [Microvolts],
@@ -348,8 +350,8 @@ fn Stream.follow_clock(
   @held else nearest(pitches, @last_read)
 }
 
-// Plays one sample, and returns true if it triggers.
-fn Stream.play(
+// Lets one sample choose its pitch, and returns true if that's a new note.
+fn Stream.choose(
   edit self,
   pitches: [Microvolts],
   dead_band: u32,
@@ -387,10 +389,19 @@ fn Stream.play(
     @settle(pitches, dead_band, settling_time, sample)
   }
 
-  trigger = @held != pitch
+  is_new = @held != pitch
   @held = pitch
   @time += 1
-  trigger
+  is_new
+}
+
+// Sounds a pitch, and returns true if it triggers.
+fn Stream.play(edit self, pitches: [Microvolts], pitch: Microvolts) -> Bool {
+  require pitches.size > 0
+
+  goes_on = @played is some(last) and same_note(pitches, last) == pitch
+  @played = pitch
+  not goes_on
 }
 
 // Plays some samples, with a high or low for each if they have a clock.
@@ -401,6 +412,7 @@ pub fn quantize(
   samples: [i32],
   settling_time: u32 = 0,
   clock: [Bool]? = none,
+  shift: i32 = 0,
 ) -> List<Frame> {
   require notes.size > 0, (clock?.size else samples.size) == samples.size
 
@@ -461,11 +473,15 @@ pub fn quantize(
         and every k, frame in frames { is_right(frame, notes, run, k) }
     }
 
-    trigger = stream.play(pitches, dead_band, settling_time, sample, clock?.get(at))
-    pitch = stream.held else panic("a sample has been played")
-    note = notes[pitches.find(pitch) else panic("the pitch came from this list")]
+    is_new = stream.choose(pitches, dead_band, settling_time, sample, clock?.get(at))
+    pitch = stream.held else panic("a sample has chosen it")
+    chosen = pitches.find(pitch) else panic("the pitch came from this list")
+
+    // The list has every note that's in range, so steps that lead out of it stop at its end.
+    note = notes[(chosen + shift).clamp(0, notes.size - 1)]
+    trigger = stream.play(pitches, note.pitch)
     frames.push(Frame { note: note.number, code: note.code, trigger })
-    spec chooser = if trigger { stream.last_read } else { chooser }
+    spec chooser = if is_new { stream.last_read } else { chooser }
   }
 
   frames

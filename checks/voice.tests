@@ -32,8 +32,10 @@ pub fn Voice.new(settling_time: SettlingTime) -> Voice {
   Voice { quantizer, block_size: each(1, 2, 3, 5, 16, 100), scale }
 }
 
-pub fn Voice.change_key(edit self, root: Int) {
-  @scale = major(root)
+pub fn Voice.change_key(edit self, root: Int) { @change_scale(major(root)) }
+
+pub fn Voice.change_scale(edit self, take scale: Scale) {
+  @scale = scale
   _ = @quantizer.retune(Tuning(@scale, Calibration(readings)))
 }
 
@@ -50,7 +52,9 @@ pub fn Voice.play(edit self, millivolts: [Int], clock: [Bool]? = none) -> List<I
 
   notes = plain.notes_in_range(@scale, readings)
   (dead_band, settling_time) = (u32(@quantizer.dead_band), u32(@quantizer.settling_time))
-  expect frames == plain.quantize(notes, dead_band, edit @stream, samples, settling_time, clock)
+  shift = i32(@quantizer.shift)
+  expect frames
+    == plain.quantize(notes, dead_band, edit @stream, samples, settling_time, clock, shift)
   @frames.extend(frames)
   frames.map(frame => frame.note)
 }
