@@ -1,3 +1,7 @@
+import random
+
+import ./checks/compare
+import ./checks/generate
 import ./checks/voice { Voice, key_of_c, key_of_g, major, readings }
 import ./quantizer { Calibration, Quantizer, Scale }
 
@@ -82,4 +86,128 @@ test "the shift is from -10,000 to 10,000, and 0 unless it's given" {
   expect Quantizer(tuning, 5000, shift: -3).shift == -3
   expect [-10_001, -10_000, 10_000, 10_001].map(steps => Shift.of(steps) is not none)
     == [false, true, true, false]
+}
+
+test "steps that lead out of range stop at its end, which triggers once" {
+  var voice = shifted_voice(2)
+  expect voice.play([9580, 9750, 9920, 10_000, 9580]) == [69, 70, 70, 70, 69]
+  voice.quantizer.shift = -2
+  expect voice.play([420, 330, 170, 0, 420]) == [1, 0, 0, 0, 1]
+  expect voice.triggers() == [0, 1, 4, 5, 6, 9]
+}
+
+test "turning the knob further out of range doesn't trigger" {
+  (direction, end) = each((1, 70), (-1, 0))
+  var voice = shifted_voice(100 * direction)
+  expect voice.play([5000]) == [end]
+  voice.quantizer.shift = 10_000 * direction
+  expect voice.play(List.filled(20, 6000)) == List.filled(20, end)
+  expect voice.triggers() == [0]
+}
+
+test "a voltage beyond the range is shifted from the note at that end" {
+  var voice = shifted_voice(-2)
+  expect voice.play([20_000]) == [68]
+}
+
+test "a shift that cancels the voltage's move doesn't trigger" {
+  var voice = shifted_voice(0)
+  expect voice.play([1330]) == [9]
+  voice.quantizer.shift = 2
+  expect voice.play([1000]) == [9]
+  voice.quantizer.shift = 0
+  expect voice.play([1330]) == [9]
+  expect voice.triggers() == [0]
+}
+
+test "an empty block doesn't use up the trigger for a shift that's set back" {
+  var voice = shifted_voice(2)
+  expect voice.play([1000]) == [9]
+  voice.quantizer.shift = 0
+  expect voice.play([]).is_empty() and voice.play_clocked([], []).is_empty()
+  expect voice.play([1000]) == [7]
+  expect voice.triggers() == [0, 1]
+}
+
+test "a new key triggers if the chosen note stays, and its third moves" {
+  // The third above D is F in C major, and F sharp in G major.
+  var voice = shifted_voice(2)
+  expect voice.play([1170]) == [10]
+  voice.change_key(key_of_g)
+  expect voice.play([1170]) == [6]
+  expect voice.triggers() == [0, 1]
+}
+
+test "a new key doesn't trigger if the chosen note is lost, and its third stays" {
+  // F gives way to F sharp, and the third above each is A.
+  var voice = shifted_voice(2)
+  expect voice.play([1420]) == [12]
+  voice.change_key(key_of_g)
+  expect voice.play([1420]) == [8]
+  expect voice.triggers() == [0]
+}
+
+test "a new key keeps the shift, even if the voltage now chooses the note that was heard" {
+  // F gives way to E, so the step below it goes from E to D.
+  var voice = shifted_voice(-1)
+  expect voice.play([1400]) == [9]
+  voice.change_key(key_of_g)
+  expect voice.play([1400]) == [4]
+  expect voice.triggers() == [0, 1]
+}
+
+test "a wait goes on when the new key only lacks the shifted note" {
+  var voice = Voice(settling_time: 2)
+  voice.quantizer.shift = 2
+  expect voice.play([1170, 2000]) == [10, 10]
+  voice.change_key(key_of_g)
+  expect voice.play([2000, 2000]) == [6, 12]
+  expect voice.triggers() == [0, 2, 3]
+}
+
+test "a shifted note is the same if it's the nearest, and within 2 microvolts" {
+  (degrees, trigger): (List<Int>, Bool) = each(
+    ([0, 500_002], false),
+    ([0, 499_998], false),
+    ([0, 500_003], true),
+    ([0, 499_997], true),
+    ([0, 499_999, 500_001], false),
+    ([0, 499_998, 500_001], true),
+  )
+
+  var voice = shifted_voice(1)
+  voice.change_scale(Scale([0, 500_000]))
+  expect voice.play([0]) == [1]
+  voice.change_scale(Scale(degrees))
+  expect voice.play([0]) == [1]
+  expect voice.frames[1].trigger == trigger
+}
+
+test "shifts match the plain version, however the stream is split" (seed: u64) {
+  (actual, expected) = compare.run_both(seed, may_wait: each(false, true), may_shift: true)
+  expect actual == expected
+}
+
+test "once the shift is set back, the notes are as if it had never moved" (seed: u64) {
+  var rng = random.new(seed)
+  home = generate.shift(edit rng)
+  var voice = Voice(settling_time: rng.between(0, 3))
+  voice.quantizer.shift = home
+  var steady = copy voice
+
+  for _ in 0..8 {
+    // These wobble around the boundary between two semitones, and sometimes leap.
+    boundary = (2 * rng.below(120) + 1) * 1000 / 24
+    samples =
+      List.filled_by(rng.below(20), _ => boundary + rng.between(-8, 8) + 500 * Int(rng.chance(0.1)))
+    levels = generate.clock(edit rng, samples.size)
+    clock: [Bool]? = if rng.chance(0.5) { levels[..] } else { none }
+    voice.quantizer.shift = if rng.chance(0.5) { home } else { generate.shift(edit rng) }
+    (heard, unmoved) = (voice.play(samples, clock), steady.play(samples, clock))
+    if voice.quantizer.shift == home { expect heard == unmoved }
+
+    root = rng.below(12) * 83_333
+    voice.change_key(root)
+    steady.change_key(root)
+  }
 }

@@ -46,8 +46,9 @@ pub fn run_in_blocks(
 
 // Plays a generated stream, whose scale, output and settings change along the way. Some tunings
 // only get an empty block. Returns the package's frames and then the plain version's.
-// Unless `may_wait` is set, the settling time stays at 0 and there's no clock.
-pub fn run_both(seed: u64, may_wait: Bool) -> (List<Frame>, List<Frame>) {
+// Unless `may_wait` is set, the settling time stays at 0 and there's no clock. Unless `may_shift`
+// is, the shift stays at 0.
+pub fn run_both(seed: u64, may_wait: Bool, may_shift: Bool = false) -> (List<Frame>, List<Frame>) {
   var rng = random.new(seed), actual = List<Frame>(), expected = List<Frame>()
   var setup = generate.setup(edit rng)
   var quantizer = Quantizer(Tuning(setup.scale, Calibration(setup.readings)), 0)
@@ -68,10 +69,12 @@ pub fn run_both(seed: u64, may_wait: Bool) -> (List<Frame>, List<Frame>) {
     clock: [Bool]? = if may_wait and rng.chance(0.5) { levels[..] } else { none }
     quantizer.dead_band = dead_band
     quantizer.settling_time = settling_time
+    if may_shift and rng.chance(0.5) { quantizer.shift = generate.shift(edit rng) }
+    shift = i32(quantizer.shift)
     sizes = generate.block_sizes(edit rng, samples.size) + [0]
     actual.append(run_in_blocks(edit quantizer, samples, sizes, clock))
     expected.append(
-      plain.quantize(notes, u32(dead_band), edit stream, samples, u32(settling_time), clock)
+      plain.quantize(notes, u32(dead_band), edit stream, samples, u32(settling_time), clock, shift)
     )
 
     // Sometimes only the settings change.

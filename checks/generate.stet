@@ -5,6 +5,7 @@ import random { Rng }
 import ./plain
 import ../calibration { Reading }
 import ../scale { Scale }
+import ../shift { Shift }
 import ../timing { SettlingTime }
 import ../voltage { Microvolts, max_microvolts }
 
@@ -95,6 +96,12 @@ pub fn dead_band(edit rng: Rng, scale: Scale) -> Int {
 // Most are short enough to come due in one of `stream`'s runs.
 pub fn settling_time(edit rng: Rng) -> SettlingTime {
   near_ends(edit rng, 0, one_of(edit rng, [1, 3, 3, 20, 20, 70, 70, 1_000_000]))
+}
+
+// Most are small enough to stay in range for some of a tuning's notes.
+pub fn shift(edit rng: Rng) -> Shift {
+  furthest = one_of(edit rng, [0, 0, 1, 1, 3, 3, 40, 10_000])
+  near_ends(edit rng, -furthest, furthest)
 }
 
 // Makes runs that stay still, wobble or sweep. They start on a note, at a boundary, at the edge of

@@ -34,15 +34,19 @@ fn check_sweep() {
 }
 
 // The finest scale there can be has a note for each microvolt, which makes 20 million here. That's
-// too many for the plain version, but each sample is its own note and code.
+// too many for the plain version, but each sample, once it's shifted, is its own note and code.
 fn check_finest_scale() {
   ends = [-10_000_000, 10_000_000]
   output = Calibration(ends.map(end => Reading { code: i32(end), microvolts: end }))
   var quantizer = Quantizer(Tuning(Scale.equal_steps(1_000_000), output), 0), rng = random.new(1)
   samples = List.filled_by(1_000_000, _ => i32(rng.between(ends[0], ends[1])))
-  for at, frame in compare.run_in_blocks(edit quantizer, samples, [samples.size]) {
-    if frame.note != samples[at] or frame.code != samples[at] {
-      fail Mismatch { case_name: "finest scale" }
+  for shift in [0, 10_000, -10_000] {
+    quantizer.shift = shift
+    for at, frame in compare.run_in_blocks(edit quantizer, samples, [samples.size]) {
+      note = (samples[at] + shift).clamp(ends[0], ends[1])
+      if frame.note != note or frame.code != note {
+        fail Mismatch { case_name: "finest scale, shifted by {shift}" }
+      }
     }
   }
 }
@@ -97,11 +101,12 @@ fn check_longest_wait(is_clocked: Bool) {
 }
 
 fn main() {
-  for (count, may_wait) in [(30_000, false), (10_000, true)] {
+  streams = [(30_000, false, false), (10_000, true, false), (2500, false, true), (2500, true, true)]
+  for (count, may_wait, may_shift) in streams {
     for seed in 0..count {
-      (actual, expected) = compare.run_both(u64(seed), may_wait)
+      (actual, expected) = compare.run_both(u64(seed), may_wait, may_shift)
       if actual != expected {
-        fail Mismatch { case_name: "seed {seed}, may wait: {may_wait}" }
+        fail Mismatch { case_name: "seed {seed}, may wait: {may_wait}, may shift: {may_shift}" }
       }
     }
   }
