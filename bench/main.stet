@@ -1,5 +1,5 @@
-// Times `process` on several scales, signals and block sizes, and then with a settling time and
-// with a clock.
+// Times `process` on several scales, signals and block sizes, and then with a settling time, with
+// a clock and with a shift.
 
 import math { tau }
 import quantizer { Calibration, Quantizer, Reading, Scale, Tuning }
@@ -109,4 +109,8 @@ fn main() {
   Console.print("With no settling time, and a tick at every other sample")
   voice.settling_time = 0
   print_times("white noise", edit voice, white_noise(), square_clock(sample_rate / 2)[..])
+
+  Console.print("With no settling time, and a shift of 2")
+  voice.shift = 2
+  for (name, samples) in signals { print_times(name, edit voice, samples) }
 }
