@@ -51,8 +51,9 @@ pub type Quantizer {
   pub shift: Shift,
   hold: Hold,
   timing: Timing,
-  // The pitch last played, if that sample had a shift. Otherwise it's the hold's.
-  shifted_pitch: i32?,
+  // The shift that the last sample had. Unless it's 0, `shifted_pitch` is the pitch last played.
+  last_shift: Shift,
+  shifted_pitch: i32,
 }
   claim @hold.belongs_to(@tuning) and @timing.belongs_to(@tuning)
 
@@ -139,7 +140,8 @@ pub fn Quantizer.new(
     shift,
     hold: Hold.silence(),
     timing: Timing.at_rest(0),
-    shifted_pitch: none,
+    last_shift: 0,
+    shifted_pitch: 0,
   }
 }
 
@@ -178,92 +180,12 @@ pub inline fn Quantizer.process(
 ) {
   require notes.size == samples.size, codes.size == samples.size, triggers.size == samples.size
 
-  claim never allocates
-  claim never frees
-  claim never panics
-  claim terminates
-
-  if @is_shifted() {
-    return @play_shifted(samples, edit notes, edit codes, edit triggers)
-  }
-
-  @choose(samples, edit notes, edit codes, edit triggers)
-}
-
-// Takes the stream's next samples as `process` does, with a high or low clock beside each. Unless
-// the tuning loses it, the chosen note only changes at a sample that's read, which is the one that
-// comes the settling time after a tick. A tick is a high after a low, and is ignored while an
-// earlier one is waiting. The stream's first sample is read too.
-pub simd fn Quantizer.process_clocked(
-  edit self,
-  samples: [i32],
-  clock: [Bool],
-  edit notes: [Note],
-  edit codes: [Code],
-  edit triggers: [Bool],
-) {
-  require notes.size == samples.size, codes.size == samples.size, triggers.size == samples.size
-  require clock.size == samples.size
-
-  claim never allocates
-  claim never frees
-  claim never panics
-  claim terminates
-
-  played = @shifted_pitch else @hold.pitch
-  @choose_clocked(samples, clock, edit notes, edit codes, edit triggers)
-  if @is_shifted() { @apply_shift(played, edit notes, edit codes, edit triggers) }
-}
-
-// Says that the chosen notes and their triggers may not be the ones to play.
-inline fn Quantizer.is_shifted(self) -> Bool { @shift != 0 or @shifted_pitch is not none }
-
-// This is `simd` so that it isn't inlined into the caller of `process`.
-simd fn Quantizer.play_shifted(
-  edit self,
-  samples: [i32],
-  edit notes: [Note],
-  edit codes: [Code],
-  edit triggers: [Bool],
-) {
-  require notes.size == samples.size, codes.size == samples.size, triggers.size == samples.size
-
-  claim never panics
-
-  played = @shifted_pitch else @hold.pitch
-  @choose(samples, edit notes, edit codes, edit triggers)
-  @apply_shift(played, edit notes, edit codes, edit triggers)
-}
-
-// Takes a block's chosen notes and the pitch played before them, and writes what plays.
-inline fn Quantizer.apply_shift(
-  edit self,
-  played: i32,
-  edit notes: [Note],
-  edit codes: [Code],
-  edit triggers: [Bool],
-) {
-  require codes.size == notes.size, triggers.size == notes.size
-  proved require every note in notes { 0 <= note - @tuning.lowest_note < @tuning.pitches.size }
-
-  if notes.is_empty() { return }
-  pitch = shifting.apply(@tuning, @shift, played, edit notes, edit codes, edit triggers)
-  @shifted_pitch = if @shift == 0 { none } else { pitch }
-}
-
-// Writes what a block that has no clock would play if the stream had never been shifted.
-inline fn Quantizer.choose(
-  edit self,
-  samples: [i32],
-  edit notes: [Note],
-  edit codes: [Code],
-  edit triggers: [Bool],
-) {
-  require notes.size == samples.size, codes.size == samples.size, triggers.size == samples.size
-
   spec earlier = old Outputs { notes, codes, triggers }
 
+  claim never allocates
+  claim never frees
   claim never panics
+  claim terminates
   claim if @settling_time == 0 {
     @has_played((old self).last_pitch(), samples, notes, codes, triggers)
   } by {
@@ -286,7 +208,7 @@ inline fn Quantizer.choose(
 
   // This is copied into the caller, so it has only the steps that most short blocks need.
   var at: Size = 0
-  if @hold.is_up_to_date(@dead_band) and @settling_time == 0 {
+  if @hold.is_up_to_date(@dead_band) and @plays_directly() {
     if samples.size < fewest_lanes {
       // Both ways do the same, but the first is compiled without a loop.
       if samples.size == 1 {
@@ -307,6 +229,10 @@ inline fn Quantizer.choose(
   }
 
   if at == samples.size { return }
+  if @is_shifted() {
+    return @play_shifted(samples, edit notes, edit codes, edit triggers)
+  }
+
   if @settling_time > 0 {
     return @play_settling(samples, edit notes, edit codes, edit triggers)
   }
@@ -315,7 +241,85 @@ inline fn Quantizer.choose(
   @play_from(at, samples, edit notes, edit codes, edit triggers)
 }
 
-// Does the same as `choose`, with a clock.
+// Takes the stream's next samples as `process` does, with a high or low clock beside each. Unless
+// the tuning loses it, the chosen note only changes at a sample that's read, which is the one that
+// comes the settling time after a tick. A tick is a high after a low, and is ignored while an
+// earlier one is waiting. The stream's first sample is read too.
+pub simd fn Quantizer.process_clocked(
+  edit self,
+  samples: [i32],
+  clock: [Bool],
+  edit notes: [Note],
+  edit codes: [Code],
+  edit triggers: [Bool],
+) {
+  require notes.size == samples.size, codes.size == samples.size, triggers.size == samples.size
+  require clock.size == samples.size
+
+  claim never allocates
+  claim never frees
+  claim never panics
+  claim terminates
+
+  played = @sounding_pitch()
+  @choose_clocked(samples, clock, edit notes, edit codes, edit triggers)
+  if @is_shifted() { @apply_shift(played, edit notes, edit codes, edit triggers) }
+}
+
+// Says that the chosen notes and their triggers may not be the ones to play.
+inline fn Quantizer.is_shifted(self) -> Bool { (@shift | @last_shift) != 0 }
+
+// Says that there's no settling time, and that the stream isn't shifted. Testing the three fields
+// one by one would make a steady sample in a block of 1 take about a fifth longer.
+inline fn Quantizer.plays_directly(self) -> Bool { (@settling_time | @shift | @last_shift) == 0 }
+
+// Before a stream's first sample, this is too low for any tuning to have.
+inline fn Quantizer.sounding_pitch(self) -> i32 {
+  if @last_shift == 0 { @hold.pitch } else { @shifted_pitch }
+}
+
+// Plays a shifted block that has no clock. This is `simd` so that it isn't inlined into the caller
+// of `process`.
+simd fn Quantizer.play_shifted(
+  edit self,
+  samples: [i32],
+  edit notes: [Note],
+  edit codes: [Code],
+  edit triggers: [Bool],
+) {
+  require notes.size == samples.size, codes.size == samples.size, triggers.size == samples.size
+  require samples.size > 0
+
+  claim never panics
+
+  played = @sounding_pitch()
+  if @settling_time > 0 {
+    @play_settling(samples, edit notes, edit codes, edit triggers)
+  } else {
+    @timing.read_at_once(samples)
+    @play_from(0, samples, edit notes, edit codes, edit triggers)
+  }
+
+  @apply_shift(played, edit notes, edit codes, edit triggers)
+}
+
+// Takes a block's chosen notes and the pitch played before them, and writes what plays.
+inline fn Quantizer.apply_shift(
+  edit self,
+  played: i32,
+  edit notes: [Note],
+  edit codes: [Code],
+  edit triggers: [Bool],
+) {
+  require codes.size == notes.size, triggers.size == notes.size
+  proved require every note in notes { 0 <= note - @tuning.lowest_note < @tuning.pitches.size }
+
+  if notes.is_empty() { return }
+  @shifted_pitch = shifting.apply(@tuning, @shift, played, edit notes, edit codes, edit triggers)
+  @last_shift = @shift
+}
+
+// Writes what a block that has a clock would play if the stream had never been shifted.
 inline fn Quantizer.choose_clocked(
   edit self,
   samples: [i32],
