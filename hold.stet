@@ -13,7 +13,7 @@ const out_of_date = -1
 // harm, and helps a caller whose blocks are slices of a longer recording.
 pub const prefetch_distance = 128
 
-// The note that was played last, with all that it takes to go on playing it.
+// The note that was chosen last, with all that it takes to go on playing it with no shift.
 pub type Hold {
   pub readonly window: Window,
   pub readonly note: Note,
@@ -63,8 +63,8 @@ pub inline fn Hold.is_silent(self) -> Bool { @pitch == i32.min_value() }
 pub inline fn Hold.is_up_to_date(self, dead_band: DeadBand) -> Bool { @dead_band == dead_band }
 pub fn Hold.mark_out_of_date(edit self) { @dead_band = out_of_date }
 
-// The pitch last played, or none before a stream's first sample.
-pub spec fn Hold.last_pitch(self) -> Int? {
+// The pitch last chosen, or none before a stream's first sample.
+pub spec fn Hold.chosen_pitch(self) -> Int? {
   if @pitch == i32.min_value() { none } else { @pitch }
 }
 

@@ -21,7 +21,7 @@ spec fn Played.has_size(self, size: Int) -> Bool {
 
 spec fn Played.is_right(self, voice: Quantizer, run: Run) -> Bool {
   outputs = Outputs { notes: @notes, codes: @codes, triggers: @triggers }
-  voice.has_followed(run, outputs, run.samples.size)
+  voice.has_chosen(run, outputs, run.samples.size)
 }
 
 // Gives the samples to `process`, or to `process_clocked` if they have a clock, in blocks of these
@@ -39,7 +39,7 @@ fn play(edit voice: Quantizer, samples: [i32], clock: [Bool]?, sizes: [Size]) ->
     invariant at <= samples.size and (block <= sizes.size or at == samples.size)
     invariant voice.has_settings_of(old voice) and voice.state() == run.state(at)
     invariant played.has_size(at) and every k in 0..at {
-      run.gives(k, played.notes[k] - voice.tuning.lowest_note, played.triggers[k])
+      run.chooses(k, played.notes[k] - voice.tuning.lowest_note, played.triggers[k])
         and voice.tuning.codes.get(played.notes[k] - voice.tuning.lowest_note) == played.codes[k]
     }
 
@@ -180,8 +180,11 @@ pub fn triggers_mark_changes(
   }
 
   claim samples.is_empty()
-    or result.triggers[0]
-      != is_same_note(pitches, result.notes[0] - voice.tuning.lowest_note, (old voice).last_pitch())
+    or result.triggers[0] != is_same_note(
+      pitches,
+      result.notes[0] - voice.tuning.lowest_note,
+      (old voice).chosen_pitch(),
+    )
 
   play(edit voice, samples, clock, sizes)
 }
@@ -257,7 +260,7 @@ pub fn a_shared_note_is_held(
   clock: [Bool]?,
   sizes: [Size],
 ) -> Played {
-  proved require is_same_note(key.pitches, index, voice.last_pitch())
+  proved require is_same_note(key.pitches, index, voice.chosen_pitch())
 
   claim result.has_size(samples.size)
   claim every last in 0..samples.size {
@@ -292,7 +295,7 @@ pub fn a_glitch_is_ignored(
   samples: [i32],
   sizes: [Size],
 ) -> Played {
-  proved require is_same_note(voice.tuning.pitches, index, voice.last_pitch())
+  proved require is_same_note(voice.tuning.pitches, index, voice.chosen_pitch())
   proved require has_waited_at_most(voice.state(), away)
 
   spec run = (old voice).run(samples, none)
@@ -310,7 +313,7 @@ pub fn a_glitch_is_ignored(
 
   played = play(edit voice, samples, none, sizes)
   prove every last in 0..samples.size {
-    if only_glitches(run, index, away, last + 1) { run.gives(last, index, false) }
+    if only_glitches(run, index, away, last + 1) { run.chooses(last, index, false) }
   } by {
     glitches_are_held(run, index, away, last + 1)
   }

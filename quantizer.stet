@@ -57,11 +57,11 @@ pub type Quantizer {
 }
   claim @hold.belongs_to(@tuning) and @timing.belongs_to(@tuning)
 
-// For claims: the pitch last played, or none before the stream's first sample.
-pub spec fn Quantizer.last_pitch(self) -> Int? { @hold.last_pitch() }
+// For claims: the pitch that the voltage last chose, or none before the stream's first sample.
+pub spec fn Quantizer.chosen_pitch(self) -> Int? { @hold.chosen_pitch() }
 
 // For claims: all that the stream remembers, and all that it has been set to.
-internal spec fn Quantizer.state(self) -> State { @timing.state(@last_pitch()) }
+internal spec fn Quantizer.state(self) -> State { @timing.state(@chosen_pitch()) }
 
 internal spec fn Quantizer.settings(self) -> Settings {
   Settings { pitches: @tuning.pitches, dead_band: @dead_band, settling_time: @settling_time }
@@ -80,12 +80,12 @@ internal spec fn Quantizer.run(self, samples: [i32], clock: [Bool]?) -> Run {
 
 // For claims: says that the outputs are right for a run's first `end` samples, and that the stream
 // has got that far.
-internal spec fn Quantizer.has_followed(self, run: Run, outputs: Outputs, end: Int) -> Bool {
+internal spec fn Quantizer.has_chosen(self, run: Run, outputs: Outputs, end: Int) -> Bool {
   outputs.have_size(run.samples.size)
     and 0 <= end <= run.samples.size
     and @state() == run.state(end)
     and every k in 0..end {
-      run.gives(k, outputs.notes[k] - @tuning.lowest_note, outputs.triggers[k])
+      run.chooses(k, outputs.notes[k] - @tuning.lowest_note, outputs.triggers[k])
         and @tuning.codes.get(outputs.notes[k] - @tuning.lowest_note) == outputs.codes[k]
     }
 }
@@ -103,7 +103,7 @@ pub spec fn Quantizer.has_played(
 ) -> Bool {
   require notes.size == samples.size, codes.size == samples.size, triggers.size == samples.size
 
-  @last_pitch() == @pitch_before(played, notes, samples.size) and every k, sample in samples {
+  @chosen_pitch() == @pitch_before(played, notes, samples.size) and every k, sample in samples {
     plays(
       @tuning.pitches,
       @dead_band,
@@ -130,8 +130,8 @@ pub fn Quantizer.new(
   shift: Shift = 0,
 ) -> Quantizer {
   claim identical(result.tuning, tuning) and result.dead_band == dead_band
-  claim result.settling_time == settling_time and result.last_pitch() is none
-  claim result.state() == State { played: none, last_read: 0, is_clock_high: false, wait: :idle }
+  claim result.settling_time == settling_time and result.chosen_pitch() is none
+  claim result.state() == State { chosen: none, last_read: 0, is_clock_high: false, wait: :idle }
 
   Quantizer {
     tuning,
@@ -158,7 +158,7 @@ pub fn Quantizer.retune(edit self, take tuning: Tuning) -> Tuning {
   claim never panics
   claim terminates
   claim identical(@tuning, tuning) and identical(result, old @tuning)
-  claim @last_pitch() == (old self).last_pitch() and @dead_band == old @dead_band
+  claim @chosen_pitch() == (old self).chosen_pitch() and @dead_band == old @dead_band
   claim @state() == (old self).state() and @settling_time == old @settling_time
 
   @hold.mark_out_of_date()
@@ -187,14 +187,14 @@ pub inline fn Quantizer.process(
   claim never panics
   claim terminates
   claim if @settling_time == 0 {
-    @has_played((old self).last_pitch(), samples, notes, codes, triggers)
+    @has_played((old self).chosen_pitch(), samples, notes, codes, triggers)
   } by {
     if (old self).is_ready() {
       @plays_on(old self, samples, earlier, Outputs { notes, codes, triggers })
     }
   }
 
-  claim @has_followed(
+  claim @has_chosen(
     (old self).run(samples, none),
     Outputs { notes, codes, triggers },
     samples.size,
@@ -334,13 +334,13 @@ inline fn Quantizer.choose_clocked(
   spec run = (old self).run(samples, clock)
 
   claim never panics
-  claim @has_followed(run, Outputs { notes, codes, triggers }, samples.size)
+  claim @has_chosen(run, Outputs { notes, codes, triggers }, samples.size)
   claim @has_settings_of(old self)
 
   var at: Size = 0
   while at < samples.size {
     // Every sample so far has been played by the rules, whether its row was skipped or not.
-    invariant @has_followed(run, Outputs { notes, codes, triggers }, at)
+    invariant @has_chosen(run, Outputs { notes, codes, triggers }, at)
     decreases samples.size - at
 
     end = min(at + 16, samples.size)
@@ -351,7 +351,7 @@ inline fn Quantizer.choose_clocked(
       @hold.fill<16>(at, edit notes, edit codes, edit triggers)
     } else {
       for k in at..end {
-        invariant @has_followed(run, Outputs { notes, codes, triggers }, k)
+        invariant @has_chosen(run, Outputs { notes, codes, triggers }, k)
           and @has_settings_of(old self)
 
         triggers[k] = @step_clocked(samples[k], clock[k])
@@ -391,7 +391,7 @@ simd fn Quantizer.play_from(
   }
 
   claim if start == 0 and not (old self).is_ready() {
-    @has_played((old self).last_pitch(), samples, notes, codes, triggers)
+    @has_played((old self).chosen_pitch(), samples, notes, codes, triggers)
   }
 
   var starts_new_note = false
@@ -427,7 +427,7 @@ simd fn Quantizer.play_from(
   prove @has_advanced(ready, samples, earlier, later, start, samples.size)
   if starts_new_note { triggers[start] = true }
   proof if start == 0 and not (old self).is_ready() {
-    @plays_afresh(ready, (old self).last_pitch(), samples, earlier, later, starts_new_note)
+    @plays_afresh(ready, (old self).chosen_pitch(), samples, earlier, later, starts_new_note)
   }
 }
 

@@ -32,10 +32,10 @@ pub spec fn Timing.belongs_to(self, tuning: Tuning) -> Bool {
   }
 }
 
-// What the rules remember, given the pitch last played.
-pub spec fn Timing.state(self, played: Int?) -> State {
+// What the rules remember, given the pitch last chosen.
+pub spec fn Timing.state(self, chosen: Int?) -> State {
   State {
-    played,
+    chosen,
     last_read: @last_read,
     is_clock_high: @is_clock_high,
     wait: match @wait {

@@ -8,7 +8,7 @@ import ./rules { are_playable, boundary_above, is_nearest, is_same_note, keeps, 
 pub spec type Waiting = idle | settling(Int, Int) | after_tick(Int)
 
 // All that a stream remembers between two samples. None of it depends on the tuning.
-pub spec data State { played: Int?, last_read: Int, is_clock_high: Bool, wait: Waiting }
+pub spec data State { chosen: Int?, last_read: Int, is_clock_high: Bool, wait: Waiting }
 
 pub spec data Settings { pitches: List<Int>, dead_band: Int, settling_time: Int }
 
@@ -32,8 +32,8 @@ pub spec fn nearest_note(pitches: [Int], sample: Int) -> Int {
 pub spec fn Settings.held_note(self, state: State) -> Int? {
   require @pitches.size > 0
 
-  note = nearest_note(@pitches, try state.played)
-  if is_same_note(@pitches, note, state.played) { note } else { none }
+  note = nearest_note(@pitches, try state.chosen)
+  if is_same_note(@pitches, note, state.chosen) { note } else { none }
 }
 
 pub spec fn Settings.fits(self, note: Int, sample: Int) -> Bool {
@@ -45,9 +45,9 @@ pub spec fn Settings.next_unclocked(self, state: State, sample: Int) -> State {
   require @pitches.size > 0
 
   nearest = @pitches[nearest_note(@pitches, sample)]
-  moved = State { played: nearest, last_read: sample, is_clock_high: false, wait: :idle }
+  moved = State { chosen: nearest, last_read: sample, is_clock_high: false, wait: :idle }
   held = @held_note(state) else return moved
-  if @fits(held, sample) { return State { ..moved, played: @pitches[held] } }
+  if @fits(held, sample) { return State { ..moved, chosen: @pitches[held] } }
 
   (waited, first) = match state.wait {
     :settling(waited, first) if @fits(nearest_note(@pitches, first), sample) => (waited, first)
@@ -55,7 +55,7 @@ pub spec fn Settings.next_unclocked(self, state: State, sample: Int) -> State {
   }
 
   if waited >= @settling_time { return moved }
-  State { ..moved, played: @pitches[held], wait: :settling(waited + 1, first) }
+  State { ..moved, chosen: @pitches[held], wait: :settling(waited + 1, first) }
 }
 
 // Returns how long a sample comes after the tick that's waiting, if one is.
@@ -66,7 +66,7 @@ pub spec fn State.time_since_tick(self, is_high: Bool) -> Int? {
 
 pub spec fn Settings.is_read(self, state: State, clock: Bool?) -> Bool {
   is_high = clock else return true
-  state.played is none or (state.time_since_tick(is_high) is some(time) and time >= @settling_time)
+  state.chosen is none or (state.time_since_tick(is_high) is some(time) and time >= @settling_time)
 }
 
 // The rule for a sample that has a clock.
@@ -85,7 +85,7 @@ pub spec fn Settings.next_clocked(self, state: State, sample: Int, is_high: Bool
     else => :idle
   }
 
-  State { played: @pitches[note], last_read, is_clock_high: is_high, wait }
+  State { chosen: @pitches[note], last_read, is_clock_high: is_high, wait }
 }
 
 pub spec fn Settings.next(self, state: State, sample: Int, clock: Bool?) -> State {
@@ -96,11 +96,11 @@ pub spec fn Settings.next(self, state: State, sample: Int, clock: Bool?) -> Stat
   @next_clocked(state, sample, is_high)
 }
 
-// Says that this note and trigger are what's heard on the way from one state to the next.
-pub spec fn Settings.is_heard(self, before: State, after: State, note: Int, trigger: Bool) -> Bool {
+// Says that this note is chosen on the way from one state to the next, and whether it's a new one.
+pub spec fn Settings.is_chosen(self, before: State, after: State, note: Int, is_new: Bool) -> Bool {
   0 <= note < @pitches.size
-    and after.played == @pitches[note]
-    and trigger == not is_same_note(@pitches, note, before.played)
+    and after.chosen == @pitches[note]
+    and is_new == not is_same_note(@pitches, note, before.chosen)
 }
 
 // Some samples in a row, with all that decides what they play.
@@ -116,6 +116,6 @@ pub spec fn Run.state(self, count: Int) -> State {
 
 pub spec fn Run.reads(self, at: Int) -> Bool { @settings.is_read(@state(at), @clock_at(at)) }
 
-pub spec fn Run.gives(self, at: Int, note: Int, trigger: Bool) -> Bool {
-  @settings.is_heard(@state(at), @state(at + 1), note, trigger)
+pub spec fn Run.chooses(self, at: Int, note: Int, is_new: Bool) -> Bool {
+  @settings.is_chosen(@state(at), @state(at + 1), note, is_new)
 }

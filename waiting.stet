@@ -16,12 +16,12 @@ simd fn Quantizer.play_settling(
   spec run = (old self).run(samples, none)
 
   claim never panics
-  claim @has_followed(run, Outputs { notes, codes, triggers }, samples.size)
+  claim @has_chosen(run, Outputs { notes, codes, triggers }, samples.size)
   claim @has_settings_of(old self)
 
   var at: Size = 0
   while at < samples.size {
-    invariant @has_followed(run, Outputs { notes, codes, triggers }, at)
+    invariant @has_chosen(run, Outputs { notes, codes, triggers }, at)
       and @has_settings_of(old self)
     decreases samples.size - at
 
@@ -34,7 +34,7 @@ simd fn Quantizer.play_settling(
 
     end = min(at + 16, samples.size)
     for k in at..end {
-      invariant @has_followed(run, Outputs { notes, codes, triggers }, k)
+      invariant @has_chosen(run, Outputs { notes, codes, triggers }, k)
         and @has_settings_of(old self)
 
       triggers[k] = @step_settling(samples[k])

@@ -247,7 +247,7 @@ pub spec fn is_right(frame: Frame, notes: [PlainNote], run: Run, at: Int) -> Boo
   index = frame.note - notes[0].number
   0 <= index < notes.size
     and frame.code == notes[index].code
-    and run.gives(at, index, frame.trigger)
+    and run.chooses(at, index, frame.trigger)
 }
 
 // A wait began at this time, with this sample.
@@ -269,7 +269,7 @@ pub data Stream {
 // What the rules remember of a stream.
 pub spec fn Stream.state(self) -> State {
   State {
-    played: @held,
+    chosen: @held,
     last_read: @last_read,
     is_clock_high: @clock == true,
     wait: match @wait {
@@ -375,7 +375,7 @@ fn Stream.choose(
 
   claim if are_playable(pitches) {
     @state() == settings.next((old self).state(), sample, clock) and every note, pitch in pitches {
-      @held != pitch or settings.is_heard((old self).state(), @state(), note, result)
+      @held != pitch or settings.is_chosen((old self).state(), @state(), note, result)
     }
   }
 

@@ -5,19 +5,19 @@ part of proved
 // A note goes on for as long as each sample keeps it.
 proof fn note_is_held(run: Run, note: Int, first: Int, last: Int) {
   require run.settings.are_valid(), 0 <= first <= last < run.samples.size
-  require is_same_note(run.settings.pitches, note, run.state(first).played)
+  require is_same_note(run.settings.pitches, note, run.state(first).chosen)
   require every k in first..=last { run.settings.fits(note, run.samples[k]) }
 
   decreases last - first
 
-  claim run.gives(last, note, false)
+  claim run.chooses(last, note, false)
 
   if first < last { note_is_held(run, note, first, last - 1) }
-  prove is_same_note(run.settings.pitches, note, run.state(last).played)
+  prove is_same_note(run.settings.pitches, note, run.state(last).chosen)
 }
 
 proof fn trigger_is_nearest(run: Run, note: Int, at: Int) {
-  require run.settings.are_valid(), 0 <= at < run.samples.size, run.gives(at, note, true)
+  require run.settings.are_valid(), 0 <= at < run.samples.size, run.chooses(at, note, true)
 
   claim is_nearest(run.settings.pitches, note, chooser(run, at))
 
@@ -31,9 +31,9 @@ proof fn trigger_is_nearest(run: Run, note: Int, at: Int) {
 
 proof fn wobble_is_held(run: Run, note: Int, first: Int, later: Int) {
   require run.settings.are_valid(), 0 <= first < later < run.samples.size
-  require run.gives(first, note, true), stays_near(run, first, later)
+  require run.chooses(first, note, true), stays_near(run, first, later)
 
-  claim run.gives(later, note, false)
+  claim run.chooses(later, note, false)
 
   // The note is the nearest to its chooser, so all that's within the dead band of that fits it.
   trigger_is_nearest(run, note, first)
@@ -43,12 +43,12 @@ proof fn wobble_is_held(run: Run, note: Int, first: Int, later: Int) {
 // A wait is never longer than the time away, so it doesn't come due.
 proof fn glitches_are_held(run: Run, note: Int, away: Int, end: Int) {
   require run.settings.are_valid(), run.clock is none, 0 <= end <= run.samples.size
-  require is_same_note(run.settings.pitches, note, run.start.played)
+  require is_same_note(run.settings.pitches, note, run.start.chosen)
   require has_waited_at_most(run.start, away), only_glitches(run, note, away, end)
 
   decreases end
 
-  claim end == 0 or run.gives(end - 1, note, false)
+  claim end == 0 or run.chooses(end - 1, note, false)
   claim has_waited_at_most(run.state(end), time_away(run, note, away, end))
 
   if end > 0 { glitches_are_held(run, note, away, end - 1) }

@@ -119,10 +119,10 @@ proof fn Quantizer.plays_on(
 ) {
   require ready.is_ready(), @has_advanced(ready, samples, earlier, now, 0, samples.size)
 
-  claim @has_played(ready.last_pitch(), samples, now.notes, now.codes, now.triggers)
+  claim @has_played(ready.chosen_pitch(), samples, now.notes, now.codes, now.triggers)
 
   if samples.size > 0 {
-    @plays_afresh(ready, ready.last_pitch(), samples, earlier, now, false)
+    @plays_afresh(ready, ready.chosen_pitch(), samples, earlier, now, false)
   }
 }
 
@@ -137,17 +137,17 @@ spec fn Quantizer.has_stepped(
   @has_settings_of(before)
     and @is_ready()
     and @state() == before.settings().next(before.state(), sample, clock)
-    and before.settings().is_heard(before.state(), @state(), @hold.index, trigger)
+    and before.settings().is_chosen(before.state(), @state(), @hold.index, trigger)
 }
 
 // With no settling time, playing each sample at once is what the rules for waiting come to.
 proof fn Quantizer.follows_at_once(self, before: Quantizer, samples: [i32], now: Outputs) {
   require @has_settings_of(before), @settling_time == 0, now.have_size(samples.size)
-  require @has_played(before.last_pitch(), samples, now.notes, now.codes, now.triggers)
+  require @has_played(before.chosen_pitch(), samples, now.notes, now.codes, now.triggers)
   require @timing
     == if samples.is_empty() { before.timing } else { Timing.at_rest(samples[samples.size - 1]) }
 
-  claim @has_followed(before.run(samples, none), now, samples.size)
+  claim @has_chosen(before.run(samples, none), now, samples.size)
 
   @follows_so_far(before, samples, now, samples.size)
 }
@@ -157,19 +157,19 @@ proof fn Quantizer.follows_so_far(self, before: Quantizer, samples: [i32], now: 
     @settling_time == 0,
     now.have_size(samples.size),
     0 <= end <= samples.size
-  require @has_played(before.last_pitch(), samples, now.notes, now.codes, now.triggers)
+  require @has_played(before.chosen_pitch(), samples, now.notes, now.codes, now.triggers)
 
   decreases end
 
   spec run = before.run(samples, none)
 
   claim every k in 0..end {
-    run.gives(k, now.notes[k] - @tuning.lowest_note, now.triggers[k])
+    run.chooses(k, now.notes[k] - @tuning.lowest_note, now.triggers[k])
   }
 
   claim end == 0
-    or run.state(end)
-      == Timing.at_rest(samples[end - 1]).state(@pitch_before(before.last_pitch(), now.notes, end))
+    or run.state(end) == Timing.at_rest(samples[end - 1])
+      .state(@pitch_before(before.chosen_pitch(), now.notes, end))
 
   if end > 0 {
     k = end - 1

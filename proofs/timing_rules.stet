@@ -16,7 +16,7 @@ pub proof fn Settings.holds_the_same_note(self, state: State) {
   require @are_valid()
 
   claim every note: Int {
-    is_same_note(@pitches, note, state.played) == (@held_note(state) == note)
+    is_same_note(@pitches, note, state.chosen) == (@held_note(state) == note)
   }
 }
 
@@ -24,30 +24,30 @@ pub proof fn Settings.holds_the_same_note(self, state: State) {
 pub proof fn Settings.plays_at_once(self, state: State, sample: Int, note: Int, trigger: Bool) {
   require @are_valid(), @settling_time == 0
   require if state.wait is :settling(waited, _) { waited >= 0 }
-  require plays(@pitches, @dead_band, state.played, sample, note, trigger)
+  require plays(@pitches, @dead_band, state.chosen, sample, note, trigger)
 
   spec after = State {
-    played: @pitches[note],
+    chosen: @pitches[note],
     last_read: sample,
     is_clock_high: false,
     wait: :idle,
   }
 
-  claim @next(state, sample, none) == after and @is_heard(state, after, note, trigger)
+  claim @next(state, sample, none) == after and @is_chosen(state, after, note, trigger)
 }
 
 // Without a clock, samples that fit the held note leave the stream at rest on it.
 pub proof fn Run.rests(self, note: Int, start: Int, end: Int) {
   require @settings.are_valid(), @clock is none, 0 <= start <= end <= @samples.size
-  require 0 <= note < @settings.pitches.size, @state(start).played == @settings.pitches[note]
+  require 0 <= note < @settings.pitches.size, @state(start).chosen == @settings.pitches[note]
   require every k in start..end { @settings.fits(note, @samples[k]) }
 
   decreases end - start
 
-  claim every k in start..end { @gives(k, note, false) }
+  claim every k in start..end { @chooses(k, note, false) }
   claim end == start
     or @state(end) == State {
-      played: @settings.pitches[note],
+      chosen: @settings.pitches[note],
       last_read: @samples[end - 1],
       is_clock_high: false,
       wait: :idle,
@@ -68,13 +68,13 @@ pub proof fn Run.skips(self, note: Int, start: Int, end: Int) {
   spec paused = @state(start)
 
   require @settings.are_valid(), 0 <= start <= end <= @samples.size
-  require 0 <= note < @settings.pitches.size, paused.played == @settings.pitches[note]
+  require 0 <= note < @settings.pitches.size, paused.chosen == @settings.pitches[note]
   require every k in start..end { @clock_at(k) == paused.is_clock_high }
   require if paused.wait is :after_tick(waited) { waited + end - start <= @settings.settling_time }
 
   decreases end - start
 
-  claim every k in start..end { @gives(k, note, false) }
+  claim every k in start..end { @chooses(k, note, false) }
   claim end == start or @state(end) == paused.after_unread(end - start)
 
   if end > start { @skips(note, start, end - 1) }
