@@ -6,10 +6,10 @@ import ./calibration { spans }
 import ./checks/plain { Frame, PlainNote }
 import ./hold { Outputs }
 import ./quantizer {
-  Calibration, Code, DeadBand, Note, Quantizer, Reading, Scale, SettlingTime, Tuning,
+  Calibration, Code, DeadBand, Note, Quantizer, Reading, Scale, SettlingTime, Shift, Tuning,
 }
-import ./rules { is_nearest, is_same_note, keeps }
-import ./timing_rules { Run, State }
+import ./rules { is_nearest, is_same_note, keeps, shifted_note }
+import ./timing_rules { Run, State, is_the_nearest_note, nearest_note }
 import ./voltage { Microvolts }
 
 // What came out for some samples.
@@ -21,7 +21,7 @@ spec fn Played.has_size(self, size: Int) -> Bool {
 
 spec fn Played.is_right(self, voice: Quantizer, run: Run) -> Bool {
   outputs = Outputs { notes: @notes, codes: @codes, triggers: @triggers }
-  voice.has_chosen(run, outputs, run.samples.size)
+  voice.has_followed(run, outputs)
 }
 
 // Gives the samples to `process`, or to `process_clocked` if they have a clock, in blocks of these
@@ -38,8 +38,9 @@ fn play(edit voice: Quantizer, samples: [i32], clock: [Bool]?, sizes: [Size]) ->
   for block in 0..sizes.size + 1 {
     invariant at <= samples.size and (block <= sizes.size or at == samples.size)
     invariant voice.has_settings_of(old voice) and voice.state() == run.state(at)
+    invariant voice.last_pitch() == run.sounding(at)
     invariant played.has_size(at) and every k in 0..at {
-      run.chooses(k, played.notes[k] - voice.tuning.lowest_note, played.triggers[k])
+      run.gives(k, played.notes[k] - voice.tuning.lowest_note, played.triggers[k])
         and voice.tuning.codes.get(played.notes[k] - voice.tuning.lowest_note) == played.codes[k]
     }
 
@@ -114,12 +115,13 @@ pub fn process_matches_the_plain_version(
   sizes: [Size],
 ) -> (Played, List<Frame>) {
   proved require lists_notes_of(listed, voice.tuning), stream.state() == voice.state()
+  proved require stream.played == voice.last_pitch()
 
   spec played = result.0
   spec frames = result.1
 
   claim played.has_size(samples.size) and frames.size == samples.size
-  claim stream.state() == voice.state()
+  claim stream.state() == voice.state() and stream.played == voice.last_pitch()
   claim every k, frame in frames {
     frame.note == played.notes[k]
       and frame.code == played.codes[k]
@@ -129,17 +131,19 @@ pub fn process_matches_the_plain_version(
   prove listed.map(note => note.pitch) == voice.tuning.pitches
   actual = play(edit voice, samples, clock, sizes)
   (dead_band, settling_time) = (u32(voice.dead_band), u32(voice.settling_time))
-  (actual, plain.quantize(listed, dead_band, edit stream, samples, settling_time, clock))
+  shift = i32(voice.shift)
+  (actual, plain.quantize(listed, dead_band, edit stream, samples, settling_time, clock, shift))
 }
 
 pub fn a_new_stream_matches_the_plain_version(
   tuning: Tuning,
   dead_band: DeadBand,
   settling_time: SettlingTime,
+  shift: Shift,
 ) -> (Quantizer, plain.Stream) {
-  claim result.0.state() == result.1.state()
+  claim result.0.state() == result.1.state() and result.0.last_pitch() == result.1.played
 
-  (Quantizer(tuning, dead_band, settling_time), plain.Stream {})
+  (Quantizer(tuning, dead_band, settling_time, shift), plain.Stream {})
 }
 
 // From the first sample after a change, each note is in the new scale and the new output's range,
@@ -180,17 +184,15 @@ pub fn triggers_mark_changes(
   }
 
   claim samples.is_empty()
-    or result.triggers[0] != is_same_note(
-      pitches,
-      result.notes[0] - voice.tuning.lowest_note,
-      (old voice).chosen_pitch(),
-    )
+    or result.triggers[0]
+      != is_same_note(pitches, result.notes[0] - voice.tuning.lowest_note, (old voice).last_pitch())
 
   play(edit voice, samples, clock, sizes)
 }
 
 // After a trigger, there isn't another while the voltage stays within the dead band of the one that
-// chose its note.
+// chose its note. That leaves out a trigger that the shift or the key fired by moving a note that
+// was chosen earlier.
 pub fn a_wobble_triggers_once(
   edit voice: Quantizer,
   samples: [i32],
@@ -202,22 +204,25 @@ pub fn a_wobble_triggers_once(
   claim result.has_size(samples.size)
   claim every later in 0..samples.size {
     every first in 0..later {
-      if result.triggers[first] and stays_near(run, first, later) { not result.triggers[later] }
+      if result.has_new_choice(run, first) and stays_near(run, first, later) {
+        not result.triggers[later]
+      }
     }
   }
 
   // So the wobble fits the note, and the next law holds it through a new settling time, or a clock
   // that's plugged in or out.
   claim every at, note in result.notes {
-    if result.triggers[at] {
-      is_nearest(voice.tuning.pitches, note - voice.tuning.lowest_note, chooser(run, at))
+    if result.has_new_choice(run, at) {
+      note == shifted(voice, nearest_note(voice.tuning.pitches, chooser(run, at)))
     }
   }
 
   played = play(edit voice, samples, clock, sizes)
   prove every at, note in played.notes {
-    if played.triggers[at] {
-      is_nearest(voice.tuning.pitches, note - voice.tuning.lowest_note, chooser(run, at))
+    if played.has_new_choice(run, at) {
+      chosen = nearest_note(voice.tuning.pitches, chooser(run, at))
+      run.chooses(at, chosen, true) and note == shifted(voice, chosen)
     }
   } by {
     trigger_is_nearest(run, note - voice.tuning.lowest_note, at)
@@ -225,13 +230,30 @@ pub fn a_wobble_triggers_once(
 
   prove every later in 0..samples.size {
     every first in 0..later {
-      if played.triggers[first] and stays_near(run, first, later) { not played.triggers[later] }
+      if played.has_new_choice(run, first) and stays_near(run, first, later) {
+        not played.triggers[later]
+      }
     }
   } by {
-    wobble_is_held(run, played.notes[first] - voice.tuning.lowest_note, first, later)
+    wobble_is_held(run, nearest_note(voice.tuning.pitches, chooser(run, first)), first, later)
   }
 
   played
+}
+
+// Returns the note that a voice plays for the chosen note at this index.
+spec fn shifted(voice: Quantizer, index: Int) -> Int {
+  voice.tuning.lowest_note + shifted_note(voice.tuning.pitches, index, voice.shift)
+}
+
+// Says that a sample triggers, unless it's the first of a shifted run and keeps the chosen note.
+spec fn Played.has_new_choice(self, run: Run, at: Int) -> Bool {
+  @triggers.get(at) == true and not (at == 0 and is_only_moved(run))
+}
+
+spec fn is_only_moved(run: Run) -> Bool {
+  is_shifted = run.shift != 0 or run.played != run.start.chosen
+  is_shifted and any note in 0..run.settings.pitches.size { run.chooses(0, note, false) }
 }
 
 // A sample that triggers has chosen its own note, unless it's the first since the tuning lost a
@@ -250,8 +272,18 @@ spec fn stays_near(run: Run, first: Int, last: Int) -> Bool {
   }
 }
 
+// Says that a sample plays a chosen note, once that's shifted. It only triggers if it's the first,
+// and that isn't the note that was played before. With no shift then or now, it always is.
+spec fn Played.holds(self, voice: Quantizer, index: Int, before: Int?, at: Int) -> Bool {
+  heard = shifted_note(voice.tuning.pitches, index, voice.shift)
+  @notes.get(at) == shifted(voice, index)
+    and @codes.get(at) == voice.tuning.codes.get(heard)
+    and @triggers.get(at) == (at == 0 and not is_same_note(voice.tuning.pitches, heard, before))
+}
+
 // Changing key neither retriggers nor drops a note that both keys have, for as long as the voltage
-// stays within that note's boundaries and dead band in the new key.
+// stays within that note's boundaries and dead band in the new key. With a shift, that's the chosen
+// note, and only the first sample triggers if its steps now lead to a different one.
 pub fn a_shared_note_is_held(
   edit voice: Quantizer,
   key: Tuning,
@@ -265,9 +297,7 @@ pub fn a_shared_note_is_held(
   claim result.has_size(samples.size)
   claim every last in 0..samples.size {
     if every sample in samples[..last + 1] { keeps(key.pitches, voice.dead_band, index, sample) } {
-      result.notes[last] == key.lowest_note + index
-        and result.codes[last] == key.codes[index]
-        and not result.triggers[last]
+      result.holds(voice, index, (old voice).last_pitch(), last)
     }
   }
 
@@ -276,18 +306,19 @@ pub fn a_shared_note_is_held(
   played = play(edit voice, samples, clock, sizes)
   prove every last in 0..samples.size {
     if every sample in samples[..last + 1] { keeps(key.pitches, voice.dead_band, index, sample) } {
-      played.notes[last] == key.lowest_note + index and not played.triggers[last]
+      played.holds(voice, index, run.played, last)
     }
   } by {
     note_is_held(run, index, 0, last)
+    held_note_is_heard(run, index, last)
   }
 
   played
 }
 
-// Without a clock, a voltage that leaves a note for no more samples than the settling time never
-// changes it. It may have left `away` samples ago, perhaps in another tuning that has the note. The
-// last claim passes that on to the next samples.
+// Without a clock, a voltage that leaves its chosen note for no more samples than the settling time
+// never changes it. It may have left `away` samples ago, perhaps in another tuning that has the
+// note. The last claim passes that on to the next samples.
 pub fn a_glitch_is_ignored(
   edit voice: Quantizer,
   index: Size,
@@ -302,9 +333,7 @@ pub fn a_glitch_is_ignored(
 
   claim result.has_size(samples.size)
   claim every last in 0..samples.size {
-    if only_glitches(run, index, away, last + 1) {
-      result.notes[last] == voice.tuning.lowest_note + index and not result.triggers[last]
-    }
+    if only_glitches(run, index, away, last + 1) { result.holds(voice, index, run.played, last) }
   }
 
   claim if only_glitches(run, index, away, samples.size) {
@@ -313,9 +342,10 @@ pub fn a_glitch_is_ignored(
 
   played = play(edit voice, samples, none, sizes)
   prove every last in 0..samples.size {
-    if only_glitches(run, index, away, last + 1) { run.chooses(last, index, false) }
+    if only_glitches(run, index, away, last + 1) { played.holds(voice, index, run.played, last) }
   } by {
     glitches_are_held(run, index, away, last + 1)
+    held_note_is_heard(run, index, last)
   }
 
   proof if only_glitches(run, index, away, samples.size) {
@@ -354,11 +384,13 @@ pub fn an_unread_voltage_is_ignored(
 ) -> (Played, Played) {
   require others.size == samples.size
   proved require twin.has_settings_of(voice), twin.state() == voice.state()
+  proved require twin.last_pitch() == voice.last_pitch()
   proved require every k in 0..samples.size {
     samples[k] == others[k] or not voice.run(samples, clock).reads(k)
   }
 
   claim result.0 == result.1 and twin.state() == voice.state()
+  claim twin.last_pitch() == voice.last_pitch()
 
   proof if clock.size == samples.size {
     unread_runs_agree(voice.run(samples, clock), twin.run(others, clock), samples.size)

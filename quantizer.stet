@@ -15,7 +15,7 @@ import ./calibration
 import ./chatter
 import ./hold { Hold, Outputs, prefetch_distance }
 import ./rows
-import ./rules { follows, is_nearest, is_same_note, plays }
+import ./rules { follows, is_nearest, is_same_note, plays, shifted_note }
 import ./scale
 import ./shift as shifting
 import ./timing { Timing }
@@ -60,7 +60,15 @@ pub type Quantizer {
 // For claims: the pitch that the voltage last chose, or none before the stream's first sample.
 pub spec fn Quantizer.chosen_pitch(self) -> Int? { @hold.chosen_pitch() }
 
-// For claims: all that the stream remembers, and all that it has been set to.
+// For claims: the pitch last played, or none before the stream's first sample.
+pub spec fn Quantizer.last_pitch(self) -> Int? {
+  if @last_shift == 0 { @chosen_pitch() } else { @shifted_pitch }
+}
+
+// For claims: says that there's no shift, and that the last sample had none.
+pub spec fn Quantizer.is_unshifted(self) -> Bool { @shift == 0 and @last_shift == 0 }
+
+// For claims: all that the stream remembers for choosing its notes, and how it's set to do so.
 internal spec fn Quantizer.state(self) -> State { @timing.state(@chosen_pitch()) }
 
 internal spec fn Quantizer.settings(self) -> Settings {
@@ -71,16 +79,35 @@ internal spec fn Quantizer.has_settings_of(self, other: Quantizer) -> Bool {
   identical(@tuning, other.tuning)
     and @dead_band == other.dead_band
     and @settling_time == other.settling_time
+    and @shift == other.shift
 }
 
 // For claims: these samples as the stream's next. timing_rules.stet says what they should play.
 internal spec fn Quantizer.run(self, samples: [i32], clock: [Bool]?) -> Run {
-  Run { settings: @settings(), start: @state(), samples, clock }
+  Run {
+    settings: @settings(),
+    start: @state(),
+    samples,
+    clock,
+    shift: @shift,
+    played: @last_pitch(),
+  }
 }
 
-// For claims: says that the outputs are right for a run's first `end` samples, and that the stream
-// has got that far.
-internal spec fn Quantizer.has_chosen(self, run: Run, outputs: Outputs, end: Int) -> Bool {
+// For claims: says that the outputs are right for a run, and that the stream has got to its end.
+internal spec fn Quantizer.has_followed(self, run: Run, outputs: Outputs) -> Bool {
+  outputs.have_size(run.samples.size)
+    and @state() == run.state(run.samples.size)
+    and @last_pitch() == run.sounding(run.samples.size)
+    and every k in 0..run.samples.size {
+      run.gives(k, outputs.notes[k] - @tuning.lowest_note, outputs.triggers[k])
+        and @tuning.codes.get(outputs.notes[k] - @tuning.lowest_note) == outputs.codes[k]
+    }
+}
+
+// For claims: says that the outputs have the notes that a run's first `end` samples choose, and
+// that the stream has got that far.
+spec fn Quantizer.has_chosen(self, run: Run, outputs: Outputs, end: Int) -> Bool {
   outputs.have_size(run.samples.size)
     and 0 <= end <= run.samples.size
     and @state() == run.state(end)
@@ -90,9 +117,9 @@ internal spec fn Quantizer.has_chosen(self, run: Run, outputs: Outputs, end: Int
     }
 }
 
-// For claims: says that these outputs are right for a block that has no settling time and no clock,
-// and that its last note is remembered. `played` is the pitch before the block. The rule for each
-// sample is in rules.stet.
+// For claims: says that these outputs are right for a block that has no settling time, clock or
+// shift, and that its last note is remembered. `played` is the pitch before the block. The rule for
+// each sample is in rules.stet.
 pub spec fn Quantizer.has_played(
   self,
   played: Int?,
@@ -130,7 +157,8 @@ pub fn Quantizer.new(
   shift: Shift = 0,
 ) -> Quantizer {
   claim identical(result.tuning, tuning) and result.dead_band == dead_band
-  claim result.settling_time == settling_time and result.chosen_pitch() is none
+  claim result.settling_time == settling_time and result.last_pitch() is none
+  claim result.shift == shift and result.is_unshifted() == (shift == 0)
   claim result.state() == State { chosen: none, last_read: 0, is_clock_high: false, wait: :idle }
 
   Quantizer {
@@ -158,7 +186,8 @@ pub fn Quantizer.retune(edit self, take tuning: Tuning) -> Tuning {
   claim never panics
   claim terminates
   claim identical(@tuning, tuning) and identical(result, old @tuning)
-  claim @chosen_pitch() == (old self).chosen_pitch() and @dead_band == old @dead_band
+  claim @last_pitch() == (old self).last_pitch() and @dead_band == old @dead_band
+  claim @shift == old @shift and @is_unshifted() == (old self).is_unshifted()
   claim @state() == (old self).state() and @settling_time == old @settling_time
 
   @hold.mark_out_of_date()
@@ -186,24 +215,25 @@ pub inline fn Quantizer.process(
   claim never frees
   claim never panics
   claim terminates
-  claim if @settling_time == 0 {
-    @has_played((old self).chosen_pitch(), samples, notes, codes, triggers)
+  claim if @settling_time == 0 and (old self).is_unshifted() {
+    @has_played((old self).last_pitch(), samples, notes, codes, triggers)
   } by {
     if (old self).is_ready() {
       @plays_on(old self, samples, earlier, Outputs { notes, codes, triggers })
     }
   }
 
-  claim @has_chosen(
-    (old self).run(samples, none),
-    Outputs { notes, codes, triggers },
-    samples.size,
-  ) by {
-    if @settling_time == 0 {
-      @follows_at_once(old self, samples, Outputs { notes, codes, triggers })
+  claim @has_followed((old self).run(samples, none), Outputs { notes, codes, triggers }) by {
+    if (old self).is_unshifted() {
+      if @settling_time == 0 {
+        @follows_at_once(old self, samples, Outputs { notes, codes, triggers })
+      }
+
+      @follows_unshifted((old self).run(samples, none), Outputs { notes, codes, triggers })
     }
   }
 
+  claim if (old self).is_unshifted() { @is_unshifted() }
   claim @has_settings_of(old self)
 
   // This is copied into the caller, so it has only the steps that most short blocks need.
@@ -256,22 +286,43 @@ pub simd fn Quantizer.process_clocked(
   require notes.size == samples.size, codes.size == samples.size, triggers.size == samples.size
   require clock.size == samples.size
 
+  spec run = (old self).run(samples, clock)
+
   claim never allocates
   claim never frees
   claim never panics
   claim terminates
+  claim @has_followed(run, Outputs { notes, codes, triggers })
+  claim if (old self).is_unshifted() { @is_unshifted() }
+  claim @has_settings_of(old self)
 
   played = @sounding_pitch()
   @choose_clocked(samples, clock, edit notes, edit codes, edit triggers)
-  if @is_shifted() { @apply_shift(played, edit notes, edit codes, edit triggers) }
+
+  spec chosen = Outputs { notes, codes, triggers }
+  spec chooser = self
+  if @is_shifted() and samples.size > 0 {
+    @apply_shift(played, edit notes, edit codes, edit triggers)
+    proof chooser.follows_shifted(run, chosen, played, Outputs { notes, codes, triggers })
+  } else {
+    proof if @is_unshifted() { @follows_unshifted(run, chosen) }
+  }
 }
 
 // Says that the chosen notes and their triggers may not be the ones to play.
-inline fn Quantizer.is_shifted(self) -> Bool { (@shift | @last_shift) != 0 }
+inline fn Quantizer.is_shifted(self) -> Bool {
+  claim result == not @is_unshifted()
+
+  (@shift | @last_shift) != 0
+}
 
 // Says that there's no settling time, and that the stream isn't shifted. Testing the three fields
 // one by one would make a steady sample in a block of 1 take about a fifth longer.
-inline fn Quantizer.plays_directly(self) -> Bool { (@settling_time | @shift | @last_shift) == 0 }
+inline fn Quantizer.plays_directly(self) -> Bool {
+  claim result == (@settling_time == 0 and @is_unshifted())
+
+  (@settling_time | @shift | @last_shift) == 0
+}
 
 // Before a stream's first sample, this is too low for any tuning to have.
 inline fn Quantizer.sounding_pitch(self) -> i32 {
@@ -290,17 +341,31 @@ simd fn Quantizer.play_shifted(
   require notes.size == samples.size, codes.size == samples.size, triggers.size == samples.size
   require samples.size > 0
 
+  spec run = (old self).run(samples, none)
+
   claim never panics
+  claim @has_followed(run, Outputs { notes, codes, triggers })
+  claim @has_settings_of(old self)
 
   played = @sounding_pitch()
   if @settling_time > 0 {
     @play_settling(samples, edit notes, edit codes, edit triggers)
   } else {
     @timing.read_at_once(samples)
+    spec ready = self
     @play_from(0, samples, edit notes, edit codes, edit triggers)
+    spec now = Outputs { notes, codes, triggers }
+    proof if ready.is_ready() {
+      @plays_on(ready, samples, old Outputs { notes, codes, triggers }, now)
+    }
+
+    proof @follows_at_once(old self, samples, now)
   }
 
+  spec chosen = Outputs { notes, codes, triggers }
+  spec chooser = self
   @apply_shift(played, edit notes, edit codes, edit triggers)
+  proof chooser.follows_shifted(run, chosen, played, Outputs { notes, codes, triggers })
 }
 
 // Takes a block's chosen notes and the pitch played before them, and writes what plays.
@@ -311,10 +376,9 @@ inline fn Quantizer.apply_shift(
   edit codes: [Code],
   edit triggers: [Bool],
 ) {
-  require codes.size == notes.size, triggers.size == notes.size
+  require notes.size > 0, codes.size == notes.size, triggers.size == notes.size
   proved require every note in notes { 0 <= note - @tuning.lowest_note < @tuning.pitches.size }
 
-  if notes.is_empty() { return }
   @shifted_pitch = shifting.apply(@tuning, @shift, played, edit notes, edit codes, edit triggers)
   @last_shift = @shift
 }

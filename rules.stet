@@ -65,6 +65,11 @@ pub spec fn plays(
   }
 }
 
+// Returns the note that plays for a chosen one. The steps stop at either end of the range.
+pub spec fn shifted_note(pitches: [Int], chosen: Int, shift: Int) -> Int {
+  max(0, min(chosen + shift, pitches.size - 1))
+}
+
 pub proof fn one_note_is_nearest(pitches: [Int], note: Int, sample: Int) {
   require are_playable(pitches), is_nearest(pitches, note, sample)
 

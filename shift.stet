@@ -4,12 +4,27 @@
 import cpu/simd
 
 import ./calibration { Code }
+import ./hold { Outputs }
 import ./rows
+import ./rules { is_same_note, shifted_note }
 import ./scale { Note }
 import ./tuning { Tuning }
 
+const lanes = 8
+
 // In steps of the scale.
 pub type Shift = Int where -10_000 <= it <= 10_000
+
+// Says that the first `end` of the chosen notes have been shifted, with their codes, and that each
+// but the first triggers if it differs from the one before.
+pub spec fn has_shifted(tuning: Tuning, shift: Int, chosen: [i32], now: Outputs, end: Int) -> Bool {
+  now.have_size(chosen.size) and end <= chosen.size and every k in 0..end {
+    index = now.notes[k] - tuning.lowest_note
+    index == shifted_note(tuning.pitches, chosen[k] - tuning.lowest_note, shift)
+      and tuning.codes.get(index) == now.codes[k]
+      and (k == 0 or now.triggers[k] == (now.notes[k] != now.notes[k - 1]))
+  }
+}
 
 // Takes a block's chosen notes, and writes the note, code and trigger that each sample plays.
 // `played` is the pitch before the block, and the result is the one that it ends on.
@@ -25,16 +40,27 @@ pub simd fn apply(
   proved require every note in notes { 0 <= note - tuning.lowest_note < tuning.pitches.size }
 
   claim never panics
+  claim has_shifted(tuning, shift, old notes, Outputs { notes, codes, triggers }, notes.size)
+  claim triggers[0] == not is_same_note(tuning.pitches, notes[0] - tuning.lowest_note, played)
+  claim tuning.pitches.get(notes[notes.size - 1] - tuning.lowest_note) == result
 
   simd.enable_gathers()
   first = shifted(tuning, shift, notes[0])
   var previous = first, at: Size = 0
-  while at + 8 <= notes.size {
-    previous = apply_to_row<8>(tuning, shift, previous, at, edit notes, edit codes, edit triggers)
-    at += 8
+  while at + lanes <= notes.size {
+    invariant has_shifted(tuning, shift, old notes, Outputs { notes, codes, triggers }, at)
+    invariant every j in at..notes.size { notes[j] == (old notes)[j] }
+    invariant at == 0 or previous == notes[at - 1] - tuning.lowest_note
+
+    previous = apply_to_row(tuning, shift, previous, at, edit notes, edit codes, edit triggers)
+    at += lanes
   }
 
   for k in at..notes.size {
+    invariant has_shifted(tuning, shift, old notes, Outputs { notes, codes, triggers }, k)
+    invariant every j in k..notes.size { notes[j] == (old notes)[j] }
+    invariant k == 0 or previous == notes[k - 1] - tuning.lowest_note
+
     index = shifted(tuning, shift, notes[k])
     notes[k] = tuning.lowest_note + index
     codes[k] = tuning.codes[index]
@@ -47,7 +73,7 @@ pub simd fn apply(
 }
 
 // Takes the index of the note that's played before a row, and returns that of its last.
-inline fn apply_to_row<lanes>(
+inline fn apply_to_row(
   tuning: Tuning,
   shift: Shift,
   before: i32,
@@ -59,6 +85,17 @@ inline fn apply_to_row<lanes>(
   require at + lanes <= notes.size, codes.size == notes.size, triggers.size == notes.size
   proved require every k in at..at + lanes {
     0 <= notes[k] - tuning.lowest_note < tuning.pitches.size
+  }
+
+  claim never panics
+  claim Outputs { notes, codes, triggers }.agree_before(old Outputs { notes, codes, triggers }, at)
+  claim every k in at + lanes..notes.size { notes[k] == (old notes)[k] }
+  claim result == notes[at + lanes - 1] - tuning.lowest_note
+  claim every k in at..at + lanes {
+    index = notes[k] - tuning.lowest_note
+    index == shifted_note(tuning.pitches, (old notes)[k] - tuning.lowest_note, shift)
+      and tuning.codes.get(index) == codes[k]
+      and triggers[k] == (index != if k == at { before } else { notes[k - 1] - tuning.lowest_note })
   }
 
   chosen = rows.load<lanes>(notes, at)
@@ -78,7 +115,7 @@ inline fn apply_to_row<lanes>(
 inline fn shifted(tuning: Tuning, shift: Shift, chosen: Note) -> i32 {
   proved require 0 <= chosen - tuning.lowest_note < tuning.pitches.size
 
-  claim result == (chosen - tuning.lowest_note + shift).clamp(0, tuning.pitches.size - 1)
+  claim result == shifted_note(tuning.pitches, chosen - tuning.lowest_note, shift)
 
   (index, highest) = (chosen - tuning.lowest_note, i32(tuning.pitches.size - 1))
   max(index + min(i32(shift), highest - index), 0)

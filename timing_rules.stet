@@ -2,12 +2,15 @@
 
 part proofs/timing_rules
 
-import ./rules { are_playable, boundary_above, is_nearest, is_same_note, keeps, plays }
+import ./rules {
+  are_playable, boundary_above, is_nearest, is_same_note, keeps, plays, shifted_note,
+}
 
 // A wait has taken this many samples. Without a clock, it also has the sample that began it.
 pub spec type Waiting = idle | settling(Int, Int) | after_tick(Int)
 
-// All that a stream remembers between two samples. None of it depends on the tuning.
+// All that a stream remembers for choosing its notes. None of it depends on the tuning or the
+// shift.
 pub spec data State { chosen: Int?, last_read: Int, is_clock_high: Bool, wait: Waiting }
 
 pub spec data Settings { pitches: List<Int>, dead_band: Int, settling_time: Int }
@@ -103,8 +106,15 @@ pub spec fn Settings.is_chosen(self, before: State, after: State, note: Int, is_
     and is_new == not is_same_note(@pitches, note, before.chosen)
 }
 
-// Some samples in a row, with all that decides what they play.
-pub spec data Run { settings: Settings, start: State, samples: List<i32>, clock: List<Bool>? }
+// Some samples in a row, with all that decides what they play. `played` is the pitch before them.
+pub spec data Run {
+  settings: Settings,
+  start: State,
+  samples: List<i32>,
+  clock: List<Bool>?,
+  shift: Int,
+  played: Int?,
+}
 
 pub spec fn Run.clock_at(self, at: Int) -> Bool? { @clock?.get(at) }
 
@@ -118,4 +128,20 @@ pub spec fn Run.reads(self, at: Int) -> Bool { @settings.is_read(@state(at), @cl
 
 pub spec fn Run.chooses(self, at: Int, note: Int, is_new: Bool) -> Bool {
   @settings.is_chosen(@state(at), @state(at + 1), note, is_new)
+}
+
+// Returns the pitch that's sounding after the first `count` samples.
+pub spec fn Run.sounding(self, count: Int) -> Int? {
+  opaque
+
+  pitches = @settings.pitches
+  if count <= 0 or pitches.size == 0 { return @played }
+  pitches[shifted_note(pitches, nearest_note(pitches, try @state(count).chosen), @shift)]
+}
+
+// Says that this note and trigger are what's heard at a sample.
+pub spec fn Run.gives(self, at: Int, note: Int, trigger: Bool) -> Bool {
+  0 <= note < @settings.pitches.size
+    and @sounding(at + 1) == @settings.pitches[note]
+    and trigger == not is_same_note(@settings.pitches, note, @sounding(at))
 }

@@ -3,7 +3,9 @@
 // would change both. Its claims tie it to rules.stet and timing_rules.stet, as the package's do.
 
 import ../calibration { Reading, comes_from, is_closest, is_corrected, spans }
-import ../rules { are_playable, follows, is_nearest, is_same_note, keeps, one_note_is_nearest }
+import ../rules {
+  are_playable, follows, is_nearest, is_same_note, keeps, one_note_is_nearest, shifted_note,
+}
 import ../scale { Scale }
 import ../timing_rules { Run, Settings, State, is_the_nearest_note, nearest_note }
 import ../voltage { Microvolts }
@@ -234,6 +236,8 @@ spec fn sustains(frames: [Frame], notes: [PlainNote], pitch: Microvolts) -> Bool
   }
 }
 
+spec fn starts_with_trigger(frames: [Frame]) -> Bool { frames.size > 0 and frames[0].trigger }
+
 // Says that the notes rise, and are numbered one after another.
 pub spec fn are_in_order(notes: [PlainNote]) -> Bool {
   are_playable(notes.map(note => note.pitch))
@@ -247,7 +251,7 @@ pub spec fn is_right(frame: Frame, notes: [PlainNote], run: Run, at: Int) -> Boo
   index = frame.note - notes[0].number
   0 <= index < notes.size
     and frame.code == notes[index].code
-    and run.chooses(at, index, frame.trigger)
+    and run.gives(at, index, frame.trigger)
 }
 
 // A wait began at this time, with this sample.
@@ -266,7 +270,7 @@ pub data Stream {
   clock: Bool? = none,
 }
 
-// What the rules remember of a stream.
+// What the rules remember of a stream, for choosing its notes.
 pub spec fn Stream.state(self) -> State {
   State {
     chosen: @held,
@@ -395,6 +399,13 @@ fn Stream.choose(
   is_new
 }
 
+// Returns the index of the pitch that's some steps from a chosen one. The list has every note
+// that's in range, so steps that lead out of it stop at its end.
+fn step(pitches: [Microvolts], chosen: Microvolts, shift: i32) -> Size {
+  index = pitches.find(chosen) else panic("the pitch came from this list")
+  (index + shift).clamp(0, pitches.size - 1)
+}
+
 // Sounds a pitch, and returns true if it triggers.
 fn Stream.play(edit self, pitches: [Microvolts], pitch: Microvolts) -> Bool {
   require pitches.size > 0
@@ -416,46 +427,68 @@ pub fn quantize(
 ) -> List<Frame> {
   require notes.size > 0, (clock?.size else samples.size) == samples.size
 
+  spec is_unshifted = shift == 0 and old stream.played == old stream.held
+
   // Samples that are all within the dead band of each other fire at most one trigger. With a clock,
-  // the voltage last read counts among them, since it may choose the first note.
+  // the voltage last read counts among them, since it may choose the first note. In a shifted
+  // stream, the first sample may also trigger because the shift or the key has changed.
   spec is_wobble = every a in samples {
     (clock is none or (Int(a) - old stream.last_read).abs() <= dead_band)
       and every b in samples { a - b <= dead_band }
   }
 
-  claim if is_wobble { result.count(frame => frame.trigger) <= 1 }
+  claim if is_wobble {
+    result.count(frame => frame.trigger)
+      <= 1 + Int(not is_unshifted and starts_with_trigger(result))
+  }
 
-  // A note that the last tuning had too is neither retriggered nor dropped, while the samples stay
-  // within its boundaries and dead band.
+  // With no shift, a note that the last tuning had too is neither retriggered nor dropped, while
+  // the samples stay within its boundaries and dead band. proved.stet has that law for any shift.
   spec allowed = notes.map(note => note.pitch)
 
   claim result.size == samples.size
   claim every kept in allowed {
-    if stays_on(kept, allowed, dead_band, old stream.held, samples) {
+    if is_unshifted and stays_on(kept, allowed, dead_band, old stream.held, samples) {
       sustains(result, notes, kept)
     }
   }
 
   // Each frame follows the rules, and so does all that's remembered.
   spec settings = Settings { pitches: allowed, dead_band, settling_time }
-  spec run = Run { settings, start: (old stream).state(), samples, clock }
+  spec run = Run {
+    settings,
+    start: (old stream).state(),
+    samples,
+    clock,
+    shift,
+    played: old stream.played,
+  }
 
   claim if are_in_order(notes) {
     stream.state() == run.state(samples.size)
+      and stream.played == run.sounding(samples.size)
       and every at, frame in result { is_right(frame, notes, run, at) }
   }
 
   pitches = notes.map(note => note.pitch)
   var frames = List<Frame>()
   spec var chooser = 0
+  spec var changes = 0
   for at, sample in samples {
     invariant frames.size == at and (at > 0 or stream == old stream)
-    invariant if is_wobble { frames.count(frame => frame.trigger) <= 1 }
+    invariant at == 0
+      or (stream.held is some(held)
+        and pitches.has(held)
+        and stream.played == pitches[step(pitches, held, shift)])
+    invariant if is_unshifted { stream.played == stream.held }
+    invariant frames.count(frame => frame.trigger)
+      <= changes + Int(not is_unshifted and starts_with_trigger(frames))
+    invariant changes >= 0 and if is_wobble { changes <= 1 }
     invariant if is_wobble and clock is not none {
       every a in samples { (Int(a) - stream.last_read).abs() <= dead_band }
     }
 
-    invariant if is_wobble and frames.count(frame => frame.trigger) > 0 {
+    invariant if is_wobble and changes > 0 {
       stream.held is some(sounding)
         and pitches.has(sounding)
         and (every a in samples { (Int(a) - chooser).abs() <= dead_band })
@@ -463,24 +496,24 @@ pub fn quantize(
     }
 
     invariant every kept in allowed {
-      if stays_on(kept, allowed, dead_band, old stream.held, samples) {
+      if is_unshifted and stays_on(kept, allowed, dead_band, old stream.held, samples) {
         sustains(frames, notes, kept) and (at == 0 or stream.held == kept)
       }
     }
 
     invariant if are_in_order(notes) {
       stream.state() == run.state(at)
+        and stream.played == run.sounding(at)
         and every k, frame in frames { is_right(frame, notes, run, k) }
     }
 
     is_new = stream.choose(pitches, dead_band, settling_time, sample, clock?.get(at))
     pitch = stream.held else panic("a sample has chosen it")
-    chosen = pitches.find(pitch) else panic("the pitch came from this list")
-
-    // The list has every note that's in range, so steps that lead out of it stop at its end.
-    note = notes[(chosen + shift).clamp(0, notes.size - 1)]
+    note = notes[step(pitches, pitch, shift)]
     trigger = stream.play(pitches, note.pitch)
     frames.push(Frame { note: note.number, code: note.code, trigger })
+    proof if are_in_order(notes) and pitches.find(pitch) is some(chosen) { run.shifts(at, chosen) }
+    spec changes += Int(is_new)
     spec chooser = if is_new { stream.last_read } else { chooser }
   }
 

@@ -16,7 +16,39 @@ proof fn note_is_held(run: Run, note: Int, first: Int, last: Int) {
   prove is_same_note(run.settings.pitches, note, run.state(last).chosen)
 }
 
+// A sample that keeps the chosen note plays the same shifted one, as did the sample before it.
+proof fn held_note_is_heard(run: Run, note: Int, at: Int) {
+  spec pitches = run.settings.pitches
+  spec heard = shifted_note(pitches, note, run.shift)
+
+  require run.settings.are_valid(), 0 <= at < run.samples.size, run.chooses(at, note, false)
+
+  claim run.gives(at, heard, at == 0 and not is_same_note(pitches, heard, run.played))
+
+  run.shifts(at, note)
+  if at > 0 {
+    prove run.chosen_note(at - 1) == note
+    run.shifts(at - 1, note)
+  }
+}
+
 proof fn trigger_is_nearest(run: Run, note: Int, at: Int) {
+  spec chosen = nearest_note(run.settings.pitches, chooser(run, at))
+
+  require run.settings.are_valid(), 0 <= at < run.samples.size, run.gives(at, note, true)
+  require at > 0 or not is_only_moved(run)
+
+  claim run.chooses(at, chosen, true)
+    and note == shifted_note(run.settings.pitches, chosen, run.shift)
+
+  actual = run.chosen_note(at)
+  run.shifts(at, actual)
+  if run.chooses(at, actual, false) { held_note_is_heard(run, actual, at) }
+  new_note_is_nearest(run, actual, at)
+  is_the_nearest_note(run.settings.pitches, actual, chooser(run, at))
+}
+
+proof fn new_note_is_nearest(run: Run, note: Int, at: Int) {
   require run.settings.are_valid(), 0 <= at < run.samples.size, run.chooses(at, note, true)
 
   claim is_nearest(run.settings.pitches, note, chooser(run, at))
@@ -33,11 +65,12 @@ proof fn wobble_is_held(run: Run, note: Int, first: Int, later: Int) {
   require run.settings.are_valid(), 0 <= first < later < run.samples.size
   require run.chooses(first, note, true), stays_near(run, first, later)
 
-  claim run.chooses(later, note, false)
+  claim run.gives(later, shifted_note(run.settings.pitches, note, run.shift), false)
 
   // The note is the nearest to its chooser, so all that's within the dead band of that fits it.
-  trigger_is_nearest(run, note, first)
+  new_note_is_nearest(run, note, first)
   note_is_held(run, note, first + 1, later)
+  held_note_is_heard(run, note, later)
 }
 
 // A wait is never longer than the time away, so it doesn't come due.
@@ -62,6 +95,7 @@ proof fn unread_runs_agree(run: Run, other: Run, end: Int) {
   decreases end
 
   claim every k in 0..=end { run.state(k) == other.state(k) }
+  claim every k in 0..=end { run.sounding(k) == other.sounding(k) }
 
   if end > 0 { unread_runs_agree(run, other, end - 1) }
 }

@@ -178,3 +178,36 @@ proof fn Quantizer.follows_so_far(self, before: Quantizer, samples: [i32], now: 
       .plays_at_once(run.state(k), samples[k], now.notes[k] - @tuning.lowest_note, now.triggers[k])
   }
 }
+
+// A stream that isn't shifted plays the notes that it chooses.
+proof fn Quantizer.follows_unshifted(self, run: Run, now: Outputs) {
+  require run.settings == @settings(), @has_chosen(run, now, run.samples.size)
+  require @is_unshifted(), run.shift == 0, run.played == run.start.chosen
+
+  claim @has_followed(run, now)
+
+  prove every k in 0..=run.samples.size { run.sounding(k) == run.state(k).chosen } by {
+    if k > 0 { run.shifts(k - 1, now.notes[k - 1] - @tuning.lowest_note) }
+  }
+}
+
+// The last pass turns the notes that a run chooses into those that it plays.
+proof fn Quantizer.follows_shifted(self, run: Run, chosen: Outputs, played: i32, now: Outputs) {
+  spec size = run.samples.size
+
+  require size > 0, run.settings == @settings(), @has_chosen(run, chosen, size)
+  require shifting.has_shifted(@tuning, run.shift, chosen.notes, now, size)
+  require played == (run.played else i32.min_value())
+  require now.triggers[0]
+    == not is_same_note(@tuning.pitches, now.notes[0] - @tuning.lowest_note, played)
+
+  claim every k in 0..size {
+    run.gives(k, now.notes[k] - @tuning.lowest_note, now.triggers[k])
+  }
+
+  prove every k in 0..size {
+    run.sounding(k + 1) == @tuning.pitches[now.notes[k] - @tuning.lowest_note]
+  } by {
+    run.shifts(k, chosen.notes[k] - @tuning.lowest_note)
+  }
+}

@@ -83,6 +83,7 @@ pub proof fn Run.skips(self, note: Int, start: Int, end: Int) {
 // A block plays the same by itself as it does inside a longer run.
 pub proof fn Run.splits(self, block: Run, at: Int, end: Int) {
   require block.settings == @settings, block.start == @state(at)
+  require block.shift == @shift, block.played == @sounding(at)
   require 0 <= at, 0 <= end <= block.samples.size, at + end <= @samples.size
   require every k in 0..end {
     block.samples[k] == @samples[at + k] and block.clock_at(k) == @clock_at(at + k)
@@ -91,6 +92,26 @@ pub proof fn Run.splits(self, block: Run, at: Int, end: Int) {
   decreases end
 
   claim every k in at..=at + end { @state(k) == block.state(k - at) }
+  claim every k in at..=at + end { @sounding(k) == block.sounding(k - at) }
 
   if end > 0 { @splits(block, at, end - 1) }
+}
+
+// A sample plays the note that it chooses, once that's shifted.
+pub proof fn Run.shifts(self, at: Int, chosen: Int) {
+  require @settings.are_valid(), at >= 0, 0 <= chosen < @settings.pitches.size
+  require @state(at + 1).chosen == @settings.pitches[chosen]
+
+  claim @sounding(at + 1) == @settings.pitches[shifted_note(@settings.pitches, chosen, @shift)]
+
+  is_the_nearest_note(@settings.pitches, chosen, @settings.pitches[chosen])
+}
+
+// Every sample chooses one of the notes.
+pub spec fn Run.chosen_note(self, at: Int) -> Int {
+  require @settings.are_valid(), 0 <= at < @samples.size
+
+  claim 0 <= result < @settings.pitches.size and @state(at + 1).chosen == @settings.pitches[result]
+
+  nearest_note(@settings.pitches, @state(at + 1).chosen else 0)
 }
