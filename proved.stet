@@ -399,6 +399,57 @@ pub fn an_unread_voltage_is_ignored(
   (play(edit voice, samples, clock, sizes), play(edit twin, others, clock, other_sizes))
 }
 
+// Two streams get the same samples, and only one has its shift moved. They go on remembering the
+// same things, which no change of tuning or settings touches, so this holds after any number of
+// moves.
+pub fn a_shift_leaves_the_choice_alone(
+  edit voice: Quantizer,
+  edit twin: Quantizer,
+  shift: Shift,
+  samples: [i32],
+  clock: [Bool]?,
+  sizes: [Size],
+  other_sizes: [Size],
+) -> (Played, Played) {
+  require (clock?.size else samples.size) == samples.size
+  proved require identical(twin.tuning, voice.tuning), twin.settings() == voice.settings()
+  proved require twin.state() == voice.state()
+
+  spec moved = result.0
+  spec unmoved = result.1
+  spec lowest = old voice.tuning.lowest_note
+  spec highest = lowest + (old voice).tuning.pitches.size - 1
+
+  claim moved.has_size(samples.size) and unmoved.has_size(samples.size)
+  claim twin.state() == voice.state()
+
+  // Once the shift is set back, the notes are as if it had never moved.
+  claim if shift == twin.shift {
+    moved.notes == unmoved.notes and moved.codes == unmoved.codes
+  }
+
+  // From the first sample on, a note is that many steps from the one with no shift, or else it's
+  // the last that's in range on the way there.
+  claim if twin.shift == 0 {
+    every k, note in unmoved.notes { moved.notes[k] == max(lowest, min(note + shift, highest)) }
+  }
+
+  voice.shift = shift
+  spec run = voice.run(samples, clock)
+  spec other = twin.run(samples, clock)
+  both = (play(edit voice, samples, clock, sizes), play(edit twin, samples, clock, other_sizes))
+  proof shifted_runs_agree(run, other, samples.size)
+  prove every k in 0..samples.size {
+    both.0.notes[k] == shifted(voice, run.chosen_note(k))
+      and both.1.notes[k] == shifted(twin, run.chosen_note(k))
+  } by {
+    run.shifts(k, run.chosen_note(k))
+    other.shifts(k, run.chosen_note(k))
+  }
+
+  both
+}
+
 // README.md's way to change to a stored tuning doesn't copy it, as passing it to `retune` would.
 pub fn a_spare_tuning_is_not_copied(edit voice: Quantizer, edit spare: Tuning?) {
   claim never allocates

@@ -99,3 +99,14 @@ proof fn unread_runs_agree(run: Run, other: Run, end: Int) {
 
   if end > 0 { unread_runs_agree(run, other, end - 1) }
 }
+
+proof fn shifted_runs_agree(run: Run, other: Run, end: Int) {
+  require other == Run { ..run, shift: other.shift, played: other.played }
+  require 0 <= end <= run.samples.size
+
+  decreases end
+
+  claim every k in 0..=end { run.state(k) == other.state(k) }
+
+  if end > 0 { shifted_runs_agree(run, other, end - 1) }
+}
