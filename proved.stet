@@ -37,6 +37,8 @@ fn play(edit voice: Quantizer, samples: [i32], clock: [Bool]?, sizes: [Size]) ->
   var played = Played { notes: [], codes: [], triggers: [] }, at: Size = 0
   for block in 0..sizes.size + 1 {
     invariant at <= samples.size and (block <= sizes.size or at == samples.size)
+
+    // Whatever the blocks were, the stream is where the rules say that it is.
     invariant voice.has_settings_of(old voice) and voice.state() == run.state(at)
     invariant voice.last_pitch() == run.sounding(at)
     invariant played.has_size(at) and every k in 0..at {
@@ -438,6 +440,8 @@ pub fn a_shift_leaves_the_choice_alone(
   spec run = voice.run(samples, clock)
   spec other = twin.run(samples, clock)
   both = (play(edit voice, samples, clock, sizes), play(edit twin, samples, clock, other_sizes))
+
+  // Both streams choose the same notes, since no rule for choosing looks at the shift.
   proof shifted_runs_agree(run, other, samples.size)
   prove every k in 0..samples.size {
     both.0.notes[k] == shifted(voice, run.chosen_note(k))

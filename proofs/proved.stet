@@ -24,12 +24,6 @@ proof fn held_note_is_heard(run: Run, note: Int, at: Int) {
   require run.settings.are_valid(), 0 <= at < run.samples.size, run.chooses(at, note, false)
 
   claim run.gives(at, heard, at == 0 and not is_same_note(pitches, heard, run.played))
-
-  run.shifts(at, note)
-  if at > 0 {
-    prove run.chosen_note(at - 1) == note
-    run.shifts(at - 1, note)
-  }
 }
 
 proof fn trigger_is_nearest(run: Run, note: Int, at: Int) {
@@ -43,22 +37,13 @@ proof fn trigger_is_nearest(run: Run, note: Int, at: Int) {
 
   actual = run.chosen_note(at)
   run.shifts(at, actual)
-  if run.chooses(at, actual, false) { held_note_is_heard(run, actual, at) }
   new_note_is_nearest(run, actual, at)
-  is_the_nearest_note(run.settings.pitches, actual, chooser(run, at))
 }
 
 proof fn new_note_is_nearest(run: Run, note: Int, at: Int) {
   require run.settings.are_valid(), 0 <= at < run.samples.size, run.chooses(at, note, true)
 
   claim is_nearest(run.settings.pitches, note, chooser(run, at))
-
-  prove is_nearest(
-    run.settings.pitches,
-    note,
-    if run.reads(at) { run.samples[at] } else { run.state(at).last_read },
-  )
-  prove at == 0 or run.reads(at)
 }
 
 proof fn wobble_is_held(run: Run, note: Int, first: Int, later: Int) {
@@ -70,7 +55,6 @@ proof fn wobble_is_held(run: Run, note: Int, first: Int, later: Int) {
   // The note is the nearest to its chooser, so all that's within the dead band of that fits it.
   new_note_is_nearest(run, note, first)
   note_is_held(run, note, first + 1, later)
-  held_note_is_heard(run, note, later)
 }
 
 // A wait is never longer than the time away, so it doesn't come due.

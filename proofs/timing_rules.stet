@@ -103,8 +103,6 @@ pub proof fn Run.shifts(self, at: Int, chosen: Int) {
   require @state(at + 1).chosen == @settings.pitches[chosen]
 
   claim @sounding(at + 1) == @settings.pitches[shifted_note(@settings.pitches, chosen, @shift)]
-
-  is_the_nearest_note(@settings.pitches, chosen, @settings.pitches[chosen])
 }
 
 // Every sample chooses one of the notes.
