@@ -410,7 +410,7 @@ fn step(pitches: [Microvolts], chosen: Microvolts, shift: i32) -> Size {
 fn Stream.play(edit self, pitches: [Microvolts], pitch: Microvolts) -> Bool {
   require pitches.size > 0
 
-  goes_on = @played is some(last) and same_note(pitches, last) == pitch
+  goes_on = @played is some(last) and (last == pitch or same_note(pitches, last) == pitch)
   @played = pitch
   not goes_on
 }
