@@ -40,7 +40,7 @@ Voltages are whole microvolts, at one volt to the octave. A sample may be any i3
 | `scale.pitch(note)`, `scale.degree(note)` | Give a note's voltage and its place in the repeat. Note 0 is the first at or above the root. |
 | `Calibration(readings)` | Joins two or more readings of one output by straight lines. The output may invert. |
 | `Tuning(scale, output)` | Works out each note in range and its code. It takes 8 bytes a note, and about 4 a degree, or up to 50 if the degrees are bunched. |
-| `Quantizer(tuning, dead_band, settling_time)` | Holds one stream's state. Make one for each output. The settling time is 0 unless you give it. |
+| `Quantizer(tuning, dead_band, settling_time, shift)` | Holds one stream's state. Make one for each output. The settling time and the shift are 0 unless you give them. |
 | `voice.process(samples, edit notes, edit codes, edit triggers)` | Quantizes the next samples. The four slices have to be the same size. |
 | `voice.process_clocked(samples, clock, edit notes, edit codes, edit triggers)` | The same, in time with a clock, which has a Bool for each sample. |
 | `voice.retune(tuning)` | Changes the key, the scale or the calibration, and returns the previous tuning. |
@@ -122,6 +122,28 @@ If a period isn't a whole number of microvolts, its rounding adds up with each r
 - Keep the roots of such a scale's keys within one period of each other.
 - To change between two scales, give them the same period if you can. Write the whole-tone scale as `Scale.equal_steps(6)`. As one degree that repeats every 200 cents, it's 4 microvolts sharp at 2 V, so changing to it from a major scale retriggers there.
 
+## Playing a harmony
+A shift plays the note that's some steps of the scale above the one that the voltage *chooses*, or below it if the shift is negative. To have a second output play a third above the first, give both the same voltage and scale, each its own calibration, and the second a shift of 2. To go on from the first example:
+
+```stet
+var lead = Quantizer(Tuning(major, output), dead_band: 5000)
+var harmony = Quantizer(Tuning(major, output), dead_band: 5000, shift: 2)
+
+tune: [i32; 4] = [1_000_000, 1_170_000, 1_330_000, 1_420_000]
+lead.process(tune, edit notes, edit codes, edit triggers)
+Console.print("{notes}")  // [7, 8, 9, 10], which is C, D, E, F
+
+harmony.process(tune, edit notes, edit codes, edit triggers)
+Console.print("{notes}")  // [9, 10, 11, 12], which is E, F, G, A
+```
+
+The shift is from -10,000 to 10,000. You can assign to `voice.shift` at any time, also in the audio callback. Only the last value before a sample counts.
+- **The voltage chooses its note as if there were no shift.** The boundaries, the dead band, the settling time, the clock and the held note in the sections above are all about the chosen note. So once you set the shift back, you hear the same notes as if you had never moved it.
+- **A new shift applies from the next sample.** It doesn't wait for the voltage to settle or for a tick, and leaves any wait as it is.
+- **Steps that lead out of the output's range stop at its lowest or highest note.**
+- **Triggers follow the note that you hear.** There's none if the voltage moves while the shifted note stays at the end of the range.
+- **A change of tuning keeps the shift,** and triggers if you then hear a different note, by the same limit of 2 microvolts. From C major to G major, the third above a steady D goes from F to F sharp, and triggers. The third above E is still G, and doesn't.
+
 ## Speed
 While the voltage stays on one note, `process` only checks that it does, and writes that note (hold.stet). Otherwise it takes up to 32 samples through two passes, with AVX-512 if the processor has it.
 1. The first (fold.stet) folds them into one repeat, and compares each with the one boundary in its cell (cells.stet). In most scales the cells are of one size, and a multiplication finds them. In a scale whose degrees are bunched together, they're searched for.
@@ -130,6 +152,8 @@ While the voltage stays on one note, `process` only checks that it does, and wri
 The corrected codes are then gathered from the tuning's table.
 
 With a settling time or a clock (waiting.stet and timing.stet), 16 samples are written at once if they all fit the held note, or if the clock doesn't change in them and none is read. The rest are taken one at a time.
+
+With a shift, one more pass (shift.stet) moves the block's notes 8 at a time, and works out their codes and triggers again.
 
 bench/hour.stet plays an hour of a module with eight outputs at 48 kHz, each changing key once a second. That takes about 0.9 s on one core of a shared Xeon, or 1.1 s without AVX-512, and the eight tunings take about 12 KB. To time it: `stet build bench/hour.stet -o tmp/hour && tmp/hour`.
 
@@ -153,15 +177,26 @@ These are for 12 notes with a wait. They don't use AVX-512.
 | 2 ms | 8 Hz | White noise | 18 | 1 | 0.6 | 0.3 |
 | 0 | A tick at every other sample | White noise | 25 | 11 | 10 | 10 |
 
+**A shift costs about 0.6 ns a sample, and 10 to 15 ns a block,** whatever its size. With a shift of 0 that pass is skipped, once a block has been played that way, and testing for it takes well under a nanosecond a block. These are for 12 notes with no wait. Both halves were timed together, when the machine was quieter than for the tables above.
+
+| Shift | Signal | Blocks of 1 | 16 | 32 | 256 |
+|-|-|-|-|-|-|
+| 0 | A slow sweep | 1.9 | 0.25 | 0.17 | 0.1 |
+| 2 | A slow sweep | 16 | 1.4 | 1 | 0.7 |
+| 0 | White noise | 8 | 1 | 0.7 | 0.7 |
+| 2 | White noise | 21 | 2.4 | 1.8 | 1.3 |
+
 ## What's proved, and what's tested
-**Proved of the calls that you make,** for any scale, readings, dead band, settling time, clock and samples, however the stream is split. rules.stet and timing_rules.stet state the rules for one sample, and proved.stet has the laws.
-- `process` and `process_clocked` give exactly the notes, codes and triggers of the plain integer version (checks/plain.stet), from the same scale and readings. That's proved for any stretch between two changes of tuning, setting or call, given that both have the same last pitch, voltage last read, clock and wait. They start that way, end each stretch that way, and `retune` keeps it so.
+**Proved of the calls that you make,** for any scale, readings, dead band, settling time, clock, shift and samples, however the stream is split. rules.stet and timing_rules.stet state the rules for one sample, and proved.stet has the laws.
+- `process` and `process_clocked` give exactly the notes, codes and triggers of the plain integer version (checks/plain.stet), from the same scale and readings. That's proved for any stretch between two changes of tuning, setting or call, given that both have the same pitches last chosen and played, voltage last read, clock and wait. They start that way, end each stretch that way, and `retune` keeps it so.
 - Each note is in the current scale and the output's range, and has the current calibration's code, from the first sample after a change.
-- With no settling time and no clock, a note is held until a sample is more than the dead band past its boundary, and then the nearest note is played. Otherwise notes wait as this page describes.
-- Without a clock, a voltage that leaves a note for no more samples than the settling time never changes it, unless the tuning loses that note.
+- With no settling time and no clock, a note is held until a sample is more than the dead band past its boundary, and then the nearest note is chosen. Otherwise notes wait as this page describes.
+- From the first sample after you set a shift, each note is that many steps from the one that you'd hear with none, or else it's the note at that end of the range. `retune` keeps the shift.
+- Once you set the shift back, the notes and codes are the same as if you had never moved it.
+- Without a clock, a voltage that leaves its chosen note for no more samples than the settling time never changes it, unless the tuning loses that note.
 - With a clock, a voltage that isn't read never affects any output, then or later.
-- A trigger fires when the note changes, and at no other time. After one, there isn't another while the voltage stays within the dead band of the one that chose its note, unless you change the tuning or the dead band.
-- After `retune`, the note that's nearest to the pitch last played goes on with no trigger if it's within 2 microvolts, for as long as the voltage stays within its boundaries and dead band. If it's further away, the next sample triggers.
+- A trigger fires when the note that you hear changes, and at no other time. After one that comes with a newly chosen note, there isn't another while the voltage stays within the dead band of the one that chose it, unless you change the tuning, the dead band or the shift. With no shift, that's every trigger.
+- After `retune`, the note that's nearest to the pitch last chosen stays chosen if it's within 2 microvolts, for as long as the voltage stays within its boundaries and dead band. With no shift, it goes on with no trigger, and if it's further away, the next sample triggers. With a shift, the next sample triggers just if it plays a different note.
 - `process`, `process_clocked` and `retune` never panic, allocate or free memory, and always end. That doesn't cover your own code copying a tuning to pass it in, or dropping the one that comes back. `swap_keys` above never allocates.
 - A tuning has every note of its scale that's in range, and no other. It's only refused if there's none.
 - A code is within half a code of the straight line between the two readings on either side of its voltage, and is never beyond the codes that you measured. Readings are accepted just when two of them differ and the voltage always rises with the code, or always falls.
@@ -169,13 +204,13 @@ These are for 12 notes with a wait. They don't use AVX-512.
 - `Scale(…)`, `Calibration(…)` and `Tuning(…)` never panic either, short of running out of memory, and no index anywhere in the package is out of range.
 
 **Checked at run time:**
-- `process` and `process_clocked` panic if their slices aren't all the same size. So does a call or an assignment that's given a root, a reading, a dead band or a settling time outside its range.
+- `process` and `process_clocked` panic if their slices aren't all the same size. So does a call or an assignment that's given a root, a reading, a dead band, a settling time or a shift outside its range.
 - `Scale.from_cents`, which `from_ratios` and `equal_steps` call, has one `panic` for a rounding that shouldn't be possible.
 
 **Only tested:**
 - Turning cents and ratios into microvolts, counting each note once, and refusing bad ones. The proofs start from the rounded scale.
 - Keys that have the same period, and roots within a period of each other, put a shared note within 2 microvolts. The tests try every pair of major keys, and generated keys of other equal temperaments.
 - `scale.degree`, `tuning.pitch`, which error a refusal gives, and which readings it names.
-- The machine code, since the proofs are about the source. The scripts in test/ compare the optimized build with the plain version, with and without AVX-512, on 40,000 generated streams, of which 10,000 have settling times and clocks, on the benchmark's signals in each of its scales, and at every microvolt of a 20 V sweep. They also run the longest settling time.
+- The machine code, since the proofs are about the source. The scripts in test/ compare the optimized build with the plain version, with and without AVX-512, on 45,000 generated streams, of which 12,500 have settling times and clocks and 5,000 have shifts, on the benchmark's signals in each of its scales, and at every microvolt of a 20 V sweep. They also run the longest settling time, and the largest shifts in a tuning of 20 million notes.
 
 How long a call takes isn't proved or tested. The times under Speed are measured by hand.

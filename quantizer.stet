@@ -174,9 +174,9 @@ pub fn Quantizer.new(
 }
 
 // Changes the scale or the calibration from the next sample on. If the new tuning's nearest note to
-// the pitch last played is at most 2 microvolts from it, it's the same note, and is still held.
-// Otherwise the next sample starts a new note, without waiting. Any wait is kept, and so is the
-// shift.
+// the pitch last chosen is at most 2 microvolts from it, it's the same note, and is still held.
+// Otherwise the next sample chooses a new note, without waiting. Any wait is kept, and so is the
+// shift, which then counts the new scale's steps.
 //
 // Returns the previous tuning, so that an audio callback needn't free it. Move the new one in, as
 // `spare.take()` does. One that the caller still has is copied on the way, which allocates.
