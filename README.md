@@ -188,23 +188,38 @@ These are for 12 notes with a wait. They don't use AVX-512.
 
 ## What's proved, and what's tested
 **Proved of the calls that you make,** for any scale, readings, dead band, settling time, clock, shift and samples, however the stream is split. rules.stet and timing_rules.stet state the rules for one sample, and proved.stet has the laws.
-- `process` and `process_clocked` give exactly the notes, codes and triggers of the plain integer version (checks/plain.stet), from the same scale and readings. That's proved for any stretch between two changes of tuning, setting or call, given that both have the same pitches last chosen and played, voltage last read, clock and wait. They start that way, end each stretch that way, and `retune` keeps it so.
+
+Notes:
+- `process` and `process_clocked` give exactly the notes, codes and triggers of the plain integer version (checks/plain.stet), from the same scale and readings. The proof takes a stream one stretch at a time, between changes of tuning, setting or call. The two versions start out remembering the same things, and still do after each stretch and each `retune`.
 - Each note is in the current scale and the output's range, and has the current calibration's code, from the first sample after a change.
 - With no settling time and no clock, a note is held until a sample is more than the dead band past its boundary, and then the nearest note is chosen. Otherwise notes wait as this page describes.
-- From the first sample after you set a shift, each note is that many steps from the one that you'd hear with none, or else it's the note at that end of the range. `retune` keeps the shift.
-- Once you set the shift back, the notes and codes are the same as if you had never moved it.
 - Without a clock, a voltage that leaves its chosen note for no more samples than the settling time never changes it, unless the tuning loses that note.
 - With a clock, a voltage that isn't read never affects any output, then or later.
-- A trigger fires when the note that you hear changes, and at no other time. After one that comes with a newly chosen note, there isn't another while the voltage stays within the dead band of the one that chose it, unless you change the tuning, the dead band or the shift. With no shift, that's every trigger.
-- After `retune`, the note that's nearest to the pitch last chosen stays chosen if it's within 2 microvolts, for as long as the voltage stays within its boundaries and dead band. With no shift, it goes on with no trigger, and if it's further away, the next sample triggers. With a shift, the next sample triggers just if it plays a different note.
-- `process`, `process_clocked` and `retune` never panic, allocate or free memory, and always end. That doesn't cover your own code copying a tuning to pass it in, or dropping the one that comes back. `swap_keys` above never allocates.
+- After `retune`, the chosen note is kept if the new tuning has it, to within 2 microvolts. It stays for as long as the voltage is within its new boundaries and dead band.
+
+Shifts:
+- From the first sample after you set a shift, each note is that many steps from the one that you'd hear with none, or else it's the note at that end of the range. `retune` keeps the shift.
+- Once you set the shift back, the notes and codes are the same as if you had never moved it.
+
+Triggers:
+- A trigger fires on a stream's first sample, when the note that you hear changes, and at no other time. After `retune`, the new note nearest to the pitch that you last heard counts as the same note if it's within 2 microvolts.
+- Once a voltage has chosen a note and triggered it, no wobble within the dead band of that voltage fires another trigger, unless you change the tuning, the dead band or the shift.
+
+The wobble rule doesn't start from a trigger that only moves the note you hear. You get one of those by changing the shift, even back to 0, or by changing a shifted stream's key. If the voltage is then at the edge of its dead band, a small wobble can still choose the next note and trigger once more.
+
+Crashes and memory:
+- `process`, `process_clocked` and `retune` always end, and never allocate or free memory. That doesn't cover your own code copying a tuning to pass it in, or dropping the one that comes back. `swap_keys` above never allocates.
+- Those calls, `Scale(…)`, `Calibration(…)` and `Tuning(…)` never panic, unless memory runs out or an argument fails one of the checks below. No index anywhere in the package is out of range.
+
+Scales, readings and tunings:
 - A tuning has every note of its scale that's in range, and no other. It's only refused if there's none.
-- A code is within half a code of the straight line between the two readings on either side of its voltage, and is never beyond the codes that you measured. Readings are accepted just when two of them differ and the voltage always rises with the code, or always falls.
+- A code is within half a code of the straight line between the two readings on either side of its voltage, and is never beyond the codes that you measured.
+- Readings are accepted just when two of them differ and the voltage always rises with the code, or always falls.
 - A scale made from microvolts has just the degrees that you gave, folded into one period, sorted and counted once. It's only refused for having no degrees or a bad period. A scale made in any way has the root that you gave.
-- `Scale(…)`, `Calibration(…)` and `Tuning(…)` never panic either, short of running out of memory, and no index anywhere in the package is out of range.
 
 **Checked at run time:**
-- `process` and `process_clocked` panic if their slices aren't all the same size. So does a call or an assignment that's given a root, a reading, a dead band, a settling time or a shift outside its range.
+- `process` and `process_clocked` panic if their slices aren't all the same size.
+- A call or an assignment panics if it's given a root, a reading, a dead band, a settling time or a shift outside its range, or a negative number of equal steps. So keep a knob's value in range before you assign it.
 - `Scale.from_cents`, which `from_ratios` and `equal_steps` call, has one `panic` for a rounding that shouldn't be possible.
 
 **Only tested:**
