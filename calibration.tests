@@ -51,15 +51,14 @@ test "the widest codes and voltages don't overflow" {
   expect output.code(max_microvolts) == high
 }
 
-test "a refusal says which readings to measure again" {
-  message = {
-    _ = measured([(0, 0), (4000, 5_000_000), (4095, 5_000_000)])
-    "accepted"
-  } catch error {
-    "{error}"
-  }
+fn verdict(readings: [(Code, Int)]) -> Text {
+  _ = measured(readings) catch error { return "{error}" }
+  "accepted"
+}
 
-  expect message == "the output stalls or turns back between codes 4000 and 4095"
+test "a refusal says which readings to measure again" {
+  expect verdict([(0, 0), (4000, 5_000_000), (4095, 5_000_000)])
+    == "the output stalls or turns back between codes 4000 and 4095"
 }
 
 // Returns the codes of the two readings that a refusal names, or none if they're accepted.
@@ -94,4 +93,37 @@ test "among four or more readings, a refusal names the wrong one and its neighbo
     expect misreading.0 == first or misreading.0 == second
     expect second - first == 0 or second - first == 100
   }
+}
+
+// Returns the two readings that a refusal names, or none if they're accepted.
+fn named(readings: [(Code, Int)]) -> ((Code, Int), (Code, Int))? {
+  _ = measured(readings) catch :not_monotonic(a, b) {
+    return ((a.code, a.microvolts), (b.code, b.microvolts))
+  }
+
+  none
+}
+
+test "an output that's measured twice is refused for the first code that drifted" {
+  first: List<(Code, Int)> = [(0, 5_000_000), (2048, 0), (4095, -5_000_000)]
+  second: List<(Code, Int)> = [(0, 5_000_000), (2048, 100), (4095, -4_999_900)]
+  readings = each(first + second, second + first)
+  expect named(each(readings, readings.reversed())) == ((2048, 0), (2048, 100))
+}
+
+test "of a code's three voltages, a refusal names the lowest and then the highest" {
+  first: List<(Code, Int)> = [(0, 0), (2048, 2_500_200), (4095, 5_000_200)]
+  second: List<(Code, Int)> = [(0, 0), (2048, 2_500_100), (4095, 5_000_100)]
+  third: List<(Code, Int)> = [(0, 0), (2048, 2_500_000), (4095, 5_000_000)]
+  expect named(first + second + third) == ((2048, 2_500_000), (2048, 2_500_200))
+}
+
+test "a lost sign is named, even if it's repeated" {
+  last: List<(Code, Int)> = [(4095, 5_000_000), (4095, -5_000_000), (4095, 5_000_000)]
+  expect named([(0, 5_000_000), (2048, 0)] + last) == ((4095, -5_000_000), (4095, 5_000_000))
+}
+
+test "a refusal gives a code that has two voltages, and both of them" {
+  expect verdict([(0, 5_000_000), (2048, 100), (2048, 0)])
+    == "code 2048 was measured at both 0 and 100 microvolts"
 }
