@@ -37,6 +37,24 @@ pub fn Calibration.new(readings: [Reading]) -> Calibration fails CalibrationErro
   // No reading is lost or made up.
   claim if succeeds { result.has_just(readings) }
 
+  // A refusal names two of the readings. If any code has different voltages, they're the lowest
+  // such code's lowest and highest.
+  claim if fails :too_few_readings { readings.all(reading => reading == readings[0]) }
+  claim if fails :not_monotonic(first, second) {
+    readings.has(first) and readings.has(second) and every a in readings {
+      every b in readings {
+        if disagree(a, b) { covers(first, second, a) }
+      }
+    }
+  }
+
+  // If just one of four or more different readings is wrong, a refusal names it.
+  claim if fails :not_monotonic(first, second) {
+    every wrong in readings {
+      if is_the_only_misreading(readings, wrong) { wrong == first or wrong == second }
+    }
+  }
+
   var sorted = readings.sorted_by(reading => reading.code)
   sorted.dedup()
   if sorted.size < 2 { fail :too_few_readings }
@@ -88,6 +106,17 @@ pub spec fn Calibration.has_just(self, readings: [Reading]) -> Bool {
     and @readings.all(reading => readings.has(reading))
 }
 
+spec fn disagree(a: Reading, b: Reading) -> Bool {
+  a.code == b.code and a.microvolts != b.microvolts
+}
+
+// Says that two readings disagree, and that another has a higher code or lies between them.
+spec fn covers(low: Reading, high: Reading, other: Reading) -> Bool {
+  disagree(low, high)
+    and (low.code < other.code
+      or (low.code == other.code and low.microvolts <= other.microvolts <= high.microvolts))
+}
+
 // Says that the voltage rises from one reading to the other, as the code moves in this direction.
 spec fn is_step(below: Reading, above: Reading, direction: Int) -> Bool {
   below.microvolts < above.microvolts and direction * (above.code - below.code) > 0
@@ -99,6 +128,18 @@ spec fn runs_one_way(readings: [Reading], direction: Int) -> Bool {
       a == b or is_step(a, b, direction) or is_step(b, a, direction)
     }
   }
+}
+
+// Says that at least three other readings differ from each other, and that all the others agree.
+spec fn is_the_only_misreading(readings: [Reading], wrong: Reading) -> Bool {
+  others = readings.filter(reading => reading != wrong)
+  has_three = any a in others {
+    any b in others {
+      any c in others { a.code < b.code < c.code }
+    }
+  }
+
+  has_three and (runs_one_way(others, 1) or runs_one_way(others, -1))
 }
 
 // The output's range runs from `lowest` to `highest`, and includes both.

@@ -1,4 +1,4 @@
-import random
+import random { Rng }
 
 import ./voltage { max_microvolts }
 
@@ -73,28 +73,6 @@ test "a wrong sign at either end doesn't get two good readings blamed" {
   expect blamed(middle + [(0, -4_990_000), (4000, -5_010_000)]) == (3000, 4000)
 }
 
-// With only three readings, there's no telling which one is wrong.
-test "among four or more readings, a refusal names the wrong one and its neighbor" (seed: u64) {
-  var rng = random.new(seed), microvolts = 0
-  direction = each(1, -1)
-  var readings = List<(Code, Int)>()
-  for step in 0..rng.between(4, 12) {
-    microvolts += direction * rng.between(1, 10)
-    readings.push((i32(100 * step - 500), microvolts))
-  }
-
-  // The misreading takes a good one's place, or is a second try at its code.
-  wrong = rng.below(readings.size)
-  misreading = (readings[wrong].0, rng.between(-130, 130))
-  if each(false, true) { readings.push(misreading) } else { readings[wrong] = misreading }
-
-  rng.shuffle(edit readings)
-  if blamed(readings) is some((first, second)) {
-    expect misreading.0 == first or misreading.0 == second
-    expect second - first == 0 or second - first == 100
-  }
-}
-
 // Returns the two readings that a refusal names, or none if they're accepted.
 fn named(readings: [(Code, Int)]) -> ((Code, Int), (Code, Int))? {
   _ = measured(readings) catch :not_monotonic(a, b) {
@@ -126,4 +104,43 @@ test "a lost sign is named, even if it's repeated" {
 test "a refusal gives a code that has two voltages, and both of them" {
   expect verdict([(0, 5_000_000), (2048, 100), (2048, 0)])
     == "code 2048 was measured at both 0 and 100 microvolts"
+}
+
+// Gives each reading from one to four times, in any order.
+fn repeated(edit rng: Rng, readings: [(Code, Int)]) -> List<(Code, Int)> {
+  var all = List<(Code, Int)>()
+  for reading in readings { all.grow_by(rng.between(1, 4), reading) }
+  rng.shuffle(edit all)
+  all
+}
+
+// With only three readings, there's no telling which one is wrong.
+test "among four or more readings, a refusal names the wrong one and its neighbor" (seed: u64) {
+  var rng = random.new(seed), microvolts = 0
+  (direction, is_second_try) = (each(1, -1), each(false, true))
+  fewest = if is_second_try { 3 } else { 4 }
+  var readings = List<(Code, Int)>()
+  for step in 0..each(fewest, rng.between(4, 12)) {
+    microvolts += direction * rng.between(1, 10)
+    readings.push((i32(100 * step - 500), microvolts))
+  }
+
+  // The misreading takes a good one's place, or is a second try at its code.
+  wrong = rng.below(readings.size)
+  misreading = (readings[wrong].0, rng.between(-130, 130))
+  if is_second_try { readings.push(misreading) } else { readings[wrong] = misreading }
+
+  rng.shuffle(edit readings)
+  if named(each(readings, repeated(edit rng, readings))) is some((first, second)) {
+    expect misreading == first or misreading == second
+    expect second.0 - first.0 == 0 or second.0 - first.0 == 100
+  }
+}
+
+test "repeats and order never change the answer, however many readings are wrong" (seed: u64) {
+  var rng = random.new(seed)
+  readings = List.filled_by(rng.between(1, 6), _ => (i32(rng.below(8)), rng.between(-4, 4)))
+  again = repeated(edit rng, readings)
+  expect verdict(again) == verdict(readings)
+  if readings.any(reading => reading != readings[0]) { expect named(again) == named(readings) }
 }
