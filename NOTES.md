@@ -17,6 +17,7 @@ These hold with any settling time and shift, with or without a clock, and howeve
 8. Without a clock, a voltage that leaves its chosen note for no more samples than the settling time never changes it, unless the tuning loses that note.
 9. With a clock, a voltage that isn't read never affects what I hear.
 10. Once I set the shift back, I hear the same notes as if I had never moved it.
+11. If just one of four or more different readings is wrong, a refusal names it, however often I repeat any.
 
 ## Other rules
 - Nothing is extrapolated from the readings, so if the lowest is +3 mV, the note at 0 V isn't played. Correcting the input's own errors is left to the caller.
@@ -35,5 +36,5 @@ These hold with any settling time and shift, with or without a clock, and howeve
 - After `retune`, a note that's still held has its new number, pitch, code and boundaries.
 - Degrees may come in any order and from any repeat, and those that name the same note count once. Cents and ratios do if they're within a millionth of a cent once folded into one period, or if they round to the same microvolt. The root is only a note if a degree names it.
 - Cents and ratios are rounded to the nearest microvolt, and so is the period. A scale that doesn't repeat at the octave can therefore drift by half a microvolt in each repeat.
-- Readings may come in any order, and may be repeated exactly. They're refused unless the voltage always rises with the code, or always falls.
-- A refusal names the first two readings, in order of code, that stall or go against the way that most of the others run. If one of four or more readings is wrong, it's one of those two.
+- The readings' order never matters, and exact repeats count once. They're refused unless the voltage always rises with the code, or always falls.
+- If any code has different voltages, a refusal names the lowest such code's reading with the lowest voltage, and then the one with the highest. Its message gives the code and both voltages. Otherwise it names the first two readings, in order of code, that stall or go against the way that most of the others run.

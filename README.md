@@ -215,6 +215,8 @@ Scales, readings and tunings:
 - A tuning has every note of its scale that's in range, and no other. It's only refused if there's none.
 - A code is within half a code of the straight line between the two readings on either side of its voltage, and is never beyond the codes that you measured.
 - Readings are accepted just when two of them differ and the voltage always rises with the code, or always falls.
+- If any code has different voltages, the refusal names the lowest such code's lowest and highest readings.
+- If readings are refused, and leaving out just one of four or more different ones would get them accepted, the refusal names that one. Both of these hold in any order, and with any repeats.
 - A scale made from microvolts has just the degrees that you gave, folded into one period, sorted and counted once. It's only refused for having no degrees or a bad period. A scale made in any way has the root that you gave.
 
 **Checked at run time:**
@@ -225,7 +227,7 @@ Scales, readings and tunings:
 **Only tested:**
 - Turning cents and ratios into microvolts, counting each note once, and refusing bad ones. The proofs start from the rounded scale.
 - Keys that have the same period, and roots within a period of each other, put a shared note within 2 microvolts. The tests try every pair of major keys, and generated keys of other equal temperaments.
-- `scale.degree`, `tuning.pitch`, which error a refusal gives, and which readings it names.
+- `scale.degree`, `tuning.pitch`, which error a scale is refused with, the refusals' messages, and which readings are named if several are wrong and no code has two voltages.
 - The machine code, since the proofs are about the source. The scripts in test/ compare the optimized build with the plain version, with and without AVX-512, on 45,000 generated streams, of which 12,500 have settling times and clocks and 5,000 have shifts, on the benchmark's signals in each of its scales, and at every microvolt of a 20 V sweep. They also run the longest settling time, and the largest shifts in a tuning of 20 million notes.
 
 How long a call takes isn't proved or tested. The times under Speed are measured by hand.

@@ -14,12 +14,16 @@ pub type Calibration { readings: List<Reading> }
   where readings.size >= 2,
     every i in 1..readings.size { readings[i - 1].microvolts < readings[i].microvolts }
 
+// The readings in `not_monotonic` are in order of code, and then of voltage.
 pub type CalibrationError = too_few_readings | not_monotonic(Reading, Reading)
 
 pub CalibrationError is Shown {
   fn text(self) -> Text {
     match self {
       :too_few_readings => "a calibration needs at least two different readings"
+      :not_monotonic(a, b) if a.code == b.code => {
+        "code {a.code} was measured at both {a.microvolts} and {b.microvolts} microvolts"
+      }
       :not_monotonic(a, b) => "the output stalls or turns back between codes {a.code} and {b.code}"
     }
   }
@@ -55,9 +59,18 @@ pub fn Calibration.new(readings: [Reading]) -> Calibration fails CalibrationErro
     }
   }
 
-  var sorted = readings.sorted_by(reading => reading.code)
+  var sorted = readings.sorted_by(reading => (reading.code, reading.microvolts))
   sorted.dedup()
   if sorted.size < 2 { fail :too_few_readings }
+
+  prove sorted.all(reading => readings.has(reading))
+    and readings.all(reading => sorted.has(reading))
+
+  // This comes first, since steps between one code's voltages could outvote the true direction.
+  if first_disagreement(sorted) is some((low, high)) {
+    prove readings.has(low) and readings.has(high) and disagree(low, high)
+    fail :not_monotonic(low, high)
+  }
 
   is_inverting = mostly_falls(sorted)
   for i in 1..sorted.size {
@@ -66,19 +79,50 @@ pub fn Calibration.new(readings: [Reading]) -> Calibration fails CalibrationErro
     (before, after) = (sorted[i - 1], sorted[i])
     rise = after.microvolts - before.microvolts
     keeps_direction = if is_inverting { rise < 0 } else { rise > 0 }
-    if before.code == after.code or not keeps_direction {
+    if not keeps_direction {
+      proof only_a_misreading_turns_back(sorted, readings, is_inverting, i)
       proof neighbors_are_steps(sorted, readings)
       fail :not_monotonic(before, after)
     }
   }
 
-  prove sorted.all(reading => readings.has(reading))
-    and readings.all(reading => sorted.has(reading))
   proof steps_run_one_way(sorted, readings, is_inverting)
   if is_inverting { sorted.reverse() }
 
   // allow(slow-guard): It runs once for each calibration, and costs less than the sort.
   Calibration { readings: sorted }
+}
+
+// Takes different readings in order of code, and then of voltage. Returns the first and last of the
+// lowest code that has more than one.
+fn first_disagreement(sorted: [Reading]) -> (Reading, Reading)? {
+  proved require every j in 0..sorted.size {
+    every i in 0..j {
+      (sorted[i].code, sorted[i].microvolts) < (sorted[j].code, sorted[j].microvolts)
+    }
+  }
+
+  claim never panics
+  claim if result is none { codes_rise(sorted) }
+  claim if result is some((low, high)) {
+    sorted.has(low) and sorted.has(high) and disagree(low, high) and every a in sorted {
+      every b in sorted {
+        if disagree(a, b) { covers(low, high, a) }
+      }
+    }
+  }
+
+  for i in 1..sorted.size {
+    invariant codes_rise(sorted.first_items(i))
+
+    low = sorted[i - 1]
+    if sorted[i].code == low.code {
+      end = sorted.partition_point(reading => reading.code <= low.code)
+      return (low, sorted[end - 1])
+    }
+  }
+
+  none
 }
 
 // Says whether the voltage falls from one reading to the next more often than it rises. One
@@ -93,8 +137,15 @@ fn mostly_falls(readings: [Reading]) -> Bool {
     any i in 1..readings.size { readings[i].microvolts >= readings[i - 1].microvolts }
   }
 
+  claim if readings.size >= 4 { follows_the_most(readings, result) }
+
   var trend = 0
   for i in 1..readings.size {
+    invariant every odd in 1..readings.size {
+      (if all_but_one_go(readings, i, odd, 1) { trend >= i - 1 - 2 * Int(odd < i) })
+        and if all_but_one_go(readings, i, odd, -1) { -trend >= i - 1 - 2 * Int(odd < i) }
+    }
+
     trend += (readings[i].microvolts - readings[i - 1].microvolts).sign()
   }
 

@@ -68,6 +68,75 @@ proof fn neighbors_are_steps(sorted: [Reading], readings: [Reading]) {
   }
 }
 
+spec fn codes_rise(sorted: [Reading]) -> Bool {
+  every j in 0..sorted.size {
+    every i in 0..j { sorted[i].code < sorted[j].code }
+  }
+}
+
+// Says that the voltage moves in this direction to each reading before `end`, except perhaps `odd`.
+spec fn all_but_one_go(sorted: [Reading], end: Int, odd: Int, direction: Int) -> Bool {
+  end <= sorted.size and every i in 1..end {
+    i == odd or direction * (sorted[i].microvolts - sorted[i - 1].microvolts) > 0
+  }
+}
+
+// Says that one odd step hasn't decided the direction.
+spec fn follows_the_most(sorted: [Reading], is_inverting: Bool) -> Bool {
+  every odd in 1..sorted.size {
+    not all_but_one_go(sorted, sorted.size, odd, if is_inverting { 1 } else { -1 })
+  }
+}
+
+// A misreading has good ones on either side, so at most one of its two steps goes the wrong way.
+proof fn only_a_misreading_turns_back(
+  sorted: [Reading],
+  readings: [Reading],
+  is_inverting: Bool,
+  at: Int,
+) {
+  require sorted.all(reading => readings.has(reading)), readings.all(reading => sorted.has(reading))
+  require codes_rise(sorted), sorted.size < 4 or follows_the_most(sorted, is_inverting)
+  require 1 <= at < sorted.size
+
+  spec rise = sorted[at].microvolts - sorted[at - 1].microvolts
+
+  require if is_inverting { rise >= 0 } else { rise <= 0 }
+
+  claim every wrong in readings {
+    if is_the_only_misreading(readings, wrong) { wrong == sorted[at - 1] or wrong == sorted[at] }
+  }
+
+  prove every w, wrong in sorted {
+    if is_the_only_misreading(readings, wrong) { w == at - 1 or w == at }
+  } by {
+    others = readings.filter(reading => reading != wrong)
+    prove every i, reading in sorted { i == w or others.has(reading) }
+    prove every reading in others { sorted.has(reading) and reading != wrong }
+    prove sorted.size >= 4
+    if runs_one_way(others, 1) {
+      one_step_is_odd(sorted, others, w, 1)
+    } else {
+      one_step_is_odd(sorted, others, w, -1)
+    }
+  }
+}
+
+proof fn one_step_is_odd(sorted: [Reading], others: [Reading], wrong: Int, direction: Int) {
+  require codes_rise(sorted), sorted.size >= 2, 0 <= wrong < sorted.size
+  require direction == 1 or direction == -1, runs_one_way(others, direction)
+  require every i, reading in sorted { i == wrong or others.has(reading) }
+
+  claim (wrong > 0 and all_but_one_go(sorted, sorted.size, wrong, direction))
+    or (wrong + 1 < sorted.size and all_but_one_go(sorted, sorted.size, wrong + 1, direction))
+
+  prove every j in 0..sorted.size {
+    every i in 0..j {
+      i == wrong or j == wrong or direction * (sorted[j].microvolts - sorted[i].microvolts) > 0
+    }
+  }
+}
+
 pub proof fn Calibration.has_their_span(self, readings: [Reading]) {
   require @has_just(readings)
 
