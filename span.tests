@@ -1,0 +1,70 @@
+// A tuning that's given the input's span, and so has notes that can be chosen but not heard.
+
+import ./checks/voice { Voice, key_of_g }
+import ./quantizer { Reading, Shift }
+
+// The C at 0 V is just out of range, so C major's notes 1 to 70 can be heard.
+const from_3_millivolts = [
+  Reading { code: 0, microvolts: 3000 },
+  Reading { code: 65_535, microvolts: 10_040_000 },
+]
+
+fn spanning_voice(shift: Shift) -> Voice {
+  input_span = each((-5_000_000, 12_000_000), (12_000_000, -5_000_000))
+  var voice = Voice(settling_time: 0, output: from_3_millivolts, input_span: input_span)
+  voice.quantizer.shift = shift
+  voice
+}
+
+test "a third is counted from a note that's just out of range" {
+  var voice = spanning_voice(2)
+  expect voice.play([0, 170, 330]) == [2, 3, 4]
+  expect voice.triggers() == [0, 1, 2]
+  expect voice.codes() == [2157, 2701, 3789]
+}
+
+test "with no span, it's counted from the lowest note in range" {
+  var voice = Voice(settling_time: 0, output: from_3_millivolts)
+  voice.quantizer.shift = 2
+  expect voice.play([0, 170, 330]) == [3, 3, 4]
+  expect voice.triggers() == [0, 2]
+}
+
+test "a shift brings a melody up into range" {
+  var voice = spanning_voice(14)
+  expect voice.play([-1000, -830, -670]) == [7, 8, 9]
+  expect voice.triggers() == [0, 1, 2]
+}
+
+test "a shift brings a melody down into range, from as far as the span goes" {
+  var voice = spanning_voice(-21)
+  expect voice.play([10_170, 11_000, 12_000, 13_000]) == [50, 56, 63, 63]
+  expect voice.triggers() == [0, 1, 2]
+}
+
+test "steps that fall short of the range play the note at that end" {
+  var voice = spanning_voice(2)
+  expect voice.play([-1000, -670, -80, 0]) == [1, 1, 1, 2]
+  expect voice.triggers() == [0, 3]
+  expect voice.codes() == [1069, 1069, 1069, 2157]
+}
+
+test "a note that can't be heard is still chosen and held, with a shift of 0" {
+  var voice = spanning_voice(0)
+  expect voice.play([0, 86, -80, 86]) == [1, 1, 1, 1]
+  voice.quantizer.shift = 2
+  expect voice.play([86, 80, 78]) == [3, 3, 2]
+  expect voice.triggers() == [0, 4, 6]
+}
+
+test "a new key keeps a chosen note that's out of range, if it has the span too" {
+  (has_span, note, code, triggers): (Bool, Int, Int, List<Int>) =
+    each((true, -2, 2157, [0]), (false, -1, 3245, [0, 2]))
+  var voice = spanning_voice(2)
+  expect voice.play([0, 86]) == [2, 2]
+  if not has_span { voice.input_span = none }
+  voice.change_key(key_of_g)
+  expect voice.play([86]) == [note]
+  expect voice.codes() == [2157, 2157, code]
+  expect voice.triggers() == triggers
+}
