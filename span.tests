@@ -1,7 +1,10 @@
 // A tuning that's given the input's span, and so has notes that can be chosen but not heard.
 
+import random
+
+import ./checks/generate
 import ./checks/voice { Voice, key_of_g }
-import ./quantizer { Reading, Shift }
+import ./quantizer { Calibration, Reading, Shift, Tuning }
 
 // The C at 0 V is just out of range, so C major's notes 1 to 70 can be heard.
 const from_3_millivolts = [
@@ -67,4 +70,38 @@ test "a new key keeps a chosen note that's out of range, if it has the span too"
   expect voice.play([86]) == [note]
   expect voice.codes() == [2157, 2157, code]
   expect voice.triggers() == triggers
+}
+
+fn output_between(lowest: Int, highest: Int) -> List<Reading> {
+  [Reading { code: 0, microvolts: lowest }, Reading { code: 65_535, microvolts: highest }]
+}
+
+test "I hear what an output as wide as my input would play, as far as mine goes" (seed: u64) {
+  var rng = random.new(seed)
+  (low, high) = (rng.between(-1_000_000, 1_000_000), rng.between(1_200_000, 3_000_000))
+  span = (rng.between(-3_000_000, 5_000_000), rng.between(-3_000_000, 5_000_000))
+  var voice = Voice(rng.between(0, 2), output_between(low, high), span)
+  var wide = copy voice
+  wide.output = output_between(min(low, min(span.0, span.1)), max(high, max(span.0, span.1)))
+  wide.input_span = none
+
+  for _ in 0..6 {
+    (root, shift) = (rng.below(12) * 83_333, generate.shift(edit rng))
+    voice.change_key(root)
+    wide.change_key(root)
+    (voice.quantizer.shift, wide.quantizer.shift) = (shift, shift)
+
+    // These wobble around the boundary between two semitones, and sometimes leap.
+    boundary = (2 * rng.between(-48, 60) + 1) * 1000 / 24
+    samples =
+      List.filled_by(rng.below(20), _ => boundary + rng.between(-8, 8) + 500 * Int(rng.chance(0.1)))
+    levels = generate.clock(edit rng, samples.size)
+    clock: [Bool]? = if rng.chance(0.5) { levels[..] } else { none }
+
+    in_range = Tuning(voice.scale, Calibration(voice.output))
+    (lowest, highest) =
+      (Int(in_range.lowest_note), in_range.lowest_note + in_range.pitches.size - 1)
+    expect voice.play(samples, clock)
+      == wide.play(samples, clock).map(note => note.clamp(lowest, highest))
+  }
 }
