@@ -1,12 +1,10 @@
 # Notes
 
 ## Open questions
-SPEC.md and the tickets are silent on these, so each has been decided as it says here.
-- **What plays if a shift leads out of the output's range?** The note at that end, as for a voltage beyond the range, since rule 2 allows nothing outside it. It doesn't trigger again while it stays there. The steps are counted from the note that the voltage chose, which is in range too.
-- **With a shift, which note do rules 7 and 8 hold on to?** The chosen one, since the boundaries are its own, and the ticket has the voltage choose just as it does with no shift. So a new key can move the note that I hear, even if both keys have it. With a shift of -1, 1.4 V chooses F in C major and plays E. In G major it chooses E and plays D. Keeping E would put the harmony in unison with the melody.
+None.
 
 ## Rules that must always hold
-These hold with any settling time and shift, with or without a clock, and however I split the stream. My voltage *chooses* a note, and I *hear* that note once it's shifted.
+These hold with any settling time and shift, with or without a clock or an input's span, and however I split the stream. My voltage *chooses* a note, and I *hear* that note once it's shifted and stopped at the ends of the output's range. A note in that range is *playable*.
 1. I get exactly the notes, codes and triggers of the plain integer version, however I split the stream.
 2. I only hear notes that are in the current scale and the output's range, even just after I change the scale.
 3. A voltage that wobbles within the dead band never fires a second trigger. If the tuning loses my note between two ticks, that trigger belongs to the voltage last read, which chose the new note. If the shift or the key moves what I hear while the chosen note stays, that trigger isn't the voltage's.
@@ -21,11 +19,15 @@ These hold with any settling time and shift, with or without a clock, and howeve
 
 ## Other rules
 - Nothing is extrapolated from the readings, so if the lowest is +3 mV, the note at 0 V isn't played. Correcting the input's own errors is left to the caller.
+- My voltage chooses among the scale's notes from the lowest to the highest of my readings and, if I give one, the two ends of my input's span. The ends are included, and a voltage beyond those notes chooses the one at that end. Boundaries, the dead band, waits, the clock and keeping a note through a change of tuning all go by those notes, even with a shift of 0.
+- A span is two voltages in either order, each within 1,000 V of 0. It belongs to one tuning, and isn't kept by `retune`. A tuning with no playable note is refused, whatever its span.
 - The dead band is on each side of a boundary. One of over half a step is allowed, though a move of exactly one step is then ignored.
 - A voltage exactly halfway between two notes goes to the lower note. A pitch exactly halfway between two codes gets the higher code.
 - A stream's first sample is read at once, and fires a trigger. It can be a tick too.
 - A sample fits a note if it's within that note's boundaries and dead band. The held note is the chosen one, whatever the shift.
 - A shift is from -10,000 to 10,000 steps of the current scale. It applies from the next sample, leaves any wait as it is, and is kept through a change of tuning. Of several between two samples, only the last counts.
+- The steps are counted from the chosen note, and only then stop at the ends of the output's range. The note at that end doesn't trigger again while it stays there.
+- With a shift, a new key can move the note that I hear, even if both keys have it. With a shift of -1, 1.4 V chooses F in C major and plays E. In G major it chooses E and plays D.
 - If the shift, the key or the chosen note changes, and I still hear the same note, there's no trigger.
 - A wait that begins at sample t is due at the first sample from t on that's at least the current settling time after t.
 - Without a clock, a sample that fits the held note cancels any wait. Any other begins a fresh wait, unless it fits the note of one that's under way. That's the note nearest, in the current tuning, to the sample that began it. When the wait is due, the note nearest to that last sample is chosen.

@@ -99,7 +99,7 @@ pub fn a_tuning_matches_the_plain_version(
   prove listed.size > 0 and spans(readings, scale.exact_pitch(listed[0].number))
   prove spans(readings, scale.exact_pitch(listed[0].number + listed.size - 1))
   prove every i, note in listed { note.code == tuning.codes[i] } by {
-    output.gives_corrected_code(readings, note.pitch, note.code)
+    if note.code is some(code) { output.gives_corrected_code(readings, note.pitch, code) }
   }
 
   (tuning, listed)

@@ -27,6 +27,7 @@ pub type Calibration = calibration.Calibration
 pub type CalibrationError = calibration.CalibrationError
 pub type Code = calibration.Code
 pub type DeadBand = chatter.DeadBand
+pub type InputSpan = voltage.InputSpan
 pub type Microvolts = voltage.Microvolts
 pub type NoNoteInRange = tuning.NoNoteInRange
 pub type Note = scale.Note
@@ -38,6 +39,9 @@ pub type Shift = shifting.Shift
 pub type Tuning = tuning.Tuning
 
 const fewest_lanes = 8
+
+// A Bool that `plays_directly` can test together with two Ints, at no extra cost.
+type Flag = Int where 0 <= it <= 1
 
 // Quantizes one stream for one output.
 pub type Quantizer {
@@ -51,22 +55,25 @@ pub type Quantizer {
   pub shift: Shift,
   hold: Hold,
   timing: Timing,
-  // The shift that the last sample had. Unless it's 0, `shifted_pitch` is the pitch last played.
-  last_shift: Shift,
-  shifted_pitch: i32,
+  // This is set if the last sample had a shift, or if a tuning since then has had notes that aren't
+  // playable. The next block then takes the last pass, and `heard_pitch` is the pitch last played.
+  needs_last_pass: Flag,
+  heard_pitch: i32,
 }
   claim @hold.belongs_to(@tuning) and @timing.belongs_to(@tuning)
+  claim @needs_last_pass == 1 or @tuning.is_all_playable()
 
 // For claims: the pitch that the voltage last chose, or none before the stream's first sample.
 pub spec fn Quantizer.chosen_pitch(self) -> Int? { @hold.chosen_pitch() }
 
 // For claims: the pitch last played, or none before the stream's first sample.
 pub spec fn Quantizer.last_pitch(self) -> Int? {
-  if @last_shift == 0 { @chosen_pitch() } else { @shifted_pitch }
+  if @sounding_pitch() == i32.min_value() { none } else { @sounding_pitch() }
 }
 
-// For claims: says that there's no shift, and that the last sample had none.
-pub spec fn Quantizer.is_unshifted(self) -> Bool { @shift == 0 and @last_shift == 0 }
+// For claims: says that there's no shift and that every note is playable, as has been so since the
+// last sample was played. Then each note is heard as it's chosen.
+pub spec fn Quantizer.is_unshifted(self) -> Bool { @shift == 0 and @needs_last_pass == 0 }
 
 // For claims: all that the stream remembers for choosing its notes, and how it's set to do so.
 internal spec fn Quantizer.state(self) -> State { @timing.state(@chosen_pitch()) }
@@ -158,18 +165,18 @@ pub fn Quantizer.new(
 ) -> Quantizer {
   claim identical(result.tuning, tuning) and result.dead_band == dead_band
   claim result.settling_time == settling_time and result.last_pitch() is none
-  claim result.shift == shift and result.is_unshifted() == (shift == 0)
+  claim result.shift == shift and result.is_unshifted() == (shift == 0 and tuning.is_all_playable())
   claim result.state() == State { chosen: none, last_read: 0, is_clock_high: false, wait: :idle }
 
   Quantizer {
+    needs_last_pass: Int(not tuning.is_all_playable()),
     tuning,
     dead_band,
     settling_time,
     shift,
     hold: Hold.silence(),
     timing: Timing.at_rest(0),
-    last_shift: 0,
-    shifted_pitch: 0,
+    heard_pitch: i32.min_value(),
   }
 }
 
@@ -187,9 +194,12 @@ pub fn Quantizer.retune(edit self, take tuning: Tuning) -> Tuning {
   claim terminates
   claim identical(@tuning, tuning) and identical(result, old @tuning)
   claim @last_pitch() == (old self).last_pitch() and @dead_band == old @dead_band
-  claim @shift == old @shift and @is_unshifted() == (old self).is_unshifted()
+  claim @shift == old @shift
+  claim @is_unshifted() == ((old self).is_unshifted() and tuning.is_all_playable())
   claim @state() == (old self).state() and @settling_time == old @settling_time
 
+  @heard_pitch = @sounding_pitch()
+  if not tuning.is_all_playable() { @needs_last_pass = 1 }
   @hold.mark_out_of_date()
   @timing.retune(tuning)
   replace(edit @tuning, tuning)
@@ -313,7 +323,7 @@ pub simd fn Quantizer.process_clocked(
 inline fn Quantizer.is_shifted(self) -> Bool {
   claim result == not @is_unshifted()
 
-  (@shift | @last_shift) != 0
+  (@shift | @needs_last_pass) != 0
 }
 
 // Says that there's no settling time, and that the stream isn't shifted. Testing the three fields
@@ -321,12 +331,12 @@ inline fn Quantizer.is_shifted(self) -> Bool {
 inline fn Quantizer.plays_directly(self) -> Bool {
   claim result == (@settling_time == 0 and @is_unshifted())
 
-  (@settling_time | @shift | @last_shift) == 0
+  (@settling_time | @shift | @needs_last_pass) == 0
 }
 
 // Before a stream's first sample, this is too low for any tuning to have.
 inline fn Quantizer.sounding_pitch(self) -> i32 {
-  if @last_shift == 0 { @hold.pitch } else { @shifted_pitch }
+  if @needs_last_pass == 0 { @hold.pitch } else { @heard_pitch }
 }
 
 // Plays a shifted block that has no clock. This is `simd` so that it isn't inlined into the caller
@@ -379,8 +389,8 @@ inline fn Quantizer.apply_shift(
   require notes.size > 0, codes.size == notes.size, triggers.size == notes.size
   proved require every note in notes { 0 <= note - @tuning.lowest_note < @tuning.pitches.size }
 
-  @shifted_pitch = shifting.apply(@tuning, @shift, played, edit notes, edit codes, edit triggers)
-  @last_shift = @shift
+  @heard_pitch = shifting.apply(@tuning, @shift, played, edit notes, edit codes, edit triggers)
+  @needs_last_pass = Int(@shift != 0 or not @tuning.is_all_playable())
 }
 
 // Writes what a block that has a clock would play if the stream had never been shifted.

@@ -1,5 +1,5 @@
-// The last pass, which only runs for a stream that's shifted. It moves the notes that the voltage
-// chose by some steps of the scale.
+// The last pass, which only runs if what's heard may differ from what the voltage chose. It moves
+// the chosen notes by some steps of the scale, and keeps them in the output's range.
 
 import cpu/simd
 
@@ -68,7 +68,7 @@ pub simd fn apply(
     previous = index
   }
 
-  triggers[0] = not tuning.is_same(first, played)
+  triggers[0] = not tuning.sounds_the_same(first, played)
   tuning.pitches[previous]
 }
 
@@ -117,6 +117,6 @@ inline fn shifted(tuning: Tuning, shift: Shift, chosen: Note) -> i32 {
 
   claim result == shifted_note(tuning.pitches, chosen - tuning.lowest_note, shift)
 
-  (index, highest) = (chosen - tuning.lowest_note, i32(tuning.pitches.size - 1))
-  max(index + min(i32(shift), highest - index), 0)
+  index = chosen - tuning.lowest_note
+  max(index + min(i32(shift), tuning.highest_playable - index), tuning.lowest_playable)
 }

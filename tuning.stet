@@ -1,9 +1,11 @@
-// A scale as one output plays it: each of its notes that's in range, with the corrected code.
+// A scale as one output plays it: the notes that a voltage may choose, and their corrected codes.
+// Those in the output's range are playable, and without an input's span there are no others.
 
 import ./calibration { Calibration, Code }
 import ./fold { Fold }
 import ./rules { are_playable, is_nearest, is_same_note }
 import ./scale { Note, Scale }
+import ./voltage { InputSpan, Microvolts }
 
 // A root, a degree and a period are each rounded, so two keys can put one note this far apart.
 const same_note_microvolts = 2
@@ -12,9 +14,13 @@ const same_note_microvolts = 2
 pub type Tuning {
   pub readonly lowest_note: Note,
   pub readonly pitches: List<i32>,
+  // A note that isn't playable has the code of the nearest that is.
   pub readonly codes: List<Code>,
+  // The indexes of the first and last playable notes.
+  pub readonly lowest_playable: i32,
+  pub readonly highest_playable: i32,
   internal readonly fold: Fold,
-} where 1 <= pitches.size, codes.size == pitches.size
+} where 0 <= lowest_playable <= highest_playable < pitches.size, codes.size == pitches.size
   claim @fold.pitches == @pitches and are_playable(@pitches)
   claim @lowest_note + @pitches.size <= i32.max_value()
 
@@ -24,8 +30,12 @@ pub NoNoteInRange is Shown {
   fn text(self) -> Text { "none of the scale's notes is in the output's range" }
 }
 
-// This takes time and memory for each note in range, so call it outside the audio callback.
-pub fn Tuning.new(scale: Scale, output: Calibration) -> Tuning fails NoNoteInRange {
+// Give the input's span to let the voltage choose notes beyond the output's range, so that a shift
+// counts its steps from the right one.
+//
+// This takes time and memory for each note, so call it outside the audio callback.
+pub fn Tuning.new(scale: Scale, output: Calibration, input_span: InputSpan? = none) -> Tuning
+    fails NoNoteInRange {
   claim never panics
 
   // Each note is the scale's, is in range, and has the calibration's code.
@@ -44,20 +54,44 @@ pub fn Tuning.new(scale: Scale, output: Calibration) -> Tuning fails NoNoteInRan
     }
   }
 
-  lowest_note = scale.first_note_from(output.lowest())
-  end = scale.first_note_from(output.highest() + 1)
-  proof scale.notes_between(lowest_note, end, output.lowest(), output.highest())
-  if lowest_note >= end { fail NoNoteInRange {} }
+  (first, end) = notes_between(scale, output.lowest(), output.highest())
+  if first >= end { fail NoNoteInRange {} }
 
-  count = Int(end) - Int(lowest_note)
-  pitches = scale.pitches_from(lowest_note, count)
-  codes = output.codes(pitches)
-  fold = Fold(scale, lowest_note, end - 1)
-  Tuning { lowest_note, pitches, codes, fold }
+  (lowest_note, last_end) = match input_span {
+    some((a, b)) => {
+      notes_between(scale, min(min(a, b), output.lowest()), max(max(a, b), output.highest()))
+    }
+    none => (first, end)
+  }
+
+  (lowest_playable, highest_playable) = (first - lowest_note, end - 1 - lowest_note)
+  pitches = scale.pitches_from(lowest_note, Int(last_end) - Int(lowest_note))
+  var codes = output.codes(pitches[lowest_playable..highest_playable + 1])
+  if codes.size < pitches.size {
+    codes = List.filled(lowest_playable, codes[0])
+      + codes
+      + List.filled(last_end - end, codes[codes.size - 1])
+  }
+
+  fold = Fold(scale, lowest_note, last_end - 1)
+  Tuning { lowest_note, pitches, codes, lowest_playable, highest_playable, fold }
+}
+
+// Returns the first note from one voltage to another, and the one after the last.
+fn notes_between(scale: Scale, lowest: Microvolts, highest: Microvolts) -> (Note, Note) {
+  (scale.first_note_from(lowest), scale.first_note_from(highest + 1))
 }
 
 // Returns a note's ideal voltage in microvolts, or none if it's outside the output's range.
-pub fn Tuning.pitch(self, note: Note) -> i32? { @pitches.get(Int(note) - Int(@lowest_note)) }
+pub fn Tuning.pitch(self, note: Note) -> i32? {
+  index = Int(note) - Int(@lowest_note)
+  if @lowest_playable <= index <= @highest_playable { @pitches[index] } else { none }
+}
+
+// Says that the voltage can't choose a note outside the output's range.
+pub inline fn Tuning.is_all_playable(self) -> Bool {
+  @lowest_playable == 0 and @highest_playable == @pitches.size - 1
+}
 
 // Returns the index of the note that's nearest to a voltage.
 internal fn Tuning.nearest(self, microvolts: i32) -> i32 {
@@ -77,13 +111,16 @@ internal fn Tuning.find(self, pitch: i32) -> i32? {
   if (Int(@pitches[index]) - Int(pitch)).abs() <= same_note_microvolts { index } else { none }
 }
 
-// Says whether a note is the one that `find` would return, and seldom has to search.
-internal inline fn Tuning.is_same(self, index: i32, pitch: i32) -> Bool {
-  proved require 0 <= index < @pitches.size
+// Says whether a playable note is the same as one that was heard at this pitch, and seldom has to
+// search. Unlike `find`, it passes over a nearer note that can't be heard.
+internal inline fn Tuning.sounds_the_same(self, index: i32, pitch: i32) -> Bool {
+  proved require @lowest_playable <= index <= @highest_playable
 
   claim never panics
   claim result == is_same_note(@pitches, index, pitch)
 
   distance = (Int(@pitches[index]) - Int(pitch)).abs()
-  distance == 0 or (distance <= same_note_microvolts and @find(pitch) == index)
+  if distance == 0 { return true }
+  distance <= same_note_microvolts
+    and @nearest(pitch).clamp(@lowest_playable, @highest_playable) == index
 }

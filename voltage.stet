@@ -7,3 +7,6 @@ pub const octave = 1_000_000
 pub const max_microvolts = 1_000_000_000
 
 pub type Microvolts = Int where -max_microvolts <= it <= max_microvolts
+
+// The voltages at the two ends of an input's span, in either order.
+pub type InputSpan = (Microvolts, Microvolts)

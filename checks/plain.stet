@@ -8,22 +8,28 @@ import ../rules {
 }
 import ../scale { Scale }
 import ../timing_rules { Run, Settings, State, is_the_nearest_note, nearest_note }
-import ../voltage { Microvolts }
+import ../voltage { InputSpan, Microvolts }
 
-pub data PlainNote { number: Int, pitch: Microvolts, code: Int }
+// A note has no code if it's outside the output's range.
+pub data PlainNote { number: Int, pitch: Microvolts, code: Int? }
 
 // Says that these are a scale's notes from the number `first` on, with the codes for these
 // readings.
 pub spec fn run_from(notes: [PlainNote], first: Int, scale: Scale, readings: [Reading]) -> Bool {
   every i, note in notes {
-    note.number == first + i
-      and note.pitch == scale.exact_pitch(first + i)
-      and is_corrected(readings, note.pitch, note.code)
+    note.number == first + i and note.pitch == scale.exact_pitch(first + i) and match note.code {
+      some(code) => is_corrected(readings, note.pitch, code)
+      none => not spans(readings, note.pitch)
+    }
   }
 }
 
-// Lists the scale's notes from the lowest reading to the highest.
-pub fn notes_in_range(scale: Scale, readings: [Reading]) -> List<PlainNote> {
+// Lists the scale's notes from the lowest to the highest of the readings and the span's two ends.
+pub fn notes_in_range(
+  scale: Scale,
+  readings: [Reading],
+  input_span: InputSpan? = none,
+) -> List<PlainNote> {
   spec first = result.first()?.number else 0
 
   claim run_from(result, first, scale, readings)
@@ -32,7 +38,9 @@ pub fn notes_in_range(scale: Scale, readings: [Reading]) -> List<PlainNote> {
   }
 
   voltages = readings.map(reading => reading.microvolts).sorted()
-  (lowest, highest) = (voltages[0], voltages[voltages.size - 1])
+  (bottom, top) = (voltages[0], voltages[voltages.size - 1])
+  (one_end, other_end) = input_span else (bottom, top)
+  (lowest, highest) = (min(bottom, min(one_end, other_end)), max(top, max(one_end, other_end)))
 
   prove every voltage: Int { spans(readings, voltage) == (lowest <= voltage <= highest) }
   spec start = scale.first_note_from(lowest)
@@ -67,7 +75,8 @@ pub fn notes_in_range(scale: Scale, readings: [Reading]) -> List<PlainNote> {
       pitch = scale.root + repeat * scale.period + degree
       if lowest <= pitch <= highest {
         number = repeat * scale.degrees.size + position
-        notes.push(PlainNote { number, pitch, code: corrected_code(readings, pitch) })
+        code = if bottom <= pitch <= top { corrected_code(readings, pitch) } else { none }
+        notes.push(PlainNote { number, pitch, code })
       }
     }
   }
@@ -399,14 +408,27 @@ fn Stream.choose(
   is_new
 }
 
-// Returns the index of the pitch that's some steps from a chosen one. The list has every note
-// that's in range, so steps that lead out of it stop at its end.
-fn step(pitches: [Microvolts], chosen: Microvolts, shift: i32) -> Size {
-  index = pitches.find(chosen) else panic("the pitch came from this list")
-  (index + shift).clamp(0, pitches.size - 1)
+// Returns the indexes of the first and last notes that are in the output's range.
+fn playable_ends(notes: [PlainNote]) -> (Size, Size) {
+  lowest = notes.find_where(note => note.code is not none) else panic("a note is in range")
+  highest = notes.find_last_where(note => note.code is not none) else panic("a note is in range")
+  (lowest, highest)
 }
 
-// Sounds a pitch, and returns true if it triggers.
+// Returns the index of the pitch that's some steps from a chosen one, or else of the nearest to it
+// that's from `lowest` to `highest`.
+fn step(
+  pitches: [Microvolts],
+  chosen: Microvolts,
+  shift: i32,
+  lowest: Size,
+  highest: Size,
+) -> Size {
+  index = pitches.find(chosen) else panic("the pitch came from this list")
+  (index + shift).clamp(lowest, highest)
+}
+
+// Sounds one of the playable pitches, and returns true if it triggers.
 fn Stream.play(edit self, pitches: [Microvolts], pitch: Microvolts) -> Bool {
   require pitches.size > 0
 
@@ -471,6 +493,7 @@ pub fn quantize(
   }
 
   pitches = notes.map(note => note.pitch)
+  (lowest, highest) = playable_ends(notes)
   var frames = List<Frame>()
   spec var chooser = 0
   spec var changes = 0
@@ -479,7 +502,7 @@ pub fn quantize(
     invariant at == 0
       or (stream.held is some(held)
         and pitches.has(held)
-        and stream.played == pitches[step(pitches, held, shift)])
+        and stream.played == pitches[step(pitches, held, shift, lowest, highest)])
     invariant if is_unshifted { stream.played == stream.held }
     invariant frames.count(frame => frame.trigger)
       <= changes + Int(not is_unshifted and starts_with_trigger(frames))
@@ -509,9 +532,10 @@ pub fn quantize(
 
     is_new = stream.choose(pitches, dead_band, settling_time, sample, clock?.get(at))
     pitch = stream.held else panic("a sample has chosen it")
-    note = notes[step(pitches, pitch, shift)]
-    trigger = stream.play(pitches, note.pitch)
-    frames.push(Frame { note: note.number, code: note.code, trigger })
+    note = notes[step(pitches, pitch, shift, lowest, highest)]
+    code = note.code else panic("the range has no gaps")
+    trigger = stream.play(pitches[lowest..highest + 1], note.pitch)
+    frames.push(Frame { note: note.number, code, trigger })
     proof if are_in_order(notes) and pitches.find(pitch) is some(chosen) { run.shifts(at, chosen) }
     spec changes += Int(is_new)
     spec chooser = if is_new { stream.last_read } else { chooser }

@@ -2,7 +2,7 @@
 
 import ./compare
 import ./plain { Frame }
-import ../quantizer { Calibration, Microvolts, Quantizer, Reading, Scale, SettlingTime, Tuning }
+import ../quantizer { Calibration, InputSpan, Quantizer, Reading, Scale, SettlingTime, Tuning }
 
 pub const readings = [
   Reading { code: 0, microvolts: -12_000 },
@@ -23,7 +23,7 @@ pub data Voice {
   scale: Scale,
   output: List<Reading>,
   // This is for the next change of tuning too.
-  input_span: (Microvolts, Microvolts)?,
+  input_span: InputSpan?,
   stream: plain.Stream = plain.Stream {},
   frames: List<Frame> = [],
 }
@@ -32,10 +32,10 @@ pub data Voice {
 pub fn Voice.new(
   settling_time: SettlingTime,
   output: [Reading] = readings,
-  input_span: (Microvolts, Microvolts)? = none,
+  input_span: InputSpan? = none,
 ) -> Voice {
   scale = major(key_of_c)
-  quantizer = Quantizer(Tuning(scale, Calibration(output)), 5000, settling_time)
+  quantizer = Quantizer(Tuning(scale, Calibration(output), input_span), 5000, settling_time)
   Voice { quantizer, block_size: each(1, 2, 3, 5, 16, 100), scale, output, input_span }
 }
 
@@ -43,7 +43,7 @@ pub fn Voice.change_key(edit self, root: Int) { @change_scale(major(root)) }
 
 pub fn Voice.change_scale(edit self, take scale: Scale) {
   @scale = scale
-  _ = @quantizer.retune(Tuning(@scale, Calibration(@output)))
+  _ = @quantizer.retune(Tuning(@scale, Calibration(@output), @input_span))
 }
 
 // These two return the notes.
@@ -57,7 +57,7 @@ pub fn Voice.play(edit self, millivolts: [Int], clock: [Bool]? = none) -> List<I
   sizes = samples.chunks(@block_size).map(block => block.size) + [0]
   frames = compare.run_in_blocks(edit @quantizer, samples, sizes, clock)
 
-  notes = plain.notes_in_range(@scale, @output)
+  notes = plain.notes_in_range(@scale, @output, @input_span)
   (dead_band, settling_time) = (u32(@quantizer.dead_band), u32(@quantizer.settling_time))
   shift = i32(@quantizer.shift)
   expect frames
