@@ -2,9 +2,10 @@
 
 import random
 
+import ./checks/compare
 import ./checks/generate
-import ./checks/voice { Voice, key_of_g }
-import ./quantizer { Calibration, Reading, Shift, Tuning }
+import ./checks/voice { Voice, key_of_c, key_of_g }
+import ./quantizer { Calibration, Reading, Scale, Shift, Tuning }
 
 // The C at 0 V is just out of range, so C major's notes 1 to 70 can be heard.
 const from_3_millivolts = [
@@ -74,6 +75,57 @@ test "a new key keeps a chosen note that's out of range, if it has the span too"
 
 fn output_between(lowest: Int, highest: Int) -> List<Reading> {
   [Reading { code: 0, microvolts: lowest }, Reading { code: 65_535, microvolts: highest }]
+}
+
+test "a wait and a clock go by the notes that can't be heard" {
+  // The C and B below the range both play D, but moving between them begins a fresh wait.
+  var voice = spanning_voice(0)
+  voice.quantizer.settling_time = 1
+  expect voice.play([1000, 0, -80, 0, 0]) == [7, 7, 7, 7, 1]
+  expect voice.play_clocked([0, -1000, 0], [1, 0, 0]) == [1, 1, 1]
+  voice.quantizer.shift = 9
+  expect voice.play_clocked([0], [0]) == [2]
+  expect voice.triggers() == [0, 4, 8]
+}
+
+test "giving or dropping a span doesn't retrigger the note at the end of the range" {
+  var voice = Voice(settling_time: 0, output: from_3_millivolts)
+  steady = List.filled(each(1, 40), -1000)
+  for has_span in [false, true, false, true] {
+    voice.input_span = if has_span { (-5_000_000, 12_000_000) } else { none }
+    voice.change_key(key_of_c)
+    expect voice.play(steady) == List.filled(steady.size, 1)
+  }
+
+  expect voice.triggers() == [0]
+}
+
+test "a trigger goes by the nearest playable note, even if another is nearer" {
+  // The pitch last played is 2,999 microvolts, which the new output misses by one.
+  var voice = Voice(settling_time: 0, input_span: (-5_000_000, 12_000_000))
+  voice.change_scale(Scale([2999]))
+  expect voice.play([3]) == [0]
+
+  (above, trigger) = each((3001, false), (3002, true))
+  voice.output = from_3_millivolts
+  voice.change_scale(Scale([2999, above]))
+  expect voice.play([3]) == [1]
+  expect voice.frames[1].trigger == trigger
+}
+
+test "a span may be as wide as the readings can" {
+  span = (1_000_000_000, -1_000_000_000)
+  var voice = Voice(settling_time: 0, output: from_3_millivolts, input_span: span)
+  voice.quantizer.shift = 7007
+  expect voice.play([-2_000_000, -999_830, 2_000_000]) == [7, 8, 70]
+  voice.quantizer.shift = -6993
+  expect voice.play([2_000_000, 999_920, -2_000_000]) == [7, 6, 1]
+}
+
+test "spans match the plain version, however the stream is split" (seed: u64) {
+  (may_wait, may_shift) = (each(false, true), each(false, true))
+  (actual, expected) = compare.run_both(seed, may_wait, may_shift, may_span: true)
+  expect actual == expected
 }
 
 test "I hear what an output as wide as my input would play, as far as mine goes" (seed: u64) {

@@ -28,15 +28,35 @@ test "a range that falls between two notes is refused" {
   expect Tuning.new(Scale.new([0, 30], 100), output(31, 99)) fails NoNoteInRange {}
 }
 
+test "a span adds the notes out to its ends, which aren't playable" {
+  tuning = Tuning.new(Scale.new([0, 30], 100), output(-10, 40), each((-100, 100), (129, -169)))
+  expect tuning.lowest_note == -2
+  expect tuning.pitches == [-100, -70, 0, 30, 100]
+  expect tuning.codes == [200, 200, 200, 800, 800]
+  expect [-2, -1, 0, 1, 2].map(note => tuning.pitch(i32(note))) == [none, none, 0, 30, none]
+}
+
+test "a span never takes notes away, or leaves a gap" {
+  (span, pitches): (InputSpan, List<i32>) =
+    each(((5, 5), [0, 30]), ((-69, 99), [0, 30]), ((200, 200), [0, 30, 100, 130, 200]))
+  expect Tuning.new(Scale.new([0, 30], 100), output(-10, 40), span).pitches == pitches
+}
+
+test "a range that falls between two notes is refused, whatever the span" {
+  expect Tuning.new(Scale.new([0, 30], 100), output(31, 99), (-1000, 1000)) fails NoNoteInRange {}
+}
+
 test "a tuning has the plain version's notes and codes" (seed: u64) {
-  var rng = random.new(seed)
-  setup = generate.setup(edit rng)
-  tuning = Tuning.new(setup.scale, Calibration.new(setup.readings))
+  var rng = random.new(seed), setup = generate.setup(edit rng)
+  if each(false, true) { setup = generate.with_span(edit rng, setup) }
+  tuning = Tuning.new(setup.scale, Calibration.new(setup.readings), setup.input_span)
   notes = List.filled_by(tuning.pitches.size, i => {
-    PlainNote { number: tuning.lowest_note + i, pitch: tuning.pitches[i], code: tuning.codes[i] }
+    number = i32(tuning.lowest_note + i)
+    code = tuning.pitch(number).map(_ => Int(tuning.codes[i]))
+    PlainNote { number, pitch: tuning.pitches[i], code }
   })
 
-  expect notes == plain.notes_in_range(setup.scale, setup.readings)
+  expect notes == plain.notes_in_range(setup.scale, setup.readings, setup.input_span)
 }
 
 test "folding finds the nearest note on both sides of every boundary" (seed: u64) {

@@ -47,14 +47,20 @@ pub fn run_in_blocks(
 // Plays a generated stream, whose scale, output and settings change along the way. Some tunings
 // only get an empty block. Returns the package's frames and then the plain version's.
 // Unless `may_wait` is set, the settling time stays at 0 and there's no clock. Unless `may_shift`
-// is, the shift stays at 0.
-pub fn run_both(seed: u64, may_wait: Bool, may_shift: Bool = false) -> (List<Frame>, List<Frame>) {
+// is, the shift stays at 0. Unless `may_span` is, no tuning has an input's span.
+pub fn run_both(
+  seed: u64,
+  may_wait: Bool,
+  may_shift: Bool = false,
+  may_span: Bool = false,
+) -> (List<Frame>, List<Frame>) {
   var rng = random.new(seed), actual = List<Frame>(), expected = List<Frame>()
   var setup = generate.setup(edit rng)
-  var quantizer = Quantizer(Tuning(setup.scale, Calibration(setup.readings)), 0)
+  if may_span { setup = generate.with_span(edit rng, setup) }
+  var quantizer = Quantizer(Tuning(setup.scale, Calibration(setup.readings), setup.input_span), 0)
   var stream = plain.Stream {}
   for _ in 0..8 {
-    notes = plain.notes_in_range(setup.scale, setup.readings)
+    notes = plain.notes_in_range(setup.scale, setup.readings, setup.input_span)
     dead_band = generate.dead_band(edit rng, setup.scale)
     var samples = generate.stream(edit rng, notes.map(note => note.pitch), dead_band)
     if stream.held is some(pitch) and rng.chance(0.5) { samples.insert(0, i32(pitch)) }
@@ -86,7 +92,8 @@ pub fn run_both(seed: u64, may_wait: Bool, may_shift: Bool = false) -> (List<Fra
       generate.next_setup(edit rng, setup)
     }
 
-    _ = quantizer.retune(Tuning(setup.scale, Calibration(setup.readings)))
+    if may_span and rng.chance(0.5) { setup = generate.with_span(edit rng, setup) }
+    _ = quantizer.retune(Tuning(setup.scale, Calibration(setup.readings), setup.input_span))
   }
 
   (actual, expected)

@@ -7,10 +7,10 @@ import ../calibration { Reading }
 import ../scale { Scale }
 import ../shift { Shift }
 import ../timing { SettlingTime }
-import ../voltage { Microvolts, max_microvolts }
+import ../voltage { InputSpan, Microvolts, max_microvolts }
 
 // A scale and an output. At least one note is in range.
-pub data Setup { scale: Scale, readings: List<Reading> }
+pub data Setup { scale: Scale, readings: List<Reading>, input_span: InputSpan? = none }
 
 pub fn setup(edit rng: Rng) -> Setup {
   if rng.chance(0.15) { return widest_setup(edit rng) }
@@ -68,6 +68,21 @@ pub fn nudged(edit rng: Rng, last: Setup) -> Setup {
   scale = Scale.new(last.scale.degrees, last.scale.period, root)
   if plain.notes_in_range(scale, last.readings).is_empty() { return last }
   Setup { ..last, scale }
+}
+
+// Gives a setup a span, or sometimes none. Each end is on or beside a note that's up to 40 steps
+// from the output's range, on either side, or is inside it.
+pub fn with_span(edit rng: Rng, last: Setup) -> Setup {
+  if rng.chance(0.2) { return Setup { ..last, input_span: none } }
+  notes = plain.notes_in_range(last.scale, last.readings)
+  furthest = one_of(edit rng, [1, 3, 40])
+  ends = List.filled_by(2, _ => {
+    number =
+      near_ends(edit rng, notes[0].number - furthest, notes[notes.size - 1].number + furthest)
+    (last.scale.pitch(i32(number)) + rng.between(-1, 1)).clamp(-max_microvolts, max_microvolts)
+  })
+
+  Setup { ..last, input_span: (ends[0], ends[1]) }
 }
 
 fn readings(edit rng: Rng, lowest: Int, highest: Int) -> List<Reading> {

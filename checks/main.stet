@@ -4,7 +4,7 @@
 import random
 
 import ../bench/patch { Signal, Temperament }
-import ../quantizer { Calibration, Quantizer, Reading, Scale, SettlingTime, Tuning }
+import ../quantizer { Calibration, InputSpan, Quantizer, Reading, Scale, SettlingTime, Tuning }
 import ./compare
 import ./plain
 
@@ -35,17 +35,21 @@ fn check_sweep() {
 
 // The finest scale there can be has a note for each microvolt, which makes 20 million here. That's
 // too many for the plain version, but each sample, once it's shifted, is its own note and code.
-fn check_finest_scale() {
-  ends = [-10_000_000, 10_000_000]
+// The input has that span, and the output reaches this far to each side of 0 V.
+fn check_finest_scale(reach: Int) {
+  span = (-10_000_000, 10_000_000)
+  ends = [-reach, reach]
   output = Calibration(ends.map(end => Reading { code: i32(end), microvolts: end }))
-  var quantizer = Quantizer(Tuning(Scale.equal_steps(1_000_000), output), 0), rng = random.new(1)
-  samples = List.filled_by(1_000_000, _ => i32(rng.between(ends[0], ends[1])))
+  input_span: InputSpan? = if reach < span.1 { span } else { none }
+  var quantizer = Quantizer(Tuning(Scale.equal_steps(1_000_000), output, input_span), 0)
+  var rng = random.new(1)
+  samples = List.filled_by(1_000_000, _ => i32(rng.between(span.0, span.1)))
   for shift in [0, 10_000, -10_000] {
     quantizer.shift = shift
     for at, frame in compare.run_in_blocks(edit quantizer, samples, [samples.size]) {
       note = (samples[at] + shift).clamp(ends[0], ends[1])
       if frame.note != note or frame.code != note {
-        fail Mismatch { case_name: "finest scale, shifted by {shift}" }
+        fail Mismatch { case_name: "finest scale to {reach}, shifted by {shift}" }
       }
     }
   }
@@ -101,12 +105,22 @@ fn check_longest_wait(is_clocked: Bool) {
 }
 
 fn main() {
-  streams = [(30_000, false, false), (10_000, true, false), (2500, false, true), (2500, true, true)]
-  for (count, may_wait, may_shift) in streams {
+  streams = [
+    (30_000, false, false, false),
+    (10_000, true, false, false),
+    (2500, false, true, false),
+    (2500, true, true, false),
+    (1500, false, true, true),
+    (1500, true, true, true),
+  ]
+
+  for (count, may_wait, may_shift, may_span) in streams {
     for seed in 0..count {
-      (actual, expected) = compare.run_both(u64(seed), may_wait, may_shift)
+      (actual, expected) = compare.run_both(u64(seed), may_wait, may_shift, may_span)
       if actual != expected {
-        fail Mismatch { case_name: "seed {seed}, may wait: {may_wait}, may shift: {may_shift}" }
+        fail Mismatch {
+          case_name: "seed {seed}, waits: {may_wait}, shifts: {may_shift}, spans: {may_span}",
+        }
       }
     }
   }
@@ -121,5 +135,5 @@ fn main() {
 
   for is_clocked in [false, true] { check_longest_wait(is_clocked) }
   check_sweep()
-  check_finest_scale()
+  for reach in [10_000_000, 5_000_000] { check_finest_scale(reach) }
 }
