@@ -6,7 +6,7 @@ part proofs/cells
 import ./thresholds { Thresholds }
 import ./voltage { max_microvolts }
 
-// Here, voltages are measured from the lowest playable note.
+// Here, voltages are measured from the tuning's lowest note.
 pub data Cells {
   // Where the first cell starts.
   origin: Int,
@@ -59,8 +59,8 @@ pub spec fn Cells.keeps_apart(
     }
 }
 
-// Takes the pitches of the first repeat's playable notes and of the one after them, the boundaries
-// between those, and the pitch of the highest playable note.
+// Takes the pitches of the tuning's notes in the first repeat and of the one after them, the
+// boundaries between those, and the pitch of its highest note.
 pub fn Cells.new(pitches: [Int], boundaries: [Int], period: Size, highest: Size) -> Cells {
   require boundaries.size > 0, pitches.size == boundaries.size + 1, period > 0
   proved require boundaries.size <= period <= max_microvolts, highest <= 2 * max_microvolts

@@ -5,7 +5,7 @@ part proofs/chatter
 
 import ./fold { Places, is_place }
 import ./rows
-import ./rules { are_playable, follows, is_nearest, keeps }
+import ./rules { are_rising, follows, is_nearest, keeps }
 import ./tuning { Tuning }
 import ./voltage { max_microvolts }
 

@@ -5,7 +5,7 @@ part proofs/fold
 
 import ./cells { Cells, Rates, repeated }
 import ./rows
-import ./rules { are_playable, boundary_above }
+import ./rules { are_rising, boundary_above }
 import ./scale { Note, Scale }
 import ./thresholds { Thresholds, is_count_below }
 import ./voltage { max_microvolts }
@@ -13,7 +13,7 @@ import ./voltage { max_microvolts }
 // A table of this many boundaries fits in registers, so it's read without a gather.
 const small_table = 16
 
-// Repeats are counted from `origin`, which is near the lowest playable note, so nothing in them is
+// Repeats are counted from `origin`, which is near the lowest note, so nothing in them is
 // negative.
 pub type Fold {
   origin: i32,
@@ -25,10 +25,10 @@ pub type Fold {
   pub readonly cells: Cells,
   // The boundaries of the first cells, measured from `origin`, and then any padding.
   boundaries: List<i32>,
-  // The playable notes that it was made for.
+  // The notes that it was made for.
   pub readonly pitches: ProofOnly<List<Int>>,
 } where boundaries.size >= small_table
-  claim are_playable(@pitches) and has_room(@pitches, @cells.widest_band)
+  claim are_rising(@pitches) and has_room(@pitches, @cells.widest_band)
   claim @highest == @pitches[@pitches.size - 1] and @highest - @origin <= i32.max_value()
   claim @pitches.size == 1 or @origin <= boundary_above(@pitches, 0) - @cells.widest_band
   claim 1 <= @notes_per_repeat <= @period <= max_microvolts
@@ -75,7 +75,7 @@ data Folded<lanes> {
   phases: [i32; lanes],
 }
 
-// Takes the first and last of the scale's playable notes.
+// Takes the first and last of the notes that a voltage may choose.
 pub fn Fold.new(scale: Scale, lowest_note: Note, highest_note: Note) -> Fold {
   require lowest_note <= highest_note
   proved require -max_microvolts <= scale.exact_pitch(lowest_note)
@@ -85,8 +85,8 @@ pub fn Fold.new(scale: Scale, lowest_note: Note, highest_note: Note) -> Fold {
   claim are_pitches_of(result.pitches, scale, lowest_note)
   claim result.pitches.size == highest_note - lowest_note + 1
 
-  spec playable = range_list(lowest_note, highest_note + 1).map(note => scale.exact_pitch(note))
-  proof pitches_are_playable(playable, scale, lowest_note)
+  spec listed = range_list(lowest_note, highest_note + 1).map(note => scale.exact_pitch(note))
+  proof pitches_are_rising(listed, scale, lowest_note)
   proof scale.degrees_fit_in_period()
 
   (lowest, highest) = (scale.pitch(lowest_note), scale.pitch(highest_note))
@@ -99,7 +99,7 @@ pub fn Fold.new(scale: Scale, lowest_note: Note, highest_note: Note) -> Fold {
   prove every boundary in halfway { 0 <= boundary < scale.period }
   cells = Cells(pitches, halfway, scale.period, highest - lowest)
   origin = lowest + cells.origin
-  proof every_step_has_room(scale, lowest_note, playable.size, count, cells.widest_band)
+  proof every_step_has_room(scale, lowest_note, listed.size, count, cells.widest_band)
   proof if cells.layout is :equal(rates) {
     repeat_is_whole(scale, lowest_note, count)
     prove highest >= origin or count == 1
@@ -133,7 +133,7 @@ pub fn Fold.new(scale: Scale, lowest_note: Note, highest_note: Note) -> Fold {
   }
 
   spec lookup = Lookup {
-    pitches: playable,
+    pitches: listed,
     origin,
     period: scale.period,
     notes_per_repeat: scale.degrees.size,
@@ -159,7 +159,7 @@ pub fn Fold.new(scale: Scale, lowest_note: Note, highest_note: Note) -> Fold {
     notes_per_repeat: i32(scale.degrees.size),
     cells,
     boundaries,
-    pitches: proof_only(playable),
+    pitches: proof_only(listed),
   }
 }
 

@@ -653,7 +653,7 @@ inline fn Quantizer.play_lanes<lanes>(
   corrected = rows.gather(@tuning.codes, chosen)
   previous = rows.shift_in(held, chosen)
 
-  // This sum is a playable note's number, so it doesn't wrap.
+  // This sum is the number of one of the tuning's notes, so it doesn't wrap.
   var numbers = [i32(0); lanes]
   for k in 0..lanes { numbers[k] = @tuning.lowest_note +% chosen[k] }
 

@@ -1,10 +1,10 @@
 // The rules for choosing a note, as the package's claims state them. None of this runs.
 //
-// `pitches` are the playable notes from the lowest up, and a note goes by its index in them.
+// `pitches` are the notes that a voltage may choose, from the lowest up. A note goes by its index.
 
 import ./voltage { max_microvolts }
 
-pub spec fn are_playable(pitches: [Int]) -> Bool {
+pub spec fn are_rising(pitches: [Int]) -> Bool {
   pitches.size > 0
     and (every pitch in pitches { -max_microvolts <= pitch <= max_microvolts })
     and every j in 0..pitches.size {
@@ -71,14 +71,14 @@ pub spec fn shifted_note(pitches: [Int], chosen: Int, shift: Int) -> Int {
 }
 
 pub proof fn one_note_is_nearest(pitches: [Int], note: Int, sample: Int) {
-  require are_playable(pitches), is_nearest(pitches, note, sample)
+  require are_rising(pitches), is_nearest(pitches, note, sample)
 
   claim every other in 0..pitches.size { other == note or not is_nearest(pitches, other, sample) }
 }
 
 // Within one tuning, the only note that's the same as a note is itself.
 pub proof fn a_note_is_itself(pitches: [Int], note: Int) {
-  require are_playable(pitches), 0 <= note < pitches.size
+  require are_rising(pitches), 0 <= note < pitches.size
 
   claim is_same_note(pitches, note, pitches[note])
   claim every other in 0..pitches.size {
@@ -97,7 +97,7 @@ pub proof fn one_outcome_plays(
   other_note: Int,
   other_trigger: Bool,
 ) {
-  require are_playable(pitches), plays(pitches, dead_band, played, sample, note, trigger)
+  require are_rising(pitches), plays(pitches, dead_band, played, sample, note, trigger)
   require plays(pitches, dead_band, played, sample, other_note, other_trigger)
 
   claim note == other_note and trigger == other_trigger

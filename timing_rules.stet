@@ -2,9 +2,7 @@
 
 part proofs/timing_rules
 
-import ./rules {
-  are_playable, boundary_above, is_nearest, is_same_note, keeps, plays, shifted_note,
-}
+import ./rules { are_rising, boundary_above, is_nearest, is_same_note, keeps, plays, shifted_note }
 
 // A wait has taken this many samples. Without a clock, it also has the sample that began it.
 pub spec type Waiting = idle | settling(Int, Int) | after_tick(Int)

@@ -3,7 +3,7 @@
 
 import ./calibration { Calibration, Code }
 import ./fold { Fold }
-import ./rules { are_playable, is_nearest, is_same_note }
+import ./rules { are_rising, is_nearest, is_same_note }
 import ./scale { Note, Scale }
 import ./voltage { InputSpan, Microvolts }
 
@@ -21,7 +21,7 @@ pub type Tuning {
   pub readonly highest_playable: i32,
   internal readonly fold: Fold,
 } where 0 <= lowest_playable <= highest_playable < pitches.size, codes.size == pitches.size
-  claim @fold.pitches == @pitches and are_playable(@pitches)
+  claim @fold.pitches == @pitches and are_rising(@pitches)
   claim @lowest_note + @pitches.size <= i32.max_value()
 
 pub data NoNoteInRange {}

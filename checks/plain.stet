@@ -4,7 +4,7 @@
 
 import ../calibration { Reading, comes_from, is_closest, is_corrected, spans }
 import ../rules {
-  are_playable, follows, is_nearest, is_same_note, keeps, one_note_is_nearest, shifted_note,
+  are_rising, follows, is_nearest, is_same_note, keeps, one_note_is_nearest, shifted_note,
 }
 import ../scale { Scale }
 import ../timing_rules { Run, Settings, State, is_the_nearest_note, nearest_note }
@@ -146,11 +146,11 @@ pub fn nearest(pitches: [Microvolts], voltage: Int) -> Microvolts {
 
   claim pitches.has(result)
   claim every other in pitches { is_on_its_side(voltage, result, other) }
-  claim if are_playable(pitches) {
+  claim if are_rising(pitches) {
     every note, pitch in pitches { (pitch == result) == is_nearest(pitches, note, voltage) }
   }
 
-  claim if are_playable(pitches) { result == pitches[nearest_note(pitches, voltage)] }
+  claim if are_rising(pitches) { result == pitches[nearest_note(pitches, voltage)] }
 
   var best = pitches[0]
   for at, pitch in pitches {
@@ -160,7 +160,7 @@ pub fn nearest(pitches: [Microvolts], voltage: Int) -> Microvolts {
     if ((pitch - voltage).abs(), pitch) < ((best - voltage).abs(), best) { best = pitch }
   }
 
-  proof if are_playable(pitches) and pitches.find(best) is some(note) {
+  proof if are_rising(pitches) and pitches.find(best) is some(note) {
     prove is_nearest(pitches, note, voltage)
     one_note_is_nearest(pitches, note, voltage)
   }
@@ -179,7 +179,7 @@ fn same_note(pitches: [Microvolts], played: Microvolts) -> Microvolts? {
   require pitches.size > 0
 
   claim if result is some(pitch) { pitches.has(pitch) }
-  claim if are_playable(pitches) {
+  claim if are_rising(pitches) {
     every note, pitch in pitches { (result == pitch) == is_same_note(pitches, note, played) }
   }
 
@@ -197,7 +197,7 @@ pub fn next_pitch(
   require pitches.size > 0
 
   claim pitches.has(result)
-  claim if are_playable(pitches) {
+  claim if are_rising(pitches) {
     every note, pitch in pitches {
       if pitch == result {
         (held is not none or is_nearest(pitches, note, sample))
@@ -249,7 +249,7 @@ spec fn starts_with_trigger(frames: [Frame]) -> Bool { frames.size > 0 and frame
 
 // Says that the notes rise, and are numbered one after another.
 pub spec fn are_in_order(notes: [PlainNote]) -> Bool {
-  are_playable(notes.map(note => note.pitch))
+  are_rising(notes.map(note => note.pitch))
     and every index, note in notes { note.number == notes[0].number + index }
 }
 
@@ -296,7 +296,7 @@ pub spec fn Stream.state(self) -> State {
 fn fits(pitches: [Microvolts], dead_band: u32, pitch: Microvolts, sample: i32) -> Bool {
   require pitches.size > 0
 
-  claim if are_playable(pitches) {
+  claim if are_rising(pitches) {
     every note, own in pitches {
       own != pitch or result == keeps(pitches, dead_band, note, sample)
     }
@@ -386,13 +386,13 @@ fn Stream.choose(
     if stays_on(kept, pitches, dead_band, old @held, [sample]) { @held == kept and not result }
   }
 
-  claim if are_playable(pitches) {
+  claim if are_rising(pitches) {
     @state() == settings.next((old self).state(), sample, clock) and every note, pitch in pitches {
       @held != pitch or settings.is_chosen((old self).state(), @state(), note, result)
     }
   }
 
-  proof if are_playable(pitches) { settings.holds_the_same_note(@state()) }
+  proof if are_rising(pitches) { settings.holds_the_same_note(@state()) }
   is_first = @held is none
   if @held is some(played) { @held = same_note(pitches, played) }
 

@@ -59,7 +59,7 @@ proof fn parity_settles_row(
   notes: [i32],
 ) {
   require below.size == samples.size, past.size == samples.size, notes.size == samples.size
-  require are_playable(pitches), 0 <= dead_band <= widest_band, held >= 0
+  require are_rising(pitches), 0 <= dead_band <= widest_band, held >= 0
   require every k, sample in samples { is_place(pitches, widest_band, sample, below[k], past[k]) }
   require every k in 0..samples.size { keeps_parity(dead_band, held, below, past, notes, k) }
 

@@ -53,7 +53,7 @@ pub spec fn are_pitches_of(pitches: [Int], scale: Scale, lowest_note: Int) -> Bo
   every i, pitch in pitches { pitch == scale.exact_pitch(lowest_note + i) }
 }
 
-// The boundary above any of a scale's notes, whether or not it's playable.
+// The boundary above any of a scale's notes, whether or not the tuning has it.
 spec fn boundary_in(scale: Scale, note: Int) -> Int {
   (scale.exact_pitch(note) + scale.exact_pitch(note + 1)).floor_div(2)
 }
@@ -72,11 +72,11 @@ proof fn boundaries_repeat(scale: Scale, note: Int, repeats: Int) {
   scale.pitches_repeat(note + 1, repeats)
 }
 
-proof fn pitches_are_playable(pitches: [Int], scale: Scale, lowest_note: Int) {
+proof fn pitches_are_rising(pitches: [Int], scale: Scale, lowest_note: Int) {
   require pitches.size > 0, are_pitches_of(pitches, scale, lowest_note)
   require -max_microvolts <= pitches[0], pitches[pitches.size - 1] <= max_microvolts
 
-  claim are_playable(pitches) and pitches.size <= 2 * max_microvolts + 1
+  claim are_rising(pitches) and pitches.size <= 2 * max_microvolts + 1
 
   scale.notes_rise(lowest_note, lowest_note + pitches.size - 1)
   prove every j in 0..pitches.size {
@@ -105,10 +105,10 @@ proof fn repeat_is_whole(scale: Scale, first: Int, count: Int) {
   scale.pitches_repeat(first, 1)
 }
 
-proof fn every_step_has_room(scale: Scale, first: Int, playable: Int, count: Int, band: Int) {
-  require count == min(playable, scale.degrees.size), steps_have_room(scale, first, count, band)
+proof fn every_step_has_room(scale: Scale, first: Int, total: Int, count: Int, band: Int) {
+  require count == min(total, scale.degrees.size), steps_have_room(scale, first, count, band)
 
-  claim every i in 0..playable {
+  claim every i in 0..total {
     scale.exact_pitch(first + i + 1) - scale.exact_pitch(first + i) > 2 * band
   } by {
     (repeats, step) = (i / scale.degrees.size, i % scale.degrees.size)

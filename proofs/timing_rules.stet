@@ -3,11 +3,11 @@
 part of timing_rules
 
 pub spec fn Settings.are_valid(self) -> Bool {
-  are_playable(@pitches) and @dead_band >= 0 and @settling_time >= 0
+  are_rising(@pitches) and @dead_band >= 0 and @settling_time >= 0
 }
 
 pub proof fn is_the_nearest_note(pitches: [Int], note: Int, sample: Int) {
-  require are_playable(pitches), is_nearest(pitches, note, sample)
+  require are_rising(pitches), is_nearest(pitches, note, sample)
 
   claim note == nearest_note(pitches, sample)
 }
