@@ -6,9 +6,10 @@ import ./calibration { spans }
 import ./checks/plain { Frame, PlainNote }
 import ./hold { Outputs }
 import ./quantizer {
-  Calibration, Code, DeadBand, Note, Quantizer, Reading, Scale, SettlingTime, Shift, Tuning,
+  Calibration, Code, DeadBand, InputSpan, Note, Quantizer, Reading, Scale, SettlingTime, Shift,
+  Tuning,
 }
-import ./rules { is_nearest, is_same_note, keeps, shifted_note }
+import ./rules { is_nearest, is_same_note, keeps, shifted_note, sounds_the_same }
 import ./timing_rules { Run, State, is_the_nearest_note, nearest_note }
 import ./voltage { Microvolts }
 
@@ -80,25 +81,27 @@ spec fn lists_notes_of(listed: [PlainNote], tuning: Tuning) -> Bool {
   listed.size == tuning.pitches.size and every i, note in listed {
     note.number == tuning.lowest_note + i
       and note.pitch == tuning.pitches[i]
-      and note.code == tuning.codes[i]
+      and note.code == if tuning.playable().has(i) { tuning.codes[i] } else { none }
   }
 }
 
-// From the same scale and readings, the package and the plain version get the same notes and codes.
+// From the same scale, readings and span, the package and the plain version get the same notes and
+// codes.
 pub fn a_tuning_matches_the_plain_version(
   scale: Scale,
   readings: [Reading],
+  input_span: InputSpan?,
 ) -> (Tuning, List<PlainNote>) {
   claim if succeeds { lists_notes_of(result.1, result.0) }
 
   output = Calibration(readings)
-  tuning = Tuning(scale, output)
-  listed = plain.notes_in_range(scale, readings)
+  tuning = Tuning(scale, output, input_span)
+  listed = plain.notes_in_range(scale, readings, input_span)
   proof output.has_their_span(readings)
-  prove spans(readings, scale.exact_pitch(tuning.lowest_note))
-  prove listed.size > 0 and spans(readings, scale.exact_pitch(listed[0].number))
-  prove spans(readings, scale.exact_pitch(listed[0].number + listed.size - 1))
-  prove every i, note in listed { note.code == tuning.codes[i] } by {
+  prove plain.reaches(readings, input_span, scale.exact_pitch(tuning.lowest_note))
+  prove listed.size > 0 and plain.reaches(readings, input_span, scale.exact_pitch(listed[0].number))
+  prove plain.reaches(readings, input_span, scale.exact_pitch(listed[0].number + listed.size - 1))
+  prove every i, note in listed { note.code is none or note.code == tuning.codes[i] } by {
     if note.code is some(code) { output.gives_corrected_code(readings, note.pitch, code) }
   }
 
@@ -131,6 +134,9 @@ pub fn process_matches_the_plain_version(
   }
 
   prove listed.map(note => note.pitch) == voice.tuning.pitches
+  prove listed[voice.tuning.lowest_playable].code is not none
+  prove listed[voice.tuning.highest_playable].code is not none
+  prove plain.playable_in(listed) == voice.tuning.playable()
   actual = play(edit voice, samples, clock, sizes)
   (dead_band, settling_time) = (u32(voice.dead_band), u32(voice.settling_time))
   shift = i32(voice.shift)
@@ -154,6 +160,7 @@ pub fn only_playable_notes_are_heard(
   edit voice: Quantizer,
   scale: Scale,
   output: Calibration,
+  input_span: InputSpan?,
   samples: [i32],
   clock: [Bool]?,
   sizes: [Size],
@@ -165,7 +172,7 @@ pub fn only_playable_notes_are_heard(
     }
   }
 
-  tuning = Tuning(scale, output) catch _ { return none }
+  tuning = Tuning(scale, output, input_span) catch _ { return none }
   _ = voice.retune(tuning)
   play(edit voice, samples, clock, sizes)
 }
@@ -186,8 +193,12 @@ pub fn triggers_mark_changes(
   }
 
   claim samples.is_empty()
-    or result.triggers[0]
-      != is_same_note(pitches, result.notes[0] - voice.tuning.lowest_note, (old voice).last_pitch())
+    or result.triggers[0] != sounds_the_same(
+      pitches,
+      voice.tuning.playable(),
+      result.notes[0] - voice.tuning.lowest_note,
+      (old voice).last_pitch(),
+    )
 
   play(edit voice, samples, clock, sizes)
 }
@@ -245,17 +256,20 @@ pub fn a_wobble_triggers_once(
 
 // Returns the note that a voice plays for the chosen note at this index.
 spec fn shifted(voice: Quantizer, index: Int) -> Int {
-  voice.tuning.lowest_note + shifted_note(voice.tuning.pitches, index, voice.shift)
+  voice.tuning.lowest_note + shifted_note(voice.tuning.playable(), index, voice.shift)
 }
 
-// Says that a sample triggers, unless it's the first of a shifted run and keeps the chosen note.
+// Says that a sample triggers, unless it's a run's first, and keeps a chosen note that's
+// shifted or isn't playable.
 spec fn Played.has_new_choice(self, run: Run, at: Int) -> Bool {
   @triggers.get(at) == true and not (at == 0 and is_only_moved(run))
 }
 
 spec fn is_only_moved(run: Run) -> Bool {
   is_shifted = run.shift != 0 or run.played != run.start.chosen
-  is_shifted and any note in 0..run.settings.pitches.size { run.chooses(0, note, false) }
+  any note in 0..run.settings.pitches.size {
+    run.chooses(0, note, false) and (is_shifted or not run.playable.has(note))
+  }
 }
 
 // A sample that triggers has chosen its own note, unless it's the first since the tuning lost a
@@ -275,12 +289,15 @@ spec fn stays_near(run: Run, first: Int, last: Int) -> Bool {
 }
 
 // Says that a sample plays a chosen note, once that's shifted. It only triggers if it's the first,
-// and that isn't the note that was played before. With no shift then or now, it always is.
+// and that isn't the note that was played before. It always is if the note is playable, and there's
+// no shift then or now.
 spec fn Played.holds(self, voice: Quantizer, index: Int, before: Int?, at: Int) -> Bool {
-  heard = shifted_note(voice.tuning.pitches, index, voice.shift)
+  heard = shifted_note(voice.tuning.playable(), index, voice.shift)
   @notes.get(at) == shifted(voice, index)
     and @codes.get(at) == voice.tuning.codes.get(heard)
-    and @triggers.get(at) == (at == 0 and not is_same_note(voice.tuning.pitches, heard, before))
+    and @triggers.get(at)
+      == (at == 0
+        and not sounds_the_same(voice.tuning.pitches, voice.tuning.playable(), heard, before))
 }
 
 // Changing key neither retriggers nor drops a note that both keys have, for as long as the voltage
@@ -419,8 +436,10 @@ pub fn a_shift_leaves_the_choice_alone(
 
   spec moved = result.0
   spec unmoved = result.1
-  spec lowest = old voice.tuning.lowest_note
-  spec highest = lowest + (old voice).tuning.pitches.size - 1
+  spec tuning = old voice.tuning
+  spec lowest = tuning.lowest_note + tuning.lowest_playable
+  spec highest = tuning.lowest_note + tuning.highest_playable
+  spec run = Run { ..(old voice).run(samples, clock), shift }
 
   claim moved.has_size(samples.size) and unmoved.has_size(samples.size)
   claim twin.state() == voice.state()
@@ -430,14 +449,17 @@ pub fn a_shift_leaves_the_choice_alone(
     moved.notes == unmoved.notes and moved.codes == unmoved.codes
   }
 
-  // From the first sample on, a note is that many steps from the one with no shift, or else it's
-  // the last that's in range on the way there.
-  claim if twin.shift == 0 {
+  // From the first sample on, a note is that many steps from the chosen one, or else it's at that
+  // end of the output's range. If every note is playable, the chosen one is heard with no shift.
+  claim every k, note in moved.notes {
+    note == max(lowest, min(tuning.lowest_note + run.chosen_note(k) + shift, highest))
+  }
+
+  claim if twin.shift == 0 and tuning.is_all_playable() {
     every k, note in unmoved.notes { moved.notes[k] == max(lowest, min(note + shift, highest)) }
   }
 
   voice.shift = shift
-  spec run = voice.run(samples, clock)
   spec other = twin.run(samples, clock)
   both = (play(edit voice, samples, clock, sizes), play(edit twin, samples, clock, other_sizes))
 

@@ -15,7 +15,7 @@ import ./calibration
 import ./chatter
 import ./hold { Hold, Outputs, prefetch_distance }
 import ./rows
-import ./rules { follows, is_nearest, is_same_note, plays, shifted_note }
+import ./rules { follows, is_nearest, is_same_note, plays, shifted_note, sounds_the_same }
 import ./scale
 import ./shift as shifting
 import ./timing { Timing }
@@ -93,6 +93,7 @@ internal spec fn Quantizer.has_settings_of(self, other: Quantizer) -> Bool {
 internal spec fn Quantizer.run(self, samples: [i32], clock: [Bool]?) -> Run {
   Run {
     settings: @settings(),
+    playable: @tuning.playable(),
     start: @state(),
     samples,
     clock,

@@ -39,7 +39,7 @@ pub spec fn follows(pitches: [Int], dead_band: Int, previous: Int, sample: Int, 
   }
 }
 
-// Says that a note is the same as the pitch last played, which may have been in another tuning.
+// Says that a note is the same as the pitch last chosen, which may have been in another tuning.
 pub spec fn is_same_note(pitches: [Int], note: Int, played: Int?) -> Bool {
   pitch = played else return false
   is_nearest(pitches, note, pitch) and (pitches[note] - pitch).abs() <= 2
@@ -65,9 +65,28 @@ pub spec fn plays(
   }
 }
 
-// Returns the note that plays for a chosen one. The steps stop at either end of the range.
-pub spec fn shifted_note(pitches: [Int], chosen: Int, shift: Int) -> Int {
-  max(0, min(chosen + shift, pitches.size - 1))
+// The first and last of the notes that are in the output's range.
+pub spec data Playable { lowest: Int, highest: Int }
+
+pub spec fn Playable.has(self, note: Int) -> Bool { @lowest <= note <= @highest }
+
+pub spec fn Playable.are_among(self, pitches: [Int]) -> Bool {
+  0 <= @lowest <= @highest < pitches.size
+}
+
+// Returns the note that plays for a chosen one. The steps stop at either end of the output's range.
+pub spec fn shifted_note(playable: Playable, chosen: Int, shift: Int) -> Int {
+  max(playable.lowest, min(chosen + shift, playable.highest))
+}
+
+// Says that a note is the same as the pitch last played, if only the playable notes are counted.
+pub spec fn sounds_the_same(pitches: [Int], playable: Playable, note: Int, played: Int?) -> Bool {
+  pitch = played else return false
+  playable.are_among(pitches)
+    and playable.has(note)
+    and (note == playable.lowest or pitch > boundary_above(pitches, note - 1))
+    and (note == playable.highest or pitch <= boundary_above(pitches, note))
+    and (pitches[note] - pitch).abs() <= 2
 }
 
 pub proof fn one_note_is_nearest(pitches: [Int], note: Int, sample: Int) {

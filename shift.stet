@@ -6,7 +6,7 @@ import cpu/simd
 import ./calibration { Code }
 import ./hold { Outputs }
 import ./rows
-import ./rules { is_same_note, shifted_note }
+import ./rules { shifted_note, sounds_the_same }
 import ./scale { Note }
 import ./tuning { Tuning }
 
@@ -20,7 +20,7 @@ pub type Shift = Int where -10_000 <= it <= 10_000
 pub spec fn has_shifted(tuning: Tuning, shift: Int, chosen: [i32], now: Outputs, end: Int) -> Bool {
   now.have_size(chosen.size) and end <= chosen.size and every k in 0..end {
     index = now.notes[k] - tuning.lowest_note
-    index == shifted_note(tuning.pitches, chosen[k] - tuning.lowest_note, shift)
+    index == shifted_note(tuning.playable(), chosen[k] - tuning.lowest_note, shift)
       and tuning.codes.get(index) == now.codes[k]
       and (k == 0 or now.triggers[k] == (now.notes[k] != now.notes[k - 1]))
   }
@@ -41,7 +41,8 @@ pub simd fn apply(
 
   claim never panics
   claim has_shifted(tuning, shift, old notes, Outputs { notes, codes, triggers }, notes.size)
-  claim triggers[0] == not is_same_note(tuning.pitches, notes[0] - tuning.lowest_note, played)
+  claim triggers[0]
+    == not sounds_the_same(tuning.pitches, tuning.playable(), notes[0] - tuning.lowest_note, played)
   claim tuning.pitches.get(notes[notes.size - 1] - tuning.lowest_note) == result
 
   simd.enable_gathers()
@@ -93,7 +94,7 @@ inline fn apply_to_row(
   claim result == notes[at + lanes - 1] - tuning.lowest_note
   claim every k in at..at + lanes {
     index = notes[k] - tuning.lowest_note
-    index == shifted_note(tuning.pitches, (old notes)[k] - tuning.lowest_note, shift)
+    index == shifted_note(tuning.playable(), (old notes)[k] - tuning.lowest_note, shift)
       and tuning.codes.get(index) == codes[k]
       and triggers[k] == (index != if k == at { before } else { notes[k - 1] - tuning.lowest_note })
   }
@@ -115,7 +116,7 @@ inline fn apply_to_row(
 inline fn shifted(tuning: Tuning, shift: Shift, chosen: Note) -> i32 {
   proved require 0 <= chosen - tuning.lowest_note < tuning.pitches.size
 
-  claim result == shifted_note(tuning.pitches, chosen - tuning.lowest_note, shift)
+  claim result == shifted_note(tuning.playable(), chosen - tuning.lowest_note, shift)
 
   index = chosen - tuning.lowest_note
   max(index + min(i32(shift), tuning.highest_playable - index), tuning.lowest_playable)

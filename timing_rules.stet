@@ -2,7 +2,10 @@
 
 part proofs/timing_rules
 
-import ./rules { are_rising, boundary_above, is_nearest, is_same_note, keeps, plays, shifted_note }
+import ./rules {
+  Playable, are_rising, boundary_above, is_nearest, is_same_note, keeps, plays, shifted_note,
+  sounds_the_same,
+}
 
 // A wait has taken this many samples. Without a clock, it also has the sample that began it.
 pub spec type Waiting = idle | settling(Int, Int) | after_tick(Int)
@@ -107,6 +110,7 @@ pub spec fn Settings.is_chosen(self, before: State, after: State, note: Int, is_
 // Some samples in a row, with all that decides what they play. `played` is the pitch before them.
 pub spec data Run {
   settings: Settings,
+  playable: Playable,
   start: State,
   samples: List<i32>,
   clock: List<Bool>?,
@@ -133,13 +137,14 @@ pub spec fn Run.sounding(self, count: Int) -> Int? {
   opaque
 
   pitches = @settings.pitches
-  if count <= 0 or pitches.size == 0 { return @played }
-  pitches[shifted_note(pitches, nearest_note(pitches, try @state(count).chosen), @shift)]
+  if count <= 0 or not @playable.are_among(pitches) { return @played }
+  pitches[shifted_note(@playable, nearest_note(pitches, try @state(count).chosen), @shift)]
 }
 
 // Says that this note and trigger are what's heard at a sample.
 pub spec fn Run.gives(self, at: Int, note: Int, trigger: Bool) -> Bool {
-  0 <= note < @settings.pitches.size
+  @playable.are_among(@settings.pitches)
+    and @playable.has(note)
     and @sounding(at + 1) == @settings.pitches[note]
-    and trigger == not is_same_note(@settings.pitches, note, @sounding(at))
+    and trigger == not sounds_the_same(@settings.pitches, @playable, note, @sounding(at))
 }

@@ -3,7 +3,7 @@
 
 import ./calibration { Calibration, Code }
 import ./fold { Fold }
-import ./rules { are_rising, is_nearest, is_same_note }
+import ./rules { Playable, are_rising, is_nearest, is_same_note, sounds_the_same }
 import ./scale { Note, Scale }
 import ./voltage { InputSpan, Microvolts }
 
@@ -38,19 +38,28 @@ pub fn Tuning.new(scale: Scale, output: Calibration, input_span: InputSpan? = no
     fails NoNoteInRange {
   claim never panics
 
-  // Each note is the scale's, is in range, and has the calibration's code.
+  // Each note is the scale's, and may be chosen. It's playable just if it's in the output's range,
+  // and then it has the calibration's code.
   claim if succeeds {
     every index, pitch in result.pitches {
+      is_playable = result.lowest_playable <= index <= result.highest_playable
       pitch == scale.exact_pitch(result.lowest_note + index)
-        and output.lowest() <= pitch <= output.highest()
-        and output.code(pitch) == result.codes[index]
+        and is_within_reach(output, input_span, pitch)
+        and is_playable == (output.lowest() <= pitch <= output.highest())
+        and if is_playable { output.code(pitch) == result.codes[index] }
     }
   }
 
-  // No note that's in range is left out.
+  claim if succeeds and input_span is none { result.is_all_playable() }
+
+  // It's only refused if no note is in range, and none that may be chosen is left out.
   claim every note: Int {
-    if output.lowest() <= scale.exact_pitch(note) <= output.highest() {
-      succeeds and 0 <= note - result.lowest_note < result.pitches.size
+    if output.lowest() <= scale.exact_pitch(note) <= output.highest() { succeeds }
+  }
+
+  claim every note: Int {
+    if succeeds and is_within_reach(output, input_span, scale.exact_pitch(note)) {
+      0 <= note - result.lowest_note < result.pitches.size
     }
   }
 
@@ -64,28 +73,52 @@ pub fn Tuning.new(scale: Scale, output: Calibration, input_span: InputSpan? = no
     none => (first, end)
   }
 
+  prove output.lowest() <= scale.exact_pitch(first) <= output.highest()
+  prove output.lowest() <= scale.exact_pitch(end - 1) <= output.highest()
+  prove lowest_note <= first and end <= last_end
+  prove is_within_reach(output, input_span, scale.exact_pitch(lowest_note))
+  prove is_within_reach(output, input_span, scale.exact_pitch(last_end - 1))
+  proof scale.notes_rise(lowest_note, last_end - 1)
   (lowest_playable, highest_playable) = (first - lowest_note, end - 1 - lowest_note)
   pitches = scale.pitches_from(lowest_note, Int(last_end) - Int(lowest_note))
   var codes = output.codes(pitches[lowest_playable..highest_playable + 1])
   if codes.size < pitches.size {
-    codes = List.filled(lowest_playable, codes[0])
-      + codes
-      + List.filled(last_end - end, codes[codes.size - 1])
+    below = List.filled(lowest_playable, codes[0])
+    above = List.filled(last_end - end, codes[codes.size - 1])
+    codes = below + codes + above
   }
 
   fold = Fold(scale, lowest_note, last_end - 1)
   Tuning { lowest_note, pitches, codes, lowest_playable, highest_playable, fold }
 }
 
+// Says that a pitch is from the lowest to the highest of the readings and the span's two ends.
+pub spec fn is_within_reach(output: Calibration, input_span: InputSpan?, pitch: Int) -> Bool {
+  (a, b) = input_span else (output.lowest(), output.highest())
+  (output.lowest() <= pitch or a <= pitch or b <= pitch)
+    and (pitch <= output.highest() or pitch <= a or pitch <= b)
+}
+
 // Returns the first note from one voltage to another, and the one after the last.
 fn notes_between(scale: Scale, lowest: Microvolts, highest: Microvolts) -> (Note, Note) {
-  (scale.first_note_from(lowest), scale.first_note_from(highest + 1))
+  claim never panics
+  claim every note: Int {
+    (result.0 <= note < result.1) == (lowest <= scale.exact_pitch(note) <= highest)
+  }
+
+  (first, end) = (scale.first_note_from(lowest), scale.first_note_from(highest + 1))
+  proof scale.notes_between(first, end, lowest, highest)
+  (first, end)
 }
 
 // Returns a note's ideal voltage in microvolts, or none if it's outside the output's range.
 pub fn Tuning.pitch(self, note: Note) -> i32? {
   index = Int(note) - Int(@lowest_note)
   if @lowest_playable <= index <= @highest_playable { @pitches[index] } else { none }
+}
+
+internal spec fn Tuning.playable(self) -> Playable {
+  Playable { lowest: @lowest_playable, highest: @highest_playable }
 }
 
 // Says that the voltage can't choose a note outside the output's range.
@@ -117,7 +150,7 @@ internal inline fn Tuning.sounds_the_same(self, index: i32, pitch: i32) -> Bool 
   proved require @lowest_playable <= index <= @highest_playable
 
   claim never panics
-  claim result == is_same_note(@pitches, index, pitch)
+  claim result == sounds_the_same(@pitches, @playable(), index, pitch)
 
   distance = (Int(@pitches[index]) - Int(pitch)).abs()
   if distance == 0 { return true }

@@ -63,7 +63,7 @@ pub fn next_setup(edit rng: Rng, take last: Setup) -> Setup {
 
 // Moves every note by a few microvolts, unless that would leave none in range. In a fine scale,
 // this puts several notes near each old one.
-pub fn nudged(edit rng: Rng, last: Setup) -> Setup {
+pub fn nudged(edit rng: Rng, take last: Setup) -> Setup {
   root = Microvolts.of(last.scale.root + rng.between(-3, 3)) else return last
   scale = Scale.new(last.scale.degrees, last.scale.period, root)
   if plain.notes_in_range(scale, last.readings).is_empty() { return last }
@@ -72,7 +72,7 @@ pub fn nudged(edit rng: Rng, last: Setup) -> Setup {
 
 // Gives a setup a span, or sometimes none. Each end is on or beside a note that's up to 40 steps
 // from the output's range, on either side, or is inside it.
-pub fn with_span(edit rng: Rng, last: Setup) -> Setup {
+pub fn with_span(edit rng: Rng, take last: Setup) -> Setup {
   if rng.chance(0.2) { return Setup { ..last, input_span: none } }
   notes = plain.notes_in_range(last.scale, last.readings)
   furthest = one_of(edit rng, [1, 3, 40])

@@ -4,7 +4,8 @@
 
 import ../calibration { Reading, comes_from, is_closest, is_corrected, spans }
 import ../rules {
-  are_rising, follows, is_nearest, is_same_note, keeps, one_note_is_nearest, shifted_note,
+  Playable, are_rising, follows, is_nearest, is_same_note, keeps, one_note_is_nearest, shifted_note,
+  sounds_the_same,
 }
 import ../scale { Scale }
 import ../timing_rules { Run, Settings, State, is_the_nearest_note, nearest_note }
@@ -18,10 +19,17 @@ pub data PlainNote { number: Int, pitch: Microvolts, code: Int? }
 pub spec fn run_from(notes: [PlainNote], first: Int, scale: Scale, readings: [Reading]) -> Bool {
   every i, note in notes {
     note.number == first + i and note.pitch == scale.exact_pitch(first + i) and match note.code {
-      some(code) => is_corrected(readings, note.pitch, code)
+      some(code) => spans(readings, note.pitch) and is_corrected(readings, note.pitch, code)
       none => not spans(readings, note.pitch)
     }
   }
+}
+
+// Says that a voltage has a reading or an end of the span on each side of it.
+pub spec fn reaches(readings: [Reading], input_span: InputSpan?, voltage: Int) -> Bool {
+  (a, b) = input_span else return spans(readings, voltage)
+  (min(a, b) <= voltage or readings.any(reading => reading.microvolts <= voltage))
+    and (max(a, b) >= voltage or readings.any(reading => reading.microvolts >= voltage))
 }
 
 // Lists the scale's notes from the lowest to the highest of the readings and the span's two ends.
@@ -34,7 +42,8 @@ pub fn notes_in_range(
 
   claim run_from(result, first, scale, readings)
   claim every number: Int {
-    spans(readings, scale.exact_pitch(number)) == (first <= number < first + result.size)
+    reaches(readings, input_span, scale.exact_pitch(number))
+      == (first <= number < first + result.size)
   }
 
   voltages = readings.map(reading => reading.microvolts).sorted()
@@ -42,7 +51,11 @@ pub fn notes_in_range(
   (one_end, other_end) = input_span else (bottom, top)
   (lowest, highest) = (min(bottom, min(one_end, other_end)), max(top, max(one_end, other_end)))
 
-  prove every voltage: Int { spans(readings, voltage) == (lowest <= voltage <= highest) }
+  prove every voltage: Int { spans(readings, voltage) == (bottom <= voltage <= top) }
+  prove every voltage: Int {
+    reaches(readings, input_span, voltage) == (lowest <= voltage <= highest)
+  }
+
   spec start = scale.first_note_from(lowest)
 
   var notes = List<PlainNote>()
@@ -253,6 +266,14 @@ pub spec fn are_in_order(notes: [PlainNote]) -> Bool {
     and every index, note in notes { note.number == notes[0].number + index }
 }
 
+// The first and last of the notes that have a code.
+pub spec fn playable_in(notes: [PlainNote]) -> Playable {
+  Playable {
+    lowest: notes.find_where(note => note.code is not none) else 0,
+    highest: notes.find_last_where(note => note.code is not none) else 0,
+  }
+}
+
 // Says that a frame is the one that the rules give for one of a run's samples.
 pub spec fn is_right(frame: Frame, notes: [PlainNote], run: Run, at: Int) -> Bool {
   require notes.size > 0
@@ -410,6 +431,9 @@ fn Stream.choose(
 
 // Returns the indexes of the first and last notes that are in the output's range.
 fn playable_ends(notes: [PlainNote]) -> (Size, Size) {
+  claim playable_in(notes) == Playable { lowest: result.0, highest: result.1 }
+  claim result.0 <= result.1 < notes.size
+
   lowest = notes.find_where(note => note.code is not none) else panic("a note is in range")
   highest = notes.find_last_where(note => note.code is not none) else panic("a note is in range")
   (lowest, highest)
@@ -428,11 +452,35 @@ fn step(
   (index + shift).clamp(lowest, highest)
 }
 
-// Sounds one of the playable pitches, and returns true if it triggers.
-fn Stream.play(edit self, pitches: [Microvolts], pitch: Microvolts) -> Bool {
-  require pitches.size > 0
+// Sounds a pitch, and returns true if it triggers. Only the pitches from `lowest` to `highest` can
+// be the same note as the last.
+fn Stream.play(
+  edit self,
+  pitches: [Microvolts],
+  pitch: Microvolts,
+  lowest: Size,
+  highest: Size,
+) -> Bool {
+  require lowest <= highest < pitches.size
 
-  goes_on = @played is some(last) and (last == pitch or same_note(pitches, last) == pitch)
+  claim if are_rising(pitches) {
+    every note in lowest..=highest {
+      pitches[note] != pitch
+        or result != sounds_the_same(pitches, Playable { lowest, highest }, note, old @played)
+    }
+  }
+
+  playable = pitches[lowest..highest + 1]
+  prove if are_rising(pitches) { are_rising(playable) }
+  prove if are_rising(pitches) {
+    every note in lowest..=highest {
+      playable[note - lowest] == pitches[note]
+        and is_same_note(playable, note - lowest, @played)
+          == sounds_the_same(pitches, Playable { lowest, highest }, note, @played)
+    }
+  }
+
+  goes_on = @played is some(last) and (last == pitch or same_note(playable, last) == pitch)
   @played = pitch
   not goes_on
 }
@@ -449,11 +497,12 @@ pub fn quantize(
 ) -> List<Frame> {
   require notes.size > 0, (clock?.size else samples.size) == samples.size
 
-  spec is_unshifted = shift == 0 and old stream.played == old stream.held
+  spec is_unshifted =
+    shift == 0 and old stream.played == old stream.held and notes.all(note => note.code is not none)
 
   // Samples that are all within the dead band of each other fire at most one trigger. With a clock,
-  // the voltage last read counts among them, since it may choose the first note. In a shifted
-  // stream, the first sample may also trigger because the shift or the key has changed.
+  // the voltage last read counts among them, since it may choose the first note. With a shift
+  // or a note that's out of range, the first sample may also trigger for a new shift or key.
   spec is_wobble = every a in samples {
     (clock is none or (Int(a) - old stream.last_read).abs() <= dead_band)
       and every b in samples { a - b <= dead_band }
@@ -479,6 +528,7 @@ pub fn quantize(
   spec settings = Settings { pitches: allowed, dead_band, settling_time }
   spec run = Run {
     settings,
+    playable: playable_in(notes),
     start: (old stream).state(),
     samples,
     clock,
@@ -534,7 +584,7 @@ pub fn quantize(
     pitch = stream.held else panic("a sample has chosen it")
     note = notes[step(pitches, pitch, shift, lowest, highest)]
     code = note.code else panic("the range has no gaps")
-    trigger = stream.play(pitches[lowest..highest + 1], note.pitch)
+    trigger = stream.play(pitches, note.pitch, lowest, highest)
     frames.push(Frame { note: note.number, code, trigger })
     proof if are_in_order(notes) and pitches.find(pitch) is some(chosen) { run.shifts(at, chosen) }
     spec changes += Int(is_new)

@@ -19,11 +19,16 @@ proof fn note_is_held(run: Run, note: Int, first: Int, last: Int) {
 // A sample that keeps the chosen note plays the same shifted one, as did the sample before it.
 proof fn held_note_is_heard(run: Run, note: Int, at: Int) {
   spec pitches = run.settings.pitches
-  spec heard = shifted_note(pitches, note, run.shift)
+  spec heard = shifted_note(run.playable, note, run.shift)
 
   require run.settings.are_valid(), 0 <= at < run.samples.size, run.chooses(at, note, false)
+  require run.playable.are_among(pitches)
 
-  claim run.gives(at, heard, at == 0 and not is_same_note(pitches, heard, run.played))
+  claim run.gives(
+    at,
+    heard,
+    at == 0 and not sounds_the_same(pitches, run.playable, heard, run.played),
+  )
 }
 
 proof fn trigger_is_nearest(run: Run, note: Int, at: Int) {
@@ -32,8 +37,7 @@ proof fn trigger_is_nearest(run: Run, note: Int, at: Int) {
   require run.settings.are_valid(), 0 <= at < run.samples.size, run.gives(at, note, true)
   require at > 0 or not is_only_moved(run)
 
-  claim run.chooses(at, chosen, true)
-    and note == shifted_note(run.settings.pitches, chosen, run.shift)
+  claim run.chooses(at, chosen, true) and note == shifted_note(run.playable, chosen, run.shift)
 
   actual = run.chosen_note(at)
   run.shifts(at, actual)
@@ -49,8 +53,9 @@ proof fn new_note_is_nearest(run: Run, note: Int, at: Int) {
 proof fn wobble_is_held(run: Run, note: Int, first: Int, later: Int) {
   require run.settings.are_valid(), 0 <= first < later < run.samples.size
   require run.chooses(first, note, true), stays_near(run, first, later)
+  require run.playable.are_among(run.settings.pitches)
 
-  claim run.gives(later, shifted_note(run.settings.pitches, note, run.shift), false)
+  claim run.gives(later, shifted_note(run.playable, note, run.shift), false)
 
   // The note is the nearest to its chooser, so all that's within the dead band of that fits it.
   new_note_is_nearest(run, note, first)

@@ -181,7 +181,9 @@ proof fn Quantizer.follows_so_far(self, before: Quantizer, samples: [i32], now: 
 
 // A stream that isn't shifted plays the notes that it chooses.
 proof fn Quantizer.follows_unshifted(self, run: Run, now: Outputs) {
-  require run.settings == @settings(), @has_chosen(run, now, run.samples.size)
+  require run.settings == @settings(),
+    run.playable == @tuning.playable(),
+    @has_chosen(run, now, run.samples.size)
   require @is_unshifted(), run.shift == 0, run.played == run.start.chosen
 
   claim @has_followed(run, now)
@@ -195,11 +197,18 @@ proof fn Quantizer.follows_unshifted(self, run: Run, now: Outputs) {
 proof fn Quantizer.follows_shifted(self, run: Run, chosen: Outputs, played: i32, now: Outputs) {
   spec size = run.samples.size
 
-  require size > 0, run.settings == @settings(), @has_chosen(run, chosen, size)
+  require size > 0,
+    run.settings == @settings(),
+    run.playable == @tuning.playable(),
+    @has_chosen(run, chosen, size)
   require shifting.has_shifted(@tuning, run.shift, chosen.notes, now, size)
   require played == (run.played else i32.min_value())
-  require now.triggers[0]
-    == not is_same_note(@tuning.pitches, now.notes[0] - @tuning.lowest_note, played)
+  require now.triggers[0] == not sounds_the_same(
+    @tuning.pitches,
+    run.playable,
+    now.notes[0] - @tuning.lowest_note,
+    played,
+  )
 
   claim every k in 0..size {
     run.gives(k, now.notes[k] - @tuning.lowest_note, now.triggers[k])

@@ -82,7 +82,7 @@ pub proof fn Run.skips(self, note: Int, start: Int, end: Int) {
 
 // A block plays the same by itself as it does inside a longer run.
 pub proof fn Run.splits(self, block: Run, at: Int, end: Int) {
-  require block.settings == @settings, block.start == @state(at)
+  require block.settings == @settings, block.playable == @playable, block.start == @state(at)
   require block.shift == @shift, block.played == @sounding(at)
   require 0 <= at, 0 <= end <= block.samples.size, at + end <= @samples.size
   require every k in 0..end {
@@ -100,9 +100,9 @@ pub proof fn Run.splits(self, block: Run, at: Int, end: Int) {
 // A sample plays the note that it chooses, once that's shifted.
 pub proof fn Run.shifts(self, at: Int, chosen: Int) {
   require @settings.are_valid(), at >= 0, 0 <= chosen < @settings.pitches.size
-  require @state(at + 1).chosen == @settings.pitches[chosen]
+  require @playable.are_among(@settings.pitches), @state(at + 1).chosen == @settings.pitches[chosen]
 
-  claim @sounding(at + 1) == @settings.pitches[shifted_note(@settings.pitches, chosen, @shift)]
+  claim @sounding(at + 1) == @settings.pitches[shifted_note(@playable, chosen, @shift)]
 }
 
 // Every sample chooses one of the notes.
