@@ -1,5 +1,5 @@
 // Times `process` on several scales, signals and block sizes, and then with a settling time, with
-// a clock and with a shift.
+// a clock, with a shift and with an input's span.
 
 import math { tau }
 import quantizer { Calibration, Quantizer, Reading, Scale, Tuning }
@@ -112,5 +112,10 @@ fn main() {
 
   Console.print("With no settling time, and a shift of 2")
   voice.shift = 2
+  for (name, samples) in signals { print_times(name, edit voice, samples) }
+
+  Console.print("With no shift, and an input that spans more than the output")
+  voice.shift = 0
+  _ = voice.retune(Tuning(Scale.equal_steps(12), output, input_span: (-5_000_000, 12_000_000)))
   for (name, samples) in signals { print_times(name, edit voice, samples) }
 }
