@@ -39,7 +39,7 @@ Voltages are whole microvolts, at one volt to the octave. A sample may be any i3
 | `Scale.equal_steps(13, period: 3.0)` | Divides a frequency ratio equally. This one is Bohlen-Pierce. |
 | `scale.pitch(note)`, `scale.degree(note)` | Give a note's voltage and its place in the repeat. Note 0 is the first at or above the root. |
 | `Calibration(readings)` | Joins two or more readings of one output by straight lines. The output may invert. |
-| `Tuning(scale, output)` | Works out each note in range and its code. It takes 8 bytes a note, and about 4 a degree, or up to 50 if the degrees are bunched. |
+| `Tuning(scale, output, input_span)` | Works out each note in range and its code. The input's span is optional, and is for [playing a harmony](#playing-a-harmony). It takes 8 bytes a note, and about 4 a degree, or up to 50 if the degrees are bunched. |
 | `Quantizer(tuning, dead_band, settling_time, shift)` | Holds one stream's state. Make one for each output. The settling time and the shift are 0 unless you give them. |
 | `voice.process(samples, edit notes, edit codes, edit triggers)` | Quantizes the next samples. The four slices have to be the same size. |
 | `voice.process_clocked(samples, clock, edit notes, edit codes, edit triggers)` | The same, in time with a clock, which has a Bool for each sample. |
@@ -123,24 +123,37 @@ If a period isn't a whole number of microvolts, its rounding adds up with each r
 - To change between two scales, give them the same period if you can. Write the whole-tone scale as `Scale.equal_steps(6)`. As one degree that repeats every 200 cents, it's 4 microvolts sharp at 2 V, so changing to it from a major scale retriggers there.
 
 ## Playing a harmony
-A shift plays the note that's some steps of the scale above the one that the voltage *chooses*, or below it if the shift is negative. To have a second output play a third above the first, give both the same voltage and scale, each its own calibration, and the second a shift of 2. To go on from the first example:
+A shift plays the note that's some steps of the scale above the one that the voltage *chooses*, or below it if the shift is negative. To have a second output play a third above the first, give both the same voltage, scale and input span, each its own calibration, and the second a shift of 2. To go on from the first example:
 
 ```stet
-var lead = Quantizer(Tuning(major, output), dead_band: 5000)
-var harmony = Quantizer(Tuning(major, output), dead_band: 5000, shift: 2)
+// This output stops just short of the C at 0 V.
+second = Calibration([
+  Reading { code: 0, microvolts: 3000 },
+  Reading { code: 65_535, microvolts: 10_040_000 },
+])
 
-tune: [i32; 4] = [1_000_000, 1_170_000, 1_330_000, 1_420_000]
+input_span = (-5_000_000, 12_000_000)
+var lead = Quantizer(Tuning(major, output, input_span), dead_band: 5000)
+var harmony = Quantizer(Tuning(major, second, input_span), dead_band: 5000, shift: 2)
+
+tune: [i32; 4] = [0, 170_000, 330_000, 420_000]
 lead.process(tune, edit notes, edit codes, edit triggers)
-Console.print("{notes}")  // [7, 8, 9, 10], which is C, D, E, F
+Console.print("{notes}")  // [0, 1, 2, 3], which is C, D, E, F
 
 harmony.process(tune, edit notes, edit codes, edit triggers)
-Console.print("{notes}")  // [9, 10, 11, 12], which is E, F, G, A
+Console.print("{notes}")  // [2, 3, 4, 5], which is E, F, G, A
 ```
 
+**Give the input's span,** as two voltages in either order. Without it, the voltage can only choose a note that its output can play, so the harmony above would take the C for a D, and begin on F.
+- With it, the voltage chooses among all the scale's notes from the lowest to the highest of those two voltages and your readings, ends included. A voltage beyond those notes chooses the one at that end. So a shift can also bring a melody into range.
+- You still never hear a note outside the output's range, and a tuning with none inside it is still refused.
+- The span is part of the tuning, so give it for each key.
+- A tuning's `lowest_note`, `pitches` and `codes` cover all the notes that may be chosen. `tuning.pitch(note)` is none for one that can't be heard.
+
 The shift is from -10,000 to 10,000. You can assign to `voice.shift` at any time, also in the audio callback. Only the last value before a sample counts.
-- **The voltage chooses its note as if there were no shift.** The boundaries, the dead band, the settling time, the clock and the held note in the sections above are all about the chosen note. So once you set the shift back, you hear the same notes as if you had never moved it.
+- **The voltage chooses its note as if there were no shift.** The boundaries, the dead band, the settling time, the clock and the held note in the sections above are all about the chosen note, even if it's out of range and the shift is 0. So once you set the shift back, you hear the same notes as if you had never moved it.
 - **A new shift applies from the next sample.** It doesn't wait for the voltage to settle or for a tick, and leaves any wait as it is.
-- **Steps that lead out of the output's range stop at its lowest or highest note.**
+- **The steps are counted from the chosen note, and only then stop at the output's lowest or highest note.**
 - **Triggers follow the note that you hear.** There's none if the voltage moves while the shifted note stays at the end of the range.
 - **A change of tuning keeps the shift,** and triggers if you then hear a different note, by the same limit of 2 microvolts. From C major to G major, the third above a steady D goes from F to F sharp, and triggers. The third above E is still G, and doesn't.
 
@@ -153,7 +166,7 @@ The corrected codes are then gathered from the tuning's table.
 
 With a settling time or a clock (waiting.stet and timing.stet), 16 samples are written at once if they all fit the held note, or if the clock doesn't change in them and none is read. The rest are taken one at a time.
 
-With a shift, one more pass (shift.stet) moves the block's notes 8 at a time, and works out their codes and triggers again.
+With a shift, or a span that adds notes, one more pass (shift.stet) moves the block's notes 8 at a time, and works out their codes and triggers again.
 
 bench/hour.stet plays an hour of a module with eight outputs at 48 kHz, each changing key once a second. That takes about 0.9 s on one core of a shared Xeon, or 1.1 s without AVX-512, and the eight tunings take about 12 KB. To time it: `stet build bench/hour.stet -o tmp/hour && tmp/hour`.
 
@@ -177,7 +190,7 @@ These are for 12 notes with a wait. They don't use AVX-512.
 | 2 ms | 8 Hz | White noise | 18 | 1 | 0.6 | 0.3 |
 | 0 | A tick at every other sample | White noise | 25 | 11 | 10 | 10 |
 
-**A shift costs about 0.6 ns a sample, and 10 to 15 ns a block,** whatever its size. With a shift of 0 that pass is skipped, once a block has been played that way, and testing for it takes well under a nanosecond a block. These are for 12 notes with no wait. Both halves were timed together, when the machine was quieter than for the tables above.
+**A shift costs about 0.6 ns a sample, and 10 to 15 ns a block,** whatever its size. With a shift of 0 that pass is skipped, once a block has been played that way, and testing for it takes well under a nanosecond a block. A span that adds notes needs the same pass whatever the shift, and costs no more with one. These are for 12 notes with no wait. Both halves were timed together, when the machine was quieter than for the tables above.
 
 | Shift | Signal | Blocks of 1 | 16 | 32 | 256 |
 |-|-|-|-|-|-|
@@ -187,32 +200,32 @@ These are for 12 notes with a wait. They don't use AVX-512.
 | 2 | White noise | 21 | 2.4 | 1.8 | 1.3 |
 
 ## What's proved, and what's tested
-**Proved of the calls that you make,** for any scale, readings, dead band, settling time, clock, shift and samples, however the stream is split. rules.stet and timing_rules.stet state the rules for one sample, and proved.stet has the laws.
+**Proved of the calls that you make,** for any scale, readings, input span, dead band, settling time, clock, shift and samples, however the stream is split. rules.stet and timing_rules.stet state the rules for one sample, and proved.stet has the laws.
 
 Notes:
-- `process` and `process_clocked` give exactly the notes, codes and triggers of the plain integer version (checks/plain.stet), from the same scale and readings. The proof takes a stream one stretch at a time, between changes of tuning, setting or call. The two versions start out remembering the same things, and still do after each stretch and each `retune`.
-- Each note is in the current scale and the output's range, and has the current calibration's code, from the first sample after a change.
+- `process` and `process_clocked` give exactly the notes, codes and triggers of the plain integer version (checks/plain.stet), from the same scale, readings and span. The proof takes a stream one stretch at a time, between changes of tuning, setting or call. The two versions start out remembering the same things, and still do after each stretch and each `retune`.
+- Each note that you hear is in the current scale and the output's range, and has the current calibration's code, from the first sample after a change.
 - With no settling time and no clock, a note is held until a sample is more than the dead band past its boundary, and then the nearest note is chosen. Otherwise notes wait as this page describes.
 - Without a clock, a voltage that leaves its chosen note for no more samples than the settling time never changes it, unless the tuning loses that note.
 - With a clock, a voltage that isn't read never affects any output, then or later.
 - After `retune`, the chosen note is kept if the new tuning has it, to within 2 microvolts. It stays for as long as the voltage is within its new boundaries and dead band.
 
 Shifts:
-- From the first sample after you set a shift, each note is that many steps from the one that you'd hear with none, or else it's the note at that end of the range. `retune` keeps the shift.
+- From the first sample after you set a shift, each note is that many steps from the chosen one, or else it's the note at that end of the output's range. `retune` keeps the shift.
 - Once you set the shift back, the notes and codes are the same as if you had never moved it.
 
 Triggers:
-- A trigger fires on a stream's first sample, when the note that you hear changes, and at no other time. After `retune`, the new note nearest to the pitch that you last heard counts as the same note if it's within 2 microvolts.
+- A trigger fires on a stream's first sample, when the note that you hear changes, and at no other time. After `retune`, the note in range that's nearest to the pitch that you last heard counts as the same note if it's within 2 microvolts.
 - Once a voltage has chosen a note and triggered it, no wobble within the dead band of that voltage fires another trigger, unless you change the tuning, the dead band or the shift.
 
-The wobble rule doesn't start from a trigger that only moves the note you hear. You get one of those by changing the shift, even back to 0, or by changing a shifted stream's key. If the voltage is then at the edge of its dead band, a small wobble can still choose the next note and trigger once more.
+The wobble rule doesn't start from a trigger that only moves the note you hear. You get one of those by changing the shift, even back to 0, or by changing the tuning of a stream that's shifted or has a span. If the voltage is then at the edge of its dead band, a small wobble can still choose the next note and trigger once more.
 
 Crashes and memory:
 - `process`, `process_clocked` and `retune` always end, and never allocate or free memory. That doesn't cover your own code copying a tuning to pass it in, or dropping the one that comes back. `swap_keys` above never allocates.
 - Those calls, `Scale(…)`, `Calibration(…)` and `Tuning(…)` never panic, unless memory runs out or an argument fails one of the checks below. No index anywhere in the package is out of range.
 
 Scales, readings and tunings:
-- A tuning has every note of its scale that's in range, and no other. It's only refused if there's none.
+- A tuning has every note of its scale from the lowest to the highest of your readings and the span's ends, and no other. Just those in the output's range can be heard, and it's only refused if there's none.
 - A code is within half a code of the straight line between the two readings on either side of its voltage, and is never beyond the codes that you measured.
 - Readings are accepted just when two of them differ and the voltage always rises with the code, or always falls.
 - If any code has different voltages, the refusal names the lowest such code's lowest and highest readings.
@@ -221,13 +234,13 @@ Scales, readings and tunings:
 
 **Checked at run time:**
 - `process` and `process_clocked` panic if their slices aren't all the same size.
-- A call or an assignment panics if it's given a root, a reading, a dead band, a settling time or a shift outside its range, or a negative number of equal steps. So keep a knob's value in range before you assign it.
+- A call or an assignment panics if it's given a root, a reading, an end of a span, a dead band, a settling time or a shift outside its range, or a negative number of equal steps. So keep a knob's value in range before you assign it.
 - `Scale.from_cents`, which `from_ratios` and `equal_steps` call, has one `panic` for a rounding that shouldn't be possible.
 
 **Only tested:**
 - Turning cents and ratios into microvolts, counting each note once, and refusing bad ones. The proofs start from the rounded scale.
 - Keys that have the same period, and roots within a period of each other, put a shared note within 2 microvolts. The tests try every pair of major keys, and generated keys of other equal temperaments.
 - `scale.degree`, `tuning.pitch`, which error a scale is refused with, the refusals' messages, and which readings are named if several are wrong and no code has two voltages.
-- The machine code, since the proofs are about the source. The scripts in test/ compare the optimized build with the plain version, with and without AVX-512, on 45,000 generated streams, of which 12,500 have settling times and clocks and 5,000 have shifts, on the benchmark's signals in each of its scales, and at every microvolt of a 20 V sweep. They also run the longest settling time, and the largest shifts in a tuning of 20 million notes.
+- The machine code, since the proofs are about the source. The scripts in test/ compare the optimized build with the plain version, with and without AVX-512, on 48,000 generated streams, of which 14,000 have settling times and clocks, 8,000 have shifts and 3,000 have spans, on the benchmark's signals in each of its scales, and at every microvolt of a 20 V sweep. They also run the longest settling time, and the largest shifts in a tuning of 20 million notes, with and without a span.
 
 How long a call takes isn't proved or tested. The times under Speed are measured by hand.
