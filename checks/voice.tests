@@ -46,14 +46,17 @@ pub fn Voice.change_scale(edit self, take scale: Scale) {
   _ = @quantizer.retune(Tuning(@scale, Calibration(@output), @input_span))
 }
 
-// These two return the notes.
+// These three return the notes.
 pub fn Voice.play_clocked(edit self, millivolts: [Int], clock: [Int]) -> List<Int> {
   levels = clock.map(level => level == 1)
   @play(millivolts, levels[..])
 }
 
 pub fn Voice.play(edit self, millivolts: [Int], clock: [Bool]? = none) -> List<Int> {
-  samples = millivolts.map(level => i32(1000 * level))
+  @play_microvolts(millivolts.map(level => i32(1000 * level)), clock)
+}
+
+pub fn Voice.play_microvolts(edit self, samples: [i32], clock: [Bool]? = none) -> List<Int> {
   sizes = samples.chunks(@block_size).map(block => block.size) + [0]
   frames = compare.run_in_blocks(edit @quantizer, samples, sizes, clock)
 
