@@ -1,7 +1,11 @@
 // Follows the advice in README.md, to see that it does what it says.
 
-import ./checks/voice { Voice }
-import ./quantizer { SettlingTime }
+import random
+
+import ./checks/compare
+import ./checks/generate
+import ./checks/voice { Voice, key_of_c, major, readings }
+import ./quantizer { Calibration, Quantizer, Scale, SettlingTime, Tuning }
 
 // This is the rule under "Choosing a settling time". Keep the two the same.
 fn advised_time(time_constant: F64) -> SettlingTime {
@@ -29,4 +33,37 @@ test "with the advised settling time, that leap only triggers its last note" {
   var voice = Voice(advised_time(48.0))
   heard = voice.play_microvolts(smoothed_leap(1_000_000, 1_390_000, 48.0, 1000))
   expect voice.triggers().map(at => heard[at]) == [7, 10]
+}
+
+test "with the advised settling time, a leap triggers at most once, wherever it ends" (seed: u64) {
+  var rng = random.new(seed)
+  scale = each(major(key_of_c), Scale.equal_steps(12), generate.scale_with(edit rng, 5, 1_000_000))
+  tuning = Tuning(scale, Calibration(readings))
+  pitches = tuning.pitches
+  steps = List.filled_by(pitches.size - 1, at => Int(pitches[at + 1] - pitches[at]))
+  smallest_step = steps.min() else panic("10 V has ten repeats")
+
+  // The noise is from peak to peak, and rounding the leap adds a microvolt to it.
+  dead_band = generate.near_ends(edit rng, 2, max(smallest_step / 2, 2))
+  noise = rng.below(2) * rng.below(dead_band - 1)
+  time_constant = 1.0 + 11.0 * rng.float()
+  settling_time = advised_time(time_constant)
+
+  // The worst leaps end just beyond a boundary's dead band.
+  below = rng.below(steps.size)
+  boundary = pitches[below] + steps[below] / 2
+  reach = dead_band + rng.between(-noise, 2)
+  ends = [boundary - reach, boundary + reach, rng.between(-1_000_000, 11_000_000)]
+  (from, to) = (rng.between(-1_000_000, 11_000_000), ends[rng.below(3)])
+  leap = smoothed_leap(from, to, time_constant, 250 + 2 * settling_time)
+  samples = leap.map(sample => i32(sample + generate.near_ends(edit rng, 0, noise)))
+
+  // The stream's first sample triggers too.
+  var quantizer = Quantizer(tuning, dead_band, settling_time)
+  frames = compare.run_in_blocks(edit quantizer, samples, [samples.size])
+  expect frames.count(frame => frame.trigger) <= 2
+
+  // No note is nearer than the last one heard, but for the dead band and the noise.
+  last = scale.pitch(i32(frames[frames.size - 1].note))
+  expect pitches.all(pitch => (last - to).abs() <= (pitch - to).abs() + 2 * (dead_band + noise))
 }
