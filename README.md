@@ -48,7 +48,7 @@ Voltages are whole microvolts, at one volt to the octave. A sample may be any i3
 `process`, `process_clocked` and `retune` are for the audio callback. Make scales, calibrations and tunings outside it. Those fail with `ScaleError`, `CalibrationError` and `NoNoteInRange`.
 
 - **The output's range is the span of its readings,** so measure its lowest and highest usable codes. A voltage beyond the range gets the note at that end.
-- **A note is held until the voltage is more than the dead band past the halfway point** to the next note, and then the nearest note is played. Set it to your input's peak-to-peak noise, and well under half the scale's smallest step. You can assign to `voice.dead_band` at any time.
+- **A note is held until the voltage is more than the dead band past the halfway point** to the next note, and then the nearest note is played. Set it above your input's peak-to-peak noise, and well under half the scale's smallest step. You can assign to `voice.dead_band` at any time.
 
 ## Waiting for the voltage to settle
 A smoothed leap passes through other notes on its way, and would trigger each of them. A settling time makes a new note wait until the voltage has stayed on it for that many more samples. To go on from the example above:
@@ -88,8 +88,23 @@ Console.print("{heard}")  // [7, 7, 9, 9, 9, 12]
 
 ## Choosing a settling time
 Every new note is late by the settling time, so use the shortest that works. At 48 kHz, a millisecond is 48 samples.
-- **Without a clock,** make it at least as long as your longest glitch, and as long as a leap spends on any one note that it passes. A smoothed voltage is slowest just before it arrives. With a one-pole filter and a major or chromatic scale, it takes up to about 1.5 time constants to cross the last note before its target, so start with two. Keep it shorter than your shortest note, which would otherwise be skipped. A voltage that never stays on a note for that long, such as a fast sweep, doesn't change the note at all.
+- **Without a clock,** make it at least as long as your longest glitch, and as long as a leap spends on any one note that it passes. Keep it shorter than your shortest note, which would otherwise be skipped. A voltage that never stays on a note for that long, such as a fast sweep, doesn't change the note at all.
 - **With a clock,** make it as long as the voltage takes to arrive after a tick, including any smoothing. Keep it shorter than the time between ticks, or some will be ignored.
+
+A smoothed leap is slowest just before it arrives, so the worst is one that ends just beyond a boundary's dead band. With a one-pole filter and no clock, this is long enough for a leap from a settled note to trigger at most once, wherever it ends:
+
+    settling time = time constant × ln((largest step + dead band) / (dead band - noise))
+
+Round it up. The step is the scale's, and the noise is from peak to peak. The dead band has to be more than the noise, and at most half the scale's smallest step. The nearer it is to the noise, the longer you have to wait.
+
+| Scale | Largest step | Dead band | Noise | Time constants |
+|-|-|-|-|-|
+| Major | 167 mV | 5 mV | None | 3.6 |
+| Major | 167 mV | 1 mV | None | 5.2 |
+| Major | 167 mV | 5 mV | 4 mV | 5.2 |
+| Chromatic | 83 mV | 5 mV | None | 2.9 |
+
+**Noise beyond the dead band can keep a steady voltage from ever settling.** Without a clock, each swing past a boundary's dead band begins a fresh wait, and the old note plays on, however far off it is. With a dead band of 5 mV and a settling time of 96, go from 1,000 mV to 2,375 mV, rippling by 6 mV each way at 1 kHz, and you go on hearing the C at 1 V. A longer settling time doesn't help. Widen the dead band to more than the peak-to-peak noise, or filter the noise out.
 
 ## Changing key
 Give the same degrees another root, and pass the new tuning to `retune`. To go on from the first example:
@@ -240,6 +255,7 @@ Scales, readings and tunings:
 **Only tested:**
 - Turning cents and ratios into microvolts, counting each note once, and refusing bad ones. The proofs start from the rounded scale.
 - Keys that have the same period, and roots within a period of each other, put a shared note within 2 microvolts. The tests try every pair of major keys, and generated keys of other equal temperaments.
+- The settling time that's advised for a smoothed leap, on generated scales, dead bands, noise and leaps.
 - `scale.degree`, `tuning.pitch`, which error a scale is refused with, the refusals' messages, and which readings are named if several are wrong and no code has two voltages.
 - The machine code, since the proofs are about the source. The scripts in test/ compare the optimized build with the plain version, with and without AVX-512, on 48,000 generated streams, of which 14,000 have settling times and clocks, 8,000 have shifts and 3,000 have spans, on the benchmark's signals in each of its scales, and at every microvolt of a 20 V sweep. They also run the longest settling time, and the largest shifts in a tuning of 20 million notes, with and without a span.
 

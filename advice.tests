@@ -7,9 +7,12 @@ import ./checks/generate
 import ./checks/voice { Voice, key_of_c, major, readings }
 import ./quantizer { Calibration, Quantizer, Scale, SettlingTime, Tuning }
 
+const whole_tone = 166_667
+
 // This is the rule under "Choosing a settling time". Keep the two the same.
-fn advised_time(time_constant: F64) -> SettlingTime {
-  (2.0 * time_constant).ceil().to_int() else panic("it's finite")
+fn advised_time(time_constant: F64, largest_step: Int, dead_band: Int, noise: Int) -> SettlingTime {
+  time_constants = (F64(largest_step + dead_band) / F64(dead_band - noise)).ln()
+  (time_constants * time_constant).ceil().to_int() else panic("it's finite")
 }
 
 // What a one-pole filter makes of a leap, to the nearest microvolt.
@@ -30,7 +33,7 @@ test "a leap that ends just past a boundary lingers on the note before it" {
 }
 
 test "with the advised settling time, that leap only triggers its last note" {
-  var voice = Voice(advised_time(48.0))
+  var voice = Voice(advised_time(48.0, whole_tone, dead_band: 5000, noise: 0))
   heard = voice.play_microvolts(smoothed_leap(1_000_000, 1_390_000, 48.0, 1000))
   expect voice.triggers().map(at => heard[at]) == [7, 10]
 }
@@ -42,12 +45,16 @@ test "with the advised settling time, a leap triggers at most once, wherever it 
   pitches = tuning.pitches
   steps = List.filled_by(pitches.size - 1, at => Int(pitches[at + 1] - pitches[at]))
   smallest_step = steps.min() else panic("10 V has ten repeats")
+  largest_step = steps.max() else panic("10 V has ten repeats")
+
+  // Such a scale has no room for a dead band that the advice allows.
+  if smallest_step < 4 { return }
 
   // The noise is from peak to peak, and rounding the leap adds a microvolt to it.
-  dead_band = generate.near_ends(edit rng, 2, max(smallest_step / 2, 2))
+  dead_band = generate.near_ends(edit rng, 2, smallest_step / 2)
   noise = rng.below(2) * rng.below(dead_band - 1)
   time_constant = 1.0 + 11.0 * rng.float()
-  settling_time = advised_time(time_constant)
+  settling_time = advised_time(time_constant, largest_step, dead_band, noise + 1)
 
   // The worst leaps end just beyond a boundary's dead band.
   below = rng.below(steps.size)
@@ -66,4 +73,24 @@ test "with the advised settling time, a leap triggers at most once, wherever it 
   // No note is nearer than the last one heard, but for the dead band and the noise.
   last = scale.pitch(i32(frames[frames.size - 1].note))
   expect pitches.all(pitch => (last - to).abs() <= (pitch - to).abs() + 2 * (dead_band + noise))
+}
+
+test "four time constants aren't enough with a dead band of 1 mV" {
+  // This ends just beyond the dead band above D.
+  advised = advised_time(48.0, whole_tone, dead_band: 1000, noise: 0)
+  (settling_time, notes): (Int, List<Int>) = each((4 * 48, [7, 8, 9]), (advised, [7, 9]))
+  var voice = Voice(settling_time)
+  voice.quantizer.dead_band = 1000
+  heard = voice.play_microvolts(smoothed_leap(1_000_000, 1_251_100, 48.0, 1000))
+  expect voice.triggers().map(at => heard[at]) == notes
+}
+
+test "a voltage that ripples beyond the dead band never settles, until that's widened" {
+  // This is a square wave of 1 kHz, around the boundary between E and F.
+  ripple = List.filled_by(960, at => if at % 48 < 24 { 2381 } else { 2369 })
+  var voice = Voice(settling_time: 96)
+  expect voice.play([1000] + ripple) == List.filled(961, 7)
+  voice.quantizer.dead_band = 12_000
+  expect voice.play(ripple).last() == 16
+  expect voice.triggers().size == 2
 }
