@@ -127,11 +127,15 @@ fn swap_keys(edit voice: Quantizer, edit spare: Tuning?) {
 }
 ```
 
-Rounding can give one note slightly different pitches in two keys. So `retune` finds the new tuning's playable note that's nearest to the pitch last played, or the lower of two that are as near.
+Rounding can give one note slightly different pitches in two keys. So `retune` finds the new tuning's note that's nearest to the pitch last chosen, or the lower of two that are as near.
 - **If it's at most 2 microvolts away, it's the same note.** It's held with its new number, pitch, code and boundaries, and fires no trigger. A voltage beyond its dead band still moves on, and triggers, after any wait.
 - If it's 3 microvolts or more away, the next sample starts a new note without waiting, and triggers. That's the note nearest to the voltage last read, which is the sample's own unless it's between a clock's readings.
 - A wait that's under way goes on in the new tuning. Without a clock, a new note ends it.
 - When several changes come between two samples, only the last tuning counts. An empty block plays nothing.
+
+**A note at the very end of the output's range can be lost,** since a pitch that's even a microvolt outside it is never played. With readings from exactly 0 V to 10 V, hold 0 V and change from C major to F major with the root 416,666. Its C is at -1 microvolt, so D plays and triggers. A correctly rounded root can do this too, and an input's span doesn't prevent it.
+- Have your readings reach at least 2 microvolts beyond the lowest and highest notes that you need. Measure a code that's further out, or if there's none, enter 0 V as -2 and 10 V as 10,000,002. That's under a hundredth of a cent.
+- Leave the same room at the ends of an input's span, if a shift brings those notes into range.
 
 If a period isn't a whole number of microvolts, its rounding adds up with each repeat, and can pass the limit.
 - Keep the roots of such a scale's keys within one period of each other.
@@ -223,7 +227,7 @@ Notes:
 - With no settling time and no clock, a note is held until a sample is more than the dead band past its boundary, and then the nearest note is chosen. Otherwise notes wait as this page describes.
 - Without a clock, a voltage that leaves its chosen note for no more samples than the settling time never changes it, unless the tuning loses that note.
 - With a clock, a voltage that isn't read never affects any output, then or later.
-- After `retune`, the chosen note is kept if the new tuning has it, to within 2 microvolts. It stays for as long as the voltage is within its new boundaries and dead band.
+- After `retune`, the chosen note is kept if it's among those that the new tuning can choose, to within 2 microvolts. It stays for as long as the voltage is within its new boundaries and dead band.
 
 Shifts:
 - From the first sample after you set a shift, each note is that many steps from the chosen one, or else it's the note at that end of the output's range. `retune` keeps the shift.

@@ -1,4 +1,5 @@
 # Reviews
+Both reviews below have been dealt with. Their bug is fixed, a tuning can take the input's span, and README.md has new advice on settling times, noise and the ends of the range. The owner has settled their other questions as they stand.
 
 ## 2027-01-08, of f15fcf1
 One small bug, in which readings a refusal names. I found no wrong note, code or trigger.

@@ -5,7 +5,7 @@ import random
 import ./checks/compare
 import ./checks/generate
 import ./checks/voice { Voice, key_of_c, major, readings }
-import ./quantizer { Calibration, Quantizer, Scale, SettlingTime, Tuning }
+import ./quantizer { Calibration, Quantizer, Reading, Scale, SettlingTime, Tuning }
 
 const whole_tone = 166_667
 
@@ -93,4 +93,45 @@ test "a voltage that ripples beyond the dead band never settles, until that's wi
   voice.quantizer.dead_band = 12_000
   expect voice.play(ripple).last() == 16
   expect voice.triggers().size == 2
+}
+
+// An output from 0 V to 10 V, and this many microvolts beyond each.
+fn ten_volts_and(margin: Int) -> List<Reading> {
+  [
+    Reading { code: 0, microvolts: -margin },
+    Reading { code: 65_535, microvolts: 10_000_000 + margin },
+  ]
+}
+
+// This is rounded down, which puts the key's C a microvolt flat.
+const key_of_f = 416_666
+
+test "a new key loses a C that it puts just out of range, with or without a span" {
+  var voice = Voice(0, ten_volts_and(0), each(none, (-5_000_000, 12_000_000)))
+  expect voice.play([0]) == [0]
+  voice.change_key(key_of_f)
+  expect voice.play([0]) == [-2]
+  expect voice.scale.pitch(-2) == 166_666 and voice.triggers() == [0, 1]
+}
+
+test "2 microvolts to spare keep the C at either end, however a root is rounded" {
+  semitones = each(0, 1, 3, 5, 7, 8, 10)
+  var voice = Voice(0, ten_volts_and(2))
+  steady = [each(0, 10_000)]
+  _ = voice.play(steady)
+  voice.change_key(
+    each((semitones * 1_000_000).floor_div(12), (semitones * 1_000_000).ceil_div(12))
+  )
+  _ = voice.play(steady)
+  expect voice.triggers() == [0]
+}
+
+test "a span's ends need the same room, for a note that's shifted into range" {
+  (margin, triggers): (Int, List<Int>) = each((0, [0, 1]), (2, [0]))
+  var voice = Voice(0, readings, (-1_000_000 - margin, 0))
+  voice.quantizer.shift = 14
+  expect voice.play([-1000]) == [7]
+  voice.change_key(key_of_f)
+  _ = voice.play([-1000])
+  expect voice.triggers() == triggers
 }
