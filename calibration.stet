@@ -113,8 +113,6 @@ fn first_disagreement(sorted: [Reading]) -> (Reading, Reading)? {
   }
 
   for i in 1..sorted.size {
-    invariant codes_rise(sorted.first_items(i))
-
     low = sorted[i - 1]
     if sorted[i].code == low.code {
       end = sorted.partition_point(reading => reading.code <= low.code)

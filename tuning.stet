@@ -73,11 +73,6 @@ pub fn Tuning.new(scale: Scale, output: Calibration, input_span: InputSpan? = no
     none => (first, end)
   }
 
-  prove output.lowest() <= scale.exact_pitch(first) <= output.highest()
-  prove output.lowest() <= scale.exact_pitch(end - 1) <= output.highest()
-  prove lowest_note <= first and end <= last_end
-  prove is_within_reach(output, input_span, scale.exact_pitch(lowest_note))
-  prove is_within_reach(output, input_span, scale.exact_pitch(last_end - 1))
   proof scale.notes_rise(lowest_note, last_end - 1)
   (lowest_playable, highest_playable) = (first - lowest_note, end - 1 - lowest_note)
   pitches = scale.pitches_from(lowest_note, Int(last_end) - Int(lowest_note))

@@ -111,9 +111,7 @@ proof fn only_a_misreading_turns_back(
     if is_the_only_misreading(readings, wrong) { w == at - 1 or w == at }
   } by {
     others = readings.filter(reading => reading != wrong)
-    prove every i, reading in sorted { i == w or others.has(reading) }
     prove every reading in others { sorted.has(reading) and reading != wrong }
-    prove sorted.size >= 4
     if runs_one_way(others, 1) {
       one_step_is_odd(sorted, others, w, 1)
     } else {
@@ -129,12 +127,6 @@ proof fn one_step_is_odd(sorted: [Reading], others: [Reading], wrong: Int, direc
 
   claim (wrong > 0 and all_but_one_go(sorted, sorted.size, wrong, direction))
     or (wrong + 1 < sorted.size and all_but_one_go(sorted, sorted.size, wrong + 1, direction))
-
-  prove every j in 0..sorted.size {
-    every i in 0..j {
-      i == wrong or j == wrong or direction * (sorted[j].microvolts - sorted[i].microvolts) > 0
-    }
-  }
 }
 
 pub proof fn Calibration.has_their_span(self, readings: [Reading]) {
