@@ -11,7 +11,7 @@ These hold with any settling time and shift, with or without a clock or an input
 4. A trigger fires when the note that I hear changes, and at no other time. Two notes of one tuning are different, however close they are. After a change of tuning, the playable note that's nearest to the pitch last played is the same note if it's at most 2 microvolts away.
 5. A note's code is the one that comes closest to its pitch, going by my readings, and is never beyond the codes that I measured.
 6. No sample can crash or stall my audio callback, and processing never uses the heap.
-7. Changing key never retriggers or drops a note that both keys have, while my voltage stays within that note's boundaries and dead band in the new key. Both keys have it if its two pitches are at most 2 microvolts apart. With a shift, it's the chosen note that's kept, and there's no trigger unless its steps now lead to a different note. The exception is at the ends, since rule 2 comes first. If the new key puts the note outside the output's range, even by a microvolt, I hear the note at that end instead, and it triggers. Likewise a chosen note is lost if it's now beyond both my readings and my input's span.
+7. Changing key never retriggers or drops a note that both keys have, while my voltage stays within that note's boundaries and dead band in the new key. Both keys have it if its two pitches are at most 2 microvolts apart. With a shift or a span, it's the chosen note that's kept, and there's no trigger unless it now leads to a different note. The exception is at the ends, since rule 2 comes first. If the new key puts the note that I hear outside the output's range, even by a microvolt, I hear the note at that end instead, and it triggers. Likewise a chosen note is lost if it's now beyond both my readings and my input's span.
 8. Without a clock, a voltage that leaves its chosen note for no more samples than the settling time never changes it, unless the tuning loses that note.
 9. With a clock, a voltage that isn't read never affects what I hear.
 10. Once I set the shift back, I hear the same notes as if I had never moved it.

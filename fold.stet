@@ -13,8 +13,7 @@ import ./voltage { max_microvolts }
 // A table of this many boundaries fits in registers, so it's read without a gather.
 const small_table = 16
 
-// Repeats are counted from `origin`, which is near the lowest note, so nothing in them is
-// negative.
+// Repeats are counted from `origin`, which is near the lowest note, so nothing in them is negative.
 pub type Fold {
   origin: i32,
   highest: i32,

@@ -259,8 +259,8 @@ spec fn shifted(voice: Quantizer, index: Int) -> Int {
   voice.tuning.lowest_note + shifted_note(voice.tuning.playable(), index, voice.shift)
 }
 
-// Says that a sample triggers, unless it's a run's first, and keeps a chosen note that's
-// shifted or isn't playable.
+// Says that a sample triggers, unless it's a run's first, and keeps a chosen note that's shifted or
+// isn't playable.
 spec fn Played.has_new_choice(self, run: Run, at: Int) -> Bool {
   @triggers.get(at) == true and not (at == 0 and is_only_moved(run))
 }

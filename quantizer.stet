@@ -68,7 +68,8 @@ pub spec fn Quantizer.chosen_pitch(self) -> Int? { @hold.chosen_pitch() }
 
 // For claims: the pitch last played, or none before the stream's first sample.
 pub spec fn Quantizer.last_pitch(self) -> Int? {
-  if @sounding_pitch() == i32.min_value() { none } else { @sounding_pitch() }
+  if @needs_last_pass == 0 { return @chosen_pitch() }
+  if @heard_pitch == i32.min_value() { none } else { @heard_pitch }
 }
 
 // For claims: says that there's no shift and that every note is playable, as has been so since the
