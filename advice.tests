@@ -95,6 +95,37 @@ test "a voltage that ripples beyond the dead band never settles, until that's wi
   expect voice.triggers().size == 2
 }
 
+test "a dropped digit that keeps the direction is accepted, and puts notes out of tune" {
+  misread = [
+    Reading { code: 0, microvolts: -12_000 },
+    Reading { code: 2048, microvolts: 250_700 },
+    Reading { code: 4095, microvolts: 4_991_000 },
+  ]
+
+  var voice = Voice(settling_time: 0, output: misread)
+  expect voice.play([1000]) == [7]
+  expect voice.codes() == [2372]
+  expect voice.triggers() == [0]
+}
+
+test "a last degree that's rounded differently from the period adds a note" {
+  scale = Scale.from_cents([0.0, 146.3, 292.61, 1901.96], period: 1901.955)
+  expect scale.degrees == [0, 4, 121_917, 243_842]
+
+  var voice = Voice(settling_time: 0)
+  voice.quantizer.shift = 1
+  voice.change_scale(scale)
+  expect voice.play([0, 122]) == [1, 3]
+  expect voice.codes() == [78, 1668]
+  expect voice.triggers() == [0, 1]
+}
+
+test "a black key's note depends on the note before it" {
+  var voice = Voice(settling_time: 0)
+  expect voice.play([1167, 1250, 1333, 1250]) == [8, 8, 9, 9]
+  expect voice.triggers() == [0, 2]
+}
+
 // An output from 0 V to 10 V, and this many microvolts beyond each.
 fn ten_volts_and(margin: Int) -> List<Reading> {
   [

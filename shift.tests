@@ -47,6 +47,14 @@ test "turning the knob inside the dead band keeps the chosen note" {
   expect voice.triggers() == [0, 2, 4]
 }
 
+test "after turning the knob at the edge of the dead band, a wobble can trigger once more" {
+  var voice = shifted_voice(0)
+  expect voice.play([1000, 1088]) == [7, 7]
+  voice.quantizer.shift = 2
+  expect voice.play([1088, 1089, 1088]) == [9, 10, 10]
+  expect voice.triggers() == [0, 2, 3]
+}
+
 test "a shift applies during a wait, and leaves it as it is" {
   var voice = Voice(settling_time: 2)
   expect voice.play([1000, 1580]) == [7, 7]

@@ -88,6 +88,31 @@ test "a wait and a clock go by the notes that can't be heard" {
   expect voice.triggers() == [0, 4, 8]
 }
 
+test "a note that a narrower span loses between two ticks doesn't come back with the wider one" {
+  var voice = Voice(settling_time: 0, input_span: (-5_000_000, 12_000_000))
+  voice.quantizer.shift = 21
+  expect voice.play_clocked([-2000], [1]) == [7]
+  voice.input_span = (-1_100_000, 12_000_000)
+  voice.change_key(key_of_c)
+  expect voice.play_clocked([3000], [0]) == [13]
+  voice.input_span = (-5_000_000, 12_000_000)
+  voice.change_key(key_of_c)
+  expect voice.play_clocked([3000, 3000], [0, 1]) == [13, 42]
+  expect voice.triggers() == [0, 1, 3]
+}
+
+test "an inverting output with only two notes stops at each of them" {
+  inverting = [
+    Reading { code: 0, microvolts: 1_100_000 },
+    Reading { code: 4095, microvolts: 900_000 },
+  ]
+  var voice = Voice(settling_time: 0, output: inverting, input_span: (-5_000_000, 12_000_000))
+  voice.quantizer.shift = 3
+  expect voice.play([1000, -5000, 12_000]) == [7, 6, 7]
+  expect voice.codes() == [2048, 3754, 2048]
+  expect voice.triggers() == [0, 1, 2]
+}
+
 test "giving or dropping a span doesn't retrigger the note at the end of the range" {
   var voice = Voice(settling_time: 0, output: from_3_millivolts)
   steady = List.filled(each(1, 40), -1000)

@@ -65,6 +65,14 @@ test "the note that replaces a lost one gets its whole settling time" {
   expect voice.play([1960, 1916, 1916, 1916]) == [10, 10, 10, 9]
 }
 
+test "a glitch is heard if it comes just as the key loses the note" {
+  var voice = Voice(settling_time: 4)
+  expect voice.play([1417]) == [10]
+  voice.change_key(key_of_g)
+  expect voice.play([5000, 1500, 1500, 1500, 1500, 1500]) == [31, 31, 31, 31, 31, 6]
+  expect voice.triggers() == [0, 1, 6]
+}
+
 test "a shorter settling time applies to the wait that's under way" {
   var voice = Voice(settling_time: 5)
   expect voice.play([1000, 2000, 2000, 2000]) == [7, 7, 7, 7]
@@ -123,6 +131,17 @@ test "a note that's lost between ticks gives way to the one nearest the voltage 
   expect voice.play_clocked([2000, 2000, 2000], [0, 0, 1]) == [5, 5, 10]
   expect voice.triggers() == [0, 2, 4]
   expect voice.codes() == [9314, 9314, 8771, 8771, 13_117]
+}
+
+test "changing key and back between two ticks doesn't bring a lost note back" {
+  var voice = Voice(settling_time: 0)
+  expect voice.play_clocked([1410], [1]) == [10]
+  voice.change_key(key_of_g)
+  expect voice.play_clocked([1410], [0]) == [5]
+  voice.change_key(key_of_c)
+  expect voice.play_clocked([1410, 1410], [0, 1]) == [9, 10]
+  expect voice.codes() == [9314, 8771, 8771, 9314]
+  expect voice.triggers() == [0, 1, 3]
 }
 
 test "the voltage last read may have fitted the note, or have had no clock" {
