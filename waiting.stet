@@ -46,6 +46,51 @@ simd fn Quantizer.play_settling(
   }
 }
 
+// Writes what a block that has a clock would play if the stream had never been shifted.
+inline fn Quantizer.choose_clocked(
+  edit self,
+  samples: [i32],
+  clock: [Bool],
+  edit notes: [Note],
+  edit codes: [Code],
+  edit triggers: [Bool],
+) {
+  require notes.size == samples.size, codes.size == samples.size, triggers.size == samples.size
+  require clock.size == samples.size
+
+  spec run = (old self).run(samples, clock)
+
+  claim never panics
+  claim @has_chosen(run, Outputs { notes, codes, triggers }, samples.size)
+  claim @has_settings_of(old self)
+
+  var at: Size = 0
+  while at < samples.size {
+    // Every sample so far has been played by the rules, whether its row was skipped or not.
+    invariant @has_chosen(run, Outputs { notes, codes, triggers }, at)
+    decreases samples.size - at
+
+    end = min(at + 16, samples.size)
+    if end == at + 16
+        and @hold.is_up_to_date(@dead_band)
+        and @timing.skip_row(@settling_time, clock, at) {
+      proof run.skips(@hold.index, at, end)
+      @hold.fill<16>(at, edit notes, edit codes, edit triggers)
+    } else {
+      for k in at..end {
+        invariant @has_chosen(run, Outputs { notes, codes, triggers }, k)
+          and @has_settings_of(old self)
+
+        triggers[k] = @step_clocked(samples[k], clock[k])
+        notes[k] = @hold.note
+        codes[k] = @hold.code
+      }
+    }
+
+    at = end
+  }
+}
+
 // Takes one sample that has no clock, and returns its trigger.
 inline fn Quantizer.step_settling(edit self, sample: i32) -> Bool {
   claim never panics
@@ -78,19 +123,4 @@ inline fn Quantizer.step_clocked(edit self, sample: i32, is_high: Bool) -> Bool 
   is_new = not @refresh_hold() or (is_read and not @hold.window.has(sample))
   if is_new { @move_to(@timing.last_read) }
   is_new
-}
-
-// Brings the hold up to date with the tuning and the dead band. Returns false if there's no note to
-// hold, because the stream hasn't started or the tuning has lost it.
-inline fn Quantizer.refresh_hold(edit self) -> Bool {
-  spec held = (old self).settings().held_note((old self).state())
-
-  claim never panics
-  claim result == (held is not none)
-  claim if result { @is_ready() and held == @hold.index }
-
-  if @hold.is_up_to_date(@dead_band) { return true }
-  same_note = @tuning.find(@hold.pitch) else return false
-  @hold = Hold(@tuning, same_note, @dead_band)
-  true
 }

@@ -1,0 +1,246 @@
+// Chooses the notes of a block that has no settling time and no clock, a row at a time.
+
+part of quantizer
+
+const fewest_lanes = 8
+
+// Plays the rest of a block that has no settling time and no clock.
+simd fn Quantizer.play_from(
+  edit self,
+  start: Size,
+  samples: [i32],
+  edit notes: [Note],
+  edit codes: [Code],
+  edit triggers: [Bool],
+) {
+  require notes.size == samples.size, codes.size == samples.size, triggers.size == samples.size
+  require start < samples.size
+
+  spec earlier = old Outputs { notes, codes, triggers }
+
+  claim never panics
+  claim if (old self).is_ready() {
+    @has_advanced(
+      old self,
+      samples,
+      earlier,
+      Outputs { notes, codes, triggers },
+      start,
+      samples.size,
+    )
+  }
+
+  claim if start == 0 and not (old self).is_ready() {
+    @has_played((old self).chosen_pitch(), samples, notes, codes, triggers)
+  }
+
+  var starts_new_note = false
+  if not @hold.is_up_to_date(@dead_band) {
+    same_note = @tuning.find(@hold.pitch)
+    @hold = Hold(@tuning, same_note else @tuning.nearest(samples[start]), @dead_band)
+    starts_new_note = same_note is none
+  }
+
+  spec ready = self
+  var at = start
+  loop {
+    invariant @has_advanced(ready, samples, earlier, Outputs { notes, codes, triggers }, start, at)
+    decreases samples.size - at
+
+    at = @hold.sustain_from(at, samples, edit notes, edit codes, edit triggers)
+    if at + 16 > samples.size { break }
+    at = @play_row(at, samples, edit notes, edit codes, edit triggers)
+  }
+
+  if at + fewest_lanes <= samples.size {
+    row = rows.load<fewest_lanes>(samples, at)
+    if @hold.window.has_all(row, row) {
+      @hold.fill<fewest_lanes>(at, edit notes, edit codes, edit triggers)
+      at += fewest_lanes
+    } else {
+      at = @play_row(at, samples, edit notes, edit codes, edit triggers)
+    }
+  }
+
+  @play_singly(at, samples, edit notes, edit codes, edit triggers)
+  spec later = Outputs { notes, codes, triggers }
+  prove @has_advanced(ready, samples, earlier, later, start, samples.size)
+  if starts_new_note { triggers[start] = true }
+  proof if start == 0 and not (old self).is_ready() {
+    @plays_afresh(ready, (old self).chosen_pitch(), samples, earlier, later, starts_new_note)
+  }
+}
+
+// Plays the last few samples of a block, which wouldn't fill a row.
+inline fn Quantizer.play_singly(
+  edit self,
+  start: Size,
+  samples: [i32],
+  edit notes: [Note],
+  edit codes: [Code],
+  edit triggers: [Bool],
+) {
+  require notes.size == samples.size, codes.size == samples.size, triggers.size == samples.size
+  proved require @is_ready(), start <= samples.size
+
+  spec earlier = old Outputs { notes, codes, triggers }
+
+  claim never panics
+  claim @has_advanced(
+    old self,
+    samples,
+    earlier,
+    Outputs { notes, codes, triggers },
+    start,
+    samples.size,
+  )
+
+  for at in start..samples.size {
+    triggers[at] = not @hold.window.has(samples[at])
+    if triggers[at] { @move_to(samples[at]) }
+    notes[at] = @hold.note
+    codes[at] = @hold.code
+  }
+}
+
+// Brings the hold up to date with the tuning and the dead band. Returns false if there's no note to
+// hold, because the stream hasn't started or the tuning has lost it.
+inline fn Quantizer.refresh_hold(edit self) -> Bool {
+  spec held = (old self).settings().held_note((old self).state())
+
+  claim never panics
+  claim result == (held is not none)
+  claim if result { @is_ready() and held == @hold.index }
+
+  if @hold.is_up_to_date(@dead_band) { return true }
+  same_note = @tuning.find(@hold.pitch) else return false
+  @hold = Hold(@tuning, same_note, @dead_band)
+  true
+}
+
+// This is `simd` so that it isn't inlined into the caller of `process`, where it would make a
+// steady sample in a block of 1 take over twice as long.
+simd fn Quantizer.move_to(edit self, sample: i32) {
+  claim never panics
+  claim @is_ready() and is_nearest(@tuning.pitches, @hold.index, sample)
+  claim @hold.index == nearest_note(@tuning.pitches, sample)
+
+  @hold = Hold(@tuning, @tuning.nearest(sample), @dead_band)
+}
+
+// Runs both passes over the next 32, 16 or 8 samples, and returns where they end.
+simd fn Quantizer.play_row(
+  edit self,
+  at: Size,
+  samples: [i32],
+  edit notes: [Note],
+  edit codes: [Code],
+  edit triggers: [Bool],
+) -> Size {
+  require notes.size == samples.size, codes.size == samples.size, triggers.size == samples.size
+  require at + fewest_lanes <= samples.size
+  proved require @is_ready()
+
+  spec earlier = old Outputs { notes, codes, triggers }
+
+  claim never panics
+  claim at < result <= samples.size
+  claim @has_advanced(old self, samples, earlier, Outputs { notes, codes, triggers }, at, result)
+
+  simd.enable_gathers()
+  simd512.enable()
+
+  // Both calls do the same. But after this test, the second is compiled without the searches that
+  // an uneven scale or a wide dead band needs, and has few registers to save.
+  cells = @tuning.fold.cells
+  if cells.layout is not :equal(_) or @dead_band > cells.widest_band {
+    return @play_any_row(at, samples, edit notes, edit codes, edit triggers)
+  }
+
+  @play_widest_row(at, samples, edit notes, edit codes, edit triggers)
+}
+
+simd fn Quantizer.play_any_row(
+  edit self,
+  at: Size,
+  samples: [i32],
+  edit notes: [Note],
+  edit codes: [Code],
+  edit triggers: [Bool],
+) -> Size {
+  require notes.size == samples.size, codes.size == samples.size, triggers.size == samples.size
+  require at + fewest_lanes <= samples.size
+  proved require @is_ready()
+
+  spec earlier = old Outputs { notes, codes, triggers }
+
+  claim never panics
+  claim at < result <= samples.size
+  claim @has_advanced(old self, samples, earlier, Outputs { notes, codes, triggers }, at, result)
+
+  simd.enable_gathers()
+  simd512.enable()
+  @play_widest_row(at, samples, edit notes, edit codes, edit triggers)
+}
+
+inline fn Quantizer.play_widest_row(
+  edit self,
+  at: Size,
+  samples: [i32],
+  edit notes: [Note],
+  edit codes: [Code],
+  edit triggers: [Bool],
+) -> Size {
+  require notes.size == samples.size, codes.size == samples.size, triggers.size == samples.size
+  require at + fewest_lanes <= samples.size
+  proved require @is_ready()
+
+  spec earlier = old Outputs { notes, codes, triggers }
+
+  claim never panics
+  claim at < result <= samples.size
+  claim @has_advanced(old self, samples, earlier, Outputs { notes, codes, triggers }, at, result)
+
+  if at + 32 <= samples.size {
+    @play_lanes<32>(at, samples, edit notes, edit codes, edit triggers)
+  } else if at + 16 <= samples.size {
+    @play_lanes<16>(at, samples, edit notes, edit codes, edit triggers)
+  } else {
+    @play_lanes<fewest_lanes>(at, samples, edit notes, edit codes, edit triggers)
+  }
+}
+
+inline fn Quantizer.play_lanes<lanes>(
+  edit self,
+  at: Size,
+  samples: [i32],
+  edit notes: [Note],
+  edit codes: [Code],
+  edit triggers: [Bool],
+) -> Size {
+  require notes.size == samples.size, codes.size == samples.size, triggers.size == samples.size
+  require at + lanes <= samples.size
+  proved require @is_ready(), lanes <= 32, lanes % 8 == 0
+
+  spec earlier = old Outputs { notes, codes, triggers }
+
+  claim never panics
+  claim result == at + lanes
+  claim @has_advanced(old self, samples, earlier, Outputs { notes, codes, triggers }, at, result)
+
+  for k in 0..lanes / 16 { samples.prefetch(at + 16 * k + prefetch_distance) }
+  (row, held) = (rows.load<lanes>(samples, at), @hold.index)
+  chosen = chatter.suppress(@tuning, @dead_band, held, row, @tuning.fold.place(row))
+  corrected = rows.gather(@tuning.codes, chosen)
+  previous = rows.shift_in(held, chosen)
+
+  // This sum is the number of one of the tuning's notes, so it doesn't wrap.
+  var numbers = [i32(0); lanes]
+  for k in 0..lanes { numbers[k] = @tuning.lowest_note +% chosen[k] }
+
+  rows.store(edit notes, at, numbers)
+  rows.store(edit codes, at, corrected)
+  for k in 0..lanes { triggers[at + k] = chosen[k] != previous[k] }
+  @hold = Hold(@tuning, chosen[lanes - 1], @dead_band)
+  at + lanes
+}
