@@ -69,8 +69,8 @@ pub spec fn follows_in_row(
   follows(pitches, dead_band, if k == 0 { held } else { notes[k - 1] }, samples[k], notes[k])
 }
 
-// Takes the note that's held before a row, and where the row's samples are. Returns the notes to
-// play.
+// Takes the note that's held before a row, and where the row's samples are. Returns the notes that
+// they choose.
 pub inline fn suppress<lanes>(
   tuning: Tuning,
   dead_band: DeadBand,
@@ -111,7 +111,7 @@ pub inline fn suppress<lanes>(
 //
 // A sample then gets one of the two notes around its cell's boundary, of which one is odd and one
 // is even. It's only in doubt if it's inside the dead band, and the farther of its two notes is one
-// of the previous sample's. Either that note was played and is held, or its neighbor was and gives
+// of the previous sample's. Either that note was chosen and is held, or its neighbor was and gives
 // way to the nearer note. In both cases the new note is odd if the previous one was. So oddness
 // passes along a run of doubtful samples just as a carry does, and one addition settles them all.
 inline fn choose_by_carry<lanes>(
@@ -170,7 +170,7 @@ inline fn choose_by_carry<lanes>(
 }
 
 // Takes a bit for each sample that's in doubt, and for each whose nearest note is odd. Returns a
-// bit for each that has to play its farther note, to be as odd as the note before it.
+// bit for each that has to choose its farther note, to be as odd as the note before it.
 inline fn settle(doubtful: u32, odd: u32, starts_odd: u32) -> u32 {
   proved require starts_odd <= 1
 
@@ -184,7 +184,7 @@ inline fn settle(doubtful: u32, odd: u32, starts_odd: u32) -> u32 {
 // This is for any dead band.
 //
 // Each note depends on the one before it, which vectors can't follow. So they find the samples
-// where a hold would begin if the nearest notes were all played, and only those holds are followed.
+// where a hold would begin if the nearest notes were all chosen, and only those holds are followed.
 inline fn follow_holds<lanes>(
   tuning: Tuning,
   dead_band: DeadBand,
@@ -225,7 +225,7 @@ inline fn follow_holds<lanes>(
         follows_in_row(tuning.pitches, dead_band, held, samples, chosen, j)
       }
 
-      // The note that's being held is the one that the previous sample played.
+      // The note that's being held is the one that the previous sample chose.
       invariant note == if k == 0 { held } else { chosen[k - 1] }
 
       chosen[k] = note

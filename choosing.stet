@@ -4,8 +4,8 @@ part of quantizer
 
 const fewest_lanes = 8
 
-// Plays the rest of a block that has no settling time and no clock.
-simd fn Quantizer.play_from(
+// Chooses the notes from `start` to the end of the block.
+simd fn Quantizer.choose_from(
   edit self,
   start: Size,
   samples: [i32],
@@ -31,7 +31,7 @@ simd fn Quantizer.play_from(
   }
 
   claim if start == 0 and not (old self).is_ready() {
-    @has_played((old self).chosen_pitch(), samples, notes, codes, triggers)
+    @has_chosen_at_once((old self).chosen_pitch(), samples, notes, codes, triggers)
   }
 
   var starts_new_note = false
@@ -49,7 +49,7 @@ simd fn Quantizer.play_from(
 
     at = @hold.sustain_from(at, samples, edit notes, edit codes, edit triggers)
     if at + 16 > samples.size { break }
-    at = @play_row(at, samples, edit notes, edit codes, edit triggers)
+    at = @choose_row(at, samples, edit notes, edit codes, edit triggers)
   }
 
   if at + fewest_lanes <= samples.size {
@@ -58,21 +58,21 @@ simd fn Quantizer.play_from(
       @hold.fill<fewest_lanes>(at, edit notes, edit codes, edit triggers)
       at += fewest_lanes
     } else {
-      at = @play_row(at, samples, edit notes, edit codes, edit triggers)
+      at = @choose_row(at, samples, edit notes, edit codes, edit triggers)
     }
   }
 
-  @play_singly(at, samples, edit notes, edit codes, edit triggers)
+  @choose_singly(at, samples, edit notes, edit codes, edit triggers)
   spec later = Outputs { notes, codes, triggers }
   prove @has_advanced(ready, samples, earlier, later, start, samples.size)
   if starts_new_note { triggers[start] = true }
   proof if start == 0 and not (old self).is_ready() {
-    @plays_afresh(ready, (old self).chosen_pitch(), samples, earlier, later, starts_new_note)
+    @chooses_afresh(ready, (old self).chosen_pitch(), samples, earlier, later, starts_new_note)
   }
 }
 
-// Plays the last few samples of a block, which wouldn't fill a row.
-inline fn Quantizer.play_singly(
+// Chooses the last few notes of a block, which wouldn't fill a row.
+inline fn Quantizer.choose_singly(
   edit self,
   start: Size,
   samples: [i32],
@@ -129,7 +129,7 @@ simd fn Quantizer.move_to(edit self, sample: i32) {
 }
 
 // Runs both passes over the next 32, 16 or 8 samples, and returns where they end.
-simd fn Quantizer.play_row(
+simd fn Quantizer.choose_row(
   edit self,
   at: Size,
   samples: [i32],
@@ -154,13 +154,13 @@ simd fn Quantizer.play_row(
   // an uneven scale or a wide dead band needs, and has few registers to save.
   cells = @tuning.fold.cells
   if cells.layout is not :equal(_) or @dead_band > cells.widest_band {
-    return @play_any_row(at, samples, edit notes, edit codes, edit triggers)
+    return @choose_any_row(at, samples, edit notes, edit codes, edit triggers)
   }
 
-  @play_widest_row(at, samples, edit notes, edit codes, edit triggers)
+  @choose_widest_row(at, samples, edit notes, edit codes, edit triggers)
 }
 
-simd fn Quantizer.play_any_row(
+simd fn Quantizer.choose_any_row(
   edit self,
   at: Size,
   samples: [i32],
@@ -180,10 +180,10 @@ simd fn Quantizer.play_any_row(
 
   simd.enable_gathers()
   simd512.enable()
-  @play_widest_row(at, samples, edit notes, edit codes, edit triggers)
+  @choose_widest_row(at, samples, edit notes, edit codes, edit triggers)
 }
 
-inline fn Quantizer.play_widest_row(
+inline fn Quantizer.choose_widest_row(
   edit self,
   at: Size,
   samples: [i32],
@@ -202,15 +202,15 @@ inline fn Quantizer.play_widest_row(
   claim @has_advanced(old self, samples, earlier, Outputs { notes, codes, triggers }, at, result)
 
   if at + 32 <= samples.size {
-    @play_lanes<32>(at, samples, edit notes, edit codes, edit triggers)
+    @choose_lanes<32>(at, samples, edit notes, edit codes, edit triggers)
   } else if at + 16 <= samples.size {
-    @play_lanes<16>(at, samples, edit notes, edit codes, edit triggers)
+    @choose_lanes<16>(at, samples, edit notes, edit codes, edit triggers)
   } else {
-    @play_lanes<fewest_lanes>(at, samples, edit notes, edit codes, edit triggers)
+    @choose_lanes<fewest_lanes>(at, samples, edit notes, edit codes, edit triggers)
   }
 }
 
-inline fn Quantizer.play_lanes<lanes>(
+inline fn Quantizer.choose_lanes<lanes>(
   edit self,
   at: Size,
   samples: [i32],

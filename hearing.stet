@@ -34,14 +34,14 @@ simd fn Quantizer.play_shifted(
 
   played = @sounding_pitch()
   if @settling_time > 0 {
-    @play_settling(samples, edit notes, edit codes, edit triggers)
+    @choose_settling(samples, edit notes, edit codes, edit triggers)
   } else {
     @timing.read_at_once(samples)
     spec ready = self
-    @play_from(0, samples, edit notes, edit codes, edit triggers)
+    @choose_from(0, samples, edit notes, edit codes, edit triggers)
     spec now = Outputs { notes, codes, triggers }
     proof if ready.is_ready() {
-      @plays_on(ready, samples, old Outputs { notes, codes, triggers }, now)
+      @chooses_on(ready, samples, old Outputs { notes, codes, triggers }, now)
     }
 
     proof @follows_at_once(old self, samples, now)

@@ -13,7 +13,7 @@ const out_of_date = -1
 // harm, and helps a caller whose blocks are slices of a longer recording.
 pub const prefetch_distance = 128
 
-// The note that was chosen last, with all that it takes to go on playing it with no shift.
+// The note that was chosen last, with all that it takes to go on writing it.
 pub type Hold {
   pub readonly window: Window,
   pub readonly note: Note,
@@ -86,7 +86,7 @@ pub spec fn Outputs.agree_before(self, earlier: Outputs, end: Int) -> Bool {
     }
 }
 
-// Says that the note was played from `start` to `end`, and that nothing before that was changed.
+// Says that the note was written from `start` to `end`, and that nothing before that was changed.
 pub spec fn Hold.has_filled(self, earlier: Outputs, now: Outputs, start: Int, end: Int) -> Bool {
   0 <= start <= end <= now.notes.size
     and now.agree_before(earlier, start)
@@ -95,7 +95,7 @@ pub spec fn Hold.has_filled(self, earlier: Outputs, now: Outputs, start: Int, en
     }
 }
 
-// Plays the note 16 samples at a time, for as long as they all keep it held. Returns where it
+// Writes the note 16 samples at a time, for as long as they all keep it held. Returns where it
 // stopped. Most calls of `process` need only this, so keep it too small to save any registers.
 pub simd fn Hold.sustain(
   self,
@@ -148,7 +148,7 @@ pub inline fn Hold.sustain_from(
   at
 }
 
-// Plays the note for one row.
+// Writes the note for one row.
 pub inline fn Hold.fill<lanes>(
   self,
   at: Size,

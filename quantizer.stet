@@ -21,7 +21,7 @@ import ./calibration
 import ./chatter
 import ./hold { Hold, Outputs, prefetch_distance }
 import ./rows
-import ./rules { follows, is_nearest, is_same_note, plays, shifted_note, sounds_the_same }
+import ./rules { follows, is_nearest, is_same_note, chooses_at_once, shifted_note, sounds_the_same }
 import ./scale
 import ./shift as shifting
 import ./timing { Timing }
@@ -135,11 +135,14 @@ pub inline fn Quantizer.process(
   claim never frees
   claim never panics
   claim terminates
+
+  // The claim after this one covers every block. This one stays because it's public, so a caller's
+  // own proofs can use it, and because it holds the simplest case to rules.stet alone.
   claim if @settling_time == 0 and (old self).is_unshifted() {
-    @has_played((old self).last_pitch(), samples, notes, codes, triggers)
+    @has_chosen_at_once((old self).last_pitch(), samples, notes, codes, triggers)
   } by {
     if (old self).is_ready() {
-      @plays_on(old self, samples, earlier, Outputs { notes, codes, triggers })
+      @chooses_on(old self, samples, earlier, Outputs { notes, codes, triggers })
     }
   }
 
@@ -163,18 +166,18 @@ pub inline fn Quantizer.process(
       // Both ways do the same, but the first is compiled without a loop.
       if samples.size == 1 {
         @timing.read_at_once(samples)
-        return @play_singly(0, samples, edit notes, edit codes, edit triggers)
+        return @choose_singly(0, samples, edit notes, edit codes, edit triggers)
       }
 
       @timing.read_at_once(samples)
-      return @play_singly(0, samples, edit notes, edit codes, edit triggers)
+      return @choose_singly(0, samples, edit notes, edit codes, edit triggers)
     }
 
     @timing.read_at_once(samples)
     at = @hold.sustain(samples, edit notes, edit codes, edit triggers)
     if at == samples.size { return }
     if at + 16 <= samples.size {
-      at = @play_row(at, samples, edit notes, edit codes, edit triggers)
+      at = @choose_row(at, samples, edit notes, edit codes, edit triggers)
     }
   }
 
@@ -184,11 +187,11 @@ pub inline fn Quantizer.process(
   }
 
   if @settling_time > 0 {
-    return @play_settling(samples, edit notes, edit codes, edit triggers)
+    return @choose_settling(samples, edit notes, edit codes, edit triggers)
   }
 
   @timing.read_at_once(samples)
-  @play_from(at, samples, edit notes, edit codes, edit triggers)
+  @choose_from(at, samples, edit notes, edit codes, edit triggers)
 }
 
 // Takes the stream's next samples as `process` does, with a high or low clock beside each. Unless

@@ -30,7 +30,7 @@ pub spec fn is_nearest(pitches: [Int], note: Int, sample: Int) -> Bool {
   keeps(pitches, 0, note, sample)
 }
 
-// Says that `note` is what a sample plays after `previous`.
+// Says that `note` is what a sample chooses after `previous`.
 pub spec fn follows(pitches: [Int], dead_band: Int, previous: Int, sample: Int, note: Int) -> Bool {
   if keeps(pitches, dead_band, previous, sample) {
     note == previous
@@ -40,26 +40,27 @@ pub spec fn follows(pitches: [Int], dead_band: Int, previous: Int, sample: Int, 
 }
 
 // Says that a note is the same as the pitch last chosen, which may have been in another tuning.
-pub spec fn is_same_note(pitches: [Int], note: Int, played: Int?) -> Bool {
-  pitch = played else return false
+pub spec fn is_same_note(pitches: [Int], note: Int, chosen: Int?) -> Bool {
+  pitch = chosen else return false
   is_nearest(pitches, note, pitch) and (pitches[note] - pitch).abs() <= 2
 }
 
-// The whole rule. Says that a sample gives this note and trigger, after the pitch last played.
-pub spec fn plays(
+// The whole rule for a sample that has no settling time and no clock. Says that it chooses this
+// note after the pitch last chosen, and whether that's a new note.
+pub spec fn chooses_at_once(
   pitches: [Int],
   dead_band: Int,
-  played: Int?,
+  chosen: Int?,
   sample: Int,
   note: Int,
   trigger: Bool,
 ) -> Bool {
-  if every held in 0..pitches.size { not is_same_note(pitches, held, played) } {
+  if every held in 0..pitches.size { not is_same_note(pitches, held, chosen) } {
     return is_nearest(pitches, note, sample) and trigger
   }
 
   any held in 0..pitches.size {
-    is_same_note(pitches, held, played)
+    is_same_note(pitches, held, chosen)
       and follows(pitches, dead_band, held, sample, note)
       and trigger == (note != held)
   }
@@ -106,18 +107,18 @@ pub proof fn a_note_is_itself(pitches: [Int], note: Int) {
 }
 
 // The rule allows only one note and trigger.
-pub proof fn one_outcome_plays(
+pub proof fn only_one_choice_is_allowed(
   pitches: [Int],
   dead_band: Int,
-  played: Int?,
+  chosen: Int?,
   sample: Int,
   note: Int,
   trigger: Bool,
   other_note: Int,
   other_trigger: Bool,
 ) {
-  require are_rising(pitches), plays(pitches, dead_band, played, sample, note, trigger)
-  require plays(pitches, dead_band, played, sample, other_note, other_trigger)
+  require are_rising(pitches), chooses_at_once(pitches, dead_band, chosen, sample, note, trigger)
+  require chooses_at_once(pitches, dead_band, chosen, sample, other_note, other_trigger)
 
   claim note == other_note and trigger == other_trigger
 }

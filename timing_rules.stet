@@ -3,8 +3,8 @@
 part proofs/timing_rules
 
 import ./rules {
-  Playable, are_rising, boundary_above, is_nearest, is_same_note, keeps, plays, shifted_note,
-  sounds_the_same,
+  Playable, are_rising, boundary_above, is_nearest, is_same_note, keeps, chooses_at_once,
+  shifted_note, sounds_the_same,
 }
 
 // A wait has taken this many samples. Without a clock, it also has the sample that began it.

@@ -1,10 +1,10 @@
-// Plays a block whose notes have to wait. Rows in which nothing happens are written with vectors,
-// and the other samples are taken one at a time.
+// Chooses the notes of a block that has a settling time or a clock. Rows in which nothing happens
+// are written with vectors, and the other samples are taken one at a time.
 
 part of quantizer
 
-// Plays a block that has a settling time and no clock.
-simd fn Quantizer.play_settling(
+// Chooses the notes of a block that has a settling time and no clock.
+simd fn Quantizer.choose_settling(
   edit self,
   samples: [i32],
   edit notes: [Note],
@@ -46,7 +46,7 @@ simd fn Quantizer.play_settling(
   }
 }
 
-// Writes what a block that has a clock would play if the stream had never been shifted.
+// Chooses the notes of a block that has a clock.
 inline fn Quantizer.choose_clocked(
   edit self,
   samples: [i32],
@@ -66,7 +66,7 @@ inline fn Quantizer.choose_clocked(
 
   var at: Size = 0
   while at < samples.size {
-    // Every sample so far has been played by the rules, whether its row was skipped or not.
+    // Every sample so far has chosen by the rules, whether its row was skipped or not.
     invariant @has_chosen(run, Outputs { notes, codes, triggers }, at)
     decreases samples.size - at
 
@@ -91,7 +91,7 @@ inline fn Quantizer.choose_clocked(
   }
 }
 
-// Takes one sample that has no clock, and returns its trigger.
+// Takes one sample that has no clock, and returns true if it chooses a new note.
 inline fn Quantizer.step_settling(edit self, sample: i32) -> Bool {
   claim never panics
   claim @has_stepped(old self, sample, none, result)
@@ -112,7 +112,7 @@ inline fn Quantizer.step_settling(edit self, sample: i32) -> Bool {
   not has_note
 }
 
-// Takes one sample and its clock, and returns its trigger.
+// Takes one sample and its clock, and returns true if it chooses a new note.
 inline fn Quantizer.step_clocked(edit self, sample: i32, is_high: Bool) -> Bool {
   claim never panics
   claim @has_stepped(old self, sample, is_high, result)

@@ -4,7 +4,7 @@ part of quantizer
 
 spec fn Quantizer.is_ready(self) -> Bool { @hold.is_up_to_date(@dead_band) }
 
-// Says that a sample gives this note, code and trigger after the note `previous`.
+// Says that a sample chooses this note, code and trigger after the note `previous`.
 spec fn Quantizer.is_next(
   self,
   previous: Int,
@@ -20,8 +20,8 @@ spec fn Quantizer.is_next(
     and trigger == (note != previous)
 }
 
-// Says that the samples from `start` to `end` have been played since `before`, and that the outputs
-// for earlier ones are as they were.
+// Says that the samples from `start` to `end` have chosen their notes since `before`, and that the
+// outputs for earlier ones are as they were.
 spec fn Quantizer.has_advanced(
   self,
   before: Quantizer,
@@ -50,7 +50,7 @@ spec fn Quantizer.has_advanced(
 }
 
 // A step from one of this tuning's notes is a step from its pitch.
-proof fn Quantizer.next_plays(
+proof fn Quantizer.next_is_chosen(
   self,
   previous: Int,
   sample: Int,
@@ -62,7 +62,7 @@ proof fn Quantizer.next_plays(
 
   require 0 <= held < @tuning.pitches.size, @is_next(previous, sample, note, code, trigger)
 
-  claim plays(
+  claim chooses_at_once(
     @tuning.pitches,
     @dead_band,
     @tuning.pitches[held],
@@ -72,12 +72,12 @@ proof fn Quantizer.next_plays(
   )
 }
 
-// `ready` holds the note that's the same as the pitch last played. If there's no such note, it
+// `ready` holds the note that's the same as the pitch last chosen. If there's no such note, it
 // holds the one that's nearest to the first sample, and that sample's trigger is set afterward.
-proof fn Quantizer.plays_afresh(
+proof fn Quantizer.chooses_afresh(
   self,
   ready: Quantizer,
-  played: Int?,
+  chosen: Int?,
   samples: [i32],
   earlier: Outputs,
   now: Outputs,
@@ -85,32 +85,32 @@ proof fn Quantizer.plays_afresh(
 ) {
   require samples.size > 0, ready.is_ready()
   require @has_advanced(ready, samples, earlier, now, 0, samples.size)
-  require is_new or is_same_note(@tuning.pitches, ready.hold.index, played)
+  require is_new or is_same_note(@tuning.pitches, ready.hold.index, chosen)
   require not is_new or is_nearest(@tuning.pitches, ready.hold.index, samples[0])
   require not is_new
-    or every held in 0..@tuning.pitches.size { not is_same_note(@tuning.pitches, held, played) }
+    or every held in 0..@tuning.pitches.size { not is_same_note(@tuning.pitches, held, chosen) }
 
   spec triggers = if is_new { now.triggers.with_item_at(0, true) } else { now.triggers }
 
-  claim @has_played(played, samples, now.notes, now.codes, triggers)
+  claim @has_chosen_at_once(chosen, samples, now.notes, now.codes, triggers)
 
   prove every k, sample in samples {
-    plays(
+    chooses_at_once(
       @tuning.pitches,
       @dead_band,
-      @pitch_before(played, now.notes, k),
+      @pitch_before(chosen, now.notes, k),
       sample,
       now.notes[k] - @tuning.lowest_note,
       triggers[k],
     )
   } by {
     if k > 0 {
-      ready.next_plays(now.notes[k - 1], sample, now.notes[k], now.codes[k], now.triggers[k])
+      ready.next_is_chosen(now.notes[k - 1], sample, now.notes[k], now.codes[k], now.triggers[k])
     }
   }
 }
 
-proof fn Quantizer.plays_on(
+proof fn Quantizer.chooses_on(
   self,
   ready: Quantizer,
   samples: [i32],
@@ -119,14 +119,14 @@ proof fn Quantizer.plays_on(
 ) {
   require ready.is_ready(), @has_advanced(ready, samples, earlier, now, 0, samples.size)
 
-  claim @has_played(ready.chosen_pitch(), samples, now.notes, now.codes, now.triggers)
+  claim @has_chosen_at_once(ready.chosen_pitch(), samples, now.notes, now.codes, now.triggers)
 
   if samples.size > 0 {
-    @plays_afresh(ready, ready.chosen_pitch(), samples, earlier, now, false)
+    @chooses_afresh(ready, ready.chosen_pitch(), samples, earlier, now, false)
   }
 }
 
-// Says that one sample has been played since `before`, and gave this trigger.
+// Says that one sample has chosen its note since `before`, and gave this trigger.
 spec fn Quantizer.has_stepped(
   self,
   before: Quantizer,
@@ -140,10 +140,10 @@ spec fn Quantizer.has_stepped(
     and before.settings().is_chosen(before.state(), @state(), @hold.index, trigger)
 }
 
-// With no settling time, playing each sample at once is what the rules for waiting come to.
+// With no settling time, choosing each note at once is what the rules for waiting come to.
 proof fn Quantizer.follows_at_once(self, before: Quantizer, samples: [i32], now: Outputs) {
   require @has_settings_of(before), @settling_time == 0, now.have_size(samples.size)
-  require @has_played(before.chosen_pitch(), samples, now.notes, now.codes, now.triggers)
+  require @has_chosen_at_once(before.chosen_pitch(), samples, now.notes, now.codes, now.triggers)
   require @timing
     == if samples.is_empty() { before.timing } else { Timing.at_rest(samples[samples.size - 1]) }
 
@@ -157,7 +157,7 @@ proof fn Quantizer.follows_so_far(self, before: Quantizer, samples: [i32], now: 
     @settling_time == 0,
     now.have_size(samples.size),
     0 <= end <= samples.size
-  require @has_played(before.chosen_pitch(), samples, now.notes, now.codes, now.triggers)
+  require @has_chosen_at_once(before.chosen_pitch(), samples, now.notes, now.codes, now.triggers)
 
   decreases end
 
@@ -175,7 +175,7 @@ proof fn Quantizer.follows_so_far(self, before: Quantizer, samples: [i32], now: 
     k = end - 1
     @follows_so_far(before, samples, now, k)
     @settings()
-      .plays_at_once(run.state(k), samples[k], now.notes[k] - @tuning.lowest_note, now.triggers[k])
+      .needs_no_wait(run.state(k), samples[k], now.notes[k] - @tuning.lowest_note, now.triggers[k])
   }
 }
 

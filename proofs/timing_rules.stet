@@ -20,11 +20,11 @@ pub proof fn Settings.holds_the_same_note(self, state: State) {
   }
 }
 
-// With no settling time and no clock, a sample is played at once, as rules.stet says.
-pub proof fn Settings.plays_at_once(self, state: State, sample: Int, note: Int, trigger: Bool) {
+// With no settling time and no clock, a sample chooses its note at once, as rules.stet says.
+pub proof fn Settings.needs_no_wait(self, state: State, sample: Int, note: Int, trigger: Bool) {
   require @are_valid(), @settling_time == 0
   require if state.wait is :settling(waited, _) { waited >= 0 }
-  require plays(@pitches, @dead_band, state.chosen, sample, note, trigger)
+  require chooses_at_once(@pitches, @dead_band, state.chosen, sample, note, trigger)
 
   spec after = State {
     chosen: @pitches[note],
