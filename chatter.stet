@@ -4,7 +4,7 @@
 part proofs/chatter
 
 import ./fold { Places, is_place }
-import ./rows
+import ./rows { half_row }
 import ./rules { are_rising, follows, is_nearest, keeps }
 import ./tuning { Tuning }
 import ./voltage { max_microvolts }
@@ -43,11 +43,12 @@ pub inline fn Window.around(tuning: Tuning, note: Size, dead_band: DeadBand) -> 
 
 pub inline fn Window.has(self, sample: i32) -> Bool { (@low <= sample) & (sample <= @high) }
 
-pub inline fn Window.has_all(self, first: [i32; 8], second: [i32; 8]) -> Bool {
-  claim result == every k in 0..8 { @low <= first[k] <= @high and @low <= second[k] <= @high }
+pub inline fn Window.has_all(self, first: [i32; half_row], second: [i32; half_row]) -> Bool {
+  claim result
+    == every k in 0..half_row { @low <= first[k] <= @high and @low <= second[k] <= @high }
 
   var outside: u32 = 0
-  for k in 0..8 {
+  for k in 0..half_row {
     is_outside = (min(first[k], second[k]) < @low) | (max(first[k], second[k]) > @high)
     outside |= if is_outside { u32(1) << k } else { 0 }
   }

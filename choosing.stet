@@ -2,8 +2,6 @@
 
 part of quantizer
 
-const fewest_lanes = 8
-
 // Chooses the notes from `start` to the end of the block.
 simd fn Quantizer.choose_from(
   edit self,
@@ -48,15 +46,15 @@ simd fn Quantizer.choose_from(
     decreases samples.size - at
 
     at = @hold.sustain_from(at, samples, edit notes, edit codes, edit triggers)
-    if at + 16 > samples.size { break }
+    if at + row_size > samples.size { break }
     at = @choose_row(at, samples, edit notes, edit codes, edit triggers)
   }
 
-  if at + fewest_lanes <= samples.size {
-    row = rows.load<fewest_lanes>(samples, at)
+  if at + half_row <= samples.size {
+    row = rows.load<half_row>(samples, at)
     if @hold.window.has_all(row, row) {
-      @hold.fill<fewest_lanes>(at, edit notes, edit codes, edit triggers)
-      at += fewest_lanes
+      @hold.fill<half_row>(at, edit notes, edit codes, edit triggers)
+      at += half_row
     } else {
       at = @choose_row(at, samples, edit notes, edit codes, edit triggers)
     }
@@ -128,7 +126,7 @@ simd fn Quantizer.move_to(edit self, sample: i32) {
   @hold = Hold(@tuning, @tuning.nearest(sample), @dead_band)
 }
 
-// Runs both passes over the next 32, 16 or 8 samples, and returns where they end.
+// Runs both passes over the next double row, row or half row, and returns where they end.
 simd fn Quantizer.choose_row(
   edit self,
   at: Size,
@@ -138,7 +136,7 @@ simd fn Quantizer.choose_row(
   edit triggers: [Bool],
 ) -> Size {
   require notes.size == samples.size, codes.size == samples.size, triggers.size == samples.size
-  require at + fewest_lanes <= samples.size
+  require at + half_row <= samples.size
   proved require @is_ready()
 
   spec earlier = old Outputs { notes, codes, triggers }
@@ -169,7 +167,7 @@ simd fn Quantizer.choose_any_row(
   edit triggers: [Bool],
 ) -> Size {
   require notes.size == samples.size, codes.size == samples.size, triggers.size == samples.size
-  require at + fewest_lanes <= samples.size
+  require at + half_row <= samples.size
   proved require @is_ready()
 
   spec earlier = old Outputs { notes, codes, triggers }
@@ -192,7 +190,7 @@ inline fn Quantizer.choose_widest_row(
   edit triggers: [Bool],
 ) -> Size {
   require notes.size == samples.size, codes.size == samples.size, triggers.size == samples.size
-  require at + fewest_lanes <= samples.size
+  require at + half_row <= samples.size
   proved require @is_ready()
 
   spec earlier = old Outputs { notes, codes, triggers }
@@ -201,12 +199,12 @@ inline fn Quantizer.choose_widest_row(
   claim at < result <= samples.size
   claim @has_advanced(old self, samples, earlier, Outputs { notes, codes, triggers }, at, result)
 
-  if at + 32 <= samples.size {
-    @choose_lanes<32>(at, samples, edit notes, edit codes, edit triggers)
-  } else if at + 16 <= samples.size {
-    @choose_lanes<16>(at, samples, edit notes, edit codes, edit triggers)
+  if at + double_row <= samples.size {
+    @choose_lanes<double_row>(at, samples, edit notes, edit codes, edit triggers)
+  } else if at + row_size <= samples.size {
+    @choose_lanes<row_size>(at, samples, edit notes, edit codes, edit triggers)
   } else {
-    @choose_lanes<fewest_lanes>(at, samples, edit notes, edit codes, edit triggers)
+    @choose_lanes<half_row>(at, samples, edit notes, edit codes, edit triggers)
   }
 }
 
@@ -220,7 +218,7 @@ inline fn Quantizer.choose_lanes<lanes>(
 ) -> Size {
   require notes.size == samples.size, codes.size == samples.size, triggers.size == samples.size
   require at + lanes <= samples.size
-  proved require @is_ready(), lanes <= 32, lanes % 8 == 0
+  proved require @is_ready(), lanes <= double_row, lanes % half_row == 0
 
   spec earlier = old Outputs { notes, codes, triggers }
 
@@ -228,7 +226,7 @@ inline fn Quantizer.choose_lanes<lanes>(
   claim result == at + lanes
   claim @has_advanced(old self, samples, earlier, Outputs { notes, codes, triggers }, at, result)
 
-  for k in 0..lanes / 16 { samples.prefetch(at + 16 * k + prefetch_distance) }
+  for k in 0..lanes / row_size { samples.prefetch(at + row_size * k + prefetch_distance) }
   (row, held) = (rows.load<lanes>(samples, at), @hold.index)
   chosen = chatter.suppress(@tuning, @dead_band, held, row, @tuning.fold.place(row))
   corrected = rows.gather(@tuning.codes, chosen)

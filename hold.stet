@@ -2,7 +2,7 @@
 
 import ./calibration { Code }
 import ./chatter { DeadBand, Window }
-import ./rows
+import ./rows { half_row, row_size }
 import ./scale { Note }
 import ./tuning { Tuning }
 
@@ -95,7 +95,7 @@ pub spec fn Hold.has_filled(self, earlier: Outputs, now: Outputs, start: Int, en
     }
 }
 
-// Writes the note 16 samples at a time, for as long as they all keep it held. Returns where it
+// Writes the note a row at a time, for as long as its samples all keep it held. Returns where it
 // stopped. Most calls of `process` need only this, so keep it too small to save any registers.
 pub simd fn Hold.sustain(
   self,
@@ -132,7 +132,7 @@ pub inline fn Hold.sustain_from(
   claim @has_filled(earlier, Outputs { notes, codes, triggers }, start, result)
   claim every k in start..result { @window.has(samples[k]) }
 
-  last_start = samples.size - 16
+  last_start = samples.size - row_size
   var at = start
   while at <= last_start {
     // Every sample so far has kept the note held, and has been given it.
@@ -140,9 +140,10 @@ pub inline fn Hold.sustain_from(
     invariant every k in start..at { @window.has(samples[k]) }
 
     samples.prefetch(at + prefetch_distance)
-    if not @window.has_all(rows.load<8>(samples, at), rows.load<8>(samples, at + 8)) { break }
-    @fill<16>(at, edit notes, edit codes, edit triggers)
-    at += 16
+    halves = (rows.load<half_row>(samples, at), rows.load<half_row>(samples, at + half_row))
+    if not @window.has_all(halves.0, halves.1) { break }
+    @fill<row_size>(at, edit notes, edit codes, edit triggers)
+    at += row_size
   }
 
   at
@@ -157,7 +158,7 @@ pub inline fn Hold.fill<lanes>(
   edit triggers: [Bool],
 ) {
   require at + lanes <= notes.size, codes.size == notes.size, triggers.size == notes.size
-  proved require lanes % 8 == 0
+  proved require lanes % half_row == 0
 
   spec earlier = old Outputs { notes, codes, triggers }
 

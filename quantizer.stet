@@ -20,7 +20,7 @@ import cpu/simd512
 import ./calibration
 import ./chatter
 import ./hold { Hold, Outputs, prefetch_distance }
-import ./rows
+import ./rows { double_row, half_row, row_size }
 import ./rules { follows, is_nearest, is_same_note, chooses_at_once, shifted_note, sounds_the_same }
 import ./scale
 import ./shift as shifting
@@ -162,7 +162,7 @@ pub inline fn Quantizer.process(
   // This is copied into the caller, so it has only the steps that most short blocks need.
   var at: Size = 0
   if @hold.is_up_to_date(@dead_band) and @plays_directly() {
-    if samples.size < fewest_lanes {
+    if samples.size < half_row {
       // Both ways do the same, but the first is compiled without a loop.
       if samples.size == 1 {
         @timing.read_at_once(samples)
@@ -176,7 +176,7 @@ pub inline fn Quantizer.process(
     @timing.read_at_once(samples)
     at = @hold.sustain(samples, edit notes, edit codes, edit triggers)
     if at == samples.size { return }
-    if at + 16 <= samples.size {
+    if at + row_size <= samples.size {
       at = @choose_row(at, samples, edit notes, edit codes, edit triggers)
     }
   }

@@ -1,5 +1,14 @@
 // Helpers for rows, which are the small arrays that stand for vectors.
 
+// How many samples are tested or skipped at once. They fill an AVX-512 vector, and a cache line.
+pub const row_size = 16
+
+// These fill an AVX2 vector. Fewer samples than this are taken one at a time.
+pub const half_row = row_size / 2
+
+// The most samples that go through the two passes together. Each has a bit in a u32.
+pub const double_row = 2 * row_size
+
 // Reads a row from a slice.
 pub inline fn load<lanes>(items: [i32], at: Size) -> [i32; lanes] {
   require at + lanes <= items.size
@@ -11,16 +20,16 @@ pub inline fn load<lanes>(items: [i32], at: Size) -> [i32; lanes] {
   row
 }
 
-// Writes a row 8 items at a time, since a caller waits longer to read back a wider store.
+// Writes half a row at a time, since a caller waits longer to read back a wider store.
 pub inline fn store<lanes>(edit items: [i32], at: Size, row: [i32; lanes]) {
-  require at + lanes <= items.size, lanes % 8 == 0
+  require at + lanes <= items.size, lanes % half_row == 0
 
   claim every i in 0..items.size {
     items[i] == if at <= i < at + lanes { row[i - at] } else { (old items)[i] }
   }
 
-  for part in 0..lanes by 8 {
-    for k in 0..8 { items[at + part + k] = row[part + k] }
+  for part in 0..lanes by half_row {
+    for k in 0..half_row { items[at + part + k] = row[part + k] }
   }
 }
 

@@ -10,7 +10,7 @@ import ./rules { shifted_note, sounds_the_same }
 import ./scale { Note }
 import ./tuning { Tuning }
 
-const lanes = 8
+const lanes = rows.half_row
 
 // In steps of the scale.
 pub type Shift = Int where -10_000 <= it <= 10_000

@@ -1,6 +1,7 @@
 // Decides when a note may change, which is once the voltage has settled, or after a clock's tick.
 
 import ./chatter { DeadBand, Window }
+import ./rows { row_size }
 import ./rules { is_nearest }
 import ./timing_rules { State }
 import ./tuning { Tuning }
@@ -106,23 +107,23 @@ pub inline fn Timing.follow_clock(edit self, settling_time: SettlingTime, is_hig
   is_due
 }
 
-// Takes the clock for 16 samples, if it doesn't change in them and none of them is read. Otherwise
-// it changes nothing, and returns false.
+// Takes the clock for a row of samples, if it doesn't change in them and none of them is read.
+// Otherwise it changes nothing, and returns false.
 pub inline fn Timing.skip_row(
   edit self,
   settling_time: SettlingTime,
   clock: [Bool],
   at: Size,
 ) -> Bool {
-  require at + 16 <= clock.size
+  require at + row_size <= clock.size
 
   var has_edge = false
-  for k in 0..16 { has_edge |= clock[at + k] != @is_clock_high }
+  for k in 0..row_size { has_edge |= clock[at + k] != @is_clock_high }
   if has_edge { return false }
 
   if @wait is :after_tick(waited) {
-    if waited + 16 > settling_time { return false }
-    @wait = :after_tick(waited + 16)
+    if waited + row_size > settling_time { return false }
+    @wait = :after_tick(waited + row_size)
   } else {
     @wait = :idle
   }

@@ -32,7 +32,7 @@ simd fn Quantizer.choose_settling(
       if at > start { @timing = Timing.at_rest(samples[at - 1]) }
     }
 
-    end = min(at + 16, samples.size)
+    end = min(at + row_size, samples.size)
     for k in at..end {
       invariant @has_chosen(run, Outputs { notes, codes, triggers }, k)
         and @has_settings_of(old self)
@@ -70,12 +70,12 @@ inline fn Quantizer.choose_clocked(
     invariant @has_chosen(run, Outputs { notes, codes, triggers }, at)
     decreases samples.size - at
 
-    end = min(at + 16, samples.size)
-    if end == at + 16
+    end = min(at + row_size, samples.size)
+    if end == at + row_size
         and @hold.is_up_to_date(@dead_band)
         and @timing.skip_row(@settling_time, clock, at) {
       proof run.skips(@hold.index, at, end)
-      @hold.fill<16>(at, edit notes, edit codes, edit triggers)
+      @hold.fill<row_size>(at, edit notes, edit codes, edit triggers)
     } else {
       for k in at..end {
         invariant @has_chosen(run, Outputs { notes, codes, triggers }, k)
