@@ -32,12 +32,8 @@ simd fn Quantizer.choose_from(
     @has_chosen_at_once((old self).chosen_pitch(), samples, notes, codes, triggers)
   }
 
-  var starts_new_note = false
-  if not @hold.is_up_to_date(@dead_band) {
-    same_note = @tuning.find(@hold.pitch)
-    @hold = Hold(@tuning, same_note else @tuning.nearest(samples[start]), @dead_band)
-    starts_new_note = same_note is none
-  }
+  starts_new_note = not @refresh_hold()
+  if starts_new_note { @move_to(samples[start]) }
 
   spec ready = self
   var at = start
