@@ -185,7 +185,7 @@ The corrected codes are then gathered from the tuning's table.
 
 With a settling time or a clock (waiting.stet and timing.stet), 16 samples are written at once if they all fit the held note, or if the clock doesn't change in them and none is read. The rest are taken one at a time.
 
-With a shift, or a span that adds notes, one more pass (shift.stet) moves the block's notes 8 at a time, and works out their codes and triggers again.
+With a shift, or a span that adds notes, one more pass (last_pass.stet) moves the block's notes 8 at a time, and works out their codes and triggers again.
 
 bench/hour.stet plays an hour of a module with eight outputs at 48 kHz, each changing key once a second. That takes about 0.9 s on one core of a shared Xeon, or 1.1 s without AVX-512, and the eight tunings take about 12 KB. To time it: `stet build bench/hour.stet -o tmp/hour && tmp/hour`.
 

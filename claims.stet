@@ -17,13 +17,13 @@ pub spec fn Quantizer.chosen_pitch(self) -> Int? { @hold.chosen_pitch() }
 
 // The pitch last played, or none before the stream's first sample.
 pub spec fn Quantizer.last_pitch(self) -> Int? {
-  if @needs_last_pass == 0 { return @chosen_pitch() }
+  if @heard_may_differ == 0 { return @chosen_pitch() }
   if @heard_pitch == i32.min_value() { none } else { @heard_pitch }
 }
 
 // Says that there's no shift and that every note is playable, as has been so since the
 // last sample was played. Then each note is heard as it's chosen.
-pub spec fn Quantizer.is_unshifted(self) -> Bool { @shift == 0 and @needs_last_pass == 0 }
+pub spec fn Quantizer.hears_as_chosen(self) -> Bool { @shift == 0 and @heard_may_differ == 0 }
 
 // All that the stream remembers for choosing its notes, and how it's set to do so.
 internal spec fn Quantizer.state(self) -> State { @timing.state(@chosen_pitch()) }

@@ -2,21 +2,21 @@
 
 part of quantizer
 
-// Says that the chosen notes and their triggers may not be the ones to play.
-inline fn Quantizer.is_shifted(self) -> Bool {
-  claim result == not @is_unshifted()
+// Says that the chosen notes and their triggers may not be the ones that are heard.
+inline fn Quantizer.needs_last_pass(self) -> Bool {
+  claim result == not @hears_as_chosen()
 
-  (@shift | @needs_last_pass) != 0
+  (@shift | @heard_may_differ) != 0
 }
 
 // Before a stream's first sample, this is too low for any tuning to have.
 inline fn Quantizer.sounding_pitch(self) -> i32 {
-  if @needs_last_pass == 0 { @hold.pitch } else { @heard_pitch }
+  if @heard_may_differ == 0 { @hold.pitch } else { @heard_pitch }
 }
 
-// Plays a shifted block that has no clock. This is `simd` so that it isn't inlined into the caller
-// of `process`.
-simd fn Quantizer.play_shifted(
+// Does the work of `process` for a block that needs the last pass. This is `simd` so that it isn't
+// inlined into the caller of `process`.
+simd fn Quantizer.process_with_last_pass(
   edit self,
   samples: [i32],
   edit notes: [Note],
@@ -49,12 +49,12 @@ simd fn Quantizer.play_shifted(
 
   spec chosen = Outputs { notes, codes, triggers }
   spec chooser = self
-  @apply_shift(played, edit notes, edit codes, edit triggers)
-  proof chooser.follows_shifted(run, chosen, played, Outputs { notes, codes, triggers })
+  @run_last_pass(played, edit notes, edit codes, edit triggers)
+  proof chooser.follows_after_last_pass(run, chosen, played, Outputs { notes, codes, triggers })
 }
 
 // Takes a block's chosen notes and the pitch played before them, and writes what plays.
-inline fn Quantizer.apply_shift(
+inline fn Quantizer.run_last_pass(
   edit self,
   played: i32,
   edit notes: [Note],
@@ -64,6 +64,6 @@ inline fn Quantizer.apply_shift(
   require notes.size > 0, codes.size == notes.size, triggers.size == notes.size
   proved require every note in notes { 0 <= note - @tuning.lowest_note < @tuning.pitches.size }
 
-  @heard_pitch = shifting.apply(@tuning, @shift, played, edit notes, edit codes, edit triggers)
-  @needs_last_pass = Int(@shift != 0 or not @tuning.is_all_playable())
+  @heard_pitch = last_pass.apply(@tuning, @shift, played, edit notes, edit codes, edit triggers)
+  @heard_may_differ = Int(@shift != 0 or not @tuning.is_all_playable())
 }

@@ -9,7 +9,7 @@ import ./quantizer {
   Calibration, Code, DeadBand, InputSpan, Note, Quantizer, Reading, Scale, SettlingTime, Shift,
   Tuning,
 }
-import ./rules { is_nearest, is_same_note, keeps, shifted_note, sounds_the_same }
+import ./rules { is_nearest, is_same_note, keeps, heard_note, sounds_the_same }
 import ./timing_rules { Run, State, is_the_nearest_note, nearest_note }
 import ./voltage { Microvolts }
 
@@ -227,7 +227,7 @@ pub fn a_wobble_triggers_once(
   // that's plugged in or out.
   claim every at, note in result.notes {
     if result.has_new_choice(run, at) {
-      note == shifted(voice, nearest_note(voice.tuning.pitches, chooser(run, at)))
+      note == heard_number(voice, nearest_note(voice.tuning.pitches, chooser(run, at)))
     }
   }
 
@@ -235,7 +235,7 @@ pub fn a_wobble_triggers_once(
   prove every at, note in played.notes {
     if played.has_new_choice(run, at) {
       chosen = nearest_note(voice.tuning.pitches, chooser(run, at))
-      run.chooses(at, chosen, true) and note == shifted(voice, chosen)
+      run.chooses(at, chosen, true) and note == heard_number(voice, chosen)
     }
   } by {
     trigger_is_nearest(run, note - voice.tuning.lowest_note, at)
@@ -254,9 +254,9 @@ pub fn a_wobble_triggers_once(
   played
 }
 
-// Returns the note that a voice plays for the chosen note at this index.
-spec fn shifted(voice: Quantizer, index: Int) -> Int {
-  voice.tuning.lowest_note + shifted_note(voice.tuning.playable(), index, voice.shift)
+// Returns the note that's heard for the chosen note at this index.
+spec fn heard_number(voice: Quantizer, index: Int) -> Int {
+  voice.tuning.lowest_note + heard_note(voice.tuning.playable(), index, voice.shift)
 }
 
 // Says that a sample triggers, unless it's a run's first, and keeps a chosen note that's shifted or
@@ -266,9 +266,9 @@ spec fn Played.has_new_choice(self, run: Run, at: Int) -> Bool {
 }
 
 spec fn is_only_moved(run: Run) -> Bool {
-  is_shifted = run.shift != 0 or run.played != run.start.chosen
+  may_differ = run.shift != 0 or run.played != run.start.chosen
   any note in 0..run.settings.pitches.size {
-    run.chooses(0, note, false) and (is_shifted or not run.playable.has(note))
+    run.chooses(0, note, false) and (may_differ or not run.playable.has(note))
   }
 }
 
@@ -292,8 +292,8 @@ spec fn stays_near(run: Run, first: Int, last: Int) -> Bool {
 // and that isn't the note that was played before. It always is if the note is playable, and there's
 // no shift then or now.
 spec fn Played.holds(self, voice: Quantizer, index: Int, before: Int?, at: Int) -> Bool {
-  heard = shifted_note(voice.tuning.playable(), index, voice.shift)
-  @notes.get(at) == shifted(voice, index)
+  heard = heard_note(voice.tuning.playable(), index, voice.shift)
+  @notes.get(at) == heard_number(voice, index)
     and @codes.get(at) == voice.tuning.codes.get(heard)
     and @triggers.get(at)
       == (at == 0
@@ -466,11 +466,11 @@ pub fn a_shift_leaves_the_choice_alone(
   // Both streams choose the same notes, since no rule for choosing looks at the shift.
   proof shifted_runs_agree(run, other, samples.size)
   prove every k in 0..samples.size {
-    both.0.notes[k] == shifted(voice, run.chosen_note(k))
-      and both.1.notes[k] == shifted(twin, run.chosen_note(k))
+    both.0.notes[k] == heard_number(voice, run.chosen_note(k))
+      and both.1.notes[k] == heard_number(twin, run.chosen_note(k))
   } by {
-    run.shifts(k, run.chosen_note(k))
-    other.shifts(k, run.chosen_note(k))
+    run.hears(k, run.chosen_note(k))
+    other.hears(k, run.chosen_note(k))
   }
 
   both

@@ -20,10 +20,10 @@ import cpu/simd512
 import ./calibration
 import ./chatter
 import ./hold { Hold, Outputs, prefetch_distance }
+import ./last_pass
 import ./rows { double_row, half_row, row_size }
-import ./rules { follows, is_nearest, is_same_note, chooses_at_once, shifted_note, sounds_the_same }
+import ./rules { follows, is_nearest, is_same_note, chooses_at_once, heard_note, sounds_the_same }
 import ./scale
-import ./shift as shifting
 import ./timing { Timing }
 import ./timing_rules { Run, Settings, State, is_the_nearest_note, nearest_note }
 import ./tuning
@@ -41,7 +41,7 @@ pub type Reading = calibration.Reading
 pub type Scale = scale.Scale
 pub type ScaleError = scale.ScaleError
 pub type SettlingTime = timing.SettlingTime
-pub type Shift = shifting.Shift
+pub type Shift = last_pass.Shift
 pub type Tuning = tuning.Tuning
 
 // A Bool that `plays_directly` can test together with two Ints, at no extra cost.
@@ -60,12 +60,12 @@ pub type Quantizer {
   hold: Hold,
   timing: Timing,
   // This is set if the last sample had a shift, or if a tuning since then has had notes that aren't
-  // playable. The next block then takes the last pass, and `heard_pitch` is the pitch last played.
-  needs_last_pass: Flag,
+  // playable. The next block then takes the last pass, and `heard_pitch` is the pitch last heard.
+  heard_may_differ: Flag,
   heard_pitch: i32,
 }
   claim @hold.belongs_to(@tuning) and @timing.belongs_to(@tuning)
-  claim @needs_last_pass == 1 or @tuning.is_all_playable()
+  claim @heard_may_differ == 1 or @tuning.is_all_playable()
 
 pub fn Quantizer.new(
   take tuning: Tuning,
@@ -75,11 +75,12 @@ pub fn Quantizer.new(
 ) -> Quantizer {
   claim identical(result.tuning, tuning) and result.dead_band == dead_band
   claim result.settling_time == settling_time and result.last_pitch() is none
-  claim result.shift == shift and result.is_unshifted() == (shift == 0 and tuning.is_all_playable())
+  claim result.shift == shift
+    and result.hears_as_chosen() == (shift == 0 and tuning.is_all_playable())
   claim result.state() == State { chosen: none, last_read: 0, is_clock_high: false, wait: :idle }
 
   Quantizer {
-    needs_last_pass: Int(not tuning.is_all_playable()),
+    heard_may_differ: Int(not tuning.is_all_playable()),
     tuning,
     dead_band,
     settling_time,
@@ -105,11 +106,11 @@ pub fn Quantizer.retune(edit self, take tuning: Tuning) -> Tuning {
   claim identical(@tuning, tuning) and identical(result, old @tuning)
   claim @last_pitch() == (old self).last_pitch() and @dead_band == old @dead_band
   claim @shift == old @shift
-  claim @is_unshifted() == ((old self).is_unshifted() and tuning.is_all_playable())
+  claim @hears_as_chosen() == ((old self).hears_as_chosen() and tuning.is_all_playable())
   claim @state() == (old self).state() and @settling_time == old @settling_time
 
   @heard_pitch = @sounding_pitch()
-  if not tuning.is_all_playable() { @needs_last_pass = 1 }
+  if not tuning.is_all_playable() { @heard_may_differ = 1 }
   @hold.mark_out_of_date()
   @timing.retune(tuning)
   replace(edit @tuning, tuning)
@@ -138,7 +139,7 @@ pub inline fn Quantizer.process(
 
   // The claim after this one covers every block. This one stays because it's public, so a caller's
   // own proofs can use it, and because it holds the simplest case to rules.stet alone.
-  claim if @settling_time == 0 and (old self).is_unshifted() {
+  claim if @settling_time == 0 and (old self).hears_as_chosen() {
     @has_chosen_at_once((old self).last_pitch(), samples, notes, codes, triggers)
   } by {
     if (old self).is_ready() {
@@ -147,16 +148,16 @@ pub inline fn Quantizer.process(
   }
 
   claim @has_followed((old self).run(samples, none), Outputs { notes, codes, triggers }) by {
-    if (old self).is_unshifted() {
+    if (old self).hears_as_chosen() {
       if @settling_time == 0 {
         @follows_at_once(old self, samples, Outputs { notes, codes, triggers })
       }
 
-      @follows_unshifted((old self).run(samples, none), Outputs { notes, codes, triggers })
+      @follows_as_chosen((old self).run(samples, none), Outputs { notes, codes, triggers })
     }
   }
 
-  claim if (old self).is_unshifted() { @is_unshifted() }
+  claim if (old self).hears_as_chosen() { @hears_as_chosen() }
   claim @has_settings_of(old self)
 
   // This is copied into the caller, so it has only the steps that most short blocks need.
@@ -182,8 +183,8 @@ pub inline fn Quantizer.process(
   }
 
   if at == samples.size { return }
-  if @is_shifted() {
-    return @play_shifted(samples, edit notes, edit codes, edit triggers)
+  if @needs_last_pass() {
+    return @process_with_last_pass(samples, edit notes, edit codes, edit triggers)
   }
 
   if @settling_time > 0 {
@@ -216,7 +217,7 @@ pub simd fn Quantizer.process_clocked(
   claim never panics
   claim terminates
   claim @has_followed(run, Outputs { notes, codes, triggers })
-  claim if (old self).is_unshifted() { @is_unshifted() }
+  claim if (old self).hears_as_chosen() { @hears_as_chosen() }
   claim @has_settings_of(old self)
 
   played = @sounding_pitch()
@@ -224,18 +225,18 @@ pub simd fn Quantizer.process_clocked(
 
   spec chosen = Outputs { notes, codes, triggers }
   spec chooser = self
-  if @is_shifted() and samples.size > 0 {
-    @apply_shift(played, edit notes, edit codes, edit triggers)
-    proof chooser.follows_shifted(run, chosen, played, Outputs { notes, codes, triggers })
+  if @needs_last_pass() and samples.size > 0 {
+    @run_last_pass(played, edit notes, edit codes, edit triggers)
+    proof chooser.follows_after_last_pass(run, chosen, played, Outputs { notes, codes, triggers })
   } else {
-    proof if @is_unshifted() { @follows_unshifted(run, chosen) }
+    proof if @hears_as_chosen() { @follows_as_chosen(run, chosen) }
   }
 }
 
-// Says that there's no settling time, and that the stream isn't shifted. Testing the three fields
-// one by one would make a steady sample in a block of 1 take about a fifth longer.
+// Says that there's no settling time, and no need for the last pass. Testing the three fields one
+// by one would make a steady sample in a block of 1 take about a fifth longer.
 inline fn Quantizer.plays_directly(self) -> Bool {
-  claim result == (@settling_time == 0 and @is_unshifted())
+  claim result == (@settling_time == 0 and @hears_as_chosen())
 
-  (@settling_time | @shift | @needs_last_pass) == 0
+  (@settling_time | @shift | @heard_may_differ) == 0
 }

@@ -75,8 +75,8 @@ pub spec fn Playable.are_among(self, pitches: [Int]) -> Bool {
   0 <= @lowest <= @highest < pitches.size
 }
 
-// Returns the note that plays for a chosen one. The steps stop at either end of the output's range.
-pub spec fn shifted_note(playable: Playable, chosen: Int, shift: Int) -> Int {
+// Returns the note that's heard for a chosen one. The steps stop at the ends of the output's range.
+pub spec fn heard_note(playable: Playable, chosen: Int, shift: Int) -> Int {
   max(playable.lowest, min(chosen + shift, playable.highest))
 }
 

@@ -1,9 +1,11 @@
+// A shift, which moves the notes that are heard by some steps of the scale.
+
 import random
 
 import ./checks/compare
 import ./checks/generate
 import ./checks/voice { Voice, key_of_c, key_of_g, major, readings }
-import ./quantizer { Calibration, Quantizer, Scale }
+import ./quantizer { Calibration, Quantizer, Scale, Shift, Tuning }
 
 fn shifted_voice(shift: Shift) -> Voice {
   var voice = Voice(settling_time: 0)

@@ -4,7 +4,7 @@ part proofs/timing_rules
 
 import ./rules {
   Playable, are_rising, boundary_above, is_nearest, is_same_note, keeps, chooses_at_once,
-  shifted_note, sounds_the_same,
+  heard_note, sounds_the_same,
 }
 
 // A wait has taken this many samples. Without a clock, it also has the sample that began it.
@@ -138,7 +138,7 @@ pub spec fn Run.sounding(self, count: Int) -> Int? {
 
   pitches = @settings.pitches
   if count <= 0 or not @playable.are_among(pitches) { return @played }
-  pitches[shifted_note(@playable, nearest_note(pitches, try @state(count).chosen), @shift)]
+  pitches[heard_note(@playable, nearest_note(pitches, try @state(count).chosen), @shift)]
 }
 
 // Says that this note and trigger are what's heard at a sample.

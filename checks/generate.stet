@@ -4,8 +4,8 @@ import random { Rng }
 
 import ./plain
 import ../calibration { Reading }
+import ../last_pass { Shift }
 import ../scale { Scale }
-import ../shift { Shift }
 import ../timing { SettlingTime }
 import ../voltage { InputSpan, Microvolts, max_microvolts }
 

@@ -4,7 +4,7 @@
 
 import ../calibration { Reading, comes_from, is_closest, is_corrected, spans }
 import ../rules {
-  Playable, are_rising, follows, is_nearest, is_same_note, keeps, one_note_is_nearest, shifted_note,
+  Playable, are_rising, follows, is_nearest, is_same_note, keeps, one_note_is_nearest, heard_note,
   sounds_the_same,
 }
 import ../scale { Scale }
@@ -497,7 +497,7 @@ pub fn quantize(
 ) -> List<Frame> {
   require notes.size > 0, (clock?.size else samples.size) == samples.size
 
-  spec is_unshifted =
+  spec hears_as_chosen =
     shift == 0 and old stream.played == old stream.held and notes.all(note => note.code is not none)
 
   // Samples that are all within the dead band of each other fire at most one trigger. With a clock,
@@ -510,7 +510,7 @@ pub fn quantize(
 
   claim if is_wobble {
     result.count(frame => frame.trigger)
-      <= 1 + Int(not is_unshifted and starts_with_trigger(result))
+      <= 1 + Int(not hears_as_chosen and starts_with_trigger(result))
   }
 
   // With no shift, a note that the last tuning had too is neither retriggered nor dropped, while
@@ -519,7 +519,7 @@ pub fn quantize(
 
   claim result.size == samples.size
   claim every kept in allowed {
-    if is_unshifted and stays_on(kept, allowed, dead_band, old stream.held, samples) {
+    if hears_as_chosen and stays_on(kept, allowed, dead_band, old stream.held, samples) {
       sustains(result, notes, kept)
     }
   }
@@ -553,9 +553,9 @@ pub fn quantize(
       or (stream.held is some(held)
         and pitches.has(held)
         and stream.played == pitches[step(pitches, held, shift, lowest, highest)])
-    invariant if is_unshifted { stream.played == stream.held }
+    invariant if hears_as_chosen { stream.played == stream.held }
     invariant frames.count(frame => frame.trigger)
-      <= changes + Int(not is_unshifted and starts_with_trigger(frames))
+      <= changes + Int(not hears_as_chosen and starts_with_trigger(frames))
     invariant changes >= 0 and if is_wobble { changes <= 1 }
     invariant if is_wobble and clock is not none {
       every a in samples { (Int(a) - stream.last_read).abs() <= dead_band }
@@ -569,7 +569,7 @@ pub fn quantize(
     }
 
     invariant every kept in allowed {
-      if is_unshifted and stays_on(kept, allowed, dead_band, old stream.held, samples) {
+      if hears_as_chosen and stays_on(kept, allowed, dead_band, old stream.held, samples) {
         sustains(frames, notes, kept) and (at == 0 or stream.held == kept)
       }
     }
@@ -586,7 +586,7 @@ pub fn quantize(
     code = note.code else panic("the range has no gaps")
     trigger = stream.play(pitches, note.pitch, lowest, highest)
     frames.push(Frame { note: note.number, code, trigger })
-    proof if are_in_order(notes) and pitches.find(pitch) is some(chosen) { run.shifts(at, chosen) }
+    proof if are_in_order(notes) and pitches.find(pitch) is some(chosen) { run.hears(at, chosen) }
     spec changes += Int(is_new)
     spec chooser = if is_new { stream.last_read } else { chooser }
   }

@@ -16,10 +16,10 @@ proof fn note_is_held(run: Run, note: Int, first: Int, last: Int) {
   prove is_same_note(run.settings.pitches, note, run.state(last).chosen)
 }
 
-// A sample that keeps the chosen note plays the same shifted one, as did the sample before it.
+// A sample that keeps the chosen note is heard as the same note as the sample before it.
 proof fn held_note_is_heard(run: Run, note: Int, at: Int) {
   spec pitches = run.settings.pitches
-  spec heard = shifted_note(run.playable, note, run.shift)
+  spec heard = heard_note(run.playable, note, run.shift)
 
   require run.settings.are_valid(), 0 <= at < run.samples.size, run.chooses(at, note, false)
   require run.playable.are_among(pitches)
@@ -37,10 +37,10 @@ proof fn trigger_is_nearest(run: Run, note: Int, at: Int) {
   require run.settings.are_valid(), 0 <= at < run.samples.size, run.gives(at, note, true)
   require at > 0 or not is_only_moved(run)
 
-  claim run.chooses(at, chosen, true) and note == shifted_note(run.playable, chosen, run.shift)
+  claim run.chooses(at, chosen, true) and note == heard_note(run.playable, chosen, run.shift)
 
   actual = run.chosen_note(at)
-  run.shifts(at, actual)
+  run.hears(at, actual)
   new_note_is_nearest(run, actual, at)
 }
 
@@ -55,7 +55,7 @@ proof fn wobble_is_held(run: Run, note: Int, first: Int, later: Int) {
   require run.chooses(first, note, true), stays_near(run, first, later)
   require run.playable.are_among(run.settings.pitches)
 
-  claim run.gives(later, shifted_note(run.playable, note, run.shift), false)
+  claim run.gives(later, heard_note(run.playable, note, run.shift), false)
 
   // The note is the nearest to its chooser, so all that's within the dead band of that fits it.
   new_note_is_nearest(run, note, first)

@@ -179,29 +179,35 @@ proof fn Quantizer.follows_so_far(self, before: Quantizer, samples: [i32], now: 
   }
 }
 
-// A stream that isn't shifted plays the notes that it chooses.
-proof fn Quantizer.follows_unshifted(self, run: Run, now: Outputs) {
+// Without the last pass, the notes that a run chooses are those that are heard.
+proof fn Quantizer.follows_as_chosen(self, run: Run, now: Outputs) {
   require run.settings == @settings(),
     run.playable == @tuning.playable(),
     @has_chosen(run, now, run.samples.size)
-  require @is_unshifted(), run.shift == 0, run.played == run.start.chosen
+  require @hears_as_chosen(), run.shift == 0, run.played == run.start.chosen
 
   claim @has_followed(run, now)
 
   prove every k in 0..=run.samples.size { run.sounding(k) == run.state(k).chosen } by {
-    if k > 0 { run.shifts(k - 1, now.notes[k - 1] - @tuning.lowest_note) }
+    if k > 0 { run.hears(k - 1, now.notes[k - 1] - @tuning.lowest_note) }
   }
 }
 
-// The last pass turns the notes that a run chooses into those that it plays.
-proof fn Quantizer.follows_shifted(self, run: Run, chosen: Outputs, played: i32, now: Outputs) {
+// The last pass turns the notes that a run chooses into those that are heard.
+proof fn Quantizer.follows_after_last_pass(
+  self,
+  run: Run,
+  chosen: Outputs,
+  played: i32,
+  now: Outputs,
+) {
   spec size = run.samples.size
 
   require size > 0,
     run.settings == @settings(),
     run.playable == @tuning.playable(),
     @has_chosen(run, chosen, size)
-  require shifting.has_shifted(@tuning, run.shift, chosen.notes, now, size)
+  require last_pass.has_heard_notes(@tuning, run.shift, chosen.notes, now, size)
   require played == (run.played else i32.min_value())
   require now.triggers[0] == not sounds_the_same(
     @tuning.pitches,
@@ -217,6 +223,6 @@ proof fn Quantizer.follows_shifted(self, run: Run, chosen: Outputs, played: i32,
   prove every k in 0..size {
     run.sounding(k + 1) == @tuning.pitches[now.notes[k] - @tuning.lowest_note]
   } by {
-    run.shifts(k, chosen.notes[k] - @tuning.lowest_note)
+    run.hears(k, chosen.notes[k] - @tuning.lowest_note)
   }
 }

@@ -97,12 +97,12 @@ pub proof fn Run.splits(self, block: Run, at: Int, end: Int) {
   if end > 0 { @splits(block, at, end - 1) }
 }
 
-// A sample plays the note that it chooses, once that's shifted.
-pub proof fn Run.shifts(self, at: Int, chosen: Int) {
+// What's heard at a sample follows from the note that it chooses.
+pub proof fn Run.hears(self, at: Int, chosen: Int) {
   require @settings.are_valid(), at >= 0, 0 <= chosen < @settings.pitches.size
   require @playable.are_among(@settings.pitches), @state(at + 1).chosen == @settings.pitches[chosen]
 
-  claim @sounding(at + 1) == @settings.pitches[shifted_note(@playable, chosen, @shift)]
+  claim @sounding(at + 1) == @settings.pitches[heard_note(@playable, chosen, @shift)]
 }
 
 // Every sample chooses one of the notes.

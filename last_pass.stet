@@ -6,7 +6,7 @@ import cpu/simd
 import ./calibration { Code }
 import ./hold { Outputs }
 import ./rows
-import ./rules { shifted_note, sounds_the_same }
+import ./rules { heard_note, sounds_the_same }
 import ./scale { Note }
 import ./tuning { Tuning }
 
@@ -15,12 +15,18 @@ const lanes = rows.half_row
 // In steps of the scale.
 pub type Shift = Int where -10_000 <= it <= 10_000
 
-// Says that the first `end` of the chosen notes have been shifted, with their codes, and that each
-// but the first triggers if it differs from the one before.
-pub spec fn has_shifted(tuning: Tuning, shift: Int, chosen: [i32], now: Outputs, end: Int) -> Bool {
+// Says that the first `end` of the chosen notes have given way to the heard ones, with their codes,
+// and that each but the first triggers if it differs from the one before.
+pub spec fn has_heard_notes(
+  tuning: Tuning,
+  shift: Int,
+  chosen: [i32],
+  now: Outputs,
+  end: Int,
+) -> Bool {
   now.have_size(chosen.size) and end <= chosen.size and every k in 0..end {
     index = now.notes[k] - tuning.lowest_note
-    index == shifted_note(tuning.playable(), chosen[k] - tuning.lowest_note, shift)
+    index == heard_note(tuning.playable(), chosen[k] - tuning.lowest_note, shift)
       and tuning.codes.get(index) == now.codes[k]
       and (k == 0 or now.triggers[k] == (now.notes[k] != now.notes[k - 1]))
   }
@@ -40,16 +46,16 @@ pub simd fn apply(
   proved require every note in notes { 0 <= note - tuning.lowest_note < tuning.pitches.size }
 
   claim never panics
-  claim has_shifted(tuning, shift, old notes, Outputs { notes, codes, triggers }, notes.size)
+  claim has_heard_notes(tuning, shift, old notes, Outputs { notes, codes, triggers }, notes.size)
   claim triggers[0]
     == not sounds_the_same(tuning.pitches, tuning.playable(), notes[0] - tuning.lowest_note, played)
   claim tuning.pitches.get(notes[notes.size - 1] - tuning.lowest_note) == result
 
   simd.enable_gathers()
-  first = shifted(tuning, shift, notes[0])
+  first = heard_index(tuning, shift, notes[0])
   var previous = first, at: Size = 0
   while at + lanes <= notes.size {
-    invariant has_shifted(tuning, shift, old notes, Outputs { notes, codes, triggers }, at)
+    invariant has_heard_notes(tuning, shift, old notes, Outputs { notes, codes, triggers }, at)
     invariant every j in at..notes.size { notes[j] == (old notes)[j] }
     invariant at == 0 or previous == notes[at - 1] - tuning.lowest_note
 
@@ -58,11 +64,11 @@ pub simd fn apply(
   }
 
   for k in at..notes.size {
-    invariant has_shifted(tuning, shift, old notes, Outputs { notes, codes, triggers }, k)
+    invariant has_heard_notes(tuning, shift, old notes, Outputs { notes, codes, triggers }, k)
     invariant every j in k..notes.size { notes[j] == (old notes)[j] }
     invariant k == 0 or previous == notes[k - 1] - tuning.lowest_note
 
-    index = shifted(tuning, shift, notes[k])
+    index = heard_index(tuning, shift, notes[k])
     notes[k] = tuning.lowest_note + index
     codes[k] = tuning.codes[index]
     triggers[k] = index != previous
@@ -94,14 +100,14 @@ inline fn apply_to_row(
   claim result == notes[at + lanes - 1] - tuning.lowest_note
   claim every k in at..at + lanes {
     index = notes[k] - tuning.lowest_note
-    index == shifted_note(tuning.playable(), (old notes)[k] - tuning.lowest_note, shift)
+    index == heard_note(tuning.playable(), (old notes)[k] - tuning.lowest_note, shift)
       and tuning.codes.get(index) == codes[k]
       and triggers[k] == (index != if k == at { before } else { notes[k - 1] - tuning.lowest_note })
   }
 
   chosen = rows.load<lanes>(notes, at)
   var indexes = [i32(0); lanes], numbers = [i32(0); lanes]
-  for k in 0..lanes { indexes[k] = shifted(tuning, shift, chosen[k]) }
+  for k in 0..lanes { indexes[k] = heard_index(tuning, shift, chosen[k]) }
   for k in 0..lanes { numbers[k] = tuning.lowest_note + indexes[k] }
   previous = rows.shift_in(before, indexes)
 
@@ -111,12 +117,12 @@ inline fn apply_to_row(
   indexes[lanes - 1]
 }
 
-// Returns the index of the note that plays for a chosen one. Only notes in the output's range may
-// play, so the steps stop at either end of it.
-inline fn shifted(tuning: Tuning, shift: Shift, chosen: Note) -> i32 {
+// Returns the index of the note that's heard for a chosen one. Only notes in the output's range can
+// be heard, so the steps stop at either end of it.
+inline fn heard_index(tuning: Tuning, shift: Shift, chosen: Note) -> i32 {
   proved require 0 <= chosen - tuning.lowest_note < tuning.pitches.size
 
-  claim result == shifted_note(tuning.playable(), chosen - tuning.lowest_note, shift)
+  claim result == heard_note(tuning.playable(), chosen - tuning.lowest_note, shift)
 
   index = chosen - tuning.lowest_note
   max(index + min(i32(shift), tuning.highest_playable - index), tuning.lowest_playable)
