@@ -15,14 +15,14 @@ part of quantizer
 // The pitch that the voltage last chose, or none before the stream's first sample.
 pub spec fn Quantizer.chosen_pitch(self) -> Int? { @hold.chosen_pitch() }
 
-// The pitch last played, or none before the stream's first sample.
-pub spec fn Quantizer.last_pitch(self) -> Int? {
+// The pitch last heard, or none before the stream's first sample.
+pub spec fn Quantizer.heard_pitch(self) -> Int? {
   if @heard_may_differ == 0 { return @chosen_pitch() }
-  if @heard_pitch == i32.min_value() { none } else { @heard_pitch }
+  if @saved_heard_pitch == no_pitch { none } else { @saved_heard_pitch }
 }
 
 // Says that there's no shift and that every note is playable, as has been so since the
-// last sample was played. Then each note is heard as it's chosen.
+// last sample. Then each note is heard as it's chosen.
 pub spec fn Quantizer.hears_as_chosen(self) -> Bool { @shift == 0 and @heard_may_differ == 0 }
 
 // All that the stream remembers for choosing its notes, and how it's set to do so.
@@ -39,7 +39,7 @@ internal spec fn Quantizer.has_settings_of(self, other: Quantizer) -> Bool {
     and @shift == other.shift
 }
 
-// These samples as the stream's next. timing_rules.stet says what they should play.
+// These samples as the stream's next. timing_rules.stet says what should be heard.
 internal spec fn Quantizer.run(self, samples: [i32], clock: [Bool]?) -> Run {
   Run {
     settings: @settings(),
@@ -48,7 +48,7 @@ internal spec fn Quantizer.run(self, samples: [i32], clock: [Bool]?) -> Run {
     samples,
     clock,
     shift: @shift,
-    played: @last_pitch(),
+    heard_before: @heard_pitch(),
   }
 }
 
@@ -100,7 +100,7 @@ spec fn Quantizer.has_chosen(self, run: Run, outputs: Outputs, end: Int) -> Bool
 internal spec fn Quantizer.has_followed(self, run: Run, outputs: Outputs) -> Bool {
   outputs.have_size(run.samples.size)
     and @state() == run.state(run.samples.size)
-    and @last_pitch() == run.sounding(run.samples.size)
+    and @heard_pitch() == run.heard_pitch(run.samples.size)
     and every k in 0..run.samples.size {
       run.gives(k, outputs.notes[k] - @tuning.lowest_note, outputs.triggers[k])
         and @tuning.codes.get(outputs.notes[k] - @tuning.lowest_note) == outputs.codes[k]

@@ -9,9 +9,10 @@ inline fn Quantizer.needs_last_pass(self) -> Bool {
   (@shift | @heard_may_differ) != 0
 }
 
-// Before a stream's first sample, this is too low for any tuning to have.
-inline fn Quantizer.sounding_pitch(self) -> i32 {
-  if @heard_may_differ == 0 { @hold.pitch } else { @heard_pitch }
+// Returns the pitch last heard, or `no_pitch`. The claims' `heard_pitch` checks this, so keep the
+// two apart.
+inline fn Quantizer.read_heard_pitch(self) -> i32 {
+  if @heard_may_differ == 0 { @hold.pitch } else { @saved_heard_pitch }
 }
 
 // Does the work of `process` for a block that needs the last pass. This is `simd` so that it isn't
@@ -32,7 +33,7 @@ simd fn Quantizer.process_with_last_pass(
   claim @has_followed(run, Outputs { notes, codes, triggers })
   claim @has_settings_of(old self)
 
-  played = @sounding_pitch()
+  heard_before = @read_heard_pitch()
   if @settling_time > 0 {
     @choose_settling(samples, edit notes, edit codes, edit triggers)
   } else {
@@ -49,14 +50,18 @@ simd fn Quantizer.process_with_last_pass(
 
   spec chosen = Outputs { notes, codes, triggers }
   spec chooser = self
-  @run_last_pass(played, edit notes, edit codes, edit triggers)
-  proof chooser.follows_after_last_pass(run, chosen, played, Outputs { notes, codes, triggers })
+  @run_last_pass(heard_before, edit notes, edit codes, edit triggers)
+  proof chooser.follows_after_last_pass(run, chosen, heard_before, Outputs {
+    notes,
+    codes,
+    triggers,
+  })
 }
 
-// Takes a block's chosen notes and the pitch played before them, and writes what plays.
+// Takes a block's chosen notes and the pitch heard before them, and writes what's heard.
 inline fn Quantizer.run_last_pass(
   edit self,
-  played: i32,
+  heard_before: i32,
   edit notes: [Note],
   edit codes: [Code],
   edit triggers: [Bool],
@@ -64,6 +69,7 @@ inline fn Quantizer.run_last_pass(
   require notes.size > 0, codes.size == notes.size, triggers.size == notes.size
   proved require every note in notes { 0 <= note - @tuning.lowest_note < @tuning.pitches.size }
 
-  @heard_pitch = last_pass.apply(@tuning, @shift, played, edit notes, edit codes, edit triggers)
+  @saved_heard_pitch =
+    last_pass.apply(@tuning, @shift, heard_before, edit notes, edit codes, edit triggers)
   @heard_may_differ = Int(@shift != 0 or not @tuning.is_all_playable())
 }

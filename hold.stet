@@ -5,6 +5,7 @@ import ./chatter { DeadBand, Window }
 import ./rows { half_row, row_size }
 import ./scale { Note }
 import ./tuning { Tuning }
+import ./voltage { no_pitch }
 
 // No dead band is negative, so a hold that has this one is never taken to be up to date.
 const out_of_date = -1
@@ -51,13 +52,13 @@ pub inline fn Hold.new(tuning: Tuning, index: i32, dead_band: DeadBand) -> Hold 
   }
 }
 
-// What's held before a stream's first sample. Its pitch is too low for any tuning to have.
+// What's held before a stream's first sample.
 pub fn Hold.silence() -> Hold {
   window = Window { low: 0, high: -1 }
-  Hold { window, note: 0, code: 0, pitch: i32.min_value(), index: 0, dead_band: out_of_date }
+  Hold { window, note: 0, code: 0, pitch: no_pitch, index: 0, dead_band: out_of_date }
 }
 
-pub inline fn Hold.is_silent(self) -> Bool { @pitch == i32.min_value() }
+pub inline fn Hold.is_silent(self) -> Bool { @pitch == no_pitch }
 
 // Only the pitch of a hold that isn't up to date may be used.
 pub inline fn Hold.is_up_to_date(self, dead_band: DeadBand) -> Bool { @dead_band == dead_band }
@@ -65,7 +66,7 @@ pub fn Hold.mark_out_of_date(edit self) { @dead_band = out_of_date }
 
 // The pitch last chosen, or none before a stream's first sample.
 pub spec fn Hold.chosen_pitch(self) -> Int? {
-  if @pitch == i32.min_value() { none } else { @pitch }
+  if @pitch == no_pitch { none } else { @pitch }
 }
 
 // What a block's three outputs hold at some moment.

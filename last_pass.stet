@@ -6,7 +6,7 @@ import cpu/simd
 import ./calibration { Code }
 import ./hold { Outputs }
 import ./rows
-import ./rules { heard_note, sounds_the_same }
+import ./rules { heard_note, is_same_heard_note }
 import ./scale { Note }
 import ./tuning { Tuning }
 
@@ -32,12 +32,12 @@ pub spec fn has_heard_notes(
   }
 }
 
-// Takes a block's chosen notes, and writes the note, code and trigger that each sample plays.
-// `played` is the pitch before the block, and the result is the one that it ends on.
+// Takes a block's chosen notes, and writes the note, code and trigger that are heard.
+// `heard_before` is the pitch before the block, and the result is the one that it ends on.
 pub simd fn apply(
   tuning: Tuning,
   shift: Shift,
-  played: i32,
+  heard_before: i32,
   edit notes: [Note],
   edit codes: [Code],
   edit triggers: [Bool],
@@ -47,8 +47,12 @@ pub simd fn apply(
 
   claim never panics
   claim has_heard_notes(tuning, shift, old notes, Outputs { notes, codes, triggers }, notes.size)
-  claim triggers[0]
-    == not sounds_the_same(tuning.pitches, tuning.playable(), notes[0] - tuning.lowest_note, played)
+  claim triggers[0] == not is_same_heard_note(
+    tuning.pitches,
+    tuning.playable(),
+    notes[0] - tuning.lowest_note,
+    heard_before,
+  )
   claim tuning.pitches.get(notes[notes.size - 1] - tuning.lowest_note) == result
 
   simd.enable_gathers()
@@ -75,11 +79,11 @@ pub simd fn apply(
     previous = index
   }
 
-  triggers[0] = not tuning.sounds_the_same(first, played)
+  triggers[0] = not tuning.is_same_heard_note(first, heard_before)
   tuning.pitches[previous]
 }
 
-// Takes the index of the note that's played before a row, and returns that of its last.
+// Takes the index of the note that's heard before a row, and returns that of its last.
 inline fn apply_to_row(
   tuning: Tuning,
   shift: Shift,

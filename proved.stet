@@ -9,18 +9,18 @@ import ./quantizer {
   Calibration, Code, DeadBand, InputSpan, Note, Quantizer, Reading, Scale, SettlingTime, Shift,
   Tuning,
 }
-import ./rules { is_nearest, is_same_note, keeps, heard_note, sounds_the_same }
+import ./rules { heard_note, is_nearest, is_same_heard_note, is_same_note, keeps }
 import ./timing_rules { Run, State, is_the_nearest_note, nearest_note }
 import ./voltage { Microvolts }
 
 // What came out for some samples.
-pub data Played { notes: List<Note>, codes: List<Code>, triggers: List<Bool> }
+pub data Heard { notes: List<Note>, codes: List<Code>, triggers: List<Bool> }
 
-spec fn Played.has_size(self, size: Int) -> Bool {
+spec fn Heard.has_size(self, size: Int) -> Bool {
   @notes.size == size and @codes.size == size and @triggers.size == size
 }
 
-spec fn Played.is_right(self, voice: Quantizer, run: Run) -> Bool {
+spec fn Heard.is_right(self, voice: Quantizer, run: Run) -> Bool {
   outputs = Outputs { notes: @notes, codes: @codes, triggers: @triggers }
   voice.has_followed(run, outputs)
 }
@@ -28,23 +28,23 @@ spec fn Played.is_right(self, voice: Quantizer, run: Run) -> Bool {
 // Gives the samples to `process`, or to `process_clocked` if they have a clock, in blocks of these
 // sizes, and then in one more for any that are left. The laws go through this, so they hold however
 // the stream is split.
-fn play(edit voice: Quantizer, samples: [i32], clock: [Bool]?, sizes: [Size]) -> Played {
+fn play(edit voice: Quantizer, samples: [i32], clock: [Bool]?, sizes: [Size]) -> Heard {
   require (clock?.size else samples.size) == samples.size
 
   spec run = (old voice).run(samples, clock)
 
   claim result.is_right(voice, run) and voice.has_settings_of(old voice)
 
-  var played = Played { notes: [], codes: [], triggers: [] }, at: Size = 0
+  var heard = Heard { notes: [], codes: [], triggers: [] }, at: Size = 0
   for block in 0..sizes.size + 1 {
     invariant at <= samples.size and (block <= sizes.size or at == samples.size)
 
     // Whatever the blocks were, the stream is where the rules say that it is.
     invariant voice.has_settings_of(old voice) and voice.state() == run.state(at)
-    invariant voice.last_pitch() == run.sounding(at)
-    invariant played.has_size(at) and every k in 0..at {
-      run.gives(k, played.notes[k] - voice.tuning.lowest_note, played.triggers[k])
-        and voice.tuning.codes.get(played.notes[k] - voice.tuning.lowest_note) == played.codes[k]
+    invariant voice.heard_pitch() == run.heard_pitch(at)
+    invariant heard.has_size(at) and every k in 0..at {
+      run.gives(k, heard.notes[k] - voice.tuning.lowest_note, heard.triggers[k])
+        and voice.tuning.codes.get(heard.notes[k] - voice.tuning.lowest_note) == heard.codes[k]
     }
 
     size = min(sizes.get(block) else samples.size, samples.size - at)
@@ -64,16 +64,16 @@ fn play(edit voice: Quantizer, samples: [i32], clock: [Bool]?, sizes: [Size]) ->
       voice.process(samples[at..at + size], edit notes, edit codes, edit triggers)
     }
 
-    played = Played {
-      notes: played.notes + notes,
-      codes: played.codes + codes,
-      triggers: played.triggers + triggers,
+    heard = Heard {
+      notes: heard.notes + notes,
+      codes: heard.codes + codes,
+      triggers: heard.triggers + triggers,
     }
 
     at += size
   }
 
-  played
+  heard
 }
 
 // Says that the plain version's list has just a tuning's notes.
@@ -118,19 +118,19 @@ pub fn process_matches_the_plain_version(
   samples: [i32],
   clock: [Bool]?,
   sizes: [Size],
-) -> (Played, List<Frame>) {
+) -> (Heard, List<Frame>) {
   proved require lists_notes_of(listed, voice.tuning), stream.state() == voice.state()
-  proved require stream.played == voice.last_pitch()
+  proved require stream.heard == voice.heard_pitch()
 
-  spec played = result.0
+  spec heard = result.0
   spec frames = result.1
 
-  claim played.has_size(samples.size) and frames.size == samples.size
-  claim stream.state() == voice.state() and stream.played == voice.last_pitch()
+  claim heard.has_size(samples.size) and frames.size == samples.size
+  claim stream.state() == voice.state() and stream.heard == voice.heard_pitch()
   claim every k, frame in frames {
-    frame.note == played.notes[k]
-      and frame.code == played.codes[k]
-      and frame.trigger == played.triggers[k]
+    frame.note == heard.notes[k]
+      and frame.code == heard.codes[k]
+      and frame.trigger == heard.triggers[k]
   }
 
   prove listed.map(note => note.pitch) == voice.tuning.pitches
@@ -149,7 +149,7 @@ pub fn a_new_stream_matches_the_plain_version(
   settling_time: SettlingTime,
   shift: Shift,
 ) -> (Quantizer, plain.Stream) {
-  claim result.0.state() == result.1.state() and result.0.last_pitch() == result.1.played
+  claim result.0.state() == result.1.state() and result.0.heard_pitch() == result.1.heard
 
   (Quantizer(tuning, dead_band, settling_time, shift), plain.Stream {})
 }
@@ -164,11 +164,11 @@ pub fn only_playable_notes_are_heard(
   samples: [i32],
   clock: [Bool]?,
   sizes: [Size],
-) -> Played? {
-  claim if result is some(played) {
-    played.has_size(samples.size) and every k, note in played.notes {
+) -> Heard? {
+  claim if result is some(heard) {
+    heard.has_size(samples.size) and every k, note in heard.notes {
       output.lowest() <= scale.pitch(note) <= output.highest()
-        and output.code(scale.pitch(note)) == played.codes[k]
+        and output.code(scale.pitch(note)) == heard.codes[k]
     }
   }
 
@@ -178,13 +178,13 @@ pub fn only_playable_notes_are_heard(
 }
 
 // A trigger fires when the note changes, and at no other time. The first sample's fires unless its
-// note is the same as the one last played, which may have been in another tuning.
+// note is the same as the one last heard, which may have been in another tuning.
 pub fn triggers_mark_changes(
   edit voice: Quantizer,
   samples: [i32],
   clock: [Bool]?,
   sizes: [Size],
-) -> Played {
+) -> Heard {
   spec pitches = old voice.tuning.pitches
 
   claim result.has_size(samples.size)
@@ -193,11 +193,11 @@ pub fn triggers_mark_changes(
   }
 
   claim samples.is_empty()
-    or result.triggers[0] != sounds_the_same(
+    or result.triggers[0] != is_same_heard_note(
       pitches,
       voice.tuning.playable(),
       result.notes[0] - voice.tuning.lowest_note,
-      (old voice).last_pitch(),
+      (old voice).heard_pitch(),
     )
 
   play(edit voice, samples, clock, sizes)
@@ -211,7 +211,7 @@ pub fn a_wobble_triggers_once(
   samples: [i32],
   clock: [Bool]?,
   sizes: [Size],
-) -> Played {
+) -> Heard {
   spec run = (old voice).run(samples, clock)
 
   claim result.has_size(samples.size)
@@ -231,9 +231,9 @@ pub fn a_wobble_triggers_once(
     }
   }
 
-  played = play(edit voice, samples, clock, sizes)
-  prove every at, note in played.notes {
-    if played.has_new_choice(run, at) {
+  heard = play(edit voice, samples, clock, sizes)
+  prove every at, note in heard.notes {
+    if heard.has_new_choice(run, at) {
       chosen = nearest_note(voice.tuning.pitches, chooser(run, at))
       run.chooses(at, chosen, true) and note == heard_number(voice, chosen)
     }
@@ -243,15 +243,15 @@ pub fn a_wobble_triggers_once(
 
   prove every later in 0..samples.size {
     every first in 0..later {
-      if played.has_new_choice(run, first) and stays_near(run, first, later) {
-        not played.triggers[later]
+      if heard.has_new_choice(run, first) and stays_near(run, first, later) {
+        not heard.triggers[later]
       }
     }
   } by {
     wobble_is_held(run, nearest_note(voice.tuning.pitches, chooser(run, first)), first, later)
   }
 
-  played
+  heard
 }
 
 // Returns the note that's heard for the chosen note at this index.
@@ -261,12 +261,12 @@ spec fn heard_number(voice: Quantizer, index: Int) -> Int {
 
 // Says that a sample triggers, unless it's a run's first, and keeps a chosen note that's shifted or
 // isn't playable.
-spec fn Played.has_new_choice(self, run: Run, at: Int) -> Bool {
+spec fn Heard.has_new_choice(self, run: Run, at: Int) -> Bool {
   @triggers.get(at) == true and not (at == 0 and is_only_moved(run))
 }
 
 spec fn is_only_moved(run: Run) -> Bool {
-  may_differ = run.shift != 0 or run.played != run.start.chosen
+  may_differ = run.shift != 0 or run.heard_before != run.start.chosen
   any note in 0..run.settings.pitches.size {
     run.chooses(0, note, false) and (may_differ or not run.playable.has(note))
   }
@@ -288,16 +288,21 @@ spec fn stays_near(run: Run, first: Int, last: Int) -> Bool {
   }
 }
 
-// Says that a sample plays a chosen note, once that's shifted. It only triggers if it's the first,
-// and that isn't the note that was played before. It always is if the note is playable, and there's
-// no shift then or now.
-spec fn Played.holds(self, voice: Quantizer, index: Int, before: Int?, at: Int) -> Bool {
+// Says that a sample gives the note that's heard for a chosen one. It only triggers if it's the
+// first, and that isn't the note that was heard before. It always is if the chosen note is
+// playable, and there's no shift then or now.
+spec fn Heard.holds(self, voice: Quantizer, index: Int, heard_before: Int?, at: Int) -> Bool {
   heard = heard_note(voice.tuning.playable(), index, voice.shift)
   @notes.get(at) == heard_number(voice, index)
     and @codes.get(at) == voice.tuning.codes.get(heard)
     and @triggers.get(at)
       == (at == 0
-        and not sounds_the_same(voice.tuning.pitches, voice.tuning.playable(), heard, before))
+        and not is_same_heard_note(
+          voice.tuning.pitches,
+          voice.tuning.playable(),
+          heard,
+          heard_before,
+        ))
 }
 
 // Changing key neither retriggers nor drops a note that both keys have, for as long as the voltage
@@ -310,29 +315,29 @@ pub fn a_shared_note_is_held(
   samples: [i32],
   clock: [Bool]?,
   sizes: [Size],
-) -> Played {
+) -> Heard {
   proved require is_same_note(key.pitches, index, voice.chosen_pitch())
 
   claim result.has_size(samples.size)
   claim every last in 0..samples.size {
     if every sample in samples[..last + 1] { keeps(key.pitches, voice.dead_band, index, sample) } {
-      result.holds(voice, index, (old voice).last_pitch(), last)
+      result.holds(voice, index, (old voice).heard_pitch(), last)
     }
   }
 
   _ = voice.retune(key)
   spec run = voice.run(samples, clock)
-  played = play(edit voice, samples, clock, sizes)
+  heard = play(edit voice, samples, clock, sizes)
   prove every last in 0..samples.size {
     if every sample in samples[..last + 1] { keeps(key.pitches, voice.dead_band, index, sample) } {
-      played.holds(voice, index, run.played, last)
+      heard.holds(voice, index, run.heard_before, last)
     }
   } by {
     note_is_held(run, index, 0, last)
     held_note_is_heard(run, index, last)
   }
 
-  played
+  heard
 }
 
 // Without a clock, a voltage that leaves its chosen note for no more samples than the settling time
@@ -344,7 +349,7 @@ pub fn a_glitch_is_ignored(
   away: Size,
   samples: [i32],
   sizes: [Size],
-) -> Played {
+) -> Heard {
   proved require is_same_note(voice.tuning.pitches, index, voice.chosen_pitch())
   proved require has_waited_at_most(voice.state(), away)
 
@@ -352,16 +357,20 @@ pub fn a_glitch_is_ignored(
 
   claim result.has_size(samples.size)
   claim every last in 0..samples.size {
-    if only_glitches(run, index, away, last + 1) { result.holds(voice, index, run.played, last) }
+    if only_glitches(run, index, away, last + 1) {
+      result.holds(voice, index, run.heard_before, last)
+    }
   }
 
   claim if only_glitches(run, index, away, samples.size) {
     has_waited_at_most(voice.state(), time_away(run, index, away, samples.size))
   }
 
-  played = play(edit voice, samples, none, sizes)
+  heard = play(edit voice, samples, none, sizes)
   prove every last in 0..samples.size {
-    if only_glitches(run, index, away, last + 1) { played.holds(voice, index, run.played, last) }
+    if only_glitches(run, index, away, last + 1) {
+      heard.holds(voice, index, run.heard_before, last)
+    }
   } by {
     glitches_are_held(run, index, away, last + 1)
     held_note_is_heard(run, index, last)
@@ -371,7 +380,7 @@ pub fn a_glitch_is_ignored(
     glitches_are_held(run, index, away, samples.size)
   }
 
-  played
+  heard
 }
 
 // Counts the samples in a row, up to `end`, that haven't fitted a note.
@@ -400,16 +409,16 @@ pub fn an_unread_voltage_is_ignored(
   clock: [Bool],
   sizes: [Size],
   other_sizes: [Size],
-) -> (Played, Played) {
+) -> (Heard, Heard) {
   require others.size == samples.size
   proved require twin.has_settings_of(voice), twin.state() == voice.state()
-  proved require twin.last_pitch() == voice.last_pitch()
+  proved require twin.heard_pitch() == voice.heard_pitch()
   proved require every k in 0..samples.size {
     samples[k] == others[k] or not voice.run(samples, clock).reads(k)
   }
 
   claim result.0 == result.1 and twin.state() == voice.state()
-  claim twin.last_pitch() == voice.last_pitch()
+  claim twin.heard_pitch() == voice.heard_pitch()
 
   proof if clock.size == samples.size {
     unread_runs_agree(voice.run(samples, clock), twin.run(others, clock), samples.size)
@@ -429,7 +438,7 @@ pub fn a_shift_leaves_the_choice_alone(
   clock: [Bool]?,
   sizes: [Size],
   other_sizes: [Size],
-) -> (Played, Played) {
+) -> (Heard, Heard) {
   require (clock?.size else samples.size) == samples.size
   proved require identical(twin.tuning, voice.tuning), twin.settings() == voice.settings()
   proved require twin.state() == voice.state()

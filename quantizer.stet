@@ -22,12 +22,14 @@ import ./chatter
 import ./hold { Hold, Outputs, prefetch_distance }
 import ./last_pass
 import ./rows { double_row, half_row, row_size }
-import ./rules { follows, is_nearest, is_same_note, chooses_at_once, heard_note, sounds_the_same }
+import ./rules {
+  chooses_at_once, follows, heard_note, is_nearest, is_same_heard_note, is_same_note,
+}
 import ./scale
 import ./timing { Timing }
 import ./timing_rules { Run, Settings, State, is_the_nearest_note, nearest_note }
 import ./tuning
-import ./voltage
+import ./voltage { no_pitch }
 
 pub type Calibration = calibration.Calibration
 pub type CalibrationError = calibration.CalibrationError
@@ -54,15 +56,16 @@ pub type Quantizer {
   pub dead_band: DeadBand,
   // How many samples a new note waits for the voltage to arrive. Set it at any time.
   pub settling_time: SettlingTime,
-  // How many steps of the scale the notes play above those that the voltage chooses, as far as the
-  // output's range goes. Set it at any time.
+  // How many steps of the scale the heard note is above the chosen one, as far as the output's
+  // range goes. Set it at any time.
   pub shift: Shift,
   hold: Hold,
   timing: Timing,
   // This is set if the last sample had a shift, or if a tuning since then has had notes that aren't
-  // playable. The next block then takes the last pass, and `heard_pitch` is the pitch last heard.
+  // playable. The next block then takes the last pass.
   heard_may_differ: Flag,
-  heard_pitch: i32,
+  // The pitch last heard, while that flag is set. Otherwise it's the chosen one, which `hold` has.
+  saved_heard_pitch: i32,
 }
   claim @hold.belongs_to(@tuning) and @timing.belongs_to(@tuning)
   claim @heard_may_differ == 1 or @tuning.is_all_playable()
@@ -74,7 +77,7 @@ pub fn Quantizer.new(
   shift: Shift = 0,
 ) -> Quantizer {
   claim identical(result.tuning, tuning) and result.dead_band == dead_band
-  claim result.settling_time == settling_time and result.last_pitch() is none
+  claim result.settling_time == settling_time and result.heard_pitch() is none
   claim result.shift == shift
     and result.hears_as_chosen() == (shift == 0 and tuning.is_all_playable())
   claim result.state() == State { chosen: none, last_read: 0, is_clock_high: false, wait: :idle }
@@ -87,7 +90,7 @@ pub fn Quantizer.new(
     shift,
     hold: Hold.silence(),
     timing: Timing.at_rest(0),
-    heard_pitch: i32.min_value(),
+    saved_heard_pitch: no_pitch,
   }
 }
 
@@ -104,12 +107,12 @@ pub fn Quantizer.retune(edit self, take tuning: Tuning) -> Tuning {
   claim never panics
   claim terminates
   claim identical(@tuning, tuning) and identical(result, old @tuning)
-  claim @last_pitch() == (old self).last_pitch() and @dead_band == old @dead_band
+  claim @heard_pitch() == (old self).heard_pitch() and @dead_band == old @dead_band
   claim @shift == old @shift
   claim @hears_as_chosen() == ((old self).hears_as_chosen() and tuning.is_all_playable())
   claim @state() == (old self).state() and @settling_time == old @settling_time
 
-  @heard_pitch = @sounding_pitch()
+  @saved_heard_pitch = @read_heard_pitch()
   if not tuning.is_all_playable() { @heard_may_differ = 1 }
   @hold.mark_out_of_date()
   @timing.retune(tuning)
@@ -120,7 +123,7 @@ pub fn Quantizer.retune(edit self, take tuning: Tuning) -> Tuning {
 // output and whether the note has just changed. The stream's first note counts as a change.
 //
 // A new note is chosen once the voltage has stayed on it for the settling time. The shift then says
-// which note plays.
+// which note is heard.
 pub inline fn Quantizer.process(
   edit self,
   samples: [i32],
@@ -140,7 +143,7 @@ pub inline fn Quantizer.process(
   // The claim after this one covers every block. This one stays because it's public, so a caller's
   // own proofs can use it, and because it holds the simplest case to rules.stet alone.
   claim if @settling_time == 0 and (old self).hears_as_chosen() {
-    @has_chosen_at_once((old self).last_pitch(), samples, notes, codes, triggers)
+    @has_chosen_at_once((old self).chosen_pitch(), samples, notes, codes, triggers)
   } by {
     if (old self).is_ready() {
       @chooses_on(old self, samples, earlier, Outputs { notes, codes, triggers })
@@ -220,14 +223,18 @@ pub simd fn Quantizer.process_clocked(
   claim if (old self).hears_as_chosen() { @hears_as_chosen() }
   claim @has_settings_of(old self)
 
-  played = @sounding_pitch()
+  heard_before = @read_heard_pitch()
   @choose_clocked(samples, clock, edit notes, edit codes, edit triggers)
 
   spec chosen = Outputs { notes, codes, triggers }
   spec chooser = self
   if @needs_last_pass() and samples.size > 0 {
-    @run_last_pass(played, edit notes, edit codes, edit triggers)
-    proof chooser.follows_after_last_pass(run, chosen, played, Outputs { notes, codes, triggers })
+    @run_last_pass(heard_before, edit notes, edit codes, edit triggers)
+    proof chooser.follows_after_last_pass(run, chosen, heard_before, Outputs {
+      notes,
+      codes,
+      triggers,
+    })
   } else {
     proof if @hears_as_chosen() { @follows_as_chosen(run, chosen) }
   }

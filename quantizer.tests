@@ -218,7 +218,7 @@ test "a tuning that plays no sample doesn't move the note" {
   expect quantizer.frames([1_000_000]) == [Frame { note: 1, code: 6598, trigger: true }]
 }
 
-test "each change is measured from the pitch that was last played" {
+test "each change is measured from the pitch that was last chosen" {
   var quantizer = Quantizer(octaves_at(0), 5000)
   expect quantizer.notes([1_000_000]) == [1]
   for root in [2, 4] {

@@ -80,9 +80,14 @@ pub spec fn heard_note(playable: Playable, chosen: Int, shift: Int) -> Int {
   max(playable.lowest, min(chosen + shift, playable.highest))
 }
 
-// Says that a note is the same as the pitch last played, if only the playable notes are counted.
-pub spec fn sounds_the_same(pitches: [Int], playable: Playable, note: Int, played: Int?) -> Bool {
-  pitch = played else return false
+// Says that a note is the same as the pitch last heard, if only the playable notes are counted.
+pub spec fn is_same_heard_note(
+  pitches: [Int],
+  playable: Playable,
+  note: Int,
+  heard_before: Int?,
+) -> Bool {
+  pitch = heard_before else return false
   playable.are_among(pitches)
     and playable.has(note)
     and (note == playable.lowest or pitch > boundary_above(pitches, note - 1))

@@ -126,7 +126,7 @@ test "giving or dropping a span doesn't retrigger the note at the end of the ran
 }
 
 test "a trigger goes by the nearest playable note, even if another is nearer" {
-  // The pitch last played is 2,999 microvolts, which the new output misses by one.
+  // The pitch last heard is 2,999 microvolts, which the new output misses by one.
   var voice = Voice(settling_time: 0, input_span: (-5_000_000, 12_000_000))
   voice.change_scale(Scale([2999]))
   expect voice.play([3]) == [0]

@@ -3,8 +3,8 @@
 part proofs/timing_rules
 
 import ./rules {
-  Playable, are_rising, boundary_above, is_nearest, is_same_note, keeps, chooses_at_once,
-  heard_note, sounds_the_same,
+  Playable, are_rising, boundary_above, chooses_at_once, heard_note, is_nearest, is_same_heard_note,
+  is_same_note, keeps,
 }
 
 // A wait has taken this many samples. Without a clock, it also has the sample that began it.
@@ -107,7 +107,7 @@ pub spec fn Settings.is_chosen(self, before: State, after: State, note: Int, is_
     and is_new == not is_same_note(@pitches, note, before.chosen)
 }
 
-// Some samples in a row, with all that decides what they play. `played` is the pitch before them.
+// Some samples in a row, with all that decides what's heard.
 pub spec data Run {
   settings: Settings,
   playable: Playable,
@@ -115,7 +115,8 @@ pub spec data Run {
   samples: List<i32>,
   clock: List<Bool>?,
   shift: Int,
-  played: Int?,
+  // The pitch that was heard before the first of them.
+  heard_before: Int?,
 }
 
 pub spec fn Run.clock_at(self, at: Int) -> Bool? { @clock?.get(at) }
@@ -132,12 +133,12 @@ pub spec fn Run.chooses(self, at: Int, note: Int, is_new: Bool) -> Bool {
   @settings.is_chosen(@state(at), @state(at + 1), note, is_new)
 }
 
-// Returns the pitch that's sounding after the first `count` samples.
-pub spec fn Run.sounding(self, count: Int) -> Int? {
+// Returns the pitch that's heard after the first `count` samples.
+pub spec fn Run.heard_pitch(self, count: Int) -> Int? {
   opaque
 
   pitches = @settings.pitches
-  if count <= 0 or not @playable.are_among(pitches) { return @played }
+  if count <= 0 or not @playable.are_among(pitches) { return @heard_before }
   pitches[heard_note(@playable, nearest_note(pitches, try @state(count).chosen), @shift)]
 }
 
@@ -145,6 +146,6 @@ pub spec fn Run.sounding(self, count: Int) -> Int? {
 pub spec fn Run.gives(self, at: Int, note: Int, trigger: Bool) -> Bool {
   @playable.are_among(@settings.pitches)
     and @playable.has(note)
-    and @sounding(at + 1) == @settings.pitches[note]
-    and trigger == not sounds_the_same(@settings.pitches, @playable, note, @sounding(at))
+    and @heard_pitch(at + 1) == @settings.pitches[note]
+    and trigger == not is_same_heard_note(@settings.pitches, @playable, note, @heard_pitch(at))
 }

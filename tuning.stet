@@ -3,7 +3,7 @@
 
 import ./calibration { Calibration, Code }
 import ./fold { Fold }
-import ./rules { Playable, are_rising, is_nearest, is_same_note, sounds_the_same }
+import ./rules { Playable, are_rising, is_nearest, is_same_heard_note, is_same_note }
 import ./scale { Note, Scale }
 import ./voltage { InputSpan, Microvolts }
 
@@ -141,11 +141,11 @@ internal fn Tuning.find(self, pitch: i32) -> i32? {
 
 // Says whether a playable note is the same as one that was heard at this pitch, and seldom has to
 // search. Unlike `find`, it passes over a nearer note that can't be heard.
-internal inline fn Tuning.sounds_the_same(self, index: i32, pitch: i32) -> Bool {
+internal inline fn Tuning.is_same_heard_note(self, index: i32, pitch: i32) -> Bool {
   proved require @lowest_playable <= index <= @highest_playable
 
   claim never panics
-  claim result == sounds_the_same(@pitches, @playable(), index, pitch)
+  claim result == is_same_heard_note(@pitches, @playable(), index, pitch)
 
   distance = (Int(@pitches[index]) - Int(pitch)).abs()
   if distance == 0 { return true }

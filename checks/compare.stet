@@ -63,7 +63,7 @@ pub fn run_both(
     notes = plain.notes_in_range(setup.scale, setup.readings, setup.input_span)
     dead_band = generate.dead_band(edit rng, setup.scale)
     var samples = generate.stream(edit rng, notes.map(note => note.pitch), dead_band)
-    if stream.held is some(pitch) and rng.chance(0.5) { samples.insert(0, i32(pitch)) }
+    if stream.chosen is some(pitch) and rng.chance(0.5) { samples.insert(0, i32(pitch)) }
     if stream.wait is some(wait) and rng.chance(0.7) {
       samples = List.filled(rng.below(40), wait.sample) + samples
     }

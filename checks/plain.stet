@@ -4,8 +4,8 @@
 
 import ../calibration { Reading, comes_from, is_closest, is_corrected, spans }
 import ../rules {
-  Playable, are_rising, follows, is_nearest, is_same_note, keeps, one_note_is_nearest, heard_note,
-  sounds_the_same,
+  Playable, are_rising, follows, heard_note, is_nearest, is_same_heard_note, is_same_note, keeps,
+  one_note_is_nearest,
 }
 import ../scale { Scale }
 import ../timing_rules { Run, Settings, State, is_the_nearest_note, nearest_note }
@@ -187,17 +187,17 @@ spec fn is_on_its_side(voltage: Int, pitch: Int, other: Int) -> Bool {
     and (other >= pitch or 2 * voltage > pitch + other)
 }
 
-// Returns the allowed pitch that's the same note as one that was played, perhaps in another tuning.
-fn same_note(pitches: [Microvolts], played: Microvolts) -> Microvolts? {
+// Returns the allowed pitch that's the same note as an earlier one, perhaps from another tuning.
+fn same_note(pitches: [Microvolts], earlier: Microvolts) -> Microvolts? {
   require pitches.size > 0
 
   claim if result is some(pitch) { pitches.has(pitch) }
   claim if are_rising(pitches) {
-    every note, pitch in pitches { (result == pitch) == is_same_note(pitches, note, played) }
+    every note, pitch in pitches { (result == pitch) == is_same_note(pitches, note, earlier) }
   }
 
-  closest = nearest(pitches, played)
-  if (closest - played).abs() <= 2 { closest } else { none }
+  closest = nearest(pitches, earlier)
+  if (closest - earlier).abs() <= 2 { closest } else { none }
 }
 
 // A held pitch stays for as long as it's the nearest to some voltage within the dead band.
@@ -213,10 +213,9 @@ pub fn next_pitch(
   claim if are_rising(pitches) {
     every note, pitch in pitches {
       if pitch == result {
-        (held is not none or is_nearest(pitches, note, sample))
-          and every previous, sounding in pitches {
-            held != sounding or follows(pitches, dead_band, previous, sample, note)
-          }
+        (held is not none or is_nearest(pitches, note, sample)) and every previous, own in pitches {
+          held != own or follows(pitches, dead_band, previous, sample, note)
+        }
       }
     }
   }
@@ -230,16 +229,16 @@ pub fn next_pitch(
 // What comes out for one sample.
 pub data Frame { note: Int, code: Int, trigger: Bool }
 
-// Says that `pitch` is the same note as the one that was last played, and that no sample is more
+// Says that `pitch` is the same note as the one that was last chosen, and that no sample is more
 // than the dead band past its boundaries.
 spec fn stays_on(
   pitch: Int,
   pitches: [Microvolts],
   dead_band: Int,
-  played: Microvolts?,
+  chosen: Microvolts?,
   samples: [i32],
 ) -> Bool {
-  last = played else return false
+  last = chosen else return false
   is_same_note = (pitch - last).abs() <= 2
     and every other in pitches { is_on_its_side(last, pitch, other) }
 
@@ -289,9 +288,9 @@ pub data Wait { began: Int, sample: i32 }
 
 pub data Stream {
   // The pitch that the voltage has chosen.
-  held: Microvolts? = none,
-  // The pitch that's sounding.
-  played: Microvolts? = none,
+  chosen: Microvolts? = none,
+  // The pitch that's heard.
+  heard: Microvolts? = none,
   // How many samples there have been.
   time: Int = 0,
   wait: Wait? = none,
@@ -303,7 +302,7 @@ pub data Stream {
 // What the rules remember of a stream, for choosing its notes.
 pub spec fn Stream.state(self) -> State {
   State {
-    chosen: @held,
+    chosen: @chosen,
     last_read: @last_read,
     is_clock_high: @clock == true,
     wait: match @wait {
@@ -348,7 +347,7 @@ fn Stream.settle(
   @clock = none
   @last_read = sample
 
-  held = @held else nearest(pitches, sample)
+  held = @chosen else nearest(pitches, sample)
   if fits(pitches, dead_band, held, sample) {
     @wait = none
     return held
@@ -378,10 +377,10 @@ fn Stream.follow_clock(
 
   if @end_due_wait(settling_time) or is_first {
     @last_read = sample
-    return next_pitch(pitches, dead_band, @held, sample)
+    return next_pitch(pitches, dead_band, @chosen, sample)
   }
 
-  @held else nearest(pitches, @last_read)
+  @chosen else nearest(pitches, @last_read)
 }
 
 // Lets one sample choose its pitch, and returns true if that's a new note.
@@ -397,25 +396,25 @@ fn Stream.choose(
 
   spec settings = Settings { pitches, dead_band, settling_time }
 
-  claim @held is some(pitch) and pitches.has(pitch)
+  claim @chosen is some(pitch) and pitches.has(pitch)
   claim @last_read == sample or (clock is not none and @last_read == old @last_read)
-  claim if result and @held is some(pitch) {
+  claim if result and @chosen is some(pitch) {
     every other in pitches { is_on_its_side(@last_read, pitch, other) }
   }
 
   claim every kept in pitches {
-    if stays_on(kept, pitches, dead_band, old @held, [sample]) { @held == kept and not result }
+    if stays_on(kept, pitches, dead_band, old @chosen, [sample]) { @chosen == kept and not result }
   }
 
   claim if are_rising(pitches) {
     @state() == settings.next((old self).state(), sample, clock) and every note, pitch in pitches {
-      @held != pitch or settings.is_chosen((old self).state(), @state(), note, result)
+      @chosen != pitch or settings.is_chosen((old self).state(), @state(), note, result)
     }
   }
 
   proof if are_rising(pitches) { settings.holds_the_same_note(@state()) }
-  is_first = @held is none
-  if @held is some(played) { @held = same_note(pitches, played) }
+  is_first = @chosen is none
+  if @chosen is some(earlier) { @chosen = same_note(pitches, earlier) }
 
   pitch = if clock is some(is_high) {
     @follow_clock(pitches, dead_band, settling_time, sample, is_high, is_first)
@@ -423,8 +422,8 @@ fn Stream.choose(
     @settle(pitches, dead_band, settling_time, sample)
   }
 
-  is_new = @held != pitch
-  @held = pitch
+  is_new = @chosen != pitch
+  @chosen = pitch
   @time += 1
   is_new
 }
@@ -452,9 +451,9 @@ fn step(
   (index + shift).clamp(lowest, highest)
 }
 
-// Sounds a pitch, and returns true if it triggers. Only the pitches from `lowest` to `highest` can
-// be the same note as the last.
-fn Stream.play(
+// Lets a pitch be heard, and returns true if it triggers. Only the pitches from `lowest` to
+// `highest` can be the same note as the last.
+fn Stream.hear(
   edit self,
   pitches: [Microvolts],
   pitch: Microvolts,
@@ -466,7 +465,7 @@ fn Stream.play(
   claim if are_rising(pitches) {
     every note in lowest..=highest {
       pitches[note] != pitch
-        or result != sounds_the_same(pitches, Playable { lowest, highest }, note, old @played)
+        or result != is_same_heard_note(pitches, Playable { lowest, highest }, note, old @heard)
     }
   }
 
@@ -475,13 +474,13 @@ fn Stream.play(
   prove if are_rising(pitches) {
     every note in lowest..=highest {
       playable[note - lowest] == pitches[note]
-        and is_same_note(playable, note - lowest, @played)
-          == sounds_the_same(pitches, Playable { lowest, highest }, note, @played)
+        and is_same_note(playable, note - lowest, @heard)
+          == is_same_heard_note(pitches, Playable { lowest, highest }, note, @heard)
     }
   }
 
-  goes_on = @played is some(last) and (last == pitch or same_note(playable, last) == pitch)
-  @played = pitch
+  goes_on = @heard is some(last) and (last == pitch or same_note(playable, last) == pitch)
+  @heard = pitch
   not goes_on
 }
 
@@ -497,8 +496,9 @@ pub fn quantize(
 ) -> List<Frame> {
   require notes.size > 0, (clock?.size else samples.size) == samples.size
 
-  spec hears_as_chosen =
-    shift == 0 and old stream.played == old stream.held and notes.all(note => note.code is not none)
+  spec hears_as_chosen = shift == 0
+    and old stream.heard == old stream.chosen
+    and notes.all(note => note.code is not none)
 
   // Samples that are all within the dead band of each other fire at most one trigger. With a clock,
   // the voltage last read counts among them, since it may choose the first note. With a shift
@@ -519,7 +519,7 @@ pub fn quantize(
 
   claim result.size == samples.size
   claim every kept in allowed {
-    if hears_as_chosen and stays_on(kept, allowed, dead_band, old stream.held, samples) {
+    if hears_as_chosen and stays_on(kept, allowed, dead_band, old stream.chosen, samples) {
       sustains(result, notes, kept)
     }
   }
@@ -533,12 +533,12 @@ pub fn quantize(
     samples,
     clock,
     shift,
-    played: old stream.played,
+    heard_before: old stream.heard,
   }
 
   claim if are_in_order(notes) {
     stream.state() == run.state(samples.size)
-      and stream.played == run.sounding(samples.size)
+      and stream.heard == run.heard_pitch(samples.size)
       and every at, frame in result { is_right(frame, notes, run, at) }
   }
 
@@ -550,10 +550,10 @@ pub fn quantize(
   for at, sample in samples {
     invariant frames.size == at and (at > 0 or stream == old stream)
     invariant at == 0
-      or (stream.held is some(held)
+      or (stream.chosen is some(held)
         and pitches.has(held)
-        and stream.played == pitches[step(pitches, held, shift, lowest, highest)])
-    invariant if hears_as_chosen { stream.played == stream.held }
+        and stream.heard == pitches[step(pitches, held, shift, lowest, highest)])
+    invariant if hears_as_chosen { stream.heard == stream.chosen }
     invariant frames.count(frame => frame.trigger)
       <= changes + Int(not hears_as_chosen and starts_with_trigger(frames))
     invariant changes >= 0 and if is_wobble { changes <= 1 }
@@ -562,29 +562,29 @@ pub fn quantize(
     }
 
     invariant if is_wobble and changes > 0 {
-      stream.held is some(sounding)
-        and pitches.has(sounding)
+      stream.chosen is some(kept)
+        and pitches.has(kept)
         and (every a in samples { (Int(a) - chooser).abs() <= dead_band })
-        and every other in pitches { is_on_its_side(chooser, sounding, other) }
+        and every other in pitches { is_on_its_side(chooser, kept, other) }
     }
 
     invariant every kept in allowed {
-      if hears_as_chosen and stays_on(kept, allowed, dead_band, old stream.held, samples) {
-        sustains(frames, notes, kept) and (at == 0 or stream.held == kept)
+      if hears_as_chosen and stays_on(kept, allowed, dead_band, old stream.chosen, samples) {
+        sustains(frames, notes, kept) and (at == 0 or stream.chosen == kept)
       }
     }
 
     invariant if are_in_order(notes) {
       stream.state() == run.state(at)
-        and stream.played == run.sounding(at)
+        and stream.heard == run.heard_pitch(at)
         and every k, frame in frames { is_right(frame, notes, run, k) }
     }
 
     is_new = stream.choose(pitches, dead_band, settling_time, sample, clock?.get(at))
-    pitch = stream.held else panic("a sample has chosen it")
+    pitch = stream.chosen else panic("a sample has chosen it")
     note = notes[step(pitches, pitch, shift, lowest, highest)]
     code = note.code else panic("the range has no gaps")
-    trigger = stream.play(pitches, note.pitch, lowest, highest)
+    trigger = stream.hear(pitches, note.pitch, lowest, highest)
     frames.push(Frame { note: note.number, code, trigger })
     proof if are_in_order(notes) and pitches.find(pitch) is some(chosen) { run.hears(at, chosen) }
     spec changes += Int(is_new)

@@ -27,7 +27,7 @@ proof fn held_note_is_heard(run: Run, note: Int, at: Int) {
   claim run.gives(
     at,
     heard,
-    at == 0 and not sounds_the_same(pitches, run.playable, heard, run.played),
+    at == 0 and not is_same_heard_note(pitches, run.playable, heard, run.heard_before),
   )
 }
 
@@ -84,13 +84,13 @@ proof fn unread_runs_agree(run: Run, other: Run, end: Int) {
   decreases end
 
   claim every k in 0..=end { run.state(k) == other.state(k) }
-  claim every k in 0..=end { run.sounding(k) == other.sounding(k) }
+  claim every k in 0..=end { run.heard_pitch(k) == other.heard_pitch(k) }
 
   if end > 0 { unread_runs_agree(run, other, end - 1) }
 }
 
 proof fn shifted_runs_agree(run: Run, other: Run, end: Int) {
-  require other == Run { ..run, shift: other.shift, played: other.played }
+  require other == Run { ..run, shift: other.shift, heard_before: other.heard_before }
   require 0 <= end <= run.samples.size
 
   decreases end

@@ -184,11 +184,11 @@ proof fn Quantizer.follows_as_chosen(self, run: Run, now: Outputs) {
   require run.settings == @settings(),
     run.playable == @tuning.playable(),
     @has_chosen(run, now, run.samples.size)
-  require @hears_as_chosen(), run.shift == 0, run.played == run.start.chosen
+  require @hears_as_chosen(), run.shift == 0, run.heard_before == run.start.chosen
 
   claim @has_followed(run, now)
 
-  prove every k in 0..=run.samples.size { run.sounding(k) == run.state(k).chosen } by {
+  prove every k in 0..=run.samples.size { run.heard_pitch(k) == run.state(k).chosen } by {
     if k > 0 { run.hears(k - 1, now.notes[k - 1] - @tuning.lowest_note) }
   }
 }
@@ -198,7 +198,7 @@ proof fn Quantizer.follows_after_last_pass(
   self,
   run: Run,
   chosen: Outputs,
-  played: i32,
+  heard_before: i32,
   now: Outputs,
 ) {
   spec size = run.samples.size
@@ -208,12 +208,12 @@ proof fn Quantizer.follows_after_last_pass(
     run.playable == @tuning.playable(),
     @has_chosen(run, chosen, size)
   require last_pass.has_heard_notes(@tuning, run.shift, chosen.notes, now, size)
-  require played == (run.played else i32.min_value())
-  require now.triggers[0] == not sounds_the_same(
+  require heard_before == (run.heard_before else no_pitch)
+  require now.triggers[0] == not is_same_heard_note(
     @tuning.pitches,
     run.playable,
     now.notes[0] - @tuning.lowest_note,
-    played,
+    heard_before,
   )
 
   claim every k in 0..size {
@@ -221,7 +221,7 @@ proof fn Quantizer.follows_after_last_pass(
   }
 
   prove every k in 0..size {
-    run.sounding(k + 1) == @tuning.pitches[now.notes[k] - @tuning.lowest_note]
+    run.heard_pitch(k + 1) == @tuning.pitches[now.notes[k] - @tuning.lowest_note]
   } by {
     run.hears(k, chosen.notes[k] - @tuning.lowest_note)
   }

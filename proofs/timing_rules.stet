@@ -80,10 +80,10 @@ pub proof fn Run.skips(self, note: Int, start: Int, end: Int) {
   if end > start { @skips(note, start, end - 1) }
 }
 
-// A block plays the same by itself as it does inside a longer run.
+// A block gives the same notes by itself as it does inside a longer run.
 pub proof fn Run.splits(self, block: Run, at: Int, end: Int) {
   require block.settings == @settings, block.playable == @playable, block.start == @state(at)
-  require block.shift == @shift, block.played == @sounding(at)
+  require block.shift == @shift, block.heard_before == @heard_pitch(at)
   require 0 <= at, 0 <= end <= block.samples.size, at + end <= @samples.size
   require every k in 0..end {
     block.samples[k] == @samples[at + k] and block.clock_at(k) == @clock_at(at + k)
@@ -92,7 +92,7 @@ pub proof fn Run.splits(self, block: Run, at: Int, end: Int) {
   decreases end
 
   claim every k in at..=at + end { @state(k) == block.state(k - at) }
-  claim every k in at..=at + end { @sounding(k) == block.sounding(k - at) }
+  claim every k in at..=at + end { @heard_pitch(k) == block.heard_pitch(k - at) }
 
   if end > 0 { @splits(block, at, end - 1) }
 }
@@ -102,7 +102,7 @@ pub proof fn Run.hears(self, at: Int, chosen: Int) {
   require @settings.are_valid(), at >= 0, 0 <= chosen < @settings.pitches.size
   require @playable.are_among(@settings.pitches), @state(at + 1).chosen == @settings.pitches[chosen]
 
-  claim @sounding(at + 1) == @settings.pitches[heard_note(@playable, chosen, @shift)]
+  claim @heard_pitch(at + 1) == @settings.pitches[heard_note(@playable, chosen, @shift)]
 }
 
 // Every sample chooses one of the notes.
