@@ -47,7 +47,7 @@ Voltages are whole microvolts, at one volt to the octave. A sample may be any i3
 
 `process`, `process_clocked` and `retune` are for the audio callback. Make scales, calibrations and tunings outside it. Those fail with `ScaleError`, `CalibrationError` and `NoNoteInRange`.
 
-- **The output's range is the span of its readings,** so measure its lowest and highest usable codes. A voltage beyond the range gets the note at that end.
+- **The output's range is from its lowest reading to its highest,** so measure its lowest and highest usable codes. A voltage beyond the range gets the note at that end.
 - **A note is held until the voltage is more than the dead band past the halfway point** to the next note, and then the nearest note is played. Set it above your input's peak-to-peak noise, and well under half the scale's smallest step. You can assign to `voice.dead_band` at any time.
 
 ## Waiting for the voltage to settle

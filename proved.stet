@@ -2,7 +2,7 @@
 
 part proofs/proved
 
-import ./calibration { spans }
+import ./calibration { is_in_range }
 import ./checks/plain { Frame, PlainNote }
 import ./hold { Outputs }
 import ./quantizer {
@@ -96,8 +96,8 @@ pub fn a_tuning_matches_the_plain_version(
 
   output = Calibration(readings)
   tuning = Tuning(scale, output, input_span)
-  listed = plain.notes_in_range(scale, readings, input_span)
-  proof output.has_their_span(readings)
+  listed = plain.notes_within_reach(scale, readings, input_span)
+  proof output.has_their_range(readings)
   prove plain.reaches(readings, input_span, scale.exact_pitch(tuning.lowest_note))
   prove listed.size > 0 and plain.reaches(readings, input_span, scale.exact_pitch(listed[0].number))
   prove plain.reaches(readings, input_span, scale.exact_pitch(listed[0].number + listed.size - 1))

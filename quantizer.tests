@@ -305,7 +305,7 @@ test "small scales match the plain version at every dead band" (seed: u64) {
   period = rng.between(1, 40)
   scale = Scale(List.filled_by(rng.between(1, 4), _ => rng.below(period)), period)
   readings = [Reading { code: 0, microvolts: -period }, Reading { code: 99, microvolts: period }]
-  notes = plain.notes_in_range(scale, readings)
+  notes = plain.notes_within_reach(scale, readings)
   samples = List.filled_by(123, _ => i32(rng.between(-period - 3, period + 3)))
 
   for dead_band in 0..=period / 2 + 1 {
@@ -325,7 +325,7 @@ test "the largest settings match the plain version" {
     Reading { code: i32.max_value(), microvolts: max_microvolts },
   ]
 
-  notes = plain.notes_in_range(scale, readings)
+  notes = plain.notes_within_reach(scale, readings)
   var samples: List<i32> = [i32.min_value(), i32.max_value()]
   for index, note in notes {
     halfway = i32((notes[max(index - 1, 0)].pitch + note.pitch) >> 1)

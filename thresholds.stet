@@ -141,10 +141,10 @@ inline fn Buckets.search<lanes>(self, phases: [i32; lanes]) -> [i32; lanes] {
   counts
 }
 
-// Says that at least `count` thresholds are below a phase, and fewer than `count + span`.
-spec fn Buckets.is_within(self, phase: Int, count: Int, span: Int) -> Bool {
+// Says that at least `count` thresholds are below a phase, and fewer than `count + width`.
+spec fn Buckets.is_within(self, phase: Int, count: Int, width: Int) -> Bool {
   0 <= count <= @items().size
     and (count == 0 or @padded[count - 1] < phase)
-    and 1 <= span <= 1 << @rounds
-    and phase <= @padded[count + span - 1]
+    and 1 <= width <= 1 << @rounds
+    and phase <= @padded[count + width - 1]
 }

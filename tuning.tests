@@ -56,7 +56,7 @@ test "a tuning has the plain version's notes and codes" (seed: u64) {
     PlainNote { number, pitch: tuning.pitches[i], code }
   })
 
-  expect notes == plain.notes_in_range(setup.scale, setup.readings, setup.input_span)
+  expect notes == plain.notes_within_reach(setup.scale, setup.readings, setup.input_span)
 }
 
 test "folding finds the nearest note on both sides of every boundary" (seed: u64) {

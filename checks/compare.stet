@@ -60,7 +60,7 @@ pub fn run_both(
   var quantizer = Quantizer(Tuning(setup.scale, Calibration(setup.readings), setup.input_span), 0)
   var stream = plain.Stream {}
   for _ in 0..8 {
-    notes = plain.notes_in_range(setup.scale, setup.readings, setup.input_span)
+    notes = plain.notes_within_reach(setup.scale, setup.readings, setup.input_span)
     dead_band = generate.dead_band(edit rng, setup.scale)
     var samples = generate.stream(edit rng, notes.map(note => note.pitch), dead_band)
     if stream.chosen is some(pitch) and rng.chance(0.5) { samples.insert(0, i32(pitch)) }

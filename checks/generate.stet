@@ -66,7 +66,7 @@ pub fn next_setup(edit rng: Rng, take last: Setup) -> Setup {
 pub fn nudged(edit rng: Rng, take last: Setup) -> Setup {
   root = Microvolts.of(last.scale.root + rng.between(-3, 3)) else return last
   scale = Scale.new(last.scale.degrees, last.scale.period, root)
-  if plain.notes_in_range(scale, last.readings).is_empty() { return last }
+  if plain.notes_within_reach(scale, last.readings).is_empty() { return last }
   Setup { ..last, scale }
 }
 
@@ -74,7 +74,7 @@ pub fn nudged(edit rng: Rng, take last: Setup) -> Setup {
 // from the output's range, on either side, or is inside it.
 pub fn with_span(edit rng: Rng, take last: Setup) -> Setup {
   if rng.chance(0.2) { return Setup { ..last, input_span: none } }
-  notes = plain.notes_in_range(last.scale, last.readings)
+  notes = plain.notes_within_reach(last.scale, last.readings)
   furthest = one_of(edit rng, [1, 3, 40])
   ends = List.filled_by(2, _ => {
     number =

@@ -19,7 +19,7 @@ fn check_sweep() {
     Reading { code: 500, microvolts: 9_980_000 },
   ]
 
-  notes = plain.notes_in_range(scale, readings)
+  notes = plain.notes_within_reach(scale, readings)
   var quantizer = Quantizer(Tuning(scale, Calibration(readings)), 5000)
   var stream = plain.Stream {}
   var samples = List.filled_by(20_200_000, at => i32(at - 10_100_000))
@@ -76,7 +76,7 @@ fn check_patch(
     samples = input[key * 11_776..(key + 1) * 11_776]
     sizes = List.filled(samples.size / size, size)
     actual = compare.run_in_blocks(edit quantizer, samples, sizes, clock)
-    notes = plain.notes_in_range(scale, readings)
+    notes = plain.notes_within_reach(scale, readings)
     if actual
         != plain.quantize(notes, patch.dead_band, edit stream, samples, u32(settling_time), clock) {
       fail Mismatch {

@@ -2,7 +2,7 @@
 // and users can't import it. It calls none of the package's code, and mustn't, or one mistake
 // would change both. Its claims tie it to rules.stet and timing_rules.stet, as the package's do.
 
-import ../calibration { Reading, comes_from, is_closest, is_corrected, spans }
+import ../calibration { Reading, comes_from, is_closest, is_corrected, is_in_range }
 import ../rules {
   Playable, are_rising, follows, heard_note, is_nearest, is_same_heard_note, is_same_note, keeps,
   one_note_is_nearest,
@@ -19,21 +19,21 @@ pub data PlainNote { number: Int, pitch: Microvolts, code: Int? }
 pub spec fn run_from(notes: [PlainNote], first: Int, scale: Scale, readings: [Reading]) -> Bool {
   every i, note in notes {
     note.number == first + i and note.pitch == scale.exact_pitch(first + i) and match note.code {
-      some(code) => spans(readings, note.pitch) and is_corrected(readings, note.pitch, code)
-      none => not spans(readings, note.pitch)
+      some(code) => is_in_range(readings, note.pitch) and is_corrected(readings, note.pitch, code)
+      none => not is_in_range(readings, note.pitch)
     }
   }
 }
 
 // Says that a voltage has a reading or an end of the span on each side of it.
 pub spec fn reaches(readings: [Reading], input_span: InputSpan?, voltage: Int) -> Bool {
-  (a, b) = input_span else return spans(readings, voltage)
+  (a, b) = input_span else return is_in_range(readings, voltage)
   (min(a, b) <= voltage or readings.any(reading => reading.microvolts <= voltage))
     and (max(a, b) >= voltage or readings.any(reading => reading.microvolts >= voltage))
 }
 
 // Lists the scale's notes from the lowest to the highest of the readings and the span's two ends.
-pub fn notes_in_range(
+pub fn notes_within_reach(
   scale: Scale,
   readings: [Reading],
   input_span: InputSpan? = none,
@@ -51,7 +51,7 @@ pub fn notes_in_range(
   (one_end, other_end) = input_span else (bottom, top)
   (lowest, highest) = (min(bottom, min(one_end, other_end)), max(top, max(one_end, other_end)))
 
-  prove every voltage: Int { spans(readings, voltage) == (bottom <= voltage <= top) }
+  prove every voltage: Int { is_in_range(readings, voltage) == (bottom <= voltage <= top) }
   prove every voltage: Int {
     reaches(readings, input_span, voltage) == (lowest <= voltage <= highest)
   }

@@ -60,7 +60,7 @@ pub fn Voice.play_microvolts(edit self, samples: [i32], clock: [Bool]? = none) -
   sizes = samples.chunks(@block_size).map(block => block.size) + [0]
   frames = compare.run_in_blocks(edit @quantizer, samples, sizes, clock)
 
-  notes = plain.notes_in_range(@scale, @output, @input_span)
+  notes = plain.notes_within_reach(@scale, @output, @input_span)
   (dead_band, settling_time) = (u32(@quantizer.dead_band), u32(@quantizer.settling_time))
   shift = i32(@quantizer.shift)
   expect frames

@@ -2,8 +2,8 @@
 
 part of calibration
 
-// Says that a voltage is from the lowest reading to the highest.
-pub spec fn spans(readings: [Reading], microvolts: Int) -> Bool {
+// Says that a voltage is in the output's range, which is from the lowest reading to the highest.
+pub spec fn is_in_range(readings: [Reading], microvolts: Int) -> Bool {
   readings.any(reading => reading.microvolts <= microvolts)
     and readings.any(reading => reading.microvolts >= microvolts)
 }
@@ -129,11 +129,11 @@ proof fn one_step_is_odd(sorted: [Reading], others: [Reading], wrong: Int, direc
     or (wrong + 1 < sorted.size and all_but_one_go(sorted, sorted.size, wrong + 1, direction))
 }
 
-pub proof fn Calibration.has_their_span(self, readings: [Reading]) {
+pub proof fn Calibration.has_their_range(self, readings: [Reading]) {
   require @has_just(readings)
 
   claim every microvolts: Int {
-    spans(readings, microvolts) == (@lowest() <= microvolts <= @highest())
+    is_in_range(readings, microvolts) == (@lowest() <= microvolts <= @highest())
   }
 }
 

@@ -117,21 +117,21 @@ proof fn every_step_has_room(scale: Scale, first: Int, total: Int, count: Int, b
   }
 }
 
-spec fn overrun_of(rates: Rates, count: Int, span: Int) -> Int {
-  (span * (rates.cells - rates.repeats * count)).ceil_div(1 << 32)
+spec fn overrun_of(rates: Rates, count: Int, extent: Int) -> Int {
+  (extent * (rates.cells - rates.repeats * count)).ceil_div(1 << 32)
 }
 
-proof fn overrun_is_short(rates: Rates, count: Int, period: Int, span: Int) {
-  require rates.are_for(count, period), span <= i32.max_value(), span >= 0 or count == 1
+proof fn overrun_is_short(rates: Rates, count: Int, period: Int, extent: Int) {
+  require rates.are_for(count, period), extent <= i32.max_value(), extent >= 0 or count == 1
 
   claim 0 <= rates.cells - rates.repeats * count < count
-  claim 0 <= span * (rates.cells - rates.repeats * count) <= count << 31
-  claim 0 <= overrun_of(rates, count, span) <= count
+  claim 0 <= extent * (rates.cells - rates.repeats * count) <= count << 31
+  claim 0 <= overrun_of(rates, count, extent) <= count
 }
 
 // The count of repeats is never too high, and is too low by no more than the overrun covers.
-proof fn repeats_are_close(rates: Rates, count: Int, period: Int, span: Int, offset: Int) {
-  require rates.are_for(count, period), 0 <= offset <= span
+proof fn repeats_are_close(rates: Rates, count: Int, period: Int, extent: Int, offset: Int) {
+  require rates.are_for(count, period), 0 <= offset <= extent
 
   spec repeats = rates.repeat(offset)
 
@@ -139,7 +139,7 @@ proof fn repeats_are_close(rates: Rates, count: Int, period: Int, span: Int, off
   claim 0
     <= repeats * count
     <= rates.cell(offset)
-    < repeats * count + count + overrun_of(rates, count, span)
+    < repeats * count + count + overrun_of(rates, count, extent)
 
   spec left = rates.cells - rates.repeats * count
   prove 0 <= left and 0 <= rates.repeats
@@ -151,7 +151,7 @@ proof fn repeats_are_close(rates: Rates, count: Int, period: Int, span: Int, off
   mul_monotonic(rates.repeats * period, 1 << 32, offset)
   mul_monotonic(repeats << 32, offset * rates.repeats, count)
   mul_monotonic(offset * rates.repeats + 1, (repeats + 1) << 32, count)
-  mul_monotonic(offset, span, left)
+  mul_monotonic(offset, extent, left)
   mul_nonnegative(offset, left)
   prove offset * rates.cells == offset * rates.repeats * count + offset * left
 }
