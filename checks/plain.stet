@@ -1,6 +1,12 @@
 // The plain integer version, which says what the package has to do. It's for the tests and proofs,
 // and users can't import it. It calls none of the package's code, and mustn't, or one mistake
 // would change both. Its claims tie it to rules.stet and timing_rules.stet, as the package's do.
+//
+// - plain_notes.stet lists a scale's notes and their codes.
+// - plain_claims.stet has the words that the claims use.
+// - plain_laws.stet has laws in terms of distances.
+
+part plain_notes, plain_claims, plain_laws
 
 import ../calibration { Reading, comes_from, is_closest, is_corrected, is_in_range }
 import ../rules {
@@ -11,277 +17,8 @@ import ../scale { Scale }
 import ../timing_rules { Run, Settings, State, is_the_nearest_note, nearest_note }
 import ../voltage { InputSpan, Microvolts }
 
-// A note has no code if it's outside the output's range.
-pub data PlainNote { number: Int, pitch: Microvolts, code: Int? }
-
-// Says that these are a scale's notes from the number `first` on, with the codes for these
-// readings.
-pub spec fn run_from(notes: [PlainNote], first: Int, scale: Scale, readings: [Reading]) -> Bool {
-  every i, note in notes {
-    note.number == first + i and note.pitch == scale.exact_pitch(first + i) and match note.code {
-      some(code) => is_in_range(readings, note.pitch) and is_corrected(readings, note.pitch, code)
-      none => not is_in_range(readings, note.pitch)
-    }
-  }
-}
-
-// Says that a voltage has a reading or an end of the span on each side of it.
-pub spec fn reaches(readings: [Reading], input_span: InputSpan?, voltage: Int) -> Bool {
-  (a, b) = input_span else return is_in_range(readings, voltage)
-  (min(a, b) <= voltage or readings.any(reading => reading.microvolts <= voltage))
-    and (max(a, b) >= voltage or readings.any(reading => reading.microvolts >= voltage))
-}
-
-// Lists the scale's notes from the lowest to the highest of the readings and the span's two ends.
-pub fn notes_within_reach(
-  scale: Scale,
-  readings: [Reading],
-  input_span: InputSpan? = none,
-) -> List<PlainNote> {
-  spec first = result.first()?.number else 0
-
-  claim run_from(result, first, scale, readings)
-  claim every number: Int {
-    reaches(readings, input_span, scale.exact_pitch(number))
-      == (first <= number < first + result.size)
-  }
-
-  voltages = readings.map(reading => reading.microvolts).sorted()
-  (bottom, top) = (voltages[0], voltages[voltages.size - 1])
-  (one_end, other_end) = input_span else (bottom, top)
-  (lowest, highest) = (min(bottom, min(one_end, other_end)), max(top, max(one_end, other_end)))
-
-  prove every voltage: Int { is_in_range(readings, voltage) == (bottom <= voltage <= top) }
-  prove every voltage: Int {
-    reaches(readings, input_span, voltage) == (lowest <= voltage <= highest)
-  }
-
-  spec start = scale.first_note_from(lowest)
-
-  var notes = List<PlainNote>()
-  first_repeat = (lowest - scale.root) / scale.period - 1
-  last_repeat = (highest - scale.root) / scale.period
-  proof scale.repeats_cover(first_repeat, last_repeat, start, lowest, highest)
-  for repeat in first_repeat..last_repeat + 1 {
-    invariant run_from(notes, start, scale, readings)
-    invariant has_reached(scale, start, notes.size, repeat * scale.degrees.size, highest)
-
-    for position, degree in scale.degrees {
-      invariant run_from(notes, start, scale, readings)
-      invariant has_reached(
-        scale,
-        start,
-        notes.size,
-        repeat * scale.degrees.size + position,
-        highest,
-      )
-
-      proof scale.pitch_in_repeat(repeat, position)
-      proof next_is_reached(
-        scale,
-        start,
-        notes.size,
-        repeat * scale.degrees.size + position,
-        lowest,
-        highest,
-      )
-      pitch = scale.root + repeat * scale.period + degree
-      if lowest <= pitch <= highest {
-        number = repeat * scale.degrees.size + position
-        code = if bottom <= pitch <= top { corrected_code(readings, pitch) } else { none }
-        notes.push(PlainNote { number, pitch, code })
-      }
-    }
-  }
-
-  proof scale.notes_between(start, start + notes.size, lowest, highest)
-  notes
-}
-
-// Says that `count` notes from `start` on are all of those before `end` that aren't too high.
-spec fn has_reached(scale: Scale, start: Int, count: Int, end: Int, highest: Int) -> Bool {
-  scale.exact_pitch(start + count - 1) <= highest
-    and (count == max(end - start, 0)
-      or (start + count < end and scale.exact_pitch(start + count) > highest))
-}
-
-proof fn next_is_reached(
-  scale: Scale,
-  start: Int,
-  count: Int,
-  next: Int,
-  lowest: Int,
-  highest: Int,
-) {
-  require scale.exact_pitch(start - 1) < lowest <= scale.exact_pitch(start), count >= 0
-  require has_reached(scale, start, count, next, highest)
-
-  claim if lowest <= scale.exact_pitch(next) <= highest {
-    next == start + count and has_reached(scale, start, count + 1, next + 1, highest)
-  } else {
-    has_reached(scale, start, count, next + 1, highest)
-  }
-
-  if next < start { scale.notes_rise(next, start - 1) } else { scale.notes_rise(start, next) }
-  if start + count <= next { scale.notes_rise(start + count, next) }
-}
-
-// Takes the mean of the codes that were measured on either side, weighted by how close they are.
-fn corrected_code(readings: [Reading], pitch: Int) -> Int {
-  claim is_corrected(readings, pitch, result)
-
-  sorted = readings.sorted_by(reading => reading.microvolts)
-  below = sorted.last_where(reading => reading.microvolts <= pitch) else panic("it's in range")
-  above = sorted.first_where(reading => reading.microvolts >= pitch) else panic("it's in range")
-  prove readings.has(below) and readings.has(above)
-  prove every other in readings {
-    other.microvolts <= below.microvolts or other.microvolts > pitch
-  }
-
-  prove every other in readings {
-    other.microvolts >= above.microvolts or other.microvolts < pitch
-  }
-
-  if below == above { return below.code }
-
-  (to_below, to_above) = (pitch - below.microvolts, above.microvolts - pitch)
-  total = Int(below.code) * to_above + Int(above.code) * to_below
-  weight = to_below + to_above
-  code = (2 * total + weight).floor_div(2 * weight)
-  prove weight > 0 and is_closest(code, below, above, pitch)
-  prove comes_from(readings, below, above, pitch, code)
-  code
-}
-
-// Returns the pitch that's closest to a voltage, or the lower of two that are as close.
-pub fn nearest(pitches: [Microvolts], voltage: Int) -> Microvolts {
-  require pitches.size > 0
-
-  claim pitches.has(result)
-  claim every other in pitches { is_on_its_side(voltage, result, other) }
-  claim if are_rising(pitches) {
-    every note, pitch in pitches { (pitch == result) == is_nearest(pitches, note, voltage) }
-  }
-
-  claim if are_rising(pitches) { result == pitches[nearest_note(pitches, voltage)] }
-
-  var best = pitches[0]
-  for at, pitch in pitches {
-    invariant pitches.has(best)
-    invariant every other in pitches[..at] { is_on_its_side(voltage, best, other) }
-
-    if ((pitch - voltage).abs(), pitch) < ((best - voltage).abs(), best) { best = pitch }
-  }
-
-  proof if are_rising(pitches) and pitches.find(best) is some(note) {
-    prove is_nearest(pitches, note, voltage)
-    one_note_is_nearest(pitches, note, voltage)
-  }
-
-  best
-}
-
-// Says that a voltage is on `pitch`'s side of the point that's halfway to `other`.
-spec fn is_on_its_side(voltage: Int, pitch: Int, other: Int) -> Bool {
-  (other <= pitch or 2 * voltage <= pitch + other)
-    and (other >= pitch or 2 * voltage > pitch + other)
-}
-
-// Returns the allowed pitch that's the same note as an earlier one, perhaps from another tuning.
-fn same_note(pitches: [Microvolts], earlier: Microvolts) -> Microvolts? {
-  require pitches.size > 0
-
-  claim if result is some(pitch) { pitches.has(pitch) }
-  claim if are_rising(pitches) {
-    every note, pitch in pitches { (result == pitch) == is_same_note(pitches, note, earlier) }
-  }
-
-  closest = nearest(pitches, earlier)
-  if (closest - earlier).abs() <= 2 { closest } else { none }
-}
-
-// A held pitch stays for as long as it's the nearest to some voltage within the dead band.
-pub fn next_pitch(
-  pitches: [Microvolts],
-  dead_band: u32,
-  held: Microvolts?,
-  sample: i32,
-) -> Microvolts {
-  require pitches.size > 0
-
-  claim pitches.has(result)
-  claim if are_rising(pitches) {
-    every note, pitch in pitches {
-      if pitch == result {
-        (held is not none or is_nearest(pitches, note, sample)) and every previous, own in pitches {
-          held != own or follows(pitches, dead_band, previous, sample, note)
-        }
-      }
-    }
-  }
-
-  lowest = nearest(pitches, Int(sample) - Int(dead_band))
-  highest = nearest(pitches, Int(sample) + Int(dead_band))
-  if held is some(pitch) and pitches.has(pitch) and lowest <= pitch <= highest { return pitch }
-  nearest(pitches, sample)
-}
-
 // What comes out for one sample.
 pub data Frame { note: Int, code: Int, trigger: Bool }
-
-// Says that `pitch` is the same note as the one that was last chosen, and that no sample is more
-// than the dead band past its boundaries.
-spec fn stays_on(
-  pitch: Int,
-  pitches: [Microvolts],
-  dead_band: Int,
-  chosen: Microvolts?,
-  samples: [i32],
-) -> Bool {
-  last = chosen else return false
-  is_same_note = (pitch - last).abs() <= 2
-    and every other in pitches { is_on_its_side(last, pitch, other) }
-
-  is_same_note and every sample in samples {
-    every other in pitches {
-      is_on_its_side(sample - dead_band, pitch, other)
-        or is_on_its_side(sample + dead_band, pitch, other)
-    }
-  }
-}
-
-// Says that each frame has the note and code for `pitch`, and no trigger.
-spec fn sustains(frames: [Frame], notes: [PlainNote], pitch: Microvolts) -> Bool {
-  every frame in frames {
-    not frame.trigger and notes.has(PlainNote { number: frame.note, pitch, code: frame.code })
-  }
-}
-
-spec fn starts_with_trigger(frames: [Frame]) -> Bool { frames.size > 0 and frames[0].trigger }
-
-// Says that the notes rise, and are numbered one after another.
-pub spec fn are_in_order(notes: [PlainNote]) -> Bool {
-  are_rising(notes.map(note => note.pitch))
-    and every index, note in notes { note.number == notes[0].number + index }
-}
-
-// The first and last of the notes that have a code.
-pub spec fn playable_in(notes: [PlainNote]) -> Playable {
-  Playable {
-    lowest: notes.find_where(note => note.code is not none) else 0,
-    highest: notes.find_last_where(note => note.code is not none) else 0,
-  }
-}
-
-// Says that a frame is the one that the rules give for one of a run's samples.
-pub spec fn is_right(frame: Frame, notes: [PlainNote], run: Run, at: Int) -> Bool {
-  require notes.size > 0
-
-  index = frame.note - notes[0].number
-  0 <= index < notes.size
-    and frame.code == notes[index].code
-    and run.gives(at, index, frame.trigger)
-}
 
 // A wait began at this time, with this sample.
 pub data Wait { began: Int, sample: i32 }
@@ -297,191 +34,6 @@ pub data Stream {
   last_read: i32 = 0,
   // The last sample's clock, if it had one.
   clock: Bool? = none,
-}
-
-// What the rules remember of a stream, for choosing its notes.
-pub spec fn Stream.state(self) -> State {
-  State {
-    chosen: @chosen,
-    last_read: @last_read,
-    is_clock_high: @clock == true,
-    wait: match @wait {
-      none => :idle
-      some(wait) if @clock is none => :settling(@time - wait.began, wait.sample)
-      some(wait) => :after_tick(@time - wait.began)
-    },
-  }
-}
-
-fn fits(pitches: [Microvolts], dead_band: u32, pitch: Microvolts, sample: i32) -> Bool {
-  require pitches.size > 0
-
-  claim if are_rising(pitches) {
-    every note, own in pitches {
-      own != pitch or result == keeps(pitches, dead_band, note, sample)
-    }
-  }
-
-  next_pitch(pitches, dead_band, pitch, sample) == pitch
-}
-
-// Ends the wait if it's due at this sample, and says whether it did.
-fn Stream.end_due_wait(edit self, settling_time: u32) -> Bool {
-  wait = @wait else return false
-  if @time - wait.began < settling_time { return false }
-  @wait = none
-  true
-}
-
-// Returns the pitch that a sample chooses without a clock.
-fn Stream.settle(
-  edit self,
-  pitches: [Microvolts],
-  dead_band: u32,
-  settling_time: u32,
-  sample: i32,
-) -> Microvolts {
-  require pitches.size > 0
-
-  if @clock is not none { @wait = none }
-  @clock = none
-  @last_read = sample
-
-  held = @chosen else nearest(pitches, sample)
-  if fits(pitches, dead_band, held, sample) {
-    @wait = none
-    return held
-  }
-
-  goes_on = @wait is some(wait) and fits(pitches, dead_band, nearest(pitches, wait.sample), sample)
-  if not goes_on { @wait = Wait { began: @time, sample } }
-  if @end_due_wait(settling_time) { nearest(pitches, sample) } else { held }
-}
-
-// Returns the pitch that a sample chooses with a clock.
-fn Stream.follow_clock(
-  edit self,
-  pitches: [Microvolts],
-  dead_band: u32,
-  settling_time: u32,
-  sample: i32,
-  is_high: Bool,
-  is_first: Bool,
-) -> Microvolts {
-  require pitches.size > 0
-
-  if @clock is none { @wait = none }
-  is_tick = is_high and @clock != true
-  @clock = is_high
-  if is_tick and @wait is none { @wait = Wait { began: @time, sample } }
-
-  if @end_due_wait(settling_time) or is_first {
-    @last_read = sample
-    return next_pitch(pitches, dead_band, @chosen, sample)
-  }
-
-  @chosen else nearest(pitches, @last_read)
-}
-
-// Lets one sample choose its pitch, and returns true if that's a new note.
-fn Stream.choose(
-  edit self,
-  pitches: [Microvolts],
-  dead_band: u32,
-  settling_time: u32,
-  sample: i32,
-  clock: Bool?,
-) -> Bool {
-  require pitches.size > 0
-
-  spec settings = Settings { pitches, dead_band, settling_time }
-
-  claim @chosen is some(pitch) and pitches.has(pitch)
-  claim @last_read == sample or (clock is not none and @last_read == old @last_read)
-  claim if result and @chosen is some(pitch) {
-    every other in pitches { is_on_its_side(@last_read, pitch, other) }
-  }
-
-  claim every kept in pitches {
-    if stays_on(kept, pitches, dead_band, old @chosen, [sample]) { @chosen == kept and not result }
-  }
-
-  claim if are_rising(pitches) {
-    @state() == settings.next((old self).state(), sample, clock) and every note, pitch in pitches {
-      @chosen != pitch or settings.is_chosen((old self).state(), @state(), note, result)
-    }
-  }
-
-  proof if are_rising(pitches) { settings.holds_the_same_note(@state()) }
-  is_first = @chosen is none
-  if @chosen is some(earlier) { @chosen = same_note(pitches, earlier) }
-
-  pitch = if clock is some(is_high) {
-    @follow_clock(pitches, dead_band, settling_time, sample, is_high, is_first)
-  } else {
-    @settle(pitches, dead_band, settling_time, sample)
-  }
-
-  is_new = @chosen != pitch
-  @chosen = pitch
-  @time += 1
-  is_new
-}
-
-// Returns the indexes of the first and last notes that are in the output's range.
-fn playable_ends(notes: [PlainNote]) -> (Size, Size) {
-  claim playable_in(notes) == Playable { lowest: result.0, highest: result.1 }
-  claim result.0 <= result.1 < notes.size
-
-  lowest = notes.find_where(note => note.code is not none) else panic("a note is in range")
-  highest = notes.find_last_where(note => note.code is not none) else panic("a note is in range")
-  (lowest, highest)
-}
-
-// Returns the index of the pitch that's some steps from a chosen one, or else of the nearest to it
-// that's from `lowest` to `highest`.
-fn step(
-  pitches: [Microvolts],
-  chosen: Microvolts,
-  shift: i32,
-  lowest: Size,
-  highest: Size,
-) -> Size {
-  index = pitches.find(chosen) else panic("the pitch came from this list")
-  (index + shift).clamp(lowest, highest)
-}
-
-// Lets a pitch be heard, and returns true if it triggers. Only the pitches from `lowest` to
-// `highest` can be the same note as the last.
-fn Stream.hear(
-  edit self,
-  pitches: [Microvolts],
-  pitch: Microvolts,
-  lowest: Size,
-  highest: Size,
-) -> Bool {
-  require lowest <= highest < pitches.size
-
-  claim if are_rising(pitches) {
-    every note in lowest..=highest {
-      pitches[note] != pitch
-        or result != is_same_heard_note(pitches, Playable { lowest, highest }, note, old @heard)
-    }
-  }
-
-  playable = pitches[lowest..highest + 1]
-  prove if are_rising(pitches) { are_rising(playable) }
-  prove if are_rising(pitches) {
-    every note in lowest..=highest {
-      playable[note - lowest] == pitches[note]
-        and is_same_note(playable, note - lowest, @heard)
-          == is_same_heard_note(pitches, Playable { lowest, highest }, note, @heard)
-    }
-  }
-
-  goes_on = @heard is some(last) and (last == pitch or same_note(playable, last) == pitch)
-  @heard = pitch
-  not goes_on
 }
 
 // Plays some samples, with a high or low for each if they have a clock.
@@ -592,4 +144,242 @@ pub fn quantize(
   }
 
   frames
+}
+
+// Lets one sample choose its pitch, and returns true if that's a new note.
+fn Stream.choose(
+  edit self,
+  pitches: [Microvolts],
+  dead_band: u32,
+  settling_time: u32,
+  sample: i32,
+  clock: Bool?,
+) -> Bool {
+  require pitches.size > 0
+
+  spec settings = Settings { pitches, dead_band, settling_time }
+
+  claim @chosen is some(pitch) and pitches.has(pitch)
+  claim @last_read == sample or (clock is not none and @last_read == old @last_read)
+  claim if result and @chosen is some(pitch) {
+    every other in pitches { is_on_its_side(@last_read, pitch, other) }
+  }
+
+  claim every kept in pitches {
+    if stays_on(kept, pitches, dead_band, old @chosen, [sample]) { @chosen == kept and not result }
+  }
+
+  claim if are_rising(pitches) {
+    @state() == settings.next((old self).state(), sample, clock) and every note, pitch in pitches {
+      @chosen != pitch or settings.is_chosen((old self).state(), @state(), note, result)
+    }
+  }
+
+  proof if are_rising(pitches) { settings.holds_the_same_note(@state()) }
+  is_first = @chosen is none
+  if @chosen is some(earlier) { @chosen = same_note(pitches, earlier) }
+
+  pitch = if clock is some(is_high) {
+    @follow_clock(pitches, dead_band, settling_time, sample, is_high, is_first)
+  } else {
+    @settle(pitches, dead_band, settling_time, sample)
+  }
+
+  is_new = @chosen != pitch
+  @chosen = pitch
+  @time += 1
+  is_new
+}
+
+// Returns the pitch that a sample chooses without a clock.
+fn Stream.settle(
+  edit self,
+  pitches: [Microvolts],
+  dead_band: u32,
+  settling_time: u32,
+  sample: i32,
+) -> Microvolts {
+  require pitches.size > 0
+
+  if @clock is not none { @wait = none }
+  @clock = none
+  @last_read = sample
+
+  held = @chosen else nearest(pitches, sample)
+  if fits(pitches, dead_band, held, sample) {
+    @wait = none
+    return held
+  }
+
+  goes_on = @wait is some(wait) and fits(pitches, dead_band, nearest(pitches, wait.sample), sample)
+  if not goes_on { @wait = Wait { began: @time, sample } }
+  if @end_due_wait(settling_time) { nearest(pitches, sample) } else { held }
+}
+
+// Returns the pitch that a sample chooses with a clock.
+fn Stream.follow_clock(
+  edit self,
+  pitches: [Microvolts],
+  dead_band: u32,
+  settling_time: u32,
+  sample: i32,
+  is_high: Bool,
+  is_first: Bool,
+) -> Microvolts {
+  require pitches.size > 0
+
+  if @clock is none { @wait = none }
+  is_tick = is_high and @clock != true
+  @clock = is_high
+  if is_tick and @wait is none { @wait = Wait { began: @time, sample } }
+
+  if @end_due_wait(settling_time) or is_first {
+    @last_read = sample
+    return next_pitch(pitches, dead_band, @chosen, sample)
+  }
+
+  @chosen else nearest(pitches, @last_read)
+}
+
+// Ends the wait if it's due at this sample, and says whether it did.
+fn Stream.end_due_wait(edit self, settling_time: u32) -> Bool {
+  wait = @wait else return false
+  if @time - wait.began < settling_time { return false }
+  @wait = none
+  true
+}
+
+fn fits(pitches: [Microvolts], dead_band: u32, pitch: Microvolts, sample: i32) -> Bool {
+  require pitches.size > 0
+
+  claim if are_rising(pitches) {
+    every note, own in pitches {
+      own != pitch or result == keeps(pitches, dead_band, note, sample)
+    }
+  }
+
+  next_pitch(pitches, dead_band, pitch, sample) == pitch
+}
+
+// A held pitch stays for as long as it's the nearest to some voltage within the dead band.
+pub fn next_pitch(
+  pitches: [Microvolts],
+  dead_band: u32,
+  held: Microvolts?,
+  sample: i32,
+) -> Microvolts {
+  require pitches.size > 0
+
+  claim pitches.has(result)
+  claim if are_rising(pitches) {
+    every note, pitch in pitches {
+      if pitch == result {
+        (held is not none or is_nearest(pitches, note, sample)) and every previous, own in pitches {
+          held != own or follows(pitches, dead_band, previous, sample, note)
+        }
+      }
+    }
+  }
+
+  lowest = nearest(pitches, Int(sample) - Int(dead_band))
+  highest = nearest(pitches, Int(sample) + Int(dead_band))
+  if held is some(pitch) and pitches.has(pitch) and lowest <= pitch <= highest { return pitch }
+  nearest(pitches, sample)
+}
+
+// Returns the allowed pitch that's the same note as an earlier one, perhaps from another tuning.
+fn same_note(pitches: [Microvolts], earlier: Microvolts) -> Microvolts? {
+  require pitches.size > 0
+
+  claim if result is some(pitch) { pitches.has(pitch) }
+  claim if are_rising(pitches) {
+    every note, pitch in pitches { (result == pitch) == is_same_note(pitches, note, earlier) }
+  }
+
+  closest = nearest(pitches, earlier)
+  if (closest - earlier).abs() <= 2 { closest } else { none }
+}
+
+// Returns the pitch that's closest to a voltage, or the lower of two that are as close.
+pub fn nearest(pitches: [Microvolts], voltage: Int) -> Microvolts {
+  require pitches.size > 0
+
+  claim pitches.has(result)
+  claim every other in pitches { is_on_its_side(voltage, result, other) }
+  claim if are_rising(pitches) {
+    every note, pitch in pitches { (pitch == result) == is_nearest(pitches, note, voltage) }
+  }
+
+  claim if are_rising(pitches) { result == pitches[nearest_note(pitches, voltage)] }
+
+  var best = pitches[0]
+  for at, pitch in pitches {
+    invariant pitches.has(best)
+    invariant every other in pitches[..at] { is_on_its_side(voltage, best, other) }
+
+    if ((pitch - voltage).abs(), pitch) < ((best - voltage).abs(), best) { best = pitch }
+  }
+
+  proof if are_rising(pitches) and pitches.find(best) is some(note) {
+    prove is_nearest(pitches, note, voltage)
+    one_note_is_nearest(pitches, note, voltage)
+  }
+
+  best
+}
+
+// Returns the indexes of the first and last notes that are in the output's range.
+fn playable_ends(notes: [PlainNote]) -> (Size, Size) {
+  claim playable_in(notes) == Playable { lowest: result.0, highest: result.1 }
+  claim result.0 <= result.1 < notes.size
+
+  lowest = notes.find_where(note => note.code is not none) else panic("a note is in range")
+  highest = notes.find_last_where(note => note.code is not none) else panic("a note is in range")
+  (lowest, highest)
+}
+
+// Returns the index of the pitch that's some steps from a chosen one, or else of the nearest to it
+// that's from `lowest` to `highest`.
+fn step(
+  pitches: [Microvolts],
+  chosen: Microvolts,
+  shift: i32,
+  lowest: Size,
+  highest: Size,
+) -> Size {
+  index = pitches.find(chosen) else panic("the pitch came from this list")
+  (index + shift).clamp(lowest, highest)
+}
+
+// Lets a pitch be heard, and returns true if it triggers. Only the pitches from `lowest` to
+// `highest` can be the same note as the last.
+fn Stream.hear(
+  edit self,
+  pitches: [Microvolts],
+  pitch: Microvolts,
+  lowest: Size,
+  highest: Size,
+) -> Bool {
+  require lowest <= highest < pitches.size
+
+  claim if are_rising(pitches) {
+    every note in lowest..=highest {
+      pitches[note] != pitch
+        or result != is_same_heard_note(pitches, Playable { lowest, highest }, note, old @heard)
+    }
+  }
+
+  playable = pitches[lowest..highest + 1]
+  prove if are_rising(pitches) { are_rising(playable) }
+  prove if are_rising(pitches) {
+    every note in lowest..=highest {
+      playable[note - lowest] == pitches[note]
+        and is_same_note(playable, note - lowest, @heard)
+          == is_same_heard_note(pitches, Playable { lowest, highest }, note, @heard)
+    }
+  }
+
+  goes_on = @heard is some(last) and (last == pitch or same_note(playable, last) == pitch)
+  @heard = pitch
+  not goes_on
 }
