@@ -48,105 +48,47 @@ pub fn quantize(
 ) -> List<Frame> {
   require notes.size > 0, (clock?.size else samples.size) == samples.size
 
-  spec hears_as_chosen = shift == 0
-    and old stream.heard == old stream.chosen
-    and notes.all(note => note.code is not none)
-
-  // Samples that are all within the dead band of each other fire at most one trigger. With a clock,
-  // the voltage last read counts among them, since it may choose the first note. With a shift
-  // or a note that's out of range, the first sample may also trigger for a new shift or key.
-  spec is_wobble = every a in samples {
-    (clock is none or (Int(a) - old stream.last_read).abs() <= dead_band)
-      and every b in samples { a - b <= dead_band }
-  }
-
-  claim if is_wobble {
-    result.count(frame => frame.trigger)
-      <= 1 + Int(not hears_as_chosen and starts_with_trigger(result))
-  }
-
-  // With no shift, a note that the last tuning had too is neither retriggered nor dropped, while
-  // the samples stay within its boundaries and dead band. proved.stet has that law for any shift.
-  spec allowed = notes.map(note => note.pitch)
+  spec run = (old stream).run(notes, dead_band, settling_time, shift, samples, clock)
 
   claim result.size == samples.size
-  claim every kept in allowed {
-    if hears_as_chosen and stays_on(kept, allowed, dead_band, old stream.chosen, samples) {
-      sustains(result, notes, kept)
-    }
-  }
+  claim if are_in_order(notes) { stream.has_followed(run, notes, result) }
 
-  // Each frame follows the rules, and so does all that's remembered.
-  spec settings = Settings { pitches: allowed, dead_band, settling_time }
-  spec run = Run {
-    settings,
-    playable: playable_in(notes),
-    start: (old stream).state(),
-    samples,
-    clock,
-    shift,
-    heard_before: old stream.heard,
-  }
-
-  claim if are_in_order(notes) {
-    stream.state() == run.state(samples.size)
-      and stream.heard == run.heard_pitch(samples.size)
-      and every at, frame in result { is_right(frame, notes, run, at) }
-  }
-
-  pitches = notes.map(note => note.pitch)
-  (lowest, highest) = playable_ends(notes)
   var frames = List<Frame>()
-  spec var chooser = 0
-  spec var changes = 0
   for at, sample in samples {
-    invariant frames.size == at and (at > 0 or stream == old stream)
-    invariant at == 0
-      or (stream.chosen is some(held)
-        and pitches.has(held)
-        and stream.heard == pitches[step(pitches, held, shift, lowest, highest)])
-    invariant if hears_as_chosen { stream.heard == stream.chosen }
-    invariant frames.count(frame => frame.trigger)
-      <= changes + Int(not hears_as_chosen and starts_with_trigger(frames))
-    invariant changes >= 0 and if is_wobble { changes <= 1 }
-    invariant if is_wobble and clock is not none {
-      every a in samples { (Int(a) - stream.last_read).abs() <= dead_band }
-    }
+    invariant frames.size == at
+      and if are_in_order(notes) { stream.has_followed(run, notes, frames) }
 
-    invariant if is_wobble and changes > 0 {
-      stream.chosen is some(kept)
-        and pitches.has(kept)
-        and (every a in samples { (Int(a) - chooser).abs() <= dead_band })
-        and every other in pitches { is_on_its_side(chooser, kept, other) }
-    }
-
-    invariant every kept in allowed {
-      if hears_as_chosen and stays_on(kept, allowed, dead_band, old stream.chosen, samples) {
-        sustains(frames, notes, kept) and (at == 0 or stream.chosen == kept)
-      }
-    }
-
-    invariant if are_in_order(notes) {
-      stream.state() == run.state(at)
-        and stream.heard == run.heard_pitch(at)
-        and every k, frame in frames { is_right(frame, notes, run, k) }
-    }
-
-    is_new = stream.choose(pitches, dead_band, settling_time, sample, clock?.get(at))
-    pitch = stream.chosen else panic("a sample has chosen it")
-    note = notes[step(pitches, pitch, shift, lowest, highest)]
-    code = note.code else panic("the range has no gaps")
-    trigger = stream.hear(pitches, note.pitch, lowest, highest)
-    frames.push(Frame { note: note.number, code, trigger })
-    proof if are_in_order(notes) and pitches.find(pitch) is some(chosen) { run.hears(at, chosen) }
-    spec changes += Int(is_new)
-    spec chooser = if is_new { stream.last_read } else { chooser }
+    frames.push(stream.play(notes, dead_band, settling_time, shift, sample, clock?.get(at)))
+    proof if are_in_order(notes) { run.hears(at, run.chosen_note(at)) }
   }
 
   frames
 }
 
-// Lets one sample choose its pitch, and returns true if that's a new note.
+// This is all that one sample does. The voltage chooses a pitch, and the note that's heard is some
+// steps from it, as far as the output's range goes.
+fn Stream.play(
+  edit self,
+  notes: [PlainNote],
+  dead_band: u32,
+  settling_time: u32,
+  shift: i32,
+  sample: i32,
+  clock: Bool?,
+) -> Frame {
+  require notes.size > 0
+
+  pitches = notes.map(note => note.pitch)
+  (lowest, highest) = playable_ends(notes)
+
+  chosen = @choose(pitches, dead_band, settling_time, sample, clock)
+  note = notes[step(pitches, chosen, shift, lowest, highest)]
+  code = note.code else panic("the range has no gaps")
+  trigger = @hear(pitches, note.pitch, lowest, highest)
+  Frame { note: note.number, code, trigger }
+}
+
+// Returns the pitch that a sample chooses.
 fn Stream.choose(
   edit self,
   pitches: [Microvolts],
@@ -154,26 +96,14 @@ fn Stream.choose(
   settling_time: u32,
   sample: i32,
   clock: Bool?,
-) -> Bool {
+) -> Microvolts {
   require pitches.size > 0
 
   spec settings = Settings { pitches, dead_band, settling_time }
 
-  claim @chosen is some(pitch) and pitches.has(pitch)
-  claim @last_read == sample or (clock is not none and @last_read == old @last_read)
-  claim if result and @chosen is some(pitch) {
-    every other in pitches { is_on_its_side(@last_read, pitch, other) }
-  }
-
-  claim every kept in pitches {
-    if stays_on(kept, pitches, dead_band, old @chosen, [sample]) { @chosen == kept and not result }
-  }
-
-  claim if are_rising(pitches) {
-    @state() == settings.next((old self).state(), sample, clock) and every note, pitch in pitches {
-      @chosen != pitch or settings.is_chosen((old self).state(), @state(), note, result)
-    }
-  }
+  claim @chosen == result and pitches.has(result)
+  claim @has_chosen_by_distance(old self, pitches, dead_band, sample, clock)
+  claim if are_rising(pitches) { @state() == settings.next((old self).state(), sample, clock) }
 
   proof if are_rising(pitches) { settings.holds_the_same_note(@state()) }
   is_first = @chosen is none
@@ -185,10 +115,9 @@ fn Stream.choose(
     @settle(pitches, dead_band, settling_time, sample)
   }
 
-  is_new = @chosen != pitch
   @chosen = pitch
   @time += 1
-  is_new
+  pitch
 }
 
 // Returns the pitch that a sample chooses without a clock.
@@ -370,15 +299,7 @@ fn Stream.hear(
   }
 
   playable = pitches[lowest..highest + 1]
-  prove if are_rising(pitches) { are_rising(playable) }
-  prove if are_rising(pitches) {
-    every note in lowest..=highest {
-      playable[note - lowest] == pitches[note]
-        and is_same_note(playable, note - lowest, @heard)
-          == is_same_heard_note(pitches, Playable { lowest, highest }, note, @heard)
-    }
-  }
-
+  proof if are_rising(pitches) { only_playable_notes_count(pitches, lowest, highest, @heard) }
   goes_on = @heard is some(last) and (last == pitch or same_note(playable, last) == pitch)
   @heard = pitch
   not goes_on
