@@ -101,7 +101,9 @@ pub proof fn one_note_is_nearest(pitches: [Int], note: Int, sample: Int) {
   claim every other in 0..pitches.size { other == note or not is_nearest(pitches, other, sample) }
 }
 
-// Within one tuning, the only note that's the same as a note is itself.
+// No proof cites the last two lemmas. They check the rules themselves.
+
+// The limit of 2 microvolts never joins two notes of one tuning, however close they are.
 pub proof fn a_note_is_itself(pitches: [Int], note: Int) {
   require are_rising(pitches), 0 <= note < pitches.size
 
@@ -111,7 +113,7 @@ pub proof fn a_note_is_itself(pitches: [Int], note: Int) {
   }
 }
 
-// The rule allows only one note and trigger.
+// `chooses_at_once` allows only one note and trigger, so a claim in its terms leaves nothing open.
 pub proof fn only_one_choice_is_allowed(
   pitches: [Int],
   dead_band: Int,
