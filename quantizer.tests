@@ -296,7 +296,7 @@ test "in any temperament, a note is held through every key that has it" (seed: u
 }
 
 test "it matches the plain version, however the stream is split" (seed: u64) {
-  (actual, expected) = compare.run_both(seed, may_wait: false)
+  (actual, expected) = compare.run_both(seed, [])
   expect actual == expected
 }
 

@@ -3,7 +3,7 @@
 import random
 
 import ./checks/compare
-import ./checks/generate
+import ./checks/generate { Feature }
 import ./checks/voice { Voice, key_of_c, key_of_g, major, readings }
 import ./quantizer { Calibration, Quantizer, Scale, Shift, Tuning }
 
@@ -194,7 +194,8 @@ test "a shifted note is the same if it's the nearest, and within 2 microvolts" {
 }
 
 test "shifts match the plain version, however the stream is split" (seed: u64) {
-  (actual, expected) = compare.run_both(seed, may_wait: each(false, true), may_shift: true)
+  features: List<Feature> = each([:shifts], [:waits, :shifts])
+  (actual, expected) = compare.run_both(seed, features)
   expect actual == expected
 }
 

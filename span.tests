@@ -3,7 +3,7 @@
 import random
 
 import ./checks/compare
-import ./checks/generate
+import ./checks/generate { Feature }
 import ./checks/voice { Voice, key_of_c, key_of_g }
 import ./quantizer { Calibration, Reading, Scale, Shift, Tuning }
 
@@ -148,8 +148,9 @@ test "a span may be as wide as the readings can" {
 }
 
 test "spans match the plain version, however the stream is split" (seed: u64) {
-  (may_wait, may_shift) = (each(false, true), each(false, true))
-  (actual, expected) = compare.run_both(seed, may_wait, may_shift, may_span: true)
+  features: List<Feature> =
+    each([:spans], [:shifts, :spans], [:waits, :spans], [:waits, :shifts, :spans])
+  (actual, expected) = compare.run_both(seed, features)
   expect actual == expected
 }
 

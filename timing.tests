@@ -222,7 +222,7 @@ test "a tick and its wait may fall in any lane" {
 }
 
 test "waits and clocks match the plain version, however the stream is split" (seed: u64) {
-  (actual, expected) = compare.run_both(seed, may_wait: true)
+  (actual, expected) = compare.run_both(seed, [:waits])
   expect actual == expected
 }
 

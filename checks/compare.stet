@@ -2,8 +2,8 @@
 
 import random
 
-import ./generate
-import ./plain { Frame }
+import ./generate { Feature, Setup }
+import ./plain { Frame, PlainNote }
 import ../quantizer { Calibration, Quantizer, Tuning }
 
 // Gives the samples to a quantizer in blocks of these sizes, with their clock if they have one.
@@ -44,57 +44,49 @@ pub fn run_in_blocks(
   List.filled_by(samples.size, i => Frame { note: notes[i], code: codes[i], trigger: triggers[i] })
 }
 
-// Plays a generated stream, whose scale, output and settings change along the way. Some tunings
-// only get an empty block. Returns the package's frames and then the plain version's.
-// Unless `may_wait` is set, the settling time stays at 0 and there's no clock. Unless `may_shift`
-// is, the shift stays at 0. Unless `may_span` is, no tuning has an input's span.
-pub fn run_both(
-  seed: u64,
-  may_wait: Bool,
-  may_shift: Bool = false,
-  may_span: Bool = false,
+// Plays some samples through both versions, with the quantizer's settings. Returns the package's
+// frames and then the plain version's.
+pub fn play_both(
+  edit quantizer: Quantizer,
+  edit stream: plain.Stream,
+  notes: [PlainNote],
+  samples: [i32],
+  sizes: [Int],
+  clock: [Bool]?,
 ) -> (List<Frame>, List<Frame>) {
+  (dead_band, settling_time) = (u32(quantizer.dead_band), u32(quantizer.settling_time))
+  shift = i32(quantizer.shift)
+  expected = plain.quantize(notes, dead_band, edit stream, samples, settling_time, clock, shift)
+  (run_in_blocks(edit quantizer, samples, sizes, clock), expected)
+}
+
+// Plays a generated stream, whose scale, output and settings change along the way. Returns the
+// package's frames and then the plain version's.
+pub fn run_both(seed: u64, features: [Feature]) -> (List<Frame>, List<Frame>) {
   var rng = random.new(seed), actual = List<Frame>(), expected = List<Frame>()
-  var setup = generate.setup(edit rng)
-  if may_span { setup = generate.with_span(edit rng, setup) }
-  var quantizer = Quantizer(Tuning(setup.scale, Calibration(setup.readings), setup.input_span), 0)
-  var stream = plain.Stream {}
+  var setup = generate.first_setup(edit rng, features)
+  var quantizer = Quantizer(tuning_for(setup), 0), stream = plain.Stream {}
   for _ in 0..8 {
     notes = plain.notes_within_reach(setup.scale, setup.readings, setup.input_span)
-    dead_band = generate.dead_band(edit rng, setup.scale)
-    var samples = generate.stream(edit rng, notes.map(note => note.pitch), dead_band)
-    if stream.chosen is some(pitch) and rng.chance(0.5) { samples.insert(0, i32(pitch)) }
-    if stream.wait is some(wait) and rng.chance(0.7) {
-      samples = List.filled(rng.below(40), wait.sample) + samples
-    }
+    stretch = generate.stretch(edit rng, features, setup.scale, notes, stream)
+    quantizer.dead_band = stretch.dead_band
+    quantizer.settling_time = stretch.settling_time
+    if stretch.new_shift is some(shift) { quantizer.shift = shift }
 
-    if rng.chance(0.2) { samples.clear() }
-
-    settling_time = if may_wait { generate.settling_time(edit rng) } else { 0 }
-    levels = generate.clock(edit rng, samples.size)
-    clock: [Bool]? = if may_wait and rng.chance(0.5) { levels[..] } else { none }
-    quantizer.dead_band = dead_band
-    quantizer.settling_time = settling_time
-    if may_shift and rng.chance(0.5) { quantizer.shift = generate.shift(edit rng) }
-    shift = i32(quantizer.shift)
-    sizes = generate.block_sizes(edit rng, samples.size) + [0]
-    actual.append(run_in_blocks(edit quantizer, samples, sizes, clock))
-    expected.append(
-      plain.quantize(notes, u32(dead_band), edit stream, samples, u32(settling_time), clock, shift)
-    )
+    clock = stretch.clock.map(levels => levels[..])
+    frames = play_both(edit quantizer, edit stream, notes, stretch.samples, stretch.sizes, clock)
+    actual.append(frames.0)
+    expected.append(frames.1)
 
     // Sometimes only the settings change.
     if rng.chance(0.25) { continue }
-
-    setup = if rng.chance(0.5) {
-      generate.nudged(edit rng, setup)
-    } else {
-      generate.next_setup(edit rng, setup)
-    }
-
-    if may_span and rng.chance(0.5) { setup = generate.with_span(edit rng, setup) }
-    _ = quantizer.retune(Tuning(setup.scale, Calibration(setup.readings), setup.input_span))
+    setup = generate.changed_setup(edit rng, features, setup)
+    _ = quantizer.retune(tuning_for(setup))
   }
 
   (actual, expected)
+}
+
+fn tuning_for(setup: Setup) -> Tuning {
+  Tuning(setup.scale, Calibration(setup.readings), setup.input_span)
 }

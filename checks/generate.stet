@@ -2,8 +2,9 @@
 
 import random { Rng }
 
-import ./plain
+import ./plain { PlainNote }
 import ../calibration { Reading }
+import ../chatter { DeadBand }
 import ../last_pass { Shift }
 import ../scale { Scale }
 import ../timing { SettlingTime }
@@ -11,6 +12,61 @@ import ../voltage { InputSpan, Microvolts, max_microvolts }
 
 // A scale and an output. At least one note is in range.
 pub data Setup { scale: Scale, readings: List<Reading>, input_span: InputSpan? = none }
+
+// What a stream may have, besides changes of tuning and dead band. `waits` gives it settling times
+// and clocks.
+pub type Feature = waits | shifts | spans
+
+// Some samples that are played with one tuning and one set of settings, in blocks of these sizes.
+pub data Stretch {
+  dead_band: DeadBand,
+  settling_time: SettlingTime,
+  // This is none if the shift stays as it was.
+  new_shift: Shift?,
+  samples: List<i32>,
+  clock: List<Bool>?,
+  sizes: List<Int>,
+}
+
+pub fn first_setup(edit rng: Rng, features: [Feature]) -> Setup {
+  first = setup(edit rng)
+  if features.has(:spans) { with_span(edit rng, first) } else { first }
+}
+
+pub fn changed_setup(edit rng: Rng, features: [Feature], take last: Setup) -> Setup {
+  next = if rng.chance(0.5) { nudged(edit rng, last) } else { next_setup(edit rng, last) }
+  if features.has(:spans) and rng.chance(0.5) { with_span(edit rng, next) } else { next }
+}
+
+// Makes a stream's next stretch. It often begins on the chosen note or goes on with a wait, and is
+// sometimes only an empty block.
+pub fn stretch(
+  edit rng: Rng,
+  features: [Feature],
+  scale: Scale,
+  notes: [PlainNote],
+  so_far: plain.Stream,
+) -> Stretch {
+  band = dead_band(edit rng, scale)
+  var samples = stream(edit rng, notes.map(note => note.pitch), band)
+  if so_far.chosen is some(pitch) and rng.chance(0.5) { samples.insert(0, i32(pitch)) }
+  if so_far.wait is some(wait) and rng.chance(0.7) {
+    samples = List.filled(rng.below(40), wait.sample) + samples
+  }
+
+  if rng.chance(0.2) { samples.clear() }
+
+  time = if features.has(:waits) { settling_time(edit rng) } else { 0 }
+  levels = clock(edit rng, samples.size)
+  Stretch {
+    dead_band: band,
+    settling_time: time,
+    clock: if features.has(:waits) and rng.chance(0.5) { levels } else { none },
+    new_shift: if features.has(:shifts) and rng.chance(0.5) { shift(edit rng) } else { none },
+    sizes: block_sizes(edit rng, samples.size) + [0],
+    samples,
+  }
+}
 
 pub fn setup(edit rng: Rng) -> Setup {
   if rng.chance(0.15) { return widest_setup(edit rng) }
@@ -55,7 +111,7 @@ fn random_degrees(edit rng: Rng, count: Size, period: Size) -> List<Int> {
 }
 
 // Half of the time this only adds a degree, which keeps every pitch but renumbers the notes.
-pub fn next_setup(edit rng: Rng, take last: Setup) -> Setup {
+fn next_setup(edit rng: Rng, take last: Setup) -> Setup {
   if rng.chance(0.5) { return setup(edit rng) }
   degrees = last.scale.degrees + [rng.below(last.scale.period)]
   Setup { ..last, scale: Scale.new(degrees, last.scale.period, last.scale.root) }
@@ -63,7 +119,7 @@ pub fn next_setup(edit rng: Rng, take last: Setup) -> Setup {
 
 // Moves every note by a few microvolts, unless that would leave none in range. In a fine scale,
 // this puts several notes near each old one.
-pub fn nudged(edit rng: Rng, take last: Setup) -> Setup {
+fn nudged(edit rng: Rng, take last: Setup) -> Setup {
   root = Microvolts.of(last.scale.root + rng.between(-3, 3)) else return last
   scale = Scale.new(last.scale.degrees, last.scale.period, root)
   if plain.notes_within_reach(scale, last.readings).is_empty() { return last }
@@ -109,7 +165,7 @@ pub fn dead_band(edit rng: Rng, scale: Scale) -> Int {
 }
 
 // Most are short enough to come due in one of `stream`'s runs.
-pub fn settling_time(edit rng: Rng) -> SettlingTime {
+fn settling_time(edit rng: Rng) -> SettlingTime {
   near_ends(edit rng, 0, one_of(edit rng, [1, 3, 3, 20, 20, 70, 70, 1_000_000]))
 }
 
@@ -121,7 +177,7 @@ pub fn shift(edit rng: Rng) -> Shift {
 
 // Makes runs that stay still, wobble or sweep. They start on a note, at a boundary, at the edge of
 // its dead band, or anywhere at all.
-pub fn stream(edit rng: Rng, pitches: [Int], dead_band: Int) -> List<i32> {
+fn stream(edit rng: Rng, pitches: [Int], dead_band: Int) -> List<i32> {
   (floor, ceiling) = (Int(i32.min_value()), Int(i32.max_value()))
   var samples = List<i32>()
   for _ in 0..rng.between(1, 12) {
@@ -153,7 +209,7 @@ pub fn clock(edit rng: Rng, size: Size) -> List<Bool> {
 }
 
 // Returns the sizes of some blocks that add up to `total`. Some may be empty.
-pub fn block_sizes(edit rng: Rng, total: Size) -> List<Int> {
+fn block_sizes(edit rng: Rng, total: Size) -> List<Int> {
   largest = one_of(edit rng, [1, 7, 33, 100, 1000])
   var sizes = List<Int>(), left: Int = total
   while left > 0 {

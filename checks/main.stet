@@ -6,6 +6,7 @@ import random
 import ../bench/patch { Signal, Temperament }
 import ../quantizer { Calibration, InputSpan, Quantizer, Reading, Scale, SettlingTime, Tuning }
 import ./compare
+import ./generate { Feature }
 import ./plain
 
 data Mismatch { case_name: Text }
@@ -104,26 +105,20 @@ fn check_longest_wait(is_clocked: Bool) {
   }
 }
 
-fn main() {
-  streams = [
-    (30_000, false, false, false),
-    (10_000, true, false, false),
-    (2500, false, true, false),
-    (2500, true, true, false),
-    (1500, false, true, true),
-    (1500, true, true, true),
-  ]
-
-  for (count, may_wait, may_shift, may_span) in streams {
-    for seed in 0..count {
-      (actual, expected) = compare.run_both(u64(seed), may_wait, may_shift, may_span)
-      if actual != expected {
-        fail Mismatch {
-          case_name: "seed {seed}, waits: {may_wait}, shifts: {may_shift}, spans: {may_span}",
-        }
-      }
-    }
+fn check_streams(count: Int, features: [Feature]) {
+  for seed in 0..count {
+    (actual, expected) = compare.run_both(u64(seed), features)
+    if actual != expected { fail Mismatch { case_name: "seed {seed}, with {features}" } }
   }
+}
+
+fn main() {
+  check_streams(30_000, [])
+  check_streams(10_000, [:waits])
+  check_streams(2500, [:shifts])
+  check_streams(2500, [:waits, :shifts])
+  check_streams(1500, [:shifts, :spans])
+  check_streams(1500, [:waits, :shifts, :spans])
 
   for signal in patch.signals {
     for temperament in Temperament.all {

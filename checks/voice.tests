@@ -58,13 +58,10 @@ pub fn Voice.play(edit self, millivolts: [Int], clock: [Bool]? = none) -> List<I
 
 pub fn Voice.play_microvolts(edit self, samples: [i32], clock: [Bool]? = none) -> List<Int> {
   sizes = samples.chunks(@block_size).map(block => block.size) + [0]
-  frames = compare.run_in_blocks(edit @quantizer, samples, sizes, clock)
-
   notes = plain.notes_within_reach(@scale, @output, @input_span)
-  (dead_band, settling_time) = (u32(@quantizer.dead_band), u32(@quantizer.settling_time))
-  shift = i32(@quantizer.shift)
-  expect frames
-    == plain.quantize(notes, dead_band, edit @stream, samples, settling_time, clock, shift)
+  (frames, expected) =
+    compare.play_both(edit @quantizer, edit @stream, notes, samples, sizes, clock)
+  expect frames == expected
   @frames.extend(frames)
   frames.map(frame => frame.note)
 }
