@@ -4,8 +4,8 @@ import random
 
 import ./checks/compare
 import ./checks/generate
-import ./checks/voice { Voice, key_of_c, major, readings }
-import ./quantizer { Calibration, Quantizer, Reading, Scale, SettlingTime, Tuning }
+import ./checks/voice { Voice, key_of_c, major, readings_between, ten_volt_tuning }
+import ./quantizer { InputSpan, Quantizer, Reading, Scale, SettlingTime }
 
 const whole_tone = 166_667
 
@@ -41,7 +41,7 @@ test "with the advised settling time, that leap only triggers its last note" {
 test "with the advised settling time, a leap triggers at most once, wherever it ends" (seed: u64) {
   var rng = random.new(seed)
   scale = each(major(key_of_c), Scale.equal_steps(12), generate.scale_with(edit rng, 5, 1_000_000))
-  tuning = Tuning(scale, Calibration(readings))
+  tuning = ten_volt_tuning(scale)
   pitches = tuning.pitches
   steps = List.filled_by(pitches.size - 1, at => Int(pitches[at + 1] - pitches[at]))
   smallest_step = steps.min() else panic("10 V has ten repeats")
@@ -102,7 +102,7 @@ test "a dropped digit that keeps the direction is accepted, and puts notes out o
     Reading { code: 4095, microvolts: 4_991_000 },
   ]
 
-  var voice = Voice(settling_time: 0, output: misread)
+  var voice = Voice(output: misread)
   expect voice.play([1000]) == [7]
   expect voice.codes() == [2372]
   expect voice.triggers() == [0]
@@ -112,8 +112,7 @@ test "a last degree that's rounded differently from the period adds a note" {
   scale = Scale.from_cents([0.0, 146.3, 292.61, 1901.96], period: 1901.955)
   expect scale.degrees == [0, 4, 121_917, 243_842]
 
-  var voice = Voice(settling_time: 0)
-  voice.quantizer.shift = 1
+  var voice = Voice(shift: 1)
   voice.change_scale(scale)
   expect voice.play([0, 122]) == [1, 3]
   expect voice.codes() == [78, 1668]
@@ -121,24 +120,17 @@ test "a last degree that's rounded differently from the period adds a note" {
 }
 
 test "a black key's note depends on the note before it" {
-  var voice = Voice(settling_time: 0)
+  var voice = Voice()
   expect voice.play([1167, 1250, 1333, 1250]) == [8, 8, 9, 9]
   expect voice.triggers() == [0, 2]
-}
-
-// An output from 0 V to 10 V, and this many microvolts beyond each.
-fn ten_volts_and(margin: Int) -> List<Reading> {
-  [
-    Reading { code: 0, microvolts: -margin },
-    Reading { code: 65_535, microvolts: 10_000_000 + margin },
-  ]
 }
 
 // This is rounded down, which puts the key's C a microvolt flat.
 const key_of_f = 416_666
 
 test "a new key loses a C that it puts just out of range, with or without a span" {
-  var voice = Voice(0, ten_volts_and(0), each(none, (-5_000_000, 12_000_000)))
+  span: InputSpan? = each(none, (-5_000_000, 12_000_000))
+  var voice = Voice(output: readings_between(0, 10_000_000), input_span: span)
   expect voice.play([0]) == [0]
   voice.change_key(key_of_f)
   expect voice.play([0]) == [-2]
@@ -147,7 +139,7 @@ test "a new key loses a C that it puts just out of range, with or without a span
 
 test "2 microvolts to spare keep the C at either end, however a root is rounded" {
   semitones = each(0, 1, 3, 5, 7, 8, 10)
-  var voice = Voice(0, ten_volts_and(2))
+  var voice = Voice(output: readings_between(-2, 10_000_002))
   steady = [each(0, 10_000)]
   _ = voice.play(steady)
   voice.change_key(
@@ -159,8 +151,7 @@ test "2 microvolts to spare keep the C at either end, however a root is rounded"
 
 test "a span's ends need the same room, for a note that's shifted into range" {
   (margin, triggers): (Int, List<Int>) = each((0, [0, 1]), (2, [0]))
-  var voice = Voice(0, readings, (-1_000_000 - margin, 0))
-  voice.quantizer.shift = 14
+  var voice = Voice(shift: 14, input_span: (-1_000_000 - margin, 0))
   expect voice.play([-1000]) == [7]
   voice.change_key(key_of_f)
   _ = voice.play([-1000])

@@ -61,18 +61,6 @@ test "a refusal says which readings to measure again" {
     == "the output stalls or turns back between codes 4000 and 4095"
 }
 
-// Returns the codes of the two readings that a refusal names, or none if they're accepted.
-fn blamed(readings: [(Code, Int)]) -> (Code, Code)? {
-  _ = measured(readings) catch :not_monotonic(a, b) { return (a.code, b.code) }
-  none
-}
-
-test "a wrong sign at either end doesn't get two good readings blamed" {
-  middle: List<(Code, Int)> = [(1000, -2_500_000), (2000, 0), (3000, 2_500_000)]
-  expect blamed(middle + [(0, 5_010_000), (4000, 4_990_000)]) == (0, 1000)
-  expect blamed(middle + [(0, -4_990_000), (4000, -5_010_000)]) == (3000, 4000)
-}
-
 // Returns the two readings that a refusal names, or none if they're accepted.
 fn named(readings: [(Code, Int)]) -> ((Code, Int), (Code, Int))? {
   _ = measured(readings) catch :not_monotonic(a, b) {
@@ -80,6 +68,13 @@ fn named(readings: [(Code, Int)]) -> ((Code, Int), (Code, Int))? {
   }
 
   none
+}
+
+test "a wrong sign at either end doesn't get two good readings blamed" {
+  middle: List<(Code, Int)> = [(1000, -2_500_000), (2000, 0), (3000, 2_500_000)]
+  expect named(middle + [(0, 5_010_000), (4000, 4_990_000)]) == ((0, 5_010_000), (1000, -2_500_000))
+  expect named(middle + [(0, -4_990_000), (4000, -5_010_000)])
+    == ((3000, 2_500_000), (4000, -5_010_000))
 }
 
 test "an output that's measured twice is refused for the first code that drifted" {

@@ -3,12 +3,12 @@ import random { Rng }
 import ./checks/compare
 import ./checks/generate
 import ./checks/plain { Frame }
+import ./checks/voice { key_of_c, key_of_g, major, readings_between, ten_volt_tuning }
 import ./voltage { max_microvolts }
 
 // The output runs from -1,000 to 1,000 microvolts, and has a code for every ten.
 fn small_tuning(degrees: [Int]) -> Tuning {
-  readings = [Reading { code: 0, microvolts: -1000 }, Reading { code: 200, microvolts: 1000 }]
-  Tuning(Scale(degrees, period: 300), Calibration(readings))
+  Tuning(Scale(degrees, period: 300), Calibration(readings_between(-1000, 1000, top_code: 200)))
 }
 
 // Note n is at 100 * n microvolts.
@@ -122,41 +122,26 @@ test "changing the scale and back between two samples fires no trigger" {
   expect quantizer.frames([155]) == [Frame { note: 1, code: 110, trigger: false }]
 }
 
-fn ten_volt_tuning(scale: Scale) -> Tuning {
-  readings = [
-    Reading { code: 0, microvolts: -12_000 },
-    Reading { code: 65_535, microvolts: 10_040_000 },
-  ]
-  Tuning(scale, Calibration(readings))
-}
-
 const major_semitones = [0, 2, 4, 5, 7, 9, 11]
-const key_of_c = 0
-const key_of_g = 7
 
 // Rounds to the nearest microvolt.
 fn semitone_pitch(semitone: Int) -> Int { (semitone * 1_000_000 + 6) / 12 }
 
-fn major(key: Int) -> Tuning {
-  cents = major_semitones.map(semitone => 100.0 * F64(semitone))
-  ten_volt_tuning(Scale.from_cents(cents, root: semitone_pitch(key)))
-}
-
 fn octaves_at(root: Microvolts) -> Tuning { ten_volt_tuning(Scale([0], 1_000_000, root)) }
 
 test "a steady D isn't retriggered by changing from C major to G major, or back" {
-  var quantizer = Quantizer(major(key_of_c), 5000)
+  var quantizer = Quantizer(ten_volt_tuning(major(key_of_c)), 5000)
   expect quantizer.frames([1_166_667]) == [Frame { note: 8, code: 7684, trigger: true }]
-  _ = quantizer.retune(major(key_of_g))
+  _ = quantizer.retune(ten_volt_tuning(major(key_of_g)))
   expect quantizer.frames([1_166_667]) == [Frame { note: 4, code: 7684, trigger: false }]
-  _ = quantizer.retune(major(key_of_c))
+  _ = quantizer.retune(ten_volt_tuning(major(key_of_c)))
   expect quantizer.frames([1_166_667]) == [Frame { note: 8, code: 7684, trigger: false }]
 }
 
 test "a shared note is held to the end of its dead band in the new key" {
-  var quantizer = Quantizer(major(key_of_c), 5000)
+  var quantizer = Quantizer(ten_volt_tuning(major(key_of_c)), 5000)
   expect quantizer.notes([1_166_667, 1_253_000]) == [8, 8]
-  _ = quantizer.retune(major(key_of_g))
+  _ = quantizer.retune(ten_volt_tuning(major(key_of_g)))
   expect quantizer.frames([1_253_000, 1_254_999, 1_255_000]) == [
     Frame { note: 4, code: 7684, trigger: false },
     Frame { note: 4, code: 7684, trigger: false },
@@ -165,9 +150,9 @@ test "a shared note is held to the end of its dead band in the new key" {
 }
 
 test "a note that the new key lacks gives way to a new one" {
-  var quantizer = Quantizer(major(key_of_c), 5000)
+  var quantizer = Quantizer(ten_volt_tuning(major(key_of_c)), 5000)
   expect quantizer.frames([1_416_667]) == [Frame { note: 10, code: 9314, trigger: true }]
-  _ = quantizer.retune(major(key_of_g))
+  _ = quantizer.retune(ten_volt_tuning(major(key_of_g)))
   expect quantizer.frames([1_416_667]) == [Frame { note: 6, code: 9858, trigger: true }]
 }
 
@@ -180,9 +165,9 @@ test "no change between two major keys retriggers a note that they share" {
         if first == second or not is_shared { continue }
 
         samples = [i32(semitone_pitch(semitone))]
-        var quantizer = Quantizer(major(first), 5000)
+        var quantizer = Quantizer(ten_volt_tuning(major(semitone_pitch(first))), 5000)
         expect quantizer.frames(samples)[0].trigger
-        _ = quantizer.retune(major(second))
+        _ = quantizer.retune(ten_volt_tuning(major(semitone_pitch(second))))
         expect not quantizer.frames(samples)[0].trigger
         changes += 1
       }
@@ -203,7 +188,7 @@ test "a note that moves by 2 microvolts is the same note, and by 3 is a new one"
 test "a whole-tone scale shares its notes with a major scale if they have the same period" {
   (whole_tone, trigger) =
     each((Scale.equal_steps(6), false), (Scale.from_cents([0.0], period: 200.0), true))
-  var quantizer = Quantizer(major(key_of_c), 5000)
+  var quantizer = Quantizer(ten_volt_tuning(major(key_of_c)), 5000)
   expect quantizer.notes([2_000_000]) == [14]
   _ = quantizer.retune(ten_volt_tuning(whole_tone))
   expect quantizer.frames([2_000_000]) == [Frame { note: 12, code: 13_117, trigger }]
@@ -228,11 +213,7 @@ test "each change is measured from the pitch that was last chosen" {
 }
 
 test "a note that moves a microvolt out of range isn't held" {
-  output = Calibration([
-    Reading { code: 0, microvolts: 0 },
-    Reading { code: 10_000, microvolts: 10_000_000 },
-  ])
-
+  output = Calibration(readings_between(0, 10_000_000, top_code: 10_000))
   var quantizer = Quantizer(Tuning(Scale([0]), output), 5000)
   expect quantizer.frames([0]) == [Frame { note: 0, code: 0, trigger: true }]
   _ = quantizer.retune(Tuning(Scale([0], root: -1), output))
@@ -304,7 +285,7 @@ test "small scales match the plain version at every dead band" (seed: u64) {
   var rng = random.new(seed)
   period = rng.between(1, 40)
   scale = Scale(List.filled_by(rng.between(1, 4), _ => rng.below(period)), period)
-  readings = [Reading { code: 0, microvolts: -period }, Reading { code: 99, microvolts: period }]
+  readings = readings_between(-period, period, top_code: 99)
   notes = plain.notes_within_reach(scale, readings)
   samples = List.filled_by(123, _ => i32(rng.between(-period - 3, period + 3)))
 

@@ -1,8 +1,8 @@
 import random
 
 import ./checks/generate
-import ./checks/voice { Voice, key_of_c, key_of_g, major, readings }
-import ./quantizer { Calibration, Quantizer }
+import ./checks/voice { Voice, key_of_c, key_of_g, major, ten_volt_tuning }
+import ./quantizer { Quantizer }
 import ./checks/compare
 
 const leap = [1000, 1300, 1600, 1800, 1970, 1990, 2000, 2000]
@@ -98,7 +98,7 @@ test "a sample with no settling time leaves no wait behind" {
 }
 
 test "the settling time is from 0 to a million samples, and 0 unless it's given" {
-  expect Quantizer(Tuning(major(key_of_c), Calibration(readings)), 5000).settling_time == 0
+  expect Quantizer(ten_volt_tuning(major(key_of_c)), 5000).settling_time == 0
   expect [-1, 0, 1_000_000, 1_000_001].map(time => SettlingTime.of(time) is not none)
     == [false, true, true, false]
 }

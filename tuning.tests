@@ -1,14 +1,11 @@
 import random
 
-import ./calibration { Reading }
 import ./checks/generate
 import ./checks/plain { PlainNote }
+import ./checks/voice { readings_between }
 
 fn output(lowest: Int, highest: Int) -> Calibration {
-  Calibration.new([
-    Reading { code: 0, microvolts: lowest },
-    Reading { code: 1000, microvolts: highest },
-  ])
+  Calibration.new(readings_between(lowest, highest, top_code: 1000))
 }
 
 test "notes at the very ends of the range are playable" {

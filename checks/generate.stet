@@ -199,6 +199,12 @@ fn stream(edit rng: Rng, pitches: [Int], dead_band: Int) -> List<i32> {
   samples
 }
 
+// Makes some millivolts that wobble around the boundary above a semitone, and sometimes leap.
+pub fn wobble_above(edit rng: Rng, semitone: Int) -> List<Int> {
+  boundary = (2 * semitone + 1) * 1000 / 24
+  List.filled_by(rng.below(20), _ => boundary + rng.between(-8, 8) + 500 * Int(rng.chance(0.1)))
+}
+
 // Makes a clock whose highs and lows last from one sample to several rows.
 pub fn clock(edit rng: Rng, size: Size) -> List<Bool> {
   longest = one_of(edit rng, [1, 4, 40, 200])

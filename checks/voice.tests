@@ -1,20 +1,29 @@
-// Plays the cases that the tests write out by hand, in millivolts.
+// What the tests share: outputs, keys, and a voice that plays cases that are written out by hand,
+// in millivolts.
 
 import ./compare
 import ./plain { Frame }
-import ../quantizer { Calibration, InputSpan, Quantizer, Reading, Scale, SettlingTime, Tuning }
+import ../quantizer {
+  Calibration, Code, InputSpan, Quantizer, Reading, Scale, SettlingTime, Shift, Tuning,
+}
 
-pub const readings = [
-  Reading { code: 0, microvolts: -12_000 },
-  Reading { code: 65_535, microvolts: 10_040_000 },
-]
+// An output that's measured at code 0 and at its top code.
+pub fn readings_between(lowest: Int, highest: Int, top_code: Code = 65_535) -> List<Reading> {
+  [Reading { code: 0, microvolts: lowest }, Reading { code: top_code, microvolts: highest }]
+}
 
+// Most tests use this output, which reaches a little beyond 0 V and 10 V.
+pub const readings = readings_between(-12_000, 10_040_000)
+
+// A key goes by its root, in microvolts.
 pub const key_of_c = 0
 pub const key_of_g = 583_333
 
 pub fn major(root: Int) -> Scale {
   Scale.from_cents([0.0, 200.0, 400.0, 500.0, 700.0, 900.0, 1100.0], root: root)
 }
+
+pub fn ten_volt_tuning(scale: Scale) -> Tuning { Tuning(scale, Calibration(readings)) }
 
 // One stream that starts in C major. The package and the plain version both play it.
 pub data Voice {
@@ -30,12 +39,13 @@ pub data Voice {
 
 // A test that calls this runs once for each size of block.
 pub fn Voice.new(
-  settling_time: SettlingTime,
+  settling_time: SettlingTime = 0,
+  shift: Shift = 0,
   output: [Reading] = readings,
   input_span: InputSpan? = none,
 ) -> Voice {
   scale = major(key_of_c)
-  quantizer = Quantizer(Tuning(scale, Calibration(output), input_span), 5000, settling_time)
+  quantizer = Quantizer(Tuning(scale, Calibration(output), input_span), 5000, settling_time, shift)
   Voice { quantizer, block_size: each(1, 2, 3, 5, 16, 100), scale, output, input_span }
 }
 
