@@ -9,7 +9,7 @@ import ./quantizer { InputSpan, Quantizer, Reading, Scale, SettlingTime }
 
 const whole_tone = 166_667
 
-// This is the rule under "Choosing a settling time". Keep the two the same.
+// This is the rule under "Waiting for the voltage to settle". Keep the two the same.
 fn advised_time(time_constant: F64, largest_step: Int, dead_band: Int, noise: Int) -> SettlingTime {
   time_constants = (F64(largest_step + dead_band) / F64(dead_band - noise)).ln()
   (time_constants * time_constant).ceil().to_int() else panic("it's finite")
