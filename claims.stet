@@ -21,8 +21,8 @@ pub spec fn Quantizer.heard_pitch(self) -> Int? {
   if @saved_heard_pitch == no_pitch { none } else { @saved_heard_pitch }
 }
 
-// Says that there's no shift and that every note is playable, as has been so since the
-// last sample. Then each note is heard as it's chosen.
+// Says that there's no shift and that every note is playable, as has been so since the last
+// sample. Then each note is heard as it's chosen.
 pub spec fn Quantizer.hears_as_chosen(self) -> Bool { @shift == 0 and @heard_may_differ == 0 }
 
 // All that the stream remembers for choosing its notes, and how it's set to do so.

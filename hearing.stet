@@ -51,11 +51,8 @@ simd fn Quantizer.process_with_last_pass(
   spec chosen = Outputs { notes, codes, triggers }
   spec chooser = self
   @run_last_pass(heard_before, edit notes, edit codes, edit triggers)
-  proof chooser.follows_after_last_pass(run, chosen, heard_before, Outputs {
-    notes,
-    codes,
-    triggers,
-  })
+  spec heard = Outputs { notes, codes, triggers }
+  proof chooser.follows_after_last_pass(run, chosen, heard_before, heard)
 }
 
 // Takes a block's chosen notes and the pitch heard before them, and writes what's heard.

@@ -230,11 +230,8 @@ pub simd fn Quantizer.process_clocked(
   spec chooser = self
   if @needs_last_pass() and samples.size > 0 {
     @run_last_pass(heard_before, edit notes, edit codes, edit triggers)
-    proof chooser.follows_after_last_pass(run, chosen, heard_before, Outputs {
-      notes,
-      codes,
-      triggers,
-    })
+    spec heard = Outputs { notes, codes, triggers }
+    proof chooser.follows_after_last_pass(run, chosen, heard_before, heard)
   } else {
     proof if @hears_as_chosen() { @follows_as_chosen(run, chosen) }
   }
