@@ -136,8 +136,9 @@ pub inline fn Hold.sustain_from(
   last_start = samples.size - row_size
   var at = start
   while at <= last_start {
-    // Every sample so far has kept the note held, and has been given it.
     invariant @has_filled(earlier, Outputs { notes, codes, triggers }, start, at)
+
+    // Every sample that has been given the note has kept it held.
     invariant every k in start..at { @window.has(samples[k]) }
 
     samples.prefetch(at + prefetch_distance)

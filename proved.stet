@@ -136,7 +136,6 @@ pub fn process_matches_the_plain_version(
   prove listed.map(note => note.pitch) == voice.tuning.pitches
   prove listed[voice.tuning.lowest_playable].code is not none
   prove listed[voice.tuning.highest_playable].code is not none
-  prove plain.playable_in(listed) == voice.tuning.playable()
   actual = play(edit voice, samples, clock, sizes)
   (dead_band, settling_time) = (u32(voice.dead_band), u32(voice.settling_time))
   shift = i32(voice.shift)

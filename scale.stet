@@ -152,8 +152,12 @@ internal fn Scale.pitches_from(self, first: Note, count: Size) -> List<i32> {
   for index in 0..count {
     invariant 0 <= degree < @degrees.size, repeat * @degrees.size + degree == first + index
 
-    proof @notes_rise(first, first + index)
-    proof @notes_rise(first + index, first + count - 1)
+    // This pitch is between the first and the last, so it fits too.
+    proof {
+      @notes_rise(first, first + index)
+      @notes_rise(first + index, first + count - 1)
+    }
+
     pitches[index] = i32(@root + repeat * @period + @degrees[degree])
     degree += 1
     if degree == @degrees.size { (repeat, degree) = (repeat + 1, 0) }
